@@ -1,0 +1,13 @@
+# Notes
+
+## Open questions
+- **What happens when the ancestry alone fills the pool?** Every move takes a slot, so a long silence can fill the pool even if nobody multiplies. SPEC.md only speaks of surplus offspring. Here, light particles are then folded together: one of two goes on, chosen in proportion to weight, and carries the multiplicity and the weight of both. The other's route ends, which frees its slots. The alternative is to set aside a whole route's slots for each particle, which wastes most of the pool.
+- **How does the animal move, and how do receivers hear it?** SPEC.md gives no model and no file format, so README.md has the ones that were chosen.
+
+## Rules that always hold
+1. Live particles and their ancestors never take more slots than the pool has.
+2. No offspring is lost for lack of room. Those that don't fit are carried as a whole-number multiplicity.
+3. A route through impassable ground has no descendants.
+4. An ancestor's position is freed when no surviving route uses it, and never before.
+5. No thread waits for another to reach an observation.
+6. The answer is fair: neither a full pool nor the order of the threads favors one route over another.
