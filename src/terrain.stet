@@ -1,0 +1,90 @@
+// The map, and which straight moves across it are possible.
+
+pub const max_side = 65_535  // A coordinate is a u16, which keeps the pool's slots small.
+
+// A cell of the map. x counts columns from the left and y counts rows from the top, both from 0.
+pub data Place { x: u16, y: u16 }
+
+pub type Side = Int where 1 <= it <= max_side
+
+// A cell's clearance is how many king's moves it is from impassable ground or from leaving the map.
+// So it's 0 for an impassable cell. It stops counting at 255.
+pub type Terrain { pub readonly width: Side, pub readonly height: Side, clearance: List<u8> }
+  where clearance.size == width * height
+
+pub fn Place.squared_distance(self, other: Place) -> Int {
+  dx = Int(@x) - Int(other.x)
+  dy = Int(@y) - Int(other.y)
+  dx * dx + dy * dy
+}
+
+// `is_open` has the cells row by row.
+pub fn Terrain.new(width: Side, height: Side, is_open: [Bool]) -> Terrain {
+  require is_open.size == width * height
+
+  var clearance: List<u8> = is_open.map(open => u8(open))
+
+  // The first pass measures from the neighbors above and to the left, and the second from the rest.
+  for y in 1..height - 1 {
+    for x in 1..width - 1 {
+      at = y * width + x
+      if is_open[at] {
+        clearance[at] = one_past_nearest(clearance, at - 1, at - width)
+      }
+    }
+  }
+
+  for y in reverse 1..height - 1 {
+    for x in reverse 1..width - 1 {
+      at = y * width + x
+      clearance[at] = min(clearance[at], one_past_nearest(clearance, at + 1, at + width))
+    }
+  }
+
+  Terrain { width, height, clearance }
+}
+
+// Looks at the cell `beside`, and at the three in a row that have `across` in the middle.
+fn one_past_nearest(clearance: [u8], beside: Int, across: Int) -> u8 {
+  nearest_across = min(clearance[across], min(clearance[across - 1], clearance[across + 1]))
+  min(clearance[beside], nearest_across).saturating_add(1)
+}
+
+// Returns the cell's position in a list that has the cells row by row.
+pub fn Terrain.index_of(self, place: Place) -> Int { Int(place.y) * @width + Int(place.x) }
+
+// Returns none if that's off the map.
+pub fn Terrain.place_at(self, x: Int, y: Int) -> Place? {
+  if 0 <= x < @width and 0 <= y < @height { Place { x: u16(x), y: u16(y) } } else { none }
+}
+
+pub fn Terrain.is_open(self, place: Place) -> Bool { @clearance[@index_of(place)] > 0 }
+
+// Whether the line between the centers of two cells stays off impassable ground. Even touching a
+// corner blocks it, or a route could slip through a diagonal wall.
+pub inline fn Terrain.is_clear(self, from: Place, to: Place) -> Bool {
+  reach = max((Int(to.x) - Int(from.x)).abs(), (Int(to.y) - Int(from.y)).abs())
+  reach < @clearance[@index_of(from)] or @is_clear_cell_by_cell(from, to)
+}
+
+fn Terrain.is_clear_cell_by_cell(self, from: Place, to: Place) -> Bool {
+  dx = Int(to.x) - Int(from.x)
+  dy = Int(to.y) - Int(from.y)
+  next_column = dx.sign()
+  next_row = dy.sign() * @width
+  end = @index_of(to)
+
+  // `lead` is positive if the line leaves this cell by a side, negative if by its top or bottom,
+  // and 0 if by a corner.
+  var at = @index_of(from), lead = dx.abs() - dy.abs()
+  while @clearance[at] > 0 {
+    if at == end { return true }
+    if lead == 0 and (@clearance[at + next_column] == 0 or @clearance[at + next_row] == 0) { break }
+    changes_column = Int(lead >= 0)
+    changes_row = Int(lead <= 0)
+    at += changes_column * next_column + changes_row * next_row
+    lead += 2 * (changes_row * dx.abs() - changes_column * dy.abs())
+  }
+
+  false
+}
