@@ -1,0 +1,182 @@
+// What the rangers know, and the file that they write it in. README.md describes the format.
+import ./terrain { Place, Side, Terrain }
+
+// No move could be longer than a map's side.
+pub type Speed = Int where 0 <= it <= terrain.max_side
+pub type StepCount = Int where 1 <= it < 1 << 32
+
+pub data Receiver { name: Text, place: Place, range: F64 }
+
+// The animal is at `start` at step 0, and is listened for at each step from 1 to `steps`.
+pub type Survey {
+  pub readonly terrain: Terrain,
+  pub readonly start: Place,
+  pub readonly steps: StepCount,
+  pub readonly speed: Speed,
+  pub readonly receivers: List<Receiver>,
+  detections: List<Detection>,  // These are sorted, and have no repeats.
+}
+
+data Detection { step: Int, receiver: Int }
+
+pub table Problem   | message: Str {
+  not_utf8          | "the line isn't UTF-8"
+  unknown_line      | "expected steps, speed, start, receiver, heard or map"
+  bad_steps         | "expected `steps N`, with N from 1 to 4294967295"
+  bad_speed         | "expected `speed CELLS`, with CELLS from 0 to 65535"
+  bad_start         | "expected `start X Y`, in whole numbers"
+  bad_receiver      | "expected `receiver NAME X Y RANGE`, with whole X and Y and RANGE above 0"
+  bad_detection     | "expected `heard STEP NAME`, with a whole STEP"
+  repeated          | "this was already given"
+  no_steps          | "there's no `steps` line"
+  no_speed          | "there's no `speed` line"
+  no_start          | "there's no `start` line"
+  no_map            | "there's no map"
+  bad_ground        | "a row of the map can only have . and #"
+  uneven_rows       | "this row isn't as long as the first"
+  map_too_large     | "a map can have at most 65535 rows and 65535 columns"
+  off_the_map       | "that place is off the map"
+  impassable_start  | "the start is on impassable ground"
+  unknown_receiver  | "no receiver has that name"
+  step_out_of_range | "the step has to be from 1 to the number of steps"
+}
+
+// `line` is none if the problem is that something's missing.
+pub data Invalid { line: Int?, problem: Problem }
+
+Invalid is Shown {
+  fn text(self) -> Text {
+    if @line is some(line) { "line {line}: {@problem.message}" } else { @problem.message }
+  }
+}
+
+// Returns the receivers that heard the tag at this step.
+pub fn Survey.heard_at(self, step: Int) -> List<Receiver> {
+  first = @detections.partition_point(detection => detection.step < step)
+  end = @detections.partition_point(detection => detection.step <= step)
+  @detections[first..end].map(detection => @receivers[detection.receiver])
+}
+
+pub fn parse(input: [u8]) -> Survey fails Invalid {
+  var draft = Draft {}, line = 0
+  for bytes in input.trim_end().split('\n') {
+    line += 1
+    draft.add_line(line, bytes.trim()) catch problem { fail Invalid { line, problem } }
+  }
+
+  draft.finish()
+}
+
+// The lines that have been read so far. They can refer to later ones, so each keeps its number
+// until it can be checked.
+type Draft {
+  steps: StepCount? = none,
+  speed: Speed? = none,
+  start: PlaceLine? = none,
+  receivers: Map<Text, ReceiverLine> = Map(),
+  detections: List<DetectionLine> = [],
+  is_in_map: Bool = false,
+  width: Side? = none,
+  is_open: List<Bool> = [],
+}
+
+data PlaceLine { line: Int, x: Int, y: Int }
+data ReceiverLine { index: Int, at: PlaceLine, range: F64 }
+data DetectionLine { line: Int, step: Int, name: Text }
+
+fn Draft.add_line(edit self, line: Int, bytes: [u8]) fails Problem {
+  if @is_in_map { return @add_row(bytes) }
+
+  text = bytes.utf8() else fail Problem.not_utf8
+  if text.is_empty() or text.starts_with("//") { return }
+  words = text.words().list()
+  match words {
+    ["steps", ..] => set_once(edit @steps, parse_steps(words) else fail Problem.bad_steps)
+    ["speed", ..] => set_once(edit @speed, parse_speed(words) else fail Problem.bad_speed)
+    ["start", x, y] => set_once(edit @start, parse_place(line, x, y) else fail Problem.bad_start)
+    ["start", ..] => fail Problem.bad_start
+    ["receiver", name, x, y, range_text] => {
+      at = parse_place(line, x, y) else fail Problem.bad_receiver
+      range = parse_range(range_text) else fail Problem.bad_receiver
+      if @receivers.has(name) { fail Problem.repeated }
+      @receivers[name] = ReceiverLine { index: @receivers.size, at, range }
+    }
+    ["receiver", ..] => fail Problem.bad_receiver
+    ["heard", step_text, name] => {
+      step = step_text.to_int() else fail Problem.bad_detection
+      @detections.push(DetectionLine { line, step, name })
+    }
+    ["heard", ..] => fail Problem.bad_detection
+    ["map"] => @is_in_map = true
+    else => fail Problem.unknown_line
+  }
+}
+
+fn set_once<T: Owned>(edit setting: T?, take value: T) fails Problem {
+  if setting is not none { fail Problem.repeated }
+  setting = value
+}
+
+fn parse_steps(words: [Str]) -> StepCount? {
+  [_, number] = words else return none
+  StepCount.of(try number.to_int())
+}
+
+fn parse_speed(words: [Str]) -> Speed? {
+  [_, number] = words else return none
+  Speed.of(try number.to_int())
+}
+
+fn parse_place(line: Int, x: Str, y: Str) -> PlaceLine? {
+  PlaceLine { line, x: try x.to_int(), y: try y.to_int() }
+}
+
+fn parse_range(text: Str) -> F64? {
+  range = try text.to_float()
+  if range > 0.0 and range.is_finite() { range } else { none }
+}
+
+fn Draft.add_row(edit self, row: [u8]) fails Problem {
+  if row.is_empty() or not row.all(cell => cell is '.' | '#') { fail Problem.bad_ground }
+  width = Side.of(row.size) else fail Problem.map_too_large
+  if @width is some(first) and width != first { fail Problem.uneven_rows }
+  if @is_open.size == width * terrain.max_side { fail Problem.map_too_large }
+  @width = width
+  for cell in row { @is_open.push(cell == '.') }
+}
+
+fn Draft.finish(self) -> Survey fails Invalid {
+  steps = @steps else fail Invalid { line: none, problem: :no_steps }
+  speed = @speed else fail Invalid { line: none, problem: :no_speed }
+  start_line = @start else fail Invalid { line: none, problem: :no_start }
+  width = @width else fail Invalid { line: none, problem: :no_map }
+  ground = Terrain(width, @is_open.size / width, @is_open)
+
+  start = start_line.place_on(ground)
+  if not ground.is_open(start) {
+    fail Invalid { line: start_line.line, problem: :impassable_start }
+  }
+
+  receivers = @receivers.map((name, receiver) => {
+    Receiver { name, place: receiver.at.place_on(ground), range: receiver.range }
+  })
+
+  Survey { terrain: ground, start, steps, speed, receivers, detections: @sorted_detections(steps) }
+}
+
+fn PlaceLine.place_on(self, ground: Terrain) -> Place fails Invalid {
+  ground.place_at(@x, @y) else fail Invalid { line: @line, problem: :off_the_map }
+}
+
+fn Draft.sorted_detections(self, steps: StepCount) -> List<Detection> fails Invalid {
+  var detections = @detections.map(heard => {
+    line = heard.line
+    receiver = @receivers.get(heard.name) else fail Invalid { line, problem: :unknown_receiver }
+    if not (1 <= heard.step <= steps) { fail Invalid { line, problem: :step_out_of_range } }
+    Detection { step: heard.step, receiver: receiver.index }
+  })
+
+  detections.sort_by(detection => (detection.step, detection.receiver))
+  detections.dedup()
+  detections
+}

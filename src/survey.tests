@@ -1,0 +1,77 @@
+const sample = """
+  // A day at the spring
+  heard 7 well
+  steps 9
+  speed 2
+
+  start 0 1
+  receiver spring 3 0 1.5
+  receiver well 1 1 2
+  heard 3 well
+  heard 3 spring
+  heard 7 well
+  map
+  .#..
+  ....
+  """
+
+fn names_heard(survey: Survey, step: Int) -> Text {
+  survey.heard_at(step).map(receiver => receiver.name).join(",")
+}
+
+test "a survey is read with either kind of line ending" {
+  survey = parse(sample.replace("\n", each("\n", "\r\n")) + each("", "\n\n"))
+  expect survey.steps == 9 and survey.speed == 2 and survey.start == Place { x: 0, y: 1 }
+  expect survey.receivers[0] == Receiver { name: "spring", place: Place { x: 3, y: 0 }, range: 1.5 }
+  expect survey.terrain.width == 4 and survey.terrain.height == 2
+  expect not survey.terrain.is_open(Place { x: 1, y: 0 })
+}
+
+test "detections can come in any order, and a repeat counts once" {
+  survey = parse(sample)
+  expect [1, 3, 4, 7, 9].map(step => names_heard(survey, step))
+    == ["", "spring,well", "", "well", ""]
+}
+
+// Returns what's wrong with the sample once one piece of it has been replaced.
+fn mistake(piece: Str, replacement: Str) -> (Int?, Problem)? {
+  _ = parse(sample.replace(piece, replacement)) catch e { return (e.line, e.problem) }
+  none
+}
+
+test mistake {
+  "steps 9", "stops 9"               => (3, :unknown_line)
+  "steps 9", "steps 0"               => (3, :bad_steps)
+  "steps 9", "steps 4294967296"      => (3, :bad_steps)
+  "steps 9", "steps 9 9"             => (3, :bad_steps)
+  "steps 9", "steps 6"               => (2, :step_out_of_range)
+  "steps 9", "steps 7"               => none
+  "steps 9", ""                      => (none, :no_steps)
+  "speed 2", "speed -1"              => (4, :bad_speed)
+  "speed 2", "steps 9"               => (4, :repeated)
+  "speed 2", ""                      => (none, :no_speed)
+  "start 0 1", "start 0"             => (6, :bad_start)
+  "start 0 1", "start 0 2"           => (6, :off_the_map)
+  "start 0 1", "start 1 0"           => (6, :impassable_start)
+  "start 0 1", ""                    => (none, :no_start)
+  "3 0 1.5", "3 0"                   => (7, :bad_receiver)
+  "3 0 1.5", "3 0 0"                 => (7, :bad_receiver)
+  "3 0 1.5", "3 0 1e999"             => (7, :bad_receiver)
+  "3 0 1.5", "-1 0 1.5"              => (7, :off_the_map)
+  "3 0 1.5", "1 0 1.5"               => none
+  "receiver well", "receiver spring" => (8, :repeated)
+  "heard 3 well", "heard 3"          => (9, :bad_detection)
+  "heard 3 well", "heard 0 well"     => (9, :step_out_of_range)
+  "heard 3 well", "heard 3 wall"     => (9, :unknown_receiver)
+  ".#..", ".x.."                     => (13, :bad_ground)
+  ".#..", ".#."                      => (14, :uneven_rows)
+  ".#..\n....", ""                   => (none, :no_map)
+}
+
+test "a map can't have more rows or columns than a coordinate can count" {
+  expect mistake(".#..\n....", "....\n".repeat(65_535)) is none
+  expect mistake(".#..\n....", "....\n".repeat(65_536)) == (65_548, :map_too_large)
+  expect mistake(".#..", ".".repeat(65_536)) == (13, :map_too_large)
+}
+
+expect parse([0xff]) fails Invalid { line: 1, problem: :not_utf8 }
