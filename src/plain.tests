@@ -1,5 +1,6 @@
 // Slow, obvious versions of the program's rules, which the tests compare it with. They're written
 // from README.md, and use only the program's data.
+import ./survey { Survey }
 import ./terrain { Place }
 
 // Whether the line between two cells' centers touches the square of a third, even at a corner.
@@ -20,4 +21,32 @@ pub fn touches(from: Place, to: Place, cell: Place) -> Bool {
 // Lists a map's cells row by row.
 pub fn cells(width: Size, height: Size) -> List<Place> {
   List.filled_by(width * height, at => Place { x: u16(at % width), y: u16(at / width) })
+}
+
+fn distance(a: Place, b: Place) -> F64 { (F64(a.x) - F64(b.x)).hypot(F64(a.y) - F64(b.y)) }
+
+// Returns the chance of what the receivers reported at this step, if the animal is at this place.
+pub fn likelihood(survey: Survey, step: Int, place: Place) -> F64 {
+  var chance = 1.0
+  for receiver in survey.receivers {
+    heard = max(0.9 * (1.0 - (distance(receiver.place, place) / receiver.range).powi(2)), 0.0)
+    chance *= if survey.heard_at(step).has(receiver) { heard } else { 1.0 - heard }
+  }
+
+  chance
+}
+
+// Returns the chance that an animal at `from` is at `to` one step later.
+pub fn move_chance(survey: Survey, from: Place, to: Place) -> F64 {
+  speed = F64(survey.speed) + 1e-9
+  if distance(from, to) > speed { return 0.0 }
+
+  ground = survey.terrain
+  for cell in cells(ground.width, ground.height) {
+    if not ground.is_open(cell) and touches(from, to, cell) { return 0.0 }
+  }
+
+  middle = Place { x: u16(survey.speed), y: u16(survey.speed) }
+  side = 2 * survey.speed + 1
+  1.0 / F64(cells(side, side).count(cell => distance(middle, cell) <= speed))
 }

@@ -1,0 +1,73 @@
+// How the animal moves, and how likely the receivers are to hear it.
+import random { Rng }
+import ./survey { Receiver, Speed, Survey }
+import ./terrain { Place }
+
+// Even right beside a receiver the tag is sometimes missed, so silence never rules a place out.
+const best_chance = 0.9
+
+// `silence` has, for each cell, the chance that no receiver hears an animal that's there.
+pub type Model { pub readonly survey: Survey, silence: List<F64> }
+
+// What the receivers reported at one step. Those that aren't listed heard nothing.
+pub type Observation { heard: List<Receiver> }
+
+pub fn Model.new(take survey: Survey) -> Model {
+  ground = survey.terrain
+  var silence = List.filled(ground.width * ground.height, 1.0)
+  for receiver in survey.receivers {
+    reach = min(receiver.range, F64(terrain.max_side)).to_int() else panic("a range is a number")
+    center = receiver.place
+    for y in max(center.y - reach, 0)..min(center.y + reach + 1, ground.height) {
+      for x in max(center.x - reach, 0)..min(center.x + reach + 1, ground.width) {
+        place = Place { x: u16(x), y: u16(y) }
+        silence[ground.index_of(place)] *= 1.0 - chance_heard(receiver, place)
+      }
+    }
+  }
+
+  Model { survey, silence }
+}
+
+fn chance_heard(receiver: Receiver, place: Place) -> F64 {
+  // Dividing twice keeps a tiny range from being squared to 0.
+  squared_fraction = F64(receiver.place.squared_distance(place)) / receiver.range / receiver.range
+  if squared_fraction < 1.0 { best_chance * (1.0 - squared_fraction) } else { 0.0 }
+}
+
+pub fn Model.observation(self, step: Int) -> Observation {
+  Observation { heard: @survey.heard_at(step) }
+}
+
+// Returns the chance of this observation, if the animal is at this place.
+pub inline fn Model.likelihood(self, observation: Observation, place: Place) -> F64 {
+  var chance = @silence[@survey.terrain.index_of(place)]
+  for receiver in observation.heard {
+    heard = chance_heard(receiver, place)
+    chance *= heard / (1.0 - heard)
+  }
+
+  chance
+}
+
+// Guesses where the animal goes in one step. Returns none if that guess crosses impassable ground
+// or leaves the map.
+pub inline fn Model.wander(self, from: Place, edit rng: Rng) -> Place? {
+  claim if result is some(to) { @survey.terrain.is_clear(from, to) }
+
+  (dx, dy) = random_move(@survey.speed, edit rng)
+  to = try @survey.terrain.place_at(Int(from.x) + dx, Int(from.y) + dy)
+  if @survey.terrain.is_clear(from, to) { to } else { none }
+}
+
+// Every move that's no longer than `speed` is equally likely, including staying put.
+inline fn random_move(speed: Speed, edit rng: Rng) -> (Int, Int) {
+  side = 2 * speed + 1
+  loop {
+    // Each half of the bits is a fraction of the way across the square around the circle.
+    bits = rng.next()
+    dx = ((Int(bits >> 32) * side) >> 32) - speed
+    dy = ((Int(bits & 0xffff_ffff) * side) >> 32) - speed
+    if dx * dx + dy * dy <= speed * speed { return (dx, dy) }
+  }
+}
