@@ -50,3 +50,53 @@ pub fn move_chance(survey: Survey, from: Place, to: Place) -> F64 {
   side = 2 * survey.speed + 1
   1.0 / F64(cells(side, side).count(cell => distance(middle, cell) <= speed))
 }
+
+// A wall with a gap at each end lies between the two detections.
+pub const canyon = """
+  steps 8
+  speed 2
+  start 0 2
+  receiver west 1 1 2.5
+  receiver east 6 2 2.5
+  receiver north 3 0 1.5
+  heard 1 west
+  heard 7 east
+  map
+  .......
+  ...#...
+  ...#...
+  ...#...
+  .......
+  """
+
+// `chances` has each cell's chance at each step, and `evidence` is the chance of the observations.
+pub data Exact { chances: List<List<F64>>, evidence: F64 }
+
+// Works out the exact answer, by adding up every route with the forward-backward algorithm.
+pub fn exact(survey: Survey) -> Exact {
+  places = cells(survey.terrain.width, survey.terrain.height)
+  moves = places.map(from => places.map(to => move_chance(survey, from, to)))
+  indexes = List.filled_by(places.size, at => at)
+  fits = List.filled_by(survey.steps + 1, step => places.map(at => likelihood(survey, step, at)))
+
+  var past: List<List<F64>> = [places.map(place => if place == survey.start { 1.0 } else { 0.0 })]
+  for step in 1..=survey.steps {
+    past.push(indexes.map(to => {
+      indexes.sum(from => past[step - 1][from] * moves[from][to]) * fits[step][to]
+    }))
+  }
+
+  var future = List.filled(survey.steps + 1, places.map(_ => 1.0))
+  for step in reverse 1..=survey.steps {
+    future[step - 1] = indexes.map(from => {
+      indexes.sum(to => moves[from][to] * fits[step][to] * future[step][to])
+    })
+  }
+
+  evidence = past[survey.steps].sum()
+  chances = List.filled_by(past.size, step => {
+    indexes.map(at => past[step][at] * future[step][at] / evidence)
+  })
+
+  Exact { chances, evidence }
+}

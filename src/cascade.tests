@@ -1,0 +1,96 @@
+import ./average { Averages, Board }
+import ./plain
+import ./survey
+import ./terrain { Place }
+
+fn run_alone(model: Model, share: Share, seed: Int) -> Outcome {
+  with Averages = Board(model.survey.steps) { run(model, share, random.new(seed)) }
+}
+
+// Returns the positions of the route that ends here, from the start.
+fn route_to(pool: Pool, end: Position) -> List<Position> {
+  var positions = List<Position>(), next: Position? = end
+  while next is some(position) {
+    positions.push(position)
+    next = pool.previous(position)
+  }
+
+  positions.reversed()
+}
+
+type Spare = Int where 0 <= it <= 200
+type Guesses = Int where 1 <= it <= 300
+type Rocks = List<u8> where it.size <= 8
+
+fn rocky_survey(rocks: Rocks, is_heard: Bool) -> Text {
+  var rows = copy "......\n".repeat(5).bytes
+  for rock in rocks {
+    cell = 1 + Int(rock) % 29
+    rows[cell / 6 * 7 + cell % 6] = '#'
+  }
+
+  heard = if is_heard { "heard 4 well" } else { "" }
+  "steps 6\nspeed 2\nstart 0 0\nreceiver well 3 3 3\n{heard}\nmap\n{rows.utf8_lossy()}"
+}
+
+test "the pool ends up holding just the surviving routes, and each of those is possible" (
+  rocks: Rocks,
+  is_heard: Bool,
+  guesses: Guesses,
+  spare: Spare,
+  seed: u8,
+) {
+  model = Model(survey.parse(rocky_survey(rocks, is_heard)))
+  slots = 7 + spare
+  outcome = run_alone(model, Share { guesses, slots }, seed)
+  var used = Set<u32>()
+  for end in outcome.ends {
+    route = route_to(outcome.pool, end.position)
+    places = route.map(position => outcome.pool.place(position))
+    expect places.size == 7 and places[0] == Place { x: 0, y: 0 }
+    for step in 1..=6 {
+      expect plain.move_chance(model.survey, places[step - 1], places[step]) > 0.0
+      expect plain.likelihood(model.survey, step, places[step]) > 0.0
+    }
+
+    used.extend(route.map(position => position.slot))
+  }
+
+  expect outcome.pool.peak() <= slots and outcome.pool.free_slots() == slots - used.size
+}
+
+test "a pool with room for one route carries a million guesses as a multiplicity" {
+  model = Model(survey.parse("steps 5\nspeed 0\nstart 0 0\nmap\n."))
+  outcome = run_alone(model, Share { guesses: 1_000_000, slots: 6 }, 1)
+  expect outcome.ends.size == 1 and outcome.largest_multiplicity == 1_000_000
+  expect (outcome.ends[0].weight * outcome.log_unit.exp()).round() == 1e6
+}
+
+test "no route reaches a receiver that's walled off" {
+  model = Model(survey.parse("steps 9\nspeed 3\nstart 0 0\nreceiver a 2 0 1\nheard 4 a\nmap\n.#."))
+  outcome = run_alone(model, Share { guesses: 5000, slots: 50_000 }, 1)
+  expect outcome.ends.is_empty() and outcome.last_step == 4
+  expect outcome.pool.free_slots() == 50_000
+}
+
+test "a route whose chance is too small for an F64 still has its weight" {
+  model = Model(survey.parse("steps 2000\nspeed 0\nstart 0 0\nreceiver a 0 0 1\nmap\n."))
+  outcome = run_alone(model, Share { guesses: 1, slots: 2001 }, 1)
+  expect (outcome.ends[0].weight.ln() + outcome.log_unit - 2000.0 * F64(0.1).ln()).abs() < 1e-6
+}
+
+// If a full pool lost weight or made some up, this mean would be off.
+test "the surviving weight is on average the exact chance of the observations, in any pool" {
+  model = Model(survey.parse(plain.canyon))
+  share = Share { guesses: 100, slots: each(100, 300, 10_000) }
+  evidence = plain.exact(model.survey).evidence
+  runs = 2000
+  estimates = List.filled_by(runs, seed => {
+    outcome = run_alone(model, share, seed)
+    outcome.ends.sum(end => end.weight) * outcome.log_unit.exp() / 100.0 / evidence
+  })
+
+  mean = estimates.sum() / F64(runs)
+  standard_error = estimates.sum(estimate => (estimate - mean).powi(2)).sqrt() / F64(runs)
+  expect standard_error < 0.1 and (mean - 1.0).abs() < 4.0 * standard_error
+}
