@@ -1,14 +1,14 @@
 // The track command: reads a survey, runs the cascade, and prints where the animal probably was.
 import cli
+import cores
 import io
-import random
 import system
-import ./average { Averages, Board }
 import ./cascade { Share }
 import ./model { Model }
 import ./pool { SlotCount }
 import ./report
 import ./survey { Survey }
+import ./team { ThreadCount }
 
 // The sum of all the multiplicities has to fit in an Int, however they grow.
 type GuessCount = Int where 1 <= it <= 1_000_000_000
@@ -18,11 +18,12 @@ data Options {
   file: cli.File?,                // the survey, which is otherwise read from standard input
   guesses: GuessCount = 100_000,  // how many guessed routes to launch
   pool: SlotCount = 4_000_000,    // the most positions to hold, for particles and their ancestors
+  threads: ThreadCount?,          // the most threads to use, which is otherwise one for each core
   seed: Int = 1,                  // where the random numbers start
 }
 
 Options is cli.Cli {
-  file as "FILE", guesses as "-n --guesses", pool as "-p --pool"
+  file as "FILE", guesses as "-n --guesses", pool as "-p --pool", threads as "-j --threads"
 }
 
 type Failure =
@@ -42,11 +43,16 @@ fn run(options: Options) fails Failure {
   steps = model.survey.steps
   if options.pool <= steps { fail Failure.pool_too_small(steps + 1) }
 
-  share = Share { guesses: options.guesses, slots: options.pool }
-  outcome = with Averages = Board(steps) { cascade.run(model, share, random.new(options.seed)) }
-  if outcome.ends.is_empty() { fail Failure.no_route(outcome.last_step) }
+  whole = Share { guesses: options.guesses, slots: options.pool }
+  threads = min(options.threads else cores.count(), cores.count())
+  outcomes = team.run(model, whole, threads, options.seed)
+  if outcomes.all(outcome => outcome.ends.is_empty()) {
+    fail Failure.no_route(
+      outcomes.map(outcome => outcome.last_step).max() else panic("a thread ran")
+    )
+  }
 
-  io.write_stdout(report.route_table(model.survey, [outcome])) catch e {
+  io.write_stdout(report.route_table(model.survey, outcomes)) catch e {
     fail Failure.lost_output("{e}")
   }
 }

@@ -36,3 +36,9 @@ grep -q 'no guessed route survived step 6' err
 
 expect_exit 2 missing
 grep -q 'no such file or folder' err
+
+# One thread gives the same answer each time.
+expect_exit 0 survey --guesses 1000000 --threads 1 --seed 7
+mv out first
+expect_exit 0 survey --guesses 1000000 --threads 1 --seed 7
+diff first out

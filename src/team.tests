@@ -1,0 +1,40 @@
+import sim
+import ./estimate
+import ./plain
+
+test "a thread is only started if it can have a guess and a whole route" {
+  expect divide(Share { guesses: 7, slots: 100 }, 2, 9)
+    == [Share { guesses: 3, slots: 50 }, Share { guesses: 4, slots: 50 }]
+  expect divide(Share { guesses: 3, slots: 100 }, 8, 9).size == 3
+  expect divide(Share { guesses: 9, slots: 29 }, 8, 9).size == 2
+}
+
+test "however the threads interleave, they keep within the pool and find the exact chances" {
+  model = Model(survey.parse(plain.canyon))
+  exact = plain.exact(model.survey)
+  whole = Share { guesses: 90_000, slots: 450_000 }
+  simulate(only: [], () => {
+    outcomes = run(model, whole, 3, Sim.below(1000))
+    expect outcomes.size == 3 and outcomes.sum(outcome => outcome.pool.peak()) <= whole.slots
+
+    weight = outcomes.sum(outcome => outcome.ends.sum(end => end.weight) * outcome.log_unit.exp())
+    expect (weight / F64(whole.guesses) / exact.evidence - 1.0).abs() < 0.2
+    estimate.trace_back(outcomes, 8, (step, sightings) => {
+      north = sightings.sum(each => if each.place.y < 2 { each.chance } else { 0.0 })
+      expect (north - exact.chances[step][..14].sum()).abs() < 0.1
+    })
+  })
+}
+
+test "a thread can finish before another has started, and its averages then guide that one" {
+  model = Model(survey.parse(plain.canyon))
+  with Averages = Board(8) {
+    first = cascade.run(model, Share { guesses: 5000, slots: 100_000 }, random.new(1))
+    expect first.last_step == 8 and not first.ends.is_empty()
+
+    // After a thread whose weights are far greater, this one's guesses are all below the average.
+    _ = Averages.report(3, average.Totals { log_weight: 100.0, guesses: 5000.0 })
+    second = cascade.run(model, Share { guesses: 5000, slots: 100_000 }, random.new(2))
+    expect second.last_step == 3 and second.ends.is_empty()
+  }
+}
