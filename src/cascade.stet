@@ -5,6 +5,7 @@
 // average there, wherever the other threads have got to.
 import random { Rng }
 import ./average { RunningAverage }
+import ./lure { Lure }
 import ./model { Model, Observation }
 import ./particle { Multiplicity, Particle }
 import ./pool { Pool, Position, SlotCount }
@@ -40,14 +41,21 @@ type Cascade {
 
 // The way from one observation to the next. The waiting guesses together stand for all of those
 // that the thread launched, and `launched_per_guess` is each one's part.
-type Leg { observation: Observation, average: RunningAverage, launched_per_guess: F64 }
+type Leg { observation: Observation, lure: Lure, average: RunningAverage, launched_per_guess: F64 }
 
 pub fn run(model: Model, share: Share, take rng: Rng) -> Outcome {
   require share.slots > model.survey.steps  // There has to be room for one whole route.
 
   start = model.survey.start
   (pool, route) = Pool.start_at(start, share.slots)
-  first = Particle { route, place: start, multiplicity: share.guesses, weight: F64(share.guesses) }
+  first = Particle {
+    route,
+    place: start,
+    multiplicity: share.guesses,
+    weight: F64(share.guesses),
+    promise: 1.0,
+  }
+
   var cascade = Cascade { guesses: share.guesses, pool, rng, waiting: [first] }, step = 0
   while step < model.survey.steps and not cascade.waiting.is_empty() {
     step += 1
@@ -74,6 +82,7 @@ fn Cascade.advance_to(edit self, step: Int, model: Model) {
   @rescale_weights()
   var leg = Leg {
     observation: model.observation(step),
+    lure: Lure.at(model.survey, step),
     average: RunningAverage.at(step, @log_unit),
     launched_per_guess: F64(@guesses) / F64(@waiting.sum(particle => particle.multiplicity)),
   }
@@ -110,7 +119,8 @@ inline fn Cascade.move(edit self, take moving: Particle, edit leg: Leg, model: M
     return @pool.release(take moving.route)
   }
 
-  weight = moving.weight * model.likelihood(leg.observation, place)
+  promise = leg.lure.promise(place)
+  weight = moving.weight * model.likelihood(leg.observation, place) * (promise / moving.promise)
   ratio = leg.average.compare(weight, launched)
   children =
     particle.offspring(weight, ratio, @rng.float()) else return @pool.release(take moving.route)
@@ -121,5 +131,6 @@ inline fn Cascade.move(edit self, take moving: Particle, edit leg: Leg, model: M
     place,
     multiplicity: children.multiplicity,
     weight: children.weight,
+    promise,
   })
 }

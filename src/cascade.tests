@@ -94,3 +94,11 @@ test "the surviving weight is on average the exact chance of the observations, i
   standard_error = estimates.sum(estimate => (estimate - mean).powi(2)).sqrt() / F64(runs)
   expect standard_error < 0.1 and (mean - 1.0).abs() < 4.0 * standard_error
 }
+
+// Fewer than one blind guess in a billion would be there in time.
+test "routes reach a far receiver after a long silence" {
+  rows = "{".".repeat(90)}\n".repeat(41)
+  text = "steps 100\nspeed 2\nstart 5 20\nreceiver far 80 20 2\nheard 100 far\nmap\n{rows}"
+  outcome = run_alone(Model(survey.parse(text)), Share { guesses: 2000, slots: 200_000 }, 1)
+  expect not outcome.ends.is_empty()
+}

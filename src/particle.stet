@@ -6,8 +6,15 @@ import ./terrain { Place }
 pub type Multiplicity = Int where it >= 1
 
 // A particle stands for `multiplicity` identical guesses, and `weight` is that of them all. `place`
-// repeats the end of its route, to save a random read of the pool at each move.
-pub data Particle { route: Route, place: Place, multiplicity: Multiplicity, weight: F64 }
+// repeats the end of its route, to save a random read of the pool at each move. `promise` is the
+// factor that the lure has put in its weight.
+pub data Particle {
+  route: Route,
+  place: Place,
+  multiplicity: Multiplicity,
+  weight: F64,
+  promise: F64,
+}
 
 pub data Offspring { multiplicity: Multiplicity, weight: F64 }
 
@@ -36,7 +43,13 @@ pub inline fn Particle.split_off(edit self, count: Multiplicity, edit pool: Pool
   weight = @weight * (F64(count) / F64(@multiplicity))
   @multiplicity -= count
   @weight -= weight
-  Particle { route: pool.fork(@route), place: @place, multiplicity: count, weight }
+  Particle {
+    route: pool.fork(@route),
+    place: @place,
+    multiplicity: count,
+    weight,
+    promise: @promise,
+  }
 }
 
 // Makes one particle carry the guesses and the weight of two. It's fair because each route's chance
@@ -48,7 +61,13 @@ fn fold(take a: Particle, take b: Particle, edit pool: Pool, edit rng: Rng) -> P
   weight = a.weight + b.weight
   (kept, dropped) = if rng.float() * weight < a.weight { (a, b) } else { (b, a) }
   pool.release(take dropped.route)
-  Particle { route: take kept.route, place: kept.place, multiplicity, weight }
+  Particle {
+    route: take kept.route,
+    place: kept.place,
+    multiplicity,
+    weight,
+    promise: kept.promise,
+  }
 }
 
 // Returns how many moves a particle makes if its guesses travel in bundles of this size. The last

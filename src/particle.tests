@@ -21,7 +21,7 @@ fn scattered(multiplicities: [Guesses]) -> (Pool, List<Particle>) {
   for at, multiplicity in multiplicities {
     place = Place { x: u16(at), y: 0 }
     route = pool.extend(pool.fork(start), place)
-    particles.push(Particle { route, place, multiplicity, weight: F64(multiplicity) })
+    particles.push(Particle { route, place, multiplicity, weight: F64(multiplicity), promise: 1.0 })
   }
 
   (pool, particles)

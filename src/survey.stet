@@ -57,6 +57,11 @@ pub fn Survey.heard_at(self, step: Int) -> List<Receiver> {
   @detections[first..end].map(detection => @receivers[detection.receiver])
 }
 
+// Returns the first step after this one at which the tag was heard.
+pub fn Survey.next_heard_after(self, step: Int) -> Int? {
+  @detections.get(@detections.partition_point(detection => detection.step <= step))?.step
+}
+
 pub fn parse(input: [u8]) -> Survey fails Invalid {
   var draft = Draft {}, line = 0
   for bytes in input.trim_end().split('\n') {

@@ -75,3 +75,8 @@ test "a map can't have more rows or columns than a coordinate can count" {
 }
 
 expect parse([0xff]) fails Invalid { line: 1, problem: :not_utf8 }
+
+test "the next detection is at a later step" {
+  survey = parse(sample)
+  expect [0, 2, 3, 6, 7].map(step => survey.next_heard_after(step)) == [3, 3, 7, 7, none]
+}
