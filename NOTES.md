@@ -2,6 +2,7 @@
 
 ## Open questions
 - **What happens when the ancestry alone fills the pool?** Every move takes a slot, so a long silence can fill the pool even if nobody multiplies. SPEC.md only speaks of surplus offspring. Here, light particles are then folded together: one of two goes on, chosen in proportion to weight, and carries the multiplicity and the weight of both. The other's route ends, which frees its slots. The alternative is to set aside a whole route's slots for each particle, which wastes most of the pool.
+- **Does a blocked guess cost its parent anything?** A guess that crosses impassable ground has no descendants, but its parent makes another, and only dies if 32 in a row are blocked. Dying at the first pushed the estimates away from cliffs and out of canyons.
 - **How does the animal move, and how do receivers hear it?** SPEC.md gives no model and no file format, so README.md has the ones that were chosen.
 
 ## Rules that always hold

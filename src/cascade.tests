@@ -49,7 +49,7 @@ test "the pool ends up holding just the surviving routes, and each of those is p
     places = route.map(position => outcome.pool.place(position))
     expect places.size == 7 and places[0] == Place { x: 0, y: 0 }
     for step in 1..=6 {
-      expect plain.move_chance(model.survey, places[step - 1], places[step]) > 0.0
+      expect plain.can_move(model.survey, places[step - 1], places[step])
       expect plain.likelihood(model.survey, step, places[step]) > 0.0
     }
 
@@ -71,6 +71,12 @@ test "no route reaches a receiver that's walled off" {
   outcome = run_alone(model, Share { guesses: 5000, slots: 50_000 }, 1)
   expect outcome.ends.is_empty() and outcome.last_step == 4
   expect outcome.pool.free_slots() == 50_000
+}
+
+test "a particle whose every guess is blocked dies, with all of its multiplicity" {
+  model = Model(survey.parse("steps 1\nspeed 60000\nstart 1 1\nmap\n###\n#.#\n###"))
+  outcome = run_alone(model, Share { guesses: 1000, slots: 10 }, 1)
+  expect outcome.ends.is_empty() and outcome.pool.free_slots() == 10
 }
 
 test "a route whose chance is too small for an F64 still has its weight" {

@@ -6,6 +6,10 @@ import ./terrain { Place }
 // Even right beside a receiver the tag is sometimes missed, so silence never rules a place out.
 const best_chance = 0.9
 
+// With one try, routes near rock would die so often that the estimates would shun cliffs and
+// canyons. With no limit, a move in a tight spot could take very long.
+const tries_per_move = 32
+
 // `silence` has, for each cell, the chance that no receiver hears an animal that's there.
 pub type Model { pub readonly survey: Survey, silence: List<F64> }
 
@@ -50,14 +54,19 @@ pub inline fn Model.likelihood(self, observation: Observation, place: Place) -> 
   chance
 }
 
-// Guesses where the animal goes in one step. Returns none if that guess crosses impassable ground
-// or leaves the map.
+// Guesses where the animal goes in one step. A guess that crosses impassable ground or leaves the
+// map goes no further, and another is made in its place. Returns none if they're all blocked.
 pub inline fn Model.wander(self, from: Place, edit rng: Rng) -> Place? {
   claim if result is some(to) { @survey.terrain.is_clear(from, to) }
 
-  (dx, dy) = random_move(@survey.speed, edit rng)
-  to = try @survey.terrain.place_at(Int(from.x) + dx, Int(from.y) + dy)
-  if @survey.terrain.is_clear(from, to) { to } else { none }
+  ground = @survey.terrain
+  for _ in 0..tries_per_move {
+    (dx, dy) = random_move(@survey.speed, edit rng)
+    to = ground.place_at(Int(from.x) + dx, Int(from.y) + dy) else continue
+    if ground.is_clear(from, to) { return to }
+  }
+
+  none
 }
 
 // Every move that's no longer than `speed` is equally likely, including staying put.

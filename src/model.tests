@@ -29,7 +29,7 @@ test "an observation's likelihood counts every receiver, whether it heard or not
 }
 
 test "clear moves within the speed are equally likely, and there are no others" {
-  model = Model(survey.parse(overlapping.replace("speed 3", "speed {each(0, 1, 3)}")))
+  model = Model(survey.parse(overlapping.replace("speed 3", "speed {each(0, 1, 3, 20)}")))
   start = model.survey.start
   tries = 40_000
   var rng = random.new(1), arrivals = Map<Place, Int>()
@@ -37,8 +37,9 @@ test "clear moves within the speed are equally likely, and there are no others" 
     if model.wander(start, edit rng) is some(to) { arrivals.increment(to) }
   }
 
-  for place in plain.cells(7, 5) {
-    expected = F64(tries) * plain.move_chance(model.survey, start, place)
+  chances = plain.move_chances(model.survey, start)
+  for at, place in plain.cells(7, 5) {
+    expected = F64(tries) * chances[at]
     expect (F64(arrivals.get(place) else 0) - expected).abs() <= 4.0 * expected.sqrt()
   }
 }

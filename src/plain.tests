@@ -36,19 +36,28 @@ pub fn likelihood(survey: Survey, step: Int, place: Place) -> F64 {
   chance
 }
 
-// Returns the chance that an animal at `from` is at `to` one step later.
-pub fn move_chance(survey: Survey, from: Place, to: Place) -> F64 {
-  speed = F64(survey.speed) + 1e-9
-  if distance(from, to) > speed { return 0.0 }
+fn is_in_reach(survey: Survey, from: Place, to: Place) -> Bool {
+  distance(from, to) <= F64(survey.speed) + 1e-9
+}
 
+pub fn can_move(survey: Survey, from: Place, to: Place) -> Bool {
   ground = survey.terrain
-  for cell in cells(ground.width, ground.height) {
-    if not ground.is_open(cell) and touches(from, to, cell) { return 0.0 }
-  }
+  is_in_reach(survey, from, to)
+    and cells(ground.width, ground.height)
+      .all(cell => ground.is_open(cell) or not touches(from, to, cell))
+}
+
+// Returns, for each cell, the chance that an animal at `from` is there one step later.
+pub fn move_chances(survey: Survey, from: Place) -> List<F64> {
+  is_clear =
+    cells(survey.terrain.width, survey.terrain.height).map(to => can_move(survey, from, to))
+  clear_moves = F64(is_clear.count(clear => clear))
 
   middle = Place { x: u16(survey.speed), y: u16(survey.speed) }
   side = 2 * survey.speed + 1
-  1.0 / F64(cells(side, side).count(cell => distance(middle, cell) <= speed))
+  all_moves = F64(cells(side, side).count(cell => is_in_reach(survey, middle, cell)))
+  always_blocked = (1.0 - clear_moves / all_moves).powi(32)
+  is_clear.map(clear => if clear { (1.0 - always_blocked) / clear_moves } else { 0.0 })
 }
 
 // A wall with a gap at each end lies between the two detections.
@@ -75,7 +84,7 @@ pub data Exact { chances: List<List<F64>>, evidence: F64 }
 // Works out the exact answer, by adding up every route with the forward-backward algorithm.
 pub fn exact(survey: Survey) -> Exact {
   places = cells(survey.terrain.width, survey.terrain.height)
-  moves = places.map(from => places.map(to => move_chance(survey, from, to)))
+  moves = places.map(from => move_chances(survey, from))
   indexes = List.filled_by(places.size, at => at)
   fits = List.filled_by(survey.steps + 1, step => places.map(at => likelihood(survey, step, at)))
 

@@ -1,0 +1,83 @@
+#!/usr/bin/env python3
+"""Simulates an animal in a large desert, and checks the built program against its true route."""
+import math
+import os
+import random
+import subprocess
+import sys
+
+SIDE, STEPS, SPEED, RANGE = 1000, 2000, 8, 12
+
+
+def make_rocks(rng):
+    rocks = set()
+    for _ in range(400):
+        x, y, radius = rng.randrange(SIDE), rng.randrange(SIDE), rng.randrange(3, 15)
+        span = range(-radius, radius + 1)
+        rocks.update((x + dx, y + dy) for dx in span for dy in span if math.hypot(dx, dy) <= radius)
+    return rocks
+
+
+def can_move(x, y, dx, dy, rocks):
+    """Only allows a move if the whole rectangle around it is open."""
+    columns = range(min(x, x + dx), max(x, x + dx) + 1)
+    rows = range(min(y, y + dy), max(y, y + dy) + 1)
+    return math.hypot(dx, dy) <= SPEED and all(
+        0 <= column < SIDE and 0 <= row < SIDE and (column, row) not in rocks
+        for column in columns
+        for row in rows
+    )
+
+
+def make_route(rng, rocks):
+    x = y = SIDE // 2
+    while (x, y) in rocks:
+        x += 1
+    route = [(x, y)]
+    while len(route) <= STEPS:
+        dx, dy = rng.randint(-SPEED, SPEED), rng.randint(-SPEED, SPEED)
+        if can_move(x, y, dx, dy, rocks):
+            x, y = x + dx, y + dy
+            route.append((x, y))
+    return route
+
+
+def write_survey(path, rng, rocks, route):
+    receivers = [(rng.randrange(SIDE), rng.randrange(SIDE)) for _ in range(300)]
+    lines = [f"steps {STEPS}", f"speed {SPEED}", "start %d %d" % route[0]]
+    for number, place in enumerate(receivers):
+        lines.append(f"receiver r{number} {place[0]} {place[1]} {RANGE}")
+        for step in range(1, STEPS + 1):
+            if rng.random() < 0.9 * (1 - (math.dist(place, route[step]) / RANGE) ** 2):
+                lines.append(f"heard {step} r{number}")
+    lines.append("map")
+    lines += ["".join(".#"[(x, y) in rocks] for x in range(SIDE)) for y in range(SIDE)]
+    with open(path, "w") as file:
+        file.write("\n".join(lines) + "\n")
+
+
+def check(options, rocks, route):
+    command = [os.environ["PROGRAM"], "survey", *options]
+    table = subprocess.run(command, check=True, stdout=subprocess.PIPE, text=True).stdout
+    rows = [line.split() for line in table.splitlines()[1:]]
+    places = [(int(row[1]), int(row[2])) for row in rows]
+    misses = [math.dist(place, truth) for place, truth in zip(places, route)]
+    covered = sum(miss <= float(row[3]) + 0.05 for miss, row in zip(misses, rows)) / len(rows)
+    mean_miss = sum(misses) / len(misses)
+    print(f"{options}: {covered:.0%} within the radius, off by {mean_miss:.1f} cells on average")
+    assert len(rows) == STEPS + 1 and rocks.isdisjoint(places)
+
+    # One route's misses come in long runs, so only the mean of many routes would be near 90%.
+    assert covered > 0.75
+    assert mean_miss < sum(float(row[3]) for row in rows) / len(rows) < 70
+
+
+def main():
+    rng = random.Random(int(sys.argv[1]) if len(sys.argv) > 1 else 1)
+    rocks = make_rocks(rng)
+    route = make_route(rng, rocks)
+    write_survey("survey", rng, rocks, route)
+    check([], rocks, route)
+
+
+main()
