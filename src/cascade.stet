@@ -100,6 +100,7 @@ fn Cascade.advance_to(edit self, step: Int, model: Model) {
   }
 
   leg.average.report()
+  @pool.collect()
   swap(edit @waiting, edit @arrived)
 }
 

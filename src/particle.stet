@@ -108,5 +108,6 @@ pub fn make_room(
   }
 
   if small.take() is some(particle) { particles.push(particle) }
+  pool.collect()
   bundle_size
 }

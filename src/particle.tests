@@ -33,6 +33,7 @@ test "a split shares out the guesses and the weight, and takes no slot" {
   expect part.multiplicity == 2 and part.weight == 2.0
   expect particles[0].multiplicity == 6 and particles[0].weight == 6.0
   pool.release(take part.route)
+  pool.collect()
   expect pool.free_slots() == 0
 }
 

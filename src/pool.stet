@@ -7,13 +7,20 @@ import ./terrain { Place }
 pub type SlotCount = Int where 1 <= it <= no_parent
 
 const no_parent: u32 = 0xffff_ffff
+const prefetch_distance = 32
 
 // `users` counts the Routes that end here and the slots that follow this one. It's 0 if it's free.
 type Slot { place: Place, parent: u32, users: u32 }
 
 // The room for `limit` slots is set aside at the start, and `slots` only has those that have ever
-// been used. A vacant one is always reused first.
-pub type Pool { pub readonly limit: SlotCount, slots: List<Slot>, vacant: List<u32> }
+// been used. A vacant one is always reused first. `released` has the slots that still count a user
+// that has gone.
+pub type Pool {
+  pub readonly limit: SlotCount,
+  slots: List<Slot>,
+  vacant: List<u32>,
+  released: List<u32> = [],
+}
   claim @slots.size <= @limit
 
 // Keeps a route's positions in the pool. It can't be copied, so it can't be released twice, or used
@@ -60,15 +67,29 @@ pub inline fn Pool.extend(edit self, take route: Route, place: Place) -> Route {
   Route { end: u32(@slots.size - 1) }
 }
 
-// Ends a route, and frees those of its positions that no other route uses.
-pub fn Pool.release(edit self, take route: Route) {
-  var at = route.end
-  while at != no_parent {
-    edit slot = @slots[at]
-    slot.users -= 1
-    if slot.users > 0 { return }
-    @vacant.push(at)
-    at = slot.parent
+// Ends a route. Its positions stay in the pool until the next `collect`.
+pub fn Pool.release(edit self, take route: Route) { @released.push(route.end) }
+
+// Frees the positions that no surviving route uses.
+//
+// It takes all the released routes back by one position at a time. Following each to its end would
+// be simpler, but then every read would have to wait for the one before, and most miss the cache.
+pub fn Pool.collect(edit self) {
+  while not @released.is_empty() {
+    var parents = 0
+    for at in 0..@released.size {
+      if @released.get(at + prefetch_distance) is some(later) { @slots.prefetch(later) }
+      index = @released[at]
+      edit slot = @slots[index]
+      slot.users -= 1
+      if slot.users > 0 { continue }
+      @vacant.push(index)
+      if slot.parent == no_parent { continue }
+      @released[parents] = slot.parent
+      parents += 1
+    }
+
+    @released.truncate(parents)
   }
 }
 

@@ -1,7 +1,7 @@
 type SmallLimit = Int where 1 <= it <= 12
 
 // A change's number picks one of the surviving routes.
-type Change = extend(u8) | branch(u8) | fork(u8) | release(u8)
+type Change = extend(u8) | branch(u8) | fork(u8) | release(List<u8>)
 
 // A route, beside its own copy of all its positions.
 type Tracked { route: Route, places: List<Place> }
@@ -43,7 +43,13 @@ test "the pool holds exactly the positions that surviving routes use" (
         extend_one(edit pool, edit routes, routes.size - 1, place)
       }
       :fork(pick) => fork_one(edit pool, edit routes, Int(pick) % routes.size)
-      :release(pick) => pool.release(take routes.swap_remove(Int(pick) % routes.size).route)
+      :release(picks) => {
+        for pick in picks.first_items(min(routes.size, 3)) {
+          pool.release(take routes.swap_remove(Int(pick) % routes.size).route)
+        }
+
+        pool.collect()
+      }
     }
 
     in_use = Set.of(routes.flat_map(tracked => tracked.places)).size
@@ -60,7 +66,9 @@ test "a shared ancestor is freed with the last route that uses it" {
   right = pool.extend(trunk, Place { x: 3, y: 0 })
   expect pool.free_slots() == 0
   pool.release(left)
+  pool.collect()
   expect pool.free_slots() == 1 and places_of(pool, right).map(place => place.x) == [0, 1, 3]
   pool.release(right)
+  pool.collect()
   expect pool.free_slots() == 4
 }
