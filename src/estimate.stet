@@ -12,6 +12,14 @@ pub data Sighting { place: Place, chance: F64 }
 // different positions the estimate rests on, with the light ones counting for less than one.
 pub data Estimate { place: Place, radius: F64, support: F64 }
 
+// Returns an estimate for each step, from the start. Some route has to have survived.
+pub fn each_step(outcomes: [Outcome], last_step: Int) -> List<Estimate> {
+  var estimates = List<Estimate>()
+  trace_back(outcomes, last_step, (_, sightings) => estimates.push(summarize(sightings)))
+  estimates.reverse()
+  estimates
+}
+
 // Calls `visit` with each step and its sightings, from the last step back to the start. It keeps
 // only one step at a time, and reads each ancestor once however many routes share it.
 pub fn trace_back(outcomes: [Outcome], last_step: Int, visit: fn(Int, [Sighting])) {
@@ -68,7 +76,7 @@ fn parents_of(children: [Weighted], pool: Pool) -> List<Weighted> {
 
 // The mean itself could be inside a mesa that routes pass on both sides, so the estimate is the
 // nearest place to it that some route was at.
-pub fn summarize(sightings: [Sighting]) -> Estimate {
+fn summarize(sightings: [Sighting]) -> Estimate {
   claim sightings.any(sighting => sighting.place == result.place)
 
   mean_x = sightings.sum(sighting => sighting.chance * F64(sighting.place.x))

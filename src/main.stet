@@ -4,6 +4,7 @@ import cores
 import io
 import system
 import ./cascade { Share }
+import ./estimate
 import ./model { Model }
 import ./pool { SlotCount }
 import ./report
@@ -20,6 +21,7 @@ data Options {
   pool: SlotCount = 4_000_000,    // the most positions to hold, for particles and their ancestors
   threads: ThreadCount?,          // the most threads to use, which is otherwise one for each core
   seed: Int = 1,                  // where the random numbers start
+  stats: Bool,                    // say on standard error how the pool was used
 }
 
 Options is cli.Cli {
@@ -46,13 +48,15 @@ fn run(options: Options) fails Failure {
   whole = Share { guesses: options.guesses, slots: options.pool }
   threads = min(options.threads else cores.count(), cores.count())
   outcomes = team.run(model, whole, threads, options.seed)
+  if options.stats { io.print_error(report.statistics(outcomes)) }
   if outcomes.all(outcome => outcome.ends.is_empty()) {
-    fail Failure.no_route(
-      outcomes.map(outcome => outcome.last_step).max() else panic("a thread ran")
-    )
+    last_step = outcomes.map(outcome => outcome.last_step).max() else panic("a thread ran")
+    fail Failure.no_route(last_step)
   }
 
-  io.write_stdout(report.route_table(model.survey, outcomes)) catch e {
+  estimates = estimate.each_step(outcomes, steps)
+  if report.warning(estimates) is some(warning) { io.print_error("track: {warning}") }
+  io.write_stdout(report.route_table(model.survey, estimates)) catch e {
     fail Failure.lost_output("{e}")
   }
 }

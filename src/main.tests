@@ -57,6 +57,21 @@ test "the smallest pool holds one route" with scenarios {
   })
 }
 
+test "it warns of estimates that rest on few routes, and says how the pool was used"
+    with scenarios {
+  resting = "steps 2\nspeed 0\nstart 0 0\nmap\n."
+  with_tool(() => {
+    expect run_command("-n 20 -p 100", input: resting).stderr == ""
+    expect run_command("-n 500 -p 3 --stats", input: resting).stderr.lines() == [
+      "threads: 1",
+      "slots used: 3 of 3",
+      "largest multiplicity moved: 500",
+      "surviving routes: 1",
+      "track: too few routes survived to trust 2 steps: raise --guesses and --pool",
+    ]
+  })
+}
+
 test "it says where every route died, and prints no estimate" with scenarios {
   with_tool(() => {
     result = run_command("-n 1000 -p 5000", input: corridor.replace("...", ".#."))

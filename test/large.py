@@ -3,6 +3,7 @@
 import math
 import os
 import random
+import resource
 import subprocess
 import sys
 
@@ -78,6 +79,10 @@ def main():
     route = make_route(rng, rocks)
     write_survey("survey", rng, rocks, route)
     check([], rocks, route)
+
+    # However many guesses there are, the pool sets the memory. 4,000,000 slots are 64 MB.
+    check(["--guesses", "1000000000"], rocks, route)
+    assert resource.getrusage(resource.RUSAGE_CHILDREN).ru_maxrss < 400_000
 
 
 main()
