@@ -4,6 +4,7 @@ import cores
 import io
 import system
 import ./cascade { Share }
+import ./chart
 import ./estimate
 import ./model { Model }
 import ./pool { SlotCount }
@@ -21,6 +22,7 @@ data Options {
   pool: SlotCount = 4_000_000,    // the most positions to hold, for particles and their ancestors
   threads: ThreadCount?,          // the most threads to use, which is otherwise one for each core
   seed: Int = 1,                  // where the random numbers start
+  map: Bool,                      // also draw where the animal spent its time
   stats: Bool,                    // say on standard error how the pool was used
 }
 
@@ -56,9 +58,9 @@ fn run(options: Options) fails Failure {
 
   estimates = estimate.each_step(outcomes, steps)
   if report.warning(estimates) is some(warning) { io.print_error("track: {warning}") }
-  io.write_stdout(report.route_table(model.survey, estimates)) catch e {
-    fail Failure.lost_output("{e}")
-  }
+  var output = report.route_table(model.survey, estimates)
+  if options.map { output.add("\n{chart.draw(model.survey, outcomes)}") }
+  io.write_stdout(output) catch e { fail Failure.lost_output("{e}") }
 }
 
 fn report_error(exit_code: u8, message: Str) -> u8 {

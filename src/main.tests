@@ -43,6 +43,25 @@ test "it finds the only possible route, from a file or standard input" with scen
   })
 }
 
+test "--map draws the route after the table" with scenarios {
+  // Five eighths of the time is spent at the start, and the rest beside it.
+  pen = "steps 3\nspeed 1\nstart 0 0\nreceiver far 3 0 1\nmap\n..#.\n###."
+  with_tool(() => {
+    lines = run_command("-n 1000 -p 50000 --map", input: pen).stdout.lines()
+    expect lines.size == 9 and lines[5..8] == ["", "S+#R", "###."]
+  })
+}
+
+const oryx: [u8] = embed "../examples/oryx.txt"
+
+test "the example's oryx goes south of the mesa" with scenarios {
+  with_tool(() => {
+    rows = locations(run_command("-n 5000 -p 200000", input: oryx))
+    step_12 = rows[13].words().list()
+    expect step_12[2].to_int() is some(y) and y > 10
+  })
+}
+
 test "the smallest pool holds one route" with scenarios {
   resting = "steps 1\nspeed 0\nstart 1 0\nreceiver den 0 0 2\nheard 1 den\nmap\n#."
   with_tool(() => {
