@@ -76,6 +76,10 @@ fn moves_for(multiplicity: Multiplicity, bundle_size: Multiplicity) -> Int {
   max(multiplicity / bundle_size, 1)
 }
 
+spec fn guess_count(particles: [Particle]) -> Int {
+  particles.sum(particle => particle.multiplicity)
+}
+
 // Returns a size of bundle with which the particles make at most `max_moves` moves in all. If there
 // are too many particles for that, it folds some of those that are smaller than a bundle.
 pub fn make_room(
@@ -85,6 +89,7 @@ pub fn make_room(
   edit rng: Rng,
 ) -> Multiplicity {
   require max_moves >= 1
+  claim guess_count(particles) == guess_count(old particles)
 
   guesses = particles.sum(particle => particle.multiplicity)
   if guesses <= max_moves { return 1 }
@@ -95,6 +100,8 @@ pub fn make_room(
   var excess = particles.sum(particle => moves_for(particle.multiplicity, bundle_size)) - max_moves
   var small: Particle? = none
   for at in reverse 0..particles.size {
+    invariant guess_count(particles) + (small?.multiplicity else 0) == guesses
+
     if excess <= 0 { break }
     if particles[at].multiplicity >= bundle_size { continue }
 

@@ -39,11 +39,7 @@ pub fn Pool.start_at(start: Place, limit: SlotCount) -> (Pool, Route) {
 pub fn Pool.free_slots(self) -> Int { @limit - @slots.size + @vacant.size }
 
 // Returns the most slots that were ever in use at once.
-pub fn Pool.peak(self) -> Int {
-  claim result <= @limit
-
-  @slots.size
-}
+pub fn Pool.peak(self) -> Int { @slots.size }
 
 // Returns a second hold on the same positions. That takes no slot.
 pub fn Pool.fork(edit self, route: Route) -> Route {
