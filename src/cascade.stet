@@ -82,7 +82,7 @@ fn Cascade.advance_to(edit self, step: Int, model: Model) {
   @rescale_weights()
   var leg = Leg {
     observation: model.observation(step),
-    lure: Lure.at(model.survey, step),
+    lure: model.lure(step),
     average: RunningAverage.at(step, @log_unit),
     launched_per_guess: F64(@guesses) / F64(@waiting.sum(particle => particle.multiplicity)),
   }

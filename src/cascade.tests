@@ -108,3 +108,11 @@ test "routes reach a far receiver after a long silence" {
   outcome = run_alone(Model(survey.parse(text)), Share { guesses: 2000, slots: 200_000 }, 1)
   expect not outcome.ends.is_empty()
 }
+
+test "routes find the long way around a wall, though it leads away from the receiver" {
+  side = ".".repeat(30)
+  rows = "{side}#{side}\n".repeat(60) + "{side}.{side}\n".repeat(20)
+  text = "steps 100\nspeed 4\nstart 25 5\nreceiver a 35 5 3\nheard 100 a\nmap\n{rows}"
+  outcome = run_alone(Model(survey.parse(text)), Share { guesses: 2000, slots: 200_000 }, 1)
+  expect not outcome.ends.is_empty()
+}

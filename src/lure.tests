@@ -1,7 +1,8 @@
 fn along_a_row(step: Int, x: u16) -> F64 {
   row = ".".repeat(1000)
   text = "steps 9\nspeed 2\nstart 0 0\nreceiver a 5 0 1\nheard 8 a\nmap\n{row}"
-  Lure.at(survey.parse(text), step).promise(Place { x, y: 0 })
+  known = survey.parse(text)
+  Lures(known).at(known, step).promise(Place { x, y: 0 })
 }
 
 test "a place's promise falls with its distance, and faster as the detection nears" {

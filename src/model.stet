@@ -1,5 +1,6 @@
 // How the animal moves, and how likely the receivers are to hear it.
 import random { Rng }
+import ./lure { Lure, Lures }
 import ./survey { Receiver, Speed, Survey }
 import ./terrain { Place }
 
@@ -11,7 +12,7 @@ const best_chance = 0.9
 const tries_per_move = 32
 
 // `silence` has, for each cell, the chance that no receiver hears an animal that's there.
-pub type Model { pub readonly survey: Survey, silence: List<F64> }
+pub type Model { pub readonly survey: Survey, lures: Lures, silence: List<F64> }
 
 // What the receivers reported at one step. Those that aren't listed heard nothing.
 pub type Observation { heard: List<Receiver> }
@@ -20,17 +21,12 @@ pub fn Model.new(take survey: Survey) -> Model {
   ground = survey.terrain
   var silence = List.filled(ground.width * ground.height, 1.0)
   for receiver in survey.receivers {
-    reach = min(receiver.range, F64(terrain.max_side)).to_int() else panic("a range is a number")
-    center = receiver.place
-    for y in max(center.y - reach, 0)..min(center.y + reach + 1, ground.height) {
-      for x in max(center.x - reach, 0)..min(center.x + reach + 1, ground.width) {
-        place = Place { x: u16(x), y: u16(y) }
-        silence[ground.index_of(place)] *= 1.0 - chance_heard(receiver, place)
-      }
-    }
+    ground.area_around(receiver.place, receiver.range).each_place(place => {
+      silence[ground.index_of(place)] *= 1.0 - chance_heard(receiver, place)
+    })
   }
 
-  Model { survey, silence }
+  Model { lures: Lures(survey), survey, silence }
 }
 
 fn chance_heard(receiver: Receiver, place: Place) -> F64 {
@@ -42,6 +38,8 @@ fn chance_heard(receiver: Receiver, place: Place) -> F64 {
 pub fn Model.observation(self, step: Int) -> Observation {
   Observation { heard: @survey.heard_at(step) }
 }
+
+pub fn Model.lure(self, step: Int) -> Lure { @lures.at(@survey, step) }
 
 // Returns the chance of this observation, if the animal is at this place.
 pub inline fn Model.likelihood(self, observation: Observation, place: Place) -> F64 {

@@ -58,6 +58,31 @@ pub fn Terrain.place_at(self, x: Int, y: Int) -> Place? {
   if 0 <= x < @width and 0 <= y < @height { Place { x: u16(x), y: u16(y) } } else { none }
 }
 
+// A rectangle of cells.
+pub type Area { left: Int, top: Int, width: Size, height: Size }
+
+// Returns the part of the map that's within `reach` columns and rows of a place.
+pub fn Terrain.area_around(self, center: Place, reach: F64) -> Area {
+  cells = min(reach, F64(max_side)).to_int(0, max_side) else panic("a reach isn't negative")
+  (left, top) = (max(center.x - cells, 0), max(center.y - cells, 0))
+  (right, bottom) = (min(center.x + cells + 1, @width), min(center.y + cells + 1, @height))
+  Area { left, top, width: right - left, height: bottom - top }
+}
+
+pub fn Area.size(self) -> Int { @width * @height }
+
+// Returns the cell's position in a list that has the area's cells row by row, if it's one of them.
+pub inline fn Area.index_of(self, place: Place) -> Int? {
+  (column, row) = (place.x - @left, place.y - @top)
+  if 0 <= column < @width and 0 <= row < @height { row * @width + column } else { none }
+}
+
+pub fn Area.each_place(self, visit: fn(Place)) {
+  for y in @top..@top + @height {
+    for x in @left..@left + @width { visit(Place { x: u16(x), y: u16(y) }) }
+  }
+}
+
 pub fn Terrain.is_open(self, place: Place) -> Bool { @clearance[@index_of(place)] > 0 }
 
 // Whether the line between the centers of two cells stays off impassable ground. Even touching a
