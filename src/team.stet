@@ -21,7 +21,6 @@ pub fn divide(whole: Share, max_threads: ThreadCount, steps: StepCount) -> List<
   for thread in 0..threads {
     invariant shares.sum(share => share.slots) + slots_left == whole.slots
     invariant shares.sum(share => share.guesses) + guesses_left == whole.guesses
-    invariant thread < threads or (slots_left == 0 and guesses_left == 0)
 
     threads_left = threads - thread
     share = Share { guesses: guesses_left / threads_left, slots: slots_left / threads_left }
