@@ -12,3 +12,12 @@
 4. An ancestor's position is freed when no surviving route uses it, and never before.
 5. No thread waits for another to reach an observation.
 6. The answer is fair: neither a full pool nor the order of the threads favors one route over another.
+
+## Other rules
+- Positions that a step leaves unused are freed together at the end of that step, before the next one counts its room.
+- The running average is per guess launched, so that the number of guesses stays near `--guesses`. A particle above it has the nearest whole number of offspring. One below it either dies or is raised to it.
+- Fewer threads run than were asked for if there are fewer cores, or if each couldn't have a guess and room for a whole route.
+- If no route survives, nothing is printed on standard output, and the message names the step where the last one died.
+- A survey's lines can come in any order before `map`. A repeated detection counts once, and any other repeat is refused.
+- A receiver may stand on impassable ground, and rock doesn't block a signal. The start has to be on open ground.
+- A map has at most 65,535 rows and columns, which is also the highest speed.
