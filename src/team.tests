@@ -38,3 +38,18 @@ test "a thread can finish before another has started, and its averages then guid
     expect second.last_step == 3 and second.ends.is_empty()
   }
 }
+
+// This is small so that the simulation can try many orders.
+test "in any order, threads in a tight pool end with whole routes and no slot astray" {
+  model = Model(survey.parse("steps 3\nspeed 1\nstart 0 0\nreceiver a 1 0 2\nheard 2 a\nmap\n..#."))
+  simulate(only: [], () => {
+    outcomes = run(model, Share { guesses: 60, slots: 36 }, 3, 1)
+    var positions = 0
+    estimate.trace_back(outcomes, 3, (_, sightings) => {
+      positions += sightings.size
+      expect not sightings.is_empty() and sightings.all(each => each.place.x < 2)
+    })
+
+    expect outcomes.sum(outcome => outcome.pool.free_slots()) == 36 - positions
+  })
+}
