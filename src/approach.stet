@@ -2,47 +2,68 @@
 import ./survey { Receiver }
 import ./terrain { Area, Place, Terrain }
 
-const neighbors = [(-1, 0), (1, 0), (0, -1), (0, 1), (-1, -1), (1, -1), (-1, 1), (1, 1)]
+// Marks the cells that a walk can't enter, while they're being measured. No walk is shorter.
+const barred: F32 = -1.0
 
 // Has a distance for each cell of a rectangle around the receiver, row by row.
 pub type Approach { area: Area, distances: List<F32> }
 
-// Measures at least the walks that are up to `max_walk` cells long, and end within the range. Rock
-// doesn't block a signal, so from there on the distance is that of a straight line.
-pub fn Approach.to(receiver: Receiver, max_walk: Int, ground: Terrain) -> Approach {
-  area = ground.area_around(receiver.place, receiver.range + F64(max_walk))
-  var approach = Approach { area, distances: List.filled(area.size(), F32.infinity()) }
-  var improved = Deque<Place>()
-  ground.area_around(receiver.place, receiver.range).each_place(place => {
-    distance = F64(receiver.place.squared_distance(place)).sqrt()
-    if distance < receiver.range
-        and ground.is_open(place)
-        and approach.improve(place, F32(distance)) {
-      improved.push_back(place)
+// Measures the walks that stay in an area and end within the receiver's range, which the area has
+// to cover. Rock doesn't block a signal, so from there on the distance is that of a straight line.
+pub fn Approach.to(receiver: Receiver, inside: Area, ground: Terrain) -> Approach {
+  area = inside.with_border(1)  // The border is barred, so a walk needn't test for the edge.
+  var distances = List.filled(area.size(), barred), improved = Deque<Int>()
+  inside.each_place(place => {
+    if not ground.is_open(place) { return }
+    at = area.index_of(place) else panic("the border only adds cells")
+    distances[at] = F32.infinity()
+    if receiver.can_hear(place) {
+      distances[at] = F32(receiver.place.distance(place))
+      improved.push_back(at)
     }
   })
 
   // The strides are so alike in length that a plain queue seldom visits a cell twice.
   while improved.pop_front() is some(from) {
-    so_far = approach.distance(from)
-    for (dx, dy) in neighbors {
-      to = ground.place_at(from.x + dx, from.y + dy) else continue
-      stride: F32 = if dx == 0 or dy == 0 { 1.0 } else { 1.4142135 }
-      if ground.is_clear(from, to) and approach.improve(to, so_far + stride) {
-        improved.push_back(to)
-      }
+    (straight, diagonal) = (distances[from] + 1.0, distances[from] + 1.4142135)
+    (above, below) = (from - area.width, from + area.width)
+    left = stride(from - 1, straight, edit distances, edit improved)
+    right = stride(from + 1, straight, edit distances, edit improved)
+    up = stride(above, straight, edit distances, edit improved)
+    down = stride(below, straight, edit distances, edit improved)
+    if up and left {
+      _ = stride(above - 1, diagonal, edit distances, edit improved)
+    }
+
+    if up and right {
+      _ = stride(above + 1, diagonal, edit distances, edit improved)
+    }
+
+    if down and left {
+      _ = stride(below - 1, diagonal, edit distances, edit improved)
+    }
+
+    if down and right {
+      _ = stride(below + 1, diagonal, edit distances, edit improved)
     }
   }
 
-  approach
+  for edit distance in distances {
+    distance = if distance == barred { F32.infinity() } else { distance }
+  }
+
+  Approach { area, distances }
 }
 
-// Returns whether the place is in the area, and this is its shortest distance yet.
-fn Approach.improve(edit self, place: Place, distance: F32) -> Bool {
-  at = @area.index_of(place) else return false
-  if distance >= @distances[at] { return false }
-  @distances[at] = distance
-  true
+// Notes the distance to a cell, if it's the shortest yet. Returns whether the cell can be entered.
+inline fn stride(to: Int, distance: F32, edit distances: [F32], edit improved: Deque<Int>) -> Bool {
+  shortest = distances[to]
+  if distance < shortest {
+    distances[to] = distance
+    improved.push_back(to)
+  }
+
+  shortest > barred
 }
 
 // Returns infinity if no walk was found.

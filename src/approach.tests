@@ -10,9 +10,10 @@ const hook = """
   ....#.
   """
 
-fn walk(receiver: Int, max_walk: Int, x: u16, y: u16) -> F32 {
+fn walk(receiver: Int, margin: F64, x: u16, y: u16) -> F32 {
   known = survey.parse(hook)
-  Approach.to(known.receivers[receiver], max_walk, known.terrain).distance(Place { x, y })
+  area = known.area_near(receiver, margin)
+  Approach.to(known.receivers[receiver], area, known.terrain).distance(Place { x, y })
 }
 
 test "a walk goes around rock, and doesn't cut its corners" {

@@ -4,57 +4,135 @@
 // all die there. So a particle's weight is multiplied by its *promise*, a rough chance that it will
 // get there in time. Each move divides the last promise out again, and after the last detection
 // every promise is 1. So a poor promise wastes effort, but doesn't make the answer unfair.
+//
+// A promise goes by the straight line to the receiver, which needs no table, unless rock makes the
+// walk much longer than that.
 import parallel
 import ./approach { Approach }
 import ./survey { Receiver, Survey }
-import ./terrain { Place }
+import ./terrain { Area, Place }
 
 // A promise is never less than e to this power, so that it's safe to divide by.
 const least_exponent = -300.0
 
-// Has the approach to each receiver that a lure leads to, by its name.
-pub type Lures { approaches: Map<Text, Approach> }
+// A walk goes in only eight directions, so even in the open it can be this much longer than a line.
+const zigzag = 1.083
 
-// A bell curve over the walk to a receiver. With no receiver ahead, it's flat.
-pub type Lure { approach: read Approach?, sharpness: F64 }
+// Has the approach to each receiver that some trip has to make a detour to.
+pub type Lures { approaches: Map<Int, Approach>, detours: Set<Trip> }
+
+// The way from one detection's receiver, or else the start, to the next one's, `wait` steps later.
+data Trip { from: Int?, to: Int, wait: Int }
+
+// A bell curve over the distance to a place. With no receiver ahead, it's flat.
+pub type Lure { center: Place, sharpness: F64 = 0.0, approach: read Approach? = none }
 
 pub fn Lures.new(survey: Survey) -> Lures {
-  var longest_waits = Map<Text, Int>(), step = 0
-  while survey.next_heard_after(step) is some(next) {
-    edit longest = longest_waits.get_or_insert(target_at(survey, next).name, 0)
-    longest = max(longest, next - step)
-    step = next
+  var trips = Set<Trip>(), step = 0
+  while trip_at(survey, step) is some(trip) {
+    trips.add(trip)
+    step += trip.wait
   }
 
-  targets = survey.receivers.filter(receiver => longest_waits.has(receiver.name))
-  approaches = parallel.map(targets, receiver => {
-    wait = longest_waits.get(receiver.name) else panic("a target has a wait")
-    (copy receiver.name, Approach.to(receiver, wait * survey.speed, survey.terrain))
-  })
+  by_target = trips.keys().group_by(trip => trip.to).values()
+  var lures = Lures { approaches: Map(), detours: Set() }
+  for found in take parallel.map(by_target, group => find_detours(group, survey)) {
+    (detours, approach) = take found else continue
+    lures.approaches[detours[0].to] = approach
+    lures.detours.extend(detours)
+  }
 
-  Lures { approaches: Map.of_pairs(approaches) }
+  lures
 }
 
-// Of the receivers that heard the tag, the one with the shortest range says most about where it
-// was.
-fn target_at(survey: Survey, step: Int) -> Receiver {
-  survey.heard_at(step).min_by(receiver => receiver.range) else panic("a receiver heard it")
+// Returns the trip that the animal is on as it leaves this step.
+fn trip_at(survey: Survey, step: Int) -> Trip? {
+  next = try survey.next_heard_after(step)
+  last = survey.last_heard_by(step)
+  Trip {
+    from: last.map(heard => survey.keenest_at(heard)),
+    to: survey.keenest_at(next),
+    wait: next - (last else 0),
+  }
+}
+
+// Returns the standard deviation, along each axis, of where an animal is `wait` steps before a
+// receiver hears it. A point in a disc has a variance of a quarter of its squared radius, and the
+// variances add up. Half a cell on each radius allows for the grid.
+fn spread(receiver: Receiver, wait: Int, survey: Survey) -> F64 {
+  (F64(wait) * (F64(survey.speed) + 0.5).powi(2) + (receiver.range + 0.5).powi(2)).sqrt() / 2.0
+}
+
+fn Trip.spread(self, survey: Survey) -> F64 { spread(survey.receivers[@to], @wait, survey) }
+
+// Returns the cells that the trip could start from, and those within a margin of them.
+fn Trip.origin(self, margin: F64, survey: Survey) -> Area {
+  from = @from else return survey.terrain.area_around(survey.start, margin)
+  survey.area_near(from, margin)
+}
+
+// Returns the area that most of the trip's routes stay in.
+fn Trip.corridor(self, survey: Survey) -> Area {
+  margin = min(@spread(survey), F64((@wait - 1) * survey.speed))
+  @origin(margin, survey).joined(survey.area_near(@to, margin))
+}
+
+// Of some trips to one receiver, returns any that have to go around rock, and an approach for them.
+fn find_detours(trips: [Trip], survey: Survey) -> (List<Trip>, Approach)? {
+  target = trips[0].to
+  var corridors = trips[0].corridor(survey)
+  for trip in trips { corridors = corridors.joined(trip.corridor(survey)) }
+  nearby = Approach.to(survey.receivers[target], corridors, survey.terrain)
+
+  detours = trips.filter(trip => not trip.is_direct(nearby, survey))
+  reach = try detours.map(trip => trip.reach(nearby, survey)).max_by(cells => cells)
+  (detours, Approach.to(survey.receivers[target], survey.area_near(target, reach), survey.terrain))
+}
+
+// Whether the walk is close to a straight line from nearly all of the origin and of the corridor.
+fn Trip.is_direct(self, approach: Approach, survey: Survey) -> Bool {
+  center = survey.receivers[@to].place
+  slack = @spread(survey) / 2.0
+  [@origin(0.0, survey), @corridor(survey)].all(area => {
+    var open = 0, roundabout = 0
+    area.each_place(place => {
+      if not survey.terrain.is_open(place) { return }
+      open += 1
+      roundabout += Int(F64(approach.distance(place)) > zigzag * center.distance(place) + slack)
+    })
+
+    roundabout * 10 <= open
+  })
+}
+
+// Returns how far beyond the receiver's range the trip needs walks to be measured. If the whole
+// origin has one, then four spreads further out a place has next to no promise.
+fn Trip.reach(self, approach: Approach, survey: Survey) -> F64 {
+  var longest_walk: F32 = 0.0
+  @origin(0.0, survey).each_place(place => {
+    if survey.terrain.is_open(place) { longest_walk = max(longest_walk, approach.distance(place)) }
+  })
+
+  min(F64(longest_walk) + 4.0 * @spread(survey), F64(@wait * survey.speed))
 }
 
 pub fn Lures.at(self, survey: Survey, step: Int) -> Lure {
-  next = survey.next_heard_after(step) else return Lure { approach: none, sharpness: 0.0 }
-  receiver = target_at(survey, next)
-  approach = @approaches.get(receiver.name) else panic("every target has an approach")
-
-  // Along each axis, a point in a disc has a variance of a quarter of its squared radius, and the
-  // variances add up. Half a cell on each radius allows for the grid.
-  wandering = F64(next - step) * (F64(survey.speed) + 0.5).powi(2)
-  variance = (wandering + (receiver.range + 0.5).powi(2)) / 4.0
-  Lure { approach, sharpness: 0.5 / variance }
+  next = survey.next_heard_after(step) else return Lure { center: survey.start }
+  trip = trip_at(survey, step) else panic("a detection is ahead")
+  receiver = survey.receivers[trip.to]
+  Lure {
+    center: receiver.place,
+    sharpness: 0.5 / spread(receiver, next - step, survey).powi(2),
+    approach: if @detours.has(trip) { @approaches.get(trip.to) } else { none },
+  }
 }
 
 pub inline fn Lure.promise(self, place: Place) -> F64 {
-  approach = @approach else return 1.0
-  distance = F64(approach.distance(place))
-  max(-@sharpness * distance * distance, least_exponent).exp()
+  squared_distance = if @approach is some(approach) {
+    F64(approach.distance(place)).powi(2)
+  } else {
+    F64(@center.squared_distance(place))
+  }
+
+  max(-@sharpness * squared_distance, least_exponent).exp()
 }

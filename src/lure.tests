@@ -16,3 +16,20 @@ test "even a hopeless place has some promise" { expect along_a_row(7, 999) > 0.0
 test "from the last detection on, no place is favored" {
   expect along_a_row(each(8, 9), each(0, 5, 999)) == 1.0
 }
+
+// The receiver is 20 cells from the start, with a wall of this length halfway between them.
+fn walled(length: Size) -> Survey {
+  side = ".".repeat(30)
+  open_rows = "{side}.{side}\n".repeat(50 - length / 2)
+  rows = open_rows + "{side}#{side}\n".repeat(length) + open_rows
+  survey.parse("steps 60\nspeed 4\nstart 20 50\nreceiver a 40 50 3\nheard 60 a\nmap\n{rows}")
+}
+
+test "a lure leads around a long wall, and ignores a boulder" {
+  length = each(0, 4, 36, 90)
+  known = walled(length)
+  lures = Lures(known)
+  lure = lures.at(known, 30)
+  (behind, in_front) = (lure.promise(Place { x: 25, y: 50 }), lure.promise(Place { x: 55, y: 50 }))
+  expect if length <= 4 { behind == in_front } else { behind < in_front / 10.0 }
+}

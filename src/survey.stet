@@ -1,5 +1,5 @@
 // What the rangers know, and the file that they write it in. README.md describes the format.
-import ./terrain { Place, Side, Terrain }
+import ./terrain { Area, Place, Side, Terrain }
 
 // No move could be longer than a map's side.
 pub type Speed = Int where 0 <= it <= terrain.max_side
@@ -50,16 +50,41 @@ Invalid is Shown {
   }
 }
 
+pub fn Receiver.can_hear(self, place: Place) -> Bool { @place.distance(place) < @range }
+
+// Returns the part of the map that a receiver's range covers, with a margin.
+pub fn Survey.area_near(self, receiver: Int, margin: F64) -> Area {
+  @terrain.area_around(@receivers[receiver].place, @receivers[receiver].range + margin)
+}
+
+fn Survey.detections_by(self, step: Int) -> Int {
+  @detections.partition_point(detection => detection.step <= step)
+}
+
+fn Survey.detections_at(self, step: Int) -> [Detection] {
+  @detections[@detections_by(step - 1)..@detections_by(step)]
+}
+
 // Returns the receivers that heard the tag at this step.
 pub fn Survey.heard_at(self, step: Int) -> List<Receiver> {
-  first = @detections.partition_point(detection => detection.step < step)
-  end = @detections.partition_point(detection => detection.step <= step)
-  @detections[first..end].map(detection => @receivers[detection.receiver])
+  @detections_at(step).map(detection => @receivers[detection.receiver])
+}
+
+// Of the receivers that heard the tag, the one with the shortest range says most about where it
+// was. Returns its position in `receivers`.
+pub fn Survey.keenest_at(self, step: Int) -> Int {
+  @detections_at(step).min_by(detection => @receivers[detection.receiver].range)?.receiver
+    else panic("a receiver heard it")
 }
 
 // Returns the first step after this one at which the tag was heard.
 pub fn Survey.next_heard_after(self, step: Int) -> Int? {
-  @detections.get(@detections.partition_point(detection => detection.step <= step))?.step
+  @detections.get(@detections_by(step))?.step
+}
+
+// Returns the last step at which the tag was heard, up to and including this one.
+pub fn Survey.last_heard_by(self, step: Int) -> Int? {
+  @detections.get(@detections_by(step) - 1)?.step
 }
 
 pub fn parse(input: [u8]) -> Survey fails Invalid {

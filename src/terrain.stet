@@ -18,6 +18,8 @@ pub fn Place.squared_distance(self, other: Place) -> Int {
   dx * dx + dy * dy
 }
 
+pub fn Place.distance(self, other: Place) -> F64 { F64(@squared_distance(other)).sqrt() }
+
 // `is_open` has the cells row by row.
 pub fn Terrain.new(width: Side, height: Side, is_open: [Bool]) -> Terrain {
   require is_open.size == width * height
@@ -59,7 +61,7 @@ pub fn Terrain.place_at(self, x: Int, y: Int) -> Place? {
 }
 
 // A rectangle of cells.
-pub type Area { left: Int, top: Int, width: Size, height: Size }
+pub type Area { left: Int, top: Int, pub readonly width: Size, height: Size }
 
 // Returns the part of the map that's within `reach` columns and rows of a place.
 pub fn Terrain.area_around(self, center: Place, reach: F64) -> Area {
@@ -71,13 +73,31 @@ pub fn Terrain.area_around(self, center: Place, reach: F64) -> Area {
 
 pub fn Area.size(self) -> Int { @width * @height }
 
+// Returns the smallest area that covers both.
+pub fn Area.joined(self, other: Area) -> Area {
+  (left, top) = (min(@left, other.left), min(@top, other.top))
+  right = max(@left + @width, other.left + other.width)
+  bottom = max(@top + @height, other.top + other.height)
+  Area { left, top, width: right - left, height: bottom - top }
+}
+
+// The border may be off the map.
+pub fn Area.with_border(self, cells: Size) -> Area {
+  Area {
+    left: @left - cells,
+    top: @top - cells,
+    width: @width + 2 * cells,
+    height: @height + 2 * cells,
+  }
+}
+
 // Returns the cell's position in a list that has the area's cells row by row, if it's one of them.
 pub inline fn Area.index_of(self, place: Place) -> Int? {
   (column, row) = (place.x - @left, place.y - @top)
   if 0 <= column < @width and 0 <= row < @height { row * @width + column } else { none }
 }
 
-pub fn Area.each_place(self, visit: fn(Place)) {
+pub inline fn Area.each_place(self, visit: fn(Place)) {
   for y in @top..@top + @height {
     for x in @left..@left + @width { visit(Place { x: u16(x), y: u16(y) }) }
   }
