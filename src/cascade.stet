@@ -1,14 +1,21 @@
 // One thread's part of the particle cascade.
 //
-// The thread has its own particles and its own share of the pool, and advances the ones that are
-// furthest behind. Each decides its fate the moment it reaches an observation, from the running
-// average there, wherever the other threads have got to.
+// The thread has its own particles and its own share of the pool, and advances them a batch at a
+// time. Each decides its fate the moment its batch reaches an observation, from the running average
+// there, wherever the other threads have got to.
 import random { Rng }
-import ./average { RunningAverage }
-import ./lure { Lure }
-import ./model { Model, Observation }
-import ./particle { Multiplicity, Particle }
-import ./pool { Pool, Position, SlotCount }
+import ./average { RunningAverage, Totals }
+import ./fate
+import ./model { Leg, Model }
+import ./pool { Pool, SlotCount }
+import ./swarm { Multiplicity, Picks, Swarm }
+import ./terrain { Place }
+
+// A batch is small enough for the fastest cache.
+const batch_size = 512
+
+// A thread's weights are F32s, in a unit that's kept within this many doublings of the average.
+const max_drift = 16
 
 // A step uses at most one in this many of the free slots, so that as the pool fills up the
 // particles are thinned out gradually, and not all at once.
@@ -27,111 +34,118 @@ pub data Outcome {
   largest_multiplicity: Multiplicity,
 }
 
-pub data Weighted { position: Position, weight: F64 }
+pub data Weighted { slot: u32, weight: F64 }
 
+// The swarm's weights are in units of 2^exponent. `origins` and `scores` are for one batch.
 type Cascade {
   guesses: Multiplicity,
   pool: Pool,
   rng: Rng,
-  waiting: List<Particle>,
-  arrived: List<Particle> = [],
-  log_unit: F64 = 0.0,
+  swarm: Swarm,
+  exponent: Int = 0,
   largest_multiplicity: Multiplicity = 1,
+  picks: Picks = Picks {},
+  origins: List<Place> = List.filled(batch_size, Place { x: 0, y: 0 }),
+  scores: List<F32> = List.filled(batch_size, F32(0)),
 }
-
-// The way from one observation to the next. The waiting guesses together stand for all of those
-// that the thread launched, and `launched_per_guess` is each one's part.
-type Leg { observation: Observation, lure: Lure, average: RunningAverage, launched_per_guess: F64 }
 
 pub fn run(model: Model, share: Share, take rng: Rng) -> Outcome {
   require share.slots > model.survey.steps  // There has to be room for one whole route.
 
-  start = model.survey.start
-  (pool, route) = Pool.start_at(start, share.slots)
-  first = Particle {
-    route,
-    place: start,
-    multiplicity: share.guesses,
-    weight: F64(share.guesses),
-    promise: 1.0,
+  var cascade = Cascade {
+    guesses: share.guesses,
+    pool: Pool(model.survey.start, share.slots),
+    rng,
+    swarm: Swarm(model.survey.start, pool.root, u32(share.guesses)),
   }
 
-  var cascade = Cascade { guesses: share.guesses, pool, rng, waiting: [first] }, step = 0
-  while step < model.survey.steps and not cascade.waiting.is_empty() {
+  var step = 0, survivors = 1
+  while step < model.survey.steps and survivors > 0 {
+    max_moves = cascade.make_room(model.survey.steps - step)
     step += 1
-    cascade.advance_to(step, model)
+    cascade.advance_to(step, max_moves, model)
+    survivors = cascade.record_survivors()
   }
 
   Outcome {
-    ends: cascade.waiting.map(particle => {
-      Weighted { position: particle.route.last_position(), weight: particle.weight }
+    ends: cascade.picks.sources[..survivors].map(at => {
+      Weighted { slot: cascade.swarm.anchors[at], weight: cascade.swarm.whole_weight(at) }
     }),
-    log_unit: cascade.log_unit,
+    log_unit: F64(cascade.exponent) * F64(2).ln(),
     last_step: step,
     largest_multiplicity: cascade.largest_multiplicity,
     pool: take cascade.pool,
   }
 }
 
-fn Cascade.advance_to(edit self, step: Int, model: Model) {
-  // Each move takes at most one slot. If none is free, every particle is folded into one, whose
-  // route is then all that's in the pool, and is too short to fill it.
-  max_moves = max(@pool.free_slots() / min(model.survey.steps - step + 1, steps_of_headroom), 1)
-  bundle_size = particle.make_room(edit @waiting, max_moves, edit @pool, edit @rng)
+// Returns how many particles there's room to move. If there's none, every particle is folded into
+// one, whose route is then all that's in the pool, and is too short to fill it.
+fn Cascade.make_room(edit self, steps_left: Int) -> Int {
+  max_moves = @pool.free_slots() / min(steps_left, steps_of_headroom)
+  if max_moves > 0 { return max_moves }
+  _ = @swarm.regroup(1, edit @picks, edit @rng)
+  @pool.keep_only(@swarm.anchors[0])
+  1
+}
 
-  @rescale_weights()
-  var leg = Leg {
-    observation: model.observation(step),
-    lure: model.lure(step),
-    average: RunningAverage.at(step, @log_unit),
-    launched_per_guess: F64(@guesses) / F64(@waiting.sum(particle => particle.multiplicity)),
-  }
+// Adds the survivors' latest positions to the pool, and returns how many survivors there are.
+fn Cascade.record_survivors(edit self) -> Size {
+  count = @swarm.pick_living(edit @picks.sources)
+  @pool.extend(@picks.sources[..count], @swarm.places, edit @swarm.anchors)
+  count
+}
 
-  // The order has to be random. Otherwise the same families would always arrive first, when the
-  // average knows least, and the weak among them would never die.
-  while not @waiting.is_empty() {
-    var particle = @waiting.swap_remove(@rng.below(@waiting.size))
-    while particle.multiplicity >= 2 * bundle_size {
-      bundle = particle.split_off(bundle_size, edit @pool)
-      @move(bundle, edit leg, model)
+// Moves the particles to an observation, where each has offspring or dies.
+fn Cascade.advance_to(edit self, step: Int, max_moves: Int, model: Model) {
+  // The guesses together stand for all of those that the thread launched.
+  launched_per_guess = F64(@guesses) / F64(@swarm.regroup(max_moves, edit @picks, edit @rng))
+  leg = model.leg(step)
+  last_exponent = @exponent
+  var average = RunningAverage.at(step)
+  for first in 0..@swarm.size() by batch_size {
+    end = min(first + batch_size, @swarm.size())
+    batch = swarm.census(@swarm.multiplicities[first..end])
+    @largest_multiplicity = max(@largest_multiplicity, batch.largest_multiplicity)
+    weighed = @move(first, end, leg, model)
+    totals = average.add(Totals {
+      weight: weighed.weight,
+      exponent: last_exponent + weighed.exponent,
+      guesses: F64(batch.guesses) * launched_per_guess,
+    })
+
+    if weighed.weight == 0.0 {
+      @swarm.multiplicities[first..end].fill(0)
+      continue
     }
 
-    @move(particle, edit leg, model)
+    @keep_unit_near(totals.magnitude(), first)
+    fate.branch(
+      @scores[..end - first],
+      totals.average(last_exponent + weighed.exponent),
+      F32(totals.average(@exponent)),
+      u32.wrap(@rng.next()),
+      edit @swarm.multiplicities[first..end],
+      edit @swarm.weights[first..end],
+    )
   }
 
-  leg.average.report()
-  @pool.collect()
-  swap(edit @waiting, edit @arrived)
+  average.report()
 }
 
-// Makes the weights add up to 1, so that they don't dwindle to nothing over a long route.
-fn Cascade.rescale_weights(edit self) {
-  total = @waiting.sum(particle => particle.weight)
-  for edit particle in @waiting { particle.weight /= total }
-  @log_unit += total.ln()
+// Moves a batch, and leaves the weights that it arrives with in `scores`.
+fn Cascade.move(edit self, first: Size, end: Size, leg: Leg, model: Model) -> fate.Weighed {
+  edit places = @swarm.places[first..end]
+  edit origins = @origins[..end - first]
+  edit scores = @scores[..end - first]
+  origins.copy_from(places)
+  model.wander(origins, edit places, edit scores, edit @rng)
+  model.score(leg, origins, places, edit scores)
+  fate.weigh(edit scores, @swarm.multiplicities[first..end], @swarm.weights[first..end])
 }
 
-// Moves a particle to the observation, where it has offspring or dies.
-inline fn Cascade.move(edit self, take moving: Particle, edit leg: Leg, model: Model) {
-  @largest_multiplicity = max(@largest_multiplicity, moving.multiplicity)
-  launched = F64(moving.multiplicity) * leg.launched_per_guess
-  place = model.wander(moving.place, edit @rng) else {
-    _ = leg.average.compare(0.0, launched)
-    return @pool.release(take moving.route)
-  }
-
-  promise = leg.lure.promise(place)
-  weight = moving.weight * model.likelihood(leg.observation, place) * (promise / moving.promise)
-  ratio = leg.average.compare(weight, launched)
-  children =
-    particle.offspring(weight, ratio, @rng.float()) else return @pool.release(take moving.route)
-
-  route = @pool.extend(take moving.route, place)
-  @arrived.push(Particle {
-    route,
-    place,
-    multiplicity: children.multiplicity,
-    weight: children.weight,
-    promise,
-  })
+// Changes the unit of the weights that have arrived, if the average has drifted far from it.
+fn Cascade.keep_unit_near(edit self, magnitude: Int, arrived: Size) {
+  if (magnitude - @exponent).abs() <= max_drift { return }
+  for edit weight in @swarm.weights[..arrived] { weight = weight.ldexp(@exponent - magnitude) }
+  @exponent = magnitude
 }

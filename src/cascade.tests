@@ -8,8 +8,8 @@ fn run_alone(model: Model, share: Share, seed: Int) -> Outcome {
 }
 
 // Returns the positions of the route that ends here, from the start.
-fn route_to(pool: Pool, end: Position) -> List<Position> {
-  var positions = List<Position>(), next: Position? = end
+fn route_to(pool: Pool, end: u32) -> List<u32> {
+  var positions = List<u32>(), next: u32? = end
   while next is some(position) {
     positions.push(position)
     next = pool.previous(position)
@@ -45,7 +45,7 @@ test "the pool ends up holding just the surviving routes, and each of those is p
   outcome = run_alone(model, Share { guesses, slots }, seed)
   var used = Set<u32>()
   for end in outcome.ends {
-    route = route_to(outcome.pool, end.position)
+    route = route_to(outcome.pool, end.slot)
     places = route.map(position => outcome.pool.place(position))
     expect places.size == 7 and places[0] == Place { x: 0, y: 0 }
     for step in 1..=6 {
@@ -53,7 +53,7 @@ test "the pool ends up holding just the surviving routes, and each of those is p
       expect plain.likelihood(model.survey, step, places[step]) > 0.0
     }
 
-    used.extend(route.map(position => position.slot))
+    used.extend(route)
   }
 
   expect outcome.pool.peak() <= slots and outcome.pool.free_slots() == slots - used.size
@@ -82,7 +82,8 @@ test "a particle whose every guess is blocked dies, with all of its multiplicity
 test "a route whose chance is too small for an F64 still has its weight" {
   model = Model(survey.parse("steps 2000\nspeed 0\nstart 0 0\nreceiver a 0 0 1\nmap\n."))
   outcome = run_alone(model, Share { guesses: 1, slots: 2001 }, 1)
-  expect (outcome.ends[0].weight.ln() + outcome.log_unit - 2000.0 * F64(0.1).ln()).abs() < 1e-6
+  each_step = (outcome.ends[0].weight.ln() + outcome.log_unit) / 2000.0
+  expect (each_step - F64(0.1).ln()).abs() < 3e-7  // A step's factor is rounded to an F32.
 }
 
 // If a full pool lost weight or made some up, this mean would be off.

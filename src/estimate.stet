@@ -28,7 +28,7 @@ pub fn trace_back(outcomes: [Outcome], last_step: Int, visit: fn(Int, [Sighting]
     sightings.clear()
     for thread, outcome in outcomes {
       for each in levels[thread] {
-        sightings.push(Sighting { place: outcome.pool.place(each.position), chance: each.weight })
+        sightings.push(Sighting { place: outcome.pool.place(each.slot), chance: each.weight })
       }
 
       levels[thread] = parents_of(levels[thread], outcome.pool)
@@ -58,13 +58,13 @@ fn normalized_ends(outcomes: [Outcome]) -> List<List<Weighted>> {
 // Returns each parent once, with the weight of all its children.
 fn parents_of(children: [Weighted], pool: Pool) -> List<Weighted> {
   var parents = children.filter_map(child => {
-    Weighted { position: try pool.previous(child.position), weight: child.weight }
+    Weighted { slot: try pool.previous(child.slot), weight: child.weight }
   })
 
-  parents.sort_by_int(parent => parent.position.slot)
+  parents.sort_by_int(parent => parent.slot)
   var merged = List<Weighted>()
   for parent in parents {
-    if edit merged.last() is some(last) and last.position == parent.position {
+    if edit merged.last() is some(last) and last.slot == parent.slot {
       last.weight += parent.weight
     } else {
       merged.push(parent)

@@ -24,18 +24,11 @@ test "a light position adds little support" {
 
 // Two routes that share their first move, and a third that doesn't.
 fn three_routes(log_unit: F64, row: u16) -> Outcome {
-  var (pool, start) = Pool.start_at(Place { x: 0, y: 0 }, 6)
-  shared = pool.extend(pool.fork(start), Place { x: 1, y: row })
-  first = pool.extend(pool.fork(shared), Place { x: 2, y: row })
-  apart = pool.extend(start, Place { x: 3, y: row })
-  second = pool.extend(apart, Place { x: 4, y: row })
-  third = pool.extend(shared, Place { x: 5, y: row })
-  ends: List<Weighted> = [
-    Weighted { position: first.last_position(), weight: 1.0 },
-    Weighted { position: second.last_position(), weight: 2.0 },
-    Weighted { position: third.last_position(), weight: 2.0 },
-  ]
-
+  var pool = Pool(Place { x: 0, y: 0 }, 6), middles = [u32(0); 2]
+  pool.extend([0, 1], [1, 3].map(x => Place { x: u16(x), y: row }), edit middles)
+  var lasts = [middles[0], middles[1], middles[0]]
+  pool.extend([0, 1, 2], [2, 4, 5].map(x => Place { x: u16(x), y: row }), edit lasts)
+  ends = List.filled_by(3, at => Weighted { slot: lasts[at], weight: [1.0, 2.0, 2.0][at] })
   Outcome { pool, ends, log_unit, last_step: 2, largest_multiplicity: 1 }
 }
 

@@ -117,7 +117,9 @@ fn Trip.reach(self, approach: Approach, survey: Survey) -> F64 {
 }
 
 pub fn Lures.at(self, survey: Survey, step: Int) -> Lure {
-  next = survey.next_heard_after(step) else return Lure { center: survey.start }
+  flat = Lure { center: survey.start }
+  if step == 0 { return flat }  // Every guess is launched with the same weight.
+  next = survey.next_heard_after(step) else return flat
   trip = trip_at(survey, step) else panic("a detection is ahead")
   receiver = survey.receivers[trip.to]
   Lure {

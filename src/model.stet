@@ -39,7 +39,39 @@ pub fn Model.observation(self, step: Int) -> Observation {
   Observation { heard: @survey.heard_at(step) }
 }
 
-pub fn Model.lure(self, step: Int) -> Lure { @lures.at(@survey, step) }
+// The way to an observation, with the lure that a particle leaves and the one that it arrives in.
+pub type Leg { observation: Observation, last_lure: Lure, lure: Lure }
+
+pub fn Model.leg(self, step: Int) -> Leg {
+  Leg {
+    observation: @observation(step),
+    last_lure: @lures.at(@survey, step - 1),
+    lure: @lures.at(@survey, step),
+  }
+}
+
+// Adds to each score the base 2 logarithm of what a move multiplies a weight by.
+pub fn Model.score(self, leg: Leg, origins: [Place], places: [Place], edit scores: [F32]) {
+  for at, place in places {
+    lured = leg.lure.promise(place) / leg.last_lure.promise(origins[at])
+    scores[at] += F32((@likelihood(leg.observation, place) * lured).log2())
+  }
+}
+
+// Guesses a move from each origin. Its score is 0, or minus infinity if every guess was blocked.
+pub fn Model.wander(
+  self,
+  origins: [Place],
+  edit places: [Place],
+  edit scores: [F32],
+  edit rng: Rng,
+) {
+  for at, from in origins {
+    to = @guess_move(from, edit rng)
+    places[at] = to else from
+    scores[at] = if to is none { -F32.infinity() } else { 0.0 }
+  }
+}
 
 // Returns the chance of this observation, if the animal is at this place.
 pub inline fn Model.likelihood(self, observation: Observation, place: Place) -> F64 {
@@ -54,7 +86,7 @@ pub inline fn Model.likelihood(self, observation: Observation, place: Place) -> 
 
 // Guesses where the animal goes in one step. A guess that crosses impassable ground or leaves the
 // map goes no further, and another is made in its place. Returns none if they're all blocked.
-pub inline fn Model.wander(self, from: Place, edit rng: Rng) -> Place? {
+inline fn Model.guess_move(self, from: Place, edit rng: Rng) -> Place? {
   claim if result is some(to) { @survey.terrain.is_clear(from, to) }
 
   ground = @survey.terrain

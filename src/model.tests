@@ -34,7 +34,7 @@ test "clear moves within the speed are equally likely, and there are no others" 
   tries = 40_000
   var rng = random.new(1), arrivals = Map<Place, Int>()
   for _ in 0..tries {
-    if model.wander(start, edit rng) is some(to) { arrivals.increment(to) }
+    if model.guess_move(start, edit rng) is some(to) { arrivals.increment(to) }
   }
 
   chances = plain.move_chances(model.survey, start)

@@ -33,7 +33,7 @@ test "a thread can finish before another has started, and its averages then guid
     expect first.last_step == 8 and not first.ends.is_empty()
 
     // After a thread whose weights are far greater, this one's guesses are all below the average.
-    _ = Averages.report(3, average.Totals { log_weight: 100.0, guesses: 5000.0 })
+    _ = Averages.report(3, average.Totals { weight: 1.0, exponent: 144, guesses: 5000.0 })
     second = cascade.run(model, Share { guesses: 5000, slots: 100_000 }, random.new(2))
     expect second.last_step == 3 and second.ends.is_empty()
   }

@@ -1,0 +1,97 @@
+// Weighs a batch of particles that have reached an observation, and lets each multiply or die.
+import math
+import cpu/simd512
+
+// 2^32 divided by the golden ratio. Its multiples are spread evenly over the u32s.
+const golden_step: u32 = 0x9e37_79b9
+
+// `weight` is that of each guess.
+pub data Offspring { multiplicity: u32, weight: F32 }
+
+// Decides the fate of a particle whose weight is `ratio` times the running average, given a random
+// `draw` that's above 0 and at most 1. One that's above the average shares its weight among that
+// many offspring. One that's below it either dies or is raised to the average, which on the whole
+// keeps its weight. The result's weight is also a multiple of the average.
+inline fn offspring(ratio: F32, draw: F32) -> Offspring {
+  tested claim if ratio == 0.0 and draw > 0.0 { result.multiplicity == 0 }
+  tested claim if ratio >= 1.0 and draw <= 1.0 { result.multiplicity >= 1 }
+
+  raised = if ratio > 1.0 { ratio } else { F32(1) }
+  nearest = (raised + 0.5).floor()
+
+  // A ratio is at most the number of guesses, which `branch` requires to be well within this.
+  count = u32(nearest.to_int_clamped(1, 1 << 30))
+  Offspring { multiplicity: if draw <= ratio { count } else { 0 }, weight: raised / nearest }
+}
+
+// Replaces each particle with its offspring. `arrived` has the whole weight that each came with,
+// and `average` is the running average in the same units. In those of `weights`, it's `unit`.
+pub simd fn branch(
+  arrived: [F32],
+  average: F64,
+  unit: F32,
+  seed: u32,
+  edit multiplicities: [u32],
+  edit weights: [F32],
+) {
+  require multiplicities.size == arrived.size, weights.size == arrived.size
+
+  simd512.enable()
+  scale = F32(1.0 / average.sqrt())  // This is applied twice, as its square may not fit an F32.
+  for at, weight in arrived {
+    // Each draw is uniform, since the seed is, and together they vary less than separate ones.
+    bits = seed +% u32.wrap(at) *% golden_step
+    children = offspring(weight * scale * scale, (F32(bits) + 1.0) * (1.0 / 4_294_967_296.0))
+    multiplicities[at] = children.multiplicity
+    weights[at] = children.weight * unit
+  }
+}
+
+// The weights of a batch are in units of 2^exponent, and add up to `weight`.
+pub data Weighed { exponent: Int, weight: F64 }
+
+// Each score is the base 2 logarithm of what a move multiplies its particle's weight by. This
+// replaces it with the weight that all of the particle's guesses then have.
+pub simd fn weigh(edit scores: [F32], multiplicities: [u32], weights: [F32]) -> Weighed {
+  require multiplicities.size == scores.size, weights.size == scores.size
+
+  simd512.enable()
+  exponent = highest(scores).ceil().to_int() else 0  // If they're all impossible, any unit will do.
+  top = F32(exponent)
+  for at, edit score in scores {
+    score = power_of_two(score - top) * (weights[at] * F32(multiplicities[at]))
+  }
+
+  Weighed { exponent, weight: math.sum(scores) }
+}
+
+inline fn highest(scores: [F32]) -> F32 {
+  var tops = [-F32.infinity(); 32], top = -F32.infinity()
+  for row in 0..scores.size / 32 {
+    for lane in 0..32 { tops[lane] = higher(scores[row * 32 + lane], tops[lane]) }
+  }
+
+  for score in scores[scores.size / 32 * 32..] { top = higher(score, top) }
+  for score in tops { top = higher(score, top) }
+  top
+}
+
+// Unlike `max`, this makes no promise about NaN, and so takes one instruction.
+pub inline fn higher(a: F32, b: F32) -> F32 {
+  if a > b { a } else { b }
+}
+
+// Is `exp2` for a number that isn't positive, to within 3 parts in 10 million, in a form that's
+// vectorized. It gives 0 for what's too small for an F32's exponent.
+inline fn power_of_two(exponent: F32) -> F32 {
+  bounded = higher(exponent, -127.0)
+  whole = bounded.round_half_even()
+  x = bounded - whole
+  fraction = x
+    .mul_add(1.3266971e-3, 9.6754597e-3)
+    .mul_add(x, 5.5507425e-2)
+    .mul_add(x, 0.24022122)
+    .mul_add(x, 0.69314694)
+    .mul_add(x, 1.0)
+  fraction * F32.from_bits(u32((whole + 127.0).to_int_clamped(0, 127)) << 23)
+}
