@@ -5,6 +5,7 @@
 // there, wherever the other threads have got to.
 import random { Rng }
 import ./average { RunningAverage, Totals }
+import ./deck
 import ./fate
 import ./model { Leg, Model }
 import ./pool { Pool, SlotCount }
@@ -12,7 +13,7 @@ import ./swarm { Multiplicity, Picks, Swarm }
 import ./terrain { Place }
 
 // A batch is small enough for the fastest cache.
-const batch_size = 512
+const batch_size = deck.max_hand
 
 // A thread's weights are F32s, in a unit that's kept within this many doublings of the average.
 const max_drift = 16
@@ -36,7 +37,7 @@ pub data Outcome {
 
 pub data Weighted { slot: u32, weight: F64 }
 
-// The swarm's weights are in units of 2^exponent. `origins` and `scores` are for one batch.
+// The swarm's weights are in units of 2^exponent. The last three lists are for one batch.
 type Cascade {
   guesses: Multiplicity,
   pool: Pool,
@@ -46,6 +47,7 @@ type Cascade {
   largest_multiplicity: Multiplicity = 1,
   picks: Picks = Picks {},
   origins: List<Place> = List.filled(batch_size, Place { x: 0, y: 0 }),
+  stuck: List<u32> = List.filled(batch_size, u32(0)),
   scores: List<F32> = List.filled(batch_size, F32(0)),
 }
 
@@ -138,8 +140,10 @@ fn Cascade.move(edit self, first: Size, end: Size, leg: Leg, model: Model) -> fa
   edit origins = @origins[..end - first]
   edit scores = @scores[..end - first]
   origins.copy_from(places)
-  model.wander(origins, edit places, edit scores, edit @rng)
+  edit stuck = @stuck[..end - first]
+  stuck_count = model.gait.wander(model.survey.terrain, origins, edit places, edit stuck, edit @rng)
   model.score(leg, origins, places, edit scores)
+  for at in stuck[..stuck_count] { scores[at] = -F32.infinity() }
   fate.weigh(edit scores, @swarm.multiplicities[first..end], @swarm.weights[first..end])
 }
 

@@ -1,5 +1,5 @@
 // How the animal moves, and how likely the receivers are to hear it.
-import random { Rng }
+import ./gait { Gait }
 import ./lure { Lure, Lures }
 import ./survey { Receiver, Speed, Survey }
 import ./terrain { Place }
@@ -7,12 +7,13 @@ import ./terrain { Place }
 // Even right beside a receiver the tag is sometimes missed, so silence never rules a place out.
 const best_chance = 0.9
 
-// With one try, routes near rock would die so often that the estimates would shun cliffs and
-// canyons. With no limit, a move in a tight spot could take very long.
-const tries_per_move = 32
-
 // `silence` has, for each cell, the chance that no receiver hears an animal that's there.
-pub type Model { pub readonly survey: Survey, lures: Lures, silence: List<F64> }
+pub type Model {
+  pub readonly survey: Survey,
+  pub readonly gait: Gait,
+  lures: Lures,
+  silence: List<F64>,
+}
 
 // What the receivers reported at one step. Those that aren't listed heard nothing.
 pub type Observation { heard: List<Receiver> }
@@ -26,7 +27,7 @@ pub fn Model.new(take survey: Survey) -> Model {
     })
   }
 
-  Model { lures: Lures(survey), survey, silence }
+  Model { gait: Gait(survey.speed, ground), lures: Lures(survey), survey, silence }
 }
 
 fn chance_heard(receiver: Receiver, place: Place) -> F64 {
@@ -50,26 +51,11 @@ pub fn Model.leg(self, step: Int) -> Leg {
   }
 }
 
-// Adds to each score the base 2 logarithm of what a move multiplies a weight by.
+// Sets each score to the base 2 logarithm of what a move multiplies a weight by.
 pub fn Model.score(self, leg: Leg, origins: [Place], places: [Place], edit scores: [F32]) {
   for at, place in places {
     lured = leg.lure.promise(place) / leg.last_lure.promise(origins[at])
-    scores[at] += F32((@likelihood(leg.observation, place) * lured).log2())
-  }
-}
-
-// Guesses a move from each origin. Its score is 0, or minus infinity if every guess was blocked.
-pub fn Model.wander(
-  self,
-  origins: [Place],
-  edit places: [Place],
-  edit scores: [F32],
-  edit rng: Rng,
-) {
-  for at, from in origins {
-    to = @guess_move(from, edit rng)
-    places[at] = to else from
-    scores[at] = if to is none { -F32.infinity() } else { 0.0 }
+    scores[at] = F32((@likelihood(leg.observation, place) * lured).log2())
   }
 }
 
@@ -82,31 +68,4 @@ pub inline fn Model.likelihood(self, observation: Observation, place: Place) -> 
   }
 
   chance
-}
-
-// Guesses where the animal goes in one step. A guess that crosses impassable ground or leaves the
-// map goes no further, and another is made in its place. Returns none if they're all blocked.
-inline fn Model.guess_move(self, from: Place, edit rng: Rng) -> Place? {
-  claim if result is some(to) { @survey.terrain.is_clear(from, to) }
-
-  ground = @survey.terrain
-  for _ in 0..tries_per_move {
-    (dx, dy) = random_move(@survey.speed, edit rng)
-    to = ground.place_at(Int(from.x) + dx, Int(from.y) + dy) else continue
-    if ground.is_clear(from, to) { return to }
-  }
-
-  none
-}
-
-// Every move that's no longer than `speed` is equally likely, including staying put.
-inline fn random_move(speed: Speed, edit rng: Rng) -> (Int, Int) {
-  side = 2 * speed + 1
-  loop {
-    // Each half of the bits is a fraction of the way across the square around the circle.
-    bits = rng.next()
-    dx = ((Int(bits >> 32) * side) >> 32) - speed
-    dy = ((Int(bits & 0xffff_ffff) * side) >> 32) - speed
-    if dx * dx + dy * dy <= speed * speed { return (dx, dy) }
-  }
 }

@@ -27,19 +27,3 @@ test "an observation's likelihood counts every receiver, whether it heard or not
     expect (model.likelihood(model.observation(step), place) - expected).abs() < 1e-12
   }
 }
-
-test "clear moves within the speed are equally likely, and there are no others" {
-  model = Model(survey.parse(overlapping.replace("speed 3", "speed {each(0, 1, 3, 20)}")))
-  start = model.survey.start
-  tries = 40_000
-  var rng = random.new(1), arrivals = Map<Place, Int>()
-  for _ in 0..tries {
-    if model.guess_move(start, edit rng) is some(to) { arrivals.increment(to) }
-  }
-
-  chances = plain.move_chances(model.survey, start)
-  for at, place in plain.cells(7, 5) {
-    expected = F64(tries) * chances[at]
-    expect (F64(arrivals.get(place) else 0) - expected).abs() <= 4.0 * expected.sqrt()
-  }
-}

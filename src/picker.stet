@@ -22,8 +22,7 @@ pub inline fn pick(size: Size, edit picked: [u32], passes: fn(Int) -> Bool) -> S
   var count: Size = 0
   for row in 0..size / 16 {
     mask = masks.bitmask_x16(lane => passes(row * 16 + lane))
-    count += list_bits(u8.wrap(mask), u32(row * 16), edit picked[count..count + 8])
-    count += list_bits(u8(mask >> 8), u32(row * 16 + 8), edit picked[count..count + 8])
+    count += list_bits(mask, u32(row * 16), edit picked[count..count + 16])
   }
 
   for at in size / 16 * 16..size {
@@ -34,8 +33,15 @@ pub inline fn pick(size: Size, edit picked: [u32], passes: fn(Int) -> Bool) -> S
   count
 }
 
-// `first` is a multiple of 8.
-inline fn list_bits(mask: u8, first: u32, edit indexes: [u32]) -> Size {
+// Does the same for the 16 indexes from `first`, which is a multiple of 16, given a bit for each.
+pub inline fn list_bits(mask: u16, first: u32, edit indexes: [u32]) -> Size {
+  require indexes.size == 16
+
+  low = list_byte(u8.wrap(mask), first, edit indexes[..8])
+  low + list_byte(u8(mask >> 8), first | 8, edit indexes[low..low + 8])
+}
+
+inline fn list_byte(mask: u8, first: u32, edit indexes: [u32]) -> Size {
   require indexes.size == 8
 
   var row = [u32(0); 8]

@@ -20,6 +20,15 @@ pub fn Place.squared_distance(self, other: Place) -> Int {
 
 pub fn Place.distance(self, other: Place) -> F64 { F64(@squared_distance(other)).sqrt() }
 
+// The way from one place to another. Its parts wrap around, so one cell to the left is 65,535.
+pub data Offset { x: u16, y: u16 }
+
+pub fn Offset.new(dx: Int, dy: Int) -> Offset { Offset { x: u16.wrap(dx), y: u16.wrap(dy) } }
+
+pub inline fn Place.plus(self, offset: Offset) -> Place {
+  Place { x: @x +% offset.x, y: @y +% offset.y }
+}
+
 // `is_open` has the cells row by row.
 pub fn Terrain.new(width: Side, height: Side, is_open: [Bool]) -> Terrain {
   require is_open.size == width * height
@@ -104,6 +113,13 @@ pub inline fn Area.each_place(self, visit: fn(Place)) {
 }
 
 pub fn Terrain.is_open(self, place: Place) -> Bool { @clearance[@index_of(place)] > 0 }
+
+// Sets each cell of a row to 1 if it's impassable, or else to 0.
+pub inline fn Terrain.mark_rock(self, y: Size, edit row: [u8]) {
+  require row.size == @width
+
+  for x, clearance in @clearance.chunk(y, @width) { row[x] = u8(clearance == 0) }
+}
 
 // Whether the line between the centers of two cells stays off impassable ground. Even touching a
 // corner blocks it, or a route could slip through a diagonal wall.

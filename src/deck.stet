@@ -1,0 +1,168 @@
+// Guesses short moves for many particles at once.
+//
+// Every move is in a shuffled deck the same number of times. A batch is dealt a run of cards from a
+// random cut, so each particle is as likely to get one move as another.
+//
+// The cells that a short move crosses fit in a square of 8 by 8, so they're a u64's bits, and one
+// `&` with the rock in that square says whether the move is blocked.
+import masks
+import random { Rng }
+import cpu/simd512
+import ./picker
+import ./terrain { Offset, Place, Terrain }
+
+pub const max_speed = 8
+
+// The most particles that can be dealt to at once.
+pub const max_hand = 512
+
+// Each card has one item in `offsets`, `corners` and `crossings`. After `size` cards, the first
+// ones come again, so that a run can go past the end.
+//
+// `rock` has the map and a border of rock, in rows of `stride` cells. A cell's byte has a bit for
+// it and for each of the seven below it, so any eight bytes are a square. A card's corner leads
+// from a place on the map to the first byte of its square.
+pub type Deck {
+  size: Size,
+  offsets: List<Offset>,
+  corners: List<Offset>,
+  crossings: List<u64>,
+  rock: List<u8>,
+  stride: u16,
+}
+
+data Card { offset: Offset, corner: Offset, crossing: u64 }
+
+// Returns none if the moves aren't short, or if the map is too large to have a border.
+pub fn Deck.of(speed: Size, ground: Terrain) -> Deck? {
+  (stride, rows) = (ground.width + 2 * max_speed, ground.height + 2 * max_speed)
+  if speed > max_speed or max(stride, rows) > terrain.max_side { return none }
+
+  suit = offsets_within(speed).map(((dx, dy)) => card(dx, dy))
+  var cards = suit.repeat(max_hand.ceil_div(suit.size)), rng = random.new(1)
+  rng.shuffle(edit cards)
+  size = cards.size
+  cards.append(copy cards[..max_hand])
+  Deck {
+    size,
+    offsets: cards.map(each => each.offset),
+    corners: cards.map(each => each.corner),
+    crossings: cards.map(each => each.crossing),
+    rock: rock_columns(ground, stride, rows),
+    stride: u16(stride),
+  }
+}
+
+fn offsets_within(distance: Size) -> List<(Int, Int)> {
+  var offsets = List<(Int, Int)>()
+  for dy in -distance..=distance {
+    for dx in -distance..=distance {
+      if dx * dx + dy * dy <= distance * distance { offsets.push((dx, dy)) }
+    }
+  }
+
+  offsets
+}
+
+fn card(dx: Int, dy: Int) -> Card {
+  // A move of 8 to the right or down leaves its first cell out of the square, but that one's open.
+  (left, top) = (max(min(dx, 0), dx - 7), max(min(dy, 0), dy - 7))
+  var crossing: u64 = 0
+  for x in left..=min(max(dx, 0), left + 7) {
+    for y in top..=min(max(dy, 0), top + 7) {
+      is_touched = 2 * (dx * y - dy * x).abs() <= dx.abs() + dy.abs()
+      crossing |= u64(is_touched) << (8 * (x - left) + y - top)
+    }
+  }
+
+  Card { offset: Offset(dx, dy), corner: Offset(left + max_speed, top + max_speed), crossing }
+}
+
+simd fn rock_columns(ground: Terrain, stride: Size, rows: Size) -> List<u8> {
+  var rock = List.filled(stride * rows, u8(1))
+  for y in 0..ground.height {
+    ground.mark_rock(y, edit rock.chunk(y + max_speed, stride)[max_speed..stride - max_speed])
+  }
+
+  for y in reverse 1..rows {
+    rock[(y - 1) * stride..(y + 1) * stride].edit_split(stride, (edit row, edit below) => {
+      for x, edit cell in row { cell |= below[x] <<% 1 }
+    })
+  }
+
+  rock
+}
+
+inline fn Deck.cell_of(self, place: Place) -> u32 { u32(place.y) * u32(@stride) + u32(place.x) }
+
+// Deals a move from each origin to its place. Lists those that are blocked, and so lead nowhere
+// real, at the front of `blocked`, and returns how many there are.
+pub simd fn Deck.deal(
+  self,
+  origins: [Place],
+  edit places: [Place],
+  edit blocked: [u32],
+  edit rng: Rng,
+) -> Size {
+  require places.size == origins.size, blocked.size == origins.size, origins.size <= max_hand
+
+  simd512.enable()
+  cut = rng.below(@size)
+  offsets = @offsets[cut..cut + origins.size]
+  corners = @corners[cut..cut + origins.size]
+  crossings = @crossings[cut..cut + origins.size]
+  for at, origin in origins {
+    places[at] = origin.plus(offsets[at])
+    blocked[at] = @cell_of(origin.plus(corners[at]))
+  }
+
+  find_blocked(edit blocked, crossings, @rock)
+}
+
+// `cells` has the first byte of each move's square. This lists the blocked moves in its place.
+simd fn find_blocked(edit cells: [u32], crossings: [u64], rock: [u8]) -> Size {
+  require crossings.size == cells.size, cells.size <= max_hand
+
+  simd512.enable()
+  var count: Size = 0
+  for row in 0..cells.size / 16 {
+    var squares = [u64(0); 16]
+    for lane in 0..16 { squares[lane] = rock.load_le64(cells[row * 16 + lane]) }
+    mask = masks.bitmask_x16(lane => (squares[lane] & crossings[row * 16 + lane]) != 0)
+    count += picker.list_bits(mask, u32(row * 16), edit cells[count..count + 16])
+  }
+
+  for at in cells.size / 16 * 16..cells.size {
+    is_blocked = (rock.load_le64(cells[at]) & crossings[at]) != 0
+    cells[count] = u32(at)
+    count += Int(is_blocked)
+  }
+
+  count
+}
+
+// Deals again to just the particles that are listed, and leaves those that are still blocked.
+pub fn Deck.deal_again(
+  self,
+  origins: [Place],
+  edit places: [Place],
+  edit blocked: [u32],
+  edit rng: Rng,
+) -> Size {
+  require places.size == origins.size, blocked.size <= max_hand
+
+  cut = rng.below(@size)
+  offsets = @offsets[cut..cut + blocked.size]
+  corners = @corners[cut..cut + blocked.size]
+  crossings = @crossings[cut..cut + blocked.size]
+  var count: Size = 0
+  for turn in 0..blocked.size {
+    at = blocked[turn]
+    origin = origins[at]
+    places[at] = origin.plus(offsets[turn])
+    blocked[count] = at
+    count += Int((@rock.load_le64(@cell_of(origin.plus(corners[turn]))) & crossings[turn]) != 0)
+  }
+
+  count
+}

@@ -1,0 +1,25 @@
+import ./plain
+
+const boulders = "steps 1\nstart 2 2\nmap\n.......\n...#...\n.......\n.#.....\n......."
+
+test "clear moves within the speed are equally likely, and there are no others" {
+  known = survey.parse("speed {each(0, 1, 3, 8, 20)}\n{boulders}")
+  gait = if each(true, false) { Gait(known.speed, known.terrain) } else { Gait.drawn(known.speed) }
+  origins = [known.start; 100]
+  var rng = random.new(1)
+  var arrivals = Map<Place, Int>()
+  var places = copy origins
+  var stuck = [u32(0); 100]
+  for _ in 0..400 {
+    count = gait.wander(known.terrain, origins, edit places, edit stuck, edit rng)
+    for at, to in places {
+      if not stuck[..count].has(u32(at)) { arrivals.increment(to) }
+    }
+  }
+
+  chances = plain.move_chances(known, known.start)
+  for at, place in plain.cells(7, 5) {
+    expected = 40_000.0 * chances[at]
+    expect (F64(arrivals.get(place) else 0) - expected).abs() <= 4.0 * expected.sqrt()
+  }
+}
