@@ -123,6 +123,7 @@ fn Cascade.advance_to(edit self, step: Int, max_moves: Int, model: Model) {
     @keep_unit_near(totals.magnitude(), first)
     fate.branch(
       @scores[..end - first],
+      weighed.weight,
       totals.average(last_exponent + weighed.exponent),
       F32(totals.average(@exponent)),
       u32.wrap(@rng.next()),
@@ -137,14 +138,15 @@ fn Cascade.advance_to(edit self, step: Int, max_moves: Int, model: Model) {
 // Moves a batch, and leaves the weights that it arrives with in `scores`.
 fn Cascade.move(edit self, first: Size, end: Size, leg: Leg, model: Model) -> fate.Weighed {
   edit places = @swarm.places[first..end]
+  edit weights = @swarm.weights[first..end]
   edit origins = @origins[..end - first]
   edit scores = @scores[..end - first]
   origins.copy_from(places)
   edit stuck = @stuck[..end - first]
   stuck_count = model.gait.wander(model.survey.terrain, origins, edit places, edit stuck, edit @rng)
-  model.score(leg, origins, places, edit scores)
-  for at in stuck[..stuck_count] { scores[at] = -F32.infinity() }
-  fate.weigh(edit scores, @swarm.multiplicities[first..end], @swarm.weights[first..end])
+  for at in stuck[..stuck_count] { weights[at] = 0.0 }
+  model.judge(leg, origins, places, edit weights, edit scores)
+  fate.weigh(edit scores, @swarm.multiplicities[first..end], weights)
 }
 
 // Changes the unit of the weights that have arrived, if the average has drifted far from it.

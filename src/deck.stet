@@ -93,8 +93,6 @@ simd fn rock_columns(ground: Terrain, stride: Size, rows: Size) -> List<u8> {
   rock
 }
 
-inline fn Deck.cell_of(self, place: Place) -> u32 { u32(place.y) * u32(@stride) + u32(place.x) }
-
 // Deals a move from each origin to its place. Lists those that are blocked, and so lead nowhere
 // real, at the front of `blocked`, and returns how many there are.
 pub simd fn Deck.deal(
@@ -113,7 +111,7 @@ pub simd fn Deck.deal(
   crossings = @crossings[cut..cut + origins.size]
   for at, origin in origins {
     places[at] = origin.plus(offsets[at])
-    blocked[at] = @cell_of(origin.plus(corners[at]))
+    blocked[at] = origin.plus(corners[at]).cell(@stride)
   }
 
   find_blocked(edit blocked, crossings, @rock)
@@ -161,7 +159,7 @@ pub fn Deck.deal_again(
     origin = origins[at]
     places[at] = origin.plus(offsets[turn])
     blocked[count] = at
-    count += Int((@rock.load_le64(@cell_of(origin.plus(corners[turn]))) & crossings[turn]) != 0)
+    count += Int((@rock.load_le64(origin.plus(corners[turn]).cell(@stride)) & crossings[turn]) != 0)
   }
 
   count

@@ -5,6 +5,9 @@ import cpu/simd512
 // 2^32 divided by the golden ratio. Its multiples are spread evenly over the u32s.
 const golden_step: u32 = 0x9e37_79b9
 
+// A ratio is at most the number of guesses that were launched, which is at most a billion.
+const max_offspring = 1 << 30
+
 // `weight` is that of each guess.
 pub data Offspring { multiplicity: u32, weight: F32 }
 
@@ -19,15 +22,17 @@ inline fn offspring(ratio: F32, draw: F32) -> Offspring {
   raised = if ratio > 1.0 { ratio } else { F32(1) }
   nearest = (raised + 0.5).floor()
 
-  // A ratio is at most the number of guesses, which `branch` requires to be well within this.
-  count = u32(nearest.to_int_clamped(1, 1 << 30))
+  // `branch` requires the ratios to add up to no more than this limit, so it's never reached.
+  count = u32(nearest.to_int_clamped(1, max_offspring))
   Offspring { multiplicity: if draw <= ratio { count } else { 0 }, weight: raised / nearest }
 }
 
 // Replaces each particle with its offspring. `arrived` has the whole weight that each came with,
-// and `average` is the running average in the same units. In those of `weights`, it's `unit`.
+// `total` is their sum, and `average` is the running average in the same units. In the units of
+// `weights`, the average is `unit`.
 pub simd fn branch(
   arrived: [F32],
+  total: F64,
   average: F64,
   unit: F32,
   seed: u32,
@@ -35,6 +40,7 @@ pub simd fn branch(
   edit weights: [F32],
 ) {
   require multiplicities.size == arrived.size, weights.size == arrived.size
+  require total <= average * F64(max_offspring)
 
   simd512.enable()
   scale = F32(1.0 / average.sqrt())  // This is applied twice, as its square may not fit an F32.
@@ -56,7 +62,9 @@ pub simd fn weigh(edit scores: [F32], multiplicities: [u32], weights: [F32]) -> 
   require multiplicities.size == scores.size, weights.size == scores.size
 
   simd512.enable()
-  exponent = highest(scores).ceil().to_int() else 0  // If they're all impossible, any unit will do.
+
+  // If they're all impossible, any unit will do.
+  exponent = highest(scores, weights).ceil().to_int() else 0
   top = F32(exponent)
   for at, edit score in scores {
     score = power_of_two(score - top) * (weights[at] * F32(multiplicities[at]))
@@ -65,24 +73,31 @@ pub simd fn weigh(edit scores: [F32], multiplicities: [u32], weights: [F32]) -> 
   Weighed { exponent, weight: math.sum(scores) }
 }
 
-inline fn highest(scores: [F32]) -> F32 {
-  var tops = [-F32.infinity(); 32], top = -F32.infinity()
-  for row in 0..scores.size / 32 {
-    for lane in 0..32 { tops[lane] = higher(scores[row * 32 + lane], tops[lane]) }
+// Leaves out the particles that have no weight.
+inline fn highest(scores: [F32], weights: [F32]) -> F32 {
+  var tops = [-F32.infinity(); 16], top = -F32.infinity()
+  for row in 0..scores.size / 16 {
+    for lane in 0..16 {
+      score = if weights[row * 16 + lane] > 0.0 { scores[row * 16 + lane] } else { -F32.infinity() }
+      tops[lane] = higher(score, tops[lane])
+    }
   }
 
-  for score in scores[scores.size / 32 * 32..] { top = higher(score, top) }
+  for at in scores.size / 16 * 16..scores.size {
+    if weights[at] > 0.0 { top = higher(scores[at], top) }
+  }
+
   for score in tops { top = higher(score, top) }
   top
 }
 
 // Unlike `max`, this makes no promise about NaN, and so takes one instruction.
-pub inline fn higher(a: F32, b: F32) -> F32 {
+inline fn higher(a: F32, b: F32) -> F32 {
   if a > b { a } else { b }
 }
 
 // Is `exp2` for a number that isn't positive, to within 3 parts in 10 million, in a form that's
-// vectorized. It gives 0 for what's too small for an F32's exponent.
+// vectorized. It gives 0 for what's too small for an F32, and is finite for any finite number.
 inline fn power_of_two(exponent: F32) -> F32 {
   bounded = higher(exponent, -127.0)
   whole = bounded.round_half_even()

@@ -19,7 +19,7 @@ test "each particle of a batch keeps its weight on average, and one with none ne
   var multiplicities = List.filled(40, u32(0)), weights = List.filled(40, F32(0))
   for run in 0..4000 {
     seed = if run == 0 { 0 } else { u32.wrap(rng.next()) }
-    branch(arrived, 4.0, 8.0, seed, edit multiplicities, edit weights)
+    branch(arrived, 195.0, 4.0, 8.0, seed, edit multiplicities, edit weights)
     for at, edit total in totals { total += F64(weights[at]) * F64(multiplicities[at]) }
   }
 
@@ -53,6 +53,14 @@ test "a batch is weighed as it would be one at a time, however low its scores" (
 
 test "weights that are nearly too small for an F32 branch like any others" {
   var multiplicities = [u32(1); 2], weights = [F32(0); 2]
-  branch([F32(3).ldexp(-140), 0.0], F64(1).ldexp(-140), 1.0, 7, edit multiplicities, edit weights)
+  branch(
+    [F32(3).ldexp(-140), 0.0],
+    F64(3).ldexp(-140),
+    F64(1).ldexp(-140),
+    1.0,
+    7,
+    edit multiplicities,
+    edit weights,
+  )
   expect multiplicities == [3, 0] and weights[0] == 1.0
 }

@@ -8,12 +8,13 @@
 // A promise goes by the straight line to the receiver, which needs no table, unless rock makes the
 // walk much longer than that.
 import parallel
+import cpu/simd512
 import ./approach { Approach }
 import ./survey { Receiver, Survey }
 import ./terrain { Area, Place }
 
-// A promise is never less than e to this power, so that it's safe to divide by.
-const least_exponent = -300.0
+// A promise is never less than 2 to this power, so that it's safe to divide by.
+const least_exponent: F32 = -432.0
 
 // A walk goes in only eight directions, so even in the open it can be this much longer than a line.
 const zigzag = 1.083
@@ -25,7 +26,7 @@ pub type Lures { approaches: Map<Int, Approach>, detours: Set<Trip> }
 data Trip { from: Int?, to: Int, wait: Int }
 
 // A bell curve over the distance to a place. With no receiver ahead, it's flat.
-pub type Lure { center: Place, sharpness: F64 = 0.0, approach: read Approach? = none }
+pub type Lure { center: Place, sharpness: F32 = 0.0, approach: read Approach? = none }
 
 pub fn Lures.new(survey: Survey) -> Lures {
   var trips = Set<Trip>(), step = 0
@@ -124,17 +125,29 @@ pub fn Lures.at(self, survey: Survey, step: Int) -> Lure {
   receiver = survey.receivers[trip.to]
   Lure {
     center: receiver.place,
-    sharpness: 0.5 / spread(receiver, next - step, survey).powi(2),
+    sharpness: F32(0.5 / F64(2).ln() / spread(receiver, next - step, survey).powi(2)),
     approach: if @detours.has(trip) { @approaches.get(trip.to) } else { none },
   }
 }
 
-pub inline fn Lure.promise(self, place: Place) -> F64 {
-  squared_distance = if @approach is some(approach) {
-    F64(approach.distance(place)).powi(2)
-  } else {
-    F64(@center.squared_distance(place))
-  }
+// Adds `sign` times the base 2 logarithm of each place's promise to its score.
+pub simd fn Lure.add_log_promises(self, places: [Place], sign: F32, edit scores: [F32]) {
+  require scores.size == places.size
 
-  max(-@sharpness * squared_distance, least_exponent).exp()
+  simd512.enable()
+  if @approach is some(approach) {
+    for at, place in places {
+      walk = approach.distance(place)
+      scores[at] += sign * @log_promise(walk * walk)
+    }
+  } else {
+    for at, place in places {
+      scores[at] = sign.mul_add(@log_promise(@center.rough_squared_distance(place)), scores[at])
+    }
+  }
+}
+
+inline fn Lure.log_promise(self, squared_distance: F32) -> F32 {
+  exponent = -@sharpness * squared_distance
+  if exponent > least_exponent { exponent } else { least_exponent }
 }

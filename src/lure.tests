@@ -1,3 +1,9 @@
+fn Lure.promise(self, place: Place) -> F64 {
+  var scores = [F32(0)]
+  @add_log_promises([place], 1.0, edit scores)
+  F64(scores[0]).exp2()
+}
+
 fn along_a_row(step: Int, x: u16) -> F64 {
   row = ".".repeat(1000)
   text = "steps 9\nspeed 2\nstart 0 0\nreceiver a 5 0 1\nheard 8 a\nmap\n{row}"

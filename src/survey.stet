@@ -70,6 +70,11 @@ pub fn Survey.heard_at(self, step: Int) -> List<Receiver> {
   @detections_at(step).map(detection => @receivers[detection.receiver])
 }
 
+// Returns their positions in `receivers`.
+pub fn Survey.hearers_at(self, step: Int) -> List<Int> {
+  @detections_at(step).map(detection => detection.receiver)
+}
+
 // Of the receivers that heard the tag, the one with the shortest range says most about where it
 // was. Returns its position in `receivers`.
 pub fn Survey.keenest_at(self, step: Int) -> Int {

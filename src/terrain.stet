@@ -20,6 +20,15 @@ pub fn Place.squared_distance(self, other: Place) -> Int {
 
 pub fn Place.distance(self, other: Place) -> F64 { F64(@squared_distance(other)).sqrt() }
 
+// This is for vector code. It's exact for a distance of up to 4,096.
+pub inline fn Place.rough_squared_distance(self, other: Place) -> F32 {
+  (dx, dy) = (F32(other.x) - F32(@x), F32(other.y) - F32(@y))
+  dx.mul_add(dx, dy * dy)
+}
+
+// Returns the place's position in a list that has rows of this width.
+pub inline fn Place.cell(self, width: u16) -> u32 { u32(@y) * u32(width) + u32(@x) }
+
 // The way from one place to another. Its parts wrap around, so one cell to the left is 65,535.
 pub data Offset { x: u16, y: u16 }
 

@@ -1,0 +1,69 @@
+import ./plain
+
+const crowded = """
+  steps 3
+  speed 3
+  start 2 2
+  receiver near 1 1 2.5
+  receiver far 5 3 4
+  receiver everywhere 0 4 1e300
+  receiver pinpoint 6 0 1e-300
+  heard 2 near
+  heard 2 far
+  heard 3 pinpoint
+  map
+  .......
+  ...#...
+  .......
+  .#.....
+  .......
+  """
+
+// Compares the chance of each observation at each cell with the plain one.
+fn check_likelihoods(text: Str) {
+  known = survey.parse(text)
+  hearing = Hearing(known)
+  places = plain.cells(known.terrain.width, known.terrain.height)
+  for step in 1..=known.steps {
+    var weights = places.map(_ => F32(1)), scores = places.map(_ => F32(0))
+    observation = hearing.observation(known, step)
+    hearing.apply(observation, u16(known.terrain.width), places, edit weights, edit scores)
+    for at, place in places {
+      expected = plain.likelihood(known, step, place)
+      expect (F64(weights[at]) * F64(scores[at]).exp2() - expected).abs() <= 1e-5 * expected
+    }
+  }
+}
+
+test "an observation's likelihood counts every receiver, whether it heard or not" {
+  // The last range only just reaches the cells that are a knight's move away.
+  check_likelihoods(
+    crowded.replace("1e300", each("1e300", "4096", "5")).replace("2.5", each("2.5", "2.236068"))
+  )
+}
+
+data Listener { x: u8, y: u8, range: u8, has_heard: Bool }
+type Listeners = List<Listener> where it.size <= 6
+
+test "any receivers are weighed as the plain rule says" (listeners: Listeners) {
+  var text = "steps 2\nspeed 1\nstart 0 0\n"
+  for at, each in listeners {
+    text.add("receiver r{at} {each.x % 9} {each.y % 6} {(F64(each.range) + 1.0) / 20.0}\n")
+    if each.has_heard { text.add("heard 1 r{at}\n") }
+  }
+
+  check_likelihoods("{text}map\n{".........\n".repeat(6)}")
+}
+
+test "no place fits detections by two receivers that are far apart" {
+  check_likelihoods("receiver lone 0 0 0.05\nheard 3 lone\n{crowded.replace("4 1e300", "4 1")}")
+}
+
+test "a chance that's too small for an F32 is kept" {
+  receivers = List.filled_by(60, at => "receiver r{at} 0 0 1\n").join("")
+  known = survey.parse("steps 1\nspeed 0\nstart 0 0\n{receivers}heard 1 r0\nmap\n.")
+  hearing = Hearing(known)
+  var weights = [F32(1)], scores = [F32(0)]
+  hearing.apply(hearing.observation(known, 1), 1, [known.start], edit weights, edit scores)
+  expect (F64(weights[0]) * F64(scores[0]).exp2() / 0.9e-59 - 1.0).abs() < 1e-3
+}
