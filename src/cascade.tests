@@ -7,22 +7,29 @@ fn run_alone(model: Model, share: Share, seed: Int) -> Outcome {
   with Averages = Board(model.survey.steps) { run(model, share, random.new(seed)) }
 }
 
-// Returns the positions of the route that ends here, from the start.
-fn route_to(pool: Pool, end: u32) -> List<u32> {
-  var positions = List<u32>(), next: u32? = end
-  while next is some(position) {
-    positions.push(position)
-    next = pool.previous(position)
+// Returns the places of the route that ends here, from the start. It adds their slots to `used`.
+fn route_to(end: End, pool: Pool, model: Model, edit used: Set<(u32, Int)>) -> List<Place> {
+  var places = List<Place>(), place = end.place, stretch = end.stretch
+  for length in reverse pool.lengths {
+    var trail = copy pool.stretches[stretch].trail
+    for slot in 0..length {
+      places.push(place)
+      used.add((stretch, slot))
+      model.gait.step_back(edit place, edit trail)
+    }
+
+    stretch = pool.stretches[stretch].parent
   }
 
-  positions.reversed()
+  places.reversed()
 }
 
+type Steps = Int where 4 <= it <= 140
 type Spare = Int where 0 <= it <= 200
 type Guesses = Int where 1 <= it <= 300
 type Rocks = List<u8> where it.size <= 8
 
-fn rocky_survey(rocks: Rocks, is_heard: Bool) -> Text {
+fn rocky_survey(rocks: Rocks, is_heard: Bool, steps: Steps, speed: Int) -> Text {
   var rows = copy "......\n".repeat(5).bytes
   for rock in rocks {
     cell = 1 + Int(rock) % 29
@@ -30,33 +37,32 @@ fn rocky_survey(rocks: Rocks, is_heard: Bool) -> Text {
   }
 
   heard = if is_heard { "heard 4 well" } else { "" }
-  "steps 6\nspeed 2\nstart 0 0\nreceiver well 3 3 3\n{heard}\nmap\n{rows.utf8_lossy()}"
+  "steps {steps}\nspeed {speed}\nstart 0 0\nreceiver well 3 3 3\n{heard}\nmap\n{rows.utf8_lossy()}"
 }
 
 test "the pool ends up holding just the surviving routes, and each of those is possible" (
   rocks: Rocks,
   is_heard: Bool,
+  steps: Steps,
+  is_fast: Bool,
   guesses: Guesses,
   spare: Spare,
   seed: u8,
 ) {
-  model = Model(survey.parse(rocky_survey(rocks, is_heard)))
-  slots = 7 + spare
+  model = Model(survey.parse(rocky_survey(rocks, is_heard, steps, if is_fast { 9 } else { 2 })))
+  slots = steps + 1 + spare * each(1, 10)
   outcome = run_alone(model, Share { guesses, slots }, seed)
-  var used = Set<u32>()
+  var used = Set<(u32, Int)>()
   for end in outcome.ends {
-    route = route_to(outcome.pool, end.slot)
-    places = route.map(position => outcome.pool.place(position))
-    expect places.size == 7 and places[0] == Place { x: 0, y: 0 }
-    for step in 1..=6 {
+    places = route_to(end, outcome.pool, model, edit used)
+    expect places.size == steps + 1 and places[0] == Place { x: 0, y: 0 }
+    for step in 1..=steps {
       expect plain.can_move(model.survey, places[step - 1], places[step])
       expect plain.likelihood(model.survey, step, places[step]) > 0.0
     }
-
-    used.extend(route)
   }
 
-  expect outcome.pool.peak() <= slots and outcome.pool.free_slots() == slots - used.size
+  expect outcome.pool.peak <= slots and outcome.pool.free_slots() == slots - used.size
 }
 
 test "a pool with room for one route carries a million guesses as a multiplicity" {

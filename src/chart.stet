@@ -1,18 +1,19 @@
 // Draws where the animal probably spent its time. Unlike the table, this shows it when routes took
 // different ways around something.
+import ./ancestry
 import ./cascade { Outcome }
-import ./estimate
-import ./survey { Survey }
+import ./model { Model }
 import ./terrain { Place }
 
 const legend =
   "S start  R receiver  # impassable  @ half of the time  + the next 30%  : the next 15%"
 
 // Some route has to have survived.
-pub fn draw(survey: Survey, outcomes: [Outcome]) -> Text {
+pub fn draw(model: Model, outcomes: [Outcome]) -> Text {
+  survey = model.survey
   ground = survey.terrain
   var time_spent = List.filled(ground.width * ground.height, 0.0)
-  estimate.trace_back(outcomes, survey.steps, (_, sightings) => {
+  ancestry.trace_back(outcomes, model.gait, (_, sightings) => {
     for sighting in sightings {
       time_spent[ground.index_of(sighting.place)] += sighting.chance
     }

@@ -16,14 +16,16 @@ pub const max_speed = 8
 // The most particles that can be dealt to at once.
 pub const max_hand = 512
 
-// Each card has one item in `offsets`, `corners` and `crossings`. After `size` cards, the first
-// ones come again, so that a run can go past the end.
+// Each card has one item in `codes`, `offsets`, `corners` and `crossings`. After `size` cards, the
+// first ones come again, so that a run can go past the end.
 //
 // `rock` has the map and a border of rock, in rows of `stride` cells. A cell's byte has a bit for
 // it and for each of the seven below it, so any eight bytes are a square. A card's corner leads
 // from a place on the map to the first byte of its square.
 pub type Deck {
+  by_code: [Offset; 256],
   size: Size,
+  codes: List<u8>,
   offsets: List<Offset>,
   corners: List<Offset>,
   crossings: List<u64>,
@@ -31,20 +33,26 @@ pub type Deck {
   stride: u16,
 }
 
-data Card { offset: Offset, corner: Offset, crossing: u64 }
+data Card { code: u8, offset: Offset, corner: Offset, crossing: u64 }
 
 // Returns none if the moves aren't short, or if the map is too large to have a border.
 pub fn Deck.of(speed: Size, ground: Terrain) -> Deck? {
   (stride, rows) = (ground.width + 2 * max_speed, ground.height + 2 * max_speed)
   if speed > max_speed or max(stride, rows) > terrain.max_side { return none }
 
-  suit = offsets_within(speed).map(((dx, dy)) => card(dx, dy))
+  moves = offsets_within(speed)
+  suit = List.filled_by(moves.size, code => card(u8(code), moves[code].0, moves[code].1))
+  var by_code = [Offset(0, 0); 256]
+  for each in suit { by_code[each.code] = each.offset }
+
   var cards = suit.repeat(max_hand.ceil_div(suit.size)), rng = random.new(1)
   rng.shuffle(edit cards)
   size = cards.size
   cards.append(copy cards[..max_hand])
   Deck {
+    by_code,
     size,
+    codes: cards.map(each => each.code),
     offsets: cards.map(each => each.offset),
     corners: cards.map(each => each.corner),
     crossings: cards.map(each => each.crossing),
@@ -64,7 +72,7 @@ fn offsets_within(distance: Size) -> List<(Int, Int)> {
   offsets
 }
 
-fn card(dx: Int, dy: Int) -> Card {
+fn card(code: u8, dx: Int, dy: Int) -> Card {
   // A move of 8 to the right or down leaves its first cell out of the square, but that one's open.
   (left, top) = (max(min(dx, 0), dx - 7), max(min(dy, 0), dy - 7))
   var crossing: u64 = 0
@@ -75,7 +83,7 @@ fn card(dx: Int, dy: Int) -> Card {
     }
   }
 
-  Card { offset: Offset(dx, dy), corner: Offset(left + max_speed, top + max_speed), crossing }
+  Card { code, offset: Offset(dx, dy), corner: Offset(left + max_speed, top + max_speed), crossing }
 }
 
 simd fn rock_columns(ground: Terrain, stride: Size, rows: Size) -> List<u8> {
@@ -93,19 +101,24 @@ simd fn rock_columns(ground: Terrain, stride: Size, rows: Size) -> List<u8> {
   rock
 }
 
-// Deals a move from each origin to its place. Lists those that are blocked, and so lead nowhere
-// real, at the front of `blocked`, and returns how many there are.
+pub inline fn Deck.offset(self, code: u8) -> Offset { @by_code[code] }
+
+// Deals a move from each origin to its place, and adds its code to the trail. Lists those that are
+// blocked, and so lead nowhere real, at the front of `blocked`, and returns how many there are.
 pub simd fn Deck.deal(
   self,
   origins: [Place],
   edit places: [Place],
+  edit trails: [u64],
   edit blocked: [u32],
   edit rng: Rng,
 ) -> Size {
-  require places.size == origins.size, blocked.size == origins.size, origins.size <= max_hand
+  require places.size == origins.size, trails.size == origins.size
+  require blocked.size == origins.size, origins.size <= max_hand
 
   simd512.enable()
   cut = rng.below(@size)
+  codes = @codes[cut..cut + origins.size]
   offsets = @offsets[cut..cut + origins.size]
   corners = @corners[cut..cut + origins.size]
   crossings = @crossings[cut..cut + origins.size]
@@ -114,6 +127,7 @@ pub simd fn Deck.deal(
     blocked[at] = origin.plus(corners[at]).cell(@stride)
   }
 
+  for at, edit trail in trails { trail = (trail <<% 8) | u64(codes[at]) }
   find_blocked(edit blocked, crossings, @rock)
 }
 
@@ -139,17 +153,21 @@ simd fn find_blocked(edit cells: [u32], crossings: [u64], rock: [u8]) -> Size {
   count
 }
 
-// Deals again to just the particles that are listed, and leaves those that are still blocked.
+// Replaces the moves of just the particles that are listed, and leaves those that are still
+// blocked.
 pub fn Deck.deal_again(
   self,
   origins: [Place],
   edit places: [Place],
+  edit trails: [u64],
   edit blocked: [u32],
   edit rng: Rng,
 ) -> Size {
-  require places.size == origins.size, blocked.size <= max_hand
+  require places.size == origins.size, trails.size == origins.size
+  require blocked.size <= max_hand
 
   cut = rng.below(@size)
+  codes = @codes[cut..cut + blocked.size]
   offsets = @offsets[cut..cut + blocked.size]
   corners = @corners[cut..cut + blocked.size]
   crossings = @crossings[cut..cut + blocked.size]
@@ -158,6 +176,7 @@ pub fn Deck.deal_again(
     at = blocked[turn]
     origin = origins[at]
     places[at] = origin.plus(offsets[turn])
+    trails[at] = (trails[at] & ~0xff) | u64(codes[turn])
     blocked[count] = at
     count += Int((@rock.load_le64(origin.plus(corners[turn]).cell(@stride)) & crossings[turn]) != 0)
   }

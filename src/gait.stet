@@ -2,7 +2,7 @@
 import random { Rng }
 import ./deck { Deck }
 import ./survey { Speed }
-import ./terrain { Place, Terrain }
+import ./terrain { Offset, Place, Terrain }
 
 // With one try, routes near rock would die so often that the estimates would shun cliffs and
 // canyons. With no limit, a move in a tight spot could take very long.
@@ -15,8 +15,31 @@ pub fn Gait.new(speed: Speed, ground: Terrain) -> Gait {
   if take Deck.of(speed, ground) is some(cards) { :dealt(cards) } else { :drawn(speed) }
 }
 
-// Guesses the place that the animal goes to from each origin. A guess that crosses impassable
-// ground or leaves the map goes no further, and another is made in its place.
+// A *trail* is a u64 that has a route's last few moves, with the latest in its low bits.
+pub fn Gait.moves_per_trail(self) -> Int {
+  match self {
+    :dealt(_) => 8
+    :drawn(_) => 2
+  }
+}
+
+// Undoes a trail's latest move, which led to this place.
+pub inline fn Gait.step_back(self, edit place: Place, edit trail: u64) {
+  match self {
+    :dealt(cards) => {
+      place = place.minus(cards.offset(u8.wrap(trail)))
+      trail >>= 8
+    }
+    :drawn(_) => {
+      place = place.minus(Offset { x: u16.wrap(trail), y: u16.wrap(trail >> 16) })
+      trail >>= 32
+    }
+  }
+}
+
+// Guesses the place that the animal goes to from each origin, and adds that move to its trail. A
+// guess that crosses impassable ground or leaves the map goes no further, and another is made in
+// its place.
 //
 // A particle whose guesses are all blocked stays where it was, and has to die. This lists those at
 // the front of `stuck`, and returns how many there are.
@@ -25,24 +48,27 @@ pub fn Gait.wander(
   ground: Terrain,
   origins: [Place],
   edit places: [Place],
+  edit trails: [u64],
   edit stuck: [u32],
   edit rng: Rng,
 ) -> Size {
-  require places.size == origins.size, stuck.size == origins.size, origins.size <= deck.max_hand
+  require places.size == origins.size, trails.size == origins.size
+  require stuck.size == origins.size, origins.size <= deck.max_hand
   tested claim every at, from in origins { ground.is_clear(from, places[at]) }
 
   var count: Size = 0
   match self {
     :dealt(cards) => {
-      count = cards.deal(origins, edit places, edit stuck, edit rng)
+      count = cards.deal(origins, edit places, edit trails, edit stuck, edit rng)
       for _ in 1..tries_per_move {
         if count == 0 { break }
-        count = cards.deal_again(origins, edit places, edit stuck[..count], edit rng)
+        count = cards.deal_again(origins, edit places, edit trails, edit stuck[..count], edit rng)
       }
     }
     :drawn(speed) => for at, from in origins {
       if guess_move(from, speed, ground, edit rng) is some(to) {
         places[at] = to
+        trails[at] = (trails[at] <<% 32) | (u64(to.y -% from.y) << 16) | u64(to.x -% from.x)
       } else {
         stuck[count] = u32(at)
         count += 1

@@ -1,94 +1,111 @@
 // The fixed pool that holds the positions of live particles and of their ancestors.
 //
-// Each slot points to the one before it on its route, so the slots form a tree, and routes share
-// whatever past they have in common. A slot counts its users, and is freed when the last one goes.
-import ./terrain { Place }
+// A position takes one slot, and is kept as the move that led to it. A route's slots are grouped in
+// stretches, which each point to the one before, so the stretches form a tree and routes share
+// whatever past they have in common. A stretch counts its users, and is freed when the last goes.
 
 pub type SlotCount = Int where 1 <= it < 1 << 32
 
-// The slot that has the start, and is its own parent.
+// The stretch that has just the start.
 pub const root: u32 = 0
 
 const prefetch_distance = 32
 
-// `users` counts the routes that end here and the slots that follow this one. It's 0 if it's free.
-type Slot { place: Place, parent: u32, users: u32 }
+// `users` counts the routes that end here and the stretches that follow. It's 0 if this one is
+// free.
+pub data Stretch { trail: u64, parent: u32, users: u32 }
 
-// The room for `limit` slots is set aside at the start, and `slots` only has those that have ever
-// been used. A vacant one is always reused first. `ends` has the last slot of each surviving route.
+// Routes grow together, so `lengths` has the slots in a stretch at each depth of the tree. `ends`
+// has the last stretch of each surviving route. A vacant stretch is reused before a new one is
+// made.
 pub type Pool {
   pub readonly limit: SlotCount,
-  slots: List<Slot>,
+  pub readonly peak: Size = 1,  // This is the most slots that were ever in use at once.
+  pub readonly lengths: List<u8> = [1],
+  pub readonly stretches: List<Stretch> = [Stretch { trail: 0, parent: root, users: 1 }],
+  used: Size = 1,
   vacant: List<u32> = [],
   ends: List<u32> = [root],
 }
-  tested claim @slots.size <= @limit
+  tested claim @used <= @peak <= @limit
 
 // Returns a pool with one route, which has only the start.
-pub fn Pool.new(start: Place, limit: SlotCount) -> Pool {
-  var slots = List<Slot>()
-  slots.reserve(limit)
-  slots.push(Slot { place: start, parent: root, users: 1 })
-  Pool { limit, slots }
+pub fn Pool.new(limit: SlotCount) -> Pool { Pool { limit } }
+
+pub fn Pool.free_slots(self) -> Int { @limit - @used }
+
+// Particles carry their latest positions until the next `extend`, and those need slots too.
+pub fn Pool.set_aside(edit self, slots: Size) {
+  require slots <= @free_slots()
+
+  @peak = max(@peak, @used + slots)
 }
 
-pub fn Pool.free_slots(self) -> Int { @limit - @slots.size + @vacant.size }
-
-// Returns the most slots that were ever in use at once.
-pub fn Pool.peak(self) -> Int { @slots.size }
-
-// Adds each survivor's place to the route that ends at its anchor, and moves the anchor there.
-// Every other route ends. A survivor is an index into the two lists.
-pub fn Pool.extend(edit self, survivors: [u32], places: [Place], edit anchors: [u32]) {
-  require survivors.size <= @free_slots()
-
+// Adds each survivor's trail, of `length` moves, to the route that ends at its anchor, and moves
+// the anchor there. Every other route ends. A survivor is an index into the two lists.
+pub fn Pool.extend(edit self, survivors: [u32], length: u8, trails: [u64], edit anchors: [u32]) {
+  @set_aside(survivors.size * length)
+  @used += survivors.size * length
   while @vacant.size < survivors.size {
-    @vacant.push(u32(@slots.size))
-    @slots.push(Slot { place: places[0], parent: root, users: 0 })
+    @vacant.push(u32(@stretches.size))
+    @stretches.push(Stretch { trail: 0, parent: root, users: 0 })
   }
 
   ends = @vacant.split_off(@vacant.size - survivors.size)
-  for at, survivor in survivors {
-    parent = replace(edit anchors[survivor], ends[at])
-    @slots[parent].users += 1
-    @slots[ends[at]] = Slot { place: places[survivor], parent, users: 1 }
-  }
-
+  link(edit @stretches, ends, survivors, trails, edit anchors)
   @release(replace(edit @ends, ends))
+  @lengths.push(length)
+}
+
+fn link(
+  edit stretches: [Stretch],
+  ends: [u32],
+  survivors: [u32],
+  trails: [u64],
+  edit anchors: [u32],
+) {
+  require ends.size == survivors.size, trails.size == anchors.size
+
+  for at, survivor in survivors {
+    if at + prefetch_distance < ends.size { stretches.prefetch(ends[at + prefetch_distance]) }
+    parent = replace(edit anchors[survivor], ends[at])
+    stretches[parent].users += 1
+    stretches[ends[at]] = Stretch { trail: trails[survivor], parent, users: 1 }
+  }
 }
 
 // Ends every route but the one with this anchor.
 pub fn Pool.keep_only(edit self, anchor: u32) {
-  @slots[anchor].users += 1
+  @stretches[anchor].users += 1
   @release(replace(edit @ends, [anchor]))
 }
 
-// Takes a user from each of these slots, and frees the positions that no surviving route uses.
+// Takes a user from each of these ends, and frees the positions that no surviving route uses.
 //
-// It takes all the routes back by one position at a time. Following each to its end would be
+// It takes all the routes back by one stretch at a time. Following each to its end would be
 // simpler, but then every read would have to wait for the one before, and most miss the cache.
 fn Pool.release(edit self, take released: List<u32>) {
-  while not released.is_empty() {
-    var parents = 0
-    for at in 0..released.size {
-      if released.get(at + prefetch_distance) is some(later) { @slots.prefetch(later) }
-      index = released[at]
-      edit slot = @slots[index]
-      slot.users -= 1
-      if slot.users > 0 { continue }
-      @vacant.push(index)
-      if index == root { continue }
-      released[parents] = slot.parent
-      parents += 1
-    }
-
-    released.truncate(parents)
+  for length in reverse @lengths {
+    freed = drop_users(edit @stretches, edit released)
+    if freed == 0 { return }
+    released.truncate(freed)
+    @vacant.extend(released)
+    @used -= freed * length
+    for edit index in released { index = @stretches[index].parent }
   }
 }
 
-pub fn Pool.place(self, slot: u32) -> Place { @slots[slot].place }
+// Takes a user from each stretch that's listed. Leaves those that have none left at the front of
+// the list, and returns how many there are.
+fn drop_users(edit stretches: [Stretch], edit listed: [u32]) -> Size {
+  var freed: Size = 0
+  for at in 0..listed.size {
+    if at + prefetch_distance < listed.size { stretches.prefetch(listed[at + prefetch_distance]) }
+    index = listed[at]
+    stretches[index].users -= 1
+    listed[freed] = index
+    freed += Int(stretches[index].users == 0)
+  }
 
-// Returns none for the start.
-pub fn Pool.previous(self, slot: u32) -> u32? {
-  if slot == root { none } else { @slots[slot].parent }
+  freed
 }

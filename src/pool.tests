@@ -1,43 +1,44 @@
-type SmallLimit = Int where 1 <= it <= 24
+type SmallLimit = Int where 1 <= it <= 99
 
 // Each number picks the route that a survivor continues.
 type Generation = List<u8> where it.size <= 4
-type Change = extend(Generation) | keep_only(u8)
+type Length = Int where 1 <= it <= 8
+type Change = extend(Generation, Length) | keep_only(u8)
 
-// A route, beside its own copy of all its positions.
-type Tracked { anchor: u32, places: List<Place> }
+// A route, beside its own copy of all its trails.
+type Tracked { anchor: u32, trails: List<u64> }
 
-fn places_of(pool: Pool, anchor: u32) -> List<Place> {
-  var places = List<Place>(), slot: u32? = anchor
-  while slot is some(at) {
-    places.push(pool.place(at))
-    slot = pool.previous(at)
+fn trails_of(pool: Pool, anchor: u32) -> List<u64> {
+  var trails = List<u64>(), at = anchor
+  for _ in pool.lengths {
+    trails.push(pool.stretches[at].trail)
+    at = pool.stretches[at].parent
   }
 
-  places.reversed()
+  trails.reversed()
 }
 
 test "the pool holds exactly the positions that surviving routes use" (
   limit: SmallLimit,
   changes: List<Change>,
 ) {
-  start = Place { x: 0, y: 9 }
-  var pool = Pool(start, limit)
-  var routes: List<Tracked> = [Tracked { anchor: root, places: [start] }], peak = 1, in_use = 1
+  var pool = Pool(limit)
+  var routes: List<Tracked> = [Tracked { anchor: root, trails: [0] }], peak = 1, in_use = 1
   for time, change in changes {
     if routes.is_empty() { break }
     match change {
-      :extend(picks) => {
-        parents = picks.first_items(limit - in_use).map(pick => routes[Int(pick) % routes.size])
+      :extend(picks, length) => {
+        parents =
+          picks.first_items((limit - in_use) / length).map(pick => routes[Int(pick) % routes.size])
         survivors = List.filled_by(parents.size, at => u32(at))
 
-        // Each position has a place of its own.
-        places = survivors.map(at => Place { x: u16(time), y: u16(at) })
+        // Each stretch has a trail of its own, whose last digit is one less than its length.
+        trails = survivors.map(at => u64((time + 1) * 100 + Int(at) * 10 + length - 1))
         var anchors = parents.map(parent => parent.anchor)
-        pool.extend(survivors, places, edit anchors)
-        peak = max(peak, in_use + survivors.size)
+        pool.extend(survivors, u8(length), trails, edit anchors)
+        peak = max(peak, in_use + survivors.size * length)
         routes = survivors.map(at => {
-          Tracked { anchor: anchors[at], places: parents[at].places + [places[at]] }
+          Tracked { anchor: anchors[at], trails: parents[at].trails + [trails[at]] }
         })
       }
       :keep_only(pick) => {
@@ -46,20 +47,21 @@ test "the pool holds exactly the positions that surviving routes use" (
       }
     }
 
-    in_use = Set.of(routes.flat_map(tracked => tracked.places)).size
-    expect routes.all(tracked => places_of(pool, tracked.anchor) == tracked.places)
-    expect pool.free_slots() == limit - in_use and pool.peak() == peak
+    in_use =
+      Set.of(routes.flat_map(tracked => tracked.trails)).keys().sum(trail => Int(trail % 10) + 1)
+    expect routes.all(tracked => trails_of(pool, tracked.anchor) == tracked.trails)
+    expect pool.free_slots() == limit - in_use and pool.peak == peak
   }
 }
 
 test "a shared ancestor is freed with the last route that uses it" {
-  var pool = Pool(Place { x: 0, y: 0 }, 4), trunk = [root]
-  pool.extend([0], [Place { x: 1, y: 0 }], edit trunk)
+  var pool = Pool(10), trunk = [root]
+  pool.extend([0], 3, [1], edit trunk)
   var branches = [trunk[0]; 2]
-  pool.extend([0, 1], [Place { x: 2, y: 0 }, Place { x: 3, y: 0 }], edit branches)
+  pool.extend([0, 1], 3, [2, 3], edit branches)
   expect pool.free_slots() == 0
   pool.keep_only(branches[1])
-  expect pool.free_slots() == 1 and places_of(pool, branches[1]).map(place => place.x) == [0, 1, 3]
-  pool.extend([], [], edit branches)
-  expect pool.free_slots() == 4
+  expect pool.free_slots() == 3 and trails_of(pool, branches[1]) == [0, 1, 3]
+  pool.extend([], 3, [2, 3], edit branches)
+  expect pool.free_slots() == 10
 }

@@ -32,7 +32,7 @@ pub fn warning(estimates: [Estimate]) -> Text? {
 
 // The threads' pools needn't have peaked at the same moment, so their sum is an upper bound.
 pub fn statistics(outcomes: [Outcome]) -> Text {
-  peak = outcomes.sum(outcome => outcome.pool.peak())
+  peak = outcomes.sum(outcome => outcome.pool.peak)
   limit = outcomes.sum(outcome => outcome.pool.limit)
   largest = outcomes.map(outcome => outcome.largest_multiplicity).max() else panic("a thread ran")
   """

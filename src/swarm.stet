@@ -8,11 +8,13 @@ pub type Multiplicity = Int where it >= 1
 
 // Each particle has one item in each list, so that vector code can work on many at once. It stands
 // for as many identical guesses as its multiplicity, which is 0 once it has died, and its weight is
-// that of each of them. Its anchor is the slot of the pool that has its past.
+// that of each of them. Its trail has its latest moves, and its anchor is the stretch of the pool
+// that they follow.
 pub type Swarm {
   pub places: List<Place>,
   pub multiplicities: List<u32>,
   pub weights: List<F32>,
+  pub trails: List<u64>,
   pub anchors: List<u32>,
 }
 
@@ -20,7 +22,13 @@ pub type Swarm {
 pub data Picks { sources: List<u32> = [], holes: List<u32> = [] }
 
 pub fn Swarm.new(start: Place, anchor: u32, guesses: u32) -> Swarm {
-  Swarm { places: [start], multiplicities: [guesses], weights: [1.0], anchors: [anchor] }
+  Swarm {
+    places: [start],
+    multiplicities: [guesses],
+    weights: [1.0],
+    trails: [0],
+    anchors: [anchor],
+  }
 }
 
 pub fn Swarm.size(self) -> Size { @multiplicities.size }
@@ -30,6 +38,7 @@ fn Swarm.resize(edit self, size: Size) {
   set_size(edit @places, size, Place { x: 0, y: 0 })
   set_size(edit @multiplicities, size, 0)
   set_size(edit @weights, size, 0.0)
+  set_size(edit @trails, size, 0)
   set_size(edit @anchors, size, 0)
 }
 
@@ -135,12 +144,13 @@ fn Swarm.shrink_to(edit self, size: Size, holes: [u32], edit scratch: List<u32>)
 // Copies everything but the multiplicity from each source to its hole.
 fn Swarm.copy_routes(edit self, sources: [u32], holes: [u32]) {
   require sources.size == holes.size
-  require @weights.size == @places.size, @anchors.size == @places.size
+  require @weights.size == @places.size, @trails.size == @places.size, @anchors.size == @places.size
 
   for at, hole in holes {
     source = sources[at]
     @places[hole] = @places[source]
     @weights[hole] = @weights[source]
+    @trails[hole] = @trails[source]
     @anchors[hole] = @anchors[source]
   }
 }

@@ -8,6 +8,7 @@ fn scattered(multiplicities: [Guesses]) -> Swarm {
     places: List.filled_by(size, at => Place { x: u16(at), y: 0 }),
     multiplicities: multiplicities.map(count => u32(count)),
     weights: List.filled(size, F32(1)),
+    trails: List.filled_by(size, at => u64(at)),
     anchors: List.filled_by(size, at => u32(at)),
   }
 }
@@ -37,6 +38,7 @@ test "making room loses no guess or weight, and folds no more than it must" (
   expect swarm.multiplicities.all(count => 1 <= count < 2 * bundle)
   expect swarm.weights == List.filled(swarm.size(), F32(1))
   expect swarm.places.map(place => u32(place.x)) == swarm.anchors
+  expect swarm.trails.map(trail => u32(trail)) == swarm.anchors
   expect if folds > 0 { swarm.size() == max_moves } else { swarm.size() <= max_moves }
 
   var by_route = multiplicities.map(_ => 0)

@@ -1,5 +1,5 @@
 import sim
-import ./estimate
+import ./ancestry
 import ./plain
 
 test "a thread is only started if it can have a guess and a whole route" {
@@ -15,11 +15,11 @@ test "however the threads interleave, they keep within the pool and find the exa
   whole = Share { guesses: 90_000, slots: 450_000 }
   simulate(only: [], () => {
     outcomes = run(model, whole, 3, Sim.below(1000))
-    expect outcomes.size == 3 and outcomes.sum(outcome => outcome.pool.peak()) <= whole.slots
+    expect outcomes.size == 3 and outcomes.sum(outcome => outcome.pool.peak) <= whole.slots
 
     weight = outcomes.sum(outcome => outcome.ends.sum(end => end.weight) * outcome.log_unit.exp())
     expect (weight / F64(whole.guesses) / exact.evidence - 1.0).abs() < 0.2
-    estimate.trace_back(outcomes, 8, (step, sightings) => {
+    ancestry.trace_back(outcomes, model.gait, (step, sightings) => {
       north = sightings.sum(each => if each.place.y < 2 { each.chance } else { 0.0 })
       expect (north - exact.chances[step][..14].sum()).abs() < 0.1
     })
@@ -45,7 +45,7 @@ test "in any order, threads in a tight pool end with whole routes and no slot as
   simulate(only: [], () => {
     outcomes = run(model, Share { guesses: 60, slots: 36 }, 3, 1)
     var positions = 0
-    estimate.trace_back(outcomes, 3, (_, sightings) => {
+    ancestry.trace_back(outcomes, model.gait, (_, sightings) => {
       positions += sightings.size
       expect not sightings.is_empty() and sightings.all(each => each.place.x < 2)
     })

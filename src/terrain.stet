@@ -38,6 +38,10 @@ pub inline fn Place.plus(self, offset: Offset) -> Place {
   Place { x: @x +% offset.x, y: @y +% offset.y }
 }
 
+pub inline fn Place.minus(self, offset: Offset) -> Place {
+  Place { x: @x -% offset.x, y: @y -% offset.y }
+}
+
 // `is_open` has the cells row by row.
 pub fn Terrain.new(width: Side, height: Side, is_open: [Bool]) -> Terrain {
   require is_open.size == width * height

@@ -1,0 +1,68 @@
+import random
+import ./average { Averages, Board }
+import ./cascade { Share }
+import ./model { Model }
+import ./plain
+import ./survey
+
+fn trail(moves: [(u64, u64)]) -> u64 {
+  var bits: u64 = 0
+  for (dx, dy) in moves { bits = (bits << 32) | (dy << 16) | dx }
+  bits
+}
+
+// Two routes that share their first move, and a third that doesn't. They can share it as a stretch,
+// or each have it in a longer stretch of their own.
+fn three_routes(log_unit: F64, row: u16, is_one_stretch: Bool) -> Outcome {
+  var pool = Pool(7), lasts = [u32(0); 3]
+  trails = [trail([(1, row), (1, 0)]), trail([(3, row), (1, 0)]), trail([(1, row), (4, 0)])]
+  if not is_one_stretch {
+    pool.extend([0, 1], 1, trails.map(both => both >> 32), edit lasts)
+    lasts[2] = lasts[0]
+  }
+
+  pool.extend([0, 1, 2], if is_one_stretch { 2 } else { 1 }, trails, edit lasts)
+  ends = List.filled_by(3, at => {
+    End {
+      stretch: lasts[at],
+      place: Place { x: u16([2, 4, 5][at]), y: row },
+      weight: [1.0, 2.0, 2.0][at],
+    }
+  })
+
+  Outcome { pool, ends, log_unit, last_step: 2, largest_multiplicity: 1 }
+}
+
+test "an ancestor has its descendants' weight, on a scale that all threads share" {
+  is_long = each(false, true)
+  extinct = Outcome { ..three_routes(0.0, 3, is_long), ends: [] }
+  outcomes = [
+    three_routes(-5000.0, 1, is_long),
+    extinct,
+    three_routes(-5000.0 + F64(3).ln(), 2, is_long),
+  ]
+  var steps = List<Text>()
+  trace_back(outcomes, :drawn(9), (step, sightings) => {
+    parts =
+      sightings.map(each => "{each.place.x},{each.place.y}={(each.chance * 20.0).round_to(6)}")
+    steps.push("{step}: {parts.sorted().join(" ")}")
+  })
+
+  expect steps
+    == ["2: 2,1=1 2,2=3 4,1=2 4,2=6 5,1=2 5,2=6", "1: 1,1=3 1,2=9 3,1=2 3,2=6", "0: 0,0=15 0,0=5"]
+}
+
+test "each cell's chance is near the exact one, whether or not the pool is short of room" {
+  model = Model(survey.parse(plain.canyon))
+  exact = plain.exact(model.survey)
+  share = Share { guesses: 400_000, slots: each(1_600_000, 8_000_000) }
+  outcome = with Averages = Board(8) { cascade.run(model, share, random.new(1)) }
+  trace_back([outcome], model.gait, (step, sightings) => {
+    var errors = copy exact.chances[step]
+    for sighting in sightings {
+      errors[model.survey.terrain.index_of(sighting.place)] -= sighting.chance
+    }
+
+    expect errors.sum(error => error.abs()) / 2.0 < 0.03
+  })
+}
