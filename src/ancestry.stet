@@ -56,18 +56,16 @@ fn normalized_ends(outcomes: [Outcome]) -> List<List<End>> {
   ends
 }
 
-// Returns the last position of each of these stretches, with those that began alike side by side.
+// Returns the last position of each of these stretches.
 fn enter(ends: [End], pool: Pool) -> List<Position> {
-  var positions = ends.map(end => {
+  ends.map(end => {
     stretch = pool.stretches[end.stretch]
     Position { parent: stretch.parent, place: end.place, trail: stretch.trail, chance: end.weight }
   })
-
-  positions.sort_by(position => (position.parent, position.trail))
-  positions
 }
 
 // Undoes a move. Positions that then have the same past become one, with the chance of them all.
+// They're side by side, since a swarm keeps relatives together.
 fn step_back(edit positions: List<Position>, gait: Gait) {
   var count = 0
   for at in 0..positions.size {

@@ -15,17 +15,20 @@ fn trail(moves: [(u64, u64)]) -> u64 {
 // or each have it in a longer stretch of their own.
 fn three_routes(log_unit: F64, row: u16, is_one_stretch: Bool) -> Outcome {
   var pool = Pool(7), lasts = [u32(0); 3]
-  trails = [trail([(1, row), (1, 0)]), trail([(3, row), (1, 0)]), trail([(1, row), (4, 0)])]
+  trails = [trail([(1, row), (1, 0)]), trail([(1, row), (4, 0)]), trail([(3, row), (1, 0)])]
   if not is_one_stretch {
-    pool.extend([0, 1], 1, trails.map(both => both >> 32), edit lasts)
-    lasts[2] = lasts[0]
+    pool.extend([0, 2], 1, edit lasts, at => trails[at] >> 32)
+    pool.end_the_rest(1)
+    lasts[1] = lasts[0]
   }
 
-  pool.extend([0, 1, 2], if is_one_stretch { 2 } else { 1 }, trails, edit lasts)
+  length: u8 = if is_one_stretch { 2 } else { 1 }
+  pool.extend([0, 1, 2], length, edit lasts, at => trails[at])
+  pool.end_the_rest(length)
   ends = List.filled_by(3, at => {
     End {
       stretch: lasts[at],
-      place: Place { x: u16([2, 4, 5][at]), y: row },
+      place: Place { x: u16([2, 5, 4][at]), y: row },
       weight: [1.0, 2.0, 2.0][at],
     }
   })

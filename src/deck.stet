@@ -8,13 +8,14 @@
 import masks
 import random { Rng }
 import cpu/simd512
+import ./batch
 import ./picker
 import ./terrain { Offset, Place, Terrain }
 
 pub const max_speed = 8
 
 // The most particles that can be dealt to at once.
-pub const max_hand = 512
+pub const max_hand = batch.capacity
 
 // Each card has one item in `codes`, `offsets`, `corners` and `crossings`. After `size` cards, the
 // first ones come again, so that a run can go past the end.
@@ -109,7 +110,7 @@ pub simd fn Deck.deal(
   self,
   origins: [Place],
   edit places: [Place],
-  edit trails: [u64],
+  edit trails: [u32],
   edit blocked: [u32],
   edit rng: Rng,
 ) -> Size {
@@ -127,7 +128,7 @@ pub simd fn Deck.deal(
     blocked[at] = origin.plus(corners[at]).cell(@stride)
   }
 
-  for at, edit trail in trails { trail = (trail <<% 8) | u64(codes[at]) }
+  for at, edit trail in trails { trail = (trail <<% 8) | u32(codes[at]) }
   find_blocked(edit blocked, crossings, @rock)
 }
 
@@ -159,7 +160,7 @@ pub fn Deck.deal_again(
   self,
   origins: [Place],
   edit places: [Place],
-  edit trails: [u64],
+  edit trails: [u32],
   edit blocked: [u32],
   edit rng: Rng,
 ) -> Size {
@@ -176,7 +177,7 @@ pub fn Deck.deal_again(
     at = blocked[turn]
     origin = origins[at]
     places[at] = origin.plus(offsets[turn])
-    trails[at] = (trails[at] & ~0xff) | u64(codes[turn])
+    trails[at] = (trails[at] & ~0xff) | u32(codes[turn])
     blocked[count] = at
     count += Int((@rock.load_le64(origin.plus(corners[turn]).cell(@stride)) & crossings[turn]) != 0)
   }

@@ -11,7 +11,7 @@ fn check_deals(width: SmallSide, height: SmallSide, rocks: [Place], speed: Short
   cards = Deck.of(speed, ground) else panic("the moves are short")
   origins = cells.filter(cell => not rocks.has(cell)).first_items(max_hand).list()
   everyone = List.filled_by(origins.size, at => u32(at))
-  var places = copy origins, trails = origins.map(_ => u64(0)), rng = random.new(1)
+  var places = copy origins, trails = origins.map(_ => u32(0)), rng = random.new(1)
   for deal in 0..deals {
     var blocked = copy everyone
     count = if deal % 2 == 0 {

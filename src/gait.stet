@@ -15,15 +15,15 @@ pub fn Gait.new(speed: Speed, ground: Terrain) -> Gait {
   if take Deck.of(speed, ground) is some(cards) { :dealt(cards) } else { :drawn(speed) }
 }
 
-// A *trail* is a u64 that has a route's last few moves, with the latest in its low bits.
+// A *trail* is a u32 that has a route's last few moves, with the latest in its low bits.
 pub fn Gait.moves_per_trail(self) -> Int {
   match self {
-    :dealt(_) => 8
-    :drawn(_) => 2
+    :dealt(_) => 4
+    :drawn(_) => 1
   }
 }
 
-// Undoes a trail's latest move, which led to this place.
+// Undoes the move that led to this place. `trail` can have an earlier one in its high half.
 pub inline fn Gait.step_back(self, edit place: Place, edit trail: u64) {
   match self {
     :dealt(cards) => {
@@ -48,7 +48,7 @@ pub fn Gait.wander(
   ground: Terrain,
   origins: [Place],
   edit places: [Place],
-  edit trails: [u64],
+  edit trails: [u32],
   edit stuck: [u32],
   edit rng: Rng,
 ) -> Size {
@@ -68,7 +68,7 @@ pub fn Gait.wander(
     :drawn(speed) => for at, from in origins {
       if guess_move(from, speed, ground, edit rng) is some(to) {
         places[at] = to
-        trails[at] = (trails[at] <<% 32) | (u64(to.y -% from.y) << 16) | u64(to.x -% from.x)
+        trails[at] = (u32(to.y -% from.y) << 16) | u32(to.x -% from.x)
       } else {
         stuck[count] = u32(at)
         count += 1

@@ -11,14 +11,14 @@ test "clear moves within the speed are equally likely, and there are no others" 
   var places = copy origins
   var stuck = [u32(0); 100]
   for _ in 0..400 {
-    var trails = [u64(77); 100]
+    var trails = [u32(77); 100]
     count = gait.wander(known.terrain, origins, edit places, edit trails, edit stuck, edit rng)
     for at, to in places {
       if stuck[..count].has(u32(at)) { continue }
       arrivals.increment(to)
-      var from = copy to
-      gait.step_back(edit from, edit trails[at])
-      expect from == known.start and trails[at] == 77
+      var from = copy to, trail = u64(trails[at])
+      gait.step_back(edit from, edit trail)
+      expect from == known.start and trail == if gait.moves_per_trail() > 1 { 77 } else { 0 }
     }
   }
 

@@ -26,6 +26,7 @@ pub type Pool {
   used: Size = 1,
   vacant: List<u32> = [],
   ends: List<u32> = [root],
+  next_ends: List<u32> = [],
 }
   tested claim @used <= @peak <= @limit
 
@@ -41,58 +42,68 @@ pub fn Pool.set_aside(edit self, slots: Size) {
   @peak = max(@peak, @used + slots)
 }
 
-// Adds each survivor's trail, of `length` moves, to the route that ends at its anchor, and moves
-// the anchor there. Every other route ends. A survivor is an index into the two lists.
-pub fn Pool.extend(edit self, survivors: [u32], length: u8, trails: [u64], edit anchors: [u32]) {
-  @set_aside(survivors.size * length)
-  @used += survivors.size * length
-  while @vacant.size < survivors.size {
+// Adds a stretch of `length` moves to the route that ends at each survivor's anchor, and moves the
+// anchor there. A survivor is an index into `anchors`, and `trail_of` gives its moves.
+pub inline fn Pool.extend(
+  edit self,
+  survivors: [u32],
+  length: u8,
+  edit anchors: [u32],
+  trail_of: fn(u32) -> u64,
+) {
+  first = @take_stretches(survivors.size, length)
+  ends = @next_ends[first..first + survivors.size]
+  for at, survivor in survivors {
+    if at + prefetch_distance < ends.size { @stretches.prefetch(ends[at + prefetch_distance]) }
+    parent = replace(edit anchors[survivor], ends[at])
+    @stretches[parent].users += 1
+    @stretches[ends[at]] = Stretch { trail: trail_of(survivor), parent, users: 1 }
+  }
+}
+
+// Moves vacant stretches to `next_ends`, and returns where they start.
+fn Pool.take_stretches(edit self, count: Size, length: u8) -> Size {
+  @set_aside(count * length)
+  @used += count * length
+  while @vacant.size < count {
     @vacant.push(u32(@stretches.size))
     @stretches.push(Stretch { trail: 0, parent: root, users: 0 })
   }
 
-  ends = @vacant.split_off(@vacant.size - survivors.size)
-  link(edit @stretches, ends, survivors, trails, edit anchors)
-  @release(replace(edit @ends, ends))
-  @lengths.push(length)
+  @next_ends.extend(@vacant.last_items(count))
+  @vacant.truncate(@vacant.size - count)
+  @next_ends.size - count
 }
 
-fn link(
-  edit stretches: [Stretch],
-  ends: [u32],
-  survivors: [u32],
-  trails: [u64],
-  edit anchors: [u32],
-) {
-  require ends.size == survivors.size, trails.size == anchors.size
-
-  for at, survivor in survivors {
-    if at + prefetch_distance < ends.size { stretches.prefetch(ends[at + prefetch_distance]) }
-    parent = replace(edit anchors[survivor], ends[at])
-    stretches[parent].users += 1
-    stretches[ends[at]] = Stretch { trail: trails[survivor], parent, users: 1 }
-  }
+// Ends every route that hasn't been extended, by this length, since the last call.
+pub fn Pool.end_the_rest(edit self, length: u8) {
+  @release_ends()
+  @lengths.push(length)
 }
 
 // Ends every route but the one with this anchor.
 pub fn Pool.keep_only(edit self, anchor: u32) {
   @stretches[anchor].users += 1
-  @release(replace(edit @ends, [anchor]))
+  @next_ends.push(anchor)
+  @release_ends()
 }
 
-// Takes a user from each of these ends, and frees the positions that no surviving route uses.
+// Replaces the ends with the next ones, and frees the positions that no surviving route uses.
 //
 // It takes all the routes back by one stretch at a time. Following each to its end would be
 // simpler, but then every read would have to wait for the one before, and most miss the cache.
-fn Pool.release(edit self, take released: List<u32>) {
+fn Pool.release_ends(edit self) {
   for length in reverse @lengths {
-    freed = drop_users(edit @stretches, edit released)
-    if freed == 0 { return }
-    released.truncate(freed)
-    @vacant.extend(released)
+    freed = drop_users(edit @stretches, edit @ends)
+    if freed == 0 { break }
+    @ends.truncate(freed)
+    @vacant.extend(@ends)
     @used -= freed * length
-    for edit index in released { index = @stretches[index].parent }
+    for edit index in @ends { index = @stretches[index].parent }
   }
+
+  @ends.clear()
+  swap(edit @ends, edit @next_ends)
 }
 
 // Takes a user from each stretch that's listed. Leaves those that have none left at the front of

@@ -35,7 +35,8 @@ test "the pool holds exactly the positions that surviving routes use" (
         // Each stretch has a trail of its own, whose last digit is one less than its length.
         trails = survivors.map(at => u64((time + 1) * 100 + Int(at) * 10 + length - 1))
         var anchors = parents.map(parent => parent.anchor)
-        pool.extend(survivors, u8(length), trails, edit anchors)
+        pool.extend(survivors, u8(length), edit anchors, at => trails[at])
+        pool.end_the_rest(u8(length))
         peak = max(peak, in_use + survivors.size * length)
         routes = survivors.map(at => {
           Tracked { anchor: anchors[at], trails: parents[at].trails + [trails[at]] }
@@ -56,12 +57,14 @@ test "the pool holds exactly the positions that surviving routes use" (
 
 test "a shared ancestor is freed with the last route that uses it" {
   var pool = Pool(10), trunk = [root]
-  pool.extend([0], 3, [1], edit trunk)
+  pool.extend([0], 3, edit trunk, _ => 1)
+  pool.end_the_rest(3)
   var branches = [trunk[0]; 2]
-  pool.extend([0, 1], 3, [2, 3], edit branches)
+  pool.extend([0, 1], 3, edit branches, at => u64(at) + 2)
+  pool.end_the_rest(3)
   expect pool.free_slots() == 0
   pool.keep_only(branches[1])
   expect pool.free_slots() == 3 and trails_of(pool, branches[1]) == [0, 1, 3]
-  pool.extend([], 3, [2, 3], edit branches)
+  pool.end_the_rest(3)
   expect pool.free_slots() == 10
 }

@@ -1,178 +1,79 @@
 // A thread's particles, and the ways in which they divide and make room for others.
+//
+// Offspring take their parent's turn in the order, so any ancestor's descendants are side by side.
 import random { Rng }
-import cpu/simd512
-import ./picker
+import ./batch { Batch }
+import ./brood { Brood }
 import ./terrain { Place }
 
 pub type Multiplicity = Int where it >= 1
 
-// Each particle has one item in each list, so that vector code can work on many at once. It stands
-// for as many identical guesses as its multiplicity, which is 0 once it has died, and its weight is
-// that of each of them. Its trail has its latest moves, and its anchor is the stretch of the pool
-// that they follow.
+// `guesses` is the sum of the multiplicities. A batch is `spare` once its offspring have left it.
 pub type Swarm {
-  pub places: List<Place>,
-  pub multiplicities: List<u32>,
-  pub weights: List<F32>,
-  pub trails: List<u64>,
-  pub anchors: List<u32>,
+  pub batches: List<Box<Batch>>,
+  pub readonly guesses: Size,
+  spare: List<Box<Batch>> = [],
+  brood: Brood = Brood(),
+  packed: [u32; batch.room] = [0; batch.room],
+  origins: [Place; batch.capacity] = [Place { x: 0, y: 0 }; batch.capacity],
 }
-
-// Lists of particles, which are only kept to save allocating them at each step.
-pub data Picks { sources: List<u32> = [], holes: List<u32> = [] }
 
 pub fn Swarm.new(start: Place, anchor: u32, guesses: u32) -> Swarm {
-  Swarm {
-    places: [start],
-    multiplicities: [guesses],
-    weights: [1.0],
-    trails: [0],
-    anchors: [anchor],
-  }
+  var first = Box.of(Batch { size: 1 })
+  first.places[0] = start
+  first.multiplicities[0] = guesses
+  first.weights[0] = 1.0
+  first.anchors[0] = anchor
+  Swarm { batches: [first], guesses }
 }
 
-pub fn Swarm.size(self) -> Size { @multiplicities.size }
+// The guesses are to travel in bundles of this size, which make this many moves.
+pub data Plan { bundle: u32, moves: Size }
 
-// Any particles that this adds are dead.
-fn Swarm.resize(edit self, size: Size) {
-  set_size(edit @places, size, Place { x: 0, y: 0 })
-  set_size(edit @multiplicities, size, 0)
-  set_size(edit @weights, size, 0.0)
-  set_size(edit @trails, size, 0)
-  set_size(edit @anchors, size, 0)
-}
-
-fn set_size<T: Plain>(edit items: List<T>, size: Size, filler: T) {
-  items.grow_to(size, filler)
-  items.truncate(size)
-}
-
-pub data Census { particles: Int, guesses: Int, largest_multiplicity: u32 }
-
-// Counts the living.
-pub simd fn census(multiplicities: [u32]) -> Census {
-  require multiplicities.size < 1 << 32
-
-  simd512.enable()
-  var particles: u32 = 0, guesses: u64 = 0, largest_multiplicity: u32 = 0
-  for multiplicity in multiplicities {
-    particles += u32(multiplicity > 0)
-    guesses += u64(multiplicity)
-    largest_multiplicity = max(largest_multiplicity, multiplicity)
-  }
-
-  Census { particles, guesses: Int(guesses), largest_multiplicity }
-}
-
-// Lists the particles whose multiplicity is from `least` to `most`, and returns how many there are.
-simd fn pick_between(multiplicities: [u32], least: u32, most: u32, edit picked: List<u32>) -> Size {
-  simd512.enable()
-  picked.grow_to(multiplicities.size, 0)
-  picker.pick(multiplicities.size, edit picked, at => {
-    (least <= multiplicities[at]) & (multiplicities[at] <= most)
-  })
-}
-
-// Lists the living at the front of `picked`, and returns how many there are.
-pub fn Swarm.pick_living(self, edit picked: List<u32>) -> Size {
-  pick_between(@multiplicities, 1, u32.max_value(), edit picked)
-}
-
-// Leaves at most `max_moves` particles, all alive, and returns how many guesses they stand for.
-//
-// The guesses are split into the smallest bundles that fit, and a particle's last bundle also
-// carries those that are left over. If there are too many particles for that, some of those that
-// are smaller than a bundle are folded together.
-pub fn Swarm.regroup(edit self, max_moves: Int, edit picks: Picks, edit rng: Rng) -> Int {
+// Returns the smallest bundle with which the particles make at most `max_moves` moves in all. If
+// there are too many particles for that, it folds some of those that are smaller than a bundle.
+pub fn Swarm.make_room(edit self, max_moves: Int, edit rng: Rng) -> Plan {
   require max_moves >= 1
-  tested claim @multiplicities.sum() == (old @multiplicities).sum()
+  tested claim guess_count(@batches) == guess_count(old @batches)
 
-  living = census(@multiplicities)
-  bundle = max(living.guesses.ceil_div(max_moves), 1)
-  parents = pick_between(@multiplicities, u32(2 * bundle), u32.max_value(), edit picks.sources)
-  wanted = if bundle == 1 {
-    living.guesses
-  } else {
-    living.particles + picks.sources[..parents].sum(at => @multiplicities[at] / bundle - 1)
+  if @guesses <= max_moves { return Plan { bundle: 1, moves: @guesses } }
+  bundle = u32(@guesses.ceil_div(max_moves))
+  var moves = 0
+  for parents in @batches { moves += @brood.count(parents, bundle) }
+  if moves > max_moves {
+    fold_small(edit @batches, bundle, moves - max_moves, edit rng)
   }
 
-  moves = min(wanted, max_moves)
-  @fold_small(u32(bundle), wanted - moves, edit rng)
-  @resize(max(@size(), moves))
-
-  // Offspring take the places of the dead. Starting from a random parent scatters each family, so
-  // that any batch of particles is a fair sample, and the running average is soon a good one.
-  holes = pick_between(@multiplicities[..moves], 0, 0, edit picks.holes)
-  picks.sources[..parents].rotate_left(rng.below(parents + 1))
-  births = @split(u32(bundle), edit picks.sources[..parents], picks.holes[..holes])
-  @shrink_to(moves, picks.holes[births..holes], edit picks.sources)
-  living.guesses
+  Plan { bundle, moves: min(moves, max_moves) }
 }
 
-// Moves bundles out of the parents and into the holes, until each parent has less than two. Returns
-// how many holes that fills.
-fn Swarm.split(edit self, bundle: u32, edit parents: [u32], holes: [u32]) -> Size {
-  var births: Size = 0, count = parents.size
-  while count > 0 {
-    round = holes[births..births + count]
-    @copy_routes(parents[..count], round)
-    births += count
-    count = 0
-    for at, hole in round {
-      parent = parents[at]
-      left = @multiplicities[parent] - bundle
-      @multiplicities[parent] = left
-      @multiplicities[hole] = bundle
-      parents[count] = parent
-      count += Int(left >= 2 * Int(bundle))
-    }
-  }
-
-  births
+spec fn guess_count(batches: [Box<Batch>]) -> Int {
+  batches.sum(each => each.multiplicities[..each.size].sum())
 }
 
-// Moves the living from beyond `size` into the holes, of which there are just enough.
-fn Swarm.shrink_to(edit self, size: Size, holes: [u32], edit scratch: List<u32>) {
-  count = pick_between(@multiplicities[size..], 1, u32.max_value(), edit scratch)
-  edit stragglers = scratch[..count]
-  for edit at in stragglers { at += u32(size) }
-  @copy_routes(stragglers, holes)
-  for at, hole in holes { @multiplicities[hole] = @multiplicities[stragglers[at]] }
-  @resize(size)
-}
-
-// Copies everything but the multiplicity from each source to its hole.
-fn Swarm.copy_routes(edit self, sources: [u32], holes: [u32]) {
-  require sources.size == holes.size
-  require @weights.size == @places.size, @trails.size == @places.size, @anchors.size == @places.size
-
-  for at, hole in holes {
-    source = sources[at]
-    @places[hole] = @places[source]
-    @weights[hole] = @weights[source]
-    @trails[hole] = @trails[source]
-    @anchors[hole] = @anchors[source]
-  }
-}
+// Says where a particle is.
+data Seat { batch: Size, at: u32 }
 
 // Makes this many folds of particles that are smaller than a bundle. Two come to less than two
 // bundles, so each fold saves exactly one move. Once at most one is left, the moves are no more
 // than the bundles, and so they fit.
-fn Swarm.fold_small(edit self, bundle: u32, folds: Int, edit rng: Rng) {
-  if folds == 0 { return }
-  var left = folds, at = rng.below(@size()), waiting: Int? = none
-  for _ in 0..@size() {
-    at = if at + 1 < @size() { at + 1 } else { 0 }
-    if not (0 < @multiplicities[at] < bundle) { continue }
-    other = waiting.take() else {
-      waiting = at
-      continue
-    }
+fn fold_small(edit batches: [Box<Batch>], bundle: u32, folds: Int, edit rng: Rng) {
+  var left = folds, waiting: Seat? = none, small = [u32(0); batch.capacity]
+  start = rng.below(batches.size)
+  for turn in 0..batches.size {
+    index = (start + turn) % batches.size
+    count = batches[index].pick_living(edit small, below: bundle)
+    for at in small[..count] {
+      other = waiting.take() else {
+        waiting = Seat { batch: index, at }
+        continue
+      }
 
-    kept = @fold(at, other, rng.float())
-    if @multiplicities[kept] < bundle { waiting = kept }
-    left -= 1
-    if left == 0 { return }
+      kept = fold(edit batches, Seat { batch: index, at }, other, rng.float())
+      if batches[kept.batch].multiplicities[kept.at] < bundle { waiting = kept }
+      left -= 1
+      if left == 0 { return }
+    }
   }
 
   panic("there are enough small particles")
@@ -180,18 +81,59 @@ fn Swarm.fold_small(edit self, bundle: u32, folds: Int, edit rng: Rng) {
 
 // Makes one particle carry the guesses and the weight of two, and returns which. It's fair because
 // each route's chance of being the one that's kept is its share of the weight.
-fn Swarm.fold(edit self, a: Int, b: Int, draw: F64) -> Int {
-  require a != b
-  tested claim @multiplicities.sum() == (old @multiplicities).sum()
-
-  multiplicity = @multiplicities[a] + @multiplicities[b]
-  weight = @whole_weight(a) + @whole_weight(b)
-  (kept, dropped) = if draw * weight < @whole_weight(a) { (a, b) } else { (b, a) }
-  @multiplicities[dropped] = 0
-  @multiplicities[kept] = multiplicity
-  @weights[kept] = F32(weight / F64(multiplicity))
+inline fn fold(edit batches: [Box<Batch>], a: Seat, b: Seat, draw: F64) -> Seat {
+  multiplicity = batches[a.batch].multiplicities[a.at] + batches[b.batch].multiplicities[b.at]
+  weight_of_a = batches[a.batch].whole_weight(a.at)
+  weight = weight_of_a + batches[b.batch].whole_weight(b.at)
+  (kept, dropped) = if draw * weight < weight_of_a { (a, b) } else { (b, a) }
+  batches[dropped.batch].multiplicities[dropped.at] = 0
+  batches[kept.batch].multiplicities[kept.at] = multiplicity
+  batches[kept.batch].weights[kept.at] = F32(weight / F64(multiplicity))
   kept
 }
 
-// Returns the weight of all of a particle's guesses.
-pub fn Swarm.whole_weight(self, at: Int) -> F64 { F64(@weights[at]) * F64(@multiplicities[at]) }
+// Splits the particles into bundles, and has `move` take each batch of those from its origins to
+// new places and decide their fates. The batches then all have the same unit of weight.
+pub inline fn Swarm.advance(edit self, plan: Plan, move: fn([Place], edit Batch)) {
+  var next = @empty_batch()
+  @guesses = 0
+  for parents in take @batches.take() {
+    @brood.split(parents, plan.bundle, plan.moves)
+    var done = 0
+    while done < @brood.size {
+      if next.size == batch.capacity { @send(replace(edit next, @empty_batch()), move) }
+      count = min(@brood.size - done, batch.capacity - next.size)
+      @brood.hatch(parents, done, count, edit next.value, edit @packed)
+      done += count
+    }
+
+    @spare.push(parents)
+  }
+
+  @send(next, move)
+  @unify_units()
+}
+
+fn Swarm.empty_batch(edit self) -> Box<Batch> {
+  var empty = @spare.pop() else Box.of(Batch {})
+  empty.size = 0
+  empty
+}
+
+inline fn Swarm.send(edit self, take leaving: Box<Batch>, move: fn([Place], edit Batch)) {
+  terrain.unpack(@packed[..leaving.size], edit @origins[..leaving.size])
+  move(@origins[..leaving.size], edit leaving.value)
+  @guesses += leaving.guesses()
+  @batches.push(leaving)
+}
+
+fn Swarm.unify_units(edit self) {
+  first = @batches[0].exponent
+  if @batches.all(each => each.exponent == first) { return }
+  living = @batches.filter_map(each => if each.guesses() > 0 { each.exponent } else { none })
+  exponent = living.max() else return
+  for edit each in @batches {
+    shift = replace(edit each.exponent, exponent) - exponent
+    for edit weight in each.weights { weight = weight.ldexp(shift) }
+  }
+}

@@ -2,27 +2,80 @@ type Guesses = Int where 0 <= it <= 40
 type Moves = Int where 1 <= it <= 200
 
 // Returns particles that have each gone to a column of their own, and whose guesses each weigh 1.
-fn scattered(multiplicities: [Guesses]) -> Swarm {
-  size = multiplicities.size
-  Swarm {
-    places: List.filled_by(size, at => Place { x: u16(at), y: 0 }),
-    multiplicities: multiplicities.map(count => u32(count)),
-    weights: List.filled(size, F32(1)),
-    trails: List.filled_by(size, at => u64(at)),
-    anchors: List.filled_by(size, at => u32(at)),
+fn scattered(multiplicities: [Guesses], per_batch: batch.Count = batch.capacity) -> Swarm {
+  var batches = List<Box<Batch>>()
+  for column, guesses in multiplicities {
+    at = column % per_batch
+    if at == 0 { batches.push(Box.of(Batch {})) }
+    edit last = batches[column / per_batch]
+    last.places[at] = Place { x: u16(column), y: 7 }
+    last.multiplicities[at] = u32(guesses)
+    last.weights[at] = 1.0
+    last.trails[at] = u32(column + 1)
+    last.earlier[at] = u32(column + 2)
+    last.anchors[at] = u32(column)
+    last.size += 1
   }
+
+  Swarm { batches, guesses: multiplicities.sum() }
 }
 
-fn regrouped(take swarm: Swarm, max_moves: Int, seed: Int) -> Swarm {
-  var picks = Picks {}, rng = random.new(seed)
-  guesses = swarm.regroup(max_moves, edit picks, edit rng)
-  expect guesses == swarm.multiplicities.sum(count => Int(count))
-  swarm
+// Returns each living particle's column and multiplicity.
+fn Swarm.living(self) -> List<(u32, u32)> {
+  @batches
+    .flat_map(each => List.filled_by(each.size, at => (each.anchors[at], each.multiplicities[at])))
+    .filter(((_, guesses)) => guesses > 0)
 }
 
-test "a split shares out the guesses and the weight" {
-  swarm = regrouped(scattered([8]), 3, 1)
-  expect swarm.multiplicities == [5, 3] and swarm.weights == [1.0, 1.0]
+// Splits one particle at a time.
+fn plain_split(particles: [(u32, u32)], bundle: u32) -> List<(u32, u32)> {
+  var bundles = List<(u32, u32)>()
+  for (column, guesses) in particles {
+    var left = guesses
+    while left >= 2 * bundle {
+      bundles.push((column, bundle))
+      left -= bundle
+    }
+
+    bundles.push((column, left))
+  }
+
+  bundles
+}
+
+fn check_step(take swarm: Swarm, max_moves: Int, seed: Int) {
+  (guesses, particles) = (swarm.guesses, swarm.living().size)
+  var rng = random.new(seed)
+  plan = swarm.make_room(max_moves, edit rng)
+  parents = swarm.living()
+  swarm.advance(plan, (origins, edit moving) => {
+    for at, origin in origins {
+      column = moving.anchors[at]
+      expect origin == Place { x: u16(column), y: 7 } and moving.weights[at] == 1.0
+      expect moving.trails[at] == column + 1 and moving.earlier[at] == column + 2
+    }
+  })
+
+  expect swarm.living() == plain_split(parents, plan.bundle) and swarm.living().size == plan.moves
+  expect swarm.guesses == guesses and swarm.living().sum(each => Int(each.1)) == guesses
+  expect if parents.size < particles { plan.moves == max_moves } else { plan.moves <= max_moves }
+  expect (plan.bundle == 1) == (guesses <= max_moves)
+}
+
+test "a split shares out the guesses" {
+  var swarm = scattered([8])
+  swarm.advance(Plan { bundle: 3, moves: 2 }, (_, edit _moving) => {})
+  expect swarm.living() == [(0, 3), (0, 5)]
+}
+
+test "huge multiplicities split exactly" {
+  var swarm = scattered([1, 5])
+  most: u32 = each(1 << 20, (1 << 20) + 1, 999_999_999, 1 << 31)
+  swarm.batches[0].multiplicities[0] = most
+  swarm.guesses = Int(most) + 5
+  check_step(swarm, each(3, 7, 1000), 1)
+  var counter = Brood()
+  expect counter.count(swarm.batches[0], 1) == swarm.guesses
 }
 
 test "making room loses no guess or weight, and folds no more than it must" (
@@ -30,28 +83,39 @@ test "making room loses no guess or weight, and folds no more than it must" (
   max_moves: Moves,
   seed: u8,
 ) {
-  swarm = regrouped(scattered(multiplicities), max_moves, seed)
-  bundle = max(multiplicities.sum().ceil_div(max_moves), 1)
-  folds = multiplicities.count(count => count > 0) - Set.of(swarm.anchors).size
+  check_step(scattered(multiplicities, each(1, 5, batch.capacity)), max_moves, seed)
+}
 
-  expect swarm.multiplicities.sum(count => Int(count)) == multiplicities.sum()
-  expect swarm.multiplicities.all(count => 1 <= count < 2 * bundle)
-  expect swarm.weights == List.filled(swarm.size(), F32(1))
-  expect swarm.places.map(place => u32(place.x)) == swarm.anchors
-  expect swarm.trails.map(trail => u32(trail)) == swarm.anchors
-  expect if folds > 0 { swarm.size() == max_moves } else { swarm.size() <= max_moves }
+test "many batches split as the plain rule says, however many have died" (most: Guesses, seed: u8) {
+  var rng = random.new(seed)
+  alive = each(0.02, 0.4, 1.0)
+  multiplicities = List.filled_by(2100 + seed, _ => {
+    guesses: Guesses = if rng.chance(alive) { rng.below(most + 1) } else { 0 }
+    guesses
+  })
 
-  var by_route = multiplicities.map(_ => 0)
-  for at, anchor in swarm.anchors { by_route[anchor] += swarm.multiplicities[at] }
-  expect folds > 0 or by_route == multiplicities.map(count => Int(count))
+  check_step(scattered(multiplicities), each(1, 300, 1500, 99_999), seed)
 }
 
 test "a folded route's chance of going on is its share of the weight" {
-  var wins = [0; 3]
-  for seed in 0..6000 {
-    swarm = regrouped(Swarm { ..scattered([2, 1, 3]), weights: [0.5, 2.0, 1.0] }, 1, seed)
-    wins[swarm.places[0].x] += 1
+  var rng = random.new(1), wins = [0; 3]
+  for _ in 0..6000 {
+    var swarm = scattered([2, 1, 3])
+    swarm.batches[0].weights[..3].copy_from([0.5, 2.0, 1.0])
+    _ = swarm.make_room(1, edit rng)
+    wins[swarm.living()[0].0] += 1
   }
 
   for at, count in wins { expect (count - 1000 * (at + 1)).abs() < 150 }
+}
+
+test "batches that arrive in different units end in that of the heaviest that's alive" {
+  var swarm = scattered(List.filled(3 * batch.capacity / 32, 32)), exponents = [900, 10, 13].list()
+  swarm.advance(Plan { bundle: 1, moves: swarm.guesses }, (_, edit moving) => {
+    moving.exponent = exponents.remove(0)
+    if moving.exponent == 900 { moving.multiplicities.fill(0) }
+  })
+
+  expect swarm.batches[1..].map(each => (each.exponent, each.weights[0]))
+    == [(13, 0.125), (13, 1.0)]
 }

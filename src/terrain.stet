@@ -1,6 +1,7 @@
 // The map, and which straight moves across it are possible.
+import cpu/simd512
 
-pub const max_side = 65_535  // A coordinate is a u16, which keeps the pool's slots small.
+pub const max_side = 65_535  // A coordinate is a u16, which keeps particles small.
 
 // A cell of the map. x counts columns from the left and y counts rows from the top, both from 0.
 pub data Place { x: u16, y: u16 }
@@ -22,12 +23,22 @@ pub fn Place.distance(self, other: Place) -> F64 { F64(@squared_distance(other))
 
 // This is for vector code. It's exact for a distance of up to 4,096.
 pub inline fn Place.rough_squared_distance(self, other: Place) -> F32 {
-  (dx, dy) = (F32(other.x) - F32(@x), F32(other.y) - F32(@y))
+  (dx, dy) = (F32(u32(other.x)) - F32(@x), F32(u32(other.y)) - F32(@y))
   dx.mul_add(dx, dy * dy)
 }
 
 // Returns the place's position in a list that has rows of this width.
 pub inline fn Place.cell(self, width: u16) -> u32 { u32(@y) * u32(width) + u32(@x) }
+
+// Vector code can only shuffle numbers, so it packs a place in one.
+pub inline fn Place.packed(self) -> u32 { u32(@x) | (u32(@y) << 16) }
+
+pub simd fn unpack(packed: [u32], edit places: [Place]) {
+  require places.size == packed.size
+
+  simd512.enable()
+  for at, bits in packed { places[at] = Place { x: u16.wrap(bits), y: u16(bits >> 16) } }
+}
 
 // The way from one place to another. Its parts wrap around, so one cell to the left is 65,535.
 pub data Offset { x: u16, y: u16 }

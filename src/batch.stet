@@ -1,0 +1,61 @@
+// A batch of particles, which is small enough to stay in the fastest cache while it's worked on.
+import cpu/simd512
+import ./picker
+import ./terrain { Place }
+
+pub const capacity = 1024
+
+// Vector code reads up to two rows of 16 items past the last particle.
+pub const room = capacity + 32
+
+pub type Count = Int where 0 <= it <= capacity
+
+// Each particle has one item in each array. It stands for as many identical guesses as its
+// multiplicity, which is 0 once it has died. Its weight is that of each of them, in units of
+// 2^exponent.
+//
+// Its trail has its latest moves, `earlier` has the ones before, and its anchor is the
+// stretch of the pool that those follow.
+pub data Batch {
+  places: [Place; room] = [Place { x: 0, y: 0 }; room],
+  multiplicities: [u32; room] = [0; room],
+  weights: [F32; room] = [0.0; room],
+  trails: [u32; room] = [0; room],
+  earlier: [u32; room] = [0; room],
+  anchors: [u32; room] = [0; room],
+  size: Count = 0,
+  exponent: Int = 0,
+}
+
+// Returns the weight of all of a particle's guesses.
+pub fn Batch.whole_weight(self, at: Int) -> F64 { F64(@weights[at]) * F64(@multiplicities[at]) }
+
+pub fn Batch.guesses(self) -> Int { sum(@multiplicities[..@size]) }
+
+simd fn sum(multiplicities: [u32]) -> Int {
+  require multiplicities.size <= 1 << 16
+
+  simd512.enable()
+
+  // The sums of the halves fit in u32s, and a vector holds twice as many of those.
+  var low: u32 = 0, high: u32 = 0
+  for multiplicity in multiplicities {
+    low += multiplicity & 0xffff
+    high += multiplicity >> 16
+  }
+
+  (Int(high) << 16) + low
+}
+
+pub simd fn Batch.largest_multiplicity(self) -> u32 {
+  simd512.enable()
+  var largest: u32 = 0
+  for multiplicity in @multiplicities[..@size] { largest = max(largest, multiplicity) }
+  largest
+}
+
+// Lists the living particles whose multiplicity is below a limit, and returns how many there are.
+pub simd fn Batch.pick_living(self, edit picked: [u32], below: u32 = u32.max_value()) -> Size {
+  simd512.enable()
+  picker.pick(@size, edit picked, at => (0 < @multiplicities[at]) & (@multiplicities[at] < below))
+}

@@ -1,0 +1,180 @@
+// Splits the guesses of a batch of parents into bundles, each of which moves as one particle.
+//
+// A parent's last bundle also carries the guesses that are left over, and a parent with less than a
+// bundle still has one.
+import masks
+import cpu/simd512
+import ./batch { Batch, Count, capacity, room }
+
+// An F32 can divide this many guesses exactly.
+const max_exact = 1 << 20
+
+// Parents are taken four at a time, by a key that has three bits for each one's count of bundles.
+// This count stands for any that's as high.
+const many: u32 = 7
+
+// For each key, has which of the four parents each bundle comes from, and then how many bundles
+// there are. That's `too_many` if they don't fit.
+const too_many: u8 = 255
+
+const litters = List.filled_by(1 << 12, key => {
+  counts = [0, 3, 6, 9].map(shift => (key >> shift) & 7)
+  sources = [0, 1, 2, 3].flat_map(parent => List.filled(counts[parent], u8(parent)))
+  var litter = [too_many; 16]
+  if sources.size < 16 and not counts.has(Int(many)) {
+    litter[..sources.size].copy_from(sources)
+    litter[15] = u8(sources.size)
+  }
+
+  litter
+})
+
+// There are `size` bundles, and `sources` has each one's parent. For each parent, `counts` has its
+// number of bundles, and `lasts` has the guesses in the last. Bundles of 1 need neither.
+pub type Brood {
+  counts: [u32; room] = [0; room],
+  lasts: [u32; room] = [0; room],
+  sources: List<u16> = [],
+  pub readonly size: Size = 0,
+  bundle: u32 = 1,
+}
+
+pub fn Brood.new() -> Brood { Brood {} }
+
+// Returns how many bundles of this size the parents have.
+pub simd fn Brood.count(edit self, parents: Batch, bundle: u32) -> Size {
+  require bundle >= 1
+  tested claim result
+    == parents.multiplicities[..parents.size].sum(guesses => bundles_in(guesses, bundle))
+
+  simd512.enable()
+
+  // Vectors can't divide whole numbers. The half keeps a rounding error from changing the answer.
+  fraction = 1.0 / F32(bundle)
+  var total: u32 = 0, all_bits: u32 = 0
+  for at, guesses in parents.multiplicities[..parents.size] {
+    whole = u32(((F32(guesses) + 0.5) * fraction).to_int_clamped(0, max_exact))
+    count = max(whole, min(guesses, 1))
+    @counts[at] = count
+    @lasts[at] = guesses -% (count -% 1) *% bundle  // This only wraps around for the dead.
+    total += count
+    all_bits |= guesses
+  }
+
+  if all_bits <= max_exact { return total }
+  for at, guesses in parents.multiplicities[..parents.size] {
+    @counts[at] = bundles_in(guesses, bundle)
+    @lasts[at] = guesses - (max(@counts[at], 1) - 1) * bundle
+  }
+
+  @counts[..parents.size].sum(count => Int(count))
+}
+
+fn bundles_in(guesses: u32, bundle: u32) -> u32 { max(guesses / bundle, min(guesses, 1)) }
+
+// The parents have at most `most` bundles.
+pub fn Brood.split(edit self, parents: Batch, bundle: u32, most: Size) {
+  @bundle = bundle
+  @sources.grow_to(most + 17, 0)
+  if bundle == 1 {
+    @size = list_sources(parents.multiplicities[..parents.size], edit @sources)
+  } else {
+    _ = @count(parents, bundle)
+    @size = list_sources(@counts[..parents.size], edit @sources)
+  }
+
+  @sources[@size..@size + 17].fill(u16(parents.size))
+}
+
+// Lists each parent as many times as its count, and returns the list's size.
+simd fn list_sources(counts: [u32], edit sources: [u16]) -> Size {
+  require counts.size <= capacity
+
+  simd512.enable()
+  var bytes = [u8(0); capacity], keys = [u32(0); capacity / 4]
+  for at, count in counts { bytes[at] = u8(min(count, many)) }
+  for four in 0..capacity / 4 {
+    word = bytes.load_le32(four * 4)
+    pairs = (word | (word >> 5)) & 0x3f_003f
+    keys[four] = (pairs | (pairs >> 10)) & 0xfff
+  }
+
+  var size: Size = 0, first = [u16(0); 16]
+  for four, key in keys[..counts.size.ceil_div(4)] {
+    count = litters[key][15]
+    if count != too_many {
+      var row = [u16(0); 16]
+      edit next = sources[size..size + 16]
+      for lane in 0..16 { row[lane] = first[lane] | u16(litters[key][lane]) }
+      for lane in 0..16 { next[lane] = row[lane] }
+      size += count
+    } else {
+      for parent in four * 4..min(four * 4 + 4, counts.size) {
+        sources[size..size + 16].fill(u16(parent))
+        if counts[parent] > 16 { sources[size..size + counts[parent]].fill(u16(parent)) }
+        size += counts[parent]
+      }
+    }
+
+    for lane in 0..16 { first[lane] +%= 4 }
+  }
+
+  size
+}
+
+// Adds `count` bundles to a batch, from the `first` on. Each has its parent's weight and route, and
+// its parent's place is packed in `origins`.
+pub simd fn Brood.hatch(
+  self,
+  parents: Batch,
+  first: Size,
+  count: Count,
+  edit young: Batch,
+  edit origins: [u32; room],
+) {
+  require young.size + count <= capacity
+
+  simd512.enable()
+  sources = @sources[first..first + count + 17]
+  (start, end) = (young.size, young.size + count)
+  var at = start
+  while at < end {
+    row = sources[at - start..at - start + 17]
+    eldest: Count = row[0]
+    var lanes = [u32(0); 16], places = [u32(0); 32], guesses = [u32(1); 16]
+    for lane in 0..16 { lanes[lane] = u32(row[lane]) -% u32(eldest) }
+    for lane in 0..32 { places[lane] = parents.places[eldest + lane].packed() }
+    shuffle(places, lanes, edit origins[at..at + 16])
+    shuffle(parents.weights[eldest..eldest + 32], lanes, edit young.weights[at..at + 16])
+    shuffle(parents.trails[eldest..eldest + 32], lanes, edit young.trails[at..at + 16])
+    shuffle(parents.earlier[eldest..eldest + 32], lanes, edit young.earlier[at..at + 16])
+    shuffle(parents.anchors[eldest..eldest + 32], lanes, edit young.anchors[at..at + 16])
+    if @bundle > 1 {
+      shuffle(@lasts[eldest..eldest + 32], lanes, edit guesses)
+      for lane in 0..16 {
+        guesses[lane] = if u32(row[lane + 1]) == u32(row[lane]) { @bundle } else { guesses[lane] }
+      }
+    }
+
+    for lane in 0..16 { young.multiplicities[at + lane] = guesses[lane] }
+
+    // A bundle whose parent was beyond the window of 32 is done again in the next row.
+    if Int(row[15]) - eldest < 32 {
+      at = at / 16 * 16 + 16
+    } else {
+      at += masks.bitmask_x16(lane => lanes[lane] >= 32).trailing_zeros()
+    }
+  }
+
+  young.size = end
+  young.exponent = parents.exponent
+}
+
+inline fn shuffle<T: Plain>(window: [T], lanes: [u32; 16], edit row: [T]) {
+  require window.size == 32, row.size == 16
+
+  var held = [window[0]; 32], picked = [window[0]; 16]
+  for lane in 0..32 { held[lane] = window[lane] }
+  for lane in 0..16 { picked[lane] = held[lanes[lane] % 32] }
+  for lane in 0..16 { row[lane] = picked[lane] }
+}
