@@ -5,6 +5,7 @@
 //
 // The cells that a short move crosses fit in a square of 8 by 8, so they're a u64's bits, and one
 // `&` with the rock in that square says whether the move is blocked.
+import hint
 import masks
 import random { Rng }
 import cpu/simd512
@@ -17,6 +18,11 @@ pub const max_speed = 8
 // The most particles that can be dealt to at once.
 pub const max_hand = batch.capacity
 
+// These limits let a u32 number every cell of the map and its border.
+const max_stride = 65_500
+type Stride = u16 where it <= max_stride
+type Corner = u32 where it < 1 << 20
+
 // Each card has one item in `codes`, `offsets`, `corners` and `crossings`. After `size` cards, the
 // first ones come again, so that a run can go past the end.
 //
@@ -28,21 +34,21 @@ pub type Deck {
   size: Size,
   codes: List<u8>,
   offsets: List<Offset>,
-  corners: List<Offset>,
+  corners: List<Corner>,
   crossings: List<u64>,
   rock: List<u8>,
-  stride: u16,
+  stride: Stride,
 }
 
-data Card { code: u8, offset: Offset, corner: Offset, crossing: u64 }
+data Card { code: u8, offset: Offset, corner: Corner, crossing: u64 }
 
-// Returns none if the moves aren't short, or if the map is too large to have a border.
+// Returns none if the moves aren't short, or if the map is too wide.
 pub fn Deck.of(speed: Size, ground: Terrain) -> Deck? {
   (stride, rows) = (ground.width + 2 * max_speed, ground.height + 2 * max_speed)
-  if speed > max_speed or max(stride, rows) > terrain.max_side { return none }
+  if speed > max_speed or stride > max_stride { return none }
 
   moves = offsets_within(speed)
-  suit = List.filled_by(moves.size, code => card(u8(code), moves[code].0, moves[code].1))
+  suit = List.filled_by(moves.size, code => card(u8(code), moves[code].0, moves[code].1, stride))
   var by_code = [Offset(0, 0); 256]
   for each in suit { by_code[each.code] = each.offset }
 
@@ -73,7 +79,7 @@ fn offsets_within(distance: Size) -> List<(Int, Int)> {
   offsets
 }
 
-fn card(code: u8, dx: Int, dy: Int) -> Card {
+fn card(code: u8, dx: Int, dy: Int, stride: Int) -> Card {
   // A move of 8 to the right or down leaves its first cell out of the square, but that one's open.
   (left, top) = (max(min(dx, 0), dx - 7), max(min(dy, 0), dy - 7))
   var crossing: u64 = 0
@@ -84,7 +90,12 @@ fn card(code: u8, dx: Int, dy: Int) -> Card {
     }
   }
 
-  Card { code, offset: Offset(dx, dy), corner: Offset(left + max_speed, top + max_speed), crossing }
+  Card {
+    code,
+    offset: Offset(dx, dy),
+    corner: u32((top + max_speed) * stride + left + max_speed),
+    crossing,
+  }
 }
 
 simd fn rock_columns(ground: Terrain, stride: Size, rows: Size) -> List<u8> {
@@ -125,7 +136,7 @@ pub simd fn Deck.deal(
   crossings = @crossings[cut..cut + origins.size]
   for at, origin in origins {
     places[at] = origin.plus(offsets[at])
-    blocked[at] = origin.plus(corners[at]).cell(@stride)
+    blocked[at] = origin.cell(@stride) + corners[at]
   }
 
   for at, edit trail in trails { trail = (trail <<% 8) | u32(codes[at]) }
@@ -134,21 +145,25 @@ pub simd fn Deck.deal(
 
 // `cells` has the first byte of each move's square. This lists the blocked moves in its place.
 simd fn find_blocked(edit cells: [u32], crossings: [u64], rock: [u8]) -> Size {
-  require crossings.size == cells.size, cells.size <= max_hand
+  require crossings.size == cells.size, cells.size <= max_hand, rock.size >= 8
 
+  hint.no_inline()
   simd512.enable()
-  var count: Size = 0
+  var is_blocked = [u16(0); max_hand / 16], count: Size = 0
   for row in 0..cells.size / 16 {
     var squares = [u64(0); 16]
     for lane in 0..16 { squares[lane] = rock.load_le64(cells[row * 16 + lane]) }
-    mask = masks.bitmask_x16(lane => (squares[lane] & crossings[row * 16 + lane]) != 0)
+    is_blocked[row] = masks.bitmask_x16(lane => (squares[lane] & crossings[row * 16 + lane]) != 0)
+  }
+
+  for row, mask in is_blocked[..cells.size / 16] {
     count += picker.list_bits(mask, u32(row * 16), edit cells[count..count + 16])
   }
 
   for at in cells.size / 16 * 16..cells.size {
-    is_blocked = (rock.load_le64(cells[at]) & crossings[at]) != 0
+    touches_rock = (rock.load_le64(cells[at]) & crossings[at]) != 0
     cells[count] = u32(at)
-    count += Int(is_blocked)
+    count += Int(touches_rock)
   }
 
   count
@@ -179,7 +194,7 @@ pub fn Deck.deal_again(
     places[at] = origin.plus(offsets[turn])
     trails[at] = (trails[at] & ~0xff) | u32(codes[turn])
     blocked[count] = at
-    count += Int((@rock.load_le64(origin.plus(corners[turn]).cell(@stride)) & crossings[turn]) != 0)
+    count += Int((@rock.load_le64(origin.cell(@stride) + corners[turn]) & crossings[turn]) != 0)
   }
 
   count

@@ -1,6 +1,6 @@
 // How likely the receivers are to hear the animal.
-import cpu/simd
 import cpu/simd512
+import ./batch
 import ./survey { Receiver, Survey }
 import ./terrain { Place }
 
@@ -142,16 +142,17 @@ simd fn Factor.apply(self, places: [Place], edit weights: [F32]) {
 }
 
 simd fn add_from_map(map: [F32], width: u16, places: [Place], edit scores: [F32]) {
-  require scores.size == places.size
+  require scores.size == places.size, places.size <= batch.capacity
 
+  // Single reads from a list of cells are faster than a gather instruction.
   simd512.enable()
-  simd.enable_gathers()
+  var cells = [u32(0); batch.capacity]
+  for at, place in places { cells[at] = place.cell(width) }
   for row in 0..places.size / 16 {
-    var cells = [u32(0); 16], found = [F32(0); 16]
-    for lane in 0..16 { cells[lane] = places[row * 16 + lane].cell(width) }
-    for lane in 0..16 { found[lane] = map[cells[lane]] }
+    var found = [F32(0); 16]
+    for lane in 0..16 { found[lane] = map[cells[row * 16 + lane]] }
     for lane in 0..16 { scores[row * 16 + lane] += found[lane] }
   }
 
-  for at in places.size / 16 * 16..places.size { scores[at] += map[places[at].cell(width)] }
+  for at in places.size / 16 * 16..places.size { scores[at] += map[cells[at]] }
 }

@@ -26,7 +26,10 @@ pub type Lures { approaches: Map<Int, Approach>, detours: Set<Trip> }
 data Trip { from: Int?, to: Int, wait: Int }
 
 // A bell curve over the distance to a place. With no receiver ahead, it's flat.
-pub type Lure { center: Place, sharpness: F32 = 0.0, approach: read Approach? = none }
+data Bell { center: Place, sharpness: F32 = 0.0 }
+
+// The distance is that of a walk if there's an approach, or else that of a straight line.
+pub type Lure { bell: Bell, approach: read Approach? = none }
 
 pub fn Lures.new(survey: Survey) -> Lures {
   var trips = Set<Trip>(), step = 0
@@ -118,36 +121,58 @@ fn Trip.reach(self, approach: Approach, survey: Survey) -> F64 {
 }
 
 pub fn Lures.at(self, survey: Survey, step: Int) -> Lure {
-  flat = Lure { center: survey.start }
+  flat = Lure { bell: Bell { center: survey.start } }
   if step == 0 { return flat }  // Every guess is launched with the same weight.
   next = survey.next_heard_after(step) else return flat
   trip = trip_at(survey, step) else panic("a detection is ahead")
   receiver = survey.receivers[trip.to]
+  sharpness = F32(0.5 / F64(2).ln() / spread(receiver, next - step, survey).powi(2))
   Lure {
-    center: receiver.place,
-    sharpness: F32(0.5 / F64(2).ln() / spread(receiver, next - step, survey).powi(2)),
+    bell: Bell { center: receiver.place, sharpness },
     approach: if @detours.has(trip) { @approaches.get(trip.to) } else { none },
   }
 }
 
-// Adds `sign` times the base 2 logarithm of each place's promise to its score.
-pub simd fn Lure.add_log_promises(self, places: [Place], sign: F32, edit scores: [F32]) {
-  require scores.size == places.size
+// Sets each score to the base 2 logarithm of its place's promise, over the promise that its origin
+// had in the last lure.
+pub fn Lure.score(self, last: Lure, origins: [Place], places: [Place], edit scores: [F32]) {
+  require origins.size == places.size, scores.size == places.size
 
-  simd512.enable()
-  if @approach is some(approach) {
-    for at, place in places {
-      walk = approach.distance(place)
-      scores[at] += sign * @log_promise(walk * walk)
-    }
-  } else {
-    for at, place in places {
-      scores[at] = sign.mul_add(@log_promise(@center.rough_squared_distance(place)), scores[at])
-    }
+  if @approach is none and last.approach is none {
+    return score_by_lines(@bell, last.bell, origins, places, edit scores)
+  }
+
+  for at, place in places {
+    scores[at] = @log_promise(place) - last.log_promise(origins[at])
   }
 }
 
-inline fn Lure.log_promise(self, squared_distance: F32) -> F32 {
+simd fn score_by_lines(
+  bell: Bell,
+  last: Bell,
+  origins: [Place],
+  places: [Place],
+  edit scores: [F32],
+) {
+  require origins.size == places.size, scores.size == places.size
+
+  simd512.enable()
+  for at, place in places {
+    scores[at] = bell.log_by_line(place) - last.log_by_line(origins[at])
+  }
+}
+
+inline fn Lure.log_promise(self, place: Place) -> F32 {
+  approach = @approach else return @bell.log_by_line(place)
+  walk = approach.distance(place)
+  @bell.log_at(walk * walk)
+}
+
+inline fn Bell.log_by_line(self, place: Place) -> F32 {
+  @log_at(@center.rough_squared_distance(place))
+}
+
+inline fn Bell.log_at(self, squared_distance: F32) -> F32 {
   exponent = -@sharpness * squared_distance
   if exponent > least_exponent { exponent } else { least_exponent }
 }

@@ -1,6 +1,6 @@
 fn Lure.promise(self, place: Place) -> F64 {
   var scores = [F32(0)]
-  @add_log_promises([place], 1.0, edit scores)
+  @score(Lure { bell: Bell { center: place } }, [place], [place], edit scores)
   F64(scores[0]).exp2()
 }
 

@@ -42,8 +42,6 @@ pub fn Model.judge(
   edit weights: [F32],
   edit scores: [F32],
 ) {
-  scores.fill(0.0)
-  leg.lure.add_log_promises(places, 1.0, edit scores)
-  leg.last_lure.add_log_promises(origins, -1.0, edit scores)
+  leg.lure.score(leg.last_lure, origins, places, edit scores)
   @hearing.apply(leg.observation, u16(@survey.terrain.width), places, edit weights, edit scores)
 }

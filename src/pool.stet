@@ -54,7 +54,11 @@ pub inline fn Pool.extend(
   first = @take_stretches(survivors.size, length)
   ends = @next_ends[first..first + survivors.size]
   for at, survivor in survivors {
-    if at + prefetch_distance < ends.size { @stretches.prefetch(ends[at + prefetch_distance]) }
+    if at + prefetch_distance < ends.size {
+      @stretches.prefetch(ends[at + prefetch_distance])
+      @stretches.prefetch(anchors[survivors[at + prefetch_distance]])
+    }
+
     parent = replace(edit anchors[survivor], ends[at])
     @stretches[parent].users += 1
     @stretches[ends[at]] = Stretch { trail: trail_of(survivor), parent, users: 1 }
