@@ -1,85 +1,135 @@
-// Follows the surviving routes back from their ends to the start.
+// Follows the surviving routes back from their ends to the start. It reads each ancestor once,
+// however many routes share it.
+import parallel
 import ./cascade { End, Outcome }
 import ./gait { Gait }
-import ./pool { Pool }
+import ./pool { Pool, Stretch }
 import ./terrain { Place }
 
+// The routes are followed for as many steps as have about this many sightings, and those are then
+// put to use before any more are read.
+const sightings_per_round = 32_768
+
 // A position that surviving routes share, and their part of the whole weight.
-pub data Sighting { place: Place, chance: F64 }
+pub data Sighting { place: Place, chance: F32 }
 
-// A position within a stretch, with the moves that led there from the stretch before.
-data Position { parent: u32, place: Place, trail: u64, chance: F64 }
+// One thread's routes, cut back to the stretches at some `depth` of its pool, less `undone` moves.
+// `ends` has each different position there, and `seen` has the sightings at each step of this
+// round.
+type Tracer {
+  pool: Pool,
+  ends: List<End>,
+  depth: Int,
+  undone: Int = 0,
+  seen: List<Sighting> = [],
+  bounds: List<Size> = [],
+}
 
-// Calls `visit` with each step and its sightings, from the last step back to the start. It keeps
-// only one step at a time, and reads each ancestor once however many routes share it. Some route
-// has to have survived.
-pub fn trace_back(outcomes: [Outcome], gait: Gait, visit: fn(Int, [Sighting])) {
-  survivor =
-    outcomes.first_where(outcome => not outcome.ends.is_empty()) else panic("a route survived")
-  var ends = normalized_ends(outcomes), sightings = List<Sighting>(), step = survivor.last_step
-  for length in reverse survivor.pool.lengths {
-    var levels = List.filled_by(outcomes.size, thread => enter(ends[thread], outcomes[thread].pool))
-    for _ in 0..length {
-      sightings.clear()
-      for edit level in levels {
-        for each in level {
-          sightings.push(Sighting { place: each.place, chance: each.chance })
-        }
+// Calls `study` on each step's sightings, on all cores, and then `visit` with the step and the
+// result, from the last step back to the start. Some route has to have survived.
+pub fn study_each_step<R: Owned>(
+  take outcomes: List<Outcome>,
+  gait: Gait,
+  study: pure fn([Sighting]) -> R,
+  visit: fn(Int, R),
+) {
+  var steps_left = 1 + (outcomes.map(outcome => outcome.last_step).max() else panic("a thread ran"))
+  var tracers = tracers_of(take outcomes)
+  while steps_left > 0 {
+    steps = min(sightings_per_round.ceil_div(tracers.sum(tracer => tracer.ends.size)), steps_left)
+    tracers.parallel_each((_, edit tracer) => tracer.go_back(steps, gait))
+    results = parallel.filled_by(steps, back => {
+      var sightings = List<Sighting>()
+      sightings.reserve_exact(tracers.sum(tracer => tracer.seen_at(back).size))
+      for tracer in tracers { sightings.extend(tracer.seen_at(back)) }
+      study(sightings)
+    })
 
-        step_back(edit level, gait)
-      }
-
-      visit(step, sightings)
-      step -= 1
+    for result in results {
+      steps_left -= 1
+      visit(steps_left, result)
     }
-
-    ends = levels.map(level => level.map(each => {
-      End { stretch: each.parent, place: each.place, weight: each.chance }
-    }))
   }
 }
 
-// Returns each thread's ends, with weights that add up to 1 over all the threads.
-fn normalized_ends(outcomes: [Outcome]) -> List<List<End>> {
+// Calls `visit` with each step and its sightings, from the last step back to the start.
+pub fn trace_back(outcomes: [Outcome], gait: Gait, visit: fn(Int, [Sighting])) {
+  study_each_step(
+    copy outcomes,
+    gait,
+    sightings => sightings.list(),
+    (step, seen) => visit(step, seen),
+  )
+}
+
+// Their weights add up to 1 over all the threads.
+fn tracers_of(take outcomes: List<Outcome>) -> List<Tracer> {
   survivors =
     outcomes.filter_map(outcome => if outcome.ends.is_empty() { none } else { outcome.log_unit })
   log_unit = survivors.max_by(unit => unit) else panic("some route has survived")
-  var ends = outcomes.map(outcome => outcome.ends.map(end => {
-    End { ..end, weight: end.weight * (outcome.log_unit - log_unit).exp() }
-  }))
-
-  total = ends.sum(thread => thread.sum(end => end.weight))
-  for edit thread in ends {
-    for edit end in thread { end.weight /= total }
+  var tracers = List<Tracer>()
+  for outcome in take outcomes {
+    unit = (outcome.log_unit - log_unit).exp()
+    var ends = take outcome.ends
+    for edit end in ends { end.weight *= unit }
+    tracers.push(Tracer { ends, depth: outcome.pool.lengths.size - 1, pool: take outcome.pool })
   }
 
-  ends
+  total = tracers.sum(tracer => tracer.ends.sum(end => end.weight))
+  for edit tracer in tracers {
+    for edit end in tracer.ends { end.weight /= total }
+  }
+
+  tracers
 }
 
-// Returns the last position of each of these stretches.
-fn enter(ends: [End], pool: Pool) -> List<Position> {
-  ends.map(end => {
-    stretch = pool.stretches[end.stretch]
-    Position { parent: stretch.parent, place: end.place, trail: stretch.trail, chance: end.weight }
-  })
+fn Tracer.seen_at(self, back: Int) -> [Sighting] { @seen[@bounds[back]..@bounds[back + 1]] }
+
+fn Tracer.go_back(edit self, steps: Int, gait: Gait) {
+  @seen.clear()
+  @bounds = [0]
+  for _ in 0..steps {
+    @seen.grow_by(@ends.size, Sighting { place: Place { x: 0, y: 0 }, chance: 0.0 })
+    @bounds.push(@seen.size)
+    if @ends.is_empty() { continue }
+    sight(@ends, edit @seen.last_items(@ends.size))
+    @ends.truncate(undo_move(edit @ends, @undone, @pool.stretches, gait))
+    @undone += 1
+    if @undone < @pool.lengths[@depth] { continue }
+    for edit end in @ends {
+      end.stretch = @pool.stretches[end.stretch].parent
+      @pool.stretches.prefetch(end.stretch)
+    }
+
+    (@depth, @undone) = (@depth - 1, 0)
+  }
 }
 
-// Undoes a move. Positions that then have the same past become one, with the chance of them all.
-// They're side by side, since a swarm keeps relatives together.
-fn step_back(edit positions: List<Position>, gait: Gait) {
-  var count = 0
-  for at in 0..positions.size {
-    var earlier = positions[at]
-    gait.step_back(edit earlier.place, edit earlier.trail)
-    if edit positions.get(count - 1) is some(last)
-        and last.parent == earlier.parent
-        and last.trail == earlier.trail {
-      last.chance += earlier.chance
+fn sight(ends: [End], edit sightings: [Sighting]) {
+  for at, end in ends {
+    sightings[at] = Sighting { place: end.place, chance: F32(end.weight) }
+  }
+}
+
+// Undoes one more move of each stretch, and returns how many different positions that leaves. Those
+// that have the same past become one, with the weight of them all. They're side by side, since a
+// swarm keeps relatives together.
+fn undo_move(edit ends: [End], undone: Int, stretches: [Stretch], gait: Gait) -> Size {
+  shift = undone * gait.bits_per_move()
+  var count: Size = 0, last_parent = -1, last_trail: u64 = 0
+  for at in 0..ends.size {
+    var end = ends[at]
+    stretch = stretches[end.stretch]
+    var trail = stretch.trail >> shift
+    gait.step_back(edit end.place, edit trail)
+    if (Int(stretch.parent) == last_parent) & (trail == last_trail) {
+      ends[count - 1].weight += end.weight
     } else {
-      positions[count] = earlier
+      ends[count] = end
       count += 1
+      (last_parent, last_trail) = (stretch.parent, trail)
     }
   }
 
-  positions.truncate(count)
+  count
 }

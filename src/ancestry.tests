@@ -47,7 +47,7 @@ test "an ancestor has its descendants' weight, on a scale that all threads share
   var steps = List<Text>()
   trace_back(outcomes, :drawn(9), (step, sightings) => {
     parts =
-      sightings.map(each => "{each.place.x},{each.place.y}={(each.chance * 20.0).round_to(6)}")
+      sightings.map(each => "{each.place.x},{each.place.y}={(F64(each.chance) * 20.0).round_to(6)}")
     steps.push("{step}: {parts.sorted().join(" ")}")
   })
 

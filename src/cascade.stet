@@ -68,6 +68,7 @@ pub fn run(model: Model, share: Share, take rng: Rng) -> Outcome {
 
 fn ends_of(particles: Swarm) -> List<End> {
   var ends = List<End>()
+  ends.reserve_exact(particles.batches.sum(each => Int(each.size)))
   for each in particles.batches {
     for at in 0..each.size {
       if each.multiplicities[at] == 0 { continue }

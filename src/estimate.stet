@@ -11,9 +11,9 @@ const radius_coverage = 0.9
 pub data Estimate { place: Place, radius: F64, support: F64 }
 
 // Returns an estimate for each step, from the start. Some route has to have survived.
-pub fn each_step(outcomes: [Outcome], gait: Gait) -> List<Estimate> {
+pub fn each_step(take outcomes: List<Outcome>, gait: Gait) -> List<Estimate> {
   var estimates = List<Estimate>()
-  ancestry.trace_back(outcomes, gait, (_, sightings) => estimates.push(summarize(sightings)))
+  ancestry.study_each_step(outcomes, gait, summarize, (_, likely) => estimates.push(likely))
   estimates.reverse()
   estimates
 }
@@ -23,8 +23,17 @@ pub fn each_step(outcomes: [Outcome], gait: Gait) -> List<Estimate> {
 fn summarize(sightings: [Sighting]) -> Estimate {
   claim sightings.any(sighting => sighting.place == result.place)
 
-  mean_x = sightings.sum(sighting => sighting.chance * F64(sighting.place.x))
-  mean_y = sightings.sum(sighting => sighting.chance * F64(sighting.place.y))
+  var total = 0.0, sum_x = 0.0, sum_y = 0.0, sum_of_squares = 0.0
+  for sighting in sightings {
+    chance = F64(sighting.chance)
+    total += chance
+    sum_x += chance * F64(sighting.place.x)
+    sum_y += chance * F64(sighting.place.y)
+    sum_of_squares += chance * chance
+  }
+
+  // The total is 1, but for rounding.
+  (mean_x, mean_y) = (sum_x / total, sum_y / total)
   nearest = sightings.min_by(sighting => {
     (F64(sighting.place.x) - mean_x).powi(2) + (F64(sighting.place.y) - mean_y).powi(2)
   }) else panic("every step has a sighting")
@@ -32,17 +41,34 @@ fn summarize(sightings: [Sighting]) -> Estimate {
   Estimate {
     place: nearest.place,
     radius: radius_around(nearest.place, sightings),
-    support: 1.0 / sightings.sum(sighting => sighting.chance * sighting.chance),
+    support: total * total / sum_of_squares,
   }
 }
 
+// Finds the squared radius a byte at a time, from the highest, which is quicker than sorting.
 fn radius_around(center: Place, sightings: [Sighting]) -> F64 {
-  var nearest_first = copy sightings, covered = 0.0
-  nearest_first.sort_by_int(sighting => center.squared_distance(sighting.place))
-  for sighting in nearest_first {
-    covered += sighting.chance
-    if covered >= radius_coverage { return F64(center.squared_distance(sighting.place)).sqrt() }
+  var furthest = 0, found = 0, covered = 0.0
+  for sighting in sightings {
+    furthest = max(furthest, center.squared_distance(sighting.place))
   }
 
-  panic("the chances add up to 1")
+  for byte in reverse 0..furthest.bit_width().ceil_div(8) {
+    var rings = [0.0; 256]
+    for sighting in sightings {
+      leading = center.squared_distance(sighting.place) >> (8 * byte)
+      if (leading >> 8) == found { rings[leading & 0xff] += F64(sighting.chance) }
+    }
+
+    // Rounding could leave the sum just short of what it was a byte ago, so stop at the last ring.
+    last = rings.find_last_where(chance => chance > 0.0) else panic("the chances add up to 1")
+    var ring = 0
+    while ring < last and covered + rings[ring] < radius_coverage {
+      covered += rings[ring]
+      ring += 1
+    }
+
+    found = found * 256 + ring
+  }
+
+  F64(found).sqrt()
 }

@@ -16,10 +16,12 @@ pub fn Gait.new(speed: Speed, ground: Terrain) -> Gait {
 }
 
 // A *trail* is a u32 that has a route's last few moves, with the latest in its low bits.
-pub fn Gait.moves_per_trail(self) -> Int {
+pub fn Gait.moves_per_trail(self) -> Int { 32 / @bits_per_move() }
+
+pub fn Gait.bits_per_move(self) -> Int {
   match self {
-    :dealt(_) => 4
-    :drawn(_) => 1
+    :dealt(_) => 8
+    :drawn(_) => 32
   }
 }
 

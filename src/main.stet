@@ -56,10 +56,10 @@ fn run(options: Options) fails Failure {
     fail Failure.no_route(last_step)
   }
 
-  estimates = estimate.each_step(outcomes, model.gait)
+  picture = if options.map { "\n{chart.draw(model, outcomes)}" } else { "" }
+  estimates = estimate.each_step(take outcomes, model.gait)
   if report.warning(estimates) is some(warning) { io.print_error("track: {warning}") }
-  var output = report.route_table(model.survey, estimates)
-  if options.map { output.add("\n{chart.draw(model, outcomes)}") }
+  output = report.route_table(model.survey, estimates) + picture
   io.write_stdout(output) catch e { fail Failure.lost_output("{e}") }
 }
 

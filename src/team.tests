@@ -20,7 +20,7 @@ test "however the threads interleave, they keep within the pool and find the exa
     weight = outcomes.sum(outcome => outcome.ends.sum(end => end.weight) * outcome.log_unit.exp())
     expect (weight / F64(whole.guesses) / exact.evidence - 1.0).abs() < 0.2
     ancestry.trace_back(outcomes, model.gait, (step, sightings) => {
-      north = sightings.sum(each => if each.place.y < 2 { each.chance } else { 0.0 })
+      north = sightings.sum(each => if each.place.y < 2 { F64(each.chance) } else { 0.0 })
       expect (north - exact.chances[step][..14].sum()).abs() < 0.1
     })
   })
