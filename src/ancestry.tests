@@ -45,7 +45,7 @@ test "an ancestor has its descendants' weight, on a scale that all threads share
     three_routes(-5000.0 + F64(3).ln(), 2, is_long),
   ]
   var steps = List<Text>()
-  trace_back(outcomes, :drawn(9), (step, sightings) => {
+  trace_back(outcomes, Gait(9, plain.with_rocks(1, 1, [])), (step, sightings) => {
     parts =
       sightings.map(each => "{each.place.x},{each.place.y}={(F64(each.chance) * 20.0).round_to(6)}")
     steps.push("{step}: {parts.sorted().join(" ")}")

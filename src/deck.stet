@@ -13,7 +13,7 @@ import ./batch
 import ./picker
 import ./terrain { Offset, Place, Terrain }
 
-pub const max_speed = 8
+pub const max_speed = terrain.border
 
 // The most particles that can be dealt to at once.
 pub const max_hand = batch.capacity
@@ -25,10 +25,7 @@ type Corner = u32 where it < 1 << 20
 
 // Each card has one item in `codes`, `offsets`, `corners` and `crossings`. After `size` cards, the
 // first ones come again, so that a run can go past the end.
-//
-// `rock` has the map and a border of rock, in rows of `stride` cells. A cell's byte has a bit for
-// it and for each of the seven below it, so any eight bytes are a square. A card's corner leads
-// from a place on the map to the first byte of its square.
+// A card's corner is where its square starts in the terrain's `rock`, for a move from 0, 0.
 pub type Deck {
   by_code: [Offset; 256],
   size: Size,
@@ -36,7 +33,6 @@ pub type Deck {
   offsets: List<Offset>,
   corners: List<Corner>,
   crossings: List<u64>,
-  rock: List<u8>,
   stride: Stride,
 }
 
@@ -44,7 +40,7 @@ data Card { code: u8, offset: Offset, corner: Corner, crossing: u64 }
 
 // Returns none if the moves aren't short, or if the map is too wide.
 pub fn Deck.of(speed: Size, ground: Terrain) -> Deck? {
-  (stride, rows) = (ground.width + 2 * max_speed, ground.height + 2 * max_speed)
+  stride = ground.stride()
   if speed > max_speed or stride > max_stride { return none }
 
   moves = offsets_within(speed)
@@ -63,7 +59,6 @@ pub fn Deck.of(speed: Size, ground: Terrain) -> Deck? {
     offsets: cards.map(each => each.offset),
     corners: cards.map(each => each.corner),
     crossings: cards.map(each => each.crossing),
-    rock: rock_columns(ground, stride, rows),
     stride: u16(stride),
   }
 }
@@ -93,24 +88,9 @@ fn card(code: u8, dx: Int, dy: Int, stride: Int) -> Card {
   Card {
     code,
     offset: Offset(dx, dy),
-    corner: u32((top + max_speed) * stride + left + max_speed),
+    corner: u32((top + terrain.border) * stride + left + terrain.border),
     crossing,
   }
-}
-
-simd fn rock_columns(ground: Terrain, stride: Size, rows: Size) -> List<u8> {
-  var rock = List.filled(stride * rows, u8(1))
-  for y in 0..ground.height {
-    ground.mark_rock(y, edit rock.chunk(y + max_speed, stride)[max_speed..stride - max_speed])
-  }
-
-  for y in reverse 1..rows {
-    rock[(y - 1) * stride..(y + 1) * stride].edit_split(stride, (edit row, edit below) => {
-      for x, edit cell in row { cell |= below[x] <<% 1 }
-    })
-  }
-
-  rock
 }
 
 pub inline fn Deck.offset(self, code: u8) -> Offset { @by_code[code] }
@@ -119,6 +99,7 @@ pub inline fn Deck.offset(self, code: u8) -> Offset { @by_code[code] }
 // blocked, and so lead nowhere real, at the front of `blocked`, and returns how many there are.
 pub simd fn Deck.deal(
   self,
+  rock: [u8],
   origins: [Place],
   edit places: [Place],
   edit trails: [u32],
@@ -140,7 +121,7 @@ pub simd fn Deck.deal(
   }
 
   for at, edit trail in trails { trail = (trail <<% 8) | u32(codes[at]) }
-  find_blocked(edit blocked, crossings, @rock)
+  find_blocked(edit blocked, crossings, rock)
 }
 
 // `cells` has the first byte of each move's square. This lists the blocked moves in its place.
@@ -173,6 +154,7 @@ simd fn find_blocked(edit cells: [u32], crossings: [u64], rock: [u8]) -> Size {
 // blocked.
 pub fn Deck.deal_again(
   self,
+  rock: [u8],
   origins: [Place],
   edit places: [Place],
   edit trails: [u32],
@@ -194,7 +176,7 @@ pub fn Deck.deal_again(
     places[at] = origin.plus(offsets[turn])
     trails[at] = (trails[at] & ~0xff) | u32(codes[turn])
     blocked[count] = at
-    count += Int((@rock.load_le64(origin.cell(@stride) + corners[turn]) & crossings[turn]) != 0)
+    count += Int((rock.load_le64(origin.cell(@stride) + corners[turn]) & crossings[turn]) != 0)
   }
 
   count

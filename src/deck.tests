@@ -7,7 +7,7 @@ type Rocks = List<u16> where it.size <= 12
 // Deals from every open cell until most moves have come up, and judges each by the plain rule.
 fn check_deals(width: SmallSide, height: SmallSide, rocks: [Place], speed: ShortSpeed, deals: Int) {
   cells = plain.cells(width, height)
-  ground = Terrain(width, height, cells.map(cell => not rocks.has(cell)))
+  ground = plain.with_rocks(width, height, rocks)
   cards = Deck.of(speed, ground) else panic("the moves are short")
   origins = cells.filter(cell => not rocks.has(cell)).first_items(max_hand).list()
   everyone = List.filled_by(origins.size, at => u32(at))
@@ -15,9 +15,9 @@ fn check_deals(width: SmallSide, height: SmallSide, rocks: [Place], speed: Short
   for deal in 0..deals {
     var blocked = copy everyone
     count = if deal % 2 == 0 {
-      cards.deal(origins, edit places, edit trails, edit blocked, edit rng)
+      cards.deal(ground.rock, origins, edit places, edit trails, edit blocked, edit rng)
     } else {
-      cards.deal_again(origins, edit places, edit trails, edit blocked, edit rng)
+      cards.deal_again(ground.rock, origins, edit places, edit trails, edit blocked, edit rng)
     }
 
     expect blocked[..count] == everyone.filter(at => {
@@ -43,7 +43,7 @@ test "every dealt move past a lone rock is judged rightly" {
 
 test "a deck has each move equally often, from wherever it's cut" {
   speed = each(0..=max_speed)
-  cards = Deck.of(speed, Terrain(1, 1, [true])) else panic("the moves are short")
+  cards = Deck.of(speed, plain.with_rocks(1, 1, [])) else panic("the moves are short")
   var counts = Map<Offset, Int>()
   for offset in cards.offsets[each(0, max_hand)..][..cards.size] { counts.increment(offset) }
   expect counts.size == [1, 5, 13, 29, 49, 81, 113, 149, 197][speed]

@@ -1,5 +1,6 @@
 // How the animal moves.
 import random { Rng }
+import ./clearance { Clearance }
 import ./deck { Deck }
 import ./survey { Speed }
 import ./terrain { Offset, Place, Terrain }
@@ -9,10 +10,14 @@ import ./terrain { Offset, Place, Terrain }
 const tries_per_move = 32
 
 // Short moves are dealt from a deck, and longer ones are drawn one at a time.
-pub type Gait = dealt(Deck) | drawn(Speed)
+pub type Gait = dealt(Deck) | drawn(Speed, Clearance)
 
 pub fn Gait.new(speed: Speed, ground: Terrain) -> Gait {
-  if take Deck.of(speed, ground) is some(cards) { :dealt(cards) } else { :drawn(speed) }
+  if take Deck.of(speed, ground) is some(cards) {
+    :dealt(cards)
+  } else {
+    :drawn(speed, Clearance(ground))
+  }
 }
 
 // A *trail* is a u32 that has a route's last few moves, with the latest in its low bits.
@@ -21,7 +26,7 @@ pub fn Gait.moves_per_trail(self) -> Int { 32 / @bits_per_move() }
 pub fn Gait.bits_per_move(self) -> Int {
   match self {
     :dealt(_) => 8
-    :drawn(_) => 32
+    :drawn(_, _) => 32
   }
 }
 
@@ -32,7 +37,7 @@ pub inline fn Gait.step_back(self, edit place: Place, edit trail: u64) {
       place = place.minus(cards.offset(u8.wrap(trail)))
       trail >>= 8
     }
-    :drawn(_) => {
+    :drawn(_, _) => {
       place = place.minus(Offset { x: u16.wrap(trail), y: u16.wrap(trail >> 16) })
       trail >>= 32
     }
@@ -61,14 +66,21 @@ pub fn Gait.wander(
   var count: Size = 0
   match self {
     :dealt(cards) => {
-      count = cards.deal(origins, edit places, edit trails, edit stuck, edit rng)
+      count = cards.deal(ground.rock, origins, edit places, edit trails, edit stuck, edit rng)
       for _ in 1..tries_per_move {
         if count == 0 { break }
-        count = cards.deal_again(origins, edit places, edit trails, edit stuck[..count], edit rng)
+        count = cards.deal_again(
+          ground.rock,
+          origins,
+          edit places,
+          edit trails,
+          edit stuck[..count],
+          edit rng,
+        )
       }
     }
-    :drawn(speed) => for at, from in origins {
-      if guess_move(from, speed, ground, edit rng) is some(to) {
+    :drawn(speed, open) => for at, from in origins {
+      if guess_move(from, speed, ground, open, edit rng) is some(to) {
         places[at] = to
         trails[at] = (u32(to.y -% from.y) << 16) | u32(to.x -% from.x)
       } else {
@@ -83,13 +95,19 @@ pub fn Gait.wander(
 }
 
 // Returns none if every guess is blocked.
-inline fn guess_move(from: Place, speed: Speed, ground: Terrain, edit rng: Rng) -> Place? {
-  claim if result is some(to) { ground.is_clear(from, to) }
+inline fn guess_move(
+  from: Place,
+  speed: Speed,
+  ground: Terrain,
+  open: Clearance,
+  edit rng: Rng,
+) -> Place? {
+  claim if result is some(to) { open.is_clear(ground, from, to) }
 
   for _ in 0..tries_per_move {
     (dx, dy) = random_move(speed, edit rng)
     to = ground.place_at(Int(from.x) + dx, Int(from.y) + dy) else continue
-    if ground.is_clear(from, to) { return to }
+    if open.is_clear(ground, from, to) { return to }
   }
 
   none

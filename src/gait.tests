@@ -4,7 +4,12 @@ const boulders = "steps 1\nstart 2 2\nmap\n.......\n...#...\n.......\n.#.....\n.
 
 test "clear moves within the speed are equally likely, and there are no others" {
   known = survey.parse("speed {each(0, 1, 3, 8, 20)}\n{boulders}")
-  gait = if each(true, false) { Gait(known.speed, known.terrain) } else { Gait.drawn(known.speed) }
+  gait = if each(true, false) {
+    Gait(known.speed, known.terrain)
+  } else {
+    Gait.drawn(known.speed, Clearance(known.terrain))
+  }
+
   origins = [known.start; 100]
   var rng = random.new(1)
   var arrivals = Map<Place, Int>()

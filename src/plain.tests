@@ -1,7 +1,7 @@
 // Slow, obvious versions of the program's rules, which the tests compare it with. They're written
 // from README.md, and use only the program's data.
 import ./survey { Survey }
-import ./terrain { Place }
+import ./terrain { Place, Side, Terrain }
 
 // Whether the line between two cells' centers touches the square of a third, even at a corner.
 pub fn touches(from: Place, to: Place, cell: Place) -> Bool {
@@ -21,6 +21,11 @@ pub fn touches(from: Place, to: Place, cell: Place) -> Bool {
 // Lists a map's cells row by row.
 pub fn cells(width: Size, height: Size) -> List<Place> {
   List.filled_by(width * height, at => Place { x: u16(at % width), y: u16(at / width) })
+}
+
+pub fn with_rocks(width: Side, height: Side, rocks: [Place]) -> Terrain {
+  marks = cells(width, height).map(cell => if rocks.has(cell) { u8('#') } else { u8('.') })
+  Terrain(marks.chunks(width).list())
 }
 
 fn distance(a: Place, b: Place) -> F64 { (F64(a.x) - F64(b.x)).hypot(F64(a.y) - F64(b.y)) }

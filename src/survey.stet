@@ -1,5 +1,5 @@
 // What the rangers know, and the file that they write it in. README.md describes the format.
-import ./terrain { Area, Place, Side, Terrain }
+import ./terrain { Area, Place, Terrain }
 
 // No move could be longer than a map's side.
 pub type Speed = Int where 0 <= it <= terrain.max_side
@@ -111,8 +111,7 @@ type Draft {
   receivers: Map<Text, ReceiverLine> = Map(),
   detections: List<DetectionLine> = [],
   is_in_map: Bool = false,
-  width: Side? = none,
-  is_open: List<Bool> = [],
+  rows: List<[u8]> = [],
 }
 
 data PlaceLine { line: Int, x: Int, y: Int }
@@ -120,6 +119,8 @@ data ReceiverLine { index: Int, at: PlaceLine, range: F64 }
 data DetectionLine { line: Int, step: Int, name: Text }
 
 fn Draft.add_line(edit self, line: Int, bytes: [u8]) fails Problem {
+  from bytes
+
   if @is_in_map { return @add_row(bytes) }
 
   text = bytes.utf8() else fail Problem.not_utf8
@@ -172,20 +173,23 @@ fn parse_range(text: Str) -> F64? {
 }
 
 fn Draft.add_row(edit self, row: [u8]) fails Problem {
-  if row.is_empty() or not row.all(cell => cell is '.' | '#') { fail Problem.bad_ground }
-  width = Side.of(row.size) else fail Problem.map_too_large
-  if @width is some(first) and width != first { fail Problem.uneven_rows }
-  if @is_open.size == width * terrain.max_side { fail Problem.map_too_large }
-  @width = width
-  for cell in row { @is_open.push(cell == '.') }
+  from row
+
+  var strays: u8 = 0
+  for cell in row { strays |= u8((cell != '.') & (cell != '#')) }
+  if row.is_empty() or strays != 0 { fail Problem.bad_ground }
+  if row.size > terrain.max_side { fail Problem.map_too_large }
+  if @rows.first() is some(first) and row.size != first.size { fail Problem.uneven_rows }
+  if @rows.size == terrain.max_side { fail Problem.map_too_large }
+  @rows.push(row)
 }
 
 fn Draft.finish(self) -> Survey fails Invalid {
   steps = @steps else fail Invalid { line: none, problem: :no_steps }
   speed = @speed else fail Invalid { line: none, problem: :no_speed }
   start_line = @start else fail Invalid { line: none, problem: :no_start }
-  width = @width else fail Invalid { line: none, problem: :no_map }
-  ground = Terrain(width, @is_open.size / width, @is_open)
+  if @rows.is_empty() { fail Invalid { line: none, problem: :no_map } }
+  ground = Terrain(@rows)
 
   start = start_line.place_on(ground)
   if not ground.is_open(start) {

@@ -8,10 +8,17 @@ pub data Place { x: u16, y: u16 }
 
 pub type Side = Int where 1 <= it <= max_side
 
-// A cell's clearance is how many king's moves it is from impassable ground or from leaving the map.
-// So it's 0 for an impassable cell. It stops counting at 255.
-pub type Terrain { pub readonly width: Side, pub readonly height: Side, clearance: List<u8> }
-  where clearance.size == width * height
+// The map is surrounded by this many cells of rock.
+pub const border = 8
+
+// `rock` has a byte for each cell of the map and its border, row by row. Its lowest bit is set if
+// the cell is impassable, and the rest are for the seven cells below. So any eight bytes are a
+// square.
+pub type Terrain {
+  pub readonly width: Side,
+  pub readonly height: Side,
+  pub readonly rock: List<u8>,
+}
 
 pub fn Place.squared_distance(self, other: Place) -> Int {
   dx = Int(@x) - Int(other.x)
@@ -53,37 +60,35 @@ pub inline fn Place.minus(self, offset: Offset) -> Place {
   Place { x: @x -% offset.x, y: @y -% offset.y }
 }
 
-// `is_open` has the cells row by row.
-pub fn Terrain.new(width: Side, height: Side, is_open: [Bool]) -> Terrain {
-  require is_open.size == width * height
+// Each row has a # for each impassable cell.
+pub simd fn Terrain.new(rows: [[u8]]) -> Terrain {
+  require not rows.is_empty(), rows.all(row => row.size == rows[0].size)
 
-  var clearance: List<u8> = is_open.map(open => u8(open))
-
-  // The first pass measures from the neighbors above and to the left, and the second from the rest.
-  for y in 1..height - 1 {
-    for x in 1..width - 1 {
-      at = y * width + x
-      if is_open[at] {
-        clearance[at] = one_past_nearest(clearance, at - 1, at - width)
-      }
-    }
+  (width, height) = (rows[0].size, rows.size)
+  stride = width + 2 * border
+  var rock = List.filled(stride * (height + 2 * border), u8(1))
+  for y, row in rows {
+    edit cells = rock.chunk(y + border, stride)[border..border + row.size]
+    for x, mark in row { cells[x] = u8(mark == '#') }
   }
 
-  for y in reverse 1..height - 1 {
-    for x in reverse 1..width - 1 {
-      at = y * width + x
-      clearance[at] = min(clearance[at], one_past_nearest(clearance, at + 1, at + width))
-    }
+  for y in reverse 1..height + 2 * border {
+    rock[(y - 1) * stride..(y + 1) * stride].edit_split(stride, (edit row, edit below) => {
+      for x, edit cell in row { cell |= below[x] <<% 1 }
+    })
   }
 
-  Terrain { width, height, clearance }
+  Terrain { width, height, rock }
 }
 
-// Looks at the cell `beside`, and at the three in a row that have `across` in the middle.
-fn one_past_nearest(clearance: [u8], beside: Int, across: Int) -> u8 {
-  nearest_across = min(clearance[across], min(clearance[across - 1], clearance[across + 1]))
-  min(clearance[beside], nearest_across).saturating_add(1)
+// Returns the length of a row of `rock`.
+pub fn Terrain.stride(self) -> Int { @width + 2 * border }
+
+inline fn Terrain.rock_index(self, place: Place) -> Int {
+  (Int(place.y) + border) * @stride() + Int(place.x) + border
 }
+
+inline fn Terrain.is_rock(self, index: Int) -> Bool { (@rock[index] & 1) == 1 }
 
 // Returns the cell's position in a list that has the cells row by row.
 pub fn Terrain.index_of(self, place: Place) -> Int { Int(place.y) * @width + Int(place.x) }
@@ -136,35 +141,23 @@ pub inline fn Area.each_place(self, visit: fn(Place)) {
   }
 }
 
-pub fn Terrain.is_open(self, place: Place) -> Bool { @clearance[@index_of(place)] > 0 }
-
-// Sets each cell of a row to 1 if it's impassable, or else to 0.
-pub inline fn Terrain.mark_rock(self, y: Size, edit row: [u8]) {
-  require row.size == @width
-
-  for x, clearance in @clearance.chunk(y, @width) { row[x] = u8(clearance == 0) }
-}
+pub fn Terrain.is_open(self, place: Place) -> Bool { not @is_rock(@rock_index(place)) }
 
 // Whether the line between the centers of two cells stays off impassable ground. Even touching a
 // corner blocks it, or a route could slip through a diagonal wall.
-pub inline fn Terrain.is_clear(self, from: Place, to: Place) -> Bool {
-  reach = max((Int(to.x) - Int(from.x)).abs(), (Int(to.y) - Int(from.y)).abs())
-  reach < @clearance[@index_of(from)] or @is_clear_cell_by_cell(from, to)
-}
-
-fn Terrain.is_clear_cell_by_cell(self, from: Place, to: Place) -> Bool {
+pub fn Terrain.is_clear(self, from: Place, to: Place) -> Bool {
   dx = Int(to.x) - Int(from.x)
   dy = Int(to.y) - Int(from.y)
   next_column = dx.sign()
-  next_row = dy.sign() * @width
-  end = @index_of(to)
+  next_row = dy.sign() * @stride()
+  end = @rock_index(to)
 
   // `lead` is positive if the line leaves this cell by a side, negative if by its top or bottom,
   // and 0 if by a corner.
-  var at = @index_of(from), lead = dx.abs() - dy.abs()
-  while @clearance[at] > 0 {
+  var at = @rock_index(from), lead = dx.abs() - dy.abs()
+  while not @is_rock(at) {
     if at == end { return true }
-    if lead == 0 and (@clearance[at + next_column] == 0 or @clearance[at + next_row] == 0) { break }
+    if lead == 0 and (@is_rock(at + next_column) or @is_rock(at + next_row)) { break }
     changes_column = Int(lead >= 0)
     changes_row = Int(lead <= 0)
     at += changes_column * next_column + changes_row * next_row

@@ -1,10 +1,13 @@
-import ./plain
+import ./clearance { Clearance }
+import ./plain { with_rocks }
 
 type SmallSide = Int where 1 <= it <= 9
 type Rocks = List<u8> where it.size <= 6
 
-fn with_rocks(width: Side, height: Side, rocks: [Place]) -> Terrain {
-  Terrain(width, height, plain.cells(width, height).map(cell => not rocks.has(cell)))
+// Tests a move both with and without the shortcut for open ground.
+fn is_clear(ground: Terrain, open: Clearance, from: Place, to: Place) -> Bool {
+  expect open.is_clear(ground, from, to) == ground.is_clear(from, to)
+  ground.is_clear(from, to)
 }
 
 test "a move is clear exactly when its line touches no rock" (
@@ -16,32 +19,36 @@ test "a move is clear exactly when its line touches no rock" (
   cells = plain.cells(width, height)
   rocks = picks.map(pick => cells[Int(pick) % cells.size])
   ground = with_rocks(width, height, rocks)
+  open = Clearance(ground)
   from = cells[Int(start) % cells.size]
   for to in cells {
     expect ground.is_open(to) == not rocks.has(to)
-    expect ground.is_clear(from, to) == not rocks.any(rock => plain.touches(from, to, rock))
+    expect is_clear(ground, open, from, to) == not rocks.any(rock => plain.touches(from, to, rock))
   }
 }
 
 test "every move past a lone rock is judged rightly" {
   rock = Place { x: 5, y: 5 }
   ground = with_rocks(11, 11, [rock])
+  open = Clearance(ground)
   for from in plain.cells(11, 11) {
     for to in plain.cells(11, 11) {
-      expect ground.is_clear(from, to) == not plain.touches(from, to, rock)
+      expect is_clear(ground, open, from, to) == not plain.touches(from, to, rock)
     }
   }
 }
 
 test "nothing slips through a diagonal wall" {
   ground = with_rocks(2, 2, [Place { x: 1, y: 0 }, Place { x: 0, y: 1 }])
-  expect not ground.is_clear(Place { x: 0, y: 0 }, Place { x: 1, y: 1 })
+  open = Clearance(ground)
+  expect not is_clear(ground, open, Place { x: 0, y: 0 }, Place { x: 1, y: 1 })
 }
 
 test "a rock blocks a move from further off than clearance counts" {
   ground = with_rocks(600, 600, [Place { x: 560, y: 300 }])
-  expect ground.is_clear(Place { x: 290, y: 300 }, Place { x: 559, y: 300 })
-  expect not ground.is_clear(Place { x: 290, y: 300 }, Place { x: 561, y: 300 })
+  open = Clearance(ground)
+  expect is_clear(ground, open, Place { x: 290, y: 300 }, Place { x: 559, y: 300 })
+  expect not is_clear(ground, open, Place { x: 290, y: 300 }, Place { x: 561, y: 300 })
 }
 
 test "there's no place off the map" {
