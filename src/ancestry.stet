@@ -96,11 +96,7 @@ fn Tracer.go_back(edit self, steps: Int, gait: Gait) {
     @ends.truncate(undo_move(edit @ends, @undone, @pool.stretches, gait))
     @undone += 1
     if @undone < @pool.lengths[@depth] { continue }
-    for edit end in @ends {
-      end.stretch = @pool.stretches[end.stretch].parent
-      @pool.stretches.prefetch(end.stretch)
-    }
-
+    for edit end in @ends { end.stretch = @pool.stretches[end.stretch].parent }
     (@depth, @undone) = (@depth - 1, 0)
   }
 }
@@ -118,6 +114,7 @@ fn undo_move(edit ends: [End], undone: Int, stretches: [Stretch], gait: Gait) ->
   shift = undone * gait.bits_per_move()
   var count: Size = 0, last_parent = -1, last_trail: u64 = 0
   for at in 0..ends.size {
+    if ends.get(at + pool.prefetch_distance) is some(later) { stretches.prefetch(later.stretch) }
     var end = ends[at]
     stretch = stretches[end.stretch]
     var trail = stretch.trail >> shift

@@ -1,4 +1,5 @@
 // Works out where the animal probably was, from the routes that survived to the end.
+import math
 import ./ancestry { Sighting }
 import ./cascade { Outcome }
 import ./gait { Gait }
@@ -20,20 +21,12 @@ pub fn each_step(take outcomes: List<Outcome>, gait: Gait) -> List<Estimate> {
 
 // The mean itself could be inside a mesa that routes pass on both sides, so the estimate is the
 // nearest place to it that some route was at.
-fn summarize(sightings: [Sighting]) -> Estimate {
+simd fn summarize(sightings: [Sighting]) -> Estimate {
   claim sightings.any(sighting => sighting.place == result.place)
 
-  var total = 0.0, sum_x = 0.0, sum_y = 0.0, sum_of_squares = 0.0
-  for sighting in sightings {
-    chance = F64(sighting.chance)
-    total += chance
-    sum_x += chance * F64(sighting.place.x)
-    sum_y += chance * F64(sighting.place.y)
-    sum_of_squares += chance * chance
-  }
-
-  // The total is 1, but for rounding.
-  (mean_x, mean_y) = (sum_x / total, sum_y / total)
+  total = math.sum_of(sightings, each => F64(each.chance))  // This is 1, but for rounding.
+  mean_x = math.sum_of(sightings, each => F64(each.chance) * F64(each.place.x)) / total
+  mean_y = math.sum_of(sightings, each => F64(each.chance) * F64(each.place.y)) / total
   nearest = sightings.min_by(sighting => {
     (F64(sighting.place.x) - mean_x).powi(2) + (F64(sighting.place.y) - mean_y).powi(2)
   }) else panic("every step has a sighting")
@@ -41,12 +34,12 @@ fn summarize(sightings: [Sighting]) -> Estimate {
   Estimate {
     place: nearest.place,
     radius: radius_around(nearest.place, sightings),
-    support: total * total / sum_of_squares,
+    support: total * total / math.sum_of(sightings, each => F64(each.chance) * F64(each.chance)),
   }
 }
 
 // Finds the squared radius a byte at a time, from the highest, which is quicker than sorting.
-fn radius_around(center: Place, sightings: [Sighting]) -> F64 {
+simd fn radius_around(center: Place, sightings: [Sighting]) -> F64 {
   var furthest = 0, found = 0, covered = 0.0
   for sighting in sightings {
     furthest = max(furthest, center.squared_distance(sighting.place))

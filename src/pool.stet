@@ -9,7 +9,7 @@ pub type SlotCount = Int where 1 <= it < 1 << 32
 // The stretch that has just the start.
 pub const root: u32 = 0
 
-const prefetch_distance = 32
+pub const prefetch_distance = 32
 
 // `users` counts the routes that end here and the stretches that follow. It's 0 if this one is
 // free.
