@@ -4,7 +4,7 @@
 // time. Each decides its fate the moment its batch reaches an observation, from the running average
 // there, wherever the other threads have got to.
 import random { Rng }
-import ./average { RunningAverage, Totals }
+import ./average { Averages, RunningAverage, Totals }
 import ./batch { Batch }
 import ./fate
 import ./model { Leg, Model }
@@ -55,6 +55,11 @@ pub fn run(model: Model, share: Share, take rng: Rng) -> Outcome {
   var particles = Swarm(model.survey.start, pool.root, u32(share.guesses)), step = 0
   while step < model.survey.steps and particles.guesses > 0 {
     step = cascade.run_stretch(edit particles, step, model)
+  }
+
+  // Guesses that have died out still count in the averages, so other threads make up their number.
+  for later in step + 1..=model.survey.steps {
+    _ = Averages.report(later, Totals { guesses: F64(share.guesses) })
   }
 
   Outcome {

@@ -123,3 +123,11 @@ test "routes find the long way around a wall, though it leads away from the rece
   outcome = run_alone(Model(survey.parse(text)), Share { guesses: 2000, slots: 200_000 }, 1)
   expect not outcome.ends.is_empty()
 }
+
+test "routes reach a receiver that takes two thirds of their speed all the way" {
+  rows = "{".".repeat(160)}\n".repeat(70)
+  text = "steps 100\nspeed 2\nstart 5 20\nreceiver far 140 50 2\nheard 100 far\nmap\n{rows}"
+  outcome =
+    run_alone(Model(survey.parse(text)), Share { guesses: 2000, slots: 200_000 }, each(1..6))
+  expect not outcome.ends.is_empty()
+}

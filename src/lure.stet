@@ -63,11 +63,20 @@ fn trip_at(survey: Survey, step: Int) -> Trip? {
 // Returns the standard deviation, along each axis, of where an animal is `wait` steps before a
 // receiver hears it. A point in a disc has a variance of a quarter of its squared radius, and the
 // variances add up. Half a cell on each radius allows for the grid.
-fn spread(receiver: Receiver, wait: Int, survey: Survey) -> F64 {
-  (F64(wait) * (F64(survey.speed) + 0.5).powi(2) + (receiver.range + 0.5).powi(2)).sqrt() / 2.0
+fn spread(receiver: Receiver, wait: F64, survey: Survey) -> F64 {
+  (wait * (F64(survey.speed) + 0.5).powi(2) + (receiver.range + 0.5).powi(2)).sqrt() / 2.0
 }
 
-fn Trip.spread(self, survey: Survey) -> F64 { spread(survey.receivers[@to], @wait, survey) }
+fn Trip.spread(self, survey: Survey) -> F64 { spread(survey.receivers[@to], F64(@wait), survey) }
+
+// Returns the share of its speed that the animal needs to cross between the ranges in time.
+fn Trip.hurry(self, survey: Survey) -> F64 {
+  to = survey.receivers[@to]
+  from = @from.map(index => (survey.receivers[index].place, survey.receivers[index].range))
+  (place, range) = from else (survey.start, 0.0)
+  gap = place.distance(to.place) - range - to.range
+  if gap > 0.0 { min(gap / F64(@wait * survey.speed), 1.0) } else { 0.0 }
+}
 
 // Returns the cells that the trip could start from, and those within a margin of them.
 fn Trip.origin(self, margin: F64, survey: Survey) -> Area {
@@ -126,7 +135,10 @@ pub fn Lures.at(self, survey: Survey, step: Int) -> Lure {
   next = survey.next_heard_after(step) else return flat
   trip = trip_at(survey, step) else panic("a detection is ahead")
   receiver = survey.receivers[trip.to]
-  sharpness = F32(0.5 / F64(2).ln() / spread(receiver, next - step, survey).powi(2))
+
+  // A bell curve overrates the chance of making up lost ground in a hurry, so that narrows it.
+  wait = F64(next - step) / (1.0 + trip.hurry(survey).powi(2))
+  sharpness = F32(0.5 / F64(2).ln() / spread(receiver, wait, survey).powi(2))
   Lure {
     bell: Bell { center: receiver.place, sharpness },
     approach: if @detours.has(trip) { @approaches.get(trip.to) } else { none },

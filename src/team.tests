@@ -53,3 +53,13 @@ test "in any order, threads in a tight pool end with whole routes and no slot as
     expect outcomes.sum(outcome => outcome.pool.free_slots()) == 36 - positions
   })
 }
+
+test "a thread makes up the number of guesses of one that has died out" {
+  model = Model(survey.parse("steps 4\nspeed 0\nstart 0 0\nmap\n."))
+  doomed = Model(survey.parse("steps 4\nspeed 0\nstart 0 0\nreceiver a 1 0 1\nheard 2 a\nmap\n.."))
+  share = Share { guesses: 100, slots: 10_000 }
+  with Averages = Board(4) {
+    expect cascade.run(doomed, share, random.new(1)).last_step == 2
+    expect cascade.run(model, share, random.new(2)).ends.size == 200
+  }
+}
