@@ -69,3 +69,82 @@ test "each cell's chance is near the exact one, whether or not the pool is short
     expect errors.sum(error => error.abs()) / 2.0 < 0.03
   })
 }
+
+// Returns a survey of a small map, with the detections of an animal that really crossed it.
+fn simulated_survey(steps: Int, speed: Int, seed: Int) -> Text {
+  var rng = random.new(seed), text = "steps {steps}\nspeed {speed}\nstart 0 0\n"
+  for name in ["a", "b", "c"] {
+    text.add("receiver {name} {rng.below(6)} {rng.below(5)} {1.5 + 2.0 * rng.float()}\n")
+  }
+
+  rows = List.filled_by(
+    4,
+    _ => List.filled_by(6, _ => if rng.chance(0.15) { "#" } else { "." }).join(""),
+  )
+  map = "map\n......\n{rows.join("\n")}"
+  silent = survey.parse(text + map)
+  var place = silent.start
+  for step in 1..=steps {
+    place =
+      plain.cells(6, 5)[rng.weighted(plain.move_chances(silent, place)) else panic("it can rest")]
+    for receiver in silent.receivers {
+      chance = 0.9 * (1.0 - (receiver.place.distance(place) / receiver.range).powi(2))
+      if rng.float() < chance { text.add("heard {step} {receiver.name}\n") }
+    }
+  }
+
+  text + map
+}
+
+// At every step, the chance of each cell has to be as near the exact one as its support promises.
+fn check_against_exact(text: [u8], share: Share, seed: Int) {
+  model = Model(survey.parse(text))
+  exact = plain.exact(model.survey)
+  outcome = with Averages = Board(model.survey.steps) {
+    cascade.run(model, share, random.new(seed))
+  }
+
+  trace_back([outcome], model.gait, (step, sightings) => {
+    var errors = copy exact.chances[step]
+    for sighting in sightings {
+      cell = model.survey.terrain.index_of(sighting.place)
+      expect exact.chances[step][cell] > 0.0
+      errors[cell] -= sighting.chance
+    }
+
+    // For independent guesses, this product would be below 1 on average.
+    support = 1.0 / sightings.sum(sighting => F64(sighting.chance).powi(2))
+    expect errors.sum(error => error * error) * support < 16.0
+    expect step == 0 or support > 10.0
+  })
+}
+
+type Steps = Int where 1 <= it <= 140
+type SmallSpeed = Int where 0 <= it <= 10
+
+test "generated surveys get the exact chances, with stretches of any length" (
+  steps: Steps,
+  speed: SmallSpeed,
+  is_tight: Bool,
+  seed: u16,
+) {
+  set_time_limit(120s)
+  share = Share { guesses: 20_000, slots: if is_tight { 300_000 } else { 4_000_000 } }
+  check_against_exact(simulated_survey(steps, speed, seed), share, seed)
+}
+
+test "long surveys get the exact chances, whether their moves are dealt or drawn" {
+  set_time_limit(120s)
+  check_against_exact(
+    simulated_survey(130, each(1, 8, 9), 1),
+    Share { guesses: 20_000, slots: 400_000 },
+    1,
+  )
+}
+
+const oryx: [u8] = embed "../examples/oryx.txt"
+
+test "the example's oryx gets the exact chances" {
+  set_time_limit(120s)
+  check_against_exact(oryx, Share { guesses: 50_000, slots: 4_000_000 }, 1)
+}
