@@ -9,6 +9,9 @@ import ./batch { Batch, Count, capacity, room }
 // An F32 can divide this many guesses exactly.
 const max_exact = 1 << 20
 
+// A row of 16 bundles also reads the source after it, to see whose last bundles they are.
+const lookahead = 17
+
 // Parents are taken four at a time, by a key that has three bits for each one's count of bundles.
 // This count stands for any that's as high.
 const many: u32 = 7
@@ -62,6 +65,8 @@ pub simd fn Brood.count(edit self, parents: Batch, bundle: u32) -> Size {
   }
 
   if all_bits <= max_exact { return total }
+
+  // Some multiplicity is too large for that, so start again.
   for at, guesses in parents.multiplicities[..parents.size] {
     @counts[at] = bundles_in(guesses, bundle)
     @lasts[at] = guesses - (max(@counts[at], 1) - 1) * bundle
@@ -75,7 +80,7 @@ fn bundles_in(guesses: u32, bundle: u32) -> u32 { max(guesses / bundle, min(gues
 // The parents have at most `most` bundles.
 pub fn Brood.split(edit self, parents: Batch, bundle: u32, most: Size) {
   @bundle = bundle
-  @sources.grow_to(most + 17, 0)
+  @sources.grow_to(most + lookahead, 0)
   if bundle == 1 {
     @size = list_sources(parents.multiplicities[..parents.size], edit @sources)
   } else {
@@ -83,7 +88,7 @@ pub fn Brood.split(edit self, parents: Batch, bundle: u32, most: Size) {
     @size = list_sources(@counts[..parents.size], edit @sources)
   }
 
-  @sources[@size..@size + 17].fill(u16(parents.size))
+  @sources[@size..@size + lookahead].fill(u16(parents.size))
 }
 
 // Lists each parent as many times as its count, and returns the list's size.
@@ -94,6 +99,7 @@ simd fn list_sources(counts: [u32], edit sources: [u16]) -> Size {
   var bytes = [u8(0); capacity], keys = [u32(0); capacity / 4]
   for at, count in counts { bytes[at] = u8(min(count, many)) }
   for four in 0..capacity / 4 {
+    // This closes the gaps between four bytes of three bits each.
     word = bytes.load_le32(four * 4)
     pairs = (word | (word >> 5)) & 0x3f_003f
     keys[four] = (pairs | (pairs >> 10)) & 0xfff
@@ -135,11 +141,11 @@ pub simd fn Brood.hatch(
   require young.size + count <= capacity
 
   simd512.enable()
-  sources = @sources[first..first + count + 17]
+  sources = @sources[first..first + count + lookahead]
   (start, end) = (young.size, young.size + count)
   var at = start
   while at < end {
-    row = sources[at - start..at - start + 17]
+    row = sources[at - start..at - start + lookahead]
     eldest: Count = row[0]
     var lanes = [u32(0); 16], places = [u32(0); 32], guesses = [u32(1); 16]
     for lane in 0..16 { lanes[lane] = u32(row[lane]) -% u32(eldest) }
@@ -170,6 +176,7 @@ pub simd fn Brood.hatch(
   young.exponent = parents.exponent
 }
 
+// Fills each lane of a row from the window. A lane that's beyond the window gets some other item.
 inline fn shuffle<T: Plain>(window: [T], lanes: [u32; 16], edit row: [T]) {
   require window.size == 32, row.size == 16
 

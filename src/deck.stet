@@ -5,7 +5,6 @@
 //
 // The cells that a short move crosses fit in a square of 8 by 8, so they're a u64's bits, and one
 // `&` with the rock in that square says whether the move is blocked.
-import hint
 import masks
 import random { Rng }
 import cpu/simd512
@@ -126,9 +125,8 @@ pub simd fn Deck.deal(
 
 // `cells` has the first byte of each move's square. This lists the blocked moves in its place.
 simd fn find_blocked(edit cells: [u32], crossings: [u64], rock: [u8]) -> Size {
-  require crossings.size == cells.size, cells.size <= max_hand, rock.size >= 8
+  require crossings.size == cells.size, cells.size <= max_hand
 
-  hint.no_inline()
   simd512.enable()
   var is_blocked = [u16(0); max_hand / 16], count: Size = 0
   for row in 0..cells.size / 16 {

@@ -16,8 +16,8 @@ pub data Offspring { multiplicity: u32, weight: F32 }
 // many offspring. One that's below it either dies or is raised to the average, which on the whole
 // keeps its weight. The result's weight is also a multiple of the average.
 inline fn offspring(ratio: F32, draw: F32) -> Offspring {
-  tested claim if ratio == 0.0 and draw > 0.0 { result.multiplicity == 0 }
-  tested claim if ratio >= 1.0 and draw <= 1.0 { result.multiplicity >= 1 }
+  claim if ratio == 0.0 and draw > 0.0 { result.multiplicity == 0 }
+  claim if ratio >= 1.0 and draw <= 1.0 { result.multiplicity >= 1 }
 
   raised = if ratio > 1.0 { ratio } else { F32(1) }
   nearest = (raised + 0.5).floor()

@@ -61,7 +61,7 @@ pub fn Gait.wander(
 ) -> Size {
   require places.size == origins.size, trails.size == origins.size
   require stuck.size == origins.size, origins.size <= deck.max_hand
-  tested claim every at, from in origins { ground.is_clear(from, places[at]) }
+  tested claim every at, from in origins { places[at] == from or ground.is_clear(from, places[at]) }
 
   var count: Size = 0
   match self {

@@ -28,7 +28,7 @@ pub type Pool {
   ends: List<u32> = [root],
   next_ends: List<u32> = [],
 }
-  tested claim @used <= @peak <= @limit
+  claim @used <= @peak <= @limit
 
 // Returns a pool with one route, which has only the start.
 pub fn Pool.new(limit: SlotCount) -> Pool { Pool { limit } }

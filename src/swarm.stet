@@ -54,6 +54,10 @@ spec fn guess_count(batches: [Box<Batch>]) -> Int {
 // Says where a particle is.
 data Seat { batch: Size, at: u32 }
 
+spec fn guesses_at(batches: [Box<Batch>], seat: Seat) -> Int {
+  batches[seat.batch].multiplicities[seat.at]
+}
+
 // Makes this many folds of particles that are smaller than a bundle. Two come to less than two
 // bundles, so each fold saves exactly one move. Once at most one is left, the moves are no more
 // than the bundles, and so they fit.
@@ -82,6 +86,10 @@ fn fold_small(edit batches: [Box<Batch>], bundle: u32, folds: Int, edit rng: Rng
 // Makes one particle carry the guesses and the weight of two, and returns which. It's fair because
 // each route's chance of being the one that's kept is its share of the weight.
 inline fn fold(edit batches: [Box<Batch>], a: Seat, b: Seat, draw: F64) -> Seat {
+  require a != b
+  claim guesses_at(batches, a) + guesses_at(batches, b)
+    == guesses_at(old batches, a) + guesses_at(old batches, b)
+
   multiplicity = batches[a.batch].multiplicities[a.at] + batches[b.batch].multiplicities[b.at]
   weight_of_a = batches[a.batch].whole_weight(a.at)
   weight = weight_of_a + batches[b.batch].whole_weight(b.at)
