@@ -1,6 +1,7 @@
 # Notes
 
 ## Open questions
+- **Does a seed have to give the same table in every version?** Tuning kept the probabilities that are estimated, but it draws its random numbers in another order, so a seed's table changed by about as much as a new seed would change it. Keeping the old digits would rule out vector code.
 - **What happens when the ancestry alone fills the pool?** Every move takes a slot, so a long silence can fill the pool even if nobody multiplies. SPEC.md only speaks of surplus offspring. Here, light particles are then folded together: one of two goes on, chosen in proportion to weight, and carries the multiplicity and the weight of both. The other's route ends, which frees its slots. The alternative is to set aside a whole route's slots for each particle, which wastes most of the pool.
 - **Does a blocked guess cost its parent anything?** A guess that crosses impassable ground has no descendants, but its parent makes another, and only dies if 32 in a row are blocked. Dying at the first pushed the estimates away from cliffs and out of canyons.
 - **How does the animal move, and how do receivers hear it?** SPEC.md gives no model and no file format, so README.md has the ones that were chosen.
@@ -9,13 +10,14 @@
 1. Live particles and their ancestors never take more slots than the pool has.
 2. No offspring is lost for lack of room. Those that don't fit are carried as a whole-number multiplicity.
 3. A route through impassable ground has no descendants.
-4. An ancestor's position is freed when no surviving route uses it, and never before.
+4. An ancestor's position is freed once no surviving route uses it, and never before.
 5. No thread waits for another to reach an observation.
 6. The answer is fair: neither a full pool nor the order of the threads favors one route over another.
 
 ## Other rules
-- Positions that a step leaves unused are freed together at the end of that step, before the next one counts its room.
-- The running average is per guess launched, so that the number of guesses stays near `--guesses`. A particle above it has the nearest whole number of offspring. One below it either dies or is raised to it.
+- Routes grow by stretches of up to eight steps. Positions that a stretch leaves unused are freed together at its end, before the next one counts its room. Routes that part within a stretch each take slots for all of it, which shows in `--stats`.
+- Inside a stretch, guesses that made the same moves from the same ancestor count once toward a row's support.
+- The running average is per guess launched, so that the number of guesses stays near `--guesses`, even if a thread's have all died. It includes the batch that a particle arrives in. A particle above it has the nearest whole number of offspring. One below it either dies or is raised to it.
 - Fewer threads run than were asked for if there are fewer cores, or if each couldn't have a guess and room for a whole route.
 - If no route survives, nothing is printed on standard output, and the message names the step where the last one died.
 - A survey's lines can come in any order before `map`. A repeated detection counts once, and any other repeat is refused.

@@ -8,15 +8,15 @@ Estimates where a tagged animal traveled, from its occasional detections at scat
 Part of what that prints:
 
     step   x   y  radius  support  heard
-       3   8   7     4.0     2177
-       4  10   7     2.2     2265  spring
-       5  12   8     2.2     2635  spring
-       6  13   9     4.1     2814
+       3   8   7     4.0     2128
+       4  10   7     2.2     2215  spring
+       5  12   8     2.2     2550  spring
+       6  13   9     4.1     2705
 
-    ...::+@++@@R@+::::###########.::++@@+++::.......
+    ...::@@++@@R@@++::###########.::++@@++:::.......
     ...S:+@@+@@@@@++++:##########::++@@@@++::.......
-    ....:+@+++@@@++@@+++########:+++@@@@R@+::.###...
-    ....::+::::::++@+++++#####:++++@@@@@@@+::#####..
+    ...::+++++@@@++@++++########:+++@@@@R@+::.###...
+    ....::+:::::++++++@++#####:++++@@@@@@@+::#####..
     ....::.::::::++++@@@@@@@@@@@@@@@@@@@@@+::.###...
 
 - **x, y** is the likely location: of the places that surviving routes were at, the nearest to their mean. Each row is estimated by itself, so if routes pass a mesa on both sides, the rows can jump across it. `--map` shows both ways.
@@ -26,7 +26,7 @@ Part of what that prints:
 | Option | Default | |
 |-|-|-|
 | `-n`, `--guesses` | 100,000 | How many routes to launch, up to a billion |
-| `-p`, `--pool` | 4,000,000 | The most positions to hold, at 16 bytes each. It needs at least `steps` + 1 |
+| `-p`, `--pool` | 4,000,000 | The most positions to hold. It needs at least `steps` + 1. Each takes about 2 bytes, or 8 at speeds above 8, and up to 16 in a short survey |
 | `-j`, `--threads` | every core | The most threads. Each gets an equal part of the guesses and the pool |
 | `--seed` | 1 | With one thread, a seed always gives the same output |
 | `--map` | | Also draws where the animal spent its time |
@@ -50,18 +50,33 @@ It's read from a file, or from standard input. Distances are in cells, and x and
 At each step the animal goes in a straight line to any cell within its speed, each as likely as the next. A line that leaves the map or touches impassable ground, even at a corner, has no descendants. Its parent guesses again, and dies after 32 blocked guesses in a row. A receiver at distance d hears the tag with a chance of 0.9 × (1 − (d / range)²), and never beyond its range, so silence is evidence too.
 
 ## How it works
-Threads share only the running averages (src/average.stet), to which they report under a brief lock at each step and after every 1,024 arrivals. When room is short, a particle's offspring travel together as one with a whole-number multiplicity, and light particles are folded together (src/particle.stet). Slots are counted by their users and reused (src/pool.stet). A particle's weight also looks ahead to the next detection, in a way that cancels out by the end (src/lure.stet).
+Each thread moves its particles in batches of 1,024, with vector instructions (src/cascade.stet). A batch's weights join the running average, and each particle is then compared with it (src/fate.stet). Threads share only those averages (src/average.stet), to which they report under a brief lock, a few times in each step.
 
-With the defaults, 2,000 steps on a map of 1,000 × 1,000 with 300 receivers take about 2 s on four cores or 9 s on one, and 105 MB. The map, the output and the queues of particles are outside the pool, but there's never more than one particle for each slot in use. If one thread's routes come to outweigh the others', as with few guesses over a very long survey, that thread ends up doing most of the work.
+When room is short, a particle's offspring travel together as one with a whole-number multiplicity (src/brood.stet), and light particles are folded together (src/swarm.stet). A position is kept as the move that led to it, in stretches of up to eight, which are counted by their users and reused (src/pool.stet). A particle's weight also looks ahead to the next detection, in a way that cancels out by the end (src/lure.stet).
+
+The map, the output and the batches of particles are outside the pool, but there's never more than one particle for each slot in use. If one thread's routes come to outweigh the others', as with few guesses over a very long survey, that thread ends up doing most of the work.
+
+## Speed
+bench/year.py writes two surveys of 8,760 steps at speed 8, on a map of 1,000 × 1,000 with 300 receivers. With the default options, on a processor that has AVX-512:
+
+| The animal | Heard at | Four cores | One core | Memory |
+|-|-|-|-|-|
+| wanders | 462 steps | 0.35 s | 1.5 s | 25 MB |
+| treks and rests | 6,639 steps | 0.70 s | 2.3 s | 28 MB |
+
+With only AVX2 they take 30 to 40% longer. Above speed 8, moves are guessed one at a time, and each takes tens of times as long.
 
 ## What's proved and what's tested
 **Proved**
-- No thread's part of the pool holds more slots than its limit, and the parts add up to `--pool`. That a slot is free whenever a particle needs one is checked on every move, and tested down to the smallest pool.
-- Splitting a particle, and folding particles to make room, keep the exact number of guesses. That they keep the weight is only tested.
-- A guessed move is only accepted if it passes the test for impassable ground. That this test is right, and that a blocked particle then dies, are only tested.
+- No thread's count of the slots in use passes its limit, and the limits add up to `--pool`. That there are slots for the particles that move is checked at every step. That the count is right is only tested, down to the smallest pool.
+- Folding two particles keeps their exact number of guesses. That it keeps their weight is only tested.
+- A particle with no weight has no offspring, and one that's at or above the average has some. Working out those weights is only tested.
+- Above speed 8, a guessed move is only accepted if it passes the test for impassable ground. That this test is right, and that a blocked particle then dies, are only tested.
 
 **Only tested**
-- An ancestor is freed exactly when no surviving route uses it. This is compared with routes that each keep their own copy. Releasing a route twice, or using it afterward, doesn't compile.
-- The probabilities match an exact calculation on a small map, with a roomy pool, a tight one, and threads in many orders.
+- At speeds up to 8, no move touches impassable ground. This is compared with plain geometry.
+- Making room and splitting the particles lose no guess. Splitting is compared with a plain loop.
+- An ancestor is freed once no surviving route uses it, and never before. This is compared with routes that each keep their own copy.
+- The probabilities match an exact calculation on the example and on generated surveys, with a roomy pool and a tight one. On one small map, they also match with threads in many orders.
 - A thread can finish before another has started, and no report to the averages is lost.
-- On the large survey above, the estimates stay near a simulated animal's true route, and a billion guesses fit in the same pool. Over 24 such animals, in a trial by hand, the radius held the true position 90% of the time.
+- On a survey of 2,000 steps over a large map, the estimates stay near a simulated animal's true route, and a billion guesses fit in the same pool. Over 24 such animals, in a trial by hand, the radius held the true position 90% of the time.

@@ -80,9 +80,9 @@ def main():
     write_survey("survey", rng, rocks, route)
     check([], rocks, route)
 
-    # However many guesses there are, the pool sets the memory. 4,000,000 slots are 64 MB.
+    # However many guesses there are, the pool sets the memory. 4,000,000 slots are about 8 MB.
     check(["--guesses", "1000000000"], rocks, route)
-    assert resource.getrusage(resource.RUSAGE_CHILDREN).ru_maxrss < 400_000
+    assert resource.getrusage(resource.RUSAGE_CHILDREN).ru_maxrss < 150_000
 
 
 main()
