@@ -48,7 +48,8 @@ type Cascade {
   scores: List<F32> = List.filled(batch.capacity, F32(0)),
 }
 
-pub fn run(model: Model, share: Share, take rng: Rng) -> Outcome {
+// It can use no port but the averages, so it has no task, queue or timer to wait for.
+pub fn run(model: Model, share: Share, take rng: Rng) -> Outcome uses Averages {
   require share.slots > model.survey.steps  // There has to be room for one whole route.
 
   var cascade = Cascade { guesses: share.guesses, pool: Pool(share.slots), rng }

@@ -3,6 +3,7 @@ import cli
 import cores
 import io
 import system
+import ./average { Averages, Board }
 import ./cascade { Share }
 import ./chart
 import ./estimate
@@ -49,7 +50,7 @@ fn run(options: Options) fails Failure {
 
   whole = Share { guesses: options.guesses, slots: options.pool }
   threads = min(options.threads else cores.count(), cores.count())
-  outcomes = team.run(model, whole, threads, options.seed)
+  outcomes = with Averages = Board(steps) { team.run(model, whole, threads, options.seed) }
   if options.stats { io.print_error(report.statistics(outcomes)) }
   if outcomes.all(outcome => outcome.ends.is_empty()) {
     last_step = outcomes.map(outcome => outcome.last_step).max() else panic("a thread ran")

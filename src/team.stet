@@ -1,7 +1,6 @@
 // Runs the cascade on several threads.
 import cores
 import random
-import ./average { Averages, Board }
 import ./cascade { Outcome, Share }
 import ./model { Model }
 import ./survey { StepCount }
@@ -36,7 +35,5 @@ pub fn divide(whole: Share, max_threads: ThreadCount, steps: StepCount) -> List<
 pub fn run(model: Model, whole: Share, max_threads: ThreadCount, seed: Int) -> List<Outcome> {
   shares = divide(whole, max_threads, model.survey.steps)
   threads = List.filled_by(shares.size, thread => thread)
-  with Averages = Board(model.survey.steps) {
-    cores.map(threads, thread => cascade.run(model, shares[thread], random.stream(seed, thread)))
-  }
+  cores.map(threads, thread => cascade.run(model, shares[thread], random.stream(seed, thread)))
 }

@@ -1,5 +1,6 @@
 import sim
 import ./ancestry
+import ./average { Averages, Board, Totals }
 import ./plain
 
 test "a thread is only started if it can have a guess and a whole route" {
@@ -14,7 +15,7 @@ test "however the threads interleave, they keep within the pool and find the exa
   exact = plain.exact(model.survey)
   whole = Share { guesses: 90_000, slots: 450_000 }
   simulate(only: [], () => {
-    outcomes = run(model, whole, 3, Sim.below(1000))
+    outcomes = with Averages = Board(8) { run(model, whole, 3, Sim.below(1000)) }
     expect outcomes.size == 3 and outcomes.sum(outcome => outcome.pool.peak) <= whole.slots
 
     weight = outcomes.sum(outcome => outcome.ends.sum(end => end.weight) * outcome.log_unit.exp())
@@ -33,17 +34,37 @@ test "a thread can finish before another has started, and its averages then guid
     expect first.last_step == 8 and not first.ends.is_empty()
 
     // After a thread whose weights are far greater, this one's guesses are all below the average.
-    _ = Averages.report(3, average.Totals { weight: 1.0, exponent: 144, guesses: 5000.0 })
+    _ = Averages.report(3, Totals { weight: 1.0, exponent: 144, guesses: 5000.0 })
     second = cascade.run(model, Share { guesses: 5000, slots: 100_000 }, random.new(2))
     expect second.last_step == 3 and second.ends.is_empty()
   }
+}
+
+// Notes each arrival's step, and its number of guesses, which tells the threads apart. It's shared
+// and not locked, which keeps the threads on one core. There one only gives way if it waits.
+shared type WatchedBoard { board: Board, arrivals: List<(F64, Int)> = [] }
+
+WatchedBoard is Averages {
+  fn report(edit self, step: Int, arrivals: Totals) -> Totals {
+    if arrivals.guesses > 0.0 { @arrivals.push((arrivals.guesses, step)) }
+    @board.report(step, arrivals)
+  }
+}
+
+// A barrier would either mix up the threads' steps, or never be passed.
+test "each of a team's threads gets to the end while the next hasn't started"
+    with Averages = WatchedBoard { board: Board(40) } {
+  model = Model(survey.parse("steps 40\nspeed 0\nstart 0 0\nmap\n."))
+  _ = run(model, Share { guesses: 21, slots: each(82, 9000) }, 2, 1)
+  expect Averages.arrivals
+    == [10.0, 11.0].flat_map(guesses => List.filled_by(40, done => (guesses, done + 1)))
 }
 
 // This is small so that the simulation can try many orders.
 test "in any order, threads in a tight pool end with whole routes and no slot astray" {
   model = Model(survey.parse("steps 3\nspeed 1\nstart 0 0\nreceiver a 1 0 2\nheard 2 a\nmap\n..#."))
   simulate(only: [], () => {
-    outcomes = run(model, Share { guesses: 60, slots: 36 }, 3, 1)
+    outcomes = with Averages = Board(3) { run(model, Share { guesses: 60, slots: 36 }, 3, 1) }
     var positions = 0
     ancestry.trace_back(outcomes, model.gait, (_, sightings) => {
       positions += sightings.size
