@@ -19,6 +19,7 @@ test "each particle of a batch keeps its weight on average, and one with none ne
   var multiplicities = List.filled(40, u32(0)), weights = List.filled(40, F32(0))
   for run in 0..4000 {
     seed = if run == 0 { 0 } else { u32.wrap(rng.next()) }
+    multiplicities.fill(1)
     branch(arrived, 195.0, 4.0, 8.0, seed, edit multiplicities, edit weights)
     for at, edit total in totals { total += F64(weights[at]) * F64(multiplicities[at]) }
   }
@@ -44,10 +45,11 @@ test "a batch is weighed as it would be one at a time, however low its scores" (
 ) {
   before = picks.map(pick => if pick == 0 { -F32.infinity() } else { F32(pick) / 8.0 - F32(depth) })
   var scores = copy before
-  weighed = weigh(edit scores, picks.map(_ => u32(3)), picks.map(_ => F32(0.5)))
-  expected = before.map(score => 1.5 * (F64(score) - F64(weighed.exponent)).exp2())
+  guesses: u32 = each(1, 3, 999_999_999)
+  weighed = weigh(edit scores, picks.map(_ => guesses), picks.map(_ => F32(0.5)))
+  expected = before.map(score => 0.5 * (F64(score) - F64(weighed.exponent)).exp2())
   for at, weight in expected { expect (F64(scores[at]) - weight).abs() <= 1e-6 * weight }
-  expect (weighed.weight - expected.sum()).abs() <= 1e-5 * expected.sum()
+  expect (weighed.weight / F64(guesses) - expected.sum()).abs() <= 1e-5 * expected.sum()
   expect (weighed.weight > 0.0) == picks.any(pick => pick > 0)
 }
 
@@ -63,4 +65,33 @@ test "weights that are nearly too small for an F32 branch like any others" {
     edit weights,
   )
   expect multiplicities == [3, 0] and weights[0] == 1.0
+}
+
+type Guesses = u32 where 1 <= it <= 50_000_000
+type Multiplicities = List<Guesses> where 1 <= it.size <= 20
+
+test "guesses that all have the average weight stay exactly as many" (
+  before: Multiplicities,
+  score: u8,
+) {
+  var multiplicities = List<u32>(), weights = before.map(_ => F32(1))
+  for guesses in before { multiplicities.push(guesses) }
+  var scores = before.map(_ => F32(score) / -7.0)
+  total = weigh(edit scores, before, weights).weight
+  average = total / F64(before.sum(guesses => Int(guesses)))
+  branch(scores, total, average, 1.0, 5, edit multiplicities, edit weights)
+  expect multiplicities == before
+  expect weights.all(weight => (weight - 1.0).abs() < 1e-6)
+}
+
+test "a heavy particle's offspring are the nearest whole number, and keep its weight" (
+  guesses: Guesses,
+  eighths: u8,
+) {
+  weight = 1.0 + F32(eighths % 64) / 8.0
+  whole = F64(weight) * F64(guesses)
+  var multiplicities = [u32(guesses)], weights = [F32(0)]
+  branch([weight], whole, 1.0, 1.0, 5, edit multiplicities, edit weights)
+  expect F64(multiplicities[0]) == whole.round()
+  expect (F64(multiplicities[0]) * F64(weights[0]) / whole - 1.0).abs() < 2e-7
 }

@@ -91,6 +91,15 @@ test "it warns of estimates that rest on few routes, and says how the pool was u
   })
 }
 
+test "a multiplicity that's too large for an F32 is still exact" with scenarios {
+  guesses = each(16_777_217, 999_999_999)
+  resting = "steps 5\nspeed 0\nstart 0 0\n{each("", "receiver den 0 0 2\n")}map\n."
+  with_tool(() => {
+    statistics = run_command("-n {guesses} -j 1 -p 6 --stats", input: resting).stderr
+    expect statistics.lines().has("largest multiplicity moved: {guesses}")
+  })
+}
+
 test "it says where every route died, and prints no estimate" with scenarios {
   with_tool(() => {
     result = run_command("-n 1000 -p 5000", input: corridor.replace("...", ".#."))
