@@ -44,22 +44,42 @@ pub type Brood {
 
 pub fn Brood.new() -> Brood { Brood {} }
 
+pub spec fn bundle_count(guesses: Int, bundle: Int) -> Int {
+  claim result >= 0
+  if guesses <= 0 or bundle <= 0 { 0 } else { max(guesses / bundle, 1) }
+}
+
+pub spec fn bundles_of(parents: Batch, bundle: Int) -> Int {
+  parents.multiplicities[..parents.size].sum(guesses => bundle_count(guesses, bundle))
+}
+
+// Whether there are `count` bundles of these guesses, which leaves `last` for the last one.
+spec fn is_divided(guesses: Int, bundle: Int, count: Int, last: Int) -> Bool {
+  count == bundle_count(guesses, bundle) and (guesses == 0 or (count - 1) * bundle + last == guesses)
+}
+
 // Returns how many bundles of this size the parents have.
 pub simd fn Brood.count(edit self, parents: Batch, bundle: u32) -> Size {
   require bundle >= 1
-  tested claim result
-    == parents.multiplicities[..parents.size].sum(guesses => bundles_in(guesses, bundle))
+  claim result == bundles_of(parents, bundle)
+  claim every at in 0..parents.size { is_divided(parents.multiplicities[at], bundle, @counts[at], @lasts[at]) }
 
   simd512.enable()
 
-  // Vectors can't divide whole numbers. The half keeps a rounding error from changing the answer.
   fraction = 1.0 / F32(bundle)
   var total: u32 = 0, all_bits: u32 = 0
   for at, guesses in parents.multiplicities[..parents.size] {
-    whole = u32(((F32(guesses) + 0.5) * fraction).to_int_clamped(0, max_exact))
-    count = max(whole, min(guesses, 1))
+    invariant every i in 0..at { parents.multiplicities[i] <= all_bits }
+    invariant if all_bits <= max_exact {
+      total == parents.multiplicities[..at].sum(each => bundle_count(each, bundle))
+        and every i in 0..at { is_divided(parents.multiplicities[i], bundle, @counts[i], @lasts[i]) }
+    }
+
+    count = max(quotient(guesses, bundle, fraction), min(guesses, 1))
     @counts[at] = count
     @lasts[at] = guesses -% (count -% 1) *% bundle  // This only wraps around for the dead.
+    prove if 0 < guesses <= max_exact { 0 <= (count - 1) * bundle <= guesses }
+    prove if guesses <= max_exact { is_divided(guesses, bundle, count, @lasts[at]) }
     total += count
     all_bits |= guesses
   }
@@ -67,15 +87,40 @@ pub simd fn Brood.count(edit self, parents: Batch, bundle: u32) -> Size {
   if all_bits <= max_exact { return total }
 
   // Some multiplicity is too large for that, so start again.
+  var exact_total: Size = 0
   for at, guesses in parents.multiplicities[..parents.size] {
-    @counts[at] = bundles_in(guesses, bundle)
+    invariant exact_total == parents.multiplicities[..at].sum(each => bundle_count(each, bundle))
+    invariant every i in 0..at { is_divided(parents.multiplicities[i], bundle, @counts[i], @lasts[i]) }
+
+    @counts[at] = max(guesses / bundle, min(guesses, 1))
     @lasts[at] = guesses - (max(@counts[at], 1) - 1) * bundle
+    exact_total += @counts[at]
   }
 
-  @counts[..parents.size].sum(count => Int(count))
+  exact_total
 }
 
-fn bundles_in(guesses: u32, bundle: u32) -> u32 { max(guesses / bundle, min(guesses, 1)) }
+// Vectors can't divide whole numbers. The half keeps a rounding error from changing the answer.
+inline fn quotient(guesses: u32, bundle: u32, fraction: F32) -> u32 {
+  proved require bundle >= 1, identical(fraction, 1.0 / F32(bundle))
+  claim if guesses <= max_exact { result == guesses / bundle }
+
+  rough = (F32(guesses) + 0.5) * fraction
+  prove if guesses <= max_exact { (F64(rough) * F64(bundle) - F64(guesses) - 0.5).abs() <= 0.45 }
+  whole = u32(rough.to_int_clamped(0, max_exact))
+  prove if guesses <= max_exact { F64(whole) <= F64(rough) < F64(whole) + 1.0 }
+  prove if guesses <= max_exact { F64(whole) * F64(bundle) < F64(guesses) + 0.99 }
+  prove if guesses <= max_exact { F64(whole + 1) * F64(bundle) > F64(guesses) + 0.01 }
+  proof products_compare(whole, bundle, guesses)
+  proof products_compare(whole + 1, bundle, guesses)
+  whole
+}
+
+proof fn products_compare(count: u32, bundle: u32, guesses: u32) {
+  require count <= max_exact + 1
+  claim if F64(count) * F64(bundle) < F64(guesses) + 0.99 { count * bundle <= guesses }
+  claim if F64(count) * F64(bundle) > F64(guesses) + 0.01 { count * bundle > guesses }
+}
 
 // The parents have at most `most` bundles.
 pub fn Brood.split(edit self, parents: Batch, bundle: u32, most: Size) {
