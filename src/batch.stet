@@ -30,16 +30,27 @@ pub data Batch {
 // Returns the weight of all of a particle's guesses.
 pub fn Batch.whole_weight(self, at: Int) -> F64 { F64(@weights[at]) * F64(@multiplicities[at]) }
 
-pub fn Batch.guesses(self) -> Int { sum(@multiplicities[..@size]) }
+pub spec fn Batch.is_alive(self, at: Int) -> Bool { 0 <= at < @size and @multiplicities[at] > 0 }
+
+pub spec fn Batch.guess_count(self) -> Int { @multiplicities[..@size].sum() }
+
+pub fn Batch.guesses(self) -> Int {
+  claim result == @guess_count()
+
+  sum(@multiplicities[..@size])
+}
 
 simd fn sum(multiplicities: [u32]) -> Int {
   require multiplicities.size <= 1 << 16
+  claim result == multiplicities.sum()
 
   simd512.enable()
 
   // The sums of the halves fit in u32s, and a vector holds twice as many of those.
   var low: u32 = 0, high: u32 = 0
-  for multiplicity in multiplicities {
+  for at, multiplicity in multiplicities {
+    invariant high * 65_536 + low == multiplicities[..at].sum()
+
     low += multiplicity & 0xffff
     high += multiplicity >> 16
   }

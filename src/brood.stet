@@ -2,6 +2,7 @@
 //
 // A parent's last bundle also carries the guesses that are left over, and a parent with less than a
 // bundle still has one.
+part proofs/brood
 import masks
 import cpu/simd512
 import ./batch { Batch, Count, capacity, room }
@@ -20,7 +21,10 @@ const many: u32 = 7
 // there are. That's `too_many` if they don't fit.
 const too_many: u8 = 255
 
-const litters = List.filled_by(1 << 12, key => {
+// The build checks the table against this type, which is all that the proofs know of it.
+type Litters = List<[u8; 16]> where it.size == 1 << 12 and every key, litter in it { is_litter(litter, key) }
+
+const litters: Litters = List.filled_by(1 << 12, key => {
   counts = [0, 3, 6, 9].map(shift => (key >> shift) & 7)
   sources = [0, 1, 2, 3].flat_map(parent => List.filled(counts[parent], u8(parent)))
   var litter = [too_many; 16]
@@ -116,14 +120,30 @@ inline fn quotient(guesses: u32, bundle: u32, fraction: F32) -> u32 {
   whole
 }
 
-proof fn products_compare(count: u32, bundle: u32, guesses: u32) {
-  require count <= max_exact + 1
-  claim if F64(count) * F64(bundle) < F64(guesses) + 0.99 { count * bundle <= guesses }
-  claim if F64(count) * F64(bundle) > F64(guesses) + 0.01 { count * bundle > guesses }
+// Whether the bundles are in the order of their parents, each of which is alive, and have all of
+// those parents' guesses.
+pub spec fn Brood.is_split_from(self, parents: Batch) -> Bool {
+  @size + lookahead <= @sources.size
+    and (every j in 0..@size + lookahead { every i in 0..j { @sources[i] <= @sources[j] } })
+    and (every at in 0..@size { parents.is_alive(@sources[at]) })
+    and @guesses_before(@size) == parents.guess_count()
+}
+
+// Returns the guesses in a bundle.
+spec fn Brood.guesses_in(self, at: Int) -> Int {
+  source = @sources.get(at) else 0
+  if @bundle <= 1 { 1 } else if @sources.get(at + 1) == source { Int(@bundle) } else { Int(@lasts.get(source) else 0) }
+}
+
+pub spec fn Brood.guesses_before(self, end: Int) -> Int {
+  if end <= 0 { 0 } else { @guesses_before(end - 1) + @guesses_in(end - 1) }
 }
 
 // The parents have at most `most` bundles.
 pub fn Brood.split(edit self, parents: Batch, bundle: u32, most: Size) {
+  require bundle >= 1
+  claim @size == bundles_of(parents, bundle) and @is_split_from(parents)
+
   @bundle = bundle
   @sources.grow_to(most + lookahead, 0)
   if bundle == 1 {
@@ -134,33 +154,50 @@ pub fn Brood.split(edit self, parents: Batch, bundle: u32, most: Size) {
   }
 
   @sources[@size..@size + lookahead].fill(u16(parents.size))
+  spec counts = if bundle == 1 { parents.multiplicities[..parents.size] } else { @counts[..parents.size] }
+  prove @is_listed(parents, counts)
+  proof guesses_are_shared(self, parents, counts, parents.size)
+  proof sources_rise(self, parents, counts)
 }
 
 // Lists each parent as many times as its count, and returns the list's size.
 simd fn list_sources(counts: [u32], edit sources: [u16]) -> Size {
   require counts.size <= capacity
+  claim are_sources(sources, result, counts, counts.size)
 
   simd512.enable()
   var bytes = [u8(0); capacity], keys = [u32(0); capacity / 4]
   for at, count in counts { bytes[at] = u8(min(count, many)) }
+  prove every at in 0..capacity { bytes[at] == min(count_at(counts, at), many) }
   for four in 0..capacity / 4 {
-    // This closes the gaps between four bytes of three bits each.
-    word = bytes.load_le32(four * 4)
-    pairs = (word | (word >> 5)) & 0x3f_003f
-    keys[four] = (pairs | (pairs >> 10)) & 0xfff
+    invariant every done in 0..four { is_key(keys[done], counts, done * 4) }
+
+    keys[four] = key_at(bytes, four * 4)
   }
 
   var size: Size = 0, first = [u16(0); 16]
+  prove start_of(counts, 0) == 0
   for four, key in keys[..counts.size.ceil_div(4)] {
+    invariant are_sources(sources, size, counts, min(four * 4, counts.size))
+    invariant every lane in 0..16 { first[lane] == four * 4 }
+
     count = litters[key][15]
     if count != too_many {
+      spec before = sources[..]
       var row = [u16(0); 16]
       edit next = sources[size..size + 16]
       for lane in 0..16 { row[lane] = first[lane] | u16(litters[key][lane]) }
       for lane in 0..16 { next[lane] = row[lane] }
+      proof litter_is_right(counts, four * 4, key)
+      prove every lane in 0..count { litters[key][lane] < 4 and row[lane] == four * 4 + litters[key][lane] }
+      prove every at in size..size + count { sources[at] == four * 4 + litters[key][at - size] }
+      prove every at in 0..size { sources[at] == before[at] }
       size += count
     } else {
       for parent in four * 4..min(four * 4 + 4, counts.size) {
+        invariant are_sources(sources, size, counts, parent)
+
+        proof next_start(counts, parent)
         sources[size..size + 16].fill(u16(parent))
         if counts[parent] > 16 { sources[size..size + counts[parent]].fill(u16(parent)) }
         size += counts[parent]
@@ -171,6 +208,26 @@ simd fn list_sources(counts: [u32], edit sources: [u16]) -> Size {
   }
 
   size
+}
+
+// Closes the gaps between four bytes of three bits each.
+inline fn key_at(bytes: [u8], at: Size) -> u32 {
+  require at + 4 <= bytes.size
+  proved require bytes[at] < 8, bytes[at + 1] < 8, bytes[at + 2] < 8, bytes[at + 3] < 8
+  claim result == bytes[at] + 8 * bytes[at + 1] + 64 * bytes[at + 2] + 512 * bytes[at + 3]
+
+  word = bytes.load_le32(at)
+  pairs = (word | (word >> 5)) & 0x3f_003f
+  (pairs | (pairs >> 10)) & 0xfff
+}
+
+fn is_litter(litter: [u8; 16], key: Size) -> Bool {
+  (a, b, c, d) = (key % 8, key / 8 % 8, key / 64 % 8, key / 512 % 8)
+  size = litter[15]
+  size == too_many or (
+    max(max(a, b), max(c, d)) < many and size == a + b + c + d and size < 16
+      and every at in 0..size { litter[at] == Int(at >= a) + Int(at >= a + b) + Int(at >= a + b + c) }
+  )
 }
 
 // Adds `count` bundles to a batch, from the `first` on. Each has its parent's weight and route, and
