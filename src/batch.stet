@@ -27,6 +27,15 @@ pub data Batch {
   exponent: Int = 0,
 }
 
+// All that a particle has of its route.
+pub spec data Walker { place: Place, trail: u32, earlier: u32, anchor: u32 }
+
+pub spec fn Batch.walker(self, at: Int) -> Walker {
+  require 0 <= at < room
+
+  Walker { place: @places[at], trail: @trails[at], earlier: @earlier[at], anchor: @anchors[at] }
+}
+
 // Returns the weight of all of a particle's guesses.
 pub fn Batch.whole_weight(self, at: Int) -> F64 { F64(@weights[at]) * F64(@multiplicities[at]) }
 

@@ -230,6 +230,29 @@ fn is_litter(litter: [u8; 16], key: Size) -> Bool {
   )
 }
 
+pub spec fn Brood.parent_of(self, bundle: Int) -> Int { @sources.get(bundle) else 0 }
+
+// Whether the particle at `at` is one of the bundles, with its parent's weight, route and place.
+pub spec fn Brood.is_hatched(self, parents: Batch, bundle: Int, young: Batch, origins: [u32; room], at: Int) -> Bool {
+  require 0 <= at < room
+
+  parent = @parent_of(bundle)
+  parents.is_alive(parent)
+    and young.multiplicities[at] == @guesses_in(bundle)
+    and identical(young.weights[at], parents.weights[parent])
+    and origins[at] == parents.places[parent].packed()
+    and young.trails[at] == parents.trails[parent]
+    and young.earlier[at] == parents.earlier[parent]
+    and young.anchors[at] == parents.anchors[parent]
+}
+
+pub spec fn is_same(a: Batch, a_origins: [u32; room], b: Batch, b_origins: [u32; room], at: Int) -> Bool {
+  require 0 <= at < room
+
+  a.multiplicities[at] == b.multiplicities[at] and identical(a.weights[at], b.weights[at])
+    and a_origins[at] == b_origins[at] and a.walker(at) == b.walker(at)
+}
+
 // Adds `count` bundles to a batch, from the `first` on. Each has its parent's weight and route, and
 // its parent's place is packed in `origins`.
 pub simd fn Brood.hatch(
@@ -241,12 +264,21 @@ pub simd fn Brood.hatch(
   edit origins: [u32; room],
 ) {
   require young.size + count <= capacity
+  proved require @is_split_from(parents), first + count <= @size
+  claim young.size == old young.size + count
+  claim young.guess_count() == (old young).guess_count() + @guesses_before(first + count) - @guesses_before(first)
+  claim every at in 0..old young.size { is_same(young, origins, old young, old origins, at) }
+  claim every at in old young.size..young.size { @is_hatched(parents, first + at - old young.size, young, origins, at) }
 
   simd512.enable()
   sources = @sources[first..first + count + lookahead]
   (start, end) = (young.size, young.size + count)
   var at = start
   while at < end {
+    invariant start <= at and young.size == start
+    invariant every i in 0..start { is_same(young, origins, old young, old origins, i) }
+    invariant every i in start..min(at, end) { @is_hatched(parents, first + i - start, young, origins, i) }
+
     row = sources[at - start..at - start + lookahead]
     eldest: Count = row[0]
     var lanes = [u32(0); 16], places = [u32(0); 32], guesses = [u32(1); 16]
@@ -266,6 +298,11 @@ pub simd fn Brood.hatch(
 
     for lane in 0..16 { young.multiplicities[at + lane] = guesses[lane] }
 
+    prove every lane in 0..16 { row[lane] >= eldest and lanes[lane] == row[lane] - eldest and row[lane] <= row[15] }
+    prove every i in at..min(at + 16, end) {
+      if lanes[i - at] < 32 { @is_hatched(parents, first + i - start, young, origins, i) }
+    }
+
     // A bundle whose parent was beyond the window of 32 is done again in the next row.
     if Int(row[15]) - eldest < 32 {
       at = at / 16 * 16 + 16
@@ -274,6 +311,8 @@ pub simd fn Brood.hatch(
     }
   }
 
+  proof guesses_add_up(self, young.multiplicities[..end], start, first, count)
+  prove young.multiplicities[..start] == (old young).multiplicities[..start]
   young.size = end
   young.exponent = parents.exponent
 }
@@ -281,6 +320,7 @@ pub simd fn Brood.hatch(
 // Fills each lane of a row from the window. A lane that's beyond the window gets some other item.
 inline fn shuffle<T: Plain>(window: [T], lanes: [u32; 16], edit row: [T]) {
   require window.size == 32, row.size == 16
+  claim every lane in 0..16 { if lanes[lane] < 32 { identical(row[lane], window[lanes[lane]]) } }
 
   var held = [window[0]; 32], picked = [window[0]; 16]
   for lane in 0..32 { held[lane] = window[lane] }

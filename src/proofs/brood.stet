@@ -140,3 +140,13 @@ proof fn guesses_are_shared(brood: Brood, parents: Batch, counts: [u32], done: I
     unfold start_of(counts, 0)
   }
 }
+
+proof fn guesses_add_up(brood: Brood, multiplicities: [u32], start: Int, first: Int, count: Int) {
+  require start >= 0, first >= 0, count >= 0, start + count <= multiplicities.size
+  require every at in start..start + count { multiplicities[at] == brood.guesses_in(first + at - start) }
+  decreases count
+  claim multiplicities[..start + count].sum()
+    == multiplicities[..start].sum() + brood.guesses_before(first + count) - brood.guesses_before(first)
+
+  if count > 0 { guesses_add_up(brood, multiplicities, start, first, count - 1) }
+}
