@@ -1,4 +1,6 @@
 // The map, and which straight moves across it are possible.
+part proofs/terrain
+
 import cpu/simd512
 
 pub const max_side = 65_535  // A coordinate is a u16, which keeps particles small.
@@ -18,6 +20,57 @@ pub type Terrain {
   pub readonly width: Side,
   pub readonly height: Side,
   pub readonly rock: List<u8>,
+}
+  claim @rock.size == (@width + 2 * border) * (@height + 2 * border)
+  claim is_stacked(@rock, @width + 2 * border)
+  claim every y in -border..@height + border {
+    every x in -border..@width + border {
+      (0 <= x < @width and 0 <= y < @height) or has_rock(@rock, @width, x, y)
+    }
+  }
+
+// Returns where a cell's byte is in `rock`.
+pub spec fn byte_at(width: Int, x: Int, y: Int) -> Int {
+  (y + border) * (width + 2 * border) + x + border
+}
+
+spec fn has_rock(rock: [u8], width: Int, x: Int, y: Int) -> Bool {
+  opaque
+  has_bit(rock.get(byte_at(width, x, y)) else 1, 0)
+}
+
+// Whether a cell is on the map, and isn't impassable.
+pub spec fn Terrain.is_ground(self, x: Int, y: Int) -> Bool {
+  0 <= x < @width and 0 <= y < @height and not has_rock(@rock, @width, x, y)
+}
+
+pub spec fn Terrain.contains(self, place: Place) -> Bool { place.x < @width and place.y < @height }
+
+// Whether the line from the center of cell 0, 0 to that of dx, dy touches cell x, y, even at a
+// corner. If the cell is between the ends, it does unless all four corners are on the same side.
+pub spec fn touches(dx: Int, dy: Int, x: Int, y: Int) -> Bool {
+  opaque
+
+  claim if result {
+    min(dx, 0) <= x <= max(dx, 0) and min(dy, 0) <= y <= max(dy, 0)
+  }
+
+  side = 2 * (dx * y - dy * x)
+  (a, b, c, d) = (side + dx + dy, side + dx - dy, side - dx + dy, side - dx - dy)
+  min(dx, 0) <= x <= max(dx, 0)
+    and min(dy, 0) <= y <= max(dy, 0)
+    and not (a > 0 and b > 0 and c > 0 and d > 0)
+    and not (a < 0 and b < 0 and c < 0 and d < 0)
+}
+
+// Whether a move stays on the map, and touches no impassable ground.
+pub spec fn Terrain.allows(self, from: Place, dx: Int, dy: Int) -> Bool {
+  opaque
+  every x in min(dx, 0)..=max(dx, 0) {
+    every y in min(dy, 0)..=max(dy, 0) {
+      if touches(dx, dy, x, y) { @is_ground(from.x + x, from.y + y) }
+    }
+  }
 }
 
 pub fn Place.squared_distance(self, other: Place) -> Int {
@@ -63,19 +116,55 @@ pub inline fn Place.minus(self, offset: Offset) -> Place {
 // Each row has a # for each impassable cell.
 pub simd fn Terrain.new(rows: [[u8]]) -> Terrain {
   require not rows.is_empty(), rows.all(row => row.size == rows[0].size)
+  claim result.width == rows[0].size and result.height == rows.size
+  claim every y, row in rows {
+    every x, mark in row { result.is_ground(x, y) == (mark != '#') }
+  }
 
   (width, height) = (rows[0].size, rows.size)
   stride = width + 2 * border
   var rock = List.filled(stride * (height + 2 * border), u8(1))
   for y, row in rows {
+    invariant rock.size == stride * (height + 2 * border)
+    invariant every at in 0..rock.size {
+      rock[at] == u8(is_marked(rows[..y], at % stride - border, at / stride - border))
+    }
+
+    spec before = rock
+    spec start = (y + border) * stride + border
     edit cells = rock.chunk(y + border, stride)[border..border + row.size]
     for x, mark in row { cells[x] = u8(mark == '#') }
+    prove every at in 0..rock.size {
+      rock[at] == if start <= at < start + width { u8(row[at - start] == '#') } else { before[at] }
+    }
+
+    prove every at in 0..rock.size {
+      rock[at] == u8(is_marked(rows[..y + 1], at % stride - border, at / stride - border))
+    } by {
+      is_in_row(stride, y + border, at)
+    }
   }
 
+  spec flat = rock
   for y in reverse 1..height + 2 * border {
+    invariant rock.size == flat.size
+    invariant every at in 0..(y - 1) * stride { rock[at] == flat[at] }
+    invariant every at in (y - 1) * stride..rock.size { (rock[at] & 1) == flat[at] }
+    invariant every at in (y - 1) * stride..rock.size - stride {
+      (rock[at] >> 1) == (rock[at + stride] & 0x7f)
+    }
+
     rock[(y - 1) * stride..(y + 1) * stride].edit_split(stride, (edit row, edit below) => {
       for x, edit cell in row { cell |= below[x] <<% 1 }
     })
+  }
+
+  prove every y in -border..height + border {
+    every x in -border..width + border { has_rock(rock, width, x, y) == is_marked(rows, x, y) }
+  } by {
+    is_in_row(stride, y + border, byte_at(width, x, y))
+    rows_rise(stride, y + border + 1, height + 2 * border)
+    rows_rise(stride, 0, y + border)
   }
 
   Terrain { width, height, rock }
@@ -141,11 +230,19 @@ pub inline fn Area.each_place(self, visit: fn(Place)) {
   }
 }
 
-pub fn Terrain.is_open(self, place: Place) -> Bool { not @is_rock(@rock_index(place)) }
+pub fn Terrain.is_open(self, place: Place) -> Bool {
+  claim if @contains(place) { result == @is_ground(place.x, place.y) }
+
+  not @is_rock(@rock_index(place))
+}
 
 // Whether the line between the centers of two cells stays off impassable ground. Even touching a
 // corner blocks it, or a route could slip through a diagonal wall.
 pub fn Terrain.is_clear(self, from: Place, to: Place) -> Bool {
+  claim if @contains(from) and @contains(to) {
+    result == @allows(from, to.x - from.x, to.y - from.y)
+  }
+
   dx = Int(to.x) - Int(from.x)
   dy = Int(to.y) - Int(from.y)
   next_column = dx.sign()
@@ -155,14 +252,29 @@ pub fn Terrain.is_clear(self, from: Place, to: Place) -> Bool {
   // `lead` is positive if the line leaves this cell by a side, negative if by its top or bottom,
   // and 0 if by a corner.
   var at = @rock_index(from), lead = dx.abs() - dy.abs()
+  spec var x = 0
+  spec var y = 0
+  spec is_on_map = @contains(from) and @contains(to)
   while not @is_rock(at) {
+    invariant if is_on_map {
+      at == byte_at(@width, from.x + x, from.y + y) and lead == lead_at(dx, dy, x, y)
+    }
+
+    invariant if is_on_map {
+      touches(dx, dy, x, y) and @is_clear_before(from, dx, dy, x, y)
+    }
+
+    proof if is_on_map { follow_line(self, from, dx, dy, x, y) }
     if at == end { return true }
     if lead == 0 and (@is_rock(at + next_column) or @is_rock(at + next_row)) { break }
     changes_column = Int(lead >= 0)
     changes_row = Int(lead <= 0)
     at += changes_column * next_column + changes_row * next_row
     lead += 2 * (changes_row * dx.abs() - changes_column * dy.abs())
+    spec x += if changes_column == 1 { dx.sign() } else { 0 }
+    spec y += if changes_row == 1 { dy.sign() } else { 0 }
   }
 
+  proof if is_on_map { follow_line(self, from, dx, dy, x, y) }
   false
 }
