@@ -3,6 +3,7 @@
 // A parent's last bundle also carries the guesses that are left over, and a parent with less than a
 // bundle still has one.
 part proofs/brood
+
 import masks
 import cpu/simd512
 import ./batch { Batch, Count, capacity, room }
@@ -22,7 +23,8 @@ const many: u32 = 7
 const too_many: u8 = 255
 
 // The build checks the table against this type, which is all that the proofs know of it.
-type Litters = List<[u8; 16]> where it.size == 1 << 12 and every key, litter in it { is_litter(litter, key) }
+type Litters = List<[u8; 16]>
+  where it.size == 1 << 12 and every key, litter in it { is_litter(litter, key) }
 
 const litters: Litters = List.filled_by(1 << 12, key => {
   counts = [0, 3, 6, 9].map(shift => (key >> shift) & 7)
@@ -50,6 +52,7 @@ pub fn Brood.new() -> Brood { Brood {} }
 
 pub spec fn bundle_count(guesses: Int, bundle: Int) -> Int {
   claim result >= 0
+
   if guesses <= 0 or bundle <= 0 { 0 } else { max(guesses / bundle, 1) }
 }
 
@@ -59,14 +62,17 @@ pub spec fn bundles_of(parents: Batch, bundle: Int) -> Int {
 
 // Whether there are `count` bundles of these guesses, which leaves `last` for the last one.
 spec fn is_divided(guesses: Int, bundle: Int, count: Int, last: Int) -> Bool {
-  count == bundle_count(guesses, bundle) and (guesses == 0 or (count - 1) * bundle + last == guesses)
+  count == bundle_count(guesses, bundle)
+    and (guesses == 0 or (count - 1) * bundle + last == guesses)
 }
 
 // Returns how many bundles of this size the parents have.
 pub simd fn Brood.count(edit self, parents: Batch, bundle: u32) -> Size {
   require bundle >= 1
   claim result == bundles_of(parents, bundle)
-  claim every at in 0..parents.size { is_divided(parents.multiplicities[at], bundle, @counts[at], @lasts[at]) }
+  claim every at in 0..parents.size {
+    is_divided(parents.multiplicities[at], bundle, @counts[at], @lasts[at])
+  }
 
   simd512.enable()
 
@@ -76,7 +82,9 @@ pub simd fn Brood.count(edit self, parents: Batch, bundle: u32) -> Size {
     invariant every i in 0..at { parents.multiplicities[i] <= all_bits }
     invariant if all_bits <= max_exact {
       total == parents.multiplicities[..at].sum(each => bundle_count(each, bundle))
-        and every i in 0..at { is_divided(parents.multiplicities[i], bundle, @counts[i], @lasts[i]) }
+        and every i in 0..at {
+          is_divided(parents.multiplicities[i], bundle, @counts[i], @lasts[i])
+        }
     }
 
     count = max(quotient(guesses, bundle, fraction), min(guesses, 1))
@@ -94,7 +102,9 @@ pub simd fn Brood.count(edit self, parents: Batch, bundle: u32) -> Size {
   var exact_total: Size = 0
   for at, guesses in parents.multiplicities[..parents.size] {
     invariant exact_total == parents.multiplicities[..at].sum(each => bundle_count(each, bundle))
-    invariant every i in 0..at { is_divided(parents.multiplicities[i], bundle, @counts[i], @lasts[i]) }
+    invariant every i in 0..at {
+      is_divided(parents.multiplicities[i], bundle, @counts[i], @lasts[i])
+    }
 
     @counts[at] = max(guesses / bundle, min(guesses, 1))
     @lasts[at] = guesses - (max(@counts[at], 1) - 1) * bundle
@@ -110,7 +120,10 @@ inline fn quotient(guesses: u32, bundle: u32, fraction: F32) -> u32 {
   claim if guesses <= max_exact { result == guesses / bundle }
 
   rough = (F32(guesses) + 0.5) * fraction
-  prove if guesses <= max_exact { (F64(rough) * F64(bundle) - F64(guesses) - 0.5).abs() <= 0.45 }
+  prove if guesses <= max_exact {
+    (F64(rough) * F64(bundle) - F64(guesses) - 0.5).abs() <= 0.45
+  }
+
   whole = u32(rough.to_int_clamped(0, max_exact))
   prove if guesses <= max_exact { F64(whole) <= F64(rough) < F64(whole) + 1.0 }
   prove if guesses <= max_exact { F64(whole) * F64(bundle) < F64(guesses) + 0.99 }
@@ -124,7 +137,9 @@ inline fn quotient(guesses: u32, bundle: u32, fraction: F32) -> u32 {
 // those parents' guesses.
 pub spec fn Brood.is_split_from(self, parents: Batch) -> Bool {
   @size + lookahead <= @sources.size
-    and (every j in 0..@size + lookahead { every i in 0..j { @sources[i] <= @sources[j] } })
+    and (every j in 0..@size + lookahead {
+      every i in 0..j { @sources[i] <= @sources[j] }
+    })
     and (every at in 0..@size { parents.is_alive(@sources[at]) })
     and @guesses_before(@size) == parents.guess_count()
 }
@@ -132,7 +147,13 @@ pub spec fn Brood.is_split_from(self, parents: Batch) -> Bool {
 // Returns the guesses in a bundle.
 spec fn Brood.guesses_in(self, at: Int) -> Int {
   source = @sources.get(at) else 0
-  if @bundle <= 1 { 1 } else if @sources.get(at + 1) == source { Int(@bundle) } else { Int(@lasts.get(source) else 0) }
+  if @bundle <= 1 {
+    1
+  } else if @sources.get(at + 1) == source {
+    Int(@bundle)
+  } else {
+    Int(@lasts.get(source) else 0)
+  }
 }
 
 pub spec fn Brood.guesses_before(self, end: Int) -> Int {
@@ -154,7 +175,12 @@ pub fn Brood.split(edit self, parents: Batch, bundle: u32, most: Size) {
   }
 
   @sources[@size..@size + lookahead].fill(u16(parents.size))
-  spec counts = if bundle == 1 { parents.multiplicities[..parents.size] } else { @counts[..parents.size] }
+  spec counts = if bundle == 1 {
+    parents.multiplicities[..parents.size]
+  } else {
+    @counts[..parents.size]
+  }
+
   prove @is_listed(parents, counts)
   proof guesses_are_shared(self, parents, counts, parents.size)
   proof sources_rise(self, parents, counts)
@@ -189,7 +215,10 @@ simd fn list_sources(counts: [u32], edit sources: [u16]) -> Size {
       for lane in 0..16 { row[lane] = first[lane] | u16(litters[key][lane]) }
       for lane in 0..16 { next[lane] = row[lane] }
       proof litter_is_right(counts, four * 4, key)
-      prove every lane in 0..count { litters[key][lane] < 4 and row[lane] == four * 4 + litters[key][lane] }
+      prove every lane in 0..count {
+        litters[key][lane] < 4 and row[lane] == four * 4 + litters[key][lane]
+      }
+
       prove every at in size..size + count { sources[at] == four * 4 + litters[key][at - size] }
       prove every at in 0..size { sources[at] == before[at] }
       size += count
@@ -224,16 +253,26 @@ inline fn key_at(bytes: [u8], at: Size) -> u32 {
 fn is_litter(litter: [u8; 16], key: Size) -> Bool {
   (a, b, c, d) = (key % 8, key / 8 % 8, key / 64 % 8, key / 512 % 8)
   size = litter[15]
-  size == too_many or (
-    max(max(a, b), max(c, d)) < many and size == a + b + c + d and size < 16
-      and every at in 0..size { litter[at] == Int(at >= a) + Int(at >= a + b) + Int(at >= a + b + c) }
-  )
+  size == too_many
+    or (max(max(a, b), max(c, d)) < many
+      and size == a + b + c + d
+      and size < 16
+      and every at in 0..size {
+        litter[at] == Int(at >= a) + Int(at >= a + b) + Int(at >= a + b + c)
+      })
 }
 
 pub spec fn Brood.parent_of(self, bundle: Int) -> Int { @sources.get(bundle) else 0 }
 
 // Whether the particle at `at` is one of the bundles, with its parent's weight, route and place.
-pub spec fn Brood.is_hatched(self, parents: Batch, bundle: Int, young: Batch, origins: [u32; room], at: Int) -> Bool {
+pub spec fn Brood.is_hatched(
+  self,
+  parents: Batch,
+  bundle: Int,
+  young: Batch,
+  origins: [u32; room],
+  at: Int,
+) -> Bool {
   require 0 <= at < room
 
   parent = @parent_of(bundle)
@@ -246,11 +285,19 @@ pub spec fn Brood.is_hatched(self, parents: Batch, bundle: Int, young: Batch, or
     and young.anchors[at] == parents.anchors[parent]
 }
 
-pub spec fn is_same(a: Batch, a_origins: [u32; room], b: Batch, b_origins: [u32; room], at: Int) -> Bool {
+pub spec fn is_same(
+  a: Batch,
+  a_origins: [u32; room],
+  b: Batch,
+  b_origins: [u32; room],
+  at: Int,
+) -> Bool {
   require 0 <= at < room
 
-  a.multiplicities[at] == b.multiplicities[at] and identical(a.weights[at], b.weights[at])
-    and a_origins[at] == b_origins[at] and a.walker(at) == b.walker(at)
+  a.multiplicities[at] == b.multiplicities[at]
+    and identical(a.weights[at], b.weights[at])
+    and a_origins[at] == b_origins[at]
+    and a.walker(at) == b.walker(at)
 }
 
 // Adds `count` bundles to a batch, from the `first` on. Each has its parent's weight and route, and
@@ -266,9 +313,12 @@ pub simd fn Brood.hatch(
   require young.size + count <= capacity
   proved require @is_split_from(parents), first + count <= @size
   claim young.size == old young.size + count
-  claim young.guess_count() == (old young).guess_count() + @guesses_before(first + count) - @guesses_before(first)
+  claim young.guess_count()
+    == (old young).guess_count() + @guesses_before(first + count) - @guesses_before(first)
   claim every at in 0..old young.size { is_same(young, origins, old young, old origins, at) }
-  claim every at in old young.size..young.size { @is_hatched(parents, first + at - old young.size, young, origins, at) }
+  claim every at in old young.size..young.size {
+    @is_hatched(parents, first + at - old young.size, young, origins, at)
+  }
 
   simd512.enable()
   sources = @sources[first..first + count + lookahead]
@@ -277,7 +327,9 @@ pub simd fn Brood.hatch(
   while at < end {
     invariant start <= at and young.size == start
     invariant every i in 0..start { is_same(young, origins, old young, old origins, i) }
-    invariant every i in start..min(at, end) { @is_hatched(parents, first + i - start, young, origins, i) }
+    invariant every i in start..min(at, end) {
+      @is_hatched(parents, first + i - start, young, origins, i)
+    }
 
     row = sources[at - start..at - start + lookahead]
     eldest: Count = row[0]
@@ -298,7 +350,10 @@ pub simd fn Brood.hatch(
 
     for lane in 0..16 { young.multiplicities[at + lane] = guesses[lane] }
 
-    prove every lane in 0..16 { row[lane] >= eldest and lanes[lane] == row[lane] - eldest and row[lane] <= row[15] }
+    prove every lane in 0..16 {
+      row[lane] >= eldest and lanes[lane] == row[lane] - eldest and row[lane] <= row[15]
+    }
+
     prove every i in at..min(at + 16, end) {
       if lanes[i - at] < 32 { @is_hatched(parents, first + i - start, young, origins, i) }
     }
@@ -320,7 +375,9 @@ pub simd fn Brood.hatch(
 // Fills each lane of a row from the window. A lane that's beyond the window gets some other item.
 inline fn shuffle<T: Plain>(window: [T], lanes: [u32; 16], edit row: [T]) {
   require window.size == 32, row.size == 16
-  claim every lane in 0..16 { if lanes[lane] < 32 { identical(row[lane], window[lanes[lane]]) } }
+  claim every lane in 0..16 {
+    if lanes[lane] < 32 { identical(row[lane], window[lanes[lane]]) }
+  }
 
   var held = [window[0]; 32], picked = [window[0]; 16]
   for lane in 0..32 { held[lane] = window[lane] }

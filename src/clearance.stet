@@ -1,5 +1,6 @@
 // How much open ground each cell has around it, which saves testing most long moves cell by cell.
 part proofs/clearance
+
 import ./terrain { Place, Terrain }
 
 // A cell's clearance is how many king's moves it is from impassable ground or from leaving the map.
@@ -9,7 +10,9 @@ pub type Clearance { cells: List<u8> }
 // Whether every cell that's nearer to a place than its clearance is ground.
 pub spec fn Clearance.suits(self, ground: Terrain) -> Bool {
   opaque
-  @cells.size == ground.width * ground.height and has_no_rock(@cells, ground) and is_smooth(@cells, ground.width, ground.height)
+  @cells.size == ground.width * ground.height
+    and has_no_rock(@cells, ground)
+    and is_smooth(@cells, ground.width, ground.height)
 }
 
 pub fn Clearance.new(ground: Terrain) -> Clearance {
@@ -19,10 +22,14 @@ pub fn Clearance.new(ground: Terrain) -> Clearance {
   var cells = List<u8>()
   cells.reserve_exact(width * height)
   for y in 0..height {
-    invariant cells.size == y * width and has_no_rock(cells, ground) and cells.all(cell => cell <= 1)
+    invariant cells.size == y * width
+      and has_no_rock(cells, ground)
+      and cells.all(cell => cell <= 1)
 
     for x in 0..width {
-      invariant cells.size == y * width + x and has_no_rock(cells, ground) and cells.all(cell => cell <= 1)
+      invariant cells.size == y * width + x
+        and has_no_rock(cells, ground)
+        and cells.all(cell => cell <= 1)
 
       proof terrain.is_in_row(width, y, y * width + x)
       cells.push(u8(ground.is_open(Place { x: u16(x), y: u16(y) })))
@@ -63,6 +70,7 @@ pub fn Clearance.new(ground: Terrain) -> Clearance {
   prove every at in 0..cells.size { is_smooth_at(cells, width, height, at) } by {
     passes_smooth(open, first, cells, width, height, at)
   }
+
   Clearance { cells }
 }
 
@@ -79,6 +87,9 @@ pub inline fn Clearance.is_clear(self, ground: Terrain, from: Place, to: Place) 
   }
 
   reach = max((Int(to.x) - Int(from.x)).abs(), (Int(to.y) - Int(from.y)).abs())
-  proof if @suits(ground) and ground.contains(from) { shortcut_is_safe(self, ground, from, to.x - from.x, to.y - from.y) }
+  proof if @suits(ground) and ground.contains(from) {
+    shortcut_is_safe(self, ground, from, to.x - from.x, to.y - from.y)
+  }
+
   reach < @cells[ground.index_of(from)] or ground.is_clear(from, to)
 }

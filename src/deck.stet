@@ -5,12 +5,14 @@
 //
 // The cells that a short move crosses fit in a square of 8 by 8, so they're a u64's bits, and one
 // `&` with the rock in that square says whether the move is blocked.
+part proofs/deck
+
 import masks
 import random { Rng }
 import cpu/simd512
 import ./batch
 import ./picker
-import ./terrain { Offset, Place, Terrain }
+import ./terrain { Offset, Place, Terrain, signed }
 
 pub const max_speed = terrain.border
 
@@ -26,6 +28,7 @@ type Corner = u32 where it < 1 << 20
 // first ones come again, so that a run can go past the end.
 // A card's corner is where its square starts in the terrain's `rock`, for a move from 0, 0.
 pub type Deck {
+  pub readonly speed: Size,
   by_code: [Offset; 256],
   size: Size,
   codes: List<u8>,
@@ -34,24 +37,92 @@ pub type Deck {
   crossings: List<u64>,
   stride: Stride,
 }
+  claim @speed <= max_speed
+  claim @offsets.size == @codes.size, @corners.size == @codes.size, @crossings.size == @codes.size
+  claim every at, code in @codes {
+    @offsets[at] == @by_code[code]
+      and is_card(@offsets[at], @corners[at], @crossings[at], @speed, @stride)
+  }
+
+pub spec fn Deck.suits(self, ground: Terrain) -> Bool { @stride == ground.stride() }
+
+pub spec fn is_within(distance: Int, dx: Int, dy: Int) -> Bool {
+  dx * dx + dy * dy <= distance * distance
+}
+
+// Whether a particle was dealt the move whose code ends its trail, and is blocked exactly if the
+// ground doesn't allow that move.
+pub spec fn Deck.is_dealt(
+  self,
+  ground: Terrain,
+  from: Place,
+  to: Place,
+  trail: u32,
+  is_blocked: Bool,
+) -> Bool {
+  opaque
+  offset = @offset(u8.wrap(trail))
+  (dx, dy) = (signed(offset.x), signed(offset.y))
+  to == from.plus(offset)
+    and is_within(@speed, dx, dy)
+    and if ground.is_ground(from.x, from.y) {
+      is_blocked == not ground.allows(from, dx, dy)
+    } else {
+      true
+    }
+}
+
+// Whether each particle was dealt a move, and `blocked` lists those that lead nowhere.
+pub spec fn Deck.is_hand(
+  self,
+  ground: Terrain,
+  origins: [Place],
+  places: [Place],
+  trails: [u32],
+  blocked: [u32],
+) -> Bool {
+  places.size == origins.size
+    and trails.size == origins.size
+    and picker.is_rising(blocked)
+    and (every at in blocked { at < origins.size })
+    and every at, from in origins {
+      @is_dealt(ground, from, places[at], trails[at], any each in blocked { each == at })
+    }
+}
 
 data Card { code: u8, offset: Offset, corner: Corner, crossing: u64 }
 
 // Returns none if the moves aren't short, or if the map is too wide.
 pub fn Deck.of(speed: Size, ground: Terrain) -> Deck? {
+  claim if result is some(cards) { cards.suits(ground) and cards.speed == speed }
+
   stride = ground.stride()
   if speed > max_speed or stride > max_stride { return none }
 
   moves = offsets_within(speed)
   suit = List.filled_by(moves.size, code => card(u8(code), moves[code].0, moves[code].1, stride))
   var by_code = [Offset(0, 0); 256]
-  for each in suit { by_code[each.code] = each.offset }
+  prove every code, each in suit {
+    each.code == code and is_card(each.offset, each.corner, each.crossing, speed, stride)
+  }
+
+  for done, each in suit {
+    invariant every code in 0..done { code < 256 and by_code[code] == suit[code].offset }
+
+    by_code[each.code] = each.offset
+  }
+
+  prove every each in suit { is_in_deck(each, by_code, speed, stride) }
 
   var cards = suit.repeat(max_hand.ceil_div(suit.size)), rng = random.new(1)
+  prove every each in cards { is_in_deck(each, by_code, speed, stride) }
   rng.shuffle(edit cards)
+  prove every each in cards { is_in_deck(each, by_code, speed, stride) }
   size = cards.size
   cards.append(copy cards[..max_hand])
+  prove every each in cards { is_in_deck(each, by_code, speed, stride) }
   Deck {
+    speed,
     by_code,
     size,
     codes: cards.map(each => each.code),
@@ -63,6 +134,8 @@ pub fn Deck.of(speed: Size, ground: Terrain) -> Deck? {
 }
 
 fn offsets_within(distance: Size) -> List<(Int, Int)> {
+  claim every offset in result { is_within(distance, offset.0, offset.1) }
+
   var offsets = List<(Int, Int)>()
   for dy in -distance..=distance {
     for dx in -distance..=distance {
@@ -74,12 +147,27 @@ fn offsets_within(distance: Size) -> List<(Int, Int)> {
 }
 
 fn card(code: u8, dx: Int, dy: Int, stride: Int) -> Card {
+  claim result.code == code
+  claim every speed in 0..=max_speed {
+    if is_within(speed, dx, dy) {
+      is_card(result.offset, result.corner, result.crossing, speed, stride)
+    }
+  } by {
+    if is_within(speed, dx, dy) { parts_are_short(speed, dx, dy) }
+  }
+
   // A move of 8 to the right or down leaves its first cell out of the square, but that one's open.
   (left, top) = (max(min(dx, 0), dx - 7), max(min(dy, 0), dy - 7))
   var crossing: u64 = 0
   for x in left..=min(max(dx, 0), left + 7) {
+    invariant has_crossed(crossing, dx, dy, 8 * (x - left))
+
     for y in top..=min(max(dy, 0), top + 7) {
+      invariant has_crossed(crossing, dx, dy, 8 * (x - left) + y - top)
+
       is_touched = 2 * (dx * y - dy * x).abs() <= dx.abs() + dy.abs()
+      prove is_touched == terrain.touches(dx, dy, x, y) by { unfold terrain.touches(dx, dy, x, y) }
+      proof add_crossing(crossing, dx, dy, 8 * (x - left) + y - top, is_touched)
       crossing |= u64(is_touched) << (8 * (x - left) + y - top)
     }
   }
@@ -98,7 +186,7 @@ pub inline fn Deck.offset(self, code: u8) -> Offset { @by_code[code] }
 // blocked, and so lead nowhere real, at the front of `blocked`, and returns how many there are.
 pub simd fn Deck.deal(
   self,
-  rock: [u8],
+  ground: Terrain,
   origins: [Place],
   edit places: [Place],
   edit trails: [u32],
@@ -107,6 +195,9 @@ pub simd fn Deck.deal(
 ) -> Size {
   require places.size == origins.size, trails.size == origins.size
   require blocked.size == origins.size, origins.size <= max_hand
+  proved require @suits(ground)
+  claim result <= blocked.size and @is_hand(ground, origins, places, trails, blocked[..result])
+  claim every at, trail in trails { (trail >> 8) == ((old trails)[at] & 0xff_ffff) }
 
   simd512.enable()
   cut = rng.below(@size)
@@ -120,29 +211,91 @@ pub simd fn Deck.deal(
   }
 
   for at, edit trail in trails { trail = (trail <<% 8) | u32(codes[at]) }
-  find_blocked(edit blocked, crossings, rock)
+  spec cells = blocked[..]
+  count = find_blocked(edit blocked, crossings, ground.rock)
+  prove every at, from in origins {
+    @is_dealt(
+      ground,
+      from,
+      places[at],
+      trails[at],
+      hits_rock(ground.rock, cells[at], crossings[at]),
+    )
+  } by {
+    card_is_judged(self, ground, from, cut + at, trails[at])
+  }
+
+  count
 }
 
 // `cells` has the first byte of each move's square. This lists the blocked moves in its place.
 simd fn find_blocked(edit cells: [u32], crossings: [u64], rock: [u8]) -> Size {
   require crossings.size == cells.size, cells.size <= max_hand
+  claim result <= cells.size and every start in old cells { start + 8 <= rock.size }
+  claim picker.is_listing(
+    cells[..result],
+    0,
+    cells.size,
+    at => is_hit(rock, old cells, crossings, at),
+  )
 
   simd512.enable()
   var is_blocked = [u16(0); max_hand / 16], count: Size = 0
   for row in 0..cells.size / 16 {
+    invariant every at in 0..row * 16 { cells[at] + 8 <= rock.size }
+    invariant every done in 0..row {
+      every lane in 0..16 {
+        has_bit(is_blocked[done], lane) == is_hit(rock, cells, crossings, done * 16 + lane)
+      }
+    }
+
     var squares = [u64(0); 16]
     for lane in 0..16 { squares[lane] = rock.load_le64(cells[row * 16 + lane]) }
     is_blocked[row] = masks.bitmask_x16(lane => (squares[lane] & crossings[row * 16 + lane]) != 0)
   }
 
   for row, mask in is_blocked[..cells.size / 16] {
+    invariant count <= row * 16
+      and every at in row * 16..cells.size { cells[at] == (old cells)[at] }
+    invariant picker.is_listing(
+      cells[..count],
+      0,
+      row * 16,
+      at => is_hit(rock, old cells, crossings, at),
+    )
+
+    spec (before, start) = (cells[..count], count)
     count += picker.list_bits(mask, u32(row * 16), edit cells[count..count + 16])
+    prove every at in row * 16..row * 16 + 16 {
+      has_bit(mask, at - row * 16) == is_hit(rock, old cells, crossings, at)
+    }
+
+    prove picker.is_listing(
+      cells[start..count],
+      row * 16,
+      row * 16 + 16,
+      at => is_hit(rock, old cells, crossings, at),
+    )
+    prove cells[..count] == before + cells[start..count]
+    proof picker.lists_join(before, cells[start..count])
   }
 
   for at in cells.size / 16 * 16..cells.size {
+    invariant count <= at and every later in at..cells.size { cells[later] == (old cells)[later] }
+    invariant every done in 0..at { (old cells)[done] + 8 <= rock.size }
+    invariant picker.is_listing(
+      cells[..count],
+      0,
+      at,
+      each => is_hit(rock, old cells, crossings, each),
+    )
+
+    spec (before, start) = (cells[..count], count)
     touches_rock = (rock.load_le64(cells[at]) & crossings[at]) != 0
     cells[count] = u32(at)
     count += Int(touches_rock)
+    prove cells[..count] == before + cells[start..count]
+    proof picker.lists_join(before, cells[start..count])
   }
 
   count
@@ -152,7 +305,7 @@ simd fn find_blocked(edit cells: [u32], crossings: [u64], rock: [u8]) -> Size {
 // blocked.
 pub fn Deck.deal_again(
   self,
-  rock: [u8],
+  ground: Terrain,
   origins: [Place],
   edit places: [Place],
   edit trails: [u32],
@@ -161,6 +314,9 @@ pub fn Deck.deal_again(
 ) -> Size {
   require places.size == origins.size, trails.size == origins.size
   require blocked.size <= max_hand
+  proved require @suits(ground), @is_hand(ground, origins, places, trails, blocked)
+  claim result <= blocked.size and @is_hand(ground, origins, places, trails, blocked[..result])
+  claim every at, trail in trails { (trail >> 8) == ((old trails)[at] >> 8) }
 
   cut = rng.below(@size)
   codes = @codes[cut..cut + blocked.size]
@@ -169,12 +325,24 @@ pub fn Deck.deal_again(
   crossings = @crossings[cut..cut + blocked.size]
   var count: Size = 0
   for turn in 0..blocked.size {
+    invariant count <= turn and blocked[turn..] == (old blocked)[turn..]
+    invariant @is_hand(ground, origins, places, trails, blocked[..count] + blocked[turn..])
+    invariant every at, trail in trails { (trail >> 8) == ((old trails)[at] >> 8) }
+
+    spec (listed, start) = (blocked[..count] + blocked[turn..], count)
     at = blocked[turn]
     origin = origins[at]
     places[at] = origin.plus(offsets[turn])
     trails[at] = (trails[at] & ~0xff) | u32(codes[turn])
     blocked[count] = at
-    count += Int((rock.load_le64(origin.cell(@stride) + corners[turn]) & crossings[turn]) != 0)
+    count += Int(
+      (ground.rock.load_le64(origin.cell(@stride) + corners[turn]) & crossings[turn]) != 0
+    )
+    proof card_is_judged(self, ground, origin, cut + turn, trails[at])
+    prove listed[start] == at
+    prove blocked[..count] + blocked[turn + 1..]
+      == if count > start { listed } else { listed.without(start) }
+    proof one_is_dropped(listed, start)
   }
 
   count

@@ -15,9 +15,9 @@ fn check_deals(width: SmallSide, height: SmallSide, rocks: [Place], speed: Short
   for deal in 0..deals {
     var blocked = copy everyone
     count = if deal % 2 == 0 {
-      cards.deal(ground.rock, origins, edit places, edit trails, edit blocked, edit rng)
+      cards.deal(ground, origins, edit places, edit trails, edit blocked, edit rng)
     } else {
-      cards.deal_again(ground.rock, origins, edit places, edit trails, edit blocked, edit rng)
+      cards.deal_again(ground, origins, edit places, edit trails, edit blocked, edit rng)
     }
 
     expect blocked[..count] == everyone.filter(at => {

@@ -1,4 +1,6 @@
 // How the animal moves.
+part proofs/gait
+
 import random { Rng }
 import ./clearance { Clearance }
 import ./deck { Deck }
@@ -12,7 +14,39 @@ const tries_per_move = 32
 // Short moves are dealt from a deck, and longer ones are drawn one at a time.
 pub type Gait = dealt(Deck) | drawn(Speed, Clearance)
 
+pub spec fn Gait.speed(self) -> Int {
+  match self {
+    :dealt(cards) => cards.speed
+    :drawn(speed, _) => speed
+  }
+}
+
+// Whether it was made for this map.
+pub spec fn Gait.suits(self, ground: Terrain) -> Bool {
+  match self {
+    :dealt(cards) => cards.suits(ground)
+    :drawn(_, open) => open.suits(ground)
+  }
+}
+
+// Whether the animal can go from one place to another in a step.
+pub spec fn Gait.permits(self, ground: Terrain, from: Place, to: Place) -> Bool {
+  (dx, dy) = (to.x - from.x, to.y - from.y)
+  deck.is_within(@speed(), dx, dy) and ground.allows(from, dx, dy)
+}
+
+// Whether no move from a place is blocked.
+pub spec fn Gait.is_unhindered(self, ground: Terrain, from: Place) -> Bool {
+  every dx in -@speed()..=@speed() {
+    every dy in -@speed()..=@speed() {
+      if deck.is_within(@speed(), dx, dy) { ground.allows(from, dx, dy) }
+    }
+  }
+}
+
 pub fn Gait.new(speed: Speed, ground: Terrain) -> Gait {
+  claim result.suits(ground) and result.speed() == speed
+
   if take Deck.of(speed, ground) is some(cards) {
     :dealt(cards)
   } else {
@@ -30,8 +64,33 @@ pub fn Gait.bits_per_move(self) -> Int {
   }
 }
 
+pub spec fn Gait.last_move(self, trail: u64) -> Offset {
+  match self {
+    :dealt(cards) => cards.offset(u8(trail % 256))
+    :drawn(_, _) => Offset { x: u16(trail % 65_536), y: u16(trail / 65_536 % 65_536) }
+  }
+}
+
+// Whether a particle has made a move that's permitted, and has added just that to its trail.
+pub spec fn Gait.is_step(
+  self,
+  ground: Terrain,
+  from: Place,
+  before: u32,
+  to: Place,
+  trail: u32,
+) -> Bool {
+  opaque
+  @permits(ground, from, to)
+    and to.minus(@last_move(trail)) == from
+    and (self is :drawn(_, _) or (trail >> 8) == (before & 0xff_ffff))
+}
+
 // Undoes the move that led to this place. `trail` can have an earlier one in its high half.
 pub inline fn Gait.step_back(self, edit place: Place, edit trail: u64) {
+  claim place == (old place).minus(@last_move(old trail))
+    and trail == (old trail) >> @bits_per_move()
+
   match self {
     :dealt(cards) => {
       place = place.minus(cards.offset(u8.wrap(trail)))
@@ -61,36 +120,94 @@ pub fn Gait.wander(
 ) -> Size {
   require places.size == origins.size, trails.size == origins.size
   require stuck.size == origins.size, origins.size <= deck.max_hand
-  tested claim every at, from in origins { places[at] == from or ground.is_clear(from, places[at]) }
-
-  var count: Size = 0
-  match self {
-    :dealt(cards) => {
-      count = cards.deal(ground.rock, origins, edit places, edit trails, edit stuck, edit rng)
-      for _ in 1..tries_per_move {
-        if count == 0 { break }
-        count = cards.deal_again(
-          ground.rock,
-          origins,
-          edit places,
-          edit trails,
-          edit stuck[..count],
-          edit rng,
-        )
-      }
-    }
-    :drawn(speed, open) => for at, from in origins {
-      if guess_move(from, speed, ground, open, edit rng) is some(to) {
-        places[at] = to
-        trails[at] = (u32(to.y -% from.y) << 16) | u32(to.x -% from.x)
+  proved require @suits(ground)
+  claim result <= stuck.size
+    and every at in stuck[..result] { at < origins.size and places[at] == origins[at] }
+  claim every at, from in origins {
+    if ground.is_ground(from.x, from.y) {
+      if any each in stuck[..result] { each == at } {
+        not @is_unhindered(ground, from)
       } else {
-        stuck[count] = u32(at)
-        count += 1
+        @is_step(ground, from, (old trails)[at], places[at], trails[at])
       }
     }
   }
 
-  for at in stuck[..count] { places[at] = origins[at] }
+  var count: Size = 0
+  match self {
+    :dealt(cards) => {
+      count = cards.deal(ground, origins, edit places, edit trails, edit stuck, edit rng)
+      for _ in 1..tries_per_move {
+        invariant count <= stuck.size
+          and cards.is_hand(ground, origins, places, trails, stuck[..count])
+        invariant every at, trail in trails { (trail >> 8) == ((old trails)[at] & 0xff_ffff) }
+
+        if count == 0 { break }
+        count =
+          cards.deal_again(ground, origins, edit places, edit trails, edit stuck[..count], edit rng)
+      }
+
+      prove every at, from in origins {
+        is_settled(
+          self,
+          ground,
+          from,
+          (old trails)[at],
+          places[at],
+          trails[at],
+          any each in stuck[..count] { each == at },
+        )
+      } by {
+        deal_settles(
+          cards,
+          ground,
+          from,
+          (old trails)[at],
+          places[at],
+          trails[at],
+          any each in stuck[..count] { each == at },
+        )
+      }
+    }
+    :drawn(speed, open) => for at, from in origins {
+      invariant count <= at and every each in stuck[..count] { each < at }
+      invariant every done in 0..at {
+        is_settled(
+          self,
+          ground,
+          origins[done],
+          (old trails)[done],
+          places[done],
+          trails[done],
+          any each in stuck[..count] { each == done },
+        )
+      }
+
+      spec listed = stuck[..count]
+      if guess_move(from, speed, ground, open, edit rng) is some(to) {
+        places[at] = to
+        trails[at] = (u32(to.y -% from.y) << 16) | u32(to.x -% from.x)
+        prove @last_move(trails[at]) == Offset { x: to.x -% from.x, y: to.y -% from.y }
+        prove is_settled(self, ground, from, (old trails)[at], to, trails[at], false)
+      } else {
+        stuck[count] = u32(at)
+        count += 1
+        prove stuck[..count] == listed + [u32(at)]
+        prove is_settled(self, ground, from, (old trails)[at], places[at], trails[at], true)
+      }
+    }
+  }
+
+  spec reached = places[..]
+  for done, at in stuck[..count] {
+    invariant every each in stuck[..done] { places[each] == origins[each] }
+    invariant every i, place in places {
+      place == reached[i] or any each in stuck[..count] { each == i }
+    }
+
+    places[at] = origins[at]
+  }
+
   count
 }
 
@@ -102,10 +219,22 @@ inline fn guess_move(
   open: Clearance,
   edit rng: Rng,
 ) -> Place? {
-  claim if result is some(to) { open.is_clear(ground, from, to) }
+  proved require open.suits(ground)
+  claim if ground.contains(from) {
+    if result is some(to) {
+      Gait.drawn(speed, open).permits(ground, from, to)
+    } else {
+      not Gait.drawn(speed, open).is_unhindered(ground, from)
+    }
+  }
 
-  for _ in 0..tries_per_move {
+  for tries in 0..tries_per_move {
+    invariant tries == 0
+      or not ground.contains(from)
+      or not Gait.drawn(speed, open).is_unhindered(ground, from)
+
     (dx, dy) = random_move(speed, edit rng)
+    proof terrain.ends_are_ground(ground, from, dx, dy)
     to = ground.place_at(Int(from.x) + dx, Int(from.y) + dy) else continue
     if open.is_clear(ground, from, to) { return to }
   }
@@ -115,6 +244,10 @@ inline fn guess_move(
 
 // Every move that's no longer than `speed` is equally likely, including staying put.
 inline fn random_move(speed: Speed, edit rng: Rng) -> (Int, Int) {
+  claim deck.is_within(speed, result.0, result.1)
+    and result.0.abs() <= speed
+    and result.1.abs() <= speed
+
   side = 2 * speed + 1
   loop {
     // Each half of the bits is a fraction of the way across the square around the circle.

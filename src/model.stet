@@ -11,6 +11,7 @@ pub type Model {
   hearing: Hearing,
   lures: Lures,
 }
+  claim @gait.suits(@survey.terrain) and @gait.speed() == @survey.speed
 
 // The way to an observation, with the lure that a particle leaves and the one that it arrives in.
 pub type Leg { observation: Observation, last_lure: Lure, lure: Lure }

@@ -16,6 +16,7 @@ pub type Survey {
   pub readonly receivers: List<Receiver>,
   detections: List<Detection>,  // These are sorted, and have no repeats.
 }
+  claim @terrain.is_ground(@start.x, @start.y)
 
 data Detection { step: Int, receiver: Int }
 

@@ -103,6 +103,11 @@ pub simd fn unpack(packed: [u32], edit places: [Place]) {
 // The way from one place to another. Its parts wrap around, so one cell to the left is 65,535.
 pub data Offset { x: u16, y: u16 }
 
+// Returns the number nearest to 0 that wraps around to this part of an offset.
+pub spec fn signed(part: u16) -> Int {
+  if part < 1 << 15 { Int(part) } else { part - (1 << 16) }
+}
+
 pub fn Offset.new(dx: Int, dy: Int) -> Offset { Offset { x: u16.wrap(dx), y: u16.wrap(dy) } }
 
 pub inline fn Place.plus(self, offset: Offset) -> Place {

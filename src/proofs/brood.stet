@@ -10,7 +10,9 @@ proof fn products_compare(count: u32, bundle: u32, guesses: u32) {
 // Returns where a parent's bundles start.
 spec fn start_of(counts: [u32], parent: Int) -> Int {
   opaque
+
   claim result >= 0
+
   counts[..parent.clamp(0, counts.size)].sum()
 }
 
@@ -22,23 +24,33 @@ spec fn count_at(counts: [u32], parent: Int) -> Int { counts.get(parent) else 0 
 
 // Whether a list has each parent as many times as its count, in order, up to the `done` first.
 spec fn are_sources(sources: [u16], size: Int, counts: [u32], done: Int) -> Bool {
-  0 <= done <= counts.size and size == start_of(counts, done) and size <= sources.size
+  0 <= done <= counts.size
+    and size == start_of(counts, done)
+    and size <= sources.size
     and every at in 0..size { sources[at] < done and is_source(counts, at, sources[at]) }
 }
 
 spec fn is_key(key: u32, counts: [u32], first: Int) -> Bool {
-  key == min(count_at(counts, first), many)
-    + 8 * min(count_at(counts, first + 1), many)
-    + 64 * min(count_at(counts, first + 2), many)
-    + 512 * min(count_at(counts, first + 3), many)
+  key
+    == min(count_at(counts, first), many)
+      + 8 * min(count_at(counts, first + 1), many)
+      + 64 * min(count_at(counts, first + 2), many)
+      + 512 * min(count_at(counts, first + 3), many)
 }
 
 spec fn Brood.is_listed(self, parents: Batch, counts: [u32]) -> Bool {
-  counts.size == parents.size and @bundle >= 1 and @size + lookahead <= @sources.size
+  counts.size == parents.size
+    and @bundle >= 1
+    and @size + lookahead <= @sources.size
     and are_sources(@sources, @size, counts, counts.size)
     and (every at in @size..@size + lookahead { @sources[at] == parents.size })
     and every at in 0..parents.size {
-      is_divided(parents.multiplicities[at], @bundle, counts[at], if @bundle == 1 { 1 } else { @lasts[at] })
+      is_divided(
+        parents.multiplicities[at],
+        @bundle,
+        counts[at],
+        if @bundle == 1 { 1 } else { @lasts[at] },
+      )
     }
 }
 
@@ -71,17 +83,22 @@ proof fn ranges_are_apart(counts: [u32], a: Int, b: Int) {
 }
 
 proof fn litter_is_right(counts: [u32], first: Int, key: u32) {
-  require 0 <= first < counts.size, is_key(key, counts, first), key < litters.size, litters[key][15] != too_many
+  require 0 <= first < counts.size,
+    is_key(key, counts, first),
+    key < litters.size,
+    litters[key][15] != too_many
   claim litters[key][15] < 16
   claim start_of(counts, min(first + 4, counts.size)) == start_of(counts, first) + litters[key][15]
   claim every lane in 0..litters[key][15] {
-    litters[key][lane] < 4 and first + litters[key][lane] < counts.size
+    litters[key][lane] < 4
+      and first + litters[key][lane] < counts.size
       and is_source(counts, start_of(counts, first) + lane, first + litters[key][lane])
   }
 
   prove is_litter(litters[key], key)
   prove key % 8 == count_at(counts, first) and key / 8 % 8 == count_at(counts, first + 1)
   prove key / 64 % 8 == count_at(counts, first + 2) and key / 512 % 8 == count_at(counts, first + 3)
+
   next_start(counts, first)
   next_start(counts, first + 1)
   next_start(counts, first + 2)
@@ -90,9 +107,12 @@ proof fn litter_is_right(counts: [u32], first: Int, key: u32) {
 
 proof fn sources_rise(brood: Brood, parents: Batch, counts: [u32]) {
   require brood.is_listed(parents, counts)
-  claim every j in 0..brood.size + lookahead { every i in 0..j { brood.sources[i] <= brood.sources[j] } } by {
+  claim every j in 0..brood.size + lookahead {
+    every i in 0..j { brood.sources[i] <= brood.sources[j] }
+  } by {
     ranges_are_apart(counts, brood.sources[i], brood.sources[j])
   }
+
   claim every at in 0..brood.size { parents.is_alive(brood.sources[at]) } by {
     next_start(counts, brood.sources[at])
   }
@@ -126,7 +146,8 @@ proof fn guesses_are_shared(brood: Brood, parents: Batch, counts: [u32], done: I
   require brood.is_listed(parents, counts), 0 <= done <= counts.size
   decreases done
   claim brood.guesses_before(start_of(counts, done)) == parents.multiplicities[..done].sum()
-  claim start_of(counts, done) == parents.multiplicities[..done].sum(guesses => bundle_count(guesses, brood.bundle))
+  claim start_of(counts, done)
+    == parents.multiplicities[..done].sum(guesses => bundle_count(guesses, brood.bundle))
 
   if done > 0 {
     parent = done - 1
@@ -143,10 +164,17 @@ proof fn guesses_are_shared(brood: Brood, parents: Batch, counts: [u32], done: I
 
 proof fn guesses_add_up(brood: Brood, multiplicities: [u32], start: Int, first: Int, count: Int) {
   require start >= 0, first >= 0, count >= 0, start + count <= multiplicities.size
-  require every at in start..start + count { multiplicities[at] == brood.guesses_in(first + at - start) }
+  require every at in start..start + count {
+    multiplicities[at] == brood.guesses_in(first + at - start)
+  }
+
   decreases count
   claim multiplicities[..start + count].sum()
-    == multiplicities[..start].sum() + brood.guesses_before(first + count) - brood.guesses_before(first)
+    == multiplicities[..start].sum()
+      + brood.guesses_before(first + count)
+      - brood.guesses_before(first)
 
-  if count > 0 { guesses_add_up(brood, multiplicities, start, first, count - 1) }
+  if count > 0 {
+    guesses_add_up(brood, multiplicities, start, first, count - 1)
+  }
 }

@@ -10,21 +10,26 @@ spec fn is_inner(width: Int, height: Int, at: Int) -> Bool {
 }
 
 spec fn has_no_rock(cells: [u8], ground: Terrain) -> Bool {
-  every at, cell in cells { cell == 0 or ground.is_ground(at % ground.width, at / ground.width) }
+  every at, cell in cells {
+    cell == 0 or ground.is_ground(at % ground.width, at / ground.width)
+  }
 }
 
 // Returns the least of the four neighbors that come before a cell, or after it if `way` is 1.
 spec fn least_neighbor(cells: [u8], width: Int, at: Int, way: Int) -> Int {
   across = if way == 1 { at + width } else { at - width }
-  min(min(value(cells, at + way), value(cells, across)), min(value(cells, across - 1), value(cells, across + 1)))
+  min(
+    min(value(cells, at + way), value(cells, across)),
+    min(value(cells, across - 1), value(cells, across + 1)),
+  )
 }
 
 // Whether a cell's clearance is at most one more than each neighbor's. Off the map, that's 0.
 spec fn is_smooth_at(cells: [u8], width: Int, height: Int, at: Int) -> Bool {
-  value(cells, at) <= 1 or (
-    is_inner(width, height, at)
-      and value(cells, at) <= 1 + min(least_neighbor(cells, width, at, -1), least_neighbor(cells, width, at, 1))
-  )
+  value(cells, at) <= 1
+    or (is_inner(width, height, at)
+      and value(cells, at)
+        <= 1 + min(least_neighbor(cells, width, at, -1), least_neighbor(cells, width, at, 1)))
 }
 
 spec fn is_smooth(cells: [u8], width: Int, height: Int) -> Bool {
@@ -76,7 +81,8 @@ proof fn inner_has_neighbors(width: Int, height: Int, at: Int) {
 // that's within two moves of it.
 proof fn passes_smooth(open: [u8], first: [u8], cells: [u8], width: Int, height: Int, at: Int) {
   require open.size == width * height, open.all(cell => cell <= 1), 0 <= at < open.size
-  require is_first_pass(open, first, width, height, open.size), is_second_pass(first, cells, width, height, 0)
+  require is_first_pass(open, first, width, height, open.size),
+    is_second_pass(first, cells, width, height, 0)
   decreases open.size - at
   claim is_smooth_at(cells, width, height, at)
 
@@ -119,12 +125,17 @@ proof fn near_is_ground(open: Clearance, ground: Terrain, x: Int, y: Int, to_x: 
 
 proof fn shortcut_is_safe(open: Clearance, ground: Terrain, from: Place, dx: Int, dy: Int) {
   require open.suits(ground), ground.contains(from)
-  claim if max(dx.abs(), dy.abs()) < value(open.cells, from.y * ground.width + from.x) { ground.allows(from, dx, dy) }
+  claim if max(dx.abs(), dy.abs()) < value(open.cells, from.y * ground.width + from.x) {
+    ground.allows(from, dx, dy)
+  }
 
   if max(dx.abs(), dy.abs()) < value(open.cells, from.y * ground.width + from.x) {
     prove every x in min(dx, 0)..=max(dx, 0) {
       every y in min(dy, 0)..=max(dy, 0) { ground.is_ground(from.x + x, from.y + y) }
-    } by { near_is_ground(open, ground, from.x, from.y, from.x + x, from.y + y) }
+    } by {
+      near_is_ground(open, ground, from.x, from.y, from.x + x, from.y + y)
+    }
+
     unfold ground.allows(from, dx, dy)
   }
 }

@@ -145,3 +145,53 @@ proof fn follow_line(ground: Terrain, from: Place, dx: Int, dy: Int, x: Int, y: 
     }
   }
 }
+
+proof fn byte_has_rock(ground: Terrain, x: Int, y: Int, below: Int) {
+  require 0 <= below < 8,
+    -border <= x < ground.width + border,
+    -border <= y,
+    y + below < ground.height + border
+  decreases below
+  claim 0 <= byte_at(ground.width, x, y) < ground.rock.size
+  claim has_bit(ground.rock[byte_at(ground.width, x, y)], below)
+    == not ground.is_ground(x, y + below)
+
+  rows_rise(ground.width + 2 * border, 0, y + border)
+  rows_rise(ground.width + 2 * border, y + border + 1, ground.height + 2 * border)
+  if below > 0 {
+    byte_has_rock(ground, x, y + 1, below - 1)
+    unfold is_stacked(ground.rock, ground.width + 2 * border)
+    at = byte_at(ground.width, x, y)
+    prove (ground.rock[at] >> 1) == (ground.rock[byte_at(ground.width, x, y + 1)] & 0x7f)
+    cases below
+  } else {
+    unfold has_rock(ground.rock, ground.width, x, y)
+  }
+}
+
+pub proof fn ends_are_ground(ground: Terrain, from: Place, dx: Int, dy: Int) {
+  claim if ground.allows(from, dx, dy) {
+    ground.is_ground(from.x, from.y) and ground.is_ground(from.x + dx, from.y + dy)
+  }
+
+  unfold ground.allows(from, dx, dy)
+  prove touches(dx, dy, 0, 0) by { unfold touches(dx, dy, 0, 0) }
+  prove touches(dx, dy, dx, dy) by { unfold touches(dx, dy, dx, dy) }
+}
+
+// Any eight bytes of `rock` have a bit for each cell of a square, column by column.
+pub proof fn square_has_rock(ground: Terrain, left: Int, top: Int, bit: Int) {
+  spec start = byte_at(ground.width, left, top)
+  spec (x, y) = (left + bit / 8, top + bit % 8)
+
+  require 0 <= bit < 64, left >= -border, top >= -border, 0 <= start, start + 8 <= ground.rock.size
+  require x < ground.width + border, y < ground.height + border
+
+  claim has_bit(ground.rock.load_le64(start), bit) == not ground.is_ground(x, y)
+
+  byte_has_rock(ground, x, top, bit % 8)
+  prove has_bit(ground.rock.load_le64(start), bit)
+      == has_bit(ground.rock[start + bit / 8], bit % 8) by {
+    cases bit / 8
+  }
+}
