@@ -45,7 +45,7 @@ pub type Brood {
   lasts: [u32; room] = [0; room],
   sources: List<u16> = [],
   pub readonly size: Size = 0,
-  bundle: u32 = 1,
+  pub readonly bundle: u32 = 1,
 }
 
 pub fn Brood.new() -> Brood { Brood {} }
@@ -157,13 +157,15 @@ spec fn Brood.guesses_in(self, at: Int) -> Int {
 }
 
 pub spec fn Brood.guesses_before(self, end: Int) -> Int {
+  claim if @bundle <= 1 and end >= 0 { result == end }
+
   if end <= 0 { 0 } else { @guesses_before(end - 1) + @guesses_in(end - 1) }
 }
 
 // The parents have at most `most` bundles.
 pub fn Brood.split(edit self, parents: Batch, bundle: u32, most: Size) {
   require bundle >= 1
-  claim @size == bundles_of(parents, bundle) and @is_split_from(parents)
+  claim @bundle == bundle and @size == bundles_of(parents, bundle) and @is_split_from(parents)
 
   @bundle = bundle
   @sources.grow_to(most + lookahead, 0)

@@ -37,25 +37,23 @@ pub data Outcome {
 
 pub data End { stretch: u32, place: Place, weight: F64 }
 
-// Weights that arrive are put in units of 2^exponent. `picked` and `scores` are for one batch.
+// Weights that arrive are put in units of 2^exponent. `scores` is for one batch.
 type Cascade {
   guesses: Multiplicity,
   pool: Pool,
-  rng: Rng,
   exponent: Int = 0,
   largest_multiplicity: Multiplicity = 1,
-  picked: List<u32> = List.filled(batch.capacity, u32(0)),
   scores: List<F32> = List.filled(batch.capacity, F32(0)),
 }
 
 // It can use no port but the averages, so it has no task, queue or timer to wait for.
-pub fn run(model: Model, share: Share, take rng: Rng) -> Outcome uses Averages {
+pub fn run(model: Model, share: Share, seeded: Rng) -> Outcome uses Averages {
   require share.slots > model.survey.steps  // There has to be room for one whole route.
 
-  var cascade = Cascade { guesses: share.guesses, pool: Pool(share.slots), rng }
+  var cascade = Cascade { guesses: share.guesses, pool: Pool(share.slots) }, rng = seeded
   var particles = Swarm(model.survey.start, pool.root, u32(share.guesses)), step = 0
   while step < model.survey.steps and particles.guesses > 0 {
-    step = cascade.run_stretch(edit particles, step, model)
+    step = cascade.run_stretch(edit particles, step, model, edit rng)
   }
 
   // Guesses that have died out still count in the averages, so other threads make up their number.
@@ -91,22 +89,26 @@ fn ends_of(particles: Swarm) -> List<End> {
 
 // Advances the particles by a stretch, and adds it to the survivors' routes. Returns the step that
 // they reached, or else the one where the last of them died.
-fn Cascade.run_stretch(edit self, edit particles: Swarm, start: Int, model: Model) -> Int {
+fn Cascade.run_stretch(
+  edit self,
+  edit particles: Swarm,
+  start: Int,
+  model: Model,
+  edit rng: Rng,
+) -> Int {
   length = stretch_length(start, model)
-  max_moves = @make_room(edit particles, length, model.survey.steps - start)
+  max_moves = @make_room(edit particles, length, model.survey.steps - start, edit rng)
   var step = start
   while step < start + length and particles.guesses > 0 {
-    if start + length - step == model.gait.moves_per_trail() {
-      for edit each in particles.batches { each.earlier = each.trails }
-    }
+    if start + length - step == model.gait.moves_per_trail() { particles.shift_trails() }
 
     step += 1
-    plan = particles.make_room(max_moves, edit @rng)
+    plan = particles.make_room(max_moves, edit rng)
     @pool.set_aside(plan.moves * (step - start))
-    @advance(edit particles, plan, step, model)
+    @advance(edit particles, plan, step, model, edit rng)
   }
 
-  for edit each in particles.batches { @record_survivors(edit each.value, length) }
+  particles.record(edit @pool, length)
   @pool.end_the_rest(length)
   step
 }
@@ -121,70 +123,75 @@ fn stretch_length(step: Int, model: Model) -> u8 {
 
 // Returns how many particles there's room to move. If there's none, every particle is folded into
 // one, whose route is then all that's in the pool, and is too short to fill it.
-fn Cascade.make_room(edit self, edit particles: Swarm, length: Int, steps_left: Int) -> Int {
+fn Cascade.make_room(
+  edit self,
+  edit particles: Swarm,
+  length: Int,
+  steps_left: Int,
+  edit rng: Rng,
+) -> Int {
   // Routes that part in a stretch each have all of it, and that takes the place of some headroom.
   max_moves = @pool.free_slots() / min(steps_left, steps_of_headroom - length / 2)
   if max_moves > 0 { return max_moves }
-  _ = particles.make_room(1, edit @rng)
+  _ = particles.make_room(1, edit rng)
   @pool.keep_only(ends_of(particles)[0].stretch)
   1
 }
 
-fn Cascade.record_survivors(edit self, edit arrived: Batch, length: u8) {
-  count = arrived.pick_living(edit @picked)
-  @pool.extend(@picked[..count], length, edit arrived.anchors, at => {
-    (u64(arrived.earlier[at]) << 32) | u64(arrived.trails[at])
-  })
-}
-
 // Moves the particles to an observation, where each has offspring or dies.
-fn Cascade.advance(edit self, edit particles: Swarm, plan: Plan, step: Int, model: Model) {
+fn Cascade.advance(
+  edit self,
+  edit particles: Swarm,
+  plan: Plan,
+  step: Int,
+  model: Model,
+  edit rng: Rng,
+) {
+  proved require particles.can_follow(plan)
+
   // The guesses together stand for all of those that the thread launched.
   launched_per_guess = F64(@guesses) / F64(particles.guesses)
   leg = model.leg(step)
   var average = RunningAverage.at(step)
-  particles.advance(plan, (origins, edit moving) => {
-    var guesses = Int(moving.size)
-    if plan.bundle > 1 {
-      guesses = moving.guesses()
-      @largest_multiplicity = max(@largest_multiplicity, moving.largest_multiplicity())
-    }
+  _ = particles.advance(
+    plan,
+    model.gait,
+    model.survey.terrain,
+    edit rng,
+    (arrival, edit moved, edit draws) => {
+      if plan.bundle > 1 {
+        @largest_multiplicity = max(@largest_multiplicity, moved.largest_multiplicity())
+      }
 
-    weighed = @move(origins, edit moving, leg, model)
-    arrivals = Totals {
-      weight: weighed.weight,
-      exponent: moving.exponent + weighed.exponent,
-      guesses: F64(guesses) * launched_per_guess,
-    }
+      weighed = @weigh(arrival.origins, edit moved, leg, model)
+      arrivals = Totals {
+        weight: weighed.weight,
+        exponent: moved.exponent + weighed.exponent,
+        guesses: F64(arrival.guesses) * launched_per_guess,
+      }
 
-    @branch(edit moving, arrivals, average.add(arrivals))
-  })
+      @branch(edit moved, arrivals, average.add(arrivals), edit draws)
+    },
+  )
 
   average.report()
 }
 
-// Moves a batch, and leaves the weights that it arrives with in `scores`.
-fn Cascade.move(
+// Leaves the weights that a batch arrives with in `scores`.
+fn Cascade.weigh(
   edit self,
   origins: [Place],
-  edit moving: Batch,
+  edit moved: Batch,
   leg: Leg,
   model: Model,
 ) -> fate.Weighed {
   size = origins.size
-  edit places = moving.places[..size]
-  edit trails = moving.trails[..size]
-  edit weights = moving.weights[..size]
-  edit stuck = @picked[..size]
-  ground = model.survey.terrain
-  stuck_count = model.gait.wander(ground, origins, edit places, edit trails, edit stuck, edit @rng)
-  for at in stuck[..stuck_count] { weights[at] = 0.0 }
-  model.judge(leg, origins, places, edit weights, edit @scores[..size])
-  fate.weigh(edit @scores[..size], moving.multiplicities[..size], weights)
+  model.judge(leg, origins, moved.places[..size], edit moved.weights[..size], edit @scores[..size])
+  fate.weigh(edit @scores[..size], moved.multiplicities[..size], moved.weights[..size])
 }
 
 // Lets a batch that has just moved multiply or die, given the totals that now include it.
-fn Cascade.branch(edit self, edit arrived: Batch, arrivals: Totals, totals: Totals) {
+fn Cascade.branch(edit self, edit arrived: Batch, arrivals: Totals, totals: Totals, edit rng: Rng) {
   if arrivals.weight == 0.0 { return arrived.multiplicities.fill(0) }
   if (totals.magnitude() - @exponent).abs() > max_drift { @exponent = totals.magnitude() }
   arrived.exponent = @exponent
@@ -193,7 +200,7 @@ fn Cascade.branch(edit self, edit arrived: Batch, arrivals: Totals, totals: Tota
     arrivals.weight,
     totals.average(arrivals.exponent),
     F32(totals.average(@exponent)),
-    u32.wrap(@rng.next()),
+    u32.wrap(rng.next()),
     edit arrived.multiplicities[..arrived.size],
     edit arrived.weights[..arrived.size],
   )

@@ -6,21 +6,28 @@ part proofs/swarm
 import random { Rng }
 import ./batch { Batch, Walker }
 import ./brood { Brood }
-import ./terrain { Place }
+import ./gait { Gait }
+import ./pool { Pool }
+import ./terrain { Place, Terrain }
 
 pub type Multiplicity = Int where it >= 1
 
 // `guesses` is the sum of the multiplicities. A batch is `spare` once its offspring have left it.
 pub type Swarm {
-  pub batches: List<Box<Batch>>,
+  pub readonly batches: List<Box<Batch>>,
   pub readonly guesses: Size,
   spare: List<Box<Batch>> = [],
   brood: Brood = Brood(),
-  packed: [u32; batch.room] = [0; batch.room],
-  origins: [Place; batch.capacity] = [Place { x: 0, y: 0 }; batch.capacity],
+  stage: Stage = Stage {},
 }
+  claim @guesses == guess_count(@batches)
 
 pub fn Swarm.new(start: Place, anchor: u32, guesses: u32) -> Swarm {
+  claim result.guesses == guesses
+  claim every walker: Walker {
+    if carries(result.batches, walker) { walker.place == start and walker.anchor == anchor }
+  }
+
   var first = Box.of(Batch { size: 1 })
   first.places[0] = start
   first.multiplicities[0] = guesses
@@ -37,7 +44,7 @@ pub data Plan { bundle: u32, moves: Size }
 pub fn Swarm.make_room(edit self, max_moves: Int, edit rng: Rng) -> Plan {
   require max_moves >= 1
   claim guess_count(@batches) == guess_count(old @batches) and @guesses == old @guesses
-  claim if @guesses == guess_count(@batches) { result.moves <= max_moves and @can_follow(result) }
+  claim result.moves <= max_moves and @can_follow(result)
   claim every walker: Walker {
     if carries(@batches, walker) { carries(old @batches, walker) }
   }
@@ -56,6 +63,7 @@ pub fn Swarm.make_room(edit self, max_moves: Int, edit rng: Rng) -> Plan {
   }
 
   if moves > max_moves {
+    prove @guesses <= max_moves * bundle
     fold_small(edit @batches, bundle, moves - max_moves, edit rng)
   }
 
@@ -98,6 +106,7 @@ spec fn guesses_at(batches: [Box<Batch>], seat: Seat) -> Int {
 // than the bundles, and so they fit.
 fn fold_small(edit batches: [Box<Batch>], bundle: u32, folds: Int, edit rng: Rng) {
   proved require bundle >= 1, folds >= 1
+  proved require guess_count(batches) <= (move_count(batches, bundle) - folds) * bundle
   claim guess_count(batches) == guess_count(old batches) and has_same_routes(batches, old batches)
   claim move_count(batches, bundle) == move_count(old batches, bundle) - folds
 
@@ -154,7 +163,9 @@ fn fold_small(edit batches: [Box<Batch>], bundle: u32, folds: Int, edit rng: Rng
     }
   }
 
-  panic("there are enough small particles")
+  proof few_are_small(batches, bundle, waiting)
+  prove (move_count(old batches, bundle) - folds) * bundle
+    <= (move_count(batches, bundle) - 1) * bundle
 }
 
 // Makes one particle carry the guesses and the weight of two, and returns which. It's fair because
@@ -212,48 +223,197 @@ inline fn reseat(edit batches: [Box<Batch>], seat: Seat, guesses: u32, weight: F
   batches[seat.batch].weights[seat.at] = weight
 }
 
-// Splits the particles into bundles, and has `move` take each batch of those from its origins to
-// new places and decide their fates. The batches then all have the same unit of weight.
-pub inline fn Swarm.advance(edit self, plan: Plan, move: fn([Place], edit Batch)) {
-  var next = @empty_batch()
-  @guesses = 0
-  for parents in take @batches.take() {
+// Whether a particle is one permitted move on from a living particle of these batches.
+pub spec fn follows(batches: [Box<Batch>], gait: Gait, ground: Terrain, walker: Walker) -> Bool {
+  opaque
+  any parent: Walker {
+    carries(batches, parent) and is_child(gait, ground, parent, walker)
+  }
+}
+
+pub spec fn is_child(gait: Gait, ground: Terrain, parent: Walker, child: Walker) -> Bool {
+  child.anchor == parent.anchor
+    and child.earlier == parent.earlier
+    and (not ground.is_ground(parent.place.x, parent.place.y)
+      or gait.is_step(ground, parent.place, parent.trail, child.place, child.trail))
+}
+
+pub spec fn particle_count(batches: [Box<Batch>]) -> Int { batches.sum(each => each.size) }
+
+// What's known of a batch that has just moved. `guesses` is the sum of its multiplicities.
+pub data Arrival { origins: [Place], guesses: Size }
+
+// Splits the particles into bundles, moves those a batch at a time, and has `decide` give each its
+// weight and its offspring. A particle that's stuck comes to it with no weight, and dies. The
+// batches then all have the same unit of weight.
+//
+// Returns how many guesses came to `decide`.
+pub inline fn Swarm.advance(
+  edit self,
+  plan: Plan,
+  gait: Gait,
+  ground: Terrain,
+  edit rng: Rng,
+  decide: fn(Arrival, edit Batch, edit Rng),
+) -> Size {
+  proved require @can_follow(plan), gait.suits(ground)
+  claim result == old @guesses
+  claim particle_count(@batches) == plan.moves
+  claim every walker: Walker {
+    if carries(@batches, walker) { follows(old @batches, gait, ground, walker) }
+  }
+
+  var next = empty_batch(edit @spare)
+  var moved = List<Box<Batch>>()
+  var sent: Size = 0
+  var survivors: Size = 0
+  spec all = @batches
+  for index, parents in take @batches.take() {
+    invariant sent + next.guess_count() == guess_count(all[..index])
+    invariant particle_count(moved) + next.size == move_count(all[..index], plan.bundle)
+    invariant survivors == guess_count(moved), plan.bundle > 1 or next.guess_count() == next.size
+    invariant are_bundles_of(all, next, @stage.packed) and all_follow(all, gait, ground, moved)
+
     @brood.split(parents, plan.bundle, plan.moves)
     var done = 0
     while done < @brood.size {
-      if next.size == batch.capacity { @send(replace(edit next, @empty_batch()), move) }
+      invariant 0 <= done <= @brood.size
+      invariant sent + next.guess_count() == guess_count(all[..index]) + @brood.guesses_before(done)
+      invariant particle_count(moved) + next.size == move_count(all[..index], plan.bundle) + done
+      invariant survivors == guess_count(moved), plan.bundle > 1 or next.guess_count() == next.size
+      invariant are_bundles_of(all, next, @stage.packed) and all_follow(all, gait, ground, moved)
+
+      if next.size == batch.capacity {
+        sent += @stage.send(
+          edit next.value,
+          proof_only(all),
+          plan.bundle,
+          gait,
+          ground,
+          edit rng,
+          decide,
+        )
+        survivors += next.guesses()
+        moved.push(replace(edit next, empty_batch(edit @spare)))
+      }
+
       count = min(@brood.size - done, batch.capacity - next.size)
-      @brood.hatch(parents, done, count, edit next.value, edit @packed)
+      spec (before, origins) = (next.value, @stage.packed)
+      @brood.hatch(parents, done, count, edit next.value, edit @stage.packed)
+      prove every at in 0..next.size { carries(all, at_origin(next, @stage.packed, at)) } by {
+        if at < before.size {
+          prove at_origin(next, @stage.packed, at) == at_origin(before, origins, at)
+        } else {
+          parent = @brood.parent_of(done + at - before.size)
+          prove at_origin(next, @stage.packed, at) == parents.walker(parent)
+          is_carried(all, index, parent)
+        }
+      }
+
       done += count
     }
 
     @spare.push(parents)
   }
 
-  @send(next, move)
-  @unify_units()
+  sent += @stage.send(edit next.value, proof_only(all), plan.bundle, gait, ground, edit rng, decide)
+  survivors += next.guesses()
+  moved.push(next)
+  unify_units(edit moved)
+  @guesses = survivors
+  @batches = moved
+  sent
 }
 
-fn Swarm.empty_batch(edit self) -> Box<Batch> {
-  var empty = @spare.pop() else Box.of(Batch {})
+fn empty_batch(edit spare: List<Box<Batch>>) -> Box<Batch> {
+  claim result.size == 0
+
+  var empty = spare.pop() else Box.of(Batch {})
   empty.size = 0
   empty
 }
 
-inline fn Swarm.send(edit self, take leaving: Box<Batch>, move: fn([Place], edit Batch)) {
-  terrain.unpack(@packed[..leaving.size], edit @origins[..leaving.size])
-  move(@origins[..leaving.size], edit leaving.value)
-  @guesses += leaving.guesses()
-  @batches.push(leaving)
+// The scratch space of the batch that's about to move.
+type Stage {
+  packed: [u32; batch.room] = [0; batch.room],
+  origins: [Place; batch.capacity] = [Place { x: 0, y: 0 }; batch.capacity],
+  picked: [u32; batch.capacity] = [0; batch.capacity],
 }
 
-fn Swarm.unify_units(edit self) {
-  first = @batches[0].exponent
-  if @batches.all(each => each.exponent == first) { return }
-  living = @batches.filter_map(each => if each.guesses() > 0 { each.exponent } else { none })
+// Returns how many guesses the batch came with.
+inline fn Stage.send(
+  edit self,
+  edit leaving: Batch,
+  parents: ProofOnly<List<Box<Batch>>>,
+  bundle: u32,
+  gait: Gait,
+  ground: Terrain,
+  edit rng: Rng,
+  decide: fn(Arrival, edit Batch, edit Rng),
+) -> Size {
+  proved require gait.suits(ground), are_bundles_of(parents, leaving, @packed)
+  proved require bundle > 1 or leaving.guess_count() == leaving.size
+  claim result == (old leaving).guess_count() and leaving.size == old leaving.size
+  claim every at in 0..leaving.size {
+    if leaving.is_alive(at) { follows(parents, gait, ground, leaving.walker(at)) }
+  }
+
+  size = leaving.size
+  guesses: Size = if bundle > 1 { leaving.guesses() } else { size }
+  terrain.unpack(@packed[..size], edit @origins[..size])
+  count = gait.wander(
+    ground,
+    @origins[..size],
+    edit leaving.places[..size],
+    edit leaving.trails[..size],
+    edit @picked[..size],
+    edit rng,
+  )
+  for at in @picked[..count] { leaving.weights[at] = 0.0 }
+  decide(Arrival { origins: @origins[..size], guesses }, edit leaving, edit rng)
+  for done, at in @picked[..count] {
+    invariant every each in @picked[..done] {
+      each < batch.room and leaving.multiplicities[each] == 0
+    }
+
+    leaving.multiplicities[at] = 0
+  }
+
+  prove every at in 0..size {
+    if leaving.is_alive(at) { follows(parents, gait, ground, leaving.walker(at)) }
+  } by {
+    prove is_child(gait, ground, at_origin(old leaving, @packed, at), leaving.walker(at))
+    unfold follows(parents, gait, ground, leaving.walker(at))
+  }
+
+  guesses
+}
+
+fn unify_units(edit batches: [Box<Batch>]) {
+  claim has_same_routes(batches, old batches) and guess_count(batches) == guess_count(old batches)
+  claim particle_count(batches) == particle_count(old batches)
+
+  first = batches[0].exponent
+  if batches.all(each => each.exponent == first) { return }
+  living = batches.filter_map(each => if each.guesses() > 0 { each.exponent } else { none })
   exponent = living.max() else return
-  for edit each in @batches {
+  for edit each in batches {
     shift = replace(edit each.exponent, exponent) - exponent
     for edit weight in each.weights { weight = weight.ldexp(shift) }
+  }
+}
+
+// Copies each particle's trail to `earlier`, to leave room for more moves.
+pub fn Swarm.shift_trails(edit self) {
+  for edit each in @batches { each.earlier = each.trails }
+}
+
+// Adds the last `length` moves of each living particle to the pool.
+pub fn Swarm.record(edit self, edit routes: Pool, length: u8) {
+  for edit each in @batches {
+    count = each.pick_living(edit @stage.picked)
+    routes.extend(@stage.picked[..count], length, edit each.anchors, at => {
+      (u64(each.earlier[at]) << 32) | u64(each.trails[at])
+    })
   }
 }

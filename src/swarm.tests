@@ -1,3 +1,5 @@
+import ./plain
+
 type Guesses = Int where 0 <= it <= 40
 type Moves = Int where 1 <= it <= 200
 
@@ -8,7 +10,7 @@ fn scattered(multiplicities: [Guesses], per_batch: batch.Count = batch.capacity)
     at = column % per_batch
     if at == 0 { batches.push(Box.of(Batch {})) }
     edit last = batches[column / per_batch]
-    last.places[at] = Place { x: u16(column), y: 7 }
+    last.places[at] = Place { x: u16(column), y: 1 }
     last.multiplicities[at] = u32(guesses)
     last.weights[at] = 1.0
     last.trails[at] = u32(column + 1)
@@ -19,6 +21,21 @@ fn scattered(multiplicities: [Guesses], per_batch: batch.Count = batch.capacity)
 
   Swarm { batches, guesses: multiplicities.sum() }
 }
+
+// Advances the particles by a move that leaves them where they are.
+fn Swarm.rest(edit self, plan: Plan, decide: fn(Arrival, edit Batch)) -> Size {
+  var rng = random.new(1)
+  @advance(
+    plan,
+    resting,
+    field,
+    edit rng,
+    (arrival, edit moved, edit _rng) => decide(arrival, edit moved),
+  )
+}
+
+const field = plain.with_rocks(2400, 2, [])
+const resting = Gait(0, field)
 
 // Returns each living particle's column and multiplicity.
 fn Swarm.living(self) -> List<(u32, u32)> {
@@ -48,15 +65,17 @@ fn check_step(take swarm: Swarm, max_moves: Int, seed: Int) {
   var rng = random.new(seed)
   plan = swarm.make_room(max_moves, edit rng)
   parents = swarm.living()
-  swarm.advance(plan, (origins, edit moving) => {
-    for at, origin in origins {
+  sent = swarm.rest(plan, (arrival, edit moving) => {
+    expect arrival.guesses == moving.guesses()
+    for at, origin in arrival.origins {
       column = moving.anchors[at]
-      expect origin == Place { x: u16(column), y: 7 } and moving.weights[at] == 1.0
-      expect moving.trails[at] == column + 1 and moving.earlier[at] == column + 2
+      expect origin == Place { x: u16(column), y: 1 } and moving.weights[at] == 1.0
+      expect moving.trails[at] == (column + 1) << 8 and moving.earlier[at] == column + 2
     }
   })
 
   expect swarm.living() == plain_split(parents, plan.bundle) and swarm.living().size == plan.moves
+  expect sent == guesses
   expect swarm.guesses == guesses and swarm.living().sum(each => Int(each.1)) == guesses
   expect if parents.size < particles { plan.moves == max_moves } else { plan.moves <= max_moves }
   expect (plan.bundle == 1) == (guesses <= max_moves)
@@ -64,7 +83,7 @@ fn check_step(take swarm: Swarm, max_moves: Int, seed: Int) {
 
 test "a split shares out the guesses" {
   var swarm = scattered([8])
-  swarm.advance(Plan { bundle: 3, moves: 2 }, (_, edit _moving) => {})
+  _ = swarm.rest(Plan { bundle: 3, moves: 2 }, (_, edit _moving) => {})
   expect swarm.living() == [(0, 3), (0, 5)]
 }
 
@@ -111,11 +130,29 @@ test "a folded route's chance of going on is its share of the weight" {
 
 test "batches that arrive in different units end in that of the heaviest that's alive" {
   var swarm = scattered(List.filled(3 * batch.capacity / 32, 32)), exponents = [900, 10, 13].list()
-  swarm.advance(Plan { bundle: 1, moves: swarm.guesses }, (_, edit moving) => {
+  _ = swarm.rest(Plan { bundle: 1, moves: swarm.guesses }, (_, edit moving) => {
     moving.exponent = exponents.remove(0)
     if moving.exponent == 900 { moving.multiplicities.fill(0) }
   })
 
   expect swarm.batches[1..].map(each => (each.exponent, each.weights[0]))
     == [(13, 0.125), (13, 1.0)]
+}
+
+test "a particle that's stuck comes with no weight, and dies whatever is decided" {
+  // From a lone open cell, only one move in thousands is clear.
+  ground = Terrain(["#####".bytes, "###.#".bytes, "#####".bytes])
+  var swarm = scattered([0, 0, 0, 6]), rng = random.new(1)
+  _ = swarm.advance(
+    Plan { bundle: 2, moves: 3 },
+    Gait(900, ground),
+    ground,
+    edit rng,
+    (_, edit moved, edit _rng) => {
+      expect moved.size == 3 and moved.weights[..3] == [0.0; 3]
+      moved.multiplicities.fill(5)
+    },
+  )
+
+  expect swarm.guesses == 0
 }

@@ -91,10 +91,17 @@ pub inline fn Place.rough_squared_distance(self, other: Place) -> F32 {
 pub inline fn Place.cell(self, width: u16) -> u32 { u32(@y) * u32(width) + u32(@x) }
 
 // Vector code can only shuffle numbers, so it packs a place in one.
-pub inline fn Place.packed(self) -> u32 { u32(@x) | (u32(@y) << 16) }
+pub inline fn Place.packed(self) -> u32 {
+  claim unpacked(result) == self
+
+  u32(@x) | (u32(@y) << 16)
+}
+
+pub spec fn unpacked(bits: u32) -> Place { Place { x: u16(bits % 65_536), y: u16(bits / 65_536) } }
 
 pub simd fn unpack(packed: [u32], edit places: [Place]) {
   require places.size == packed.size
+  claim every at, bits in packed { places[at] == unpacked(bits) }
 
   simd512.enable()
   for at, bits in packed { places[at] = Place { x: u16.wrap(bits), y: u16(bits >> 16) } }
