@@ -3,6 +3,9 @@
 // A position takes one slot, and is kept as the move that led to it. A route's slots are grouped in
 // stretches, which each point to the one before, so the stretches form a tree and routes share
 // whatever past they have in common. A stretch counts its users, and is freed when the last goes.
+part proofs/pool
+
+import ./picker
 
 pub type SlotCount = Int where 1 <= it < 1 << 32
 
@@ -12,26 +15,94 @@ pub const root: u32 = 0
 pub const prefetch_distance = 32
 
 // `users` counts the routes that end here and the stretches that follow. It's 0 if this one is
-// free.
-pub data Stretch { trail: u64, parent: u32, users: u32 }
+// free. Only proofs keep its depth in the tree, and its number of slots.
+pub data Stretch {
+  trail: u64,
+  parent: u32,
+  users: u32,
+  depth: ProofOnly<Size> = proof_only(0),
+  length: ProofOnly<u8> = proof_only(1),
+}
 
 // Routes grow together, so `lengths` has the slots in a stretch at each depth of the tree. `ends`
-// has the last stretch of each surviving route. A vacant stretch is reused before a new one is
-// made.
+// has the last stretch of each surviving route, and `next_ends` has those that are being added to
+// them. A vacant stretch is reused before a new one is made.
 pub type Pool {
   pub readonly limit: SlotCount,
   pub readonly peak: Size = 1,  // This is the most slots that were ever in use at once.
   pub readonly lengths: List<u8> = [1],
   pub readonly stretches: List<Stretch> = [Stretch { trail: 0, parent: root, users: 1 }],
+  pub readonly ends: List<u32> = [root],
+  pub readonly next_ends: List<u32> = [],
   used: Size = 1,
   vacant: List<u32> = [],
-  ends: List<u32> = [root],
-  next_ends: List<u32> = [],
 }
   claim @used <= @peak <= @limit
+  claim @used == slots_held(@stretches)
+  claim are_counted(@stretches, @ends, @next_ends) and are_vacant(@stretches, @vacant)
+  claim is_tree(@stretches, @lengths)
+  claim are_at(@stretches, @ends, @lengths.size - 1)
+    and are_at(@stretches, @next_ends, @lengths.size)
+
+spec fn slots_held(stretches: [Stretch]) -> Int {
+  stretches.sum(each => if each.users > 0 { Int(each.length) } else { 0 })
+}
+
+spec fn times(listed: [u32], index: Int) -> Int { listed.count(each => each == index) }
+
+spec fn followers(stretches: [Stretch], index: Int) -> Int {
+  stretches.count(each => each.users > 0 and each.depth > 0 and each.parent == index)
+}
+
+// Whether each stretch's users are the stretches that follow it, and its places in these lists.
+spec fn are_counted(stretches: [Stretch], ends: [u32], more: [u32]) -> Bool {
+  every index, each in stretches {
+    each.users == followers(stretches, index) + times(ends, index) + times(more, index)
+  }
+}
+
+// Whether a list has each free stretch once, and no other.
+spec fn are_vacant(stretches: [Stretch], listed: [u32]) -> Bool {
+  (every index in listed { index < stretches.size })
+    and every index, each in stretches { times(listed, index) == Int(each.users == 0) }
+}
+
+spec fn is_tree(stretches: [Stretch], lengths: [u8]) -> Bool {
+  lengths.size > 0 and every each in stretches {
+    each.users == 0
+      or (each.depth <= lengths.size
+        and (each.depth == lengths.size or each.length == lengths[each.depth])
+        and (each.depth == 0
+          or (each.parent < stretches.size and stretches[each.parent].depth == each.depth - 1)))
+  }
+}
+
+spec fn are_at(stretches: [Stretch], listed: [u32], depth: Int) -> Bool {
+  every index in listed { index < stretches.size and stretches[index].depth == depth }
+}
+
+// Whether the stretches that are being added all have this length.
+pub spec fn Pool.grows_by(self, length: u8) -> Bool {
+  every each in @stretches {
+    each.users == 0 or each.depth < @lengths.size or each.length == length
+  }
+}
+
+// Whether no stretch is being added.
+pub spec fn Pool.is_at_rest(self) -> Bool {
+  @next_ends.is_empty()
+    and every each in @stretches { each.users == 0 or each.depth < @lengths.size }
+}
 
 // Returns a pool with one route, which has only the start.
-pub fn Pool.new(limit: SlotCount) -> Pool { Pool { limit } }
+pub fn Pool.new(limit: SlotCount) -> Pool {
+  claim result.limit == limit
+    and result.is_at_rest()
+    and result.lengths == [1]
+    and result.ends == [root]
+
+  Pool { limit }
+}
 
 pub fn Pool.free_slots(self) -> Int { @limit - @used }
 
@@ -51,75 +122,188 @@ pub inline fn Pool.extend(
   edit anchors: [u32],
   trail_of: fn(u32) -> u64,
 ) {
-  first = @take_stretches(survivors.size, length)
-  ends = @next_ends[first..first + survivors.size]
+  proved require @grows_by(length), picker.is_rising(survivors)
+  proved require every survivor in survivors {
+    survivor < anchors.size and @ends.has(anchors[survivor])
+  }
+
+  claim @free_slots() == (old self).free_slots() - survivors.size * length and @grows_by(length)
+
+  @set_aside(survivors.size * length)
+  make_vacant(edit @stretches, edit @vacant, survivors.size)
+  fresh = @vacant.last_items(survivors.size)
+  spec (before, spare) = (@stretches, @vacant[..@vacant.size - survivors.size])
+  prove @vacant == spare + fresh
   for at, survivor in survivors {
-    if at + prefetch_distance < ends.size {
-      @stretches.prefetch(ends[at + prefetch_distance])
+    invariant @stretches.size == before.size and is_tree(@stretches, @lengths)
+    invariant slots_held(@stretches) == @used + at * length
+    invariant are_counted(@stretches, @ends, @next_ends + fresh[..at])
+      and are_vacant(@stretches, spare + fresh[at..])
+    invariant are_at(@stretches, @ends, @lengths.size - 1)
+      and are_at(@stretches, @next_ends + fresh[..at], @lengths.size)
+    invariant every each in @stretches {
+      each.users == 0 or each.depth < @lengths.size or each.length == length
+    }
+
+    invariant every later in at..survivors.size {
+      anchors[survivors[later]] == (old anchors)[survivors[later]]
+    }
+
+    if at + prefetch_distance < fresh.size {
+      @stretches.prefetch(fresh[at + prefetch_distance])
       @stretches.prefetch(anchors[survivors[at + prefetch_distance]])
     }
 
-    parent = replace(edit anchors[survivor], ends[at])
+    parent = replace(edit anchors[survivor], fresh[at])
+    added = Stretch {
+      trail: trail_of(survivor),
+      parent,
+      users: 1,
+      depth: proof_only(@lengths.size),
+      length: proof_only(length),
+    }
+
+    spec was = @stretches
     @stretches[parent].users += 1
-    @stretches[ends[at]] = Stretch { trail: trail_of(survivor), parent, users: 1 }
+    @stretches[fresh[at]] = added
+    prove every index in 0..was.size {
+      times(spare + fresh[at..], index)
+        == times(spare + fresh[at + 1..], index) + Int(index == fresh[at])
+    }
+
+    prove @next_ends + fresh[..at + 1] == @next_ends + fresh[..at] + [fresh[at]]
+    proof stretch_is_added(
+      was,
+      @stretches,
+      @lengths,
+      @ends,
+      @next_ends + fresh[..at],
+      spare + fresh[at..],
+      spare + fresh[at + 1..],
+      fresh[at],
+      added,
+    )
   }
+
+  @used += survivors.size * length
+  @next_ends.extend(fresh)
+  @vacant.truncate(@vacant.size - survivors.size)
 }
 
-// Moves vacant stretches to `next_ends`, and returns where they start.
-fn Pool.take_stretches(edit self, count: Size, length: u8) -> Size {
-  @set_aside(count * length)
-  @used += count * length
-  while @vacant.size < count {
-    @vacant.push(u32(@stretches.size))
-    @stretches.push(Stretch { trail: 0, parent: root, users: 0 })
-  }
+// Makes new stretches until this many are vacant.
+fn make_vacant(edit stretches: List<Stretch>, edit vacant: List<u32>, count: Size) {
+  proved require are_vacant(stretches, vacant)
+  claim vacant.size >= count
+    and are_vacant(stretches, vacant)
+    and has_grown(stretches, old stretches)
 
-  @next_ends.extend(@vacant.last_items(count))
-  @vacant.truncate(@vacant.size - count)
-  @next_ends.size - count
+  while vacant.size < count {
+    invariant are_vacant(stretches, vacant) and has_grown(stretches, old stretches)
+
+    prove times(vacant, stretches.size) == 0
+    vacant.push(u32(stretches.size))
+    stretches.push(Stretch { trail: 0, parent: root, users: 0 })
+  }
 }
 
 // Ends every route that hasn't been extended, by this length, since the last call.
 pub fn Pool.end_the_rest(edit self, length: u8) {
-  @release_ends()
+  proved require @grows_by(length)
+  claim @is_at_rest() and @ends == old @next_ends and @lengths == old @lengths + [length]
+
+  @used -= release(edit @stretches, edit @vacant, edit @ends, @lengths, proof_only(@next_ends))
+  swap(edit @ends, edit @next_ends)
   @lengths.push(length)
 }
 
 // Ends every route but the one with this anchor.
 pub fn Pool.keep_only(edit self, anchor: u32) {
+  proved require @is_at_rest(), @ends.has(anchor)
+  claim @is_at_rest() and @ends == [anchor]
+
   @stretches[anchor].users += 1
-  @next_ends.push(anchor)
-  @release_ends()
+  prove times(@ends, anchor) > 0
+  prove every index in 0..@stretches.size {
+    followers(@stretches, index) == followers(old @stretches, index)
+  }
+
+  @used -= release(edit @stretches, edit @vacant, edit @ends, @lengths, proof_only([anchor]))
+  @ends.push(anchor)
 }
 
-// Replaces the ends with the next ones, and frees the positions that no surviving route uses.
+// Ends the routes in `ends`, frees the positions that no `kept` route uses, and returns how many.
 //
 // It takes all the routes back by one stretch at a time. Following each to its end would be
 // simpler, but then every read would have to wait for the one before, and most miss the cache.
-fn Pool.release_ends(edit self) {
-  for length in reverse @lengths {
-    freed = drop_users(edit @stretches, edit @ends)
+fn release(
+  edit stretches: [Stretch],
+  edit vacant: List<u32>,
+  edit ends: List<u32>,
+  lengths: [u8],
+  kept: ProofOnly<List<u32>>,
+) -> Size {
+  proved require are_counted(stretches, ends, kept), are_vacant(stretches, vacant)
+  proved require is_tree(stretches, lengths), are_at(stretches, ends, lengths.size - 1)
+  claim ends.is_empty() and are_counted(stretches, [], kept) and are_vacant(stretches, vacant)
+  claim has_thinned(stretches, old stretches)
+    and result == slots_held(old stretches) - slots_held(stretches)
+
+  var slots: Size = 0
+  for depth, length in reverse lengths {
+    invariant has_thinned(stretches, old stretches) and are_vacant(stretches, vacant)
+    invariant slots == slots_held(old stretches) - slots_held(stretches)
+    invariant if depth > 0 {
+      are_counted(stretches, ends, kept) and are_at(stretches, ends, depth - 1)
+    } else {
+      are_counted(stretches, [], kept)
+    }
+
+    spec (before, listed) = (stretches[..], ends)
+    prove every index in ends { stretches[index].users > 0 } by { prove times(ends, index) > 0 }
+    freed = drop_users(edit stretches, edit ends)
     if freed == 0 { break }
-    @ends.truncate(freed)
-    @vacant.extend(@ends)
-    @used -= freed * length
-    for edit index in @ends { index = @stretches[index].parent }
+    ends.truncate(freed)
+    vacant.extend(ends)
+    slots += freed * length
+    spec gone = ends
+    prove every index in gone {
+      before[index].length == length and before[index].depth == depth
+    }
+
+    proof sum_bounds(gone, index => length_at(before, index), length, length)
+    for edit index in ends { index = stretches[index].parent }
+    prove every index in 0..stretches.size {
+      links(before, gone, index) == if depth > 0 { times(ends, index) } else { 0 }
+    } by {
+      links_are_parents(before, gone, ends, depth, index)
+    }
   }
 
-  @ends.clear()
-  swap(edit @ends, edit @next_ends)
+  ends.clear()
+  slots
 }
 
 // Takes a user from each stretch that's listed. Leaves those that have none left at the front of
 // the list, and returns how many there are.
 fn drop_users(edit stretches: [Stretch], edit listed: [u32]) -> Size {
+  claim result <= listed.size
+    and has_dropped(stretches, old stretches, old listed, listed[..result])
+
   var freed: Size = 0
   for at in 0..listed.size {
+    invariant freed <= at
+      and every later in at..listed.size { listed[later] == (old listed)[later] }
+    invariant has_dropped(stretches, old stretches, (old listed)[..at], listed[..freed])
+
     if at + prefetch_distance < listed.size { stretches.prefetch(listed[at + prefetch_distance]) }
+    spec (was, gone) = (stretches[..], listed[..freed])
     index = listed[at]
     stretches[index].users -= 1
     listed[freed] = index
     freed += Int(stretches[index].users == 0)
+    prove listed[..freed] == if stretches[index].users == 0 { gone + [index] } else { gone }
+    prove (old listed)[..at + 1] == (old listed)[..at] + [index]
+    proof user_is_dropped(old stretches, was, stretches, (old listed)[..at], gone, index)
   }
 
   freed
