@@ -74,16 +74,16 @@ pub simd fn Batch.largest_multiplicity(self) -> u32 {
   largest
 }
 
-// Lists the living particles whose multiplicity is below a limit, and returns how many there are.
-pub simd fn Batch.pick_living(self, edit picked: [u32], below: u32 = u32.max_value()) -> Size {
+// Lists the living particles whose multiplicity is at most a limit, and returns how many there are.
+pub simd fn Batch.pick_living(self, edit picked: [u32], most: u32 = u32.max_value()) -> Size {
   claim result <= @size and result <= picked.size
   claim picker.is_listing(
     picked[..result],
     0,
     @size,
-    at => 0 < (@multiplicities.get(at) else 0) < below,
+    at => 0 < (@multiplicities.get(at) else 0) <= most,
   )
 
   simd512.enable()
-  picker.pick(@size, edit picked, at => (0 < @multiplicities[at]) & (@multiplicities[at] < below))
+  picker.pick(@size, edit picked, at => (0 < @multiplicities[at]) & (@multiplicities[at] <= most))
 }

@@ -109,7 +109,6 @@ fn Cascade.run_stretch(
   }
 
   particles.record(edit @pool, length)
-  @pool.end_the_rest(length)
   step
 }
 

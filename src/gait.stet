@@ -57,6 +57,9 @@ pub fn Gait.new(speed: Speed, ground: Terrain) -> Gait {
 // A *trail* is a u32 that has a route's last few moves, with the latest in its low bits.
 pub fn Gait.moves_per_trail(self) -> Int { 32 / @bits_per_move() }
 
+// The pool keeps two trails as one. The later has to be full, unless the earlier isn't needed.
+pub inline fn joined(earlier: u32, trail: u32) -> u64 { (u64(earlier) << 32) | u64(trail) }
+
 pub fn Gait.bits_per_move(self) -> Int {
   match self {
     :dealt(_) => 8

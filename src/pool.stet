@@ -37,7 +37,7 @@ pub type Pool {
   used: Size = 1,
   vacant: List<u32> = [],
 }
-  claim @used <= @peak <= @limit
+  claim @used <= @peak <= @limit and @stretches.size <= 1 << 32
   claim @used == slots_held(@stretches)
   claim are_counted(@stretches, @ends, @next_ends) and are_vacant(@stretches, @vacant)
   claim is_tree(@stretches, @lengths)
@@ -94,12 +94,64 @@ pub spec fn Pool.is_at_rest(self) -> Bool {
     and every each in @stretches { each.users == 0 or each.depth < @lengths.size }
 }
 
+// What a stretch adds to a route.
+pub spec data Run { trail: u64, length: u8 }
+
+// Returns what's read by following the parents from an anchor, in order from the start.
+pub spec fn route_to(stretches: [Stretch], anchor: u32) -> List<Run> {
+  opaque
+  if anchor < stretches.size { path(stretches, anchor, stretches[anchor].depth) } else { [] }
+}
+
+spec fn path(stretches: [Stretch], index: u32, depth: Int) -> List<Run> {
+  decreases depth
+
+  if depth <= 0 or index >= stretches.size { return [] }
+  last = stretches[index]
+  path(stretches, last.parent, depth - 1) + [Run { trail: last.trail, length: last.length }]
+}
+
+// Returns the stretch that's this many before another.
+spec fn ancestor(stretches: [Stretch], index: u32, back: Int) -> u32 {
+  decreases back
+
+  if back <= 0 { return index }
+  child = ancestor(stretches, index, back - 1)
+  if child < stretches.size { stretches[child].parent } else { child }
+}
+
+// Whether the route that ends at an anchor goes through a stretch.
+pub spec fn Pool.passes(self, anchor: u32, index: u32) -> Bool {
+  anchor < @stretches.size and any back in 0..=Int(@stretches[anchor].depth) {
+    ancestor(@stretches, anchor, back) == index
+  }
+}
+
+// A stretch is freed once no surviving route uses it, and never before.
+pub proof fn holds_just_what_routes_use(routes: Pool, index: u32) {
+  require index < routes.stretches.size
+  claim (routes.stretches[index].users > 0)
+    == any end in routes.ends + routes.next_ends { routes.passes(end, index) }
+
+  if routes.stretches[index].users > 0 { held_is_used(routes, index) }
+  prove every end in routes.ends + routes.next_ends {
+    every back in 0..=Int(routes.stretches[end].depth) {
+      ancestor(routes.stretches, end, back) != index or routes.stretches[index].users > 0
+    }
+  } by {
+    end_is_held(routes, end)
+    ancestor_is_held(routes, end, back)
+  }
+}
+
 // Returns a pool with one route, which has only the start.
 pub fn Pool.new(limit: SlotCount) -> Pool {
   claim result.limit == limit
     and result.is_at_rest()
     and result.lengths == [1]
     and result.ends == [root]
+
+  claim route_to(result.stretches, root) == []
 
   Pool { limit }
 }
@@ -109,6 +161,7 @@ pub fn Pool.free_slots(self) -> Int { @limit - @used }
 // Particles carry their latest positions until the next `extend`, and those need slots too.
 pub fn Pool.set_aside(edit self, slots: Size) {
   require slots <= @free_slots()
+  proved require slots <= @free_slots()
 
   @peak = max(@peak, @used + slots)
 }
@@ -123,30 +176,43 @@ pub inline fn Pool.extend(
   trail_of: fn(u32) -> u64,
 ) {
   proved require @grows_by(length), picker.is_rising(survivors)
+  proved require survivors.size * length <= @free_slots()
   proved require every survivor in survivors {
     survivor < anchors.size and @ends.has(anchors[survivor])
   }
 
   claim @free_slots() == (old self).free_slots() - survivors.size * length and @grows_by(length)
+  claim @next_ends == old @next_ends + survivors.map(survivor => anchors.get(survivor) else root)
+  claim every survivor in survivors {
+    route_to(@stretches, anchors[survivor])
+      == route_to(old @stretches, (old anchors)[survivor])
+        + [Run { trail: trail_of(survivor), length }]
+  }
+
+  claim every end in old @ends + old @next_ends {
+    route_to(@stretches, end) == route_to(old @stretches, end)
+  }
 
   @set_aside(survivors.size * length)
   make_vacant(edit @stretches, edit @vacant, survivors.size)
   fresh = @vacant.last_items(survivors.size)
-  spec (before, spare) = (@stretches, @vacant[..@vacant.size - survivors.size])
+  spec spare = @vacant[..@vacant.size - survivors.size]
   prove @vacant == spare + fresh
   for at, survivor in survivors {
-    invariant @stretches.size == before.size and is_tree(@stretches, @lengths)
-    invariant slots_held(@stretches) == @used + at * length
-    invariant are_counted(@stretches, @ends, @next_ends + fresh[..at])
-      and are_vacant(@stretches, spare + fresh[at..])
-    invariant are_at(@stretches, @ends, @lengths.size - 1)
-      and are_at(@stretches, @next_ends + fresh[..at], @lengths.size)
-    invariant every each in @stretches {
-      each.users == 0 or each.depth < @lengths.size or each.length == length
-    }
-
+    invariant is_growing(old self, @stretches, fresh[..at], spare + fresh[at..], length)
     invariant every later in at..survivors.size {
       anchors[survivors[later]] == (old anchors)[survivors[later]]
+    }
+
+    invariant every done in 0..at {
+      anchors[survivors[done]] == fresh[done]
+        and is_added(
+          @stretches,
+          fresh[done],
+          (old anchors)[survivors[done]],
+          trail_of(survivors[done]),
+          length,
+        )
     }
 
     if at + prefetch_distance < fresh.size {
@@ -166,25 +232,19 @@ pub inline fn Pool.extend(
     spec was = @stretches
     @stretches[parent].users += 1
     @stretches[fresh[at]] = added
-    prove every index in 0..was.size {
-      times(spare + fresh[at..], index)
-        == times(spare + fresh[at + 1..], index) + Int(index == fresh[at])
-    }
-
-    prove @next_ends + fresh[..at + 1] == @next_ends + fresh[..at] + [fresh[at]]
-    proof stretch_is_added(
-      was,
-      @stretches,
-      @lengths,
-      @ends,
-      @next_ends + fresh[..at],
-      spare + fresh[at..],
-      spare + fresh[at + 1..],
-      fresh[at],
-      added,
-    )
+    proof stretch_is_added(old self, was, @stretches, spare, fresh, at, added)
   }
 
+  prove every done, survivor in survivors {
+    route_to(@stretches, anchors[survivor])
+      == route_to(old @stretches, (old anchors)[survivor])
+        + [Run { trail: trail_of(survivor), length }]
+  } by {
+    prove (@next_ends + fresh)[@next_ends.size + done] == fresh[done]
+    route_grows(old self, @stretches, fresh[done])
+  }
+
+  proof routes_stay(old self, @stretches)
   @used += survivors.size * length
   @next_ends.extend(fresh)
   @vacant.truncate(@vacant.size - survivors.size)
@@ -193,11 +253,13 @@ pub inline fn Pool.extend(
 // Makes new stretches until this many are vacant.
 fn make_vacant(edit stretches: List<Stretch>, edit vacant: List<u32>, count: Size) {
   proved require are_vacant(stretches, vacant)
+  claim stretches.size <= max(old stretches.size, 1 << 32)
   claim vacant.size >= count
     and are_vacant(stretches, vacant)
     and has_grown(stretches, old stretches)
 
   while vacant.size < count {
+    invariant stretches.size <= max(old stretches.size, 1 << 32)
     invariant are_vacant(stretches, vacant) and has_grown(stretches, old stretches)
 
     prove times(vacant, stretches.size) == 0
@@ -210,8 +272,10 @@ fn make_vacant(edit stretches: List<Stretch>, edit vacant: List<u32>, count: Siz
 pub fn Pool.end_the_rest(edit self, length: u8) {
   proved require @grows_by(length)
   claim @is_at_rest() and @ends == old @next_ends and @lengths == old @lengths + [length]
+  claim every end in @ends { route_to(@stretches, end) == route_to(old @stretches, end) }
 
   @used -= release(edit @stretches, edit @vacant, edit @ends, @lengths, proof_only(@next_ends))
+  proof routes_stay(old self, @stretches)
   swap(edit @ends, edit @next_ends)
   @lengths.push(length)
 }
@@ -220,6 +284,8 @@ pub fn Pool.end_the_rest(edit self, length: u8) {
 pub fn Pool.keep_only(edit self, anchor: u32) {
   proved require @is_at_rest(), @ends.has(anchor)
   claim @is_at_rest() and @ends == [anchor]
+  claim route_to(@stretches, anchor) == route_to(old @stretches, anchor)
+  claim @free_slots() >= @limit - @lengths.sum()
 
   @stretches[anchor].users += 1
   prove times(@ends, anchor) > 0
@@ -229,6 +295,8 @@ pub fn Pool.keep_only(edit self, anchor: u32) {
 
   @used -= release(edit @stretches, edit @vacant, edit @ends, @lengths, proof_only([anchor]))
   @ends.push(anchor)
+  proof routes_stay(old self, @stretches)
+  proof one_route_is_thin(self, @lengths.size)
 }
 
 // Ends the routes in `ends`, frees the positions that no `kept` route uses, and returns how many.

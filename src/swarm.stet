@@ -7,7 +7,7 @@ import random { Rng }
 import ./batch { Batch, Walker }
 import ./brood { Brood }
 import ./gait { Gait }
-import ./pool { Pool }
+import ./pool { Pool, Run, Stretch }
 import ./terrain { Place, Terrain }
 
 pub type Multiplicity = Int where it >= 1
@@ -129,7 +129,7 @@ fn fold_small(edit batches: [Box<Batch>], bundle: u32, folds: Int, edit rng: Rng
 
     index = (start + turn) % batches.size
     prove turn_of(index, start, batches.size) == turn
-    count = batches[index].pick_living(edit small, below: bundle)
+    count = batches[index].pick_living(edit small, most: bundle - 1)
     for done, at in small[..count] {
       invariant guess_count(batches) == guess_count(old batches)
         and has_same_routes(batches, old batches)
@@ -405,15 +405,167 @@ fn unify_units(edit batches: [Box<Batch>]) {
 
 // Copies each particle's trail to `earlier`, to leave room for more moves.
 pub fn Swarm.shift_trails(edit self) {
+  claim @guesses == old @guesses and particle_count(@batches) == particle_count(old @batches)
+  claim every walker: Walker {
+    if carries(@batches, walker) {
+      any was: Walker {
+        carries(old @batches, was) and walker == Walker { ..was, earlier: was.trail }
+      }
+    }
+  } by {
+    prove every index, each in @batches {
+      every at in 0..each.size {
+        if each.is_alive(at) { carries(old @batches, (old @batches)[index].walker(at)) }
+      }
+    } by {
+      is_carried(old @batches, index, at)
+    }
+
+    unfold carries(@batches, walker)
+  }
+
   for edit each in @batches { each.earlier = each.trails }
 }
 
-// Adds the last `length` moves of each living particle to the pool.
+// Whether a particle's route in the pool is that of one of these living ones, and then its latest
+// moves.
+pub spec fn is_recorded(
+  stretches: [Stretch],
+  walker: Walker,
+  batches: [Box<Batch>],
+  before: [Stretch],
+  length: u8,
+) -> Bool {
+  opaque
+  any was: Walker {
+    carries(batches, was)
+      and walker.place == was.place
+      and pool.route_to(stretches, walker.anchor)
+        == pool.route_to(before, was.anchor)
+          + [Run { trail: gait.joined(was.earlier, was.trail), length }]
+  }
+}
+
+// Whether a living particle has this anchor.
+pub spec fn has_anchor(batches: [Box<Batch>], anchor: u32) -> Bool {
+  any index in 0..batches.size {
+    any at in 0..batches[index].size {
+      batches[index].is_alive(at) and batches[index].anchors[at] == anchor
+    }
+  }
+}
+
+// Adds the last `length` moves of each living particle to its route, and ends the other routes.
 pub fn Swarm.record(edit self, edit routes: Pool, length: u8) {
-  for edit each in @batches {
-    count = each.pick_living(edit @stage.picked)
-    routes.extend(@stage.picked[..count], length, edit each.anchors, at => {
-      (u64(each.earlier[at]) << 32) | u64(each.trails[at])
-    })
+  proved require routes.is_at_rest(), particle_count(@batches) * length <= routes.free_slots()
+  proved require every walker: Walker {
+    if carries(@batches, walker) { routes.ends.has(walker.anchor) }
+  }
+
+  claim @guesses == old @guesses
+    and routes.is_at_rest()
+    and routes.lengths == old routes.lengths + [length]
+  claim every end in routes.ends { has_anchor(@batches, end) }
+  claim every walker: Walker {
+    if carries(@batches, walker) {
+      routes.ends.has(walker.anchor)
+        and is_recorded(routes.stretches, walker, old @batches, old routes.stretches, length)
+    }
+  } by {
+    unfold carries(@batches, walker)
+  }
+
+  for index in 0..@batches.size {
+    invariant @batches.size == old @batches.size and guess_count(@batches) == @guesses
+    invariant every later in index..@batches.size {
+      identical(@batches[later], (old @batches)[later])
+    }
+
+    invariant routes.grows_by(length)
+      and routes.ends == old routes.ends
+      and routes.lengths == old routes.lengths
+    invariant routes.free_slots()
+      >= (old routes).free_slots() - particle_count((old @batches)[..index]) * length
+    invariant every end in routes.ends {
+      pool.route_to(routes.stretches, end) == pool.route_to(old routes.stretches, end)
+    }
+
+    invariant every end in routes.next_ends { has_anchor(@batches[..index], end) }
+    invariant every done in 0..index {
+      is_anchored(@batches[done], (old @batches)[done], routes, old routes.stretches, length)
+    }
+
+    prove every at in 0..@batches[index].size {
+      if @batches[index].is_alive(at) { routes.ends.has(@batches[index].anchors[at]) }
+    } by {
+      is_carried(old @batches, index, at)
+    }
+
+    prove particle_count((old @batches)[..index + 1]) <= particle_count(old @batches)
+    spec (before, listed) = (@batches, routes.next_ends)
+    record_batch(edit @batches[index].value, edit @stage.picked, edit routes, length)
+    prove identical(@batches[..index], before[..index])
+    prove every end in routes.next_ends { has_anchor(@batches[..index + 1], end) } by {
+      prove if listed.has(end) { has_anchor(@batches[..index], end) }
+      prove identical(@batches[..index + 1][index], @batches[index])
+    }
+  }
+
+  spec grown = routes
+  routes.end_the_rest(length)
+  prove every index, each in @batches {
+    every at in 0..each.size {
+      if each.is_alive(at) {
+        routes.ends.has(each.anchors[at])
+          and is_recorded(
+            routes.stretches,
+            each.walker(at),
+            old @batches,
+            old routes.stretches,
+            length,
+          )
+      }
+    }
+  } by {
+    prove is_anchored(each, (old @batches)[index], grown, old routes.stretches, length)
+    is_carried(old @batches, index, at)
+    unfold is_recorded(
+      routes.stretches,
+      each.walker(at),
+      old @batches,
+      old routes.stretches,
+      length,
+    )
+  }
+}
+
+fn record_batch(edit arrived: Batch, edit picked: [u32], edit routes: Pool, length: u8) {
+  proved require routes.grows_by(length), arrived.size * length <= routes.free_slots()
+  proved require every at in 0..arrived.size {
+    if arrived.is_alive(at) { routes.ends.has(arrived.anchors[at]) }
+  }
+
+  claim routes.grows_by(length)
+    and routes.free_slots() >= (old routes).free_slots() - arrived.size * length
+  claim is_anchored(arrived, old arrived, routes, old routes.stretches, length)
+  claim every end in routes.ends + old routes.next_ends {
+    pool.route_to(routes.stretches, end) == pool.route_to(old routes.stretches, end)
+  }
+
+  claim every end in old routes.next_ends { routes.next_ends.has(end) }
+  claim every end in routes.next_ends {
+    (old routes.next_ends).has(end)
+      or any at in 0..arrived.size { arrived.is_alive(at) and arrived.anchors[at] == end }
+  }
+
+  count = arrived.pick_living(edit picked)
+  routes.extend(
+    picked[..count],
+    length,
+    edit arrived.anchors,
+    at => gait.joined(arrived.earlier[at], arrived.trails[at]),
+  )
+  prove every turn in 0..count {
+    routes.next_ends[old routes.next_ends.size + turn] == arrived.anchors[picked[turn]]
   }
 }

@@ -156,3 +156,9 @@ test "a particle that's stuck comes with no weight, and dies whatever is decided
 
   expect swarm.guesses == 0
 }
+
+test "the largest multiplicity is recorded like any other" {
+  var swarm = Swarm(Place { x: 0, y: 0 }, pool.root, u32.max_value()), routes = Pool(2)
+  swarm.record(edit routes, 1)
+  expect routes.ends == [swarm.batches[0].anchors[0]] and routes.free_slots() == 0
+}

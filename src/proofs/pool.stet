@@ -89,7 +89,169 @@ proof fn links_are_parents(
   }
 }
 
-proof fn stretch_is_added(
+// Whether each stretch that was held still has the same contents.
+spec fn keeps_held(stretches: [Stretch], before: [Stretch]) -> Bool {
+  stretches.size >= before.size
+    and every index, each in before { each.users == 0 or is_alike(stretches[index], each) }
+}
+
+// Whether a stretch is held, and has these contents.
+spec fn is_added(stretches: [Stretch], index: u32, parent: u32, trail: u64, length: u8) -> Bool {
+  stretches.get(index) is some(added)
+    and added.users > 0
+    and added.parent == parent
+    and added.trail == trail
+    and added.length == length
+}
+
+proof fn end_is_held(routes: Pool, end: u32) {
+  require routes.ends.has(end) or routes.next_ends.has(end)
+  claim end < routes.stretches.size and routes.stretches[end].users > 0
+
+  prove times(routes.ends, end) > 0 or times(routes.next_ends, end) > 0
+}
+
+proof fn parent_is_held(routes: Pool, index: u32) {
+  require index < routes.stretches.size,
+    routes.stretches[index].users > 0,
+    routes.stretches[index].depth > 0
+
+  spec parent = routes.stretches[index].parent
+  claim parent < routes.stretches.size and routes.stretches[parent].users > 0
+  claim routes.stretches[parent].depth == routes.stretches[index].depth - 1
+
+  prove followers(routes.stretches, parent) > 0
+}
+
+proof fn path_stays(routes: Pool, stretches: [Stretch], index: u32) {
+  require keeps_held(stretches, routes.stretches),
+    index < routes.stretches.size,
+    routes.stretches[index].users > 0
+
+  spec depth = Int(routes.stretches[index].depth)
+
+  decreases depth
+
+  claim path(stretches, index, depth) == path(routes.stretches, index, depth)
+
+  if depth > 0 {
+    parent_is_held(routes, index)
+    path_stays(routes, stretches, routes.stretches[index].parent)
+  }
+}
+
+proof fn routes_stay(routes: Pool, stretches: [Stretch]) {
+  require keeps_held(stretches, routes.stretches)
+  claim every end in routes.ends + routes.next_ends {
+    route_to(stretches, end) == route_to(routes.stretches, end)
+  } by {
+    end_is_held(routes, end)
+    path_stays(routes, stretches, end)
+    unfold route_to(stretches, end)
+    unfold route_to(routes.stretches, end)
+  }
+}
+
+proof fn route_grows(routes: Pool, stretches: [Stretch], index: u32) {
+  require keeps_held(stretches, routes.stretches), index < stretches.size
+
+  spec added = stretches[index]
+
+  require routes.ends.has(added.parent), added.depth == routes.lengths.size
+
+  claim route_to(stretches, index)
+    == route_to(routes.stretches, added.parent) + [Run { trail: added.trail, length: added.length }]
+
+  end_is_held(routes, added.parent)
+  path_stays(routes, stretches, added.parent)
+  unfold route_to(stretches, index)
+  unfold route_to(routes.stretches, added.parent)
+}
+
+proof fn ancestor_is_held(routes: Pool, end: u32, back: Int) {
+  require end < routes.stretches.size,
+    routes.stretches[end].users > 0,
+    0 <= back <= routes.stretches[end].depth
+
+  spec index = ancestor(routes.stretches, end, back)
+
+  decreases back
+
+  claim index < routes.stretches.size and routes.stretches[index].users > 0
+  claim routes.stretches[index].depth == routes.stretches[end].depth - back
+
+  if back > 0 {
+    ancestor_is_held(routes, end, back - 1)
+    parent_is_held(routes, ancestor(routes.stretches, end, back - 1))
+  }
+}
+
+// Following a held stretch's followers leads to the end of a route.
+proof fn held_is_used(routes: Pool, index: u32) {
+  require index < routes.stretches.size <= 1 << 32, routes.stretches[index].users > 0
+  decreases routes.lengths.size - routes.stretches[index].depth
+  claim any end in routes.ends + routes.next_ends { is_on_route(routes.stretches, end, index) }
+
+  if routes.stretches.find_where(each => each.users > 0 and each.depth > 0 and each.parent == index)
+      is some(child) {
+    held_is_used(routes, u32(child))
+    prove every end: u32 {
+      if is_on_route(routes.stretches, end, u32(child)) {
+        is_on_route(routes.stretches, end, index)
+      }
+    }
+  } else {
+    prove followers(routes.stretches, index) == 0
+    prove routes.ends.has(index) or routes.next_ends.has(index)
+    prove is_on_route(routes.stretches, index, index)
+  }
+}
+
+spec fn is_on_route(stretches: [Stretch], end: u32, index: u32) -> Bool {
+  end < stretches.size
+    and index < stretches.size
+    and stretches[end].depth >= stretches[index].depth
+    and ancestor(stretches, end, stretches[end].depth - stretches[index].depth) == index
+}
+
+spec fn slots_above(stretches: [Stretch], depth: Int) -> Int {
+  stretches.sum(each => if each.users > 0 and each.depth < depth { Int(each.length) } else { 0 })
+}
+
+// A pool with one route has at most one stretch at each depth.
+proof fn one_route_is_thin(routes: Pool, depth: Int) {
+  require routes.ends.size == 1, routes.is_at_rest(), 0 <= depth <= routes.lengths.size
+  decreases depth
+  claim slots_above(routes.stretches, depth) <= routes.lengths[..depth].sum()
+
+  if depth > 0 {
+    one_route_is_thin(routes, depth - 1)
+    only = ancestor(routes.stretches, routes.ends[0], routes.lengths.size - depth)
+    prove every index, each in routes.stretches {
+      each.users == 0 or each.depth != depth - 1 or index == only
+    } by {
+      if each.users > 0 { held_is_used(routes, u32(index)) }
+    }
+
+    one_more_depth(routes.stretches, depth - 1, only, routes.lengths[depth - 1])
+  }
+}
+
+proof fn one_more_depth(stretches: [Stretch], depth: Int, only: Int, length: u8) {
+  require every index, each in stretches {
+    each.users == 0 or each.depth != depth or (index == only and each.length == length)
+  }
+
+  decreases stretches.size
+  claim slots_above(stretches, depth + 1)
+    <= slots_above(stretches, depth) + if 0 <= only < stretches.size { Int(length) } else { 0 }
+
+  if stretches.size > 0 {
+    one_more_depth(stretches[..stretches.size - 1], depth, only, length)
+  }
+}
+
+proof fn counts_stay_right(
   before: [Stretch],
   after: [Stretch],
   lengths: [u8],
@@ -136,4 +298,68 @@ proof fn stretch_is_added(
   prove every each in 0..before.size {
     followers(after, each) == followers(before, each) + Int(each == added.parent)
   }
+}
+
+// Whether the pool's claims would hold with these stretches, of which some have been added.
+spec fn is_growing(
+  routes: Pool,
+  stretches: [Stretch],
+  added: [u32],
+  vacant: [u32],
+  length: u8,
+) -> Bool {
+  opaque
+  stretches.size <= 1 << 32
+    and is_tree(stretches, routes.lengths)
+    and slots_held(stretches) == routes.used + added.size * length
+    and are_counted(stretches, routes.ends, routes.next_ends + added)
+    and are_vacant(stretches, vacant)
+    and are_at(stretches, routes.ends, routes.lengths.size - 1)
+    and are_at(stretches, routes.next_ends + added, routes.lengths.size)
+    and (every each in stretches {
+      each.users == 0 or each.depth < routes.lengths.size or each.length == length
+    })
+    and keeps_held(stretches, routes.stretches)
+    and every index, each in routes.stretches { each.users == 0 or stretches[index].users > 0 }
+}
+
+proof fn stretch_is_added(
+  routes: Pool,
+  before: [Stretch],
+  after: [Stretch],
+  spare: [u32],
+  fresh: [u32],
+  at: Int,
+  added: Stretch,
+) {
+  require 0 <= at < fresh.size,
+    is_growing(routes, before, fresh[..at], spare + fresh[at..], added.length)
+  require routes.ends.has(added.parent), added.users == 1, added.depth == routes.lengths.size
+  require added.parent < before.size,
+    fresh[at] < before.size,
+    before[added.parent].users < u32.max_value()
+  require identical(
+    after,
+    before
+      .with_item_at(added.parent, Stretch {
+        ..before[added.parent],
+        users: before[added.parent].users + 1,
+      })
+      .with_item_at(fresh[at], added),
+  )
+  claim before[fresh[at]].users == 0
+  claim is_growing(routes, after, fresh[..at + 1], spare + fresh[at + 1..], added.length)
+
+  unfold is_growing(routes, before, fresh[..at], spare + fresh[at..], added.length)
+  (index, next, vacant, rest) =
+    (fresh[at], routes.next_ends + fresh[..at], spare + fresh[at..], spare + fresh[at + 1..])
+  prove fresh[at..] == [index] + fresh[at + 1..]
+  prove every each in 0..before.size {
+    times(vacant, each) == times(rest, each) + Int(each == index)
+  }
+
+  prove routes.next_ends + fresh[..at + 1] == next + [index]
+  prove vacant[spare.size] == index
+  counts_stay_right(before, after, routes.lengths, routes.ends, next, vacant, rest, index, added)
+  unfold is_growing(routes, after, fresh[..at + 1], spare + fresh[at + 1..], added.length)
 }

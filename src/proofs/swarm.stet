@@ -109,3 +109,24 @@ proof fn guesses_fill_bundles(multiplicities: [u32], bundle: Int, small: Int) {
       <= last + if small == multiplicities.size - 1 { bundle - 1 } else { 0 }
   }
 }
+
+// Whether each living particle has a new anchor, whose route has its latest moves.
+spec fn is_anchored(
+  arrived: Batch,
+  was: Batch,
+  routes: Pool,
+  before: [Stretch],
+  length: u8,
+) -> Bool {
+  arrived.size == was.size
+    and arrived.multiplicities == was.multiplicities
+    and arrived.places == was.places
+    and every at in 0..arrived.size {
+      if arrived.is_alive(at) {
+        routes.next_ends.has(arrived.anchors[at])
+          and pool.route_to(routes.stretches, arrived.anchors[at])
+            == pool.route_to(before, was.anchors[at])
+              + [Run { trail: gait.joined(was.earlier[at], was.trails[at]), length }]
+      }
+    }
+}
