@@ -3,12 +3,15 @@
 // The thread has its own particles and its own share of the pool, and advances them a batch at a
 // time. Each decides its fate the moment its batch reaches an observation, from the running average
 // there, wherever the other threads have got to.
+part proofs/cascade
+
 import random { Rng }
 import ./average { Averages, RunningAverage, Totals }
-import ./batch { Batch }
+import ./batch { Batch, Walker }
 import ./fate
 import ./model { Leg, Model }
 import ./pool { Pool, SlotCount }
+import ./route { Progress }
 import ./swarm { Multiplicity, Plan, Swarm }
 import ./terrain { Place }
 
@@ -37,6 +40,24 @@ pub data Outcome {
 
 pub data End { stretch: u32, place: Place, weight: F64 }
 
+// Whether the pool has this route, and it reads back as a permitted move for every step.
+pub spec fn End.is_reached(self, model: Model, routes: Pool) -> Bool {
+  moves = route.moves_to(model.gait, routes.stretches, @stretch)
+  routes.ends.has(@stretch)
+    and moves.size == model.survey.steps
+    and route.is_walk(model, moves, @place)
+}
+
+// What's true between stretches, when the particles' whole routes are in the pool.
+spec fn is_recorded(routes: Pool, particles: Swarm, step: Int, model: Model) -> Bool {
+  routes.is_at_rest()
+    and routes.limit > model.survey.steps
+    and (particles.guesses == 0 or routes.lengths.sum() == step + 1)
+    and route.are_on_course(model, routes.stretches, routes.ends, particles.batches, Progress {
+      steps: step,
+    })
+}
+
 // Weights that arrive are put in units of 2^exponent. `scores` is for one batch.
 type Cascade {
   guesses: Multiplicity,
@@ -49,10 +70,20 @@ type Cascade {
 // It can use no port but the averages, so it has no task, queue or timer to wait for.
 pub fn run(model: Model, share: Share, seeded: Rng) -> Outcome uses Averages {
   require share.slots > model.survey.steps  // There has to be room for one whole route.
+  claim result.pool.limit == share.slots
+  claim every end in result.ends { end.is_reached(model, result.pool) }
+  claim result.pool.next_ends.is_empty() and every anchor in result.pool.ends {
+    any end in result.ends { end.stretch == anchor }
+  }
 
   var cascade = Cascade { guesses: share.guesses, pool: Pool(share.slots) }, rng = seeded
   var particles = Swarm(model.survey.start, pool.root, u32(share.guesses)), step = 0
+  prove swarm.has_anchor(particles.batches, pool.root)
   while step < model.survey.steps and particles.guesses > 0 {
+    invariant 0 <= step <= model.survey.steps and cascade.pool.limit == share.slots
+    invariant is_recorded(cascade.pool, particles, step, model)
+    invariant every anchor in cascade.pool.ends { swarm.has_anchor(particles.batches, anchor) }
+
     step = cascade.run_stretch(edit particles, step, model, edit rng)
   }
 
@@ -61,8 +92,24 @@ pub fn run(model: Model, share: Share, seeded: Rng) -> Outcome uses Averages {
     _ = Averages.report(later, Totals { guesses: F64(share.guesses) })
   }
 
+  ends = ends_of(particles)
+  proof swarm.living_have_guesses(particles)
+  prove every end in ends { end.is_reached(model, cascade.pool) } by {
+    prove every walker: Walker {
+      if swarm.carries(particles.batches, walker)
+          and end.stretch == walker.anchor
+          and end.place == walker.place {
+        end.is_reached(model, cascade.pool)
+      }
+    } by {
+      unfold route.is_on_course(model, cascade.pool.stretches, cascade.pool.ends, walker, Progress {
+        steps: step,
+      })
+    }
+  }
+
   Outcome {
-    ends: ends_of(particles),
+    ends,
     log_unit: F64(particles.batches[0].exponent) * F64(2).ln(),
     last_step: step,
     largest_multiplicity: cascade.largest_multiplicity,
@@ -71,11 +118,24 @@ pub fn run(model: Model, share: Share, seeded: Rng) -> Outcome uses Averages {
 }
 
 fn ends_of(particles: Swarm) -> List<End> {
+  claim every end in result { end.is_of(particles) }
+  claim every each in particles.batches { has_end(result, each, each.size) }
+
   var ends = List<End>()
   ends.reserve_exact(particles.batches.sum(each => Int(each.size)))
-  for each in particles.batches {
+  for index, each in particles.batches {
+    invariant every end in ends { end.is_of(particles) }
+    invariant every done in 0..index {
+      has_end(ends, particles.batches[done], particles.batches[done].size)
+    }
+
+    spec earlier = ends
     for at in 0..each.size {
+      invariant every end in ends { end.is_of(particles) }
+      invariant has_end(ends, each, at) and earlier.is_prefix_of(ends)
+
       if each.multiplicities[at] == 0 { continue }
+      proof swarm.is_carried(particles.batches, index, at)
       ends.push(End {
         stretch: each.anchors[at],
         place: each.places[at],
@@ -96,25 +156,71 @@ fn Cascade.run_stretch(
   model: Model,
   edit rng: Rng,
 ) -> Int {
+  proved require 0 <= start < model.survey.steps, particles.guesses > 0
+  proved require is_recorded(@pool, particles, start, model)
+  claim start < result <= model.survey.steps and is_recorded(@pool, particles, result, model)
+  claim every anchor in @pool.ends { swarm.has_anchor(particles.batches, anchor) }
+
   length = stretch_length(start, model)
-  max_moves = @make_room(edit particles, length, model.survey.steps - start, edit rng)
+  max_moves = @make_room(edit particles, length, start, model, edit rng)
   var step = start
+  spec var progress = Progress { steps: start }
+  spec routes = @pool
+  spec shifted = length - model.gait.moves_per_trail()
   while step < start + length and particles.guesses > 0 {
-    if start + length - step == model.gait.moves_per_trail() { particles.shift_trails() }
+    invariant start <= step <= start + length
+      and identical(@pool.stretches, routes.stretches)
+      and @pool.ends == routes.ends
+    invariant @pool.free_slots() == routes.free_slots()
+      and @pool.is_at_rest()
+      and @pool.lengths == routes.lengths
+    invariant progress.steps == step and progress.earlier + progress.recent == step - start
+    invariant progress.earlier == if 0 <= shifted < step - start { shifted } else { 0 }
+    invariant route.are_on_course(model, routes.stretches, routes.ends, particles.batches, progress)
+    invariant if step == start {
+      particles.guesses > 0
+    } else {
+      swarm.particle_count(particles.batches) <= max_moves
+    }
+
+    if start + length - step == model.gait.moves_per_trail() {
+      spec before = particles.batches
+      particles.shift_trails()
+      proof route.shifting_keeps_course(
+        model, routes.stretches, routes.ends, before, particles.batches, progress,
+      )
+      spec progress = Progress { steps: step, earlier: progress.recent }
+    }
 
     step += 1
     plan = particles.make_room(max_moves, edit rng)
+    prove plan.moves * (step - start) <= max_moves * length
     @pool.set_aside(plan.moves * (step - start))
+    spec parents = particles.batches
     @advance(edit particles, plan, step, model, edit rng)
+    proof route.moving_keeps_course(
+      model, routes.stretches, routes.ends, parents, particles.batches, progress,
+    )
+    spec progress = Progress { ..progress, steps: step, recent: progress.recent + 1 }
   }
 
+  spec (was, arrived) = (@pool, particles.batches)
+  prove swarm.particle_count(arrived) * length <= max_moves * length
   particles.record(edit @pool, length)
+  proof swarm.living_have_guesses(particles)
+  proof if particles.guesses > 0 {
+    route.recording_keeps_course(model, was, @pool, arrived, particles.batches, progress, length)
+  }
+
   step
 }
 
 // Returns how many moves are in the stretch that follows a step. The first has just one, since
 // equal moves from one ancestor can only be told apart at a stretch's end, and support counts them.
 fn stretch_length(step: Int, model: Model) -> u8 {
+  proved require 0 <= step < model.survey.steps
+  claim 1 <= result <= min(2 * model.gait.moves_per_trail(), model.survey.steps - step)
+
   if step == 0 { return 1 }
   steps = model.survey.steps
   u8(min(min(2 * model.gait.moves_per_trail(), steps.ceil_div(least_stretches)), steps - step))
@@ -126,14 +232,41 @@ fn Cascade.make_room(
   edit self,
   edit particles: Swarm,
   length: Int,
-  steps_left: Int,
+  step: Int,
+  model: Model,
   edit rng: Rng,
 ) -> Int {
+  proved require 1 <= length <= min(8, model.survey.steps - step), particles.guesses > 0
+  proved require is_recorded(@pool, particles, step, model)
+  claim result >= 1 and result * length <= @pool.free_slots()
+  claim particles.guesses == old particles.guesses and is_recorded(@pool, particles, step, model)
+
   // Routes that part in a stretch each have all of it, and that takes the place of some headroom.
-  max_moves = @pool.free_slots() / min(steps_left, steps_of_headroom - length / 2)
+  headroom = min(model.survey.steps - step, steps_of_headroom - length / 2)
+  max_moves = @pool.free_slots() / headroom
+  prove max_moves * length <= max_moves * headroom <= @pool.free_slots()
   if max_moves > 0 { return max_moves }
-  _ = particles.make_room(1, edit rng)
-  @pool.keep_only(ends_of(particles)[0].stretch)
+  plan = particles.make_room(1, edit rng)
+  anchor = ends_of(particles)[0].stretch
+  proof swarm.one_move_is_one_particle(particles, plan)
+  prove any walker: Walker {
+    swarm.carries(particles.batches, walker) and walker.anchor == anchor
+  }
+
+  @pool.keep_only(anchor)
+  prove every walker: Walker {
+    if swarm.carries(particles.batches, walker) {
+      route.is_on_course(model, @pool.stretches, @pool.ends, walker, Progress { steps: step })
+    }
+  } by {
+    prove walker.anchor == anchor
+    unfold route.is_on_course(model, old @pool.stretches, old @pool.ends, walker, Progress {
+      steps: step,
+    })
+
+    unfold route.is_on_course(model, @pool.stretches, @pool.ends, walker, Progress { steps: step })
+  }
+
   1
 }
 
@@ -147,6 +280,12 @@ fn Cascade.advance(
   edit rng: Rng,
 ) {
   proved require particles.can_follow(plan)
+  claim swarm.particle_count(particles.batches) == plan.moves
+  claim every walker: Walker {
+    if swarm.carries(particles.batches, walker) {
+      swarm.follows(old particles.batches, model.gait, model.survey.terrain, walker)
+    }
+  }
 
   // The guesses together stand for all of those that the thread launched.
   launched_per_guess = F64(@guesses) / F64(particles.guesses)

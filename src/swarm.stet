@@ -23,7 +23,7 @@ pub type Swarm {
   claim @guesses == guess_count(@batches)
 
 pub fn Swarm.new(start: Place, anchor: u32, guesses: u32) -> Swarm {
-  claim result.guesses == guesses
+  claim result.guesses == guesses and (guesses == 0 or has_anchor(result.batches, anchor))
   claim every walker: Walker {
     if carries(result.batches, walker) { walker.place == start and walker.anchor == anchor }
   }

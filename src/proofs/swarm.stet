@@ -130,3 +130,79 @@ spec fn is_anchored(
       }
     }
 }
+
+pub proof fn living_have_guesses(particles: Swarm) {
+  claim every walker: Walker {
+    if carries(particles.batches, walker) { particles.guesses > 0 }
+  } by {
+    unfold carries(particles.batches, walker)
+    prove every each in particles.batches {
+      every at in 0..each.size {
+        if each.is_alive(at) { each.guess_count() > 0 }
+      }
+    }
+  }
+}
+
+pub proof fn one_move_is_one_particle(particles: Swarm, plan: Plan) {
+  require particles.can_follow(plan), plan.moves <= 1
+  claim every a: Walker {
+    every b: Walker {
+      if carries(particles.batches, a) and carries(particles.batches, b) { a == b }
+    }
+  } by {
+    unfold carries(particles.batches, a)
+    unfold carries(particles.batches, b)
+    prove every i, first in particles.batches {
+      every j, second in particles.batches {
+        every m in 0..first.size {
+          every n in 0..second.size {
+            if first.is_alive(m) and second.is_alive(n) { i == j and m == n }
+          }
+        }
+      }
+    } by {
+      two_particles_make_two_moves(particles.batches, plan.bundle, i, m, j, n)
+    }
+  }
+}
+
+proof fn two_particles_make_two_moves(
+  batches: [Box<Batch>],
+  bundle: Int,
+  i: Int,
+  m: Int,
+  j: Int,
+  n: Int,
+) {
+  require bundle >= 1,
+    0 <= i < batches.size,
+    0 <= j < batches.size,
+    batches[i].is_alive(m),
+    batches[j].is_alive(n)
+  claim (i == j and m == n) or move_count(batches, bundle) >= 2
+
+  prove every each in batches { brood.bundles_of(each, bundle) >= 0 }
+  prove brood.bundles_of(batches[i], bundle) >= 1 and brood.bundles_of(batches[j], bundle) >= 1
+
+  if i != j {
+    two_terms(batches, i, j, each => brood.bundles_of(each, bundle))
+  } else if m != n {
+    two_terms(
+      batches[i].multiplicities[..batches[i].size],
+      m,
+      n,
+      guesses => brood.bundle_count(guesses, bundle),
+    )
+  }
+}
+
+proof fn two_terms<T: Exact>(items: [T], i: Int, j: Int, term: fn(T) -> Int) {
+  require 0 <= i < items.size, 0 <= j < items.size, i != j, every item in items { term(item) >= 0 }
+  claim items.sum(term) >= term(items[i]) + term(items[j])
+
+  middle = max(i, j)
+  prove items.sum(term) == items[..middle].sum(term) + items[middle..].sum(term)
+  prove items[..middle].sum(term) >= term(items[min(i, j)])
+  prove items[middle..].sum(term) >= term(items[middle])
+}
