@@ -1,10 +1,13 @@
 // Follows the surviving routes back from their ends to the start. It reads each ancestor once,
 // however many routes share it.
+part proofs/ancestry
+
 import parallel
 import ./cascade { End, Outcome }
 import ./gait { Gait }
 import ./pool { Pool, Stretch }
-import ./terrain { Place }
+import ./route
+import ./terrain { Offset, Place }
 
 // The routes are followed for as many steps as have about this many sightings, and those are then
 // put to use before any more are read.
@@ -93,11 +96,71 @@ fn Tracer.go_back(edit self, steps: Int, gait: Gait) {
     @bounds.push(@seen.size)
     if @ends.is_empty() { continue }
     sight(@ends, edit @seen.last_items(@ends.size))
-    @ends.truncate(undo_move(edit @ends, @undone, @pool.stretches, gait))
-    @undone += 1
-    if @undone < @pool.lengths[@depth] { continue }
+    @step_back(gait)
+  }
+}
+
+// Whether the ends are all in stretches that the pool holds at this depth.
+spec fn Tracer.is_level(self) -> Bool {
+  0 <= @depth < @pool.lengths.size
+    and 0 <= @undone < @pool.lengths[@depth]
+    and every end in @ends { @pool.holds_at(end.stretch, @depth) }
+}
+
+// Returns the moves of a route that haven't been undone.
+spec fn Tracer.moves_left(self, gait: Gait, end: End) -> List<Offset> {
+  moves = route.moves_to(gait, @pool.stretches, end.stretch)
+  moves[..(moves.size - @undone).clamp(0, moves.size)]
+}
+
+// Takes each route back by its own last move, and loses none.
+fn Tracer.step_back(edit self, gait: Gait) {
+  spec was = old self
+  spec can_go = was.is_level() and was.depth > 0
+  claim if can_go { @is_level() }
+  claim if can_go {
+    every end in @ends {
+      any later in was.ends {
+        was.moves_left(gait, later).last() is some(last)
+          and end.place == later.place.minus(last)
+          and was.moves_left(gait, later) == @moves_left(gait, end) + [last]
+      }
+    }
+  }
+
+  claim if can_go {
+    every later in was.ends {
+      any end in @ends {
+        was.moves_left(gait, later).last() is some(last)
+          and was.moves_left(gait, later) == @moves_left(gait, end) + [last]
+      }
+    }
+  }
+
+  @ends.truncate(undo_move(edit @ends, @undone, @pool.stretches, gait))
+  spec undone = @ends
+  @undone += 1
+  if @undone >= @pool.lengths[@depth] {
     for edit end in @ends { end.stretch = @pool.stretches[end.stretch].parent }
     (@depth, @undone) = (@depth - 1, 0)
+  }
+
+  proof if can_go {
+    prove every later in was.ends {
+      was.moves_left(gait, later)
+        == was.moves_before(gait, later.stretch) + [was.next_move(gait, later.stretch)]
+    } by {
+      last_move_is_next(was, gait, later)
+    }
+
+    prove every at, end in @ends {
+      @pool.holds_at(end.stretch, @depth)
+        and @moves_left(gait, end) == was.moves_before(gait, undone[at].stretch)
+    } by {
+      prove @pool.holds_at(undone[at].stretch, was.depth)
+      pool.route_has_parent(@pool, undone[at].stretch, was.depth)
+      rest_is_left(was, self, gait, undone[at], end)
+    }
   }
 }
 
@@ -111,14 +174,29 @@ fn sight(ends: [End], edit sightings: [Sighting]) {
 // that have the same past become one, with the weight of them all. They're side by side, since a
 // swarm keeps relatives together.
 fn undo_move(edit ends: [End], undone: Int, stretches: [Stretch], gait: Gait) -> Size {
+  claim result <= ends.size and are_undone(ends[..result], old ends, undone, stretches, gait)
+
   shift = undone * gait.bits_per_move()
   var count: Size = 0, last_parent = -1, last_trail: u64 = 0
   for at in 0..ends.size {
+    invariant count <= at
+      and every later in at..ends.size { identical(ends[later], (old ends)[later]) }
+    invariant are_undone(ends[..count], (old ends)[..at], undone, stretches, gait)
+    invariant if count == 0 {
+      last_parent == -1
+    } else {
+      past_of(stretches, ends[count - 1].stretch, undone + 1, gait) == (last_parent, last_trail)
+    }
+
+    spec kept = ends[..count]
     if ends.get(at + pool.prefetch_distance) is some(later) { stretches.prefetch(later.stretch) }
     var end = ends[at]
     stretch = stretches[end.stretch]
     var trail = stretch.trail >> shift
     gait.step_back(edit end.place, edit trail)
+    proof shifts_add(stretch.trail, undone, gait)
+    prove past_of(stretches, end.stretch, undone + 1, gait) == (Int(stretch.parent), trail)
+    prove is_undone(end, (old ends)[at], undone, stretches, gait)
     if (Int(stretch.parent) == last_parent) & (trail == last_trail) {
       ends[count - 1].weight += end.weight
     } else {
@@ -126,6 +204,8 @@ fn undo_move(edit ends: [End], undone: Int, stretches: [Stretch], gait: Gait) ->
       count += 1
       (last_parent, last_trail) = (stretch.parent, trail)
     }
+
+    proof one_more_is_undone(kept, ends[..count], (old ends)[..at + 1], undone, stretches, gait)
   }
 
   count

@@ -1,3 +1,4 @@
+import ./ancestry
 import ./average { Averages, Board }
 import ./plain
 import ./survey
@@ -63,6 +64,34 @@ test "the pool ends up holding just the surviving routes, and each of those is p
   }
 
   expect outcome.pool.peak <= slots and outcome.pool.free_slots() == slots - used.size
+}
+
+test "tracing the routes back together sees what following each alone does" (
+  rocks: Rocks,
+  steps: Steps,
+  is_fast: Bool,
+  guesses: Guesses,
+  seed: u8,
+) {
+  model = Model(survey.parse(rocky_survey(rocks, false, steps, if is_fast { 9 } else { 2 })))
+  outcome = run_alone(model, Share { guesses, slots: steps + 2000 }, seed)
+  if outcome.ends.is_empty() { return }
+  var used = Set<(u32, Int)>(), routes = List<List<Place>>(), steps_left = steps + 1
+  for end in outcome.ends { routes.push(route_to(end, outcome.pool, model, edit used)) }
+  total = outcome.ends.sum(end => end.weight)
+  ancestry.trace_back([outcome], model.gait, (step, sightings) => {
+    steps_left -= 1
+    var errors = Map<Place, F64>()
+    for at, end in outcome.ends {
+      errors.get_or_insert(routes[at][step], 0.0) += end.weight / total
+    }
+
+    expect step == steps_left and sightings.all(each => errors.has(each.place))
+    for each in sightings { errors.get_or_insert(each.place, 0.0) -= each.chance }
+    expect errors.all((_, error) => error.abs() < 1e-6)
+  })
+
+  expect steps_left == 0
 }
 
 test "a pool with room for one route carries a million guesses as a multiplicity" {

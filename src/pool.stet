@@ -40,7 +40,7 @@ pub type Pool {
   claim @used <= @peak <= @limit and @stretches.size <= 1 << 32
   claim @used == slots_held(@stretches)
   claim are_counted(@stretches, @ends, @next_ends) and are_vacant(@stretches, @vacant)
-  claim is_tree(@stretches, @lengths)
+  claim is_tree(@stretches, @lengths) and every length in @lengths { length > 0 }
   claim are_at(@stretches, @ends, @lengths.size - 1)
     and are_at(@stretches, @next_ends, @lengths.size)
 
@@ -86,6 +86,10 @@ pub spec fn Pool.grows_by(self, length: u8) -> Bool {
   every each in @stretches {
     each.users == 0 or each.depth < @lengths.size or each.length == length
   }
+}
+
+pub spec fn Pool.holds_at(self, index: u32, depth: Int) -> Bool {
+  index < @stretches.size and @stretches[index].users > 0 and @stretches[index].depth == depth
 }
 
 // Whether no stretch is being added.
@@ -270,7 +274,7 @@ fn make_vacant(edit stretches: List<Stretch>, edit vacant: List<u32>, count: Siz
 
 // Ends every route that hasn't been extended, by this length, since the last call.
 pub fn Pool.end_the_rest(edit self, length: u8) {
-  proved require @grows_by(length)
+  proved require length > 0, @grows_by(length)
   claim @is_at_rest() and @ends == old @next_ends and @lengths == old @lengths + [length]
   claim every end in @ends { route_to(@stretches, end) == route_to(old @stretches, end) }
 

@@ -457,7 +457,8 @@ pub spec fn has_anchor(batches: [Box<Batch>], anchor: u32) -> Bool {
 
 // Adds the last `length` moves of each living particle to its route, and ends the other routes.
 pub fn Swarm.record(edit self, edit routes: Pool, length: u8) {
-  proved require routes.is_at_rest(), particle_count(@batches) * length <= routes.free_slots()
+  proved require length > 0, routes.is_at_rest()
+  proved require particle_count(@batches) * length <= routes.free_slots()
   proved require every walker: Walker {
     if carries(@batches, walker) { routes.ends.has(walker.anchor) }
   }

@@ -363,3 +363,17 @@ proof fn stretch_is_added(
   counts_stay_right(before, after, routes.lengths, routes.ends, next, vacant, rest, index, added)
   unfold is_growing(routes, after, fresh[..at + 1], spare + fresh[at + 1..], added.length)
 }
+
+pub proof fn route_has_parent(routes: Pool, index: u32, depth: Int) {
+  require 0 < depth < routes.lengths.size, routes.holds_at(index, depth)
+
+  spec last = routes.stretches[index]
+  claim routes.holds_at(last.parent, depth - 1)
+  claim route_to(routes.stretches, index)
+    == route_to(routes.stretches, last.parent)
+      + [Run { trail: last.trail, length: routes.lengths[depth] }]
+
+  parent_is_held(routes, index)
+  unfold route_to(routes.stretches, index)
+  unfold route_to(routes.stretches, last.parent)
+}
