@@ -33,6 +33,12 @@ pub fn divide(whole: Share, max_threads: ThreadCount, steps: StepCount) -> List<
 
 // Returns each thread's outcome. The threads only meet to add to the running averages.
 pub fn run(model: Model, whole: Share, max_threads: ThreadCount, seed: Int) -> List<Outcome> {
+  claim result.sum(outcome => outcome.pool.limit) == whole.slots
+  claim result.sum(outcome => outcome.pool.peak) <= whole.slots
+  claim every outcome in result {
+    every end in outcome.ends { end.is_reached(model, outcome.pool) }
+  }
+
   shares = divide(whole, max_threads, model.survey.steps)
   threads = List.filled_by(shares.size, thread => thread)
   cores.map(threads, thread => cascade.run(model, shares[thread], random.stream(seed, thread)))
