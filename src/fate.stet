@@ -26,8 +26,9 @@ spec fn Offspring.keep(self, whole: F64) -> Bool {
 inline fn offspring(ratio: F32, draw: F32) -> Offspring {
   claim if ratio == 0.0 and draw > 0.0 { result.multiplicity == 0 }
   claim if ratio >= 1.0 and draw <= 1.0 { result.multiplicity >= 1 }
+  claim if 1.0 <= ratio <= F32(max_offspring) and draw <= 1.0 { result.keep(F64(ratio)) }
   claim if 1.0 <= ratio <= F32(2 * max_rough_ratio) and draw <= 1.0 {
-    result.keep(F64(ratio)) and (F64(result.multiplicity) - F64(ratio)).abs() <= 0.52
+    (F64(result.multiplicity) - F64(ratio)).abs() <= 0.52
   }
 
   claim if ratio < 1.0 {
@@ -39,9 +40,9 @@ inline fn offspring(ratio: F32, draw: F32) -> Offspring {
 
   // `branch` requires the ratios to add up to no more than this limit, so it's never reached.
   count = u32(nearest.to_int_clamped(1, max_offspring))
-  prove if 1.0 <= ratio <= F32(2 * max_rough_ratio) { 1.0 <= nearest <= F32(max_offspring) }
-  prove if 1.0 <= ratio <= F32(2 * max_rough_ratio) { F64(count) == F64(nearest) }
-  prove if 1.0 <= ratio <= F32(2 * max_rough_ratio) {
+  prove if 1.0 <= ratio <= F32(max_offspring) { 1.0 <= nearest <= F32(max_offspring) }
+  prove if 1.0 <= ratio <= F32(max_offspring) { F64(count) == F64(nearest) }
+  prove if 1.0 <= ratio <= F32(max_offspring) {
     (F64(nearest) * F64(raised / nearest) - F64(ratio)).abs() <= 2e-7 * F64(ratio)
   }
 
