@@ -157,9 +157,7 @@ fn Tracer.step_back(edit self, gait: Gait) {
       @pool.holds_at(end.stretch, @depth)
         and @moves_left(gait, end) == was.moves_before(gait, undone[at].stretch)
     } by {
-      prove @pool.holds_at(undone[at].stretch, was.depth)
       pool.route_has_parent(@pool, undone[at].stretch, was.depth)
-      rest_is_left(was, self, gait, undone[at], end)
     }
   }
 }
@@ -188,15 +186,12 @@ fn undo_move(edit ends: [End], undone: Int, stretches: [Stretch], gait: Gait) ->
       past_of(stretches, ends[count - 1].stretch, undone + 1, gait) == (last_parent, last_trail)
     }
 
-    spec kept = ends[..count]
     if ends.get(at + pool.prefetch_distance) is some(later) { stretches.prefetch(later.stretch) }
     var end = ends[at]
     stretch = stretches[end.stretch]
     var trail = stretch.trail >> shift
     gait.step_back(edit end.place, edit trail)
     proof shifts_add(stretch.trail, undone, gait)
-    prove past_of(stretches, end.stretch, undone + 1, gait) == (Int(stretch.parent), trail)
-    prove is_undone(end, (old ends)[at], undone, stretches, gait)
     if (Int(stretch.parent) == last_parent) & (trail == last_trail) {
       ends[count - 1].weight += end.weight
     } else {
@@ -204,8 +199,6 @@ fn undo_move(edit ends: [End], undone: Int, stretches: [Stretch], gait: Gait) ->
       count += 1
       (last_parent, last_trail) = (stretch.parent, trail)
     }
-
-    proof one_more_is_undone(kept, ends[..count], (old ends)[..at + 1], undone, stretches, gait)
   }
 
   count

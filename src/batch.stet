@@ -57,9 +57,7 @@ simd fn sum(multiplicities: [u32]) -> Int {
 
   // The sums of the halves fit in u32s, and a vector holds twice as many of those.
   var low: u32 = 0, high: u32 = 0
-  for at, multiplicity in multiplicities {
-    invariant high * 65_536 + low == multiplicities[..at].sum()
-
+  for multiplicity in multiplicities {
     low += multiplicity & 0xffff
     high += multiplicity >> 16
   }

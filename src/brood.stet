@@ -79,7 +79,6 @@ pub simd fn Brood.count(edit self, parents: Batch, bundle: u32) -> Size {
   fraction = 1.0 / F32(bundle)
   var total: u32 = 0, all_bits: u32 = 0
   for at, guesses in parents.multiplicities[..parents.size] {
-    invariant every i in 0..at { parents.multiplicities[i] <= all_bits }
     invariant if all_bits <= max_exact {
       total == parents.multiplicities[..at].sum(each => bundle_count(each, bundle))
         and every i in 0..at {
@@ -90,8 +89,6 @@ pub simd fn Brood.count(edit self, parents: Batch, bundle: u32) -> Size {
     count = max(quotient(guesses, bundle, fraction), min(guesses, 1))
     @counts[at] = count
     @lasts[at] = guesses -% (count -% 1) *% bundle  // This only wraps around for the dead.
-    prove if 0 < guesses <= max_exact { 0 <= (count - 1) * bundle <= guesses }
-    prove if guesses <= max_exact { is_divided(guesses, bundle, count, @lasts[at]) }
     total += count
     all_bits |= guesses
   }
@@ -102,9 +99,6 @@ pub simd fn Brood.count(edit self, parents: Batch, bundle: u32) -> Size {
   var exact_total: Size = 0
   for at, guesses in parents.multiplicities[..parents.size] {
     invariant exact_total == parents.multiplicities[..at].sum(each => bundle_count(each, bundle))
-    invariant every i in 0..at {
-      is_divided(parents.multiplicities[i], bundle, @counts[i], @lasts[i])
-    }
 
     @counts[at] = max(guesses / bundle, min(guesses, 1))
     @lasts[at] = guesses - (max(@counts[at], 1) - 1) * bundle
@@ -120,12 +114,8 @@ inline fn quotient(guesses: u32, bundle: u32, fraction: F32) -> u32 {
   claim if guesses <= max_exact { result == guesses / bundle }
 
   rough = (F32(guesses) + 0.5) * fraction
-  prove if guesses <= max_exact {
-    (F64(rough) * F64(bundle) - F64(guesses) - 0.5).abs() <= 0.45
-  }
 
   whole = u32(rough.to_int_clamped(0, max_exact))
-  prove if guesses <= max_exact { F64(whole) <= F64(rough) < F64(whole) + 1.0 }
   prove if guesses <= max_exact { F64(whole) * F64(bundle) < F64(guesses) + 0.99 }
   prove if guesses <= max_exact { F64(whole + 1) * F64(bundle) > F64(guesses) + 0.01 }
   proof products_compare(whole, bundle, guesses)
@@ -183,7 +173,6 @@ pub fn Brood.split(edit self, parents: Batch, bundle: u32, most: Size) {
     @counts[..parents.size]
   }
 
-  prove @is_listed(parents, counts)
   proof guesses_are_shared(self, parents, counts, parents.size)
   proof sources_rise(self, parents, counts)
 }
@@ -196,22 +185,15 @@ simd fn list_sources(counts: [u32], edit sources: [u16]) -> Size {
   simd512.enable()
   var bytes = [u8(0); capacity], keys = [u32(0); capacity / 4]
   for at, count in counts { bytes[at] = u8(min(count, many)) }
-  prove every at in 0..capacity { bytes[at] == min(count_at(counts, at), many) }
-  for four in 0..capacity / 4 {
-    invariant every done in 0..four { is_key(keys[done], counts, done * 4) }
-
-    keys[four] = key_at(bytes, four * 4)
-  }
+  for four in 0..capacity / 4 { keys[four] = key_at(bytes, four * 4) }
 
   var size: Size = 0, first = [u16(0); 16]
-  prove start_of(counts, 0) == 0
   for four, key in keys[..counts.size.ceil_div(4)] {
     invariant are_sources(sources, size, counts, min(four * 4, counts.size))
     invariant every lane in 0..16 { first[lane] == four * 4 }
 
     count = litters[key][15]
     if count != too_many {
-      spec before = sources[..]
       var row = [u16(0); 16]
       edit next = sources[size..size + 16]
       for lane in 0..16 { row[lane] = first[lane] | u16(litters[key][lane]) }
@@ -222,13 +204,11 @@ simd fn list_sources(counts: [u32], edit sources: [u16]) -> Size {
       }
 
       prove every at in size..size + count { sources[at] == four * 4 + litters[key][at - size] }
-      prove every at in 0..size { sources[at] == before[at] }
       size += count
     } else {
       for parent in four * 4..min(four * 4 + 4, counts.size) {
         invariant are_sources(sources, size, counts, parent)
 
-        proof next_start(counts, parent)
         sources[size..size + 16].fill(u16(parent))
         if counts[parent] > 16 { sources[size..size + counts[parent]].fill(u16(parent)) }
         size += counts[parent]
@@ -287,6 +267,7 @@ pub spec fn Brood.is_hatched(
     and young.anchors[at] == parents.anchors[parent]
 }
 
+// Whether two batches have the same particle at `at`.
 pub spec fn is_same(
   a: Batch,
   a_origins: [u32; room],
@@ -327,7 +308,6 @@ pub simd fn Brood.hatch(
   (start, end) = (young.size, young.size + count)
   var at = start
   while at < end {
-    invariant start <= at and young.size == start
     invariant every i in 0..start { is_same(young, origins, old young, old origins, i) }
     invariant every i in start..min(at, end) {
       @is_hatched(parents, first + i - start, young, origins, i)
@@ -356,10 +336,6 @@ pub simd fn Brood.hatch(
       row[lane] >= eldest and lanes[lane] == row[lane] - eldest and row[lane] <= row[15]
     }
 
-    prove every i in at..min(at + 16, end) {
-      if lanes[i - at] < 32 { @is_hatched(parents, first + i - start, young, origins, i) }
-    }
-
     // A bundle whose parent was beyond the window of 32 is done again in the next row.
     if Int(row[15]) - eldest < 32 {
       at = at / 16 * 16 + 16
@@ -369,7 +345,6 @@ pub simd fn Brood.hatch(
   }
 
   proof guesses_add_up(self, young.multiplicities[..end], start, first, count)
-  prove young.multiplicities[..start] == (old young).multiplicities[..start]
   young.size = end
   young.exponent = parents.exponent
 }

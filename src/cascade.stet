@@ -125,13 +125,9 @@ fn ends_of(particles: Swarm) -> List<End> {
   ends.reserve_exact(particles.batches.sum(each => Int(each.size)))
   for index, each in particles.batches {
     invariant every end in ends { end.is_of(particles) }
-    invariant every done in 0..index {
-      has_end(ends, particles.batches[done], particles.batches[done].size)
-    }
 
     spec earlier = ends
     for at in 0..each.size {
-      invariant every end in ends { end.is_of(particles) }
       invariant has_end(ends, each, at) and earlier.is_prefix_of(ends)
 
       if each.multiplicities[at] == 0 { continue }
@@ -168,15 +164,8 @@ fn Cascade.run_stretch(
   spec routes = @pool
   spec shifted = length - model.gait.moves_per_trail()
   while step < start + length and particles.guesses > 0 {
-    invariant start <= step <= start + length
-      and identical(@pool.stretches, routes.stretches)
-      and @pool.ends == routes.ends
-    invariant @pool.free_slots() == routes.free_slots()
-      and @pool.is_at_rest()
-      and @pool.lengths == routes.lengths
     invariant progress.steps == step and progress.earlier + progress.recent == step - start
     invariant progress.earlier == if 0 <= shifted < step - start { shifted } else { 0 }
-    invariant route.are_on_course(model, routes.stretches, routes.ends, particles.batches, progress)
     invariant if step == start {
       particles.guesses > 0
     } else {
@@ -194,7 +183,6 @@ fn Cascade.run_stretch(
 
     step += 1
     plan = particles.make_room(max_moves, edit rng)
-    prove plan.moves * (step - start) <= max_moves * length
     @pool.set_aside(plan.moves * (step - start))
     spec parents = particles.batches
     @advance(edit particles, plan, step, model, edit rng)
@@ -205,7 +193,6 @@ fn Cascade.run_stretch(
   }
 
   spec (was, arrived) = (@pool, particles.batches)
-  prove swarm.particle_count(arrived) * length <= max_moves * length
   particles.record(edit @pool, length)
   proof swarm.living_have_guesses(particles)
   proof if particles.guesses > 0 {
@@ -244,7 +231,6 @@ fn Cascade.make_room(
   // Routes that part in a stretch each have all of it, and that takes the place of some headroom.
   headroom = min(model.survey.steps - step, steps_of_headroom - length / 2)
   max_moves = @pool.free_slots() / headroom
-  prove max_moves * length <= max_moves * headroom <= @pool.free_slots()
   if max_moves > 0 { return max_moves }
   plan = particles.make_room(1, edit rng)
   anchor = ends_of(particles)[0].stretch
@@ -258,13 +244,6 @@ fn Cascade.make_room(
     if swarm.carries(particles.batches, walker) {
       route.is_on_course(model, @pool.stretches, @pool.ends, walker, Progress { steps: step })
     }
-  } by {
-    prove walker.anchor == anchor
-    unfold route.is_on_course(model, old @pool.stretches, old @pool.ends, walker, Progress {
-      steps: step,
-    })
-
-    unfold route.is_on_course(model, @pool.stretches, @pool.ends, walker, Progress { steps: step })
   }
 
   1

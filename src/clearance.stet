@@ -27,11 +27,6 @@ pub fn Clearance.new(ground: Terrain) -> Clearance {
       and cells.all(cell => cell <= 1)
 
     for x in 0..width {
-      invariant cells.size == y * width + x
-        and has_no_rock(cells, ground)
-        and cells.all(cell => cell <= 1)
-
-      proof terrain.is_in_row(width, y, y * width + x)
       cells.push(u8(ground.is_open(Place { x: u16(x), y: u16(y) })))
     }
   }
@@ -40,8 +35,6 @@ pub fn Clearance.new(ground: Terrain) -> Clearance {
   spec open = cells
   proof edges_are_outer(width, height, 0)
   for y in 1..height - 1 {
-    invariant is_first_pass(open, cells, width, height, y * width)
-
     proof edges_are_outer(width, height, y)
     for x in 1..width - 1 {
       invariant is_first_pass(open, cells, width, height, y * width + x)
@@ -51,7 +44,6 @@ pub fn Clearance.new(ground: Terrain) -> Clearance {
     }
   }
 
-  proof edges_are_outer(width, height, height - 1)
   prove is_first_pass(open, cells, width, height, cells.size)
   spec first = cells
   for y in reverse 1..height - 1 {
@@ -66,7 +58,6 @@ pub fn Clearance.new(ground: Terrain) -> Clearance {
     }
   }
 
-  prove is_second_pass(first, cells, width, height, 0)
   prove every at in 0..cells.size { is_smooth_at(cells, width, height, at) } by {
     passes_smooth(open, first, cells, width, height, at)
   }

@@ -112,12 +112,8 @@ pub fn Deck.of(speed: Size, ground: Terrain) -> Deck? {
     by_code[each.code] = each.offset
   }
 
-  prove every each in suit { is_in_deck(each, by_code, speed, stride) }
-
   var cards = suit.repeat(max_hand.ceil_div(suit.size)), rng = random.new(1)
-  prove every each in cards { is_in_deck(each, by_code, speed, stride) }
   rng.shuffle(edit cards)
-  prove every each in cards { is_in_deck(each, by_code, speed, stride) }
   size = cards.size
   cards.append(copy cards[..max_hand])
   prove every each in cards { is_in_deck(each, by_code, speed, stride) }
@@ -152,8 +148,6 @@ fn card(code: u8, dx: Int, dy: Int, stride: Int) -> Card {
     if is_within(speed, dx, dy) {
       is_card(result.offset, result.corner, result.crossing, speed, stride)
     }
-  } by {
-    if is_within(speed, dx, dy) { parts_are_short(speed, dx, dy) }
   }
 
   // A move of 8 to the right or down leaves its first cell out of the square, but that one's open.
@@ -166,8 +160,7 @@ fn card(code: u8, dx: Int, dy: Int, stride: Int) -> Card {
       invariant has_crossed(crossing, dx, dy, 8 * (x - left) + y - top)
 
       is_touched = 2 * (dx * y - dy * x).abs() <= dx.abs() + dy.abs()
-      prove is_touched == terrain.touches(dx, dy, x, y) by { unfold terrain.touches(dx, dy, x, y) }
-      proof add_crossing(crossing, dx, dy, 8 * (x - left) + y - top, is_touched)
+      prove is_touched == terrain.touches(dx, dy, x, y)
       crossing |= u64(is_touched) << (8 * (x - left) + y - top)
     }
   }
@@ -255,8 +248,6 @@ simd fn find_blocked(edit cells: [u32], crossings: [u64], rock: [u8]) -> Size {
   }
 
   for row, mask in is_blocked[..cells.size / 16] {
-    invariant count <= row * 16
-      and every at in row * 16..cells.size { cells[at] == (old cells)[at] }
     invariant picker.is_listing(
       cells[..count],
       0,
@@ -266,9 +257,6 @@ simd fn find_blocked(edit cells: [u32], crossings: [u64], rock: [u8]) -> Size {
 
     spec (before, start) = (cells[..count], count)
     count += picker.list_bits(mask, u32(row * 16), edit cells[count..count + 16])
-    prove every at in row * 16..row * 16 + 16 {
-      has_bit(mask, at - row * 16) == is_hit(rock, old cells, crossings, at)
-    }
 
     prove picker.is_listing(
       cells[start..count],
@@ -276,26 +264,14 @@ simd fn find_blocked(edit cells: [u32], crossings: [u64], rock: [u8]) -> Size {
       row * 16 + 16,
       at => is_hit(rock, old cells, crossings, at),
     )
-    prove cells[..count] == before + cells[start..count]
-    proof picker.lists_join(before, cells[start..count])
   }
 
   for at in cells.size / 16 * 16..cells.size {
     invariant count <= at and every later in at..cells.size { cells[later] == (old cells)[later] }
-    invariant every done in 0..at { (old cells)[done] + 8 <= rock.size }
-    invariant picker.is_listing(
-      cells[..count],
-      0,
-      at,
-      each => is_hit(rock, old cells, crossings, each),
-    )
 
-    spec (before, start) = (cells[..count], count)
     touches_rock = (rock.load_le64(cells[at]) & crossings[at]) != 0
     cells[count] = u32(at)
     count += Int(touches_rock)
-    prove cells[..count] == before + cells[start..count]
-    proof picker.lists_join(before, cells[start..count])
   }
 
   count
@@ -325,11 +301,9 @@ pub fn Deck.deal_again(
   crossings = @crossings[cut..cut + blocked.size]
   var count: Size = 0
   for turn in 0..blocked.size {
-    invariant count <= turn and blocked[turn..] == (old blocked)[turn..]
     invariant @is_hand(ground, origins, places, trails, blocked[..count] + blocked[turn..])
     invariant every at, trail in trails { (trail >> 8) == ((old trails)[at] >> 8) }
 
-    spec (listed, start) = (blocked[..count] + blocked[turn..], count)
     at = blocked[turn]
     origin = origins[at]
     places[at] = origin.plus(offsets[turn])
@@ -339,10 +313,6 @@ pub fn Deck.deal_again(
       (ground.rock.load_le64(origin.cell(@stride) + corners[turn]) & crossings[turn]) != 0
     )
     proof card_is_judged(self, ground, origin, cut + turn, trails[at])
-    prove listed[start] == at
-    prove blocked[..count] + blocked[turn + 1..]
-      == if count > start { listed } else { listed.without(start) }
-    proof one_is_dropped(listed, start)
   }
 
   count

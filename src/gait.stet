@@ -186,30 +186,17 @@ pub fn Gait.wander(
         )
       }
 
-      spec listed = stuck[..count]
       if guess_move(from, speed, ground, open, edit rng) is some(to) {
         places[at] = to
         trails[at] = (u32(to.y -% from.y) << 16) | u32(to.x -% from.x)
-        prove @last_move(trails[at]) == Offset { x: to.x -% from.x, y: to.y -% from.y }
-        prove is_settled(self, ground, from, (old trails)[at], to, trails[at], false)
       } else {
         stuck[count] = u32(at)
         count += 1
-        prove stuck[..count] == listed + [u32(at)]
-        prove is_settled(self, ground, from, (old trails)[at], places[at], trails[at], true)
       }
     }
   }
 
-  spec reached = places[..]
-  for done, at in stuck[..count] {
-    invariant every each in stuck[..done] { places[each] == origins[each] }
-    invariant every i, place in places {
-      place == reached[i] or any each in stuck[..count] { each == i }
-    }
-
-    places[at] = origins[at]
-  }
+  for at in stuck[..count] { places[at] = origins[at] }
 
   count
 }

@@ -73,7 +73,6 @@ pub inline fn list_bits(mask: u16, first: u32, edit indexes: [u32]) -> Size {
   spec lower = indexes[..low]
   high = list_byte(u8(mask >> 8), first | 8, edit indexes[low..low + 8])
   prove (first | 8) == first + 8
-  prove every bit in 0..8 { has_bit(u8.wrap(mask), bit) == has_bit(mask, bit) }
   prove every bit in 0..8 { has_bit(u8(mask >> 8), bit) == has_bit(mask, bit + 8) }
   prove indexes[..low + high] == lower + indexes[low..low + high]
   proof lists_join(lower, indexes[low..low + high])

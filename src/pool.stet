@@ -143,7 +143,6 @@ pub proof fn holds_just_what_routes_use(routes: Pool, index: u32) {
       ancestor(routes.stretches, end, back) != index or routes.stretches[index].users > 0
     }
   } by {
-    end_is_held(routes, end)
     ancestor_is_held(routes, end, back)
   }
 }
@@ -263,10 +262,6 @@ fn make_vacant(edit stretches: List<Stretch>, edit vacant: List<u32>, count: Siz
     and has_grown(stretches, old stretches)
 
   while vacant.size < count {
-    invariant stretches.size <= max(old stretches.size, 1 << 32)
-    invariant are_vacant(stretches, vacant) and has_grown(stretches, old stretches)
-
-    prove times(vacant, stretches.size) == 0
     vacant.push(u32(stretches.size))
     stretches.push(Stretch { trail: 0, parent: root, users: 0 })
   }
@@ -279,7 +274,6 @@ pub fn Pool.end_the_rest(edit self, length: u8) {
   claim every end in @ends { route_to(@stretches, end) == route_to(old @stretches, end) }
 
   @used -= release(edit @stretches, edit @vacant, edit @ends, @lengths, proof_only(@next_ends))
-  proof routes_stay(old self, @stretches)
   swap(edit @ends, edit @next_ends)
   @lengths.push(length)
 }
@@ -293,13 +287,9 @@ pub fn Pool.keep_only(edit self, anchor: u32) {
 
   @stretches[anchor].users += 1
   prove times(@ends, anchor) > 0
-  prove every index in 0..@stretches.size {
-    followers(@stretches, index) == followers(old @stretches, index)
-  }
 
   @used -= release(edit @stretches, edit @vacant, edit @ends, @lengths, proof_only([anchor]))
   @ends.push(anchor)
-  proof routes_stay(old self, @stretches)
   proof one_route_is_thin(self, @lengths.size)
 }
 
@@ -323,14 +313,13 @@ fn release(
   var slots: Size = 0
   for depth, length in reverse lengths {
     invariant has_thinned(stretches, old stretches) and are_vacant(stretches, vacant)
-    invariant slots == slots_held(old stretches) - slots_held(stretches)
     invariant if depth > 0 {
       are_counted(stretches, ends, kept) and are_at(stretches, ends, depth - 1)
     } else {
       are_counted(stretches, [], kept)
     }
 
-    spec (before, listed) = (stretches[..], ends)
+    spec before = stretches[..]
     prove every index in ends { stretches[index].users > 0 } by { prove times(ends, index) > 0 }
     freed = drop_users(edit stretches, edit ends)
     if freed == 0 { break }
@@ -363,18 +352,12 @@ fn drop_users(edit stretches: [Stretch], edit listed: [u32]) -> Size {
 
   var freed: Size = 0
   for at in 0..listed.size {
-    invariant freed <= at
-      and every later in at..listed.size { listed[later] == (old listed)[later] }
-    invariant has_dropped(stretches, old stretches, (old listed)[..at], listed[..freed])
-
     if at + prefetch_distance < listed.size { stretches.prefetch(listed[at + prefetch_distance]) }
     spec (was, gone) = (stretches[..], listed[..freed])
     index = listed[at]
     stretches[index].users -= 1
     listed[freed] = index
     freed += Int(stretches[index].users == 0)
-    prove listed[..freed] == if stretches[index].users == 0 { gone + [index] } else { gone }
-    prove (old listed)[..at + 1] == (old listed)[..at] + [index]
     proof user_is_dropped(old stretches, was, stretches, (old listed)[..at], gone, index)
   }
 

@@ -94,7 +94,6 @@ pub proof fn step_is_read_back(
     == moves_in(gait, before, count) + [Offset { x: to.x -% from.x, y: to.y -% from.y }]
 
   unfold gait.is_step(ground, from, before, to, trail)
-  if count > 0 { only_low_bits_matter(gait, u64(trail) >> 8, before, count) }
 }
 
 // Joining two trails keeps the moves of both.

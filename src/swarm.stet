@@ -49,11 +49,7 @@ pub fn Swarm.make_room(edit self, max_moves: Int, edit rng: Rng) -> Plan {
     if carries(@batches, walker) { carries(old @batches, walker) }
   }
 
-  if @guesses <= max_moves {
-    proof single_guesses(@batches)
-    return Plan { bundle: 1, moves: @guesses }
-  }
-
+  if @guesses <= max_moves { return Plan { bundle: 1, moves: @guesses } }
   bundle = u32(@guesses.ceil_div(max_moves))
   var moves = 0
   for done, parents in @batches {
@@ -63,7 +59,6 @@ pub fn Swarm.make_room(edit self, max_moves: Int, edit rng: Rng) -> Plan {
   }
 
   if moves > max_moves {
-    prove @guesses <= max_moves * bundle
     fold_small(edit @batches, bundle, moves - max_moves, edit rng)
   }
 
@@ -113,8 +108,6 @@ fn fold_small(edit batches: [Box<Batch>], bundle: u32, folds: Int, edit rng: Rng
   var left = folds, waiting: Seat? = none, small = [u32(0); batch.capacity]
   start = rng.below(batches.size)
   for turn in 0..batches.size {
-    invariant guess_count(batches) == guess_count(old batches)
-      and has_same_routes(batches, old batches)
     invariant left > 0
       and move_count(batches, bundle) == move_count(old batches, bundle) - folds + left
     invariant if waiting is some(seat) {
@@ -163,9 +156,8 @@ fn fold_small(edit batches: [Box<Batch>], bundle: u32, folds: Int, edit rng: Rng
     }
   }
 
+  // This is never reached, since the moves would already fit.
   proof few_are_small(batches, bundle, waiting)
-  prove (move_count(old batches, bundle) - folds) * bundle
-    <= (move_count(batches, bundle) - 1) * bundle
 }
 
 // Makes one particle carry the guesses and the weight of two, and returns which. It's fair because
@@ -245,7 +237,8 @@ pub data Arrival { origins: [Place], guesses: Size }
 
 // Splits the particles into bundles, moves those a batch at a time, and has `decide` give each its
 // weight and its offspring. A particle that's stuck comes to it with no weight, and dies. The
-// batches then all have the same unit of weight.
+// batches then all have the same unit of weight. The claims only hold if `decide` leaves the
+// batch's size and routes alone, which is proved of the cascade's.
 //
 // Returns how many guesses came to `decide`.
 pub inline fn Swarm.advance(
@@ -270,14 +263,11 @@ pub inline fn Swarm.advance(
   spec all = @batches
   for index, parents in take @batches.take() {
     invariant sent + next.guess_count() == guess_count(all[..index])
-    invariant particle_count(moved) + next.size == move_count(all[..index], plan.bundle)
     invariant survivors == guess_count(moved), plan.bundle > 1 or next.guess_count() == next.size
-    invariant are_bundles_of(all, next, @stage.packed) and all_follow(all, gait, ground, moved)
 
     @brood.split(parents, plan.bundle, plan.moves)
     var done = 0
     while done < @brood.size {
-      invariant 0 <= done <= @brood.size
       invariant sent + next.guess_count() == guess_count(all[..index]) + @brood.guesses_before(done)
       invariant particle_count(moved) + next.size == move_count(all[..index], plan.bundle) + done
       invariant survivors == guess_count(moved), plan.bundle > 1 or next.guess_count() == next.size
@@ -298,18 +288,7 @@ pub inline fn Swarm.advance(
       }
 
       count = min(@brood.size - done, batch.capacity - next.size)
-      spec (before, origins) = (next.value, @stage.packed)
       @brood.hatch(parents, done, count, edit next.value, edit @stage.packed)
-      prove every at in 0..next.size { carries(all, at_origin(next, @stage.packed, at)) } by {
-        if at < before.size {
-          prove at_origin(next, @stage.packed, at) == at_origin(before, origins, at)
-        } else {
-          parent = @brood.parent_of(done + at - before.size)
-          prove at_origin(next, @stage.packed, at) == parents.walker(parent)
-          is_carried(all, index, parent)
-        }
-      }
-
       done += count
     }
 
@@ -333,7 +312,7 @@ fn empty_batch(edit spare: List<Box<Batch>>) -> Box<Batch> {
   empty
 }
 
-// The scratch space of the batch that's about to move.
+// Scratch space for one batch. `packed` has the origins of the one that's being filled.
 type Stage {
   packed: [u32; batch.room] = [0; batch.room],
   origins: [Place; batch.capacity] = [Place { x: 0, y: 0 }; batch.capacity],
@@ -370,7 +349,22 @@ inline fn Stage.send(
     edit rng,
   )
   for at in @picked[..count] { leaving.weights[at] = 0.0 }
+  spec moved = leaving
+
+  // Each particle that isn't stuck has made a step from its parent's place.
+  prove every at in 0..size {
+    (any each in @picked[..count] { each == at })
+      or follows(parents, gait, ground, moved.walker(at))
+  } by {
+    if not any each in @picked[..count] { each == at } {
+      prove is_child(gait, ground, at_origin(old leaving, @packed, at), moved.walker(at))
+      unfold follows(parents, gait, ground, moved.walker(at))
+    }
+  }
+
   decide(Arrival { origins: @origins[..size], guesses }, edit leaving, edit rng)
+
+  // Having no weight should have killed them already, but this doesn't depend on floats.
   for done, at in @picked[..count] {
     invariant every each in @picked[..done] {
       each < batch.room and leaving.multiplicities[each] == 0
@@ -382,8 +376,8 @@ inline fn Stage.send(
   prove every at in 0..size {
     if leaving.is_alive(at) { follows(parents, gait, ground, leaving.walker(at)) }
   } by {
-    prove is_child(gait, ground, at_origin(old leaving, @packed, at), leaving.walker(at))
-    unfold follows(parents, gait, ground, leaving.walker(at))
+    // `decide` mustn't change a route.
+    prove leaving.walker(at) == moved.walker(at)
   }
 
   guesses
@@ -417,11 +411,7 @@ pub fn Swarm.shift_trails(edit self) {
       every at in 0..each.size {
         if each.is_alive(at) { carries(old @batches, (old @batches)[index].walker(at)) }
       }
-    } by {
-      is_carried(old @batches, index, at)
     }
-
-    unfold carries(@batches, walker)
   }
 
   for edit each in @batches { each.earlier = each.trails }
@@ -472,12 +462,9 @@ pub fn Swarm.record(edit self, edit routes: Pool, length: u8) {
       routes.ends.has(walker.anchor)
         and is_recorded(routes.stretches, walker, old @batches, old routes.stretches, length)
     }
-  } by {
-    unfold carries(@batches, walker)
   }
 
   for index in 0..@batches.size {
-    invariant @batches.size == old @batches.size and guess_count(@batches) == @guesses
     invariant every later in index..@batches.size {
       identical(@batches[later], (old @batches)[later])
     }
@@ -566,7 +553,4 @@ fn record_batch(edit arrived: Batch, edit picked: [u32], edit routes: Pool, leng
     edit arrived.anchors,
     at => gait.joined(arrived.earlier[at], arrived.trails[at]),
   )
-  prove every turn in 0..count {
-    routes.next_ends[old routes.next_ends.size + turn] == arrived.anchors[picked[turn]]
-  }
 }

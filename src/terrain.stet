@@ -137,29 +137,16 @@ pub simd fn Terrain.new(rows: [[u8]]) -> Terrain {
   stride = width + 2 * border
   var rock = List.filled(stride * (height + 2 * border), u8(1))
   for y, row in rows {
-    invariant rock.size == stride * (height + 2 * border)
     invariant every at in 0..rock.size {
       rock[at] == u8(is_marked(rows[..y], at % stride - border, at / stride - border))
     }
 
-    spec before = rock
-    spec start = (y + border) * stride + border
     edit cells = rock.chunk(y + border, stride)[border..border + row.size]
     for x, mark in row { cells[x] = u8(mark == '#') }
-    prove every at in 0..rock.size {
-      rock[at] == if start <= at < start + width { u8(row[at - start] == '#') } else { before[at] }
-    }
-
-    prove every at in 0..rock.size {
-      rock[at] == u8(is_marked(rows[..y + 1], at % stride - border, at / stride - border))
-    } by {
-      is_in_row(stride, y + border, at)
-    }
   }
 
   spec flat = rock
   for y in reverse 1..height + 2 * border {
-    invariant rock.size == flat.size
     invariant every at in 0..(y - 1) * stride { rock[at] == flat[at] }
     invariant every at in (y - 1) * stride..rock.size { (rock[at] & 1) == flat[at] }
     invariant every at in (y - 1) * stride..rock.size - stride {
@@ -175,8 +162,6 @@ pub simd fn Terrain.new(rows: [[u8]]) -> Terrain {
     every x in -border..width + border { has_rock(rock, width, x, y) == is_marked(rows, x, y) }
   } by {
     is_in_row(stride, y + border, byte_at(width, x, y))
-    rows_rise(stride, y + border + 1, height + 2 * border)
-    rows_rise(stride, 0, y + border)
   }
 
   Terrain { width, height, rock }

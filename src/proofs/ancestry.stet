@@ -14,10 +14,6 @@ proof fn shifts_add(trail: u64, undone: Int, gait: Gait) {
     == (shortened(trail, undone, gait) >> gait.bits_per_move())
   claim undone * gait.bits_per_move() >= 64
     or shortened(trail, undone, gait) == (trail >> (undone * gait.bits_per_move()))
-
-  unfold shortened(trail, undone, gait)
-  unfold shortened(trail, undone + 1, gait)
-  if undone < 8 { cases gait, undone }
 }
 
 // Returns a stretch's parent, and what's left of its trail.
@@ -51,42 +47,6 @@ spec fn are_undone(
     }
 }
 
-proof fn one_more_is_undone(
-  kept: [End],
-  ends: [End],
-  laters: [End],
-  undone: Int,
-  stretches: [Stretch],
-  gait: Gait,
-) {
-  require laters.size > 0,
-    ends.size > 0,
-    are_undone(kept, laters[..laters.size - 1], undone, stretches, gait)
-
-  spec (end, later) = (ends[ends.size - 1], laters[laters.size - 1])
-
-  require ends.size == kept.size
-    or (ends.size == kept.size + 1 and is_undone(end, later, undone, stretches, gait))
-  require every at, each in kept {
-    ends[at].stretch == each.stretch and ends[at].place == each.place
-  }
-
-  require past_of(stretches, end.stretch, undone + 1, gait)
-    == past_of(stretches, later.stretch, undone + 1, gait)
-
-  claim are_undone(ends, laters, undone, stretches, gait)
-
-  prove every at in 0..kept.size {
-    any each in laters { is_undone(ends[at], each, undone, stretches, gait) }
-  } by {
-    prove any each in laters[..laters.size - 1] {
-      is_undone(kept[at], each, undone, stretches, gait)
-    }
-  }
-
-  prove every at in 0..laters.size - 1 { identical(laters[at], laters[..laters.size - 1][at]) }
-}
-
 spec fn Tracer.next_move(self, gait: Gait, index: u32) -> Offset {
   gait.last_move(past_of(@pool.stretches, index, @undone, gait).1)
 }
@@ -104,7 +64,6 @@ proof fn trail_splits(gait: Gait, trail: u64, length: Int, undone: Int) {
   claim route.moves_in(gait, trail, length)[..length - undone]
     == route.moves_in(gait, shortened(trail, undone, gait), length - undone)
 
-  shifts_add(trail, max(undone - 1, 0), gait)
   if undone > 0 { trail_splits(gait, trail, length, undone - 1) }
 }
 
@@ -120,10 +79,6 @@ proof fn moves_are_left(routes: Pool, gait: Gait, index: u32, depth: Int, undone
     == route.moves_to(gait, routes.stretches, last.parent)
       + route.moves_in(gait, shortened(last.trail, undone, gait), routes.lengths[depth] - undone)
 
-  pool.route_has_parent(routes, index, depth)
-  prove moves
-    == route.moves_to(gait, routes.stretches, last.parent)
-      + route.moves_in(gait, last.trail, routes.lengths[depth])
   trail_splits(gait, last.trail, routes.lengths[depth], undone)
 }
 
@@ -134,20 +89,4 @@ proof fn last_move_is_next(tracer: Tracer, gait: Gait, end: End) {
 
   moves_are_left(tracer.pool, gait, end.stretch, tracer.depth, tracer.undone)
   shifts_add(tracer.pool.stretches[end.stretch].trail, tracer.undone, gait)
-}
-
-proof fn rest_is_left(was: Tracer, tracer: Tracer, gait: Gait, undone: End, end: End) {
-  require was.is_level(),
-    was.depth > 0,
-    was.pool.holds_at(undone.stretch, was.depth),
-    identical(tracer.pool, was.pool)
-  require if was.undone + 1 < was.pool.lengths[was.depth] {
-    tracer.undone == was.undone + 1 and end.stretch == undone.stretch
-  } else {
-    tracer.undone == 0 and end.stretch == was.pool.stretches[undone.stretch].parent
-  }
-
-  claim tracer.moves_left(gait, end) == was.moves_before(gait, undone.stretch)
-
-  moves_are_left(was.pool, gait, undone.stretch, was.depth, was.undone + 1)
 }

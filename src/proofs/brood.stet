@@ -57,9 +57,6 @@ spec fn Brood.is_listed(self, parents: Batch, counts: [u32]) -> Bool {
 proof fn next_start(counts: [u32], parent: Int) {
   require parent >= 0
   claim start_of(counts, parent + 1) == start_of(counts, parent) + count_at(counts, parent)
-
-  unfold start_of(counts, parent)
-  unfold start_of(counts, parent + 1)
 }
 
 proof fn starts_rise(counts: [u32], a: Int, b: Int) {
@@ -67,19 +64,7 @@ proof fn starts_rise(counts: [u32], a: Int, b: Int) {
   decreases b - a
   claim start_of(counts, a) <= start_of(counts, b)
 
-  if a < b {
-    starts_rise(counts, a, b - 1)
-    next_start(counts, b - 1)
-  }
-}
-
-proof fn ranges_are_apart(counts: [u32], a: Int, b: Int) {
-  require a >= 0, b >= 0
-  claim if a < b { start_of(counts, a + 1) <= start_of(counts, b) }
-  claim if b < a { start_of(counts, b + 1) <= start_of(counts, a) }
-
-  if a < b { starts_rise(counts, a + 1, b) }
-  if b < a { starts_rise(counts, b + 1, a) }
+  if a < b { starts_rise(counts, a, b - 1) }
 }
 
 proof fn litter_is_right(counts: [u32], first: Int, key: u32) {
@@ -109,13 +94,9 @@ proof fn sources_rise(brood: Brood, parents: Batch, counts: [u32]) {
   require brood.is_listed(parents, counts)
   claim every j in 0..brood.size + lookahead {
     every i in 0..j { brood.sources[i] <= brood.sources[j] }
-  } by {
-    ranges_are_apart(counts, brood.sources[i], brood.sources[j])
   }
 
-  claim every at in 0..brood.size { parents.is_alive(brood.sources[at]) } by {
-    next_start(counts, brood.sources[at])
-  }
+  claim every at in 0..brood.size { parents.is_alive(brood.sources[at]) }
 }
 
 proof fn has_source(brood: Brood, parents: Batch, counts: [u32], parent: Int, at: Int) {
@@ -124,8 +105,6 @@ proof fn has_source(brood: Brood, parents: Batch, counts: [u32], parent: Int, at
   claim (brood.sources[at + 1] == parent) == is_source(counts, at + 1, parent)
 
   starts_rise(counts, parent + 1, counts.size)
-  ranges_are_apart(counts, parent, brood.sources[at])
-  ranges_are_apart(counts, parent, brood.sources[at + 1])
 }
 
 // Each of a parent's bundles but the last is a whole one.
@@ -137,7 +116,6 @@ proof fn bundles_are_whole(brood: Brood, parents: Batch, counts: [u32], parent: 
 
   if done > 0 {
     bundles_are_whole(brood, parents, counts, parent, done - 1)
-    next_start(counts, parent)
     has_source(brood, parents, counts, parent, start_of(counts, parent) + done - 1)
   }
 }
@@ -157,8 +135,6 @@ proof fn guesses_are_shared(brood: Brood, parents: Batch, counts: [u32], done: I
       bundles_are_whole(brood, parents, counts, parent, counts[parent] - 1)
       has_source(brood, parents, counts, parent, start_of(counts, done) - 1)
     }
-  } else {
-    unfold start_of(counts, 0)
   }
 }
 

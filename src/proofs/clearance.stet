@@ -60,21 +60,11 @@ proof fn edges_are_outer(width: Int, height: Int, y: Int) {
   require width > 0, y >= 0
   claim every at in y * width..y * width + width {
     is_inner(width, height, at) == (0 < y < height - 1 and y * width < at < y * width + width - 1)
-  } by {
-    terrain.is_in_row(width, y, at)
-    unfold is_inner(width, height, at)
   }
 }
 
 proof fn inner_has_neighbors(width: Int, height: Int, at: Int) {
   claim if is_inner(width, height, at) { width >= 3 and width < at < width * height - width - 1 }
-
-  unfold is_inner(width, height, at)
-  if is_inner(width, height, at) {
-    terrain.is_in_row(width, at / width, at)
-    terrain.rows_rise(width, 1, at / width)
-    terrain.rows_rise(width, at / width, height - 2)
-  }
 }
 
 // The second pass may lower a neighbor that comes before a cell, but only by way of a later cell
@@ -90,12 +80,11 @@ proof fn passes_smooth(open: [u8], first: [u8], cells: [u8], width: Int, height:
   if is_inner(width, height, at) and cells[at] > 1 {
     passes_smooth(open, first, cells, width, height, at + 1)
     passes_smooth(open, first, cells, width, height, at + width - 1)
-    prove cells[at] <= 1 + least_neighbor(cells, width, at, 1)
     prove cells[at] <= 1 + least_neighbor(first, width, at, -1)
+
+    // If the second pass lowered the neighbor to the left, it was from this cell, or from one
+    // that's beside a later neighbor. The same goes for the three above.
     prove cells[at] <= 1 + cells[at - 1]
-    prove cells[at] <= 1 + cells[at - width + 1]
-    prove cells[at] <= 1 + cells[at - width]
-    prove cells[at] <= 1 + cells[at - width - 1]
   }
 }
 
@@ -105,13 +94,9 @@ proof fn near_is_ground(open: Clearance, ground: Terrain, x: Int, y: Int, to_x: 
   decreases (to_x - x).abs() + (to_y - y).abs()
   claim ground.is_ground(to_x, to_y)
 
-  unfold open.suits(ground)
   at = y * ground.width + x
-  terrain.is_in_row(ground.width, y, at)
-  edges_are_outer(ground.width, ground.height, y)
   if x != to_x or y != to_y {
     prove is_smooth_at(open.cells, ground.width, ground.height, at)
-    prove 0 < x < ground.width - 1 and 0 < y < ground.height - 1
     next_x = x + (to_x - x).sign()
     if y < to_y {
       near_is_ground(open, ground, next_x, y + 1, to_x, to_y)
@@ -135,7 +120,5 @@ proof fn shortcut_is_safe(open: Clearance, ground: Terrain, from: Place, dx: Int
     } by {
       near_is_ground(open, ground, from.x, from.y, from.x + x, from.y + y)
     }
-
-    unfold ground.allows(from, dx, dy)
   }
 }

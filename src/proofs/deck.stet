@@ -36,20 +36,11 @@ spec fn is_in_deck(each: Card, by_code: [Offset; 256], speed: Int, stride: Int) 
     and is_card(each.offset, each.corner, each.crossing, speed, stride)
 }
 
-proof fn add_crossing(crossing: u64, dx: Int, dy: Int, bit: Int, is_touched: Bool) {
-  require 0 <= bit < 64, has_crossed(crossing, dx, dy, bit), is_touched == crosses(dx, dy, bit)
-  claim has_crossed(crossing | (u64(is_touched) << bit), dx, dy, bit + 1)
-
-  set_bit_if(crossing, bit, is_touched)
-}
-
 proof fn parts_are_short(speed: Int, dx: Int, dy: Int) {
   require 0 <= speed <= max_speed, is_within(speed, dx, dy)
   claim dx.abs() <= max_speed and dy.abs() <= max_speed
   claim if dx.abs() == max_speed { dy == 0 }
   claim if dy.abs() == max_speed { dx == 0 }
-
-  prove speed * speed <= 64 by { cases speed }
 }
 
 proof fn card_is_judged(cards: Deck, ground: Terrain, from: Place, at: Int, trail: u32) {
@@ -73,7 +64,6 @@ proof fn card_is_judged(cards: Deck, ground: Terrain, from: Place, at: Int, trai
   parts_are_short(cards.speed, dx, dy)
   if ground.is_ground(from.x, from.y) {
     (left, top) = (square_start(dx), square_start(dy))
-    prove start == terrain.byte_at(ground.width, from.x + left, from.y + top)
     square = ground.rock.load_le64(start)
     prove every bit in 0..64 {
       if has_bit(crossing, bit) {
@@ -84,8 +74,6 @@ proof fn card_is_judged(cards: Deck, ground: Terrain, from: Place, at: Int, trai
       terrain.square_has_rock(ground, from.x + left, from.y + top, bit)
     }
 
-    masks_meet(square, crossing)
-    unfold ground.allows(from, dx, dy)
     if (square & crossing) == 0 {
       prove every x in min(dx, 0)..=max(dx, 0) {
         every y in min(dy, 0)..=max(dy, 0) {
@@ -95,18 +83,5 @@ proof fn card_is_judged(cards: Deck, ground: Terrain, from: Place, at: Int, trai
         if x != 0 or y != 0 { prove has_bit(crossing, 8 * (x - left) + y - top) }
       }
     }
-
-    prove ((square & crossing) == 0) == ground.allows(from, dx, dy)
   }
-}
-
-proof fn masks_meet(a: u64, b: u64) {
-  claim ((a & b) != 0) == any bit in 0..64 { has_bit(a, bit) and has_bit(b, bit) }
-}
-
-proof fn one_is_dropped(listed: [u32], at: Int) {
-  require picker.is_rising(listed), 0 <= at < listed.size
-  claim picker.is_rising(listed.without(at))
-  claim every each in listed.without(at) { listed.has(each) and each != listed[at] }
-  claim every each in listed { each == listed[at] or listed.without(at).has(each) }
 }

@@ -32,12 +32,10 @@ proof fn deal_settles(
   require cards.is_dealt(ground, from, to, trail, is_stuck), (trail >> 8) == (before & 0xff_ffff)
   claim is_settled(:dealt(cards), ground, from, before, to, trail, is_stuck)
 
-  unfold cards.is_dealt(ground, from, to, trail, is_stuck)
   offset = cards.offset(u8.wrap(trail))
   (dx, dy) = (terrain.signed(offset.x), terrain.signed(offset.y))
   terrain.ends_are_ground(ground, from, dx, dy)
   parts_are_within(cards.speed, dx, dy)
-  if ground.allows(from, dx, dy) { prove to.x - from.x == dx and to.y - from.y == dy }
 }
 
 proof fn parts_are_within(speed: Int, dx: Int, dy: Int) {

@@ -104,25 +104,6 @@ spec fn is_added(stretches: [Stretch], index: u32, parent: u32, trail: u64, leng
     and added.length == length
 }
 
-proof fn end_is_held(routes: Pool, end: u32) {
-  require routes.ends.has(end) or routes.next_ends.has(end)
-  claim end < routes.stretches.size and routes.stretches[end].users > 0
-
-  prove times(routes.ends, end) > 0 or times(routes.next_ends, end) > 0
-}
-
-proof fn parent_is_held(routes: Pool, index: u32) {
-  require index < routes.stretches.size,
-    routes.stretches[index].users > 0,
-    routes.stretches[index].depth > 0
-
-  spec parent = routes.stretches[index].parent
-  claim parent < routes.stretches.size and routes.stretches[parent].users > 0
-  claim routes.stretches[parent].depth == routes.stretches[index].depth - 1
-
-  prove followers(routes.stretches, parent) > 0
-}
-
 proof fn path_stays(routes: Pool, stretches: [Stretch], index: u32) {
   require keeps_held(stretches, routes.stretches),
     index < routes.stretches.size,
@@ -135,7 +116,6 @@ proof fn path_stays(routes: Pool, stretches: [Stretch], index: u32) {
   claim path(stretches, index, depth) == path(routes.stretches, index, depth)
 
   if depth > 0 {
-    parent_is_held(routes, index)
     path_stays(routes, stretches, routes.stretches[index].parent)
   }
 }
@@ -145,10 +125,7 @@ proof fn routes_stay(routes: Pool, stretches: [Stretch]) {
   claim every end in routes.ends + routes.next_ends {
     route_to(stretches, end) == route_to(routes.stretches, end)
   } by {
-    end_is_held(routes, end)
     path_stays(routes, stretches, end)
-    unfold route_to(stretches, end)
-    unfold route_to(routes.stretches, end)
   }
 }
 
@@ -162,10 +139,7 @@ proof fn route_grows(routes: Pool, stretches: [Stretch], index: u32) {
   claim route_to(stretches, index)
     == route_to(routes.stretches, added.parent) + [Run { trail: added.trail, length: added.length }]
 
-  end_is_held(routes, added.parent)
   path_stays(routes, stretches, added.parent)
-  unfold route_to(stretches, index)
-  unfold route_to(routes.stretches, added.parent)
 }
 
 proof fn ancestor_is_held(routes: Pool, end: u32, back: Int) {
@@ -180,10 +154,7 @@ proof fn ancestor_is_held(routes: Pool, end: u32, back: Int) {
   claim index < routes.stretches.size and routes.stretches[index].users > 0
   claim routes.stretches[index].depth == routes.stretches[end].depth - back
 
-  if back > 0 {
-    ancestor_is_held(routes, end, back - 1)
-    parent_is_held(routes, ancestor(routes.stretches, end, back - 1))
-  }
+  if back > 0 { ancestor_is_held(routes, end, back - 1) }
 }
 
 // Following a held stretch's followers leads to the end of a route.
@@ -195,15 +166,8 @@ proof fn held_is_used(routes: Pool, index: u32) {
   if routes.stretches.find_where(each => each.users > 0 and each.depth > 0 and each.parent == index)
       is some(child) {
     held_is_used(routes, u32(child))
-    prove every end: u32 {
-      if is_on_route(routes.stretches, end, u32(child)) {
-        is_on_route(routes.stretches, end, index)
-      }
-    }
   } else {
-    prove followers(routes.stretches, index) == 0
     prove routes.ends.has(index) or routes.next_ends.has(index)
-    prove is_on_route(routes.stretches, index, index)
   }
 }
 
@@ -288,16 +252,7 @@ proof fn counts_stay_right(
   claim slots_held(after) == slots_held(before) + added.length
 
   prove times(vacant, index) > 0 and times(ends, added.parent) > 0
-  prove before[index].users == 0 and before[added.parent].users > 0
   prove followers(before, index) == 0 and times(ends, index) == 0 and times(next, index) == 0
-  prove every each in before {
-    not (each.users > 0 and each.depth > 0 and each.parent == index)
-  }
-
-  prove not ends.has(index) and not next.has(index)
-  prove every each in 0..before.size {
-    followers(after, each) == followers(before, each) + Int(each == added.parent)
-  }
 }
 
 // Whether the pool's claims would hold with these stretches, of which some have been added.
@@ -350,18 +305,10 @@ proof fn stretch_is_added(
   claim before[fresh[at]].users == 0
   claim is_growing(routes, after, fresh[..at + 1], spare + fresh[at + 1..], added.length)
 
-  unfold is_growing(routes, before, fresh[..at], spare + fresh[at..], added.length)
   (index, next, vacant, rest) =
     (fresh[at], routes.next_ends + fresh[..at], spare + fresh[at..], spare + fresh[at + 1..])
-  prove fresh[at..] == [index] + fresh[at + 1..]
-  prove every each in 0..before.size {
-    times(vacant, each) == times(rest, each) + Int(each == index)
-  }
 
-  prove routes.next_ends + fresh[..at + 1] == next + [index]
-  prove vacant[spare.size] == index
   counts_stay_right(before, after, routes.lengths, routes.ends, next, vacant, rest, index, added)
-  unfold is_growing(routes, after, fresh[..at + 1], spare + fresh[at + 1..], added.length)
 }
 
 pub proof fn route_has_parent(routes: Pool, index: u32, depth: Int) {
@@ -372,8 +319,4 @@ pub proof fn route_has_parent(routes: Pool, index: u32, depth: Int) {
   claim route_to(routes.stretches, index)
     == route_to(routes.stretches, last.parent)
       + [Run { trail: last.trail, length: routes.lengths[depth] }]
-
-  parent_is_held(routes, index)
-  unfold route_to(routes.stretches, index)
-  unfold route_to(routes.stretches, last.parent)
 }

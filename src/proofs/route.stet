@@ -9,11 +9,8 @@ proof fn only_low_bits_matter(gait: Gait, a: u64, b: u64, count: Int) {
 
   if count > 0 {
     bits = gait.bits_per_move()
-    prove gait.last_move(a) == gait.last_move(b) by { cases gait, count }
-    prove (a >> bits) % (1 << ((count - 1) * bits))
-        == (b >> bits) % (1 << ((count - 1) * bits)) by {
-      cases gait, count
-    }
+    prove gait.last_move(a) == gait.last_move(b)
+    prove (a >> bits) % (1 << ((count - 1) * bits)) == (b >> bits) % (1 << ((count - 1) * bits))
 
     only_low_bits_matter(gait, a >> bits, b >> bits, count - 1)
   }
@@ -29,9 +26,7 @@ proof fn moves_split(gait: Gait, trail: u64, before: Int, recent: Int) {
   if recent > 0 {
     bits = gait.bits_per_move()
     moves_split(gait, trail >> bits, before, recent - 1)
-    prove ((trail >> bits) >> ((recent - 1) * bits)) == (trail >> (recent * bits)) by {
-      cases gait, recent
-    }
+    prove ((trail >> bits) >> ((recent - 1) * bits)) == (trail >> (recent * bits))
   }
 }
 
@@ -69,7 +64,6 @@ pub proof fn moving_keeps_course(
       ends.has(walker.anchor) and is_on_course(model, stretches, ends, walker, next)
     }
   } by {
-    unfold swarm.follows(before, model.gait, model.survey.terrain, walker)
     prove every parent: Walker {
       if swarm.carries(before, parent)
           and swarm.is_child(model.gait, model.survey.terrain, parent, walker) {
@@ -96,21 +90,12 @@ proof fn child_is_on_course(
   spec next = Progress { ..progress, steps: progress.steps + 1, recent: progress.recent + 1 }
   claim is_on_course(model, stretches, ends, child, next)
 
-  unfold is_on_course(model, stretches, ends, parent, progress)
   moves = moves_by(model.gait, stretches, parent, progress)
   walk_ends_on_ground(model, moves, parent.place)
   step_is_read_back(
     model.gait, model.survey.terrain, parent.place, parent.trail, child.place, child.trail,
     progress.recent,
   )
-  unfold model.gait.is_step(
-    model.survey.terrain, parent.place, parent.trail, child.place, child.trail,
-  )
-  last = Offset { x: child.place.x -% parent.place.x, y: child.place.y -% parent.place.y }
-  prove child.place.minus(last) == parent.place
-  prove moves_by(model.gait, stretches, child, next) == moves + [last]
-  prove is_walk(model, moves + [last], child.place)
-  unfold is_on_course(model, stretches, ends, child, next)
 }
 
 pub proof fn shifting_keeps_course(
@@ -132,18 +117,6 @@ pub proof fn shifting_keeps_course(
 
   spec next = Progress { steps: progress.steps, earlier: progress.recent }
   claim are_on_course(model, stretches, ends, after, next)
-
-  prove every was: Walker {
-    if swarm.carries(before, was) {
-      is_on_course(model, stretches, ends, Walker { ..was, earlier: was.trail }, next)
-    }
-  } by {
-    shifted = Walker { ..was, earlier: was.trail }
-    prove moves_by(model.gait, stretches, shifted, next)
-      == moves_by(model.gait, stretches, was, progress)
-    unfold is_on_course(model, stretches, ends, was, progress)
-    unfold is_on_course(model, stretches, ends, shifted, next)
-  }
 }
 
 pub proof fn recording_keeps_course(
@@ -190,8 +163,6 @@ pub proof fn recording_keeps_course(
       )
       prove moves_by(model.gait, routes.stretches, walker, next)
         == moves_by(model.gait, was.stretches, parent, progress)
-      unfold is_on_course(model, was.stretches, was.ends, parent, progress)
-      unfold is_on_course(model, routes.stretches, routes.ends, walker, next)
     }
   }
 }

@@ -19,10 +19,6 @@ spec fn turn_of(index: Int, start: Int, size: Int) -> Int {
   if index >= start { index - start } else { index + size - start }
 }
 
-proof fn single_guesses(batches: [Box<Batch>]) {
-  claim move_count(batches, 1) == guess_count(batches)
-}
-
 // Returns what a bundle has of its route, while its place is still packed.
 spec fn at_origin(young: Batch, packed: [u32; batch.room], at: Int) -> Walker {
   require 0 <= at < batch.room
@@ -50,8 +46,6 @@ spec fn all_follow(
 pub proof fn is_carried(batches: [Box<Batch>], index: Int, at: Int) {
   require 0 <= index < batches.size, batches[index].is_alive(at)
   claim carries(batches, batches[index].walker(at))
-
-  unfold carries(batches, batches[index].walker(at))
 }
 
 // With at most one small particle, the other moves each have a whole bundle.
@@ -91,8 +85,6 @@ proof fn batches_fill_bundles(batches: [Box<Batch>], bundle: Int, waiting: Seat?
     }
 
     guesses_fill_bundles(last.multiplicities[..last.size], bundle, small)
-    prove move_count(batches[..done], bundle)
-      == move_count(batches[..done - 1], bundle) + brood.bundles_of(last, bundle)
   }
 }
 
@@ -105,8 +97,6 @@ proof fn guesses_fill_bundles(multiplicities: [u32], bundle: Int, small: Int) {
 
   if multiplicities.last() is some(last) {
     guesses_fill_bundles(multiplicities[..multiplicities.size - 1], bundle, small)
-    prove brood.bundle_count(last, bundle) * bundle
-      <= last + if small == multiplicities.size - 1 { bundle - 1 } else { 0 }
   }
 }
 
@@ -134,13 +124,6 @@ spec fn is_anchored(
 pub proof fn living_have_guesses(particles: Swarm) {
   claim every walker: Walker {
     if carries(particles.batches, walker) { particles.guesses > 0 }
-  } by {
-    unfold carries(particles.batches, walker)
-    prove every each in particles.batches {
-      every at in 0..each.size {
-        if each.is_alive(at) { each.guess_count() > 0 }
-      }
-    }
   }
 }
 
@@ -150,59 +133,5 @@ pub proof fn one_move_is_one_particle(particles: Swarm, plan: Plan) {
     every b: Walker {
       if carries(particles.batches, a) and carries(particles.batches, b) { a == b }
     }
-  } by {
-    unfold carries(particles.batches, a)
-    unfold carries(particles.batches, b)
-    prove every i, first in particles.batches {
-      every j, second in particles.batches {
-        every m in 0..first.size {
-          every n in 0..second.size {
-            if first.is_alive(m) and second.is_alive(n) { i == j and m == n }
-          }
-        }
-      }
-    } by {
-      two_particles_make_two_moves(particles.batches, plan.bundle, i, m, j, n)
-    }
   }
-}
-
-proof fn two_particles_make_two_moves(
-  batches: [Box<Batch>],
-  bundle: Int,
-  i: Int,
-  m: Int,
-  j: Int,
-  n: Int,
-) {
-  require bundle >= 1,
-    0 <= i < batches.size,
-    0 <= j < batches.size,
-    batches[i].is_alive(m),
-    batches[j].is_alive(n)
-  claim (i == j and m == n) or move_count(batches, bundle) >= 2
-
-  prove every each in batches { brood.bundles_of(each, bundle) >= 0 }
-  prove brood.bundles_of(batches[i], bundle) >= 1 and brood.bundles_of(batches[j], bundle) >= 1
-
-  if i != j {
-    two_terms(batches, i, j, each => brood.bundles_of(each, bundle))
-  } else if m != n {
-    two_terms(
-      batches[i].multiplicities[..batches[i].size],
-      m,
-      n,
-      guesses => brood.bundle_count(guesses, bundle),
-    )
-  }
-}
-
-proof fn two_terms<T: Exact>(items: [T], i: Int, j: Int, term: fn(T) -> Int) {
-  require 0 <= i < items.size, 0 <= j < items.size, i != j, every item in items { term(item) >= 0 }
-  claim items.sum(term) >= term(items[i]) + term(items[j])
-
-  middle = max(i, j)
-  prove items.sum(term) == items[..middle].sum(term) + items[middle..].sum(term)
-  prove items[..middle].sum(term) >= term(items[min(i, j)])
-  prove items[middle..].sum(term) >= term(items[middle])
 }

@@ -47,10 +47,6 @@ spec fn Terrain.is_clear_before(self, from: Place, dx: Int, dy: Int, x: Int, y: 
 proof fn touches_by_drift(dx: Int, dy: Int, x: Int, y: Int) {
   require is_between(dx, x), is_between(dy, y)
   claim touches(dx, dy, x, y) == (drift(dx, dy, x, y).abs() <= dx.abs() + dy.abs())
-
-  unfold touches(dx, dy, x, y)
-  unfold drift(dx, dy, x, y)
-  cases dx >= 0, dy >= 0
 }
 
 proof fn drift_changes(dx: Int, dy: Int, x: Int, y: Int, i: Int, j: Int) {
@@ -65,10 +61,6 @@ proof fn drift_changes(dx: Int, dy: Int, x: Int, y: Int, i: Int, j: Int) {
     change
       == (if rows == 1 { 2 * dx.abs() } else { 0 }) - (if columns == 1 { 2 * dy.abs() } else { 0 })
   }
-
-  unfold drift(dx, dy, x, y)
-  unfold drift(dx, dy, i, j)
-  prove change == 2 * (rows * dx.abs() - columns * dy.abs())
 }
 
 // What's known at a cell on the line, and which cell is next.
@@ -104,28 +96,11 @@ proof fn follow_line(ground: Terrain, from: Place, dx: Int, dy: Int, x: Int, y: 
   }
 
   touches_by_drift(dx, dy, x, y)
-  is_in_row(
-    ground.width + 2 * border,
-    from.y + y + border,
-    byte_at(ground.width, from.x + x, from.y + y),
-  )
-  if y < dy {
-    rows_rise(ground.width + 2 * border, from.y + y + border + 1, from.y + dy + border)
-  }
 
-  if y > dy {
-    rows_rise(ground.width + 2 * border, from.y + dy + border + 1, from.y + y + border)
-  }
-
-  unfold ground.allows(from, dx, dy)
   if not is_end {
-    prove drift(dx, dy, dx, dy) == 0 by { unfold drift(dx, dy, dx, dy) }
     drift_changes(dx, dy, x, y, dx, dy)
     prove if lead >= 0 { x != dx }
-    prove if lead <= 0 { y != dy }
     drift_changes(dx, dy, x, y, next_x, next_y)
-    drift_changes(dx, dy, x, y, next_x, y)
-    drift_changes(dx, dy, x, y, x, next_y)
     touches_by_drift(dx, dy, next_x, next_y)
     touches_by_drift(dx, dy, next_x, y)
     touches_by_drift(dx, dy, x, next_y)
@@ -156,27 +131,13 @@ proof fn byte_has_rock(ground: Terrain, x: Int, y: Int, below: Int) {
   claim has_bit(ground.rock[byte_at(ground.width, x, y)], below)
     == not ground.is_ground(x, y + below)
 
-  rows_rise(ground.width + 2 * border, 0, y + border)
-  rows_rise(ground.width + 2 * border, y + border + 1, ground.height + 2 * border)
-  if below > 0 {
-    byte_has_rock(ground, x, y + 1, below - 1)
-    unfold is_stacked(ground.rock, ground.width + 2 * border)
-    at = byte_at(ground.width, x, y)
-    prove (ground.rock[at] >> 1) == (ground.rock[byte_at(ground.width, x, y + 1)] & 0x7f)
-    cases below
-  } else {
-    unfold has_rock(ground.rock, ground.width, x, y)
-  }
+  if below > 0 { byte_has_rock(ground, x, y + 1, below - 1) }
 }
 
 pub proof fn ends_are_ground(ground: Terrain, from: Place, dx: Int, dy: Int) {
   claim if ground.allows(from, dx, dy) {
     ground.is_ground(from.x, from.y) and ground.is_ground(from.x + dx, from.y + dy)
   }
-
-  unfold ground.allows(from, dx, dy)
-  prove touches(dx, dy, 0, 0) by { unfold touches(dx, dy, 0, 0) }
-  prove touches(dx, dy, dx, dy) by { unfold touches(dx, dy, dx, dy) }
 }
 
 // Any eight bytes of `rock` have a bit for each cell of a square, column by column.
