@@ -17,7 +17,7 @@
 ## Other rules
 - Routes grow by stretches of up to eight steps. Positions that a stretch leaves unused are freed together at its end, before the next one counts its room. Routes that part within a stretch each take slots for all of it, which shows in `--stats`.
 - Inside a stretch, guesses that made the same moves from the same ancestor count once toward a row's support.
-- The running average is per guess launched, so that the number of guesses stays near `--guesses`, even if a thread's have all died. It includes the batch that a particle arrives in. A particle above it has the nearest whole number of offspring. One below it either dies or is raised to it.
+- The running average is per guess launched, so that the number of guesses stays near `--guesses`, even if a thread's have all died. It includes the batch that a particle arrives in. A particle above it has the nearest whole number of offspring, though up to 131,072 that ratio is worked out in F32s, so one within a few hundredths of a half may round either way. One below it either dies or is raised to it.
 - Fewer threads run than were asked for if there are fewer cores, or if each couldn't have a guess and room for a whole route.
 - If no route survives, nothing is printed on standard output, and the message names the step where the last one died.
 - A survey's lines can come in any order before `map`. A repeated detection counts once, and any other repeat is refused.

@@ -67,16 +67,22 @@ bench/year.py writes two surveys of 8,760 steps at speed 8, on a map of 1,000 ×
 With only AVX2 they take 30 to 40% longer. Above speed 8, moves are guessed one at a time, and each takes tens of times as long.
 
 ## What's proved and what's tested
-**Proved**
-- No thread's count of the slots in use passes its limit, and the limits add up to `--pool`. That there are slots for the particles that move is checked at every step. That the count is right is only tested, down to the smallest pool.
-- Folding two particles keeps their exact number of guesses. That it keeps their weight is only tested.
-- A particle with no weight has no offspring, and one that's at or above the average has some. Working out those weights is only tested.
-- Above speed 8, a guessed move is only accepted if it passes the test for impassable ground. That this test is right, and that a blocked particle then dies, are only tested.
+**Proved**, for any survey and options, of every run that doesn't panic
+- **The pool.** The threads' limits add up to `--pool`, and none is passed. The count of slots in use is exactly that of the stretches that are held, and extending routes takes exactly their slots. There are always slots for the particles that move, down to the smallest pool. That `--stats` shows the true peak is only tested.
+- **Ancestors.** A stretch is held exactly if one of the pool's routes goes through it, and at the end of each stretch those are just the routes of the living particles. So no particle's ancestor is freed or reused, and adding or freeing others never changes its route.
+- **Guesses.** Making room keeps every guess, and there are always enough small particles to fold. Splitting keeps every guess too, and each bundle has its parent's route and weight per guess. Across a whole step, as many guesses come to be weighed as set out. That folding keeps their weight, and chooses fairly, is only tested.
+- **Offspring.** Given a particle's ratio to the average, one that's at or above it has offspring that together keep its weight, to 2 parts in 10 million. One below it dies or is raised to it, and one with no weight has none. The offspring are within 0.52 of the ratio in F32s, up to 262,144, and within 0.500001 in F64s. Working out the weights and the ratio, and choosing F64s for a large one, are only tested.
+- **Impassable ground.** At every speed, a guessed move is only accepted if it's within the speed, and its line stays on the map and touches no `#`, even at a corner. The claim states that in plain geometry, and doesn't use the code's tests. A particle with no accepted move dies, and that never happens if every move within its reach is clear. That the moves are equally likely, that there are 32 tries, and reading the survey's lines, are only tested.
+- **Routes.** A move is read back from its trail and from the pool as it was made. Every surviving route reads back as one clear move for each step, from the start to where it ended. Tracing takes each route back by its own last move, and only merges those with the same past. Starting the tracing, and gathering its places and weights into rows, are only tested.
+
+A program in which every particle died would keep most of those rules, so the tests below show that routes do survive. The terms that the claims use are in src/route.stet and src/terrain.stet, and the lemmas are in src/proofs/.
+
+**Checked as it runs**
+- Indexes and sums that aren't proved to fit are tested, and end the run with a panic if they don't. So is the limit of 2^30 offspring for a batch.
 
 **Only tested**
-- At speeds up to 8, no move touches impassable ground. This is compared with plain geometry.
-- Making room and splitting the particles lose no guess. Splitting is compared with a plain loop.
-- An ancestor is freed once no surviving route uses it, and never before. This is compared with routes that each keep their own copy.
+- No thread waits for another. Each thread of a team gets to the end before the next has started, and no report to the averages is lost. The compiler also checks that a thread uses nothing outside itself but the averages.
 - The probabilities match an exact calculation on the example and on generated surveys, with a roomy pool and a tight one. On one small map, they also match with threads in many orders.
-- A thread can finish before another has started, and no report to the averages is lost.
+- Guesses that all have the average weight stay exactly as many, up to a billion.
+- Tracing all the routes together gives the places and chances that following each alone does.
 - On a survey of 2,000 steps over a large map, the estimates stay near a simulated animal's true route, and a billion guesses fit in the same pool. Over 24 such animals, in a trial by hand, the radius held the true position 90% of the time.
