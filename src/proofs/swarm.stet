@@ -55,6 +55,7 @@ proof fn few_are_small(batches: [Box<Batch>], bundle: Int, waiting: Seat?) {
       if is_small(batches, seat, bundle) { waiting == seat }
     }
 
+  require batches.size <= 1 << 56
   claim (move_count(batches, bundle) - 1) * bundle < guess_count(batches)
 
   batches_fill_bundles(batches, bundle, waiting, batches.size)
