@@ -30,6 +30,8 @@ type Tracer {
 
 // Calls `study` on each step's sightings, on all cores, and then `visit` with the step and the
 // result, from the last step back to the start. Some route has to have survived.
+//
+// This uses up the outcomes, so to trace them twice would take a second copy of every pool.
 pub fn study_each_step<R: Owned>(
   take outcomes: List<Outcome>,
   gait: Gait,
@@ -53,16 +55,6 @@ pub fn study_each_step<R: Owned>(
       visit(steps_left, result)
     }
   }
-}
-
-// Calls `visit` with each step and its sightings, from the last step back to the start.
-pub fn trace_back(outcomes: [Outcome], gait: Gait, visit: fn(Int, [Sighting])) {
-  study_each_step(
-    copy outcomes,
-    gait,
-    sightings => sightings.list(),
-    (step, seen) => visit(step, seen),
-  )
 }
 
 // Their weights add up to 1 over all the threads.

@@ -4,6 +4,7 @@ import ./cascade { Share }
 import ./model { Model }
 import ./plain
 import ./survey
+import ./tracing { trace_back }
 
 fn trail(moves: [(u64, u64)]) -> u64 {
   var bits: u64 = 0

@@ -1,8 +1,8 @@
-import ./ancestry
 import ./average { Averages, Board }
 import ./plain
 import ./survey
 import ./terrain { Place }
+import ./tracing
 
 fn run_alone(model: Model, share: Share, seed: Int) -> Outcome {
   with Averages = Board(model.survey.steps) { run(model, share, random.new(seed)) }
@@ -79,7 +79,7 @@ test "tracing the routes back together sees what following each alone does" (
   var used = Set<(u32, Int)>(), routes = List<List<Place>>(), steps_left = steps + 1
   for end in outcome.ends { routes.push(route_to(end, outcome.pool, model, edit used)) }
   total = outcome.ends.sum(end => end.weight)
-  ancestry.trace_back([outcome], model.gait, (step, sightings) => {
+  tracing.trace_back([outcome], model.gait, (step, sightings) => {
     steps_left -= 1
     var errors = Map<Place, F64>()
     for at, end in outcome.ends {

@@ -1,25 +1,29 @@
 // Draws where the animal probably spent its time. Unlike the table, this shows it when routes took
 // different ways around something.
-import ./ancestry
-import ./cascade { Outcome }
-import ./model { Model }
-import ./terrain { Place }
+import ./ancestry { Sighting }
+import ./survey { Survey }
+import ./terrain { Place, Terrain }
 
 const legend =
   "S start  R receiver  # impassable  @ half of the time  + the next 30%  : the next 15%"
 
-// Some route has to have survived.
-pub fn draw(model: Model, outcomes: [Outcome]) -> Text {
-  survey = model.survey
-  ground = survey.terrain
-  var time_spent = List.filled(ground.width * ground.height, 0.0)
-  ancestry.trace_back(outcomes, model.gait, (_, sightings) => {
-    for sighting in sightings {
-      time_spent[ground.index_of(sighting.place)] += sighting.chance
-    }
-  })
+// Has the number of steps that the animal is expected to have spent in each cell, row by row.
+pub type Chart { time_spent: List<F64> }
 
-  var marks = shade(time_spent)
+pub fn Chart.new(ground: Terrain) -> Chart {
+  Chart { time_spent: List.filled(ground.width * ground.height, 0.0) }
+}
+
+// Adds one step's sightings.
+pub fn Chart.add(edit self, ground: Terrain, sightings: [Sighting]) {
+  for sighting in sightings {
+    @time_spent[ground.index_of(sighting.place)] += sighting.chance
+  }
+}
+
+pub fn Chart.draw(self, survey: Survey) -> Text {
+  ground = survey.terrain
+  var marks = shade(@time_spent)
   for receiver in survey.receivers { marks[ground.index_of(receiver.place)] = 'R' }
   marks[ground.index_of(survey.start)] = 'S'
 

@@ -2,7 +2,8 @@
 import math
 import ./ancestry { Sighting }
 import ./cascade { Outcome }
-import ./gait { Gait }
+import ./chart { Chart }
+import ./model { Model }
 import ./terrain { Place }
 
 const radius_coverage = 0.9
@@ -11,10 +12,21 @@ const radius_coverage = 0.9
 // different positions the estimate rests on, with the light ones counting for less than one.
 pub data Estimate { place: Place, radius: F64, support: F64 }
 
-// Returns an estimate for each step, from the start. Some route has to have survived.
-pub fn each_step(take outcomes: List<Outcome>, gait: Gait) -> List<Estimate> {
+// Returns an estimate for each step, from the start, and adds each step to the chart if there is
+// one. Some route has to have survived.
+pub fn each_step(take outcomes: List<Outcome>, model: Model, edit chart: Chart?) -> List<Estimate> {
+  is_charted = chart is not none
   var estimates = List<Estimate>()
-  ancestry.study_each_step(outcomes, gait, summarize, (_, likely) => estimates.push(likely))
+  ancestry.study_each_step(
+    take outcomes,
+    model.gait,
+    sightings => (summarize(sightings), if is_charted { sightings.list() } else { List() }),
+    (_, (likely, sightings)) => {
+      estimates.push(likely)
+      if edit chart is some(so_far) { so_far.add(model.survey.terrain, sightings) }
+    },
+  )
+
   estimates.reverse()
   estimates
 }

@@ -5,7 +5,7 @@ import io
 import system
 import ./average { Averages, Board }
 import ./cascade { Share }
-import ./chart
+import ./chart { Chart }
 import ./estimate
 import ./model { Model }
 import ./pool { SlotCount }
@@ -57,8 +57,9 @@ fn run(options: Options) fails Failure {
     fail Failure.no_route(last_step)
   }
 
-  picture = if options.map { "\n{chart.draw(model, outcomes)}" } else { "" }
-  estimates = estimate.each_step(take outcomes, model.gait)
+  var drawing: Chart? = if options.map { Chart(model.survey.terrain) } else { none }
+  estimates = estimate.each_step(take outcomes, model, edit drawing)
+  picture = if drawing is some(whole_time) { "\n{whole_time.draw(model.survey)}" } else { "" }
   if report.warning(estimates) is some(warning) { io.print_error("track: {warning}") }
   output = report.route_table(model.survey, estimates) + picture
   io.write_stdout(output) catch e { fail Failure.lost_output("{e}") }

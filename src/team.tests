@@ -1,7 +1,7 @@
 import sim
-import ./ancestry
 import ./average { Averages, Board, Totals }
 import ./plain
+import ./tracing
 
 test "a thread is only started if it can have a guess and a whole route" {
   expect divide(Share { guesses: 7, slots: 100 }, 2, 9)
@@ -20,7 +20,7 @@ test "however the threads interleave, they keep within the pool and find the exa
 
     weight = outcomes.sum(outcome => outcome.ends.sum(end => end.weight) * outcome.log_unit.exp())
     expect (weight / F64(whole.guesses) / exact.evidence - 1.0).abs() < 0.2
-    ancestry.trace_back(outcomes, model.gait, (step, sightings) => {
+    tracing.trace_back(outcomes, model.gait, (step, sightings) => {
       north = sightings.sum(each => if each.place.y < 2 { F64(each.chance) } else { 0.0 })
       expect (north - exact.chances[step][..14].sum()).abs() < 0.1
     })
@@ -66,7 +66,7 @@ test "in any order, threads in a tight pool end with whole routes and no slot as
   simulate(only: [], () => {
     outcomes = with Averages = Board(3) { run(model, Share { guesses: 60, slots: 36 }, 3, 1) }
     var positions = 0
-    ancestry.trace_back(outcomes, model.gait, (_, sightings) => {
+    tracing.trace_back(outcomes, model.gait, (_, sightings) => {
       positions += sightings.size
       expect not sightings.is_empty() and sightings.all(each => each.place.x < 2)
     })
