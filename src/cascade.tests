@@ -160,3 +160,17 @@ test "routes reach a receiver that takes two thirds of their speed all the way" 
     run_alone(Model(survey.parse(text)), Share { guesses: 2000, slots: 200_000 }, each(1..6))
   expect not outcome.ends.is_empty()
 }
+
+test "routes reach a wide receiver that takes only a fifth of their speed" {
+  rows = "{".".repeat(240)}\n".repeat(41)
+  text = "steps 300\nspeed 2\nstart 5 20\nreceiver wide 225 20 100\nheard 300 wide\nmap\n{rows}"
+  outcome = run_alone(Model(survey.parse(text)), Share { guesses: 2000, slots: 200_000 }, 1)
+  expect not outcome.ends.is_empty()
+}
+
+test "routes follow a long migration at half their speed" {
+  rows = "{".".repeat(1020)}\n".repeat(41)
+  text = "steps 1000\nspeed 2\nstart 5 20\nreceiver far 1005 20 3\nheard 1000 far\nmap\n{rows}"
+  outcome = run_alone(Model(survey.parse(text)), Share { guesses: 2000, slots: 200_000 }, 1)
+  expect not outcome.ends.is_empty()
+}
