@@ -174,3 +174,22 @@ test "routes follow a long migration at half their speed" {
   outcome = run_alone(Model(survey.parse(text)), Share { guesses: 2000, slots: 200_000 }, 1)
   expect not outcome.ends.is_empty()
 }
+
+test "over open ground, routes reach any receiver that takes at most half their speed" (seed: u16) {
+  set_time_limit(120s)
+  var rng = random.new(seed)
+  speed = 1 + rng.below(10)
+  steps = 1 + rng.below([15, 150, 1500][rng.below(3)])
+  range = 2 + rng.below([5, 150][rng.below(2)])
+  angle = (90.0 * rng.float()).to_radians()
+
+  // Limiting the way to the edge of the range keeps the map small.
+  distance = min(0.5 * rng.float().sqrt() * F64(steps * speed), 1000.0) + F64(range - 1)
+  x = 20 + (distance * angle.cos()).to_int_clamped(0, 2000)
+  y = 20 + (distance * angle.sin()).to_int_clamped(0, 2000)
+  rows = "{".".repeat(x + 20)}\n".repeat(y + 20)
+  receiver = "receiver a {x} {y} {range}\nheard {steps} a"
+  model = Model(survey.parse("steps {steps}\nspeed {speed}\nstart 20 20\n{receiver}\nmap\n{rows}"))
+  outcome = run_alone(model, Share { guesses: 3000, slots: 1_000_000 }, seed)
+  expect not outcome.ends.is_empty()
+}
