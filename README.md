@@ -8,15 +8,15 @@ Estimates where a tagged animal traveled, from its occasional detections at scat
 Part of what that prints:
 
     step   x   y  radius  support  heard
-       3   8   7     4.0     2128
-       4  10   7     2.2     2215  spring
-       5  12   8     2.2     2550  spring
-       6  13   9     4.1     2705
+       3   8   7     4.0     2096
+       4  10   7     2.2     2166  spring
+       5  12   7     2.2     2505  spring
+       6  13   9     4.1     2650
 
-    ...::@@++@@R@@++::###########.::++@@++:::.......
+    ...::+@++@@R@@++::###########.::++@@++:::.......
     ...S:+@@+@@@@@++++:##########::++@@@@++::.......
-    ...::+++++@@@++@++++########:+++@@@@R@+::.###...
-    ....::+:::::++++++@++#####:++++@@@@@@@+::#####..
+    ....:+++++@@@+++++++########:+++@@@@R@+::.###...
+    ....::+::::::+@@+++++#####:++++@@@@@@@+::#####..
     ....::.::::::++++@@@@@@@@@@@@@@@@@@@@@+::.###...
 
 - **x, y** is the likely location: of the places that surviving routes were at, the nearest to their mean. Each row is estimated by itself, so if routes pass a mesa on both sides, the rows can jump across it. `--map` shows both ways.

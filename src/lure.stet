@@ -13,8 +13,9 @@ import ./approach { Approach }
 import ./survey { Receiver, Survey }
 import ./terrain { Area, Place }
 
-// A promise is never less than 2 to this power, so that it's safe to divide by.
-const least_exponent: F32 = -432.0
+// A promise is never less than 2 to this power, so that it's safe to divide by. Nothing leads on a
+// route that's down to it, so it's far below the promise of a trek across the largest map.
+const least_exponent: F32 = -1e6
 
 // A walk goes in only eight directions, so even in the open it can be this much longer than a line.
 const zigzag = 1.083
@@ -25,8 +26,9 @@ pub type Lures { approaches: Map<Int, Approach>, detours: Set<Trip> }
 // The way from one detection's receiver, or else the start, to the next one's, `wait` steps later.
 data Trip { from: Int?, to: Int, wait: Int }
 
-// A bell curve over the distance to a place. With no receiver ahead, it's flat.
-data Bell { center: Place, sharpness: F32 = 0.0 }
+// A bell curve over the distance to a place, which is flat out to the distance `core`. With no
+// receiver ahead, it's flat everywhere.
+data Bell { center: Place, core: F32 = 0.0, sharpness: F32 = 0.0 }
 
 // The distance is that of a walk if there's an approach, or else that of a straight line.
 pub type Lure { bell: Bell, approach: read Approach? = none }
@@ -60,11 +62,16 @@ fn trip_at(survey: Survey, step: Int) -> Trip? {
   }
 }
 
-// Returns the standard deviation, along each axis, of where an animal is `wait` steps before a
-// receiver hears it. A point in a disc has a variance of a quarter of its squared radius, and the
-// variances add up. Half a cell on each radius allows for the grid.
+// Returns how much of a receiver's range blurs its bell curve. The rest is the curve's flat core,
+// or a wide range would leave it too gentle to bring a slow animal to the edge in time.
+fn rim(receiver: Receiver, survey: Survey) -> F64 { min(receiver.range, 1.5 * F64(survey.speed)) }
+
+// Returns the standard deviation, along each axis, of how far from the core an animal is `wait`
+// steps before a receiver hears it. A point in a disc has a variance of a quarter of its squared
+// radius, and the variances add up. The constants allow for the grid. A move's variance is exact at
+// speed 1, and mustn't be generous, or the routes of a long trip fall further and further behind.
 fn spread(receiver: Receiver, wait: F64, survey: Survey) -> F64 {
-  (wait * (F64(survey.speed) + 0.5).powi(2) + (receiver.range + 0.5).powi(2)).sqrt() / 2.0
+  (wait * (F64(survey.speed).powi(2) + 0.6) + (rim(receiver, survey) + 0.5).powi(2)).sqrt() / 2.0
 }
 
 fn Trip.spread(self, survey: Survey) -> F64 { spread(survey.receivers[@to], F64(@wait), survey) }
@@ -139,8 +146,9 @@ pub fn Lures.at(self, survey: Survey, step: Int) -> Lure {
   // A bell curve overrates the chance of making up lost ground in a hurry, so that narrows it.
   wait = F64(next - step) / (1.0 + trip.hurry(survey).powi(2))
   sharpness = F32(0.5 / F64(2).ln() / spread(receiver, wait, survey).powi(2))
+  core = F32(receiver.range - rim(receiver, survey))
   Lure {
-    bell: Bell { center: receiver.place, sharpness },
+    bell: Bell { center: receiver.place, core, sharpness },
     approach: if @detours.has(trip) { @approaches.get(trip.to) } else { none },
   }
 }
@@ -176,15 +184,15 @@ simd fn score_by_lines(
 
 inline fn Lure.log_promise(self, place: Place) -> F32 {
   approach = @approach else return @bell.log_by_line(place)
-  walk = approach.distance(place)
-  @bell.log_at(walk * walk)
+  @bell.log_at(approach.distance(place))
 }
 
 inline fn Bell.log_by_line(self, place: Place) -> F32 {
-  @log_at(@center.rough_squared_distance(place))
+  @log_at(@center.rough_squared_distance(place).sqrt())
 }
 
-inline fn Bell.log_at(self, squared_distance: F32) -> F32 {
-  exponent = -@sharpness * squared_distance
+inline fn Bell.log_at(self, distance: F32) -> F32 {
+  beyond = if distance > @core { distance - @core } else { 0.0 }
+  exponent = -@sharpness * beyond * beyond
   if exponent > least_exponent { exponent } else { least_exponent }
 }

@@ -1,8 +1,11 @@
-fn Lure.promise(self, place: Place) -> F64 {
+// Returns the base 2 logarithm of a place's promise, as `score` gives it.
+fn Lure.log_score(self, place: Place) -> F64 {
   var scores = [F32(0)]
   @score(Lure { bell: Bell { center: place } }, [place], [place], edit scores)
-  F64(scores[0]).exp2()
+  F64(scores[0])
 }
+
+fn Lure.promise(self, place: Place) -> F64 { @log_score(place).exp2() }
 
 fn along_a_row(step: Int, x: u16) -> F64 {
   row = ".".repeat(1000)
@@ -17,7 +20,11 @@ test "a place's promise falls with its distance, and faster as the detection nea
   expect along_a_row(1, 9) > along_a_row(7, 9)
 }
 
-test "even a hopeless place has some promise" { expect along_a_row(7, 999) > 0.0 }
+test "even a hopeless place has some promise, whether it's far away or walled off" {
+  row = each(".".repeat(1000), "..#{".".repeat(997)}")
+  known = survey.parse("steps 9\nspeed 2\nstart 0 0\nreceiver a 5 0 1\nheard 8 a\nmap\n{row}")
+  expect Lures(known).at(known, 7).log_score(Place { x: each(0, 999), y: 0 }).is_finite()
+}
 
 test "from the last detection on, no place is favored" {
   expect along_a_row(each(8, 9), each(0, 5, 999)) == 1.0
