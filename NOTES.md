@@ -1,9 +1,11 @@
 # Notes
 
 ## Open questions
-- **Does a seed have to give the same table in every version?** Tuning kept the probabilities that are estimated, but it draws its random numbers in another order, so a seed's table changed by about as much as a new seed would change it. Keeping the old digits would rule out vector code.
+- **Should a survey that's very unlikely be flagged?** After a long silence within a receiver's range, the table can be wrong with no warning. REVIEWS.md has a case, and the alternatives.
+- **Should `--pool` also bound the particles' memory?** It counts positions, and a particle takes far more bytes than a position. Allowing fewer particles than slots would bound it, but would give a short survey less support from the same pool.
+- **Does a seed have to give the same table in every version?** Here it doesn't. A new version estimates the same probabilities, but a seed's table can change by about as much as a new seed would change it. Keeping the digits would rule out most changes to how routes are guessed.
 - **What happens when the ancestry alone fills the pool?** Every move takes a slot, so a long silence can fill the pool even if nobody multiplies. SPEC.md only speaks of surplus offspring. Here, light particles are then folded together: one of two goes on, chosen in proportion to weight, and carries the multiplicity and the weight of both. The other's route ends, which frees its slots. The alternative is to set aside a whole route's slots for each particle, which wastes most of the pool.
-- **Does a blocked guess cost its parent anything?** A guess that crosses impassable ground has no descendants, but its parent makes another, and only dies if 32 in a row are blocked. Dying at the first pushed the estimates away from cliffs and out of canyons.
+- **Does a blocked guess cost its parent anything?** A guess that crosses impassable ground has no descendants, but its parent makes another, and only dies if 32 in a row are blocked. Dying at the first pushed the estimates away from cliffs and out of canyons. The limit of 32 still does where few moves are clear, as in a canyon one cell wide at speed 8 (REVIEWS.md).
 - **How does the animal move, and how do receivers hear it?** SPEC.md gives no model and no file format, so README.md has the ones that were chosen.
 
 ## Rules that always hold
@@ -16,7 +18,7 @@
 
 ## Other rules
 - Routes grow by stretches of up to eight steps. Positions that a stretch leaves unused are freed together at its end, before the next one counts its room. Routes that part within a stretch each take slots for all of it, which shows in `--stats`.
-- Inside a stretch, guesses that made the same moves from the same ancestor count once toward a row's support.
+- Inside a stretch, the descendants of one guess count once toward its row's support. So do neighboring guesses that happened to make the same moves from the same ancestor.
 - The running average is per guess launched, so that the number of guesses stays near `--guesses`, even if a thread's have all died. It includes the batch that a particle arrives in. A particle above it has the nearest whole number of offspring, though up to 131,072 that ratio is worked out in F32s, so one within a few hundredths of a half may round either way. One below it either dies or is raised to it.
 - Fewer threads run than were asked for if there are fewer cores, or if each couldn't have a guess and room for a whole route.
 - If no route survives, nothing is printed on standard output, and the message names the step where the last one died.

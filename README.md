@@ -23,10 +23,14 @@ Part of what that prints:
 - **radius** is the distance from there that holds 90% of the probability.
 - **support** is about how many different guesses the row rests on. Below 10 you get a warning, and should raise `--guesses` and `--pool`. The early steps of a long survey run short first.
 
+Two kinds of survey are beyond it:
+- If the animal goes unheard for long where it should have been heard, as when a tag or a receiver fails, the guesses can all miss the likeliest way. The table is then wrong, **with high support and no warning**.
+- If the animal needs over half its speed for a long time, or a detection can only be reached by planning for it before the previous one, no route may survive even though the survey is possible.
+
 | Option | Default | |
 |-|-|-|
 | `-n`, `--guesses` | 100,000 | How many routes to launch, up to a billion |
-| `-p`, `--pool` | 4,000,000 | The most positions to hold. It needs at least `steps` + 1. Each takes about 2 bytes, or 8 at speeds above 8, and up to 16 in a short survey |
+| `-p`, `--pool` | 4,000,000 | The most positions to hold. It needs at least `steps` + 1. Each takes about 2 bytes, or 8 at speeds above 8, and up to 16 in a short survey. Each particle also takes about 70 |
 | `-j`, `--threads` | every core | The most threads. Each gets an equal part of the guesses and the pool |
 | `--seed` | 1 | With one thread, a seed always gives the same output |
 | `--map` | | Also draws where the animal spent its time |
@@ -54,7 +58,7 @@ Each thread moves its particles in batches of 1,024, with vector instructions (s
 
 When room is short, a particle's offspring travel together as one with a whole-number multiplicity (src/brood.stet), and light particles are folded together (src/swarm.stet). A position is kept as the move that led to it, in stretches of up to eight, which are counted by their users and reused (src/pool.stet). A particle's weight also looks ahead to the next detection, in a way that cancels out by the end (src/lure.stet).
 
-The map, the output and the batches of particles are outside the pool, but there's never more than one particle for each slot in use. If one thread's routes come to outweigh the others', as with few guesses over a very long survey, that thread ends up doing most of the work.
+The map, the output and the batches of particles are outside the pool. A particle takes about 70 bytes, and there are about `--guesses` of them, but never more than one for each slot in use. So with a huge `--guesses`, a very short survey or a detection near the end can take many times the pool's own memory. If one thread's routes come to outweigh the others', as with few guesses over a very long survey, that thread ends up doing most of the work.
 
 ## Speed
 bench/year.py writes two surveys of 8,760 steps at speed 8, on a map of 1,000 × 1,000 with 300 receivers. With the default options, on a processor that has AVX-512:
@@ -68,10 +72,10 @@ With only AVX2 they take 30 to 40% longer. Above speed 8, moves are guessed one 
 
 ## What's proved and what's tested
 **Proved**, for any survey and options, of every run that doesn't panic
-- **The pool.** The threads' limits add up to `--pool`, and none is passed. The count of slots in use is exactly that of the stretches that are held, and extending routes takes exactly their slots. There are always slots for the particles that move, down to the smallest pool. That `--stats` shows the true peak is only tested.
+- **The pool.** The threads' limits add up to `--pool`, and none is passed. The count of slots in use is exactly that of the stretches that are held, and extending routes takes exactly their slots. There are always slots for the particles that move, down to the smallest pool. That freed slots are used again, that the pool is never copied, and that `--stats` shows the true peak, are only tested.
 - **Ancestors.** A stretch is held exactly if one of the pool's routes goes through it, and at the end of each stretch those are just the routes of the living particles. So no particle's ancestor is freed or reused, and adding or freeing others never changes its route.
-- **Guesses.** Making room keeps every guess, and there are always enough small particles to fold. Splitting keeps every guess too, and each bundle has its parent's route and weight per guess. Across a whole step, as many guesses come to be weighed as set out. That folding keeps their weight, and chooses fairly, is only tested.
-- **Offspring.** Given a particle's ratio to the average, one that's at or above it has offspring that together keep its weight, to 2 parts in 10 million. One below it dies or is raised to it, and one with no weight has none. The offspring are within 0.52 of the ratio in F32s, up to 262,144, and within 0.500001 in F64s. Working out the weights and the ratio, and choosing F64s for a large one, are only tested.
+- **Guesses.** Making room keeps every guess, and there are always enough small particles to fold. Splitting keeps every guess too, and each bundle has its parent's route and weight per guess. Across a whole step, as many guesses come to be weighed as set out. That folding keeps their weight and chooses fairly, and that weights keep their scale from batch to batch, are only tested.
+- **Offspring.** Given a particle's ratio to the average, one that's at or above it has offspring that together keep its weight, to 2 parts in 10 million. One below it dies or is raised to it, and one with no weight has none. The offspring are within 0.52 of the ratio in F32s, up to 262,144, and within 0.500001 in F64s. Working out the weights and the ratio, choosing F64s for a large one, and storing that number of offspring as the particle's multiplicity, are only tested.
 - **Impassable ground.** At every speed, a guessed move is only accepted if it's within the speed, and its line stays on the map and touches no `#`, even at a corner. The claim states that in plain geometry, and doesn't use the code's tests. A particle with no accepted move dies, and that never happens if every move within its reach is clear. That the moves are equally likely, that there are 32 tries, and reading the survey's lines, are only tested.
 - **Routes.** A move is read back from its trail and from the pool as it was made. Every surviving route reads back as one clear move for each step, from the start to where it ended. Tracing takes each route back by its own last move, and only merges those with the same past. Starting the tracing, and gathering its places and weights into rows, are only tested.
 
@@ -83,6 +87,8 @@ A program in which every particle died would keep most of those rules, so the te
 **Only tested**
 - No thread waits for another. Each thread of a team gets to the end before the next has started, and no report to the averages is lost. The compiler also checks that a thread uses nothing outside itself but the averages.
 - The probabilities match an exact calculation on the example and on generated surveys, with a roomy pool and a tight one. On one small map, they also match with threads in many orders.
+- Over open ground, routes reach a receiver with a range of 2 to 151 that takes up to half their speed, after a silence of up to 1,500 steps.
+- A full pool takes about the memory given above, with or without `--map`.
 - Guesses that all have the average weight stay exactly as many, up to a billion.
 - Tracing all the routes together gives the places and chances that following each alone does.
 - On a survey of 2,000 steps over a large map, the estimates stay near a simulated animal's true route, and a billion guesses fit in the same pool. Over 24 such animals, in a trial by hand, the radius held the true position 90% of the time.
