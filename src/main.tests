@@ -62,6 +62,42 @@ test "the example's oryx goes south of the mesa" with scenarios {
   })
 }
 
+test "an animal in a narrow canyon isn't put out on the plain" with scenarios {
+  beside = "{".".repeat(20)}{"#".repeat(100)}\n".repeat(10)
+  canyon = "steps 200\nspeed 8\nstart 80 10\nmap\n{beside}{".".repeat(120)}\n{beside}"
+  with_tool(() => {
+    rows = locations(run_command("-n 20000", input: canyon))
+    for (step, likely_x) in [(50, 75), (100, 66)] {
+      words = rows[step + 1].words().list()
+      expect words[1].to_int() is some(x) and (x - likely_x).abs() <= 1 and words[2] == "10"
+    }
+  })
+}
+
+// Returns the table of one guess that stays at a place, and isn't heard.
+fn resting_table(steps: Int, x: Int, y: Int) -> Text {
+  rows = List.filled_by(steps + 1, step => "{"{step}".pad_start(4)}  {x}  {y}     0.0        1\n")
+  "step  x  y  radius  support  heard\n{rows.join("")}"
+}
+
+test "an animal that can't move stays put, at any speed" with scenarios {
+  pen = "steps 3\nspeed {each(1000, 8)}\nstart 1 1\nmap\n###\n#.#\n###\n"
+  corner = "steps 10\nspeed 65535\nstart 0 0\nmap\n.#..\n#...\n....\n"
+  with_tool(() => {
+    expect run_command("-n 1", input: pen).stdout == resting_table(3, 1, 1)
+    expect run_command("-n 1", input: corner).stdout == resting_table(10, 0, 0)
+  })
+}
+
+test "an animal that can't move doesn't reach a receiver behind the wall" with scenarios {
+  walled = "steps 3\nspeed 8\nstart 0 0\nreceiver far 2 0 1\nheard 2 far\nmap\n.#.\n"
+  with_tool(() => {
+    result = run_command("", input: walled)
+    expect result.exit_code == 1 and result.stdout == ""
+    expect result.stderr.starts_with("track: no guessed route survived step 2:")
+  })
+}
+
 test "the smallest pool holds one route" with scenarios {
   resting = "steps 1\nspeed 0\nstart 1 0\nreceiver den 0 0 2\nheard 1 den\nmap\n#."
   with_tool(() => {
