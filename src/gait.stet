@@ -124,6 +124,7 @@ pub fn Gait.wander(
   require places.size == origins.size, trails.size == origins.size
   require stuck.size == origins.size, origins.size <= deck.max_hand
   proved require @suits(ground)
+  claim if origins.all(from => ground.is_ground(from.x, from.y)) { result == 0 }
   claim result <= stuck.size
     and every at in stuck[..result] { at < origins.size and places[at] == origins[at] }
   claim every at, from in origins {

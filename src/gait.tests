@@ -33,3 +33,31 @@ test "clear moves within the speed are equally likely, and there are no others" 
     expect (F64(arrivals.get(place) else 0) - expected).abs() <= 4.0 * expected.sqrt()
   }
 }
+
+type SmallSide = Int where 1 <= it <= 30
+
+test "on any ground and at any speed, every particle moves, and each clear move is as likely" (
+  width: SmallSide,
+  height: SmallSide,
+  seed: u16,
+) {
+  var rng = random.new(seed)
+  from = Place { x: u16(rng.below(width)), y: u16(rng.below(height)) }
+  ground = plain.rugged(width, height, from, edit rng)
+  speed = [0, 1, 2, 5, 8, 8, 9, 14, 1000, 65_535][rng.below(10)]
+  gait = Gait(speed, ground)
+  clear = plain.clear_moves(ground, speed, from)
+
+  // Each round has as many particles as a move should get in all.
+  origins = [from; 400]
+  var arrivals = Map<Place, Int>(), places = copy origins
+  var trails = [u32(0); 400], stuck = [u32(0); 400]
+  for _ in 0..clear.size {
+    count = gait.wander(ground, origins, edit places, edit trails, edit stuck, edit rng)
+    expect count == 0
+    for to in places { arrivals.increment(to) }
+  }
+
+  expect arrivals.size == clear.size
+  for to in clear { expect ((arrivals.get(to) else 0) - 400).abs() <= 130 }
+}

@@ -1,5 +1,6 @@
 // Slow, obvious versions of the program's rules, which the tests compare it with. They're written
 // from README.md, and use only the program's data.
+import random { Rng }
 import ./survey { Survey }
 import ./terrain { Place, Side, Terrain }
 
@@ -28,6 +29,19 @@ pub fn with_rocks(width: Side, height: Side, rocks: [Place]) -> Terrain {
   Terrain(marks.chunks(width).list())
 }
 
+// Returns a map that's anything from open to solid rock, but for a place and perhaps its row or its
+// column, which make a canyon.
+pub fn rugged(width: Side, height: Side, open: Place, edit rng: Rng) -> Terrain {
+  density = [0.02, 0.1, 0.3, 0.6, 1.0][rng.below(5)]
+  (has_row, has_column) = (rng.chance(0.3), rng.chance(0.3))
+  rocks = cells(width, height).filter(cell => {
+    is_canyon = (has_row and cell.y == open.y) or (has_column and cell.x == open.x)
+    cell != open and not is_canyon and rng.chance(density)
+  })
+
+  with_rocks(width, height, rocks)
+}
+
 fn distance(a: Place, b: Place) -> F64 { (F64(a.x) - F64(b.x)).hypot(F64(a.y) - F64(b.y)) }
 
 // Returns the chance of what the receivers reported at this step, if the animal is at this place.
@@ -41,28 +55,25 @@ pub fn likelihood(survey: Survey, step: Int, place: Place) -> F64 {
   chance
 }
 
-fn is_in_reach(survey: Survey, from: Place, to: Place) -> Bool {
-  distance(from, to) <= F64(survey.speed) + 1e-9
+// Lists the cells within the speed that a clear line leads to, row by row.
+pub fn clear_moves(ground: Terrain, speed: Int, from: Place) -> List<Place> {
+  places = cells(ground.width, ground.height)
+  rocks = places.filter(cell => not ground.is_open(cell))
+  places.filter(to => {
+    distance(from, to) <= F64(speed) + 1e-9 and not rocks.any(rock => touches(from, to, rock))
+  })
 }
 
 pub fn can_move(survey: Survey, from: Place, to: Place) -> Bool {
-  ground = survey.terrain
-  is_in_reach(survey, from, to)
-    and cells(ground.width, ground.height)
-      .all(cell => ground.is_open(cell) or not touches(from, to, cell))
+  clear_moves(survey.terrain, survey.speed, from).has(to)
 }
 
-// Returns, for each cell, the chance that an animal at `from` is there one step later.
+// Returns, for each cell, the chance that an animal at `from` is there one step later. Each that it
+// can move to is as likely as the next.
 pub fn move_chances(survey: Survey, from: Place) -> List<F64> {
-  is_clear =
-    cells(survey.terrain.width, survey.terrain.height).map(to => can_move(survey, from, to))
-  clear_moves = F64(is_clear.count(clear => clear))
-
-  middle = Place { x: u16(survey.speed), y: u16(survey.speed) }
-  side = 2 * survey.speed + 1
-  all_moves = F64(cells(side, side).count(cell => is_in_reach(survey, middle, cell)))
-  always_blocked = (1.0 - clear_moves / all_moves).powi(32)
-  is_clear.map(clear => if clear { (1.0 - always_blocked) / clear_moves } else { 0.0 })
+  clear = clear_moves(survey.terrain, survey.speed, from)
+  cells(survey.terrain.width, survey.terrain.height)
+    .map(to => if clear.has(to) { 1.0 / F64(clear.size) } else { 0.0 })
 }
 
 // A wall with a gap at each end lies between the two detections.
