@@ -5,7 +5,6 @@
 - **Should `--pool` also bound the particles' memory?** It counts positions, and a particle takes far more bytes than a position. Allowing fewer particles than slots would bound it, but would give a short survey less support from the same pool.
 - **Does a seed have to give the same table in every version?** Here it doesn't. A new version estimates the same probabilities, but a seed's table can change by about as much as a new seed would change it. Keeping the digits would rule out most changes to how routes are guessed.
 - **What happens when the ancestry alone fills the pool?** Every move takes a slot, so a long silence can fill the pool even if nobody multiplies. SPEC.md only speaks of surplus offspring. Here, light particles are then folded together: one of two goes on, chosen in proportion to weight, and carries the multiplicity and the weight of both. The other's route ends, which frees its slots. The alternative is to set aside a whole route's slots for each particle, which wastes most of the pool.
-- **Does a blocked guess cost its parent anything?** A guess that crosses impassable ground has no descendants, but its parent makes another, and only dies if 32 in a row are blocked. Dying at the first pushed the estimates away from cliffs and out of canyons. The limit of 32 still does where few moves are clear, as in a canyon one cell wide at speed 8 (REVIEWS.md).
 - **How does the animal move, and how do receivers hear it?** SPEC.md gives no model and no file format, so README.md has the ones that were chosen.
 
 ## Rules that always hold
@@ -15,6 +14,8 @@
 4. An ancestor's position is freed once no surviving route uses it, and never before.
 5. No thread waits for another to reach an observation.
 6. The answer is fair: neither a full pool nor the order of the threads favors one route over another.
+7. No route ends or loses weight for want of a clear move, at any speed.
+8. Every clear move from a cell is as likely as every other. Staying put is always one of them.
 
 ## Other rules
 - Routes grow by stretches of up to eight steps. Positions that a stretch leaves unused are freed together at its end, before the next one counts its room. Routes that part within a stretch each take slots for all of it, which shows in `--stats`.

@@ -51,7 +51,7 @@ It's read from a file, or from standard input. Distances are in cells, and x and
 | `// …` | A comment |
 | `map` | The rest of the file is rows of `.` for open ground and `#` for impassable |
 
-At each step the animal goes in a straight line to any cell within its speed, each as likely as the next. A line that leaves the map or touches impassable ground, even at a corner, has no descendants. Its parent guesses again, and dies after 32 blocked guesses in a row. A receiver at distance d hears the tag with a chance of 0.9 × (1 − (d / range)²), and never beyond its range, so silence is evidence too.
+At each step the animal goes to any cell within its speed that it can reach by a clear line, each as likely as the next, however few there are. Staying put is always one of them. A line is blocked if it leaves the map or touches impassable ground, even at a corner. A blocked guess has no descendants, and its parent guesses again at no cost to its weight. A receiver at distance d hears the tag with a chance of 0.9 × (1 − (d / range)²), and never beyond its range, so silence is evidence too.
 
 ## How it works
 Each thread moves its particles in batches of 1,024, with vector instructions (src/cascade.stet). A batch's weights join the running average, and each particle is then compared with it (src/fate.stet). Threads share only those averages (src/average.stet), to which they report under a brief lock, a few times in each step.
@@ -76,7 +76,7 @@ With only AVX2 they take 30 to 40% longer. Above speed 8, moves are guessed one 
 - **Ancestors.** A stretch is held exactly if one of the pool's routes goes through it, and at the end of each stretch those are just the routes of the living particles. So no particle's ancestor is freed or reused, and adding or freeing others never changes its route.
 - **Guesses.** Making room keeps every guess, and there are always enough small particles to fold. Splitting keeps every guess too, and each bundle has its parent's route and weight per guess. Across a whole step, as many guesses come to be weighed as set out. That folding keeps their weight and chooses fairly, and that weights keep their scale from batch to batch, are only tested.
 - **Offspring.** Given a particle's ratio to the average, one that's at or above it has offspring that together keep its weight, to 2 parts in 10 million. One below it dies or is raised to it, and one with no weight has none. The offspring are within 0.52 of the ratio in F32s, up to 262,144, and within 0.500001 in F64s. Working out the weights and the ratio, choosing F64s for a large one, and storing that number of offspring as the particle's multiplicity, are only tested.
-- **Impassable ground.** At every speed, a guessed move is only accepted if it's within the speed, and its line stays on the map and touches no `#`, even at a corner. The claim states that in plain geometry, and doesn't use the code's tests. A particle with no accepted move dies, and that never happens if every move within its reach is clear. That the moves are equally likely, that there are 32 tries, and reading the survey's lines, are only tested.
+- **Impassable ground.** At every speed, a guessed move is only accepted if it's within the speed, and its line stays on the map and touches no `#`, even at a corner. The claim states that in plain geometry, and doesn't use the code's tests. Every particle comes to be weighed with such a move made, and with the guesses and the weight that it set out with, however tight its spot. That the clear moves are equally likely, that guessing always finds one, and reading the survey's lines, are only tested.
 - **Routes.** A move is read back from its trail and from the pool as it was made. Every surviving route reads back as one clear move for each step, from the start to where it ended. Tracing takes each route back by its own last move, and only merges those with the same past. Starting the tracing, and gathering its places and weights into rows, are only tested.
 
 A program in which every particle died would keep most of those rules, so the tests below show that routes do survive. The terms that the claims use are in src/route.stet and src/terrain.stet, and the lemmas are in src/proofs/.

@@ -108,10 +108,10 @@ test "no route reaches a receiver that's walled off" {
   expect outcome.pool.free_slots() == 50_000
 }
 
-test "a particle whose every guess is blocked dies, with all of its multiplicity" {
-  model = Model(survey.parse("steps 1\nspeed 60000\nstart 1 1\nmap\n###\n#.#\n###"))
-  outcome = run_alone(model, Share { guesses: 1000, slots: 10 }, 1)
-  expect outcome.ends.is_empty() and outcome.pool.free_slots() == 10
+test "a route in a pen keeps all of its weight" {
+  model = Model(survey.parse("steps 9\nspeed {each(8, 60_000)}\nstart 1 1\nmap\n###\n#.#\n###"))
+  outcome = run_alone(model, Share { guesses: 1000, slots: each(10, 10_000) }, 1)
+  expect (outcome.ends.sum(end => end.weight) * outcome.log_unit.exp() - 1000.0).abs() < 0.01
 }
 
 test "a route whose chance is too small for an F64 still has its weight" {

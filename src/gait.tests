@@ -14,12 +14,11 @@ test "clear moves within the speed are equally likely, and there are no others" 
   var rng = random.new(1)
   var arrivals = Map<Place, Int>()
   var places = copy origins
-  var stuck = [u32(0); 100]
+  var blocked = [u32(0); 100]
   for _ in 0..400 {
     var trails = [u32(77); 100]
-    count = gait.wander(known.terrain, origins, edit places, edit trails, edit stuck, edit rng)
+    gait.wander(known.terrain, origins, edit places, edit trails, edit blocked, edit rng)
     for at, to in places {
-      if stuck[..count].has(u32(at)) { continue }
       arrivals.increment(to)
       var from = copy to, trail = u64(trails[at])
       gait.step_back(edit from, edit trail)
@@ -48,13 +47,12 @@ test "on any ground and at any speed, every particle moves, and each clear move 
   gait = Gait(speed, ground)
   clear = plain.clear_moves(ground, speed, from)
 
-  // Each round has as many particles as a move should get in all.
+  // Each move should come up 400 times, with a standard deviation of at most 20.
   origins = [from; 400]
   var arrivals = Map<Place, Int>(), places = copy origins
-  var trails = [u32(0); 400], stuck = [u32(0); 400]
+  var trails = [u32(0); 400], blocked = [u32(0); 400]
   for _ in 0..clear.size {
-    count = gait.wander(ground, origins, edit places, edit trails, edit stuck, edit rng)
-    expect count == 0
+    gait.wander(ground, origins, edit places, edit trails, edit blocked, edit rng)
     for to in places { arrivals.increment(to) }
   }
 

@@ -236,9 +236,8 @@ pub spec fn particle_count(batches: [Box<Batch>]) -> Int { batches.sum(each => e
 pub data Arrival { origins: [Place], guesses: Size }
 
 // Splits the particles into bundles, moves those a batch at a time, and has `decide` give each its
-// weight and its offspring. A particle that's stuck comes to it with no weight, and dies. The
-// batches then all have the same unit of weight. The claims only hold if `decide` leaves the
-// batch's size and routes alone, which is proved of the cascade's.
+// weight and its offspring. The batches then all have the same unit of weight. The claims only hold
+// if `decide` leaves the batch's size and routes alone, which is proved of the cascade's.
 //
 // Returns how many guesses came to `decide`.
 pub inline fn Swarm.advance(
@@ -340,7 +339,7 @@ inline fn Stage.send(
   size = leaving.size
   guesses: Size = if bundle > 1 { leaving.guesses() } else { size }
   terrain.unpack(@packed[..size], edit @origins[..size])
-  count = gait.wander(
+  gait.wander(
     ground,
     @origins[..size],
     edit leaving.places[..size],
@@ -348,31 +347,19 @@ inline fn Stage.send(
     edit @picked[..size],
     edit rng,
   )
-  for at in @picked[..count] { leaving.weights[at] = 0.0 }
   spec moved = leaving
 
-  // Each particle that isn't stuck has made a step from its parent's place.
-  prove every at in 0..size {
-    (any each in @picked[..count] { each == at })
-      or follows(parents, gait, ground, moved.walker(at))
-  } by {
-    if not any each in @picked[..count] { each == at } {
-      prove is_child(gait, ground, at_origin(old leaving, @packed, at), moved.walker(at))
-      unfold follows(parents, gait, ground, moved.walker(at))
-    }
+  // Every particle has made a step from its parent's place, and kept its guesses and their weight.
+  prove every at in 0..size { follows(parents, gait, ground, moved.walker(at)) } by {
+    prove is_child(gait, ground, at_origin(old leaving, @packed, at), moved.walker(at))
+    unfold follows(parents, gait, ground, moved.walker(at))
   }
 
+  prove identical(
+    Batch { ..moved, places: old leaving.places, trails: old leaving.trails },
+    old leaving,
+  )
   decide(Arrival { origins: @origins[..size], guesses }, edit leaving, edit rng)
-
-  // Having no weight should have killed them already, but this doesn't depend on floats.
-  for done, at in @picked[..count] {
-    invariant every each in @picked[..done] {
-      each < batch.room and leaving.multiplicities[each] == 0
-    }
-
-    leaving.multiplicities[at] = 0
-  }
-
   prove every at in 0..size {
     if leaving.is_alive(at) { follows(parents, gait, ground, leaving.walker(at)) }
   } by {

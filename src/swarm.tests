@@ -139,22 +139,22 @@ test "batches that arrive in different units end in that of the heaviest that's 
     == [(13, 0.125), (13, 1.0)]
 }
 
-test "a particle that's stuck comes with no weight, and dies whatever is decided" {
+test "a particle in a pen stays put, with all of its guesses and their weight" {
   // From a lone open cell, only one move in thousands is clear.
   ground = Terrain(["#####".bytes, "###.#".bytes, "#####".bytes])
   var swarm = scattered([0, 0, 0, 6]), rng = random.new(1)
   _ = swarm.advance(
     Plan { bundle: 2, moves: 3 },
-    Gait(900, ground),
+    Gait(each(8, 900), ground),
     ground,
     edit rng,
     (_, edit moved, edit _rng) => {
-      expect moved.size == 3 and moved.weights[..3] == [0.0; 3]
-      moved.multiplicities.fill(5)
+      expect moved.size == 3 and moved.weights[..3] == [1.0; 3]
+      expect moved.places[..3] == [Place { x: 3, y: 1 }; 3]
     },
   )
 
-  expect swarm.guesses == 0
+  expect swarm.guesses == 6
 }
 
 test "the largest multiplicity is recorded like any other" {

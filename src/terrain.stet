@@ -1,6 +1,7 @@
 // The map, and which straight moves across it are possible.
 part proofs/terrain
 
+import random { Rng }
 import cpu/simd512
 
 pub const max_side = 65_535  // A coordinate is a u16, which keeps particles small.
@@ -225,6 +226,11 @@ pub inline fn Area.each_place(self, visit: fn(Place)) {
   for y in @top..@top + @height {
     for x in @left..@left + @width { visit(Place { x: u16(x), y: u16(y) }) }
   }
+}
+
+// Each of its cells is as likely as the next.
+pub inline fn Area.random_place(self, edit rng: Rng) -> Place {
+  Place { x: u16(@left + rng.below(@width)), y: u16(@top + rng.below(@height)) }
 }
 
 pub fn Terrain.is_open(self, place: Place) -> Bool {

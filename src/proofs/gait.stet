@@ -2,35 +2,28 @@
 part of gait
 
 // What `wander` claims of one particle.
-spec fn is_settled(
+spec fn has_stepped(
   gait: Gait,
   ground: Terrain,
   from: Place,
   before: u32,
   to: Place,
   trail: u32,
-  is_stuck: Bool,
 ) -> Bool {
   opaque
-  not ground.is_ground(from.x, from.y)
-    or if is_stuck {
-      not gait.is_unhindered(ground, from)
-    } else {
-      gait.is_step(ground, from, before, to, trail)
-    }
+  not ground.is_ground(from.x, from.y) or gait.is_step(ground, from, before, to, trail)
 }
 
-proof fn deal_settles(
+proof fn deal_is_step(
   cards: Deck,
   ground: Terrain,
   from: Place,
   before: u32,
   to: Place,
   trail: u32,
-  is_stuck: Bool,
 ) {
-  require cards.is_dealt(ground, from, to, trail, is_stuck), (trail >> 8) == (before & 0xff_ffff)
-  claim is_settled(:dealt(cards), ground, from, before, to, trail, is_stuck)
+  require cards.is_dealt(ground, from, to, trail, false), (trail >> 8) == (before & 0xff_ffff)
+  claim has_stepped(:dealt(cards), ground, from, before, to, trail)
 
   offset = cards.offset(u8.wrap(trail))
   (dx, dy) = (terrain.signed(offset.x), terrain.signed(offset.y))
