@@ -56,9 +56,9 @@ At each step the animal goes to any cell within its speed that it can reach by a
 ## How it works
 Each thread moves its particles in batches of 1,024, with vector instructions (src/cascade.stet). A batch's weights join the running average, and each particle is then compared with it (src/fate.stet). Threads share only those averages (src/average.stet), to which they report under a brief lock, a few times in each step.
 
-When room is short, a particle's offspring travel together as one with a whole-number multiplicity (src/brood.stet), and light particles are folded together (src/swarm.stet). A position is kept as the move that led to it, in stretches of up to eight, which are counted by their users and reused (src/pool.stet). A particle's weight also looks ahead to the next detection, in a way that cancels out by the end (src/lure.stet).
+When room is short, a particle's offspring travel together as one with a whole-number multiplicity (src/brood.stet), and light particles are folded together (src/swarm.stet). A position is kept as the move that led to it, in stretches of up to eight, which are counted by their users and reused (src/pool.stet). A blocked guess is made again (src/gait.stet). Above speed 8, if that goes on for long, the thread lists the cells that are in sight and guesses among those (src/sight.stet). A particle's weight also looks ahead to the next detection, in a way that cancels out by the end (src/lure.stet).
 
-The map, the output and the batches of particles are outside the pool. A particle takes about 70 bytes, and there are about `--guesses` of them, but never more than one for each slot in use. So with a huge `--guesses`, a very short survey or a detection near the end can take many times the pool's own memory. If one thread's routes come to outweigh the others', as with few guesses over a very long survey, that thread ends up doing most of the work.
+The map, the output and the batches of particles are outside the pool, and so are the lists of cells in sight, which take up to about 35 MB a thread. A particle takes about 70 bytes, and there are about `--guesses` of them, but never more than one for each slot in use. So with a huge `--guesses`, a very short survey or a detection near the end can take many times the pool's own memory. If one thread's routes come to outweigh the others', as with few guesses over a very long survey, that thread ends up doing most of the work.
 
 ## Speed
 bench/year.py writes two surveys of 8,760 steps at speed 8, on a map of 1,000 × 1,000 with 300 receivers. With the default options, on a processor that has AVX-512:
@@ -68,7 +68,7 @@ bench/year.py writes two surveys of 8,760 steps at speed 8, on a map of 1,000 ×
 | wanders | 462 steps | 0.35 s | 1.5 s | 25 MB |
 | treks and rests | 6,639 steps | 0.70 s | 2.3 s | 28 MB |
 
-With only AVX2 they take 30 to 40% longer. Above speed 8, moves are guessed one at a time, and each takes tens of times as long.
+With only AVX2 they take 30 to 40% longer. Above speed 8, moves are guessed one at a time, and each takes tens of times as long. Tight spots are slower too: at speed 8, a pen of one cell takes about 100 times as long as open ground.
 
 ## What's proved and what's tested
 **Proved**, for any survey and options, of every run that doesn't panic
@@ -87,6 +87,7 @@ A program in which every particle died would keep most of those rules, so the te
 **Only tested**
 - No thread waits for another. Each thread of a team gets to the end before the next has started, and no report to the averages is lost. The compiler also checks that a thread uses nothing outside itself but the averages.
 - The probabilities match an exact calculation on the example and on generated surveys, with a roomy pool and a tight one. On one small map, they also match with threads in many orders.
+- From generated spots, on ground from open to solid rock and at speeds up to 65,535, each clear move comes up as often as the next. The cells in sight have each clear move once, on generated maps and on every map of 4 by 4.
 - Over open ground, routes reach a receiver with a range of 2 to 151 that takes up to half their speed, after a silence of up to 1,500 steps.
 - A full pool takes about the memory given above, with or without `--map`.
 - Guesses that all have the average weight stay exactly as many, up to a billion.

@@ -4,8 +4,12 @@ part proofs/gait
 import random { Rng }
 import ./clearance { Clearance }
 import ./deck { Deck }
+import ./sight { Views }
 import ./survey { Speed }
 import ./terrain { Offset, Place, Terrain }
+
+// Only a cell where this many guesses in a row are blocked is worth looking up among the views.
+const quick_guesses = 4
 
 // Short moves are dealt from a deck, and longer ones are drawn one at a time.
 pub type Gait = dealt(Deck) | drawn(Speed, Clearance)
@@ -103,6 +107,7 @@ pub fn Gait.wander(
   edit places: [Place],
   edit trails: [u32],
   edit blocked: [u32],
+  edit views: Views,
   edit rng: Rng,
 ) {
   require places.size == origins.size, trails.size == origins.size
@@ -143,27 +148,41 @@ pub fn Gait.wander(
         has_stepped(self, ground, origins[done], (old trails)[done], places[done], trails[done])
       }
 
-      to = guess_move(from, speed, ground, open, edit rng)
+      to = guess_move(from, speed, ground, open, edit views, edit rng)
       places[at] = to
       trails[at] = (u32(to.y -% from.y) << 16) | u32(to.x -% from.x)
     }
   }
 }
 
-// Every clear move is as likely as the next.
+// Every clear move is as likely as the next, since the reach and the view each have it just once.
 inline fn guess_move(
   from: Place,
   speed: Speed,
   ground: Terrain,
   open: Clearance,
+  edit views: Views,
   edit rng: Rng,
 ) -> Place {
   proved require open.suits(ground)
   claim if ground.contains(from) { Gait.drawn(speed, open).permits(ground, from, result) }
 
+  // A large view is slow to list, but then one of these guesses is all but sure to be clear.
   reach = ground.area_around(from, F64(speed))
-  loop {
+  for tries in 0..reach.width + reach.height {
+    if tries == quick_guesses and views.has(from) { break }
     to = reach.random_place(edit rng)
-    if from.squared_distance(to) <= speed * speed and open.is_clear(ground, from, to) { return to }
+    if can_move(from, to, speed, ground, open) { return to }
   }
+
+  loop {
+    to = views.guess(from, speed, ground, edit rng)
+    if can_move(from, to, speed, ground, open) { return to }
+  }
+}
+
+inline fn can_move(from: Place, to: Place, speed: Speed, ground: Terrain, open: Clearance) -> Bool {
+  ground.contains(to)
+    and from.squared_distance(to) <= speed * speed
+    and open.is_clear(ground, from, to)
 }

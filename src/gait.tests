@@ -14,10 +14,18 @@ test "clear moves within the speed are equally likely, and there are no others" 
   var rng = random.new(1)
   var arrivals = Map<Place, Int>()
   var places = copy origins
-  var blocked = [u32(0); 100]
+  var blocked = [u32(0); 100], views = Views()
   for _ in 0..400 {
     var trails = [u32(77); 100]
-    gait.wander(known.terrain, origins, edit places, edit trails, edit blocked, edit rng)
+    gait.wander(
+      known.terrain,
+      origins,
+      edit places,
+      edit trails,
+      edit blocked,
+      edit views,
+      edit rng,
+    )
     for at, to in places {
       arrivals.increment(to)
       var from = copy to, trail = u64(trails[at])
@@ -50,9 +58,9 @@ test "on any ground and at any speed, every particle moves, and each clear move 
   // Each move should come up 400 times, with a standard deviation of at most 20.
   origins = [from; 400]
   var arrivals = Map<Place, Int>(), places = copy origins
-  var trails = [u32(0); 400], blocked = [u32(0); 400]
+  var trails = [u32(0); 400], blocked = [u32(0); 400], views = Views()
   for _ in 0..clear.size {
-    gait.wander(ground, origins, edit places, edit trails, edit blocked, edit rng)
+    gait.wander(ground, origins, edit places, edit trails, edit blocked, edit views, edit rng)
     for to in places { arrivals.increment(to) }
   }
 

@@ -89,6 +89,16 @@ test "an animal that can't move stays put, at any speed" with scenarios {
   })
 }
 
+// A blind guess would find the pen's one cell once in a million tries.
+test "a pen in the middle of a large map doesn't take long" with scenarios {
+  (rows, side) = ("{".".repeat(1003)}\n".repeat(500), ".".repeat(500))
+  map = "{rows}{side}###{side}\n{side}#.#{side}\n{side}###{side}\n{rows}"
+  with_tool(() => {
+    result = run_command("-n 10000", input: "steps 20\nspeed 65535\nstart 501 501\nmap\n{map}")
+    expect locations(result)[1..] == List.filled_by(21, step => "{step} 501 501 0.0")
+  })
+}
+
 test "an animal that can't move doesn't reach a receiver behind the wall" with scenarios {
   walled = "steps 3\nspeed 8\nstart 0 0\nreceiver far 2 0 1\nheard 2 far\nmap\n.#.\n"
   with_tool(() => {

@@ -8,6 +8,7 @@ import ./batch { Batch, Walker }
 import ./brood { Brood }
 import ./gait { Gait }
 import ./pool { Pool, Run, Stretch }
+import ./sight { Views }
 import ./terrain { Place, Terrain }
 
 pub type Multiplicity = Int where it >= 1
@@ -311,11 +312,13 @@ fn empty_batch(edit spare: List<Box<Batch>>) -> Box<Batch> {
   empty
 }
 
-// Scratch space for one batch. `packed` has the origins of the one that's being filled.
+// Scratch space for one batch. `packed` has the origins of the one that's being filled, and `views`
+// serves every batch.
 type Stage {
   packed: [u32; batch.room] = [0; batch.room],
   origins: [Place; batch.capacity] = [Place { x: 0, y: 0 }; batch.capacity],
   picked: [u32; batch.capacity] = [0; batch.capacity],
+  views: Views = Views(),
 }
 
 // Returns how many guesses the batch came with.
@@ -345,6 +348,7 @@ inline fn Stage.send(
     edit leaving.places[..size],
     edit leaving.trails[..size],
     edit @picked[..size],
+    edit @views,
     edit rng,
   )
   spec moved = leaving

@@ -45,7 +45,7 @@ pub spec fn Terrain.is_ground(self, x: Int, y: Int) -> Bool {
   0 <= x < @width and 0 <= y < @height and not has_rock(@rock, @width, x, y)
 }
 
-pub spec fn Terrain.contains(self, place: Place) -> Bool { place.x < @width and place.y < @height }
+pub fn Terrain.contains(self, place: Place) -> Bool { place.x < @width and place.y < @height }
 
 // Whether the line from the center of cell 0, 0 to that of dx, dy touches cell x, y, even at a
 // corner. If the cell is between the ends, it does unless all four corners are on the same side.
@@ -186,7 +186,7 @@ pub fn Terrain.place_at(self, x: Int, y: Int) -> Place? {
 }
 
 // A rectangle of cells.
-pub type Area { left: Int, top: Int, pub readonly width: Size, height: Size }
+pub type Area { left: Int, top: Int, pub readonly width: Size, pub readonly height: Size }
 
 // Returns the part of the map that's within `reach` columns and rows of a place.
 pub fn Terrain.area_around(self, center: Place, reach: F64) -> Area {
