@@ -168,6 +168,19 @@ test "bad input and bad options exit with 2" with scenarios {
   })
 }
 
+test "a survey can start with a byte-order mark, in a file or on standard input" with scenarios {
+  with_tool(() => {
+    scenarios.write_file("survey.txt", "\u{feff}steps 2\nspeed 0\nstart 1 0\nmap\n..\n")
+    expect run_command("survey.txt -n 1").stdout == resting_table(2, 1, 0)
+    commented = "\u{feff}// saved by an editor\nsteps 1\nspeed 0\nstart 0 0\nmap\n.\n"
+    expect run_command("-n 1", input: commented).stdout == resting_table(1, 0, 0)
+
+    result = run_command("-n 1", input: "\u{feff}steps 1\n\u{feff}speed 0\nstart 0 0\nmap\n.\n")
+    expect result.exit_code == 2 and result.stdout == ""
+    expect result.stderr.starts_with("track: line 2: ")
+  })
+}
+
 test "output that nobody reads exits with 3" with scenarios {
   with_tool(() => {
     process = start_command("corridor -n 1000 -p 5000")

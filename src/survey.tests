@@ -74,6 +74,15 @@ test "a map can't have more rows or columns than a coordinate can count" {
   expect mistake(".#..", ".".repeat(65_536)) == (13, :map_too_large)
 }
 
+test "a byte-order mark is only skipped once, at the very start" {
+  expect mistake("// A day", "\u{feff}// A day") is none
+  expect mistake("// A day", each("\u{feff}\u{feff}", " \u{feff}") + "// A day")
+    == (1, :unknown_line)
+  expect mistake("// A day", "\n\u{feff}// A day") == (2, :unknown_line)
+  expect mistake("....", "\u{feff}....") == (14, :bad_ground)
+  expect parse(each("", "\u{feff}")) fails Invalid { line: none, problem: :no_steps }
+}
+
 expect parse([0xff]) fails Invalid { line: 1, problem: :not_utf8 }
 
 test "the next detection is at a later step" {
