@@ -39,7 +39,7 @@ Two kinds of survey are beyond it:
 It exits with 1 if no route survives, 2 for a bad survey or option, and 3 if output was lost.
 
 ## The survey
-It's read from a file, or from standard input. Distances are in cells, and x and y count from 0 at the top left.
+It's read from a file, or from standard input, and may start with one UTF-8 byte-order mark. Distances are in cells, and x and y count from 0 at the top left.
 
 | Line | Meaning |
 |-|-|

@@ -93,9 +93,12 @@ pub fn Survey.last_heard_by(self, step: Int) -> Int? {
   @detections.get(@detections_by(step) - 1)?.step
 }
 
+const byte_order_mark = "\u{feff}"
+
 pub fn parse(input: [u8]) -> Survey fails Invalid {
+  text = input.strip_prefix(byte_order_mark) else input
   var draft = Draft {}, line = 0
-  for bytes in input.trim_end().split('\n') {
+  for bytes in text.trim_end().split('\n') {
     line += 1
     draft.add_line(line, bytes.trim()) catch problem { fail Invalid { line, problem } }
   }
