@@ -51,6 +51,8 @@ It's read from a file, or from standard input, and may start with one UTF-8 byte
 | `// …` | A comment |
 | `map` | The rest of the file is rows of `.` for open ground and `#` for impassable |
 
+Nothing gives the map's height, so a map that lacks its last rows reads as a smaller map.
+
 At each step the animal goes to any cell within its speed that it can reach by a clear line, each as likely as the next, however few there are. Staying put is always one of them. A line is blocked if it leaves the map or touches impassable ground, even at a corner. A blocked guess has no descendants, and its parent guesses again at no cost to its weight. A receiver at distance d hears the tag with a chance of 0.9 × (1 − (d / range)²), and never beyond its range, so silence is evidence too.
 
 ## How it works
