@@ -17,8 +17,19 @@ pub type Survey {
   detections: List<Detection>,  // These are sorted, and have no repeats.
 }
   claim @terrain.is_ground(@start.x, @start.y)
+  claim are_in_order(@detections, @steps)
 
 data Detection { step: Int, receiver: Int }
+
+spec fn are_in_order(detections: [Detection], steps: Int) -> Bool {
+  every at, detection in detections {
+    1 <= detection.step <= steps
+      and every earlier in 0..at { detections[earlier].step <= detection.step }
+  }
+}
+
+// Steps `first` to `last`, at which the receiver with this position in `receivers` heard nothing.
+pub data Silence { receiver: Int, first: Int, last: Int }
 
 pub table Problem   | message: Str {
   not_utf8          | "the line isn't UTF-8"
@@ -91,6 +102,59 @@ pub fn Survey.next_heard_after(self, step: Int) -> Int? {
 // Returns the last step at which the tag was heard, up to and including this one.
 pub fn Survey.last_heard_by(self, step: Int) -> Int? {
   @detections.get(@detections_by(step) - 1)?.step
+}
+
+spec fn Survey.has_heard(self, receiver: Int, step: Int) -> Bool {
+  any detection in @detections { detection.receiver == receiver and detection.step == step }
+}
+
+// Whether the receiver heard nothing at those steps, and they can't be made longer at either end.
+pub spec fn Survey.is_silence(self, run: Silence) -> Bool {
+  0 <= run.receiver < @receivers.size
+    and 1 <= run.first <= run.last <= @steps
+    and (every detection in @detections {
+      not (detection.receiver == run.receiver and run.first <= detection.step <= run.last)
+    })
+    and (run.first == 1 or @has_heard(run.receiver, run.first - 1))
+    and (run.last == @steps or @has_heard(run.receiver, run.last + 1))
+}
+
+// Whether `step` is just after the receiver's last detection, or is 1 if it has none.
+spec fn follows_last(detections: [Detection], receiver: Int, step: Int) -> Bool {
+  (step == 1 or any each in detections { each.receiver == receiver and each.step == step - 1 })
+    and every each in detections { each.receiver != receiver or each.step < step }
+}
+
+pub fn Survey.silences(self) -> List<Silence> {
+  claim every run: Silence { result.has(run) == @is_silence(run) }
+
+  var silences = List<Silence>(), silent_since = List.filled(@receivers.size, 1)
+  for done, detection in @detections {
+    invariant every receiver, first in silent_since {
+      follows_last(@detections[..done], receiver, first)
+    }
+
+    invariant every run: Silence {
+      silences.has(run) == (@is_silence(run) and run.last + 1 < silent_since[run.receiver])
+    }
+
+    (receiver, first) = (detection.receiver, silent_since[detection.receiver])
+    if first < detection.step {
+      silences.push(Silence { receiver, first, last: detection.step - 1 })
+    }
+
+    silent_since[receiver] = detection.step + 1
+  }
+
+  for receiver, first in silent_since {
+    invariant every run: Silence {
+      silences.has(run) == (@is_silence(run) and (run.last < @steps or run.receiver < receiver))
+    }
+
+    if first <= @steps { silences.push(Silence { receiver, first, last: @steps }) }
+  }
+
+  silences
 }
 
 const byte_order_mark = "\u{feff}"
@@ -212,6 +276,8 @@ fn PlaceLine.place_on(self, ground: Terrain) -> Place fails Invalid {
 }
 
 fn Draft.sorted_detections(self, steps: StepCount) -> List<Detection> fails Invalid {
+  claim if succeeds { are_in_order(result, steps) }
+
   var detections = @detections.map(heard => {
     line = heard.line
     receiver = @receivers.get(heard.name) else fail Invalid { line, problem: :unknown_receiver }

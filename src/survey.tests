@@ -89,3 +89,9 @@ test "the next detection is at a later step" {
   survey = parse(sample)
   expect [0, 2, 3, 6, 7].map(step => survey.next_heard_after(step)) == [3, 3, 7, 7, none]
 }
+
+test "a receiver's silences are the runs of steps between its detections" {
+  survey = parse(sample.replace("heard 3 spring", "heard 1 spring\nheard 2 spring\nheard 9 spring"))
+  expect survey.silences().map(run => (run.receiver, run.first, run.last)).sorted()
+    == [(0, 3, 8), (1, 1, 2), (1, 4, 6), (1, 8, 9)]
+}
