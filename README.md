@@ -23,8 +23,14 @@ Part of what that prints:
 - **radius** is the distance from there that holds 90% of the probability.
 - **support** is about how many different guesses the row rests on. Below 10 you get a warning, and should raise `--guesses` and `--pool`. The early steps of a long survey run short first.
 
+A *silence* of a receiver is a run of steps, within 1 to `steps`, at which it didn't hear the tag, and that can't be made longer at either end. For each of its steps, take the distance from the receiver to the row's x, y, add the row's radius as printed, and take the chance that the receiver hears nothing at that distance, which is 1 beyond its range. If those chances multiply to less than one in a million, as they do for seven steps on the receiver's own cell, you get this on standard error:
+
+    track: receiver a was silent from step 1 to 200 with the animal in range: the tag or the receiver may have failed, so don't trust those steps
+
+There's a line for each such silence, by first step and then by name, after any warning of low support. The table and the exit code are the same as without it.
+
 Two kinds of survey are beyond it:
-- If the animal goes unheard for long where it should have been heard, as when a tag or a receiver fails, the guesses can all miss the likeliest way. The table is then wrong, **with high support and no warning**.
+- If a tag or a receiver fails, the table can be wrong with high support. The warning above only comes if the table has the animal in range. **A failure that leaves the animal somewhere quiet to be goes unnoticed.**
 - If the animal needs over half its speed for a long time, or a detection can only be reached by planning for it before the previous one, no route may survive even though the survey is possible.
 
 | Option | Default | |
@@ -80,6 +86,7 @@ With only AVX2 they take 30 to 40% longer. Above speed 8, moves are guessed one 
 - **Offspring.** Given a particle's ratio to the average, one that's at or above it has offspring that together keep its weight, to 2 parts in 10 million. One below it dies or is raised to it, and one with no weight has none. The offspring are within 0.52 of the ratio in F32s, up to 262,144, and within 0.500001 in F64s. Working out the weights and the ratio, choosing F64s for a large one, and storing that number of offspring as the particle's multiplicity, are only tested.
 - **Impassable ground.** At every speed, a guessed move is only accepted if it's within the speed, and its line stays on the map and touches no `#`, even at a corner. The claim states that in plain geometry, and doesn't use the code's tests. Every particle comes to be weighed with such a move made, and with the guesses and the weight that it set out with, however tight its spot. That the clear moves are equally likely, that guessing always finds one, and reading the survey's lines, are only tested.
 - **Routes.** A move is read back from its trail and from the pool as it was made. Every surviving route reads back as one clear move for each step, from the start to where it ended. Tracing takes each route back by its own last move, and only merges those with the same past. Starting the tracing, and gathering its places and weights into rows, are only tested.
+- **Silences.** The runs that are judged are exactly each receiver's silences, and the list to warn of has just those whose chance is found to be too small. Working out that chance, and printing each once and in order, are only tested.
 
 A program in which every particle died would keep most of those rules, so the tests below show that routes do survive. The terms that the claims use are in src/route.stet and src/terrain.stet, and the lemmas are in src/proofs/.
 
@@ -91,6 +98,7 @@ A program in which every particle died would keep most of those rules, so the te
 - The probabilities match an exact calculation on the example and on generated surveys, with a roomy pool and a tight one. On one small map, they also match with threads in many orders.
 - From generated spots, on ground from open to solid rock and at speeds up to 65,535, each clear move comes up as often as the next. The cells in sight have each clear move once, on generated maps and on every map of 4 by 4.
 - Over open ground, routes reach a receiver with a range of 2 to 151 that takes up to half their speed, after a silence of up to 1,500 steps.
+- The warnings of silences are those that a plain version of the rule finds in the printed table, on generated surveys. A chance of exactly one in a million gets none.
 - A full pool takes about the memory given above, with or without `--map`.
 - Guesses that all have the average weight stay exactly as many, up to a billion.
 - Tracing all the routes together gives the places and chances that following each alone does.

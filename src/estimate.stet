@@ -12,6 +12,8 @@ const radius_coverage = 0.9
 // different positions the estimate rests on, with the light ones counting for less than one.
 pub data Estimate { place: Place, radius: F64, support: F64 }
 
+pub fn Estimate.printed_radius(self) -> F64 { @radius.round_to(1) }
+
 // Returns an estimate for each step, from the start, and adds each step to the chart if there is
 // one. Some route has to have survived.
 pub fn each_step(take outcomes: List<Outcome>, model: Model, edit chart: Chart?) -> List<Estimate> {

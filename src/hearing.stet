@@ -30,7 +30,7 @@ pub fn Hearing.new(survey: Survey) -> Hearing {
   var log_silence = List.filled(ground.width * ground.height, F32(0))
   for receiver in survey.receivers {
     ground.area_around(receiver.place, receiver.range).each_place(place => {
-      heard = chance_heard(receiver, receiver.place.squared_distance(place))
+      heard = chance_heard(receiver, F64(receiver.place.squared_distance(place)))
       if heard > 0.0 {
         log_silence[ground.index_of(place)] += F32(1.0 - heard).log2()
       }
@@ -47,9 +47,9 @@ pub fn Hearing.new(survey: Survey) -> Hearing {
   Hearing { log_silence, neighbors }
 }
 
-fn chance_heard(receiver: Receiver, squared_distance: Int) -> F64 {
+pub fn chance_heard(receiver: Receiver, squared_distance: F64) -> F64 {
   // Dividing twice keeps a tiny range from being squared to 0.
-  squared_fraction = F64(squared_distance) / receiver.range / receiver.range
+  squared_fraction = squared_distance / receiver.range / receiver.range
   if squared_fraction < 1.0 { best_chance * (1.0 - squared_fraction) } else { 0.0 }
 }
 
@@ -68,8 +68,8 @@ fn Factor.new(receiver: Receiver, has_heard: Bool) -> Factor {
   require receiver.range <= max_exact_range
 
   var edge = receiver.range.powi(2).to_int() else panic("the range is finite")
-  if chance_heard(receiver, edge) == 0.0 { edge -= 1 }
-  at_edge = chance_heard(receiver, edge)
+  if chance_heard(receiver, F64(edge)) == 0.0 { edge -= 1 }
+  at_edge = chance_heard(receiver, F64(edge))
   slope = if edge == 0 { 0.0 } else { best_chance / receiver.range.powi(2) }
   Factor {
     center: receiver.place,
@@ -123,7 +123,7 @@ pub fn Hearing.apply(
       add_from_map(@log_silence, map_width, places, edit scores)
       for receiver in receivers {
         for at, place in places {
-          heard = chance_heard(receiver, receiver.place.squared_distance(place))
+          heard = chance_heard(receiver, F64(receiver.place.squared_distance(place)))
           scores[at] += F32(heard / (1.0 - heard)).log2()
         }
       }

@@ -137,6 +137,41 @@ test "it warns of estimates that rest on few routes, and says how the pool was u
   })
 }
 
+fn silence_warning(name: Str, first: Int, last: Int) -> Text {
+  "track: receiver {name} was silent from step {first} to {last} with the animal in range: "
+    + "the tag or the receiver may have failed, so don't trust those steps"
+}
+
+test "it warns of a receiver that never hears an animal in its range" with scenarios {
+  failed = "steps 200\nspeed 1\nstart 34 0\nreceiver a 24 0 30\nmap\n{".".repeat(40)}\n"
+  with_tool(() => {
+    result = run_command("-n 20000", input: failed)
+    expect locations(result).size == 202 and result.stderr.lines() == [silence_warning("a", 1, 200)]
+  })
+}
+
+test "each silence is judged alone, and its warning follows that of low support" with scenarios {
+  well = "speed 0\nstart 0 0\nreceiver well 0 0 3\n"
+  gap = "steps 12\n{well}heard 1 well\nheard 9 well\nmap\n.\n"
+  mast =
+    "steps 13\n{well}receiver mast 3 0 6\nheard 4 well\nheard 8 well\nheard 12 well\nmap\n....\n"
+  (input, steps, heard, warning) = each(
+    (gap, 12, [1, 9].list(), silence_warning("well", 2, 8)),
+    (mast, 13, [4, 8, 12].list(), silence_warning("mast", 1, 13)),
+  )
+
+  rows = resting_table(steps, 0, 0).lines().map(line => {
+    is_heard = line[..4].trim().to_int() is some(step) and heard.has(step)
+    if is_heard { "{line}  well\n" } else { "{line}\n" }
+  })
+
+  weak = "track: too few routes survived to trust {steps} steps: raise --guesses and --pool"
+  with_tool(() => {
+    expect run_command("-n 1", input: input)
+      == CommandResult { exit_code: 0, stdout: rows.join(""), stderr: "{weak}\n{warning}\n" }
+  })
+}
+
 test "a multiplicity that's too large for an F32 is still exact" with scenarios {
   guesses = each(16_777_217, 999_999_999)
   resting = "steps 5\nspeed 0\nstart 0 0\n{each("", "receiver den 0 0 2\n")}map\n."

@@ -1,6 +1,7 @@
 // The text that the command prints.
 import unicode
 import ./cascade { Outcome }
+import ./doubt
 import ./estimate { Estimate }
 import ./survey { Survey }
 
@@ -14,7 +15,7 @@ pub fn route_table(survey: Survey, estimates: [Estimate]) -> Text {
       "{step}",
       "{likely.place.x}",
       "{likely.place.y}",
-      likely.radius.to_fixed(1),
+      likely.printed_radius().to_fixed(1),
       likely.support.to_fixed(0),
       survey.heard_at(step).map(receiver => receiver.name).join(" "),
     ])
@@ -23,8 +24,23 @@ pub fn route_table(survey: Survey, estimates: [Estimate]) -> Text {
   unicode.format_table(rows, [:right, :right, :right, :right, :right])
 }
 
+// Returns a line for each reason not to trust the table.
+pub fn warnings(survey: Survey, estimates: [Estimate]) -> List<Text> {
+  var lines = List<Text>()
+  if support_warning(estimates) is some(line) { lines.push(line) }
+  for run in doubt.silences(survey, estimates) {
+    name = survey.receivers[run.receiver].name
+    lines.push(
+      "receiver {name} was silent from step {run.first} to {run.last} with the animal in range: "
+        + "the tag or the receiver may have failed, so don't trust those steps"
+    )
+  }
+
+  lines
+}
+
 // The start is known, so it needs no support.
-pub fn warning(estimates: [Estimate]) -> Text? {
+fn support_warning(estimates: [Estimate]) -> Text? {
   weak = estimates[1..].count(likely => likely.support < least_trusted_support)
   if weak == 0 { return none }
   "too few routes survived to trust {weak.with_noun("step", "steps")}: raise --guesses and --pool"

@@ -1,0 +1,79 @@
+import random
+import ./report
+import ./terrain { Place }
+
+fn row(x: Int, radius: F64) -> Estimate {
+  Estimate { place: Place { x: u16(x), y: 0 }, radius, support: 100.0 }
+}
+
+// Whether a receiver at 0, 0 is doubted for its silence at rows that each have an x and a radius.
+fn is_doubted(range: F64, rows: [(Int, F64)]) -> Bool {
+  known = survey.parse("steps {rows.size}\nspeed 0\nstart 0 0\nreceiver a 0 0 {range}\nmap\n.")
+  estimates = [row(0, 0.0)].list() + rows.map(((x, radius)) => row(x, radius))
+  not silences(known, estimates).is_empty()
+}
+
+test "on the receiver's own cell, it takes seven steps" {
+  steps = each(1, 5, 6, 7, 8, 400)
+  expect is_doubted(each(5e-324, 3.0, 1.7e308), List.filled(steps, (0, 0.0))) == (steps >= 7)
+}
+
+test "exactly one in a million is believed, however it comes about" {
+  // At a third and two thirds of the range, the chances of silence are 0.2 and 0.5.
+  pairs = each(1..=6)
+  rows = List.filled(6 - pairs, (0, 0.0)) + [(1, 0.0), (1, 1.0)].repeat(pairs)
+  expect not is_doubted(3.0, rows + [(3, 0.0), (0, 3.0), (9, 0.0)])
+  expect is_doubted(3.0, rows + [(0, 2.9)])
+}
+
+test "the radius counts as it's printed" {
+  six = List.filled(6, (0, 0.0))
+  expect is_doubted(1.41, six + [(0, F64(2).sqrt())])       // 1.414 is printed as 1.4.
+  expect not is_doubted(3.18, six + [(0, F64(10).sqrt())])  // 3.162 is printed as 3.2.
+}
+
+// Works out the warnings from the printed table, by trying every run of steps.
+fn plain_warnings(known: Survey, table: Str) -> List<Text> {
+  rows = table.lines()[1..].map(line => line.words().list())
+  var warnings = List<Text>()
+  for first in 1..=known.steps {
+    for receiver in known.receivers.sorted_by(each => each.name) {
+      if first > 1 and not rows[first - 1][5..].has(receiver.name) { continue }
+      var chance = 1.0
+      for last in first..=known.steps {
+        if rows[last][5..].has(receiver.name) { break }
+        [x, y, radius] = rows[last][1..4].map(word => word.to_float() else panic("it's a number"))
+          else panic("there are three")
+        distance = (x - F64(receiver.place.x)).hypot(y - F64(receiver.place.y)) + radius
+        if distance < receiver.range { chance *= 0.1 + 0.9 * (distance / receiver.range).powi(2) }
+        is_whole = last == known.steps or rows[last + 1][5..].has(receiver.name)
+        if is_whole and chance < 1e-6 {
+          warnings.push(
+            "receiver {receiver.name} was silent from step {first} to {last} with the animal in range: "
+              + "the tag or the receiver may have failed, so don't trust those steps"
+          )
+        }
+      }
+    }
+  }
+
+  warnings
+}
+
+test "the warnings are those that the plain rule finds in the printed table" (seed: u16) {
+  var rng = random.new(seed)
+  steps = 1 + rng.below(80)
+  var text = "steps {steps}\nspeed 1\nstart 0 0\n"
+  for name in ["r2", "well", "r10", "Mast"] {
+    text.add("receiver {name} {rng.below(5)} {rng.below(3)} {0.5 + 15.0 * rng.float()}\n")
+    rate = 0.2 * rng.float()
+    for step in 1..=steps {
+      if rng.chance(rate) { text.add("heard {step} {name}\n") }
+    }
+  }
+
+  known = survey.parse("{text}map\n{".....\n".repeat(3)}")
+  estimates = List.filled_by(steps + 1, _ => row(rng.below(5), F64(rng.below(12)).sqrt()))
+  expect report.warnings(known, estimates)
+    == plain_warnings(known, report.route_table(known, estimates))
+}
