@@ -76,7 +76,7 @@ bench/year.py writes two surveys of 8,760 steps at speed 8, on a map of 1,000 ×
 | wanders | 462 steps | 0.35 s | 1.5 s | 25 MB |
 | treks and rests | 6,639 steps | 0.70 s | 2.3 s | 28 MB |
 
-With only AVX2 they take 30 to 40% longer. Above speed 8, moves are guessed one at a time, and each takes tens of times as long. Tight spots are slower too: at speed 8, a pen of one cell takes about 100 times as long as open ground.
+With only AVX2 they take 30 to 40% longer. Above speed 8, moves are guessed one at a time, and each takes tens of times as long. Tight spots are slower too: at speed 8, a pen of one cell takes about 100 times as long as open ground. Judging the silences takes about 3 ns for each receiver at each step.
 
 ## What's proved and what's tested
 **Proved**, for any survey and options, of every run that doesn't panic
