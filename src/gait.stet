@@ -123,6 +123,7 @@ pub fn Gait.wander(
     :dealt(cards) => {
       var count = cards.deal(ground, origins, edit places, edit trails, edit blocked, edit rng)
       while count > 0 {
+        // Just the particles that are listed are still blocked.
         invariant count <= blocked.size
           and cards.is_hand(ground, origins, places, trails, blocked[..count])
         invariant every at, trail in trails { (trail >> 8) == ((old trails)[at] & 0xff_ffff) }
@@ -144,10 +145,6 @@ pub fn Gait.wander(
       }
     }
     :drawn(speed, open) => for at, from in origins {
-      invariant every done in 0..at {
-        has_stepped(self, ground, origins[done], (old trails)[done], places[done], trails[done])
-      }
-
       to = guess_move(from, speed, ground, open, edit views, edit rng)
       places[at] = to
       trails[at] = (u32(to.y -% from.y) << 16) | u32(to.x -% from.x)

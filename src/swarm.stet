@@ -353,12 +353,10 @@ inline fn Stage.send(
   )
   spec moved = leaving
 
-  // Every particle has made a step from its parent's place, and kept its guesses and their weight.
-  prove every at in 0..size { follows(parents, gait, ground, moved.walker(at)) } by {
-    prove is_child(gait, ground, at_origin(old leaving, @packed, at), moved.walker(at))
-    unfold follows(parents, gait, ground, moved.walker(at))
-  }
+  // Every particle has made a step from its parent's place.
+  prove every at in 0..size { follows(parents, gait, ground, moved.walker(at)) }
 
+  // Moving costs no particle any guesses or weight. No claim needs this step, but README.md does.
   prove identical(
     Batch { ..moved, places: old leaving.places, trails: old leaving.trails },
     old leaving,

@@ -28,10 +28,4 @@ proof fn deal_is_step(
   offset = cards.offset(u8.wrap(trail))
   (dx, dy) = (terrain.signed(offset.x), terrain.signed(offset.y))
   terrain.ends_are_ground(ground, from, dx, dy)
-  parts_are_within(cards.speed, dx, dy)
-}
-
-proof fn parts_are_within(speed: Int, dx: Int, dy: Int) {
-  require speed >= 0, deck.is_within(speed, dx, dy)
-  claim dx.abs() <= speed and dy.abs() <= speed
 }
