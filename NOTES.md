@@ -13,6 +13,9 @@ None.
 7. No route ends or loses weight for want of a clear move, at any speed.
 8. Every clear move from a cell is as likely as every other. Staying put is always one of them.
 9. A silence gets a warning exactly when its chance, by README.md's rule, is less than one in a million.
+10. If every detection is at a receiver with noise above 0, the survey gets a table, however wild the detections.
+11. A receiver says nothing about where the animal is while it's down or the tag is mute.
+12. A detection is marked exactly when the surviving routes make it more likely false than true.
 
 ## Other rules
 - A seed's table may change between versions.
@@ -24,6 +27,8 @@ None.
 - The running average is per guess launched, so that the number of guesses stays near `--guesses`, even if a thread's have all died. It includes the batch that a particle arrives in. A particle above it has the nearest whole number of offspring, though up to 131,072 that ratio is worked out in F32s, so one within a few hundredths of a half may round either way. One below it either dies or is raised to it.
 - Fewer threads run than were asked for if there are fewer cores, or if each couldn't have a guess and room for a whole route.
 - If no route survives, nothing is printed on standard output, and the message names the step where the last one died.
-- A survey's lines can come in any order before `map`. A repeated detection counts once, and any other repeat is refused.
+- A survey's lines can come in any order before `map`. A repeated detection counts once, `down` and `mute` spans may repeat, and any other repeat is refused, even a `noise` line with the same figure.
+- A CHANCE is written like a RANGE, so `1e-4` will do. One that isn't 0 is refused if it's below 0.000000001, even if it's so small that an F64 would round it to 0.
+- The count of marked detections is in plain digits, and always says "detections", as in `1 of 1 detections`.
 - A receiver may stand on impassable ground, and rock doesn't block a signal. The start has to be on open ground.
 - A map has at most 65,535 rows and columns, which is also the highest speed.
