@@ -54,6 +54,8 @@ It's read from a file, or from standard input, and may start with one UTF-8 byte
 | `start X Y` | Where it was released, at step 0 |
 | `receiver NAME X Y RANGE` | One line for each receiver |
 | `heard STEP NAME` | One line for each detection |
+| `down NAME FIRST LAST` | That receiver wasn't listening at those steps, inclusive, and reports nothing then |
+| `mute FIRST LAST` | The tag wasn't sending at those steps, so no receiver can really hear it. The animal moves as usual |
 | `// …` | A comment |
 | `map` | The rest of the file is rows of `.` for open ground and `#` for impassable |
 

@@ -32,8 +32,9 @@ test "the radius counts as it's printed" {
   expect not is_doubted(3.18, six + [(0, F64(10).sqrt())])  // 3.162 is printed as 3.2.
 }
 
-// Works out the warnings from the printed table, by trying every run of steps.
-fn plain_warnings(known: Survey, table: Str) -> List<Text> {
+// Works out the warnings from the printed table, by trying every run of steps. `excused` has the
+// steps at which each receiver was down, or the tag was mute.
+fn plain_warnings(known: Survey, table: Str, excused: Set<(Text, Int)>) -> List<Text> {
   rows = table.lines()[1..].map(line => line.words().list())
   var warnings = List<Text>()
   for first in 1..=known.steps {
@@ -45,7 +46,11 @@ fn plain_warnings(known: Survey, table: Str) -> List<Text> {
         [x, y, radius] = rows[last][1..4].map(word => word.to_float() else panic("it's a number"))
           else panic("there are three")
         distance = (x - F64(receiver.place.x)).hypot(y - F64(receiver.place.y)) + radius
-        if distance < receiver.range { chance *= 0.1 + 0.9 * (distance / receiver.range).powi(2) }
+        is_excused = excused.has((receiver.name, last))
+        if distance < receiver.range and not is_excused {
+          chance *= 0.1 + 0.9 * (distance / receiver.range).powi(2)
+        }
+
         is_whole = last == known.steps or rows[last + 1][5..].has(receiver.name)
         if is_whole and chance < 1e-6 {
           warnings.push(
@@ -60,20 +65,39 @@ fn plain_warnings(known: Survey, table: Str) -> List<Text> {
   warnings
 }
 
+// Ends a line of a survey with a random span, and returns its steps.
+fn add_span(edit text: Text, opening: Str, steps: Int, edit rng: random.Rng) -> List<Int> {
+  first = 1 + rng.below(steps)
+  last = min(first + rng.below(12), steps)
+  text.add("{opening} {first} {last}\n")
+  List.filled_by(last - first + 1, at => first + at)
+}
+
 test "the warnings are those that the plain rule finds in the printed table" (seed: u16) {
   var rng = random.new(seed)
   steps = 1 + rng.below(80)
   var text = "steps {steps}\nspeed 1\nstart 0 0\n"
+  var excused = Set<(Text, Int)>(), mute = Set<Int>()
+  for _ in 0..rng.below(3) { mute.extend(add_span(edit text, "mute", steps, edit rng)) }
   for name in ["r2", "well", "r10", "Mast"] {
     text.add("receiver {name} {rng.below(5)} {rng.below(3)} {0.5 + 15.0 * rng.float()}\n")
     rate = 0.2 * rng.float()
+    var down = Set<Int>()
+    for _ in 0..rng.below(3) {
+      down.extend(add_span(edit text, "down {name}", steps, edit rng))
+    }
+
     for step in 1..=steps {
-      if rng.chance(rate) { text.add("heard {step} {name}\n") }
+      if mute.has(step) or down.has(step) {
+        excused.add((name, step))
+      } else if rng.chance(rate) {
+        text.add("heard {step} {name}\n")
+      }
     }
   }
 
   known = survey.parse("{text}map\n{".....\n".repeat(3)}")
   estimates = List.filled_by(steps + 1, _ => row(rng.below(5), F64(rng.below(12)).sqrt()))
   expect report.warnings(known, estimates)
-    == plain_warnings(known, report.route_table(known, estimates))
+    == plain_warnings(known, report.route_table(known, estimates), excused)
 }

@@ -2,7 +2,7 @@
 import cpu/simd512
 import ./batch
 import ./survey { Receiver, Survey }
-import ./terrain { Place }
+import ./terrain { Area, Place }
 
 // Even right beside a receiver the tag is sometimes missed, so silence never rules a place out.
 const best_chance = 0.9
@@ -18,8 +18,13 @@ const least_safe_chance: F32 = 1e-24
 pub type Hearing { log_silence: List<F32>, neighbors: Map<Int, List<Int>> }
 
 // What the receivers reported at one step. After a detection only the few nearby matter, and each
-// is a factor. Otherwise the chance is that of silence, corrected for any receivers that heard.
-pub type Observation = factors(List<Factor>) | silence_except(List<Receiver>)
+// is a factor. Otherwise the chance is that of silence, corrected for any receivers that heard
+// or are down.
+pub type Observation = factors(List<Factor>) | silence_except(List<Exception>)
+
+// A receiver that wasn't silent. If it didn't really hear the tag, it had this chance of doing what
+// it did. For one that's down that's 1, so it does the same wherever the animal is.
+data Exception { receiver: read Receiver, chance_anyway: F64 }
 
 // The chance of what one receiver reported. Out to `edge`, the last whole squared distance in its
 // range, that's a straight line. It's measured from there so that a faint chance isn't rounded off.
@@ -84,8 +89,18 @@ fn Factor.new(receiver: Receiver, has_heard: Bool) -> Factor {
 fn Factor.least(self) -> F32 { min(@at_edge, @at_edge + @slope * @edge) }
 
 pub fn Hearing.observation(self, survey: Survey, step: Int) -> Observation {
+  if survey.is_mute(step) { return :factors([]) }  // No place is likelier than another.
   if take @factors(survey, step) is some(factors) { return :factors(factors) }
-  :silence_except(survey.heard_at(step))
+  var exceptions = List<Exception>()
+  for index in survey.hearers_at(step) {
+    exceptions.push(Exception { receiver: survey.receivers[index], chance_anyway: 0.0 })
+  }
+
+  for index in survey.down_at(step) {
+    exceptions.push(Exception { receiver: survey.receivers[index], chance_anyway: 1.0 })
+  }
+
+  :silence_except(exceptions)
 }
 
 // Returns none if no receiver heard the tag, if two that are far apart did, or if F32s wouldn't do.
@@ -97,6 +112,7 @@ fn Hearing.factors(self, survey: Survey, step: Int) -> List<Factor>? {
 
   var factors = List<Factor>(), least: F32 = 1.0
   for index in nearby {
+    if survey.is_down(index, step) { continue }
     if survey.receivers[index].range > max_exact_range { return none }
     factor = Factor(survey.receivers[index], hearers.has(index))
     least *= factor.least()
@@ -119,15 +135,45 @@ pub fn Hearing.apply(
 ) {
   match observation {
     :factors(factors) => for factor in factors { factor.apply(places, edit weights) }
-    :silence_except(receivers) => {
+    :silence_except(exceptions) => {
       add_from_map(@log_silence, map_width, places, edit scores)
-      for receiver in receivers {
-        for at, place in places {
-          heard = chance_heard(receiver, F64(receiver.place.squared_distance(place)))
-          scores[at] += F32(heard / (1.0 - heard)).log2()
-        }
-      }
+      if exceptions.is_empty() or places.is_empty() { return }
+      bounds = Area.covering(places)
+      for exception in exceptions { exception.correct(bounds, places, edit scores) }
     }
+  }
+}
+
+// The scores have counted this receiver's silence, at a chance of 1 - p. Its real chance is
+// p + (1 - p) * chance_anyway. That's taken over `chance_anyway` unless that's 0, so that nothing
+// needs doing if the places, which are all within `bounds`, are out of range.
+fn Exception.correct(self, bounds: Area, places: [Place], edit scores: [F32]) {
+  if @chance_anyway > 0.0 {
+    if not @receiver.can_hear(bounds.nearest_to(@receiver.place)) { return }
+    if @receiver.range <= max_exact_range {
+      return Factor(@receiver, true).add_odds(F32(1.0 / @chance_anyway), places, edit scores)
+    }
+  }
+
+  for at, place in places {
+    heard = chance_heard(@receiver, F64(@receiver.place.squared_distance(place)))
+    odds = heard / (1.0 - heard)
+    scores[at] += F32(if @chance_anyway > 0.0 { 1.0 + odds / @chance_anyway } else { odds }).log2()
+  }
+}
+
+inline fn Factor.at(self, place: Place) -> F32 {
+  inside = @edge - @center.rough_squared_distance(place)
+  if inside >= 0.0 { inside.mul_add(@slope, @at_edge) } else { @beyond }
+}
+
+simd fn Factor.add_odds(self, scale: F32, places: [Place], edit scores: [F32]) {
+  require scores.size == places.size
+
+  simd512.enable()
+  for at, place in places {
+    heard = @at(place)
+    scores[at] += (heard / (1.0 - heard)).mul_add(scale, 1.0).log2()
   }
 }
 
@@ -135,10 +181,7 @@ simd fn Factor.apply(self, places: [Place], edit weights: [F32]) {
   require weights.size == places.size
 
   simd512.enable()
-  for at, place in places {
-    inside = @edge - @center.rough_squared_distance(place)
-    weights[at] *= if inside >= 0.0 { inside.mul_add(@slope, @at_edge) } else { @beyond }
-  }
+  for at, place in places { weights[at] *= @at(place) }
 }
 
 simd fn add_from_map(map: [F32], width: u16, places: [Place], edit scores: [F32]) {

@@ -25,12 +25,16 @@ fn check_likelihoods(text: Str) {
   hearing = Hearing(known)
   places = plain.cells(known.terrain.width, known.terrain.height)
   for step in 1..=known.steps {
-    var weights = places.map(_ => F32(1)), scores = places.map(_ => F32(0))
     observation = hearing.observation(known, step)
-    hearing.apply(observation, u16(known.terrain.width), places, edit weights, edit scores)
-    for at, place in places {
-      expected = plain.likelihood(known, step, place)
-      expect (F64(weights[at]) * F64(scores[at]).exp2() - expected).abs() <= 1e-5 * expected
+
+    // A receiver may be out of range of a few places, where it isn't of the whole map.
+    for batch in places.chunks(places.size).list() + places.chunks(4).list() {
+      var weights = batch.map(_ => F32(1)), scores = batch.map(_ => F32(0))
+      hearing.apply(observation, u16(known.terrain.width), batch, edit weights, edit scores)
+      for at, place in batch {
+        expected = plain.likelihood(known, step, place)
+        expect (F64(weights[at]) * F64(scores[at]).exp2() - expected).abs() <= 1e-5 * expected
+      }
     }
   }
 }
@@ -53,6 +57,21 @@ test "any receivers are weighed as the plain rule says" (listeners: Listeners) {
   }
 
   check_likelihoods("{text}map\n{".........\n".repeat(6)}")
+}
+
+test "a receiver that's down is left out, and so is every one while the tag is mute" (
+  listeners: Listeners,
+  is_down: [Bool; 6],
+) {
+  var text = "steps 3\nspeed 1\nstart 0 0\nmute 3 3\n"
+  for at, each in listeners {
+    range = if each.range == 255 { 5000.0 } else { (F64(each.range) + 1.0) / 20.0 }
+    text.add("receiver r{at} {each.x % 14} {each.y % 6} {range}\n")
+    if is_down[at] { text.add("down r{at} 1 2\n") }
+    if each.has_heard and not is_down[at] { text.add("heard 1 r{at}\n") }
+  }
+
+  check_likelihoods("{text}map\n{"..............\n".repeat(6)}")
 }
 
 test "no place fits detections by two receivers that are far apart" {

@@ -172,6 +172,48 @@ test "each silence is judged alone, and its warning follows that of low support"
   })
 }
 
+// Returns that table with these words in its heard column.
+fn heard_table(steps: Int, heard: [(Int, Str)]) -> Text {
+  var rows = resting_table(steps, 0, 0).lines().map(line => "{line}")
+  for (step, names) in heard { rows[step + 1].add("  {names}") }
+  "{rows.join("\n")}\n"
+}
+
+test "a silence runs on through an outage, whose steps don't count against it" with scenarios {
+  last_mute = each(6, 7)
+  spans = "down well 3 4\ndown well 4 5\nmute 5 {last_mute}\n"
+  input = "steps 13\nspeed 0\nstart 0 0\n{spans}receiver well 0 0 3\nheard 1 well\nheard 13 well\nmap\n.\n"
+  with_tool(() => {
+    result = run_command("-n 1", input: input)
+    expect result.exit_code == 0 and result.stdout == heard_table(13, [(1, "well"), (13, "well")])
+    expect result.stderr.lines().has(silence_warning("well", 2, 12)) == (last_mute == 6)
+  })
+}
+
+test "a receiver that says nothing doesn't drive the animal away" with scenarios {
+  open = "steps 200\nspeed 1\nstart 34 0\nmap\n{".".repeat(40)}\n"
+  spans = each("down a 1 200", "mute 1 200", "down a 1 120\nmute 90 200")
+  with_tool(() => {
+    result = run_command("-n 5000 -j 1", input: "receiver a 24 0 30\n{spans}\n{open}")
+    expect result.stderr == ""
+
+    // Rounding can change which guesses survive, so the two are only as alike as two seeds' tables.
+    without = locations(run_command("-n 5000 -j 1", input: open))
+    for step in 0..=200 {
+      xs = [locations(result), without].map(rows => rows[step + 1].words().get(1)?.to_int())
+      expect xs is [some(x), some(usual_x)] and (x - usual_x).abs() <= 1
+    }
+  })
+}
+
+test "a span that ends too late is refused" with scenarios {
+  input = "steps 5\nspeed 0\nstart 0 0\nreceiver well 0 0 3\nmute 5 5\ndown well 4 6\nmap\n.\n"
+  stderr = "track: line 6: the step has to be from 1 to the number of steps\n"
+  with_tool(() => {
+    expect run_command("", input: input) == CommandResult { exit_code: 2, stderr }
+  })
+}
+
 test "a multiplicity that's too large for an F32 is still exact" with scenarios {
   guesses = each(16_777_217, 999_999_999)
   resting = "steps 5\nspeed 0\nstart 0 0\n{each("", "receiver den 0 0 2\n")}map\n."

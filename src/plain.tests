@@ -1,7 +1,7 @@
 // Slow, obvious versions of the program's rules, which the tests compare it with. They're written
 // from README.md, and use only the program's data.
 import random { Rng }
-import ./survey { Survey }
+import ./survey { Receiver, Survey }
 import ./terrain { Place, Side, Terrain }
 
 // Whether the line between two cells' centers touches the square of a third, even at a corner.
@@ -44,11 +44,18 @@ pub fn rugged(width: Side, height: Side, open: Place, edit rng: Rng) -> Terrain 
 
 fn distance(a: Place, b: Place) -> F64 { (F64(a.x) - F64(b.x)).hypot(F64(a.y) - F64(b.y)) }
 
+// Returns the chance that a receiver that's listening really hears an animal at this place.
+pub fn really_heard(survey: Survey, receiver: Receiver, step: Int, place: Place) -> F64 {
+  if survey.is_mute(step) { return 0.0 }
+  max(0.9 * (1.0 - (distance(receiver.place, place) / receiver.range).powi(2)), 0.0)
+}
+
 // Returns the chance of what the receivers reported at this step, if the animal is at this place.
 pub fn likelihood(survey: Survey, step: Int, place: Place) -> F64 {
   var chance = 1.0
-  for receiver in survey.receivers {
-    heard = max(0.9 * (1.0 - (distance(receiver.place, place) / receiver.range).powi(2)), 0.0)
+  for index, receiver in survey.receivers {
+    if survey.is_down(index, step) { continue }
+    heard = really_heard(survey, receiver, step, place)
     chance *= if survey.heard_at(step).has(receiver) { heard } else { 1.0 - heard }
   }
 

@@ -1,4 +1,5 @@
 // What the rangers know, and the file that they write it in. README.md describes the format.
+import ./spans { Span, Spans }
 import ./terrain { Area, Place, Terrain }
 
 // No move could be longer than a map's side.
@@ -15,6 +16,8 @@ pub type Survey {
   pub readonly speed: Speed,
   pub readonly receivers: List<Receiver>,
   detections: List<Detection>,  // These are sorted, and have no repeats.
+  outages: Map<Int, Spans>,     // Each key is a position in `receivers`.
+  mute: Spans,
 }
   claim @terrain.is_ground(@start.x, @start.y)
   claim are_in_order(@detections, @steps)
@@ -33,12 +36,14 @@ pub data Silence { receiver: Int, first: Int, last: Int }
 
 pub table Problem   | message: Str {
   not_utf8          | "the line isn't UTF-8"
-  unknown_line      | "expected steps, speed, start, receiver, heard or map"
+  unknown_line      | "expected steps, speed, start, receiver, heard, down, mute or map"
   bad_steps         | "expected `steps N`, with N from 1 to 4294967295"
   bad_speed         | "expected `speed CELLS`, with CELLS from 0 to 65535"
   bad_start         | "expected `start X Y`, in whole numbers"
   bad_receiver      | "expected `receiver NAME X Y RANGE`, with whole X and Y and RANGE above 0"
   bad_detection     | "expected `heard STEP NAME`, with a whole STEP"
+  bad_outage        | "expected `down NAME FIRST LAST`, with whole FIRST and LAST"
+  bad_mute          | "expected `mute FIRST LAST`, with whole FIRST and LAST"
   repeated          | "this was already given"
   no_steps          | "there's no `steps` line"
   no_speed          | "there's no `speed` line"
@@ -51,6 +56,9 @@ pub table Problem   | message: Str {
   impassable_start  | "the start is on impassable ground"
   unknown_receiver  | "no receiver has that name"
   step_out_of_range | "the step has to be from 1 to the number of steps"
+  backward_span     | "the first step is after the last"
+  heard_while_down  | "that receiver was down at that step"
+  heard_while_mute  | "the tag was mute at that step"
 }
 
 // `line` is none if the problem is that something's missing.
@@ -67,6 +75,22 @@ pub fn Receiver.can_hear(self, place: Place) -> Bool { @place.distance(place) < 
 // Returns the part of the map that a receiver's range covers, with a margin.
 pub fn Survey.area_near(self, receiver: Int, margin: F64) -> Area {
   @terrain.area_around(@receivers[receiver].place, @receivers[receiver].range + margin)
+}
+
+pub fn Survey.is_mute(self, step: Int) -> Bool { @mute.has(step) }
+
+pub fn Survey.is_down(self, receiver: Int, step: Int) -> Bool {
+  @outages.get(receiver) is some(down) and down.has(step)
+}
+
+// Returns the positions in `receivers` of those that are down.
+pub fn Survey.down_at(self, step: Int) -> List<Int> {
+  @outages.filter_map((receiver, down) => if down.has(step) { receiver } else { none })
+}
+
+// Whether the receiver could really have heard the tag at this step, had it been in range.
+pub fn Survey.is_audible(self, receiver: Int, step: Int) -> Bool {
+  not @is_mute(step) and not @is_down(receiver, step)
 }
 
 fn Survey.detections_by(self, step: Int) -> Int {
@@ -178,6 +202,8 @@ type Draft {
   start: PlaceLine? = none,
   receivers: Map<Text, ReceiverLine> = Map(),
   detections: List<DetectionLine> = [],
+  outages: List<OutageLine> = [],
+  mute: List<SpanLine> = [],
   is_in_map: Bool = false,
   rows: List<[u8]> = [],
 }
@@ -185,6 +211,8 @@ type Draft {
 data PlaceLine { line: Int, x: Int, y: Int }
 data ReceiverLine { index: Int, at: PlaceLine, range: F64 }
 data DetectionLine { line: Int, step: Int, name: Text }
+data SpanLine { line: Int, span: Span }
+data OutageLine { name: Text, during: SpanLine }
 
 fn Draft.add_line(edit self, line: Int, bytes: [u8]) fails Problem {
   from bytes
@@ -211,6 +239,13 @@ fn Draft.add_line(edit self, line: Int, bytes: [u8]) fails Problem {
       @detections.push(DetectionLine { line, step, name })
     }
     ["heard", ..] => fail Problem.bad_detection
+    ["down", name, first, last] => {
+      during = parse_span(line, first, last) else fail Problem.bad_outage
+      @outages.push(OutageLine { name, during })
+    }
+    ["down", ..] => fail Problem.bad_outage
+    ["mute", first, last] => @mute.push(parse_span(line, first, last) else fail Problem.bad_mute)
+    ["mute", ..] => fail Problem.bad_mute
     ["map"] => @is_in_map = true
     else => fail Problem.unknown_line
   }
@@ -233,6 +268,10 @@ fn parse_speed(words: [Str]) -> Speed? {
 
 fn parse_place(line: Int, x: Str, y: Str) -> PlaceLine? {
   PlaceLine { line, x: try x.to_int(), y: try y.to_int() }
+}
+
+fn parse_span(line: Int, first: Str, last: Str) -> SpanLine? {
+  SpanLine { line, span: Span { first: try first.to_int(), last: try last.to_int() } }
 }
 
 fn parse_range(text: Str) -> F64? {
@@ -268,7 +307,55 @@ fn Draft.finish(self) -> Survey fails Invalid {
     Receiver { name, place: receiver.at.place_on(ground), range: receiver.range }
   })
 
-  Survey { terrain: ground, start, steps, speed, receivers, detections: @sorted_detections(steps) }
+  known = Survey {
+    terrain: ground,
+    start,
+    steps,
+    speed,
+    receivers,
+    detections: @sorted_detections(steps),
+    outages: @outages_by_receiver(steps),
+    mute: Spans(@mute.map(during => during.span_within(steps))),
+  }
+
+  for heard in @detections {
+    if known.objection(@receiver_named(heard.name, heard.line), heard.step) is some(problem) {
+      fail Invalid { line: heard.line, problem }
+    }
+  }
+
+  known
+}
+
+// Says why a receiver can't have reported the tag at this step, wherever the animal was.
+fn Survey.objection(self, receiver: Int, step: Int) -> Problem? {
+  if @is_down(receiver, step) { return :heard_while_down }
+  if @is_mute(step) { return :heard_while_mute }
+  none
+}
+
+// Returns its position in the survey's `receivers`.
+fn Draft.receiver_named(self, name: Str, line: Int) -> Int fails Invalid {
+  @receivers.get(name)?.index else fail Invalid { line, problem: :unknown_receiver }
+}
+
+fn SpanLine.span_within(self, steps: StepCount) -> Span fails Invalid {
+  if @span.first > @span.last { fail Invalid { line: @line, problem: :backward_span } }
+  if @span.first < 1 or @span.last > steps {
+    fail Invalid { line: @line, problem: :step_out_of_range }
+  }
+
+  @span
+}
+
+fn Draft.outages_by_receiver(self, steps: StepCount) -> Map<Int, Spans> fails Invalid {
+  var given = Map<Int, List<Span>>()
+  for outage in @outages {
+    receiver = @receiver_named(outage.name, outage.during.line)
+    given.get_or_insert(receiver, []).push(outage.during.span_within(steps))
+  }
+
+  Map.of_pairs(given.map((receiver, down) => (receiver, Spans(down))))
 }
 
 fn PlaceLine.place_on(self, ground: Terrain) -> Place fails Invalid {
@@ -280,9 +367,9 @@ fn Draft.sorted_detections(self, steps: StepCount) -> List<Detection> fails Inva
 
   var detections = @detections.map(heard => {
     line = heard.line
-    receiver = @receivers.get(heard.name) else fail Invalid { line, problem: :unknown_receiver }
+    receiver = @receiver_named(heard.name, line)
     if not (1 <= heard.step <= steps) { fail Invalid { line, problem: :step_out_of_range } }
-    Detection { step: heard.step, receiver: receiver.index }
+    Detection { step: heard.step, receiver }
   })
 
   detections.sort_by(detection => (detection.step, detection.receiver))

@@ -68,6 +68,39 @@ test mistake {
   ".#..\n....", ""                   => (none, :no_map)
 }
 
+// Returns what's wrong with the sample once these lines are put in, from line 5 on.
+fn mistake_in(lines: Str) -> (Int?, Problem)? { mistake("speed 2", "speed 2\n{lines}") }
+
+test mistake_in {
+  "down spring 4 9\ndown spring 4 9"  => none
+  "down well 4 6\nmute 1 2\nmute 8 9" => none
+  "down well 1"                       => (5, :bad_outage)
+  "down well 1 2 2"                   => (5, :bad_outage)
+  "down well 1 2.0"                   => (5, :bad_outage)
+  "down wall 1 2"                     => (5, :unknown_receiver)
+  "down well 0 2"                     => (5, :step_out_of_range)
+  "down well 8 10"                    => (5, :step_out_of_range)
+  "down well 2 1"                     => (5, :backward_span)
+  "down well 7 7"                     => (2, :heard_while_down)
+  "down spring 1 3"                   => (11, :heard_while_down)
+  "mute 1"                            => (5, :bad_mute)
+  "mute well 1 2"                     => (5, :bad_mute)
+  "mute 0 1"                          => (5, :step_out_of_range)
+  "mute 9 10"                         => (5, :step_out_of_range)
+  "mute 2 1"                          => (5, :backward_span)
+  "mute 3 4"                          => (10, :heard_while_mute)
+}
+
+test "spans can overlap, and each is for its own receiver" {
+  lines = "down spring 5 5\ndown well 1 1\ndown spring 4 8\nmute 5 6\nmute 4 5\nmap"
+  survey = parse(sample.replace("map", lines))
+  steps = List.filled_by(11, step => step)
+  expect steps.filter(step => survey.is_down(0, step)) == [4, 5, 6, 7, 8]
+  expect steps.filter(step => survey.is_down(1, step)) == [1]
+  expect steps.filter(step => survey.is_mute(step)) == [4, 5, 6]
+  expect [1, 2, 4].map(step => survey.down_at(step)) == [[1], [], [0]]
+}
+
 test "a map can't have more rows or columns than a coordinate can count" {
   expect mistake(".#..\n....", "....\n".repeat(65_535)) is none
   expect mistake(".#..\n....", "....\n".repeat(65_536)) == (65_548, :map_too_large)

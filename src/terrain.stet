@@ -196,6 +196,27 @@ pub fn Terrain.area_around(self, center: Place, reach: F64) -> Area {
   Area { left, top, width: right - left, height: bottom - top }
 }
 
+// Returns the smallest area that has all of these places.
+pub simd fn Area.covering(places: [Place]) -> Area {
+  require not places.is_empty()
+
+  var left = places[0].x, right = left, top = places[0].y, bottom = top
+  for place in places {
+    (left, right) = (min(left, place.x), max(right, place.x))
+    (top, bottom) = (min(top, place.y), max(bottom, place.y))
+  }
+
+  Area { left, top, width: Int(right) - left + 1, height: Int(bottom) - top + 1 }
+}
+
+// Returns the area's cell that's nearest to a place.
+pub fn Area.nearest_to(self, place: Place) -> Place {
+  Place {
+    x: u16(Int(place.x).clamp(@left, @left + @width - 1)),
+    y: u16(Int(place.y).clamp(@top, @top + @height - 1)),
+  }
+}
+
 pub fn Area.size(self) -> Int { @width * @height }
 
 // Returns the smallest area that covers both.
