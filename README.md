@@ -56,6 +56,8 @@ It's read from a file, or from standard input, and may start with one UTF-8 byte
 | `heard STEP NAME` | One line for each detection |
 | `down NAME FIRST LAST` | That receiver wasn't listening at those steps, inclusive, and reports nothing then |
 | `mute FIRST LAST` | The tag wasn't sending at those steps, so no receiver can really hear it. The animal moves as usual |
+| `noise CHANCE` | At each step, a listening receiver that doesn't really hear the tag reports it anyway with this chance. It's 0, the default, or from 0.000000001 to 0.1 |
+| `noise CHANCE NAME` | The same for one receiver, in place of the general figure |
 | `// …` | A comment |
 | `map` | The rest of the file is rows of `.` for open ground and `#` for impassable |
 

@@ -17,13 +17,13 @@ const least_safe_chance: F32 = 1e-24
 // animal that's there. `neighbors` has the receivers whose ranges overlap one that heard the tag.
 pub type Hearing { log_silence: List<F32>, neighbors: Map<Int, List<Int>> }
 
-// What the receivers reported at one step. After a detection only the few nearby matter, and each
-// is a factor. Otherwise the chance is that of silence, corrected for any receivers that heard
+// What the receivers reported at one step. After a sure detection only the few nearby matter, and
+// each is a factor. Otherwise the chance is that of silence, corrected for any receivers that heard
 // or are down.
 pub type Observation = factors(List<Factor>) | silence_except(List<Exception>)
 
 // A receiver that wasn't silent. If it didn't really hear the tag, it had this chance of doing what
-// it did. For one that's down that's 1, so it does the same wherever the animal is.
+// it did. That's its noise, or 1 if it's down, since it then does the same wherever the animal is.
 data Exception { receiver: read Receiver, chance_anyway: F64 }
 
 // The chance of what one receiver reported. Out to `edge`, the last whole squared distance in its
@@ -93,7 +93,8 @@ pub fn Hearing.observation(self, survey: Survey, step: Int) -> Observation {
   if take @factors(survey, step) is some(factors) { return :factors(factors) }
   var exceptions = List<Exception>()
   for index in survey.hearers_at(step) {
-    exceptions.push(Exception { receiver: survey.receivers[index], chance_anyway: 0.0 })
+    receiver = survey.receivers[index]
+    exceptions.push(Exception { receiver, chance_anyway: receiver.noise })
   }
 
   for index in survey.down_at(step) {
@@ -103,10 +104,11 @@ pub fn Hearing.observation(self, survey: Survey, step: Int) -> Observation {
   :silence_except(exceptions)
 }
 
-// Returns none if no receiver heard the tag, if two that are far apart did, or if F32s wouldn't do.
+// Returns none if no receiver heard the tag, if one with noise did, if two that are far apart did,
+// or if F32s wouldn't do.
 fn Hearing.factors(self, survey: Survey, step: Int) -> List<Factor>? {
   hearers = survey.hearers_at(step)
-  if hearers.is_empty() { return none }
+  if hearers.is_empty() or hearers.any(index => survey.receivers[index].noise > 0.0) { return none }
   nearby = @neighbors.get(survey.keenest_at(step)) else panic("each keenest has neighbors")
   if not hearers.all(index => nearby.has(index)) { return none }
 
@@ -124,7 +126,8 @@ fn Hearing.factors(self, survey: Survey, step: Int) -> List<Factor>? {
 }
 
 // Weighs each particle by the chance of the observation, if the animal is at its place. That chance
-// goes either in its weight, or as a base 2 logarithm in its score.
+// goes either in its weight, or as a base 2 logarithm in its score. It leaves out a factor for each
+// receiver's noise, which is the same at every place.
 pub fn Hearing.apply(
   self,
   observation: Observation,

@@ -32,7 +32,7 @@ fn check_likelihoods(text: Str) {
       var weights = batch.map(_ => F32(1)), scores = batch.map(_ => F32(0))
       hearing.apply(observation, u16(known.terrain.width), batch, edit weights, edit scores)
       for at, place in batch {
-        expected = plain.likelihood(known, step, place)
+        expected = plain.likelihood(known, step, place) / plain.noise_alone(known, step)
         expect (F64(weights[at]) * F64(scores[at]).exp2() - expected).abs() <= 1e-5 * expected
       }
     }
@@ -69,6 +69,20 @@ test "a receiver that's down is left out, and so is every one while the tag is m
     text.add("receiver r{at} {each.x % 14} {each.y % 6} {range}\n")
     if is_down[at] { text.add("down r{at} 1 2\n") }
     if each.has_heard and not is_down[at] { text.add("heard 1 r{at}\n") }
+  }
+
+  check_likelihoods("{text}map\n{"..............\n".repeat(6)}")
+}
+
+test "a detection may be false if its receiver has noise" (listeners: Listeners, kinds: [u8; 6]) {
+  var text = "steps 3\nspeed 1\nstart 0 0\nmute 3 3\n"
+  for at, each in listeners {
+    range =
+      [(F64(each.range) + 1.0) / 20.0, 2.236068, 1e-300, 5000.0][max(Int(kinds[at]) / 32 - 4, 0)]
+    noise = [0.0, 1e-9, 1e-4, 0.1][kinds[at] % 4]
+    text.add("receiver r{at} {each.x % 14} {each.y % 6} {range}\nnoise {noise} r{at}\n")
+    text.add(if each.has_heard { "heard 1 r{at}\n" } else { "down r{at} 2 2\n" })
+    if noise > 0.0 and each.has_heard { text.add("heard 2 r{at}\nheard 3 r{at}\n") }
   }
 
   check_likelihoods("{text}map\n{"..............\n".repeat(6)}")

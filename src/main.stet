@@ -75,7 +75,8 @@ fn main() -> u8 {
     return match failure {
       :no_route(step) => report_error(
         1,
-        "no guessed route survived step {step}: check the survey, or raise --guesses and --pool",
+        "no guessed route survived step {step}: check the survey, "
+          + "allow for false detections with `noise`, or raise --guesses and --pool",
       )
       :pool_too_small(needed) => report_error(2, "--pool needs {needed} slots for one whole route")
       :bad_input(message) => report_error(2, message)

@@ -206,6 +206,35 @@ test "a receiver that says nothing doesn't drive the animal away" with scenarios
   })
 }
 
+test "a detection that can't have been made is refused by its line" with scenarios {
+  well = "steps 5\nspeed 0\nstart 0 0\nreceiver well 0 0 3\n"
+  (lines, message) = each(
+    (
+      "noise 0.01\nheard 1 well\nheard 4 well\ndown well 2 4",
+      "line 7: that receiver was down at that step",
+    ),
+    (
+      "receiver mast 0 0 3\nnoise 0.01 mast\nmute 2 3\nheard 2 mast\nheard 3 well",
+      "line 9: the tag was mute at that step, and that receiver's noise is 0",
+    ),
+  )
+
+  with_tool(() => {
+    expect run_command("", input: "{well}{lines}\nmap\n.\n")
+      == CommandResult { exit_code: 2, stderr: "track: {message}\n" }
+  })
+}
+
+test "only its own noise excuses a receiver behind a wall, and the message suggests it"
+    with scenarios {
+  walled = "steps 3\nspeed 8\nstart 0 0\nreceiver far 2 0 1\nnoise 0.01\nheard 2 far\nmap\n.#.\n"
+  with_tool(() => {
+    expect run_command("", input: walled).exit_code == 0
+    result = run_command("", input: walled.replace("heard", "noise 0 far\nheard"))
+    expect result.exit_code == 1 and result.stdout == "" and result.stderr.contains("`noise`")
+  })
+}
+
 test "a span that ends too late is refused" with scenarios {
   input = "steps 5\nspeed 0\nstart 0 0\nreceiver well 0 0 3\nmute 5 5\ndown well 4 6\nmap\n.\n"
   stderr = "track: line 6: the step has to be from 1 to the number of steps\n"

@@ -56,7 +56,23 @@ pub fn likelihood(survey: Survey, step: Int, place: Place) -> F64 {
   for index, receiver in survey.receivers {
     if survey.is_down(index, step) { continue }
     heard = really_heard(survey, receiver, step, place)
-    chance *= if survey.heard_at(step).has(receiver) { heard } else { 1.0 - heard }
+    reported = heard + (1.0 - heard) * receiver.noise
+    chance *= if survey.heard_at(step).has(receiver) { reported } else { 1.0 - reported }
+  }
+
+  chance
+}
+
+// Returns the chance that noise alone makes the receivers that have any report what they did.
+pub fn noise_alone(survey: Survey, step: Int) -> F64 {
+  var chance = 1.0
+  for index, receiver in survey.receivers {
+    if survey.is_down(index, step) or receiver.noise == 0.0 { continue }
+    chance *= if survey.heard_at(step).has(receiver) {
+      receiver.noise
+    } else {
+      1.0 - receiver.noise
+    }
   }
 
   chance

@@ -6,7 +6,10 @@ import ./terrain { Area, Place, Terrain }
 pub type Speed = Int where 0 <= it <= terrain.max_side
 pub type StepCount = Int where 1 <= it < 1 << 32
 
-pub data Receiver { name: Text, place: Place, range: F64 }
+// The chance that a receiver reports the tag at a step when it doesn't really hear it.
+pub type Noise = F64 where it == 0.0 or 1e-9 <= it <= 0.1
+
+pub data Receiver { name: Text, place: Place, range: F64, noise: Noise = 0.0 }
 
 // The animal is at `start` at step 0, and is listened for at each step from 1 to `steps`.
 pub type Survey {
@@ -36,7 +39,7 @@ pub data Silence { receiver: Int, first: Int, last: Int }
 
 pub table Problem   | message: Str {
   not_utf8          | "the line isn't UTF-8"
-  unknown_line      | "expected steps, speed, start, receiver, heard, down, mute or map"
+  unknown_line      | "expected steps, speed, start, receiver, heard, down, mute, noise or map"
   bad_steps         | "expected `steps N`, with N from 1 to 4294967295"
   bad_speed         | "expected `speed CELLS`, with CELLS from 0 to 65535"
   bad_start         | "expected `start X Y`, in whole numbers"
@@ -44,6 +47,7 @@ pub table Problem   | message: Str {
   bad_detection     | "expected `heard STEP NAME`, with a whole STEP"
   bad_outage        | "expected `down NAME FIRST LAST`, with whole FIRST and LAST"
   bad_mute          | "expected `mute FIRST LAST`, with whole FIRST and LAST"
+  bad_noise         | "expected `noise CHANCE` or `noise CHANCE NAME`, with 0 or 0.000000001 to 0.1"
   repeated          | "this was already given"
   no_steps          | "there's no `steps` line"
   no_speed          | "there's no `speed` line"
@@ -58,7 +62,7 @@ pub table Problem   | message: Str {
   step_out_of_range | "the step has to be from 1 to the number of steps"
   backward_span     | "the first step is after the last"
   heard_while_down  | "that receiver was down at that step"
-  heard_while_mute  | "the tag was mute at that step"
+  heard_while_mute  | "the tag was mute at that step, and that receiver's noise is 0"
 }
 
 // `line` is none if the problem is that something's missing.
@@ -204,6 +208,8 @@ type Draft {
   detections: List<DetectionLine> = [],
   outages: List<OutageLine> = [],
   mute: List<SpanLine> = [],
+  noise: Noise? = none,
+  own_noise: Map<Text, NoiseLine> = Map(),
   is_in_map: Bool = false,
   rows: List<[u8]> = [],
 }
@@ -213,6 +219,7 @@ data ReceiverLine { index: Int, at: PlaceLine, range: F64 }
 data DetectionLine { line: Int, step: Int, name: Text }
 data SpanLine { line: Int, span: Span }
 data OutageLine { name: Text, during: SpanLine }
+data NoiseLine { line: Int, noise: Noise }
 
 fn Draft.add_line(edit self, line: Int, bytes: [u8]) fails Problem {
   from bytes
@@ -246,6 +253,13 @@ fn Draft.add_line(edit self, line: Int, bytes: [u8]) fails Problem {
     ["down", ..] => fail Problem.bad_outage
     ["mute", first, last] => @mute.push(parse_span(line, first, last) else fail Problem.bad_mute)
     ["mute", ..] => fail Problem.bad_mute
+    ["noise", chance] => set_once(edit @noise, parse_noise(chance) else fail Problem.bad_noise)
+    ["noise", chance, name] => {
+      noise = parse_noise(chance) else fail Problem.bad_noise
+      if @own_noise.has(name) { fail Problem.repeated }
+      @own_noise[name] = NoiseLine { line, noise }
+    }
+    ["noise", ..] => fail Problem.bad_noise
     ["map"] => @is_in_map = true
     else => fail Problem.unknown_line
   }
@@ -279,6 +293,13 @@ fn parse_range(text: Str) -> F64? {
   if range > 0.0 and range.is_finite() { range } else { none }
 }
 
+fn parse_noise(text: Str) -> Noise? {
+  chance = try text.to_float()
+  (digits, _) = text.lower_ascii().cut('e')
+  was_rounded_off = chance == 0.0 and digits.bytes.any(digit => digit is '1'..='9')
+  if was_rounded_off { none } else { Noise.of(chance) }
+}
+
 fn Draft.add_row(edit self, row: [u8]) fails Problem {
   from row
 
@@ -303,9 +324,16 @@ fn Draft.finish(self) -> Survey fails Invalid {
     fail Invalid { line: start_line.line, problem: :impassable_start }
   }
 
-  receivers = @receivers.map((name, receiver) => {
-    Receiver { name, place: receiver.at.place_on(ground), range: receiver.range }
+  var receivers = @receivers.map((name, receiver) => {
+    Receiver {
+      name,
+      place: receiver.at.place_on(ground),
+      range: receiver.range,
+      noise: @noise else 0.0,
+    }
   })
+
+  for name, own in @own_noise { receivers[@receiver_named(name, own.line)].noise = own.noise }
 
   known = Survey {
     terrain: ground,
@@ -330,7 +358,7 @@ fn Draft.finish(self) -> Survey fails Invalid {
 // Says why a receiver can't have reported the tag at this step, wherever the animal was.
 fn Survey.objection(self, receiver: Int, step: Int) -> Problem? {
   if @is_down(receiver, step) { return :heard_while_down }
-  if @is_mute(step) { return :heard_while_mute }
+  if @is_mute(step) and @receivers[receiver].noise == 0.0 { return :heard_while_mute }
   none
 }
 

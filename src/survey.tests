@@ -89,6 +89,35 @@ test mistake_in {
   "mute 9 10"                         => (5, :step_out_of_range)
   "mute 2 1"                          => (5, :backward_span)
   "mute 3 4"                          => (10, :heard_while_mute)
+  "mute 3 4\nnoise 0.1"               => none
+  "mute 3 4\nnoise 0.1 well"          => (12, :heard_while_mute)
+  "mute 3 4\nnoise 0.1\nnoise 0 well" => (12, :heard_while_mute)
+  "down well 7 7\nnoise 0.1"          => (2, :heard_while_down)
+  "noise 0.000000001\nnoise 0e1 well" => none
+  "noise"                             => (5, :bad_noise)
+  "noise well"                        => (5, :bad_noise)
+  "noise well 0.1"                    => (5, :bad_noise)
+  "noise 0.1 well well"               => (5, :bad_noise)
+  "noise 0.00000000099"               => (5, :bad_noise)
+  "noise 1e-400"                      => (5, :bad_noise)
+  "noise 0.1000001 well"              => (5, :bad_noise)
+  "noise -0.01"                       => (5, :bad_noise)
+  "noise nan"                         => (5, :bad_noise)
+  "noise 0.1 wall"                    => (5, :unknown_receiver)
+  "noise 0\nnoise 0"                  => (6, :repeated)
+  "noise 0 well\nnoise 0.1 well"      => (6, :repeated)
+}
+
+test "a receiver's own noise takes the place of the general figure, in either order" {
+  (lines, expected) = each(
+    ("", [0.0, 0.0]),
+    ("noise 0.01", [0.01, 0.01]),
+    ("noise 1e-4 well", [0.0, 0.0001]),
+    ("noise 0.01\nnoise 0 well", [0.01, 0.0]),
+    ("noise 0.1 spring\nnoise 0.01", [0.1, 0.01]),
+  )
+
+  expect parse("{lines}\n{sample}").receivers.map(receiver => F64(receiver.noise)) == expected
 }
 
 test "spans can overlap, and each is for its own receiver" {
