@@ -28,14 +28,14 @@ type Tracer {
   bounds: List<Size> = [],
 }
 
-// Calls `study` on each step's sightings, on all cores, and then `visit` with the step and the
-// result, from the last step back to the start. Some route has to have survived.
+// Calls `study` on each step and its sightings, on all cores, and then `visit` with the step and
+// the result, from the last step back to the start. Some route has to have survived.
 //
 // This uses up the outcomes, so to trace them twice would take a second copy of every pool.
 pub fn study_each_step<R: Owned>(
   take outcomes: List<Outcome>,
   gait: Gait,
-  study: pure fn([Sighting]) -> R,
+  study: pure fn(Int, [Sighting]) -> R,
   visit: fn(Int, R),
 ) {
   var steps_left = 1 + (outcomes.map(outcome => outcome.last_step).max() else panic("a thread ran"))
@@ -47,7 +47,7 @@ pub fn study_each_step<R: Owned>(
       var sightings = List<Sighting>()
       sightings.reserve_exact(tracers.sum(tracer => tracer.seen_at(back).size))
       for tracer in tracers { sightings.extend(tracer.seen_at(back)) }
-      study(sightings)
+      study(steps_left - 1 - back, sightings)
     })
 
     for result in results {

@@ -98,6 +98,7 @@ test "the warnings are those that the plain rule finds in the printed table" (se
 
   known = survey.parse("{text}map\n{".....\n".repeat(3)}")
   estimates = List.filled_by(steps + 1, _ => row(rng.below(5), F64(rng.below(12)).sqrt()))
-  expect report.warnings(known, estimates)
-    == plain_warnings(known, report.route_table(known, estimates), excused)
+  findings = estimate.Findings { estimates }
+  expect report.warnings(known, findings)
+    == plain_warnings(known, report.route_table(known, findings), excused)
 }

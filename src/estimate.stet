@@ -3,7 +3,9 @@ import math
 import ./ancestry { Sighting }
 import ./cascade { Outcome }
 import ./chart { Chart }
+import ./marks
 import ./model { Model }
+import ./survey { Detection }
 import ./terrain { Place }
 
 const radius_coverage = 0.9
@@ -14,23 +16,30 @@ pub data Estimate { place: Place, radius: F64, support: F64 }
 
 pub fn Estimate.printed_radius(self) -> F64 { @radius.round_to(1) }
 
-// Returns an estimate for each step, from the start, and adds each step to the chart if there is
-// one. Some route has to have survived.
-pub fn each_step(take outcomes: List<Outcome>, model: Model, edit chart: Chart?) -> List<Estimate> {
+// Has an estimate for each step, from the start, and the detections that are probably false.
+pub data Findings { estimates: List<Estimate>, marked: Set<Detection> = Set() }
+
+// Also adds each step to the chart, if there is one. Some route has to have survived.
+pub fn each_step(take outcomes: List<Outcome>, model: Model, edit chart: Chart?) -> Findings {
   is_charted = chart is not none
-  var estimates = List<Estimate>()
+  var estimates = List<Estimate>(), marked = Set<Detection>()
   ancestry.study_each_step(
     take outcomes,
     model.gait,
-    sightings => (summarize(sightings), if is_charted { sightings.list() } else { List() }),
-    (_, (likely, sightings)) => {
+    (step, sightings) => (
+      summarize(sightings),
+      marks.at_step(model.survey, step, sightings),
+      if is_charted { sightings.list() } else { List() },
+    ),
+    (_, (likely, probably_false, sightings)) => {
       estimates.push(likely)
+      marked.extend(probably_false)
       if edit chart is some(so_far) { so_far.add(model.survey.terrain, sightings) }
     },
   )
 
   estimates.reverse()
-  estimates
+  Findings { estimates, marked }
 }
 
 // The mean itself could be inside a mesa that routes pass on both sides, so the estimate is the

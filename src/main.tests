@@ -179,6 +179,56 @@ fn heard_table(steps: Int, heard: [(Int, Str)]) -> Text {
   "{rows.join("\n")}\n"
 }
 
+fn marks_warning(marked: Int, total: Int) -> Text {
+  "track: probably false, and marked with ?: {marked} of {total} detections"
+}
+
+test "a detection out of range is marked, and a repeat of it counts once" with scenarios {
+  receivers = "noise 0.001\nreceiver near 0 0 3\nreceiver far 4 0 2\n"
+  heard = "heard 1 near\nheard 2 far\nheard 2 near\nheard 2 far\n"
+  with_tool(() => {
+    result =
+      run_command("-n 1", input: "steps 3\nspeed 0\nstart 0 0\n{receivers}{heard}map\n.....\n")
+    expect result.exit_code == 0
+      and result.stdout == heard_table(3, [(1, "near"), (2, "near far?")])
+    expect result.stderr.lines()[1..] == [marks_warning(1, 3)]
+  })
+}
+
+test "at the edge of a range, the mark depends on that receiver's noise" with scenarios {
+  receivers = "receiver a 10 0 10.5\nreceiver b 10 0 10.6\nreceiver c 10 0 10.5\n"
+  lines = "noise 0.01 c\nnoise 0.1\n{receivers}heard 1 a\nheard 2 b\nheard 3 c\n"
+  with_tool(() => {
+    result = run_command("-n 1", input: "steps 3\nspeed 0\nstart 0 0\n{lines}map\n...........\n")
+    expect result.exit_code == 0
+      and result.stdout == heard_table(3, [(1, "a?"), (2, "b"), (3, "c")])
+    expect result.stderr.lines()[1..] == [marks_warning(1, 3)]
+  })
+}
+
+test "a detection of a mute tag is marked, however small the noise" with scenarios {
+  heard = "heard 1 well\nheard 2 well\nheard 4 well\nheard 5 well\n"
+  lines = "receiver well 0 0 3\nnoise 0.000000001\nmute 2 4\n{heard}"
+  with_tool(() => {
+    result = run_command("-n 1", input: "steps 5\nspeed 0\nstart 0 0\n{lines}map\n.\n")
+    expect result.exit_code == 0 and result.stderr.lines()[1..] == [marks_warning(2, 4)]
+    expect result.stdout == heard_table(5, [(1, "well"), (2, "well?"), (4, "well?"), (5, "well")])
+  })
+}
+
+test "a marked detection ends a silence, and the count of marks comes last" with scenarios {
+  lines = "receiver well 0 0 3\nnoise 0.1\nmute 8 8\nheard 8 well\n"
+  with_tool(() => {
+    expect run_command("-n 1", input: "steps 14\nspeed 0\nstart 0 0\n{lines}map\n.\n").stderr
+        .lines()
+      == [
+        "track: too few routes survived to trust 14 steps: raise --guesses and --pool",
+        silence_warning("well", 1, 7),
+        marks_warning(1, 1),
+      ]
+  })
+}
+
 test "a silence runs on through an outage, whose steps don't count against it" with scenarios {
   last_mute = each(6, 7)
   spans = "down well 3 4\ndown well 4 5\nmute 5 {last_mute}\n"

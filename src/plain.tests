@@ -57,7 +57,7 @@ pub fn likelihood(survey: Survey, step: Int, place: Place) -> F64 {
     if survey.is_down(index, step) { continue }
     heard = really_heard(survey, receiver, step, place)
     reported = heard + (1.0 - heard) * receiver.noise
-    chance *= if survey.heard_at(step).has(receiver) { reported } else { 1.0 - reported }
+    chance *= if survey.hearers_at(step).has(index) { reported } else { 1.0 - reported }
   }
 
   chance
@@ -68,11 +68,7 @@ pub fn noise_alone(survey: Survey, step: Int) -> F64 {
   var chance = 1.0
   for index, receiver in survey.receivers {
     if survey.is_down(index, step) or receiver.noise == 0.0 { continue }
-    chance *= if survey.heard_at(step).has(receiver) {
-      receiver.noise
-    } else {
-      1.0 - receiver.noise
-    }
+    chance *= if survey.hearers_at(step).has(index) { receiver.noise } else { 1.0 - receiver.noise }
   }
 
   chance

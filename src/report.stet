@@ -2,38 +2,48 @@
 import unicode
 import ./cascade { Outcome }
 import ./doubt
-import ./estimate { Estimate }
-import ./survey { Survey }
+import ./estimate { Estimate, Findings }
+import ./survey { Detection, Survey }
 
 // With less support than this, a radius is likely to be far too small.
 const least_trusted_support = 10.0
 
-pub fn route_table(survey: Survey, estimates: [Estimate]) -> Text {
+pub fn route_table(survey: Survey, findings: Findings) -> Text {
   var rows: List<List<Text>> = [["step", "x", "y", "radius", "support", "heard"]]
-  for step, likely in estimates {
+  for step, likely in findings.estimates {
     rows.push([
       "{step}",
       "{likely.place.x}",
       "{likely.place.y}",
       likely.printed_radius().to_fixed(1),
       likely.support.to_fixed(0),
-      survey.heard_at(step).map(receiver => receiver.name).join(" "),
+      survey.detections_at(step).map(detection => label(detection, survey, findings)).join(" "),
     ])
   }
 
   unicode.format_table(rows, [:right, :right, :right, :right, :right])
 }
 
-// Returns a line for each reason not to trust the table.
-pub fn warnings(survey: Survey, estimates: [Estimate]) -> List<Text> {
+fn label(detection: Detection, survey: Survey, findings: Findings) -> Text {
+  name = survey.receivers[detection.receiver].name
+  if findings.marked.has(detection) { "{name}?" } else { name }
+}
+
+// Returns a line for each reason not to trust the table, and then one that counts its marks.
+pub fn warnings(survey: Survey, findings: Findings) -> List<Text> {
   var lines = List<Text>()
-  if support_warning(estimates) is some(line) { lines.push(line) }
-  for run in doubt.silences(survey, estimates) {
+  if support_warning(findings.estimates) is some(line) { lines.push(line) }
+  for run in doubt.silences(survey, findings.estimates) {
     name = survey.receivers[run.receiver].name
     lines.push(
       "receiver {name} was silent from step {run.first} to {run.last} with the animal in range: "
         + "the tag or the receiver may have failed, so don't trust those steps"
     )
+  }
+
+  if not findings.marked.is_empty() {
+    count = "{findings.marked.size} of {survey.detections.size} detections"
+    lines.push("probably false, and marked with ?: {count}")
   }
 
   lines

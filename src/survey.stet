@@ -18,14 +18,15 @@ pub type Survey {
   pub readonly steps: StepCount,
   pub readonly speed: Speed,
   pub readonly receivers: List<Receiver>,
-  detections: List<Detection>,  // These are sorted, and have no repeats.
-  outages: Map<Int, Spans>,     // Each key is a position in `receivers`.
+  pub readonly detections: List<Detection>,  // These are sorted, and have no repeats.
+  outages: Map<Int, Spans>,                  // Each key is a position in `receivers`.
   mute: Spans,
 }
   claim @terrain.is_ground(@start.x, @start.y)
   claim are_in_order(@detections, @steps)
 
-data Detection { step: Int, receiver: Int }
+// `receiver` is a position in the survey's `receivers`.
+pub data Detection { step: Int, receiver: Int }
 
 spec fn are_in_order(detections: [Detection], steps: Int) -> Bool {
   every at, detection in detections {
@@ -101,16 +102,11 @@ fn Survey.detections_by(self, step: Int) -> Int {
   @detections.partition_point(detection => detection.step <= step)
 }
 
-fn Survey.detections_at(self, step: Int) -> [Detection] {
+pub fn Survey.detections_at(self, step: Int) -> [Detection] {
   @detections[@detections_by(step - 1)..@detections_by(step)]
 }
 
-// Returns the receivers that heard the tag at this step.
-pub fn Survey.heard_at(self, step: Int) -> List<Receiver> {
-  @detections_at(step).map(detection => @receivers[detection.receiver])
-}
-
-// Returns their positions in `receivers`.
+// Returns the positions in `receivers` of those that reported the tag at this step.
 pub fn Survey.hearers_at(self, step: Int) -> List<Int> {
   @detections_at(step).map(detection => detection.receiver)
 }

@@ -16,7 +16,7 @@ const sample = """
   """
 
 fn names_heard(survey: Survey, step: Int) -> Text {
-  survey.heard_at(step).map(receiver => receiver.name).join(",")
+  survey.hearers_at(step).map(index => survey.receivers[index].name).join(",")
 }
 
 test "a survey is read with either kind of line ending" {

@@ -8,7 +8,7 @@ pub fn trace_back(outcomes: [Outcome], gait: Gait, visit: fn(Int, [Sighting])) {
   ancestry.study_each_step(
     copy outcomes,
     gait,
-    seen => seen.list(),
+    (_, seen) => seen.list(),
     (step, seen) => visit(step, seen),
   )
 }
