@@ -7,6 +7,7 @@
 //
 // A promise goes by the straight line to the receiver, which needs no table, unless rock makes the
 // walk much longer than that.
+import arrays
 import parallel
 import cpu/simd512
 import ./approach { Approach }
@@ -24,7 +25,7 @@ const zigzag = 1.083
 pub type Lures { approaches: Map<Int, Approach>, detours: Set<Trip> }
 
 // The way from one detection's receiver, or else the start, to the next one's, `wait` steps later.
-data Trip { from: Int?, to: Int, wait: Int }
+pub data Trip { from: Int?, to: Int, wait: Int }
 
 // A bell curve over the distance to a place, which is flat out to the distance `core`. With no
 // receiver ahead, it's flat everywhere.
@@ -76,13 +77,46 @@ fn spread(receiver: Receiver, wait: F64, survey: Survey) -> F64 {
 
 fn Trip.spread(self, survey: Survey) -> F64 { spread(survey.receivers[@to], F64(@wait), survey) }
 
+// Returns the center and the range that the trip starts within.
+fn Trip.source(self, survey: Survey) -> (Place, F64) {
+  from = @from else return (survey.start, 0.0)
+  (survey.receivers[from].place, survey.receivers[from].range)
+}
+
 // Returns the share of its speed that the animal needs to cross between the ranges in time.
 fn Trip.hurry(self, survey: Survey) -> F64 {
   to = survey.receivers[@to]
-  from = @from.map(index => (survey.receivers[index].place, survey.receivers[index].range))
-  (place, range) = from else (survey.start, 0.0)
+  (place, range) = @source(survey)
   gap = place.distance(to.place) - range - to.range
   if gap > 0.0 { min(gap / F64(@wait * survey.speed), 1.0) } else { 0.0 }
+}
+
+// Returns the base 2 logarithm of a rough chance that the trip ends with the tag really being
+// heard, or none if it's too far even over open ground.
+pub fn Trip.log_chance(self, survey: Survey) -> F64? {
+  to = survey.receivers[@to]
+  (place, range) = @source(survey)
+  distance = place.distance(to.place)
+  if distance >= range + to.range + F64(@wait * survey.speed) { return none }
+
+  source_rim = min(range, 1.5 * F64(survey.speed))
+  cores = (range - source_rim) + (to.range - rim(to, survey))
+  wait = F64(@wait) / (1.0 + @hurry(survey).powi(2))
+  variance = spread(to, wait, survey).powi(2) + (source_rim / 2.0).powi(2)
+  log_height(to, cores, variance.sqrt(), survey)
+    - max(distance - cores, 0.0).powi(2) * 0.5 / F64(2).ln() / variance
+}
+
+// Returns the base 2 logarithm of the chance at the top of a bell curve. Along each axis, that's
+// the width in which the receiver hears, over the width of the curve. The map may be narrower than
+// both.
+fn log_height(receiver: Receiver, core: F64, deviation: F64, survey: Survey) -> F64 {
+  (heard, curve) = (max(1.2 * receiver.range, 1.0), 1.8 * core + 2.5 * deviation)
+  shares = arrays.map([survey.terrain.width, survey.terrain.height], side => {
+    min(heard / min(curve, F64(side)), 1.0)
+  })
+
+  (shares[0] * shares[1]).log2()
 }
 
 // Returns the cells that the trip could start from, and those within a margin of them.
