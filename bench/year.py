@@ -1,9 +1,9 @@
 #!/usr/bin/env python3
 """Writes one of the two surveys that the program is timed on: a year of hourly listening.
 
-usage: year.py wander|trek SURVEY [SEED]
+usage: year.py wander|trek SURVEY [SEED [NOISE]]
 
-The animal's true route goes in SURVEY.route.
+The animal's true route goes in SURVEY.route. NOISE adds false detections to the same survey.
 """
 import math
 import random
@@ -87,6 +87,11 @@ def main():
         for step in range(1, STEPS + 1):
             if rng.random() < 0.9 * (1 - (math.dist(place, route[step]) / RANGE) ** 2):
                 lines.append(f"heard {step} r{number}")
+    if len(sys.argv) > 4:
+        noise = float(sys.argv[4])
+        lines.append(f"noise {noise}")
+        for number in range(RECEIVERS):
+            lines += [f"heard {step} r{number}" for step in range(1, STEPS + 1) if rng.random() < noise]
     lines.append("map")
     lines += ["".join(".#"[(x, y) in rocks] for x in range(SIDE)) for y in range(SIDE)]
     with open(path, "w") as file:

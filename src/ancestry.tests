@@ -72,8 +72,9 @@ test "each cell's chance is near the exact one, whether or not the pool is short
 }
 
 // Returns a survey of a small map, with the detections of an animal that really crossed it.
-fn simulated_survey(steps: Int, speed: Int, seed: Int) -> Text {
-  var rng = random.new(seed), text = "steps {steps}\nspeed {speed}\nstart 0 0\n"
+// `faults` has any lines for noise and outages.
+fn simulated_survey(steps: Int, speed: Int, seed: Int, faults: Str = "") -> Text {
+  var rng = random.new(seed), text = "steps {steps}\nspeed {speed}\nstart 0 0\n{faults}"
   for name in ["a", "b", "c"] {
     text.add("receiver {name} {rng.below(6)} {rng.below(5)} {1.5 + 2.0 * rng.float()}\n")
   }
@@ -88,9 +89,12 @@ fn simulated_survey(steps: Int, speed: Int, seed: Int) -> Text {
   for step in 1..=steps {
     place =
       plain.cells(6, 5)[rng.weighted(plain.move_chances(silent, place)) else panic("it can rest")]
-    for receiver in silent.receivers {
-      chance = 0.9 * (1.0 - (receiver.place.distance(place) / receiver.range).powi(2))
-      if rng.float() < chance { text.add("heard {step} {receiver.name}\n") }
+    for index, receiver in silent.receivers {
+      if silent.is_down(index, step) { continue }
+      heard = plain.really_heard(silent, receiver, step, place)
+      if rng.float() < heard + (1.0 - heard) * receiver.noise {
+        text.add("heard {step} {receiver.name}\n")
+      }
     }
   }
 
@@ -132,6 +136,51 @@ test "generated surveys get the exact chances, with stretches of any length" (
   set_time_limit(120s)
   share = Share { guesses: 20_000, slots: if is_tight { 300_000 } else { 4_000_000 } }
   check_against_exact(simulated_survey(steps, speed, seed), share, seed)
+}
+
+test "generated surveys with noise and outages get the exact chances" (
+  steps: Steps,
+  speed: SmallSpeed,
+  is_tight: Bool,
+  seed: u16,
+) {
+  set_time_limit(120s)
+  var rng = random.new(seed), faults = "noise {[0.1, 0.01, 1e-4][rng.below(3)]}\n"
+  if rng.chance(0.5) { faults.add("noise {[0.0, 0.1][rng.below(2)]} b\n") }
+  for opening in ["mute", "down a", "down b"] {
+    first = 1 + rng.below(steps)
+    if rng.chance(0.5) {
+      faults.add("{opening} {first} {min(first + rng.below(20), steps)}\n")
+    }
+  }
+
+  share = Share { guesses: 20_000, slots: if is_tight { 300_000 } else { 4_000_000 } }
+  check_against_exact(simulated_survey(steps, speed, seed, faults), share, seed)
+}
+
+// Returns the lines for a run of detections.
+fn burst(name: Str, first: Int, count: Int) -> Text {
+  List.filled_by(count, at => "heard {first + at} {name}\n").join("")
+}
+
+// With few detections the animal stays near the start, and with many it goes where blind guesses
+// never would. In between, both have to be followed.
+test "a far run of detections gets the exact chances, whether it's true, false or in doubt" {
+  set_time_limit(120s)
+  lines = "noise 1e-9\nreceiver far {each(60, 75)} 0 3\n{burst("far", 50, each(1..=4))}"
+  text = "steps 60\nspeed 2\nstart 0 0\n{lines}map\n{".".repeat(90)}"
+
+  // The further trip takes over 70% of the speed, so even with no noise it has little support.
+  check_against_exact(text, Share { guesses: 200_000, slots: 12_000_000 }, 1)
+}
+
+test "rival runs of detections get the exact chances, even if one is behind a wall" {
+  set_time_limit(120s)
+  receivers = "noise 0.0001\nreceiver west 10 0 3\nreceiver east 85 0 3\n"
+  heard = burst("west", 40, 3) + burst("east", 45, each(2, 3, 4, 15))
+  row = "{".".repeat(80)}{each(".", "#")}{".".repeat(19)}"
+  text = "steps 60\nspeed 2\nstart 50 0\n{receivers}{heard}map\n{row}"
+  check_against_exact(text, Share { guesses: 50_000, slots: 4_000_000 }, 1)
 }
 
 test "long surveys get the exact chances, whether their moves are dealt or drawn" {

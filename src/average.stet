@@ -16,7 +16,7 @@ pub type Board { totals: List<Totals> }
 // The weight is in units of 2^exponent, since that of a long route is too small for an F64.
 pub data Totals { weight: F64 = 0.0, exponent: Int = 0, guesses: F64 = 0.0 }
 
-fn Totals.add(edit self, more: Totals) {
+pub fn Totals.add(edit self, more: Totals) {
   @guesses += more.guesses
   if more.weight == 0.0 { return }
   exponent = if @weight == 0.0 { more.exponent } else { max(@exponent, more.exponent) }

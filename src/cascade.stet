@@ -8,8 +8,9 @@ part proofs/cascade
 import random { Rng }
 import ./average { Averages, RunningAverage, Totals }
 import ./batch { Batch, Walker }
+import ./blend { Blend }
 import ./fate
-import ./model { Leg, Model }
+import ./model { Model }
 import ./pool { Pool, SlotCount }
 import ./route { Progress }
 import ./swarm { Multiplicity, Plan, Swarm }
@@ -58,13 +59,16 @@ spec fn is_recorded(routes: Pool, particles: Swarm, step: Int, model: Model) -> 
     })
 }
 
-// Weights that arrive are put in units of 2^exponent. `scores` is for one batch.
+// Weights that arrive are put in units of 2^exponent. `scores` has a row for each batch that's
+// waiting to branch. `gains` are those of the blend that the particles' weights include, if there
+// is one.
 type Cascade {
   guesses: Multiplicity,
   pool: Pool,
   exponent: Int = 0,
   largest_multiplicity: Multiplicity = 1,
-  scores: List<F32> = List.filled(batch.capacity, F32(0)),
+  scores: List<[F32; batch.capacity]> = [[0.0; batch.capacity]],
+  gains: List<F32> = [],
 }
 
 // It can use no port but the averages, so it has no task, queue or timer to wait for.
@@ -266,6 +270,10 @@ fn Cascade.advance(
     }
   }
 
+  if take model.blends(step) is some((last, next)) {
+    return @advance_by_leads(edit particles, plan, step, last, next, model, edit rng)
+  }
+
   // The guesses together stand for all of those that the thread launched.
   launched_per_guess = F64(@guesses) / F64(particles.guesses)
   leg = model.leg(step)
@@ -280,40 +288,98 @@ fn Cascade.advance(
         @largest_multiplicity = max(@largest_multiplicity, moved.largest_multiplicity())
       }
 
-      weighed = @weigh(arrival.origins, edit moved, leg, model)
-      arrivals = Totals {
-        weight: weighed.weight,
-        exponent: moved.exponent + weighed.exponent,
-        guesses: F64(arrival.guesses) * launched_per_guess,
-      }
-
-      @branch(edit moved, arrivals, average.add(arrivals), edit draws)
+      size = arrival.origins.size
+      edit scores = @scores[0][..size]
+      model.judge(
+        leg,
+        arrival.origins,
+        moved.places[..size],
+        edit moved.weights[..size],
+        edit scores,
+      )
+      arrivals = weigh(moved, edit scores, F64(arrival.guesses) * launched_per_guess)
+      @branch(edit moved, 0, arrivals, average.add(arrivals), edit draws)
     },
   )
 
   average.report()
 }
 
-// Leaves the weights that a batch arrives with in `scores`.
-fn Cascade.weigh(
+// Does the same when detections may be false. The blend's gains have to fit the moves that were
+// really made, since one lucky move can be worth a billion others. So all of this thread's
+// particles move before any of them branches.
+fn Cascade.advance_by_leads(
   edit self,
-  origins: [Place],
-  edit moved: Batch,
-  leg: Leg,
+  edit particles: Swarm,
+  plan: Plan,
+  step: Int,
+  take last: Blend,
+  take next: Blend,
   model: Model,
-) -> fate.Weighed {
-  size = origins.size
-  model.judge(leg, origins, moved.places[..size], edit moved.weights[..size], edit @scores[..size])
-  fate.weigh(edit @scores[..size], moved.multiplicities[..size], moved.weights[..size])
+  edit rng: Rng,
+) {
+  proved require particles.can_follow(plan)
+
+  observation = model.observation(step)
+  last.set_gains(@gains)
+  var tally = next.empty_tally(), row = 0
+  @scores.grow_to(plan.moves / batch.capacity + 1, [0.0; batch.capacity])
+  _ = particles.advance(
+    plan,
+    model.gait,
+    model.survey.terrain,
+    edit rng,
+    (arrival, edit moved, edit _) => {
+      @largest_multiplicity = max(@largest_multiplicity, moved.largest_multiplicity())
+      size = moved.size
+      edit scores = @scores[row][..size]
+      scores.fill(0.0)
+      last.add_to(-1.0, arrival.origins, edit scores)
+      model.observe(observation, moved.places[..size], edit moved.weights[..size], edit scores)
+      next.count(edit tally, moved, scores)
+      row += 1
+    },
+  )
+
+  @gains = next.fitting_gains(tally)
+  next.set_gains(@gains)
+  launched_per_guess = F64(@guesses) / F64(particles.guesses)
+  var arrivals = List<Totals>(), all = Totals {}
+  for index, moved in particles.batches {
+    edit scores = @scores[index][..moved.size]
+    next.add_to(1.0, moved.places[..moved.size], edit scores)
+    arrivals.push(weigh(moved, edit scores, F64(moved.guesses()) * launched_per_guess))
+    all.add(arrivals[index])
+  }
+
+  totals = Averages.report(step, all)
+  particles.settle(
+    (index, edit moved) => @branch(edit moved, index, arrivals[index], totals, edit rng)
+  )
 }
 
-// Lets a batch that has just moved multiply or die, given the totals that now include it.
-fn Cascade.branch(edit self, edit arrived: Batch, arrivals: Totals, totals: Totals, edit rng: Rng) {
+// Replaces a batch's scores with the weights that it arrives with, and returns their total. The
+// batch stands for this many of the guesses that were launched.
+fn weigh(moved: Batch, edit scores: [F32], guesses: F64) -> Totals {
+  weighed = fate.weigh(edit scores, moved.multiplicities[..moved.size], moved.weights[..moved.size])
+  Totals { weight: weighed.weight, exponent: moved.exponent + weighed.exponent, guesses }
+}
+
+// Lets a batch that has just moved multiply or die, given the totals that now include it. Its
+// weights are in this row of `scores`.
+fn Cascade.branch(
+  edit self,
+  edit arrived: Batch,
+  row: Size,
+  arrivals: Totals,
+  totals: Totals,
+  edit rng: Rng,
+) {
   if arrivals.weight == 0.0 { return arrived.multiplicities.fill(0) }
   if (totals.magnitude() - @exponent).abs() > max_drift { @exponent = totals.magnitude() }
   arrived.exponent = @exponent
   fate.branch(
-    @scores[..arrived.size],
+    @scores[row][..arrived.size],
     arrivals.weight,
     totals.average(arrivals.exponent),
     F32(totals.average(@exponent)),

@@ -123,9 +123,12 @@ test "a route whose chance is too small for an F64 still has its weight" {
 
 // If a full pool lost weight or made some up, this mean would be off.
 test "the surviving weight is on average the exact chance of the observations, in any pool" {
-  model = Model(survey.parse(plain.canyon))
+  set_time_limit(120s)
+  faults = each("", "noise 0.01\nheard 3 east\nheard 5 north\nmute 2 2\ndown north 6 8\n")
+  model = Model(survey.parse(faults + plain.canyon))
   share = Share { guesses: 100, slots: each(100, 300, 10_000) }
-  evidence = plain.exact(model.survey).evidence
+  var evidence = plain.exact(model.survey).evidence
+  for step in 1..=8 { evidence /= plain.noise_alone(model.survey, step) }
   runs = 2000
   estimates = List.filled_by(runs, seed => {
     outcome = run_alone(model, share, seed)

@@ -32,8 +32,17 @@ pub data Trip { from: Int?, to: Int, wait: Int }
 data Bell { center: Place, core: F32 = 0.0, sharpness: F32 = 0.0 }
 
 // The distance is that of a walk if there's an approach, or else that of a straight line.
-pub type Lure { bell: Bell, approach: read Approach? = none }
+//
+// To compare it with other lures, `log_height` says what chance the top of the bell stands for, and
+// `reach` is the distance beyond which there's no chance at all.
+pub type Lure {
+  bell: Bell,
+  approach: read Approach? = none,
+  log_height: F32 = 0.0,
+  reach: F32 = F32.infinity(),
+}
 
+// These are for a survey whose detections are all true.
 pub fn Lures.new(survey: Survey) -> Lures {
   var trips = Set<Trip>(), step = 0
   while trip_at(survey, step) is some(trip) {
@@ -41,6 +50,11 @@ pub fn Lures.new(survey: Survey) -> Lures {
     step += trip.wait
   }
 
+  Lures.of(trips, survey)
+}
+
+// Any other trip goes by the straight line.
+pub fn Lures.of(trips: Set<Trip>, survey: Survey) -> Lures {
   by_target = trips.keys().group_by(trip => trip.to).values()
   var lures = Lures { approaches: Map(), detours: Set() }
   for found in take parallel.map(by_target, group => find_detours(group, survey)) {
@@ -174,16 +188,26 @@ pub fn Lures.at(self, survey: Survey, step: Int) -> Lure {
   flat = Lure { bell: Bell { center: survey.start } }
   if step == 0 { return flat }  // Every guess is launched with the same weight.
   next = survey.next_heard_after(step) else return flat
-  trip = trip_at(survey, step) else panic("a detection is ahead")
+  @toward(trip_at(survey, step) else panic("a detection is ahead"), next - step, survey)
+}
+
+pub fn Lures.toward(self, trip: Trip, steps_left: Int, survey: Survey) -> Lure {
+  from self
+
   receiver = survey.receivers[trip.to]
 
   // A bell curve overrates the chance of making up lost ground in a hurry, so that narrows it.
-  wait = F64(next - step) / (1.0 + trip.hurry(survey).powi(2))
-  sharpness = F32(0.5 / F64(2).ln() / spread(receiver, wait, survey).powi(2))
-  core = F32(receiver.range - rim(receiver, survey))
+  wait = F64(steps_left) / (1.0 + trip.hurry(survey).powi(2))
+  deviation = spread(receiver, wait, survey)
+  sharpness = F32(0.5 / F64(2).ln() / deviation.powi(2))
+  core = receiver.range - rim(receiver, survey)
+  is_detour = @detours.has(trip)
+  longest = F64(steps_left * survey.speed) * if is_detour { zigzag } else { 1.0 }
   Lure {
-    bell: Bell { center: receiver.place, core, sharpness },
-    approach: if @detours.has(trip) { @approaches.get(trip.to) } else { none },
+    bell: Bell { center: receiver.place, core: F32(core), sharpness },
+    approach: if is_detour { @approaches.get(trip.to) } else { none },
+    log_height: F32(log_height(receiver, core, deviation, survey)),
+    reach: F32(min(receiver.range + longest, F32.max_value())),
   }
 }
 
@@ -214,6 +238,28 @@ simd fn score_by_lines(
   for at, place in places {
     scores[at] = bell.log_by_line(place) - last.log_by_line(origins[at])
   }
+}
+
+// Raises each promise to `gain` plus the logarithm of its place's chance, if that's higher.
+pub simd fn Lure.raise(self, gain: F32, places: [Place], edit promises: [F32]) {
+  require promises.size == places.size
+
+  simd512.enable()
+  top = gain + @log_height
+  if @approach is some(walks) {
+    for at, place in places {
+      promises[at] = @raised(promises[at], top, walks.distance(place))
+    }
+  } else {
+    for at, place in places {
+      promises[at] = @raised(promises[at], top, @bell.center.rough_squared_distance(place).sqrt())
+    }
+  }
+}
+
+inline fn Lure.raised(self, promise: F32, top: F32, distance: F32) -> F32 {
+  own = top + @bell.log_at(distance)
+  if (distance <= @reach) & (own > promise) { own } else { promise }
 }
 
 inline fn Lure.log_promise(self, place: Place) -> F32 {

@@ -216,6 +216,22 @@ test "a detection of a mute tag is marked, however small the noise" with scenari
   })
 }
 
+test "a lone far detection is taken as false, and three in a row as true" with scenarios {
+  (heard, likely_x, label, stderr) = each(
+    ("heard 50 far", 8, "far?", "{marks_warning(1, 1)}\n"),
+    ("heard 50 far\nheard 51 far\nheard 52 far", 43, "far", ""),
+  )
+
+  lines = "receiver far 45 0 3\nnoise 0.001\n{heard}\n"
+  with_tool(() => {
+    result =
+      run_command("-n 20000", input: "steps 60\nspeed 2\nstart 0 0\n{lines}map\n{".".repeat(60)}")
+    words = locations(result)[51].words().list()
+    expect words[1].to_int() is some(x) and (x - likely_x).abs() <= 1
+    expect words[4..] == [label] and result.stderr == stderr
+  })
+}
+
 test "a marked detection ends a silence, and the count of marks comes last" with scenarios {
   lines = "receiver well 0 0 3\nnoise 0.1\nmute 8 8\nheard 8 well\n"
   with_tool(() => {

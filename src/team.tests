@@ -11,15 +11,18 @@ test "a thread is only started if it can have a guess and a whole route" {
 }
 
 test "however the threads interleave, they keep within the pool and find the exact chances" {
-  model = Model(survey.parse(plain.canyon))
+  set_time_limit(120s)
+  model = Model(survey.parse(each("", "noise 0.01\nheard 4 north\n") + plain.canyon))
   exact = plain.exact(model.survey)
+  var evidence = exact.evidence
+  for step in 1..=8 { evidence /= plain.noise_alone(model.survey, step) }
   whole = Share { guesses: 90_000, slots: 450_000 }
   simulate(only: [], () => {
     outcomes = with Averages = Board(8) { run(model, whole, 3, Sim.below(1000)) }
     expect outcomes.size == 3 and outcomes.sum(outcome => outcome.pool.peak) <= whole.slots
 
     weight = outcomes.sum(outcome => outcome.ends.sum(end => end.weight) * outcome.log_unit.exp())
-    expect (weight / F64(whole.guesses) / exact.evidence - 1.0).abs() < 0.2
+    expect (weight / F64(whole.guesses) / evidence - 1.0).abs() < 0.2
     tracing.trace_back(outcomes, model.gait, (step, sightings) => {
       north = sightings.sum(each => if each.place.y < 2 { F64(each.chance) } else { 0.0 })
       expect (north - exact.chances[step][..14].sum()).abs() < 0.1
