@@ -24,7 +24,8 @@ None.
 - Warnings of silences that start at the same step are ordered by their names' bytes, so `B` comes before `a`, and `r10` before `r2`.
 - Routes grow by stretches of up to eight steps. Positions that a stretch leaves unused are freed together at its end, before the next one counts its room. Routes that part within a stretch each take slots for all of it, which shows in `--stats`.
 - Inside a stretch, the descendants of one guess count once toward its row's support. So do neighboring guesses that happened to make the same moves from the same ancestor.
-- The running average is per guess launched, so that the number of guesses stays near `--guesses`, even if a thread's have all died. It includes the batch that a particle arrives in. A particle above it has the nearest whole number of offspring, though up to 131,072 that ratio is worked out in F32s, so one within a few hundredths of a half may round either way. One below it either dies or is raised to it.
+- The running average is per guess launched, so that the number of guesses stays near `--guesses`, even if a thread's have all died. It includes the batch that a particle arrives in. A particle above it has the nearest whole number of offspring, though up to 131,072 that ratio is worked out in F32s, so one within a few hundredths of a half may round either way. One below it either dies or is raised to it. But if no detection is at a receiver without noise, which includes a survey with none at all, one particle of each batch may be spared with the weight that it has, so that they never all die by chance.
+- If some detection may be false, all of a thread's particles move before any of them is compared with the average, which then includes them all.
 - Fewer threads run than were asked for if there are fewer cores, or if each couldn't have a guess and room for a whole route.
 - If no route survives, nothing is printed on standard output, and the message names the step where the last one died.
 - A survey's lines can come in any order before `map`. A repeated detection counts once, `down` and `mute` spans may repeat, and any other repeat is refused, even a `noise` line with the same figure.

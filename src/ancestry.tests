@@ -167,11 +167,27 @@ fn burst(name: Str, first: Int, count: Int) -> Text {
 // never would. In between, both have to be followed.
 test "a far run of detections gets the exact chances, whether it's true, false or in doubt" {
   set_time_limit(120s)
-  lines = "noise 1e-9\nreceiver far {each(60, 75)} 0 3\n{burst("far", 50, each(1..=4))}"
-  text = "steps 60\nspeed 2\nstart 0 0\n{lines}map\n{".".repeat(90)}"
-
-  // The further trip takes over 70% of the speed, so even with no noise it has little support.
+  text = far_run(each(50, 60), each(1e-9, 1e-4), each(1..=4))
   check_against_exact(text, Share { guesses: 200_000, slots: 12_000_000 }, 1)
+}
+
+fn far_run(x: Int, noise: F64, count: Int) -> Text {
+  lines = "noise {noise}\nreceiver far {x} 0 3\n{burst("far", 50, count)}"
+  "steps 60\nspeed 2\nstart 0 0\n{lines}map\n{".".repeat(90)}"
+}
+
+// With or without noise, so few routes keep up that support overstates how different they are.
+test "a run of detections that takes 70% of the speed still gets the exact mean" {
+  set_time_limit(120s)
+  model = Model(survey.parse(far_run(75, 1e-9, each(1..=4))))
+  exact = plain.exact(model.survey)
+  share = Share { guesses: 200_000, slots: 12_000_000 }
+  outcome = with Averages = Board(60) { cascade.run(model, share, random.new(1)) }
+  trace_back([outcome], model.gait, (step, sightings) => {
+    var error = sightings.sum(each => F64(each.chance) * F64(each.place.x))
+    for x, chance in exact.chances[step] { error -= chance * F64(x) }
+    expect error.abs() < 2.0
+  })
 }
 
 test "rival runs of detections get the exact chances, even if one is behind a wall" {

@@ -65,6 +65,7 @@ spec fn is_recorded(routes: Pool, particles: Swarm, step: Int, model: Model) -> 
 type Cascade {
   guesses: Multiplicity,
   pool: Pool,
+  needs_heirs: Bool,
   exponent: Int = 0,
   largest_multiplicity: Multiplicity = 1,
   scores: List<[F32; batch.capacity]> = [[0.0; batch.capacity]],
@@ -80,7 +81,13 @@ pub fn run(model: Model, share: Share, seeded: Rng) -> Outcome uses Averages {
     any end in result.ends { end.stretch == anchor }
   }
 
-  var cascade = Cascade { guesses: share.guesses, pool: Pool(share.slots) }, rng = seeded
+  var cascade = Cascade {
+    guesses: share.guesses,
+    pool: Pool(share.slots),
+    needs_heirs: model.fits_any_route,
+  }
+
+  var rng = seeded
   var particles = Swarm(model.survey.start, pool.root, u32(share.guesses)), step = 0
   prove swarm.has_anchor(particles.batches, pool.root)
   while step < model.survey.steps and particles.guesses > 0 {
@@ -378,13 +385,25 @@ fn Cascade.branch(
   if arrivals.weight == 0.0 { return arrived.multiplicities.fill(0) }
   if (totals.magnitude() - @exponent).abs() > max_drift { @exponent = totals.magnitude() }
   arrived.exponent = @exponent
+  weights = @scores[row][..arrived.size]
+  (average, unit) = (totals.average(arrivals.exponent), totals.average(@exponent))
+  heir = if @needs_heirs {
+    fate.heir(weights, arrivals.weight, average, arrived.multiplicities[..arrived.size])
+  } else {
+    none
+  }
+
   fate.branch(
-    @scores[row][..arrived.size],
+    weights,
     arrivals.weight,
-    totals.average(arrivals.exponent),
-    F32(totals.average(@exponent)),
+    average,
+    F32(unit),
     u32.wrap(rng.next()),
     edit arrived.multiplicities[..arrived.size],
     edit arrived.weights[..arrived.size],
   )
+  if heir is some(spared) {
+    arrived.multiplicities[spared.at] = 1
+    arrived.weights[spared.at] = F32(spared.ratio * unit)
+  }
 }

@@ -11,6 +11,13 @@ const max_offspring = 1 << 30
 // Up to this ratio, an F32 is precise to a small part of one offspring. F64s are slower.
 const max_rough_ratio = 1 << 17
 
+// From this ratio up, a particle has offspring however the ratio is rounded.
+const safe_ratio = 1.25
+
+// A batch that's this light needs no heir, since a far heavier one has come before, and has its
+// own.
+const least_heir_ratio = 1e-12
+
 // `weight` is that of each guess.
 pub data Offspring { multiplicity: u32, weight: F32 }
 
@@ -109,6 +116,23 @@ pub simd fn branch(
       weights[at] = children.weight * unit
     }
   }
+}
+
+// A particle that's to survive as one guess. `ratio` is its weight over the average.
+pub data Heir { at: Size, ratio: F64 }
+
+// Returns a particle to spare, if a batch might otherwise all die by chance. That's fair, since it
+// keeps its own weight, and is chosen before any draw. The arguments are as for `branch`.
+pub fn heir(arrived: [F32], total: F64, average: F64, multiplicities: [u32]) -> Heir? {
+  typical = total / F64(arrived.size) / 2.0
+  for at, weight in arrived {
+    whole = F64(weight) * F64(multiplicities[at])
+    if whole < typical { continue }
+    ratio = whole / average
+    return if least_heir_ratio <= ratio < safe_ratio { Heir { at, ratio } } else { none }
+  }
+
+  panic("some particle has at least the mean weight")
 }
 
 inline fn are_all_within(limit: F32, weights: [F32], multiplicities: [u32]) -> Bool {

@@ -30,6 +30,14 @@ test "each particle of a batch keeps its weight on average, and one with none ne
   }
 }
 
+test "a batch has an heir unless it's sure of offspring, or is far outweighed" {
+  arrived: [F32; 4] = [0.0, 0.125, 1.0, 2.875]
+  expect heir(arrived, 4.0, 8.0, [1; 4]) == Heir { at: 2, ratio: 0.125 }
+  expect heir(arrived, 4.0, 1.0, [1; 4]) == Heir { at: 2, ratio: 1.0 }
+  expect heir(arrived, 4.0, each(0.5, 1e13), [1; 4]) is none
+  expect heir(arrived, 4.875, 8.0, [1, 8, 1, 1]) == Heir { at: 1, ratio: 0.125 }
+}
+
 test "the quick power of two is as good as an F32" {
   for at in 0..12_000 {
     exponent = F32(at) / -97.0

@@ -10,6 +10,7 @@ import ./terrain { Place }
 pub type Model {
   pub readonly survey: Survey,
   pub readonly gait: Gait,
+  pub readonly fits_any_route: Bool,  // Every detection may be false, so some route has to survive.
   hearing: Hearing,
   lures: Lures,
   leads: Leads?,  // There are only leads if some detection may be false.
@@ -20,8 +21,8 @@ pub type Model {
 pub type Leg { observation: Observation, last_lure: Lure, lure: Lure }
 
 pub fn Model.new(take survey: Survey) -> Model {
-  has_doubts = survey.detections.any(detection => survey.receivers[detection.receiver].noise > 0.0)
-  leads: Leads? = if has_doubts { Leads(survey) } else { none }
+  doubtful = survey.detections.count(detection => survey.receivers[detection.receiver].noise > 0.0)
+  leads: Leads? = if doubtful > 0 { Leads(survey) } else { none }
   Model {
     lures: if leads is some(found) {
       Lures.of(found.likely_trips(), survey)
@@ -29,6 +30,7 @@ pub fn Model.new(take survey: Survey) -> Model {
       Lures(survey)
     },
     leads,
+    fits_any_route: doubtful == survey.detections.size,
     gait: Gait(survey.speed, survey.terrain),
     hearing: Hearing(survey),
     survey,

@@ -87,3 +87,69 @@ test "a thread makes up the number of guesses of one that has died out" {
     expect cascade.run(model, share, random.new(2)).ends.size == 200
   }
 }
+
+// Each decision is fair by itself, but a few guesses could all be unlucky at once.
+test "if every detection may be false, even a few guesses never all die" {
+  set_time_limit(120s)
+  heard = each("", "noise 0.1\nheard 9 a\nheard 20 b\nheard 21 b\n")
+  receivers = "receiver a 1 0 2\nreceiver b 4 1 3\nreceiver c 3 0 1\n"
+  model =
+    Model(survey.parse("steps 10000\nspeed 2\nstart 0 0\n{receivers}{heard}map\n......\n......"))
+  (guesses, threads) = each((2, 1), (2, 2))
+  for seed in 0..25 {
+    outcomes = with Averages = Board(10_000) {
+      run(model, Share { guesses, slots: 200_000 }, threads, seed)
+    }
+
+    expect outcomes.any(outcome => not outcome.ends.is_empty())
+  }
+}
+
+test "in any order, some thread's route survives detections that may all be false" {
+  lines = "noise 1e-9\nreceiver a 1 0 2\nreceiver b 3 0 1\nheard 2 a\nheard 3 b\n"
+  model = Model(survey.parse("steps 5\nspeed 1\nstart 0 0\n{lines}map\n..#."))
+  simulate(only: [], () => {
+    whole = Share { guesses: 3, slots: 90 }
+    outcomes = with Averages = Board(5) { run(model, whole, 3, Sim.below(1000)) }
+    expect outcomes.any(outcome => not outcome.ends.is_empty())
+  })
+}
+
+data Report { step: u8, receiver: u8, repeats: u8 }
+type Reports = List<Report> where it.size <= 12
+
+test "however wild the detections, a route survives if each is at a receiver with noise" (
+  reports: Reports,
+  seed: u16,
+) {
+  set_time_limit(120s)
+  var rng = random.new(seed)
+  speed = [0, 1, 3, 8, 9, 65_535][rng.below(6)]
+  var text = "steps 80\nspeed {speed}\nstart 0 0\nmute 70 75\nreceiver quiet 1 1 3\n"
+  for index in 0..8 {
+    range = [5e-324, 1.0, 2.236068, 6.0, 5000.0, 1.7e308][rng.below(6)]
+    text.add("receiver r{index} {rng.below(40)} {rng.below(4)} {range}\n")
+    text.add("noise {[1e-9, 1e-9, 1e-4, 0.1][rng.below(4)]} r{index}\n")
+  }
+
+  for report in reports {
+    first = 1 + Int(report.step) % 80
+    for step in first..=min(first + report.repeats % 40, 80) {
+      text.add("heard {step} r{report.receiver % 8}\n")
+    }
+  }
+
+  rows = List.filled_by(4, y => {
+    List.filled_by(40, x => if x + y > 0 and rng.chance(0.15) { "#" } else { "." }).join("")
+  })
+
+  model = Model(survey.parse("{text}map\n{rows.join("\n")}"))
+  whole = Share {
+    guesses: [1, 2, 5, 3000, 1_000_000_000][rng.below(5)],
+    slots: [81, 400, 50_000][rng.below(3)],
+  }
+
+  outcomes = with Averages = Board(80) { run(model, whole, 1 + rng.below(4), seed) }
+  expect outcomes.any(outcome => outcome.ends.any(end => end.weight > 0.0))
+  expect outcomes.all(outcome => outcome.ends.all(end => end.weight.is_finite()))
+}
