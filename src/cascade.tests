@@ -196,3 +196,22 @@ test "over open ground, routes reach any receiver that takes at most half their 
   outcome = run_alone(model, Share { guesses: 3000, slots: 1_000_000 }, seed)
   expect not outcome.ends.is_empty()
 }
+
+test "a long trip to a sure detection isn't lost among detections that may be false" {
+  set_time_limit(120s)
+  side = ".".repeat(30)
+  (steps, lines, rows) = each(
+    (1000, "speed 2\nreceiver far 1005 20 3", "{".".repeat(1020)}\n".repeat(41)),
+    (
+      150,
+      "speed 4\nreceiver far 35 5 3",
+      "{side}#{side}\n".repeat(60) + "{side}.{side}\n".repeat(20),
+    ),
+  )
+
+  chatter = List.filled_by(steps / 10, at => "heard {10 * at + 5} home\n").join("")
+  home = "receiver home 5 5 3\nnoise 0.000000001 home\n{chatter}"
+  text = "steps {steps}\nstart 5 20\n{lines}\nheard {steps} far\n{home}map\n{rows}"
+  outcome = run_alone(Model(survey.parse(text)), Share { guesses: 20_000, slots: 2_000_000 }, 1)
+  expect not outcome.ends.is_empty()
+}

@@ -67,8 +67,9 @@ pub fn Leads.at(self, step: Int) -> [Lead] {
   @gaps[@gaps.partition_point(gap => gap.first > step)].leads
 }
 
-pub fn Leads.likely_trips(self) -> Set<Trip> {
-  Set.of(@gaps.flat_map(gap => gap.leads.filter(lead => lead.is_likely).map(lead => lead.trip)))
+// Returns each lead's trip, and whether it's likely.
+pub fn Leads.trips(self) -> Map<Trip, Bool> {
+  Map.of(@gaps.flat_map(gap => gap.leads), lead => (lead.trip, lead.is_likely))
 }
 
 fn score_of_true(receiver: Int, survey: Survey) -> F64 {

@@ -37,6 +37,6 @@ test "a lead's trip is from the last detection that its chain takes as true" {
   known = survey.parse("steps 99\nspeed 2\nstart 0 0\n{receivers}{heard}map\n{".".repeat(99)}")
   leads = Leads(known)
   expect leads.at(each(20, 49, 50, 89))[0].trip == Trip { from: 0, to: 2, wait: 70 }
-  expect leads.likely_trips().has(Trip { from: 0, to: 2, wait: 70 })
-  expect not leads.likely_trips().any(trip => trip.to == 1)
+  expect leads.trips().get(Trip { from: 0, to: 2, wait: 70 }) == true
+  expect not leads.trips().any((trip, is_likely) => trip.to == 1 and is_likely)
 }

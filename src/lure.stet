@@ -44,20 +44,20 @@ pub type Lure {
 
 // These are for a survey whose detections are all true.
 pub fn Lures.new(survey: Survey) -> Lures {
-  var trips = Set<Trip>(), step = 0
+  var trips = Map<Trip, Bool>(), step = 0
   while trip_at(survey, step) is some(trip) {
-    trips.add(trip)
+    trips[trip] = true
     step += trip.wait
   }
 
   Lures.of(trips, survey)
 }
 
-// Any other trip goes by the straight line.
-pub fn Lures.of(trips: Set<Trip>, survey: Survey) -> Lures {
+// `trips` says whether each is likely.
+pub fn Lures.of(trips: Map<Trip, Bool>, survey: Survey) -> Lures {
   by_target = trips.keys().group_by(trip => trip.to).values()
   var lures = Lures { approaches: Map(), detours: Set() }
-  for found in take parallel.map(by_target, group => find_detours(group, survey)) {
+  for found in take parallel.map(by_target, group => find_likely_detours(group, trips, survey)) {
     (detours, approach) = take found else continue
     lures.approaches[detours[0].to] = approach
     lures.detours.extend(detours)
@@ -143,6 +143,19 @@ fn Trip.origin(self, margin: F64, survey: Survey) -> Area {
 fn Trip.corridor(self, survey: Survey) -> Area {
   margin = min(@spread(survey), F64((@wait - 1) * survey.speed))
   @origin(margin, survey).joined(survey.area_near(@to, margin))
+}
+
+// The unlikely trips to a receiver are only searched if a likely one has to go around rock. Then it
+// only seemed likely by the straight line, and one of them may be the true one.
+fn find_likely_detours(
+  trips: [Trip],
+  is_likely: Map<Trip, Bool>,
+  survey: Survey,
+) -> (List<Trip>, Approach)? {
+  likely = trips.filter(trip => is_likely.get(trip) == true)
+  if likely.is_empty() { return none }
+  found = try find_detours(likely, survey)
+  if likely.size == trips.size { found } else { find_detours(trips, survey) }
 }
 
 // Of some trips to one receiver, returns any that have to go around rock, and an approach for them.

@@ -24,11 +24,7 @@ pub fn Model.new(take survey: Survey) -> Model {
   doubtful = survey.detections.count(detection => survey.receivers[detection.receiver].noise > 0.0)
   leads: Leads? = if doubtful > 0 { Leads(survey) } else { none }
   Model {
-    lures: if leads is some(found) {
-      Lures.of(found.likely_trips(), survey)
-    } else {
-      Lures(survey)
-    },
+    lures: if leads is some(found) { Lures.of(found.trips(), survey) } else { Lures(survey) },
     leads,
     fits_any_route: doubtful == survey.detections.size,
     gait: Gait(survey.speed, survey.terrain),

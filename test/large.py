@@ -7,7 +7,7 @@ import resource
 import subprocess
 import sys
 
-SIDE, STEPS, SPEED, RANGE = 1000, 2000, 8, 12
+SIDE, STEPS, SPEED, RANGE, NOISE = 1000, 2000, 8, 12, 0.0001
 
 
 def make_rocks(rng):
@@ -57,7 +57,31 @@ def write_survey(path, rng, rocks, route):
         file.write("\n".join(lines) + "\n")
 
 
+def add_faults(path, rng):
+    """Adds outages and false detections to a survey. Returns those that are true, and the rest."""
+    with open(path) as file:
+        lines = file.read().splitlines()
+    mute = range(900, 1001)
+    down = {f"r{number}": range(start := rng.randrange(1, STEPS - 300), start + 300) for number in range(300)}
+    heard = {(int(line.split()[1]), line.split()[2]) for line in lines if line.startswith("heard")}
+    true = {(step, name) for step, name in heard if step not in mute and step not in down[name]}
+    false = {
+        (step, name)
+        for name in down
+        for step in range(1, STEPS + 1)
+        if step not in down[name] and rng.random() < NOISE
+    } - true
+
+    faults = [f"noise {NOISE}", f"mute {mute[0]} {mute[-1]}"]
+    faults += [f"down {name} {steps[0]} {steps[-1]}" for name, steps in down.items()]
+    faults += ["heard %d %s" % detection for detection in sorted(true | false)]
+    with open(path, "w") as file:
+        file.write("\n".join(faults + [line for line in lines if not line.startswith("heard")]) + "\n")
+    return true, false
+
+
 def check(options, rocks, route):
+    """Returns the detections that are marked."""
     command = [os.environ["PROGRAM"], "survey", *options]
     table = subprocess.run(command, check=True, stdout=subprocess.PIPE, text=True).stdout
     rows = [line.split() for line in table.splitlines()[1:]]
@@ -71,6 +95,7 @@ def check(options, rocks, route):
     # One route's misses come in long runs, so only the mean of many routes would be near 90%.
     assert covered > 0.75
     assert mean_miss < sum(float(row[3]) for row in rows) / len(rows) < 70
+    return {(int(row[0]), name[:-1]) for row in rows for name in row[5:] if name.endswith("?")}
 
 
 def main():
@@ -82,6 +107,12 @@ def main():
 
     # However many guesses there are, the pool sets the memory. 4,000,000 slots are about 8 MB.
     check(["--guesses", "1000000000"], rocks, route)
+
+    true, false = add_faults("survey", rng)
+    for options in [], ["--guesses", "1000000000"]:
+        marked = check(options, rocks, route)
+        print(f"marked {len(marked & false)} of {len(false)} false, {len(marked & true)} of {len(true)} true")
+        assert len(marked & false) > 0.9 * len(false) and len(marked & true) < 0.1 * len(true)
     assert resource.getrusage(resource.RUSAGE_CHILDREN).ru_maxrss < 150_000
 
 
