@@ -326,6 +326,12 @@ fn Cascade.advance_by_leads(
   edit rng: Rng,
 ) {
   proved require particles.can_follow(plan)
+  claim swarm.particle_count(particles.batches) == plan.moves
+  claim every walker: Walker {
+    if swarm.carries(particles.batches, walker) {
+      swarm.follows(old particles.batches, model.gait, model.survey.terrain, walker)
+    }
+  }
 
   observation = model.observation(step)
   last.set_gains(@gains)

@@ -7,6 +7,23 @@ import ./terrain { Place }
 
 // Returns the detections to mark at a step, given where the surviving routes were then.
 pub fn at_step(survey: Survey, step: Int, sightings: [Sighting]) -> List<Detection> {
+  claim every detection: Detection {
+    result.has(detection)
+      == (survey.detections.has(detection)
+        and detection.step == step
+        and is_probably_false(detection, survey, sightings))
+  }
+
+  // Wherever the routes are, a sure detection is never marked, and one of a mute tag always is.
+  claim every detection in result { survey.receivers[detection.receiver].noise > 0.0 }
+  claim every detection in survey.detections {
+    if detection.step == step
+        and survey.is_mute(step)
+        and survey.receivers[detection.receiver].noise > 0.0 {
+      result.has(detection)
+    }
+  }
+
   survey.detections_at(step).filter(detection => is_probably_false(detection, survey, sightings))
 }
 

@@ -251,7 +251,7 @@ pub inline fn Swarm.advance(
 ) -> Size {
   proved require @can_follow(plan), gait.suits(ground)
   claim result == old @guesses
-  claim particle_count(@batches) == plan.moves
+  claim particle_count(@batches) == plan.moves and all_follow(old @batches, gait, ground, @batches)
   claim every walker: Walker {
     if carries(@batches, walker) { follows(old @batches, gait, ground, walker) }
   }
@@ -307,12 +307,12 @@ pub inline fn Swarm.advance(
 // Has `decide` give each particle its weight and its offspring, if `advance` put that off. Like the
 // one there, it has to leave the batch's size and routes alone.
 pub inline fn Swarm.settle(edit self, decide: fn(Size, edit Batch)) {
-  var batches = @batches.take()
-  @guesses = 0
-  for index, edit each in batches { decide(index, edit each.value) }
-  unify_units(edit batches)
-  @guesses = batches.sum(each => each.guesses())
-  @batches = batches
+  claim has_same_walkers(@batches, old @batches)
+  claim particle_count(@batches) == particle_count(old @batches)
+
+  for index, edit each in @batches { decide(index, edit each.value) }
+  unify_units(edit @batches)
+  @guesses = @batches.sum(each => each.guesses())
 }
 
 fn empty_batch(edit spare: List<Box<Batch>>) -> Box<Batch> {
@@ -346,9 +346,7 @@ inline fn Stage.send(
   proved require gait.suits(ground), are_bundles_of(parents, leaving, @packed)
   proved require bundle > 1 or leaving.guess_count() == leaving.size
   claim result == (old leaving).guess_count() and leaving.size == old leaving.size
-  claim every at in 0..leaving.size {
-    if leaving.is_alive(at) { follows(parents, gait, ground, leaving.walker(at)) }
-  }
+  claim every at in 0..leaving.size { follows(parents, gait, ground, leaving.walker(at)) }
 
   size = leaving.size
   guesses: Size = if bundle > 1 { leaving.guesses() } else { size }
@@ -373,9 +371,7 @@ inline fn Stage.send(
     old leaving,
   )
   decide(Arrival { origins: @origins[..size], guesses }, edit leaving, edit rng)
-  prove every at in 0..size {
-    if leaving.is_alive(at) { follows(parents, gait, ground, leaving.walker(at)) }
-  } by {
+  prove every at in 0..size { follows(parents, gait, ground, leaving.walker(at)) } by {
     // `decide` mustn't change a route.
     prove leaving.walker(at) == moved.walker(at)
   }

@@ -15,6 +15,14 @@ spec fn has_same_routes(batches: [Box<Batch>], before: [Box<Batch>]) -> Bool {
   }
 }
 
+// Whether the particles, living or dead, have the routes that they had.
+pub spec fn has_same_walkers(batches: [Box<Batch>], before: [Box<Batch>]) -> Bool {
+  batches.size == before.size and every index, each in batches {
+    each.size == before[index].size
+      and every at in 0..each.size { each.walker(at) == before[index].walker(at) }
+  }
+}
+
 spec fn turn_of(index: Int, start: Int, size: Int) -> Int {
   if index >= start { index - start } else { index + size - start }
 }
@@ -30,16 +38,15 @@ spec fn are_bundles_of(parents: [Box<Batch>], young: Batch, packed: [u32; batch.
   every at in 0..young.size { carries(parents, at_origin(young, packed, at)) }
 }
 
-spec fn all_follow(
+// Whether every particle has made its move, including any that then died.
+pub spec fn all_follow(
   parents: [Box<Batch>],
   gait: Gait,
   ground: Terrain,
   moved: [Box<Batch>],
 ) -> Bool {
   every each in moved {
-    every at in 0..each.size {
-      if each.is_alive(at) { follows(parents, gait, ground, each.walker(at)) }
-    }
+    every at in 0..each.size { follows(parents, gait, ground, each.walker(at)) }
   }
 }
 
