@@ -91,7 +91,8 @@ def main():
         noise = float(sys.argv[4])
         lines.append(f"noise {noise}")
         for number in range(RECEIVERS):
-            lines += [f"heard {step} r{number}" for step in range(1, STEPS + 1) if rng.random() < noise]
+            steps = [step for step in range(1, STEPS + 1) if rng.random() < noise]
+            lines += [f"heard {step} r{number}" for step in steps]
     lines.append("map")
     lines += ["".join(".#"[(x, y) in rocks] for x in range(SIDE)) for y in range(SIDE)]
     with open(path, "w") as file:

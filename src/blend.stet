@@ -42,8 +42,6 @@ pub fn Blend.set_gains(edit self, gains: [F32]) {
   for at, edit part in @parts { part.gain = gains[at] }
 }
 
-pub fn Blend.is_flat(self) -> Bool { @parts.is_empty() }
-
 // Adds `sign` times the base 2 logarithm of each place's promise to its score.
 pub simd fn Blend.add_to(self, sign: F32, places: [Place], edit scores: [F32]) {
   require scores.size == places.size, places.size <= batch.capacity

@@ -2,7 +2,8 @@
 //
 // The thread has its own particles and its own share of the pool, and advances them a batch at a
 // time. Each decides its fate the moment its batch reaches an observation, from the running average
-// there, wherever the other threads have got to.
+// there, wherever the other threads have got to. If detections may be false, it first lets the rest
+// of its own thread's batches arrive.
 part proofs/cascade
 
 import random { Rng }
@@ -65,7 +66,7 @@ spec fn is_recorded(routes: Pool, particles: Swarm, step: Int, model: Model) -> 
 type Cascade {
   guesses: Multiplicity,
   pool: Pool,
-  needs_heirs: Bool,
+  needs_heirs: Bool,  // Whether a batch is kept from dying out by chance
   exponent: Int = 0,
   largest_multiplicity: Multiplicity = 1,
   scores: List<[F32; batch.capacity]> = [[0.0; batch.capacity]],

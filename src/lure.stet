@@ -5,6 +5,8 @@
 // get there in time. Each move divides the last promise out again, and after the last detection
 // every promise is 1. So a poor promise wastes effort, but doesn't make the answer unfair.
 //
+// If detections may be false, blend.stet weighs several of these lures against each other.
+//
 // A promise goes by the straight line to the receiver, which needs no table, unless rock makes the
 // walk much longer than that.
 import arrays

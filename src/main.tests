@@ -248,7 +248,8 @@ test "a marked detection ends a silence, and the count of marks comes last" with
 test "a silence runs on through an outage, whose steps don't count against it" with scenarios {
   last_mute = each(6, 7)
   spans = "down well 3 4\ndown well 4 5\nmute 5 {last_mute}\n"
-  input = "steps 13\nspeed 0\nstart 0 0\n{spans}receiver well 0 0 3\nheard 1 well\nheard 13 well\nmap\n.\n"
+  well = "receiver well 0 0 3\nheard 1 well\nheard 13 well\n"
+  input = "steps 13\nspeed 0\nstart 0 0\n{spans}{well}map\n.\n"
   with_tool(() => {
     result = run_command("-n 1", input: input)
     expect result.exit_code == 0 and result.stdout == heard_table(13, [(1, "well"), (13, "well")])

@@ -309,6 +309,13 @@ fn Draft.add_row(edit self, row: [u8]) fails Problem {
 }
 
 fn Draft.finish(self) -> Survey fails Invalid {
+  claim if succeeds {
+    every heard in result.detections {
+      not result.is_down(heard.receiver, heard.step)
+        and (not result.is_mute(heard.step) or result.receivers.get(heard.receiver)?.noise != 0.0)
+    }
+  }
+
   steps = @steps else fail Invalid { line: none, problem: :no_steps }
   speed = @speed else fail Invalid { line: none, problem: :no_speed }
   start_line = @start else fail Invalid { line: none, problem: :no_start }
@@ -388,6 +395,13 @@ fn PlaceLine.place_on(self, ground: Terrain) -> Place fails Invalid {
 
 fn Draft.sorted_detections(self, steps: StepCount) -> List<Detection> fails Invalid {
   claim if succeeds { are_in_order(result, steps) }
+  claim if succeeds {
+    every detection in result {
+      any heard in @detections {
+        heard.step == detection.step and @receivers.get(heard.name)?.index == detection.receiver
+      }
+    }
+  }
 
   var detections = @detections.map(heard => {
     line = heard.line

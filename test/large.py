@@ -62,7 +62,8 @@ def add_faults(path, rng):
     with open(path) as file:
         lines = file.read().splitlines()
     mute = range(900, 1001)
-    down = {f"r{number}": range(start := rng.randrange(1, STEPS - 300), start + 300) for number in range(300)}
+    starts = [rng.randrange(1, STEPS - 300) for _ in range(300)]
+    down = {f"r{number}": range(start, start + 300) for number, start in enumerate(starts)}
     heard = {(int(line.split()[1]), line.split()[2]) for line in lines if line.startswith("heard")}
     true = {(step, name) for step, name in heard if step not in mute and step not in down[name]}
     false = {
@@ -75,8 +76,9 @@ def add_faults(path, rng):
     faults = [f"noise {NOISE}", f"mute {mute[0]} {mute[-1]}"]
     faults += [f"down {name} {steps[0]} {steps[-1]}" for name, steps in down.items()]
     faults += ["heard %d %s" % detection for detection in sorted(true | false)]
+    rest = [line for line in lines if not line.startswith("heard")]
     with open(path, "w") as file:
-        file.write("\n".join(faults + [line for line in lines if not line.startswith("heard")]) + "\n")
+        file.write("\n".join(faults + rest) + "\n")
     return true, false
 
 
@@ -111,7 +113,7 @@ def main():
     true, false = add_faults("survey", rng)
     for options in [], ["--guesses", "1000000000"]:
         marked = check(options, rocks, route)
-        print(f"marked {len(marked & false)} of {len(false)} false, {len(marked & true)} of {len(true)} true")
+        print(f"marked {len(marked & false)} of {len(false)} false, and {len(marked & true)} true")
         assert len(marked & false) > 0.9 * len(false) and len(marked & true) < 0.1 * len(true)
     assert resource.getrusage(resource.RUSAGE_CHILDREN).ru_maxrss < 150_000
 
