@@ -1,7 +1,7 @@
 # Notes
 
 ## Open questions
-None.
+1. Should a name that ends in `?` be refused? It's accepted as before, so in the heard column a receiver called `far?` looks like a marked `far`.
 
 ## Rules that always hold
 1. Live particles and their ancestors never take more slots than the pool has.
@@ -27,7 +27,7 @@ None.
 - The running average is per guess launched, so that the number of guesses stays near `--guesses`, even if a thread's have all died. It includes the batch that a particle arrives in. A particle above it has the nearest whole number of offspring, though up to 131,072 that ratio is worked out in F32s, so one within a few hundredths of a half may round either way. One below it either dies or is raised to it. But if no detection is at a receiver without noise, which includes a survey with none at all, one particle of each batch may be spared with the weight that it has, so that they never all die by chance.
 - If some detection may be false, all of a thread's particles move before any of them is compared with the average, which then includes them all.
 - Fewer threads run than were asked for if there are fewer cores, or if each couldn't have a guess and room for a whole route.
-- If no route survives, nothing is printed on standard output, and the message names the step where the last one died.
+- If no route survives, nothing is printed on standard output, and the message names the step where the last one died, and suggests `noise`.
 - A survey's lines can come in any order before `map`. A repeated detection counts once, `down` and `mute` spans may repeat, and any other repeat is refused, even a `noise` line with the same figure.
 - A CHANCE is written like a RANGE, so `1e-4` will do. One that isn't 0 is refused if it's below 0.000000001, even if it's so small that an F64 would round it to 0.
 - The count of marked detections is in plain digits, and always says "detections", as in `1 of 1 detections`.

@@ -22,16 +22,17 @@ Part of what that prints:
 - **x, y** is the likely location: of the places that surviving routes were at, the nearest to their mean. Each row is estimated by itself, so if routes pass a mesa on both sides, the rows can jump across it. `--map` shows both ways.
 - **radius** is the distance from there that holds 90% of the probability.
 - **support** is about how many different guesses the row rests on. Below 10 you get a warning, and should raise `--guesses` and `--pool`. The early steps of a long survey run short first.
+- **heard** has the receivers that reported the tag. A `?` straight after a name, as in `near far?`, marks a detection that's probably false.
 
-A *silence* of a receiver is a run of steps, within 1 to `steps`, at which it didn't hear the tag, and that can't be made longer at either end. For each of its steps, take the distance from the receiver to the row's x, y, add the row's radius as printed, and take the chance that the receiver hears nothing at that distance, which is 1 beyond its range. If those chances multiply to less than one in a million, as they do for seven steps on the receiver's own cell, you get this on standard error:
+A *silence* of a receiver is a run of steps, within 1 to `steps`, at which it didn't report the tag, and that can't be made longer at either end. Even a marked detection ends one, but an outage doesn't. For each of its steps, take the distance from the receiver to the row's x, y, add the row's radius as printed, and take the chance that the receiver hears nothing at that distance, which is 1 beyond its range, or if the receiver is down or the tag is mute. Noise plays no part. If those chances multiply to less than one in a million, as they do for seven steps on the receiver's own cell, you get this on standard error:
 
     track: receiver a was silent from step 1 to 200 with the animal in range: the tag or the receiver may have failed, so don't trust those steps
 
 There's a line for each such silence, by first step and then by name, after any warning of low support. The table and the exit code are the same as without it.
 
 Two kinds of survey are beyond it:
-- If a tag or a receiver fails, the table can be wrong with high support. The warning above only comes if the table has the animal in range. **A failure that leaves the animal somewhere quiet to be goes unnoticed.**
-- If the animal needs over half its speed for a long time, or a detection can only be reached by planning for it before the previous one, no route may survive even though the survey is possible.
+- If a tag or a receiver fails, and no `mute` or `down` line says so, the table can be wrong with high support. The warning above only comes if the table has the animal in range. **A failure that leaves the animal somewhere quiet to be goes unnoticed.**
+- If the animal needs over half its speed for a long time, or a detection can only be reached by planning for it before the previous one, no route may survive even though the survey is possible. With noise you get a table, but **a true detection that no route reached is marked as false.**
 
 | Option | Default | |
 |-|-|-|
@@ -42,7 +43,7 @@ Two kinds of survey are beyond it:
 | `--map` | | Also draws where the animal spent its time |
 | `--stats` | | Says on standard error how the pool was used |
 
-It exits with 1 if no route survives, 2 for a bad survey or option, and 3 if output was lost.
+It exits with 1 if no route survives, which never happens if every detection is at a receiver with noise. It exits with 2 for a bad survey or option, and 3 if output was lost.
 
 ## The survey
 It's read from a file, or from standard input, and may start with one UTF-8 byte-order mark. Distances are in cells, and x and y count from 0 at the top left.
@@ -61,14 +62,29 @@ It's read from a file, or from standard input, and may start with one UTF-8 byte
 | `// …` | A comment |
 | `map` | The rest of the file is rows of `.` for open ground and `#` for impassable |
 
+Spans may overlap or repeat, and need 1 ≤ FIRST ≤ LAST ≤ `steps`. There can be one `noise` line for all, and one for each receiver. A detection is refused if its receiver was down, or if the tag was mute and that receiver's noise is 0.
+
 Nothing gives the map's height, so a map that lacks its last rows reads as a smaller map.
 
 At each step the animal goes to any cell within its speed that it can reach by a clear line, each as likely as the next, however few there are. Staying put is always one of them. A line is blocked if it leaves the map or touches impassable ground, even at a corner. A blocked guess has no descendants, and its parent guesses again at no cost to its weight. A receiver at distance d hears the tag with a chance of 0.9 × (1 − (d / range)²), and never beyond its range, so silence is evidence too.
+
+## False detections
+If p is the chance of really hearing the tag and c is the noise, a listening receiver reports it with a chance of p + (1 − p) × c. The table and `--map` weigh every route by that, so later detections help to decide whether one is true. On one route, its chance of being false is (1 − p) × c over its chance of being reported. It's marked if the mean of that over the surviving routes, by weight, is above a half. The marks are counted on standard error, after the other warnings:
+
+    track: probably false, and marked with ?: 3 of 41 detections
+
+**A false detection close to the animal passes as true, and a true one far from the rest may be marked.**
+
+**To choose a noise figure,** count the reports that a receiver makes when it can't be hearing the tag, such as before the release, and divide by the steps that it listened for. Add up receivers of the same kind: 3 reports from 10 receivers over 3,000 steps is `noise 0.0001`. If there were none, count one. Give a receiver that's much worse than the rest its own line.
+
+Too low a figure drags the route to false detections, and too high a one throws away lone true ones, so if in doubt, try ten times more and less, and see which marks change. False reports are taken to be independent, so a run of them at one receiver looks like a visit. For a receiver that was stuck, delete those lines and say that it was `down`.
 
 ## How it works
 Each thread moves its particles in batches of 1,024, with vector instructions (src/cascade.stet). A batch's weights join the running average, and each particle is then compared with it (src/fate.stet). Threads share only those averages (src/average.stet), to which they report under a brief lock, a few times in each step.
 
 When room is short, a particle's offspring travel together as one with a whole-number multiplicity (src/brood.stet), and light particles are folded together (src/swarm.stet). A position is kept as the move that led to it, in stretches of up to eight, which are counted by their users and reused (src/pool.stet). A blocked guess is made again (src/gait.stet). Above speed 8, if that goes on for long, the thread lists the cells that are in sight and guesses among those (src/sight.stet). A particle's weight also looks ahead to the next detection, in a way that cancels out by the end (src/lure.stet).
+
+If detections may be false, up to six are picked at each step as the likeliest to be the next true one (src/leads.stet). Each of those gets a share of the guesses, and so does the chance that none is (src/blend.stet). To measure the shares, a thread moves all of its own particles before it compares any with the average.
 
 The map, the output and the batches of particles are outside the pool, and so are the lists of cells in sight, which take up to about 35 MB a thread. A particle takes about 70 bytes, and there are about `--guesses` of them, but never more than one for each slot in use. So with a huge `--guesses`, a very short survey or a detection near the end can take many times the pool's own memory. If one thread's routes come to outweigh the others', as with few guesses over a very long survey, that thread ends up doing most of the work.
 
@@ -80,6 +96,8 @@ bench/year.py writes two surveys of 8,760 steps at speed 8, on a map of 1,000 ×
 | wanders | 462 steps | 0.35 s | 1.5 s | 25 MB |
 | treks and rests | 6,639 steps | 0.70 s | 2.3 s | 28 MB |
 
+With `noise 0.0001` and false detections at that rate (`year.py wander SURVEY 2 0.0001`), the wanderer takes about 1.4 s on four cores, and the trekker 3 s. At `noise 0.1` the wanderer has 260,000 detections, takes 8 s, and is warned of low support at most steps. Picking the leads takes time in proportion to the detections times the receivers, or about 20 s for 300,000 at 3,000.
+
 With only AVX2 they take 30 to 40% longer. Above speed 8, moves are guessed one at a time, and each takes tens of times as long. Tight spots are slower too: at speed 8, a pen of one cell takes about 100 times as long as open ground. Judging the silences takes about 3 ns for each receiver at each step.
 
 ## What's proved and what's tested
@@ -87,10 +105,12 @@ With only AVX2 they take 30 to 40% longer. Above speed 8, moves are guessed one 
 - **The pool.** The threads' limits add up to `--pool`, and none is passed. The count of slots in use is exactly that of the stretches that are held, and extending routes takes exactly their slots. There are always slots for the particles that move, down to the smallest pool. That freed slots are used again, that the pool is never copied, and that `--stats` shows the true peak, are only tested.
 - **Ancestors.** A stretch is held exactly if one of the pool's routes goes through it, and at the end of each stretch those are just the routes of the living particles. So no particle's ancestor is freed or reused, and adding or freeing others never changes its route.
 - **Guesses.** Making room keeps every guess, and there are always enough small particles to fold. Splitting keeps every guess too, and each bundle has its parent's route and weight per guess. Across a whole step, as many guesses come to be weighed as set out. That folding keeps their weight and chooses fairly, and that weights keep their scale from batch to batch, are only tested.
-- **Offspring.** Given a particle's ratio to the average, one that's at or above it has offspring that together keep its weight, to 2 parts in 10 million. One below it dies or is raised to it, and one with no weight has none. The offspring are within 0.52 of the ratio in F32s, up to 262,144, and within 0.500001 in F64s. Working out the weights and the ratio, choosing F64s for a large one, and storing that number of offspring as the particle's multiplicity, are only tested.
+- **Offspring.** Given a particle's ratio to the average, one that's at or above it has offspring that together keep its weight, to 2 parts in 10 million. One below it dies or is raised to it, and one with no weight has none. That leaves out the one particle in a batch that may be spared, with its own weight, so that a survey is sure of a table. The offspring are within 0.52 of the ratio in F32s, up to 262,144, and within 0.500001 in F64s. Working out the weights and the ratio, choosing F64s for a large one, and storing that number of offspring as the particle's multiplicity, are only tested.
 - **Impassable ground.** At every speed, a guessed move is only accepted if it's within the speed, and its line stays on the map and touches no `#`, even at a corner. The claim states that in plain geometry, and doesn't use the code's tests. Every particle comes to be weighed with such a move made, and with the guesses and the weight that it set out with, however tight its spot. That the clear moves are equally likely, that guessing always finds one, and reading the survey's lines, are only tested.
 - **Routes.** A move is read back from its trail and from the pool as it was made. Every surviving route reads back as one clear move for each step, from the start to where it ended. Tracing takes each route back by its own last move, and only merges those with the same past. Starting the tracing, and gathering its places and weights into rows, are only tested.
 - **Silences.** The runs that are judged are exactly each receiver's silences, and the list to warn of has just those whose chance is found to be too small. Working out that chance, and printing each once and in order, are only tested.
+- **Outages.** A set of spans has just the steps that are in one of them, however they overlap. No survey is accepted with a detection at a receiver that's down, or of a mute tag at a receiver with no noise. Gathering the lines into those sets, and leaving such receivers out of the weights, are only tested.
+- **Marks.** Of a step's detections, those picked for marking are just the ones found to be more likely false than true. One at a receiver with no noise never is, and any other while the tag is mute always is. Working out that chance, and printing and counting the marks, are only tested.
 
 A program in which every particle died would keep most of those rules, so the tests below show that routes do survive. The terms that the claims use are in src/route.stet and src/terrain.stet, and the lemmas are in src/proofs/.
 
@@ -99,11 +119,12 @@ A program in which every particle died would keep most of those rules, so the te
 
 **Only tested**
 - No thread waits for another. Each thread of a team gets to the end before the next has started, and no report to the averages is lost. The compiler also checks that a thread uses nothing outside itself but the averages.
-- The probabilities match an exact calculation on the example and on generated surveys, with a roomy pool and a tight one. On one small map, they also match with threads in many orders.
+- The probabilities match an exact calculation on the example and on generated surveys, with a roomy pool and a tight one. That includes noise and outages, and far or rival runs of detections that are true, false or in doubt. On one small map, they also match with threads in many orders.
+- If every detection is at a receiver with noise, a route survives: with wild generated detections, with two guesses over 10,000 steps, and with threads in many orders.
 - From generated spots, on ground from open to solid rock and at speeds up to 65,535, each clear move comes up as often as the next. The cells in sight have each clear move once, on generated maps and on every map of 4 by 4.
 - Over open ground, routes reach a receiver with a range of 2 to 151 that takes up to half their speed, after a silence of up to 1,500 steps.
 - The warnings of silences are those that a plain version of the rule finds in the printed table, on generated surveys. A chance of exactly one in a million gets none.
 - A full pool takes about the memory given above, with or without `--map`.
 - Guesses that all have the average weight stay exactly as many, up to a billion.
 - Tracing all the routes together gives the places and chances that following each alone does.
-- On a survey of 2,000 steps over a large map, the estimates stay near a simulated animal's true route, and a billion guesses fit in the same pool. Over 24 such animals, in a trial by hand, the radius held the true position 90% of the time.
+- On a survey of 2,000 steps over a large map, the estimates stay near a simulated animal's true route, and a billion guesses fit in the same pool. Over 24 such animals, in a trial by hand, the radius held the true position 90% of the time. With noise and outages added, over 90% of the false detections are marked, and under 10% of the true. On 12 of the benchmark's wanderers, by hand, the radius held the true position 88% of the time, with or without `noise 0.0001`.
