@@ -9,7 +9,6 @@
 //
 // A promise goes by the straight line to the receiver, which needs no table, unless rock makes the
 // walk much longer than that.
-import arrays
 import parallel
 import cpu/simd512
 import ./approach { Approach }
@@ -128,11 +127,9 @@ pub fn Trip.log_chance(self, survey: Survey) -> F64? {
 // both.
 fn log_height(receiver: Receiver, core: F64, deviation: F64, survey: Survey) -> F64 {
   (heard, curve) = (max(1.2 * receiver.range, 1.0), 1.8 * core + 2.5 * deviation)
-  shares = arrays.map([survey.terrain.width, survey.terrain.height], side => {
-    min(heard / min(curve, F64(side)), 1.0)
-  })
-
-  (shares[0] * shares[1]).log2()
+  across = min(heard / min(curve, F64(survey.terrain.width)), 1.0)
+  down = min(heard / min(curve, F64(survey.terrain.height)), 1.0)
+  (across * down).log2()
 }
 
 // Returns the cells that the trip could start from, and those within a margin of them.

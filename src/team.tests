@@ -11,8 +11,16 @@ test "a thread is only started if it can have a guess and a whole route" {
 }
 
 test "however the threads interleave, they keep within the pool and find the exact chances" {
+  check_interleaved(plain.canyon)
+}
+
+test "they also do that if each has its own gains for detections that may be false" {
   set_time_limit(120s)
-  model = Model(survey.parse(each("", "noise 0.01\nheard 4 north\n") + plain.canyon))
+  check_interleaved("noise 0.01\nheard 4 north\n{plain.canyon}")
+}
+
+fn check_interleaved(text: Str) {
+  model = Model(survey.parse(text))
   exact = plain.exact(model.survey)
   var evidence = exact.evidence
   for step in 1..=8 { evidence /= plain.noise_alone(model.survey, step) }
