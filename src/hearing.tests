@@ -27,13 +27,16 @@ fn check_likelihoods(text: Str) {
   for step in 1..=known.steps {
     observation = hearing.observation(known, step)
 
+    // A detection can add 33 to a score, over its noise, and a larger F32 is rounded more coarsely.
+    margin = 1e-5 - 3e-7 * plain.noise_alone(known, step).log2()
+
     // A receiver may be out of range of a few places, where it isn't of the whole map.
     for batch in places.chunks(places.size).list() + places.chunks(4).list() {
       var weights = batch.map(_ => F32(1)), scores = batch.map(_ => F32(0))
       hearing.apply(observation, u16(known.terrain.width), batch, edit weights, edit scores)
       for at, place in batch {
         expected = plain.likelihood(known, step, place) / plain.noise_alone(known, step)
-        expect (F64(weights[at]) * F64(scores[at]).exp2() - expected).abs() <= 1e-5 * expected
+        expect (F64(weights[at]) * F64(scores[at]).exp2() - expected).abs() <= margin * expected
       }
     }
   }
@@ -83,6 +86,16 @@ test "a detection may be false if its receiver has noise" (listeners: Listeners,
     text.add("receiver r{at} {each.x % 14} {each.y % 6} {range}\nnoise {noise} r{at}\n")
     text.add(if each.has_heard { "heard 1 r{at}\n" } else { "down r{at} 2 2\n" })
     if noise > 0.0 and each.has_heard { text.add("heard 2 r{at}\nheard 3 r{at}\n") }
+  }
+
+  check_likelihoods("{text}map\n{"..............\n".repeat(6)}")
+}
+
+test "detections at the least noise can pile up in one score" {
+  var text = "steps 1\nspeed 1\nstart 0 0\nreceiver silent 0 0 4.7\n"
+  for at, range in [4.65, 4.6, 4.7, 4.7, 4.7] {
+    text.add("receiver r{at} 0 0 {range}\nheard 1 r{at}\n")
+    if at < 3 { text.add("noise 1e-9 r{at}\n") }
   }
 
   check_likelihoods("{text}map\n{"..............\n".repeat(6)}")
