@@ -1,7 +1,7 @@
 # Notes
 
 ## Open questions
-1. Should a name that ends in `?` be refused? It's accepted as before, so in the heard column a receiver called `far?` looks like a marked `far`.
+None.
 
 ## Rules that always hold
 1. Live particles and their ancestors never take more slots than the pool has.
@@ -16,6 +16,8 @@
 10. If every detection is at a receiver with noise above 0, the survey gets a table, however wild the detections.
 11. A receiver says nothing about where the animal is while it's down or the tag is mute.
 12. A detection is marked exactly when the surviving routes make it more likely false than true.
+13. The route that `--route` prints begins at the start, and each of its moves is clear and within the speed.
+14. It is one whole surviving route, and no other survivor is closer to the table.
 
 ## Other rules
 - A seed's table may change between versions.
@@ -28,6 +30,8 @@
 - If some detection may be false, all of a thread's particles move before any of them is compared with the average, which then includes them all.
 - Fewer threads run than were asked for if there are fewer cores, or if each couldn't have a guess and room for a whole route.
 - If no route survives, nothing is printed on standard output, and the message names the step where the last one died, and suggests `noise`.
+- `--route` chooses among all the routes that `--stats` counts as surviving, on every thread, even one whose weight is too small to show in the table.
+- A `receiver` line whose name ends in `?` is refused, whether or not the survey has noise or the receiver heard anything.
 - A survey's lines can come in any order before `map`. A repeated detection counts once, `down` and `mute` spans may repeat, and any other repeat is refused, even a `noise` line with the same figure.
 - A CHANCE is written like a RANGE, so `1e-4` will do. One that isn't 0 is refused if it's below 0.000000001, even if it's so small that an F64 would round it to 0.
 - The count of marked detections is in plain digits, and always says "detections", as in `1 of 1 detections`.
