@@ -53,7 +53,7 @@ It's read from a file, or from standard input, and may start with one UTF-8 byte
 | `steps N` | The receivers listened at steps 1 to N |
 | `speed CELLS` | The furthest that the animal goes in a step |
 | `start X Y` | Where it was released, at step 0 |
-| `receiver NAME X Y RANGE` | One line for each receiver |
+| `receiver NAME X Y RANGE` | One line for each receiver. Its name can't end in `?` |
 | `heard STEP NAME` | One line for each detection |
 | `down NAME FIRST LAST` | That receiver wasn't listening at those steps, inclusive, and reports nothing then |
 | `mute FIRST LAST` | The tag wasn't sending at those steps, so no receiver can really hear it. The animal moves as usual |

@@ -310,6 +310,14 @@ test "a span that ends too late is refused" with scenarios {
   })
 }
 
+test "a receiver whose name would look marked is refused" with scenarios {
+  input = "steps 3\nspeed 0\nstart 0 0\nreceiver near 0 0 3\nreceiver far? 2 0 1\nmap\n...\n"
+  stderr = "track: line 5: a receiver's name can't end in ?, which marks a false detection\n"
+  with_tool(() => {
+    expect run_command("", input: input) == CommandResult { exit_code: 2, stderr }
+  })
+}
+
 test "a multiplicity that's too large for an F32 is still exact" with scenarios {
   guesses = each(16_777_217, 999_999_999)
   resting = "steps 5\nspeed 0\nstart 0 0\n{each("", "receiver den 0 0 2\n")}map\n."

@@ -45,6 +45,7 @@ pub table Problem   | message: Str {
   bad_speed         | "expected `speed CELLS`, with CELLS from 0 to 65535"
   bad_start         | "expected `start X Y`, in whole numbers"
   bad_receiver      | "expected `receiver NAME X Y RANGE`, with whole X and Y and RANGE above 0"
+  marked_name       | "a receiver's name can't end in ?, which marks a false detection"
   bad_detection     | "expected `heard STEP NAME`, with a whole STEP"
   bad_outage        | "expected `down NAME FIRST LAST`, with whole FIRST and LAST"
   bad_mute          | "expected `mute FIRST LAST`, with whole FIRST and LAST"
@@ -233,6 +234,7 @@ fn Draft.add_line(edit self, line: Int, bytes: [u8]) fails Problem {
     ["receiver", name, x, y, range_text] => {
       at = parse_place(line, x, y) else fail Problem.bad_receiver
       range = parse_range(range_text) else fail Problem.bad_receiver
+      if name.ends_with("?") { fail Problem.marked_name }
       if @receivers.has(name) { fail Problem.repeated }
       @receivers[name] = ReceiverLine { index: @receivers.size, at, range }
     }

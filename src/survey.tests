@@ -74,6 +74,9 @@ fn mistake_in(lines: Str) -> (Int?, Problem)? { mistake("speed 2", "speed 2\n{li
 test mistake_in {
   "down spring 4 9\ndown spring 4 9"  => none
   "down well 4 6\nmute 1 2\nmute 8 9" => none
+  "receiver ?old?well 0 0 1"          => none
+  "receiver well? 0 0 1"              => (5, :marked_name)
+  "receiver ? 0 0 1"                  => (5, :marked_name)
   "down well 1"                       => (5, :bad_outage)
   "down well 1 2 2"                   => (5, :bad_outage)
   "down well 1 2.0"                   => (5, :bad_outage)
