@@ -20,7 +20,7 @@ pub data Sighting { place: Place, chance: F32 }
 // `ends` has each different position there, and `seen` has the sightings at each step of this
 // round.
 type Tracer {
-  pool: Pool,
+  pool: read Pool,
   ends: List<End>,
   depth: Int,
   undone: Int = 0,
@@ -30,16 +30,14 @@ type Tracer {
 
 // Calls `study` on each step and its sightings, on all cores, and then `visit` with the step and
 // the result, from the last step back to the start. Some route has to have survived.
-//
-// This uses up the outcomes, so to trace them twice would take a second copy of every pool.
 pub fn study_each_step<R: Owned>(
-  take outcomes: List<Outcome>,
+  outcomes: [Outcome],
   gait: Gait,
   study: pure fn(Int, [Sighting]) -> R,
   visit: fn(Int, R),
 ) {
   var steps_left = 1 + (outcomes.map(outcome => outcome.last_step).max() else panic("a thread ran"))
-  var tracers = tracers_of(take outcomes)
+  var tracers = tracers_of(outcomes)
   while steps_left > 0 {
     steps = min(sightings_per_round.ceil_div(tracers.sum(tracer => tracer.ends.size)), steps_left)
     tracers.parallel_each((_, edit tracer) => tracer.go_back(steps, gait))
@@ -58,16 +56,15 @@ pub fn study_each_step<R: Owned>(
 }
 
 // Their weights add up to 1 over all the threads.
-fn tracers_of(take outcomes: List<Outcome>) -> List<Tracer> {
+fn tracers_of(outcomes: [Outcome]) -> List<Tracer> {
   survivors =
     outcomes.filter_map(outcome => if outcome.ends.is_empty() { none } else { outcome.log_unit })
   log_unit = survivors.max_by(unit => unit) else panic("some route has survived")
   var tracers = List<Tracer>()
-  for outcome in take outcomes {
+  for outcome in outcomes {
     unit = (outcome.log_unit - log_unit).exp()
-    var ends = take outcome.ends
-    for edit end in ends { end.weight *= unit }
-    tracers.push(Tracer { ends, depth: outcome.pool.lengths.size - 1, pool: take outcome.pool })
+    ends = outcome.ends.map(end => End { ..end, weight: end.weight * unit })
+    tracers.push(Tracer { ends, depth: outcome.pool.lengths.size - 1, pool: outcome.pool })
   }
 
   total = tracers.sum(tracer => tracer.ends.sum(end => end.weight))

@@ -20,11 +20,11 @@ pub fn Estimate.printed_radius(self) -> F64 { @radius.round_to(1) }
 pub data Findings { estimates: List<Estimate>, marked: Set<Detection> = Set() }
 
 // Also adds each step to the chart, if there is one. Some route has to have survived.
-pub fn each_step(take outcomes: List<Outcome>, model: Model, edit chart: Chart?) -> Findings {
+pub fn each_step(outcomes: [Outcome], model: Model, edit chart: Chart?) -> Findings {
   is_charted = chart is not none
   var estimates = List<Estimate>(), marked = Set<Detection>()
   ancestry.study_each_step(
-    take outcomes,
+    outcomes,
     model.gait,
     (step, sightings) => (
       summarize(sightings),

@@ -58,7 +58,7 @@ fn run(options: Options) fails Failure {
   }
 
   var drawing: Chart? = if options.map { Chart(model.survey.terrain) } else { none }
-  findings = estimate.each_step(take outcomes, model, edit drawing)
+  findings = estimate.each_step(outcomes, model, edit drawing)
   picture = if drawing is some(whole_time) { "\n{whole_time.draw(model.survey)}" } else { "" }
   for warning in report.warnings(model.survey, findings) { io.print_error("track: {warning}") }
   output = report.route_table(model.survey, findings) + picture

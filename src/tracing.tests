@@ -1,4 +1,4 @@
-// Lets a test look at the surviving routes, and still keep its outcomes.
+// Lets a test look at the surviving routes.
 import ./ancestry { Sighting }
 import ./cascade { Outcome }
 import ./gait { Gait }
@@ -6,7 +6,7 @@ import ./gait { Gait }
 // Calls `visit` with each step and its sightings, from the last step back to the start.
 pub fn trace_back(outcomes: [Outcome], gait: Gait, visit: fn(Int, [Sighting])) {
   ancestry.study_each_step(
-    copy outcomes,
+    outcomes,
     gait,
     (_, seen) => seen.list(),
     (step, seen) => visit(step, seen),
