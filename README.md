@@ -19,7 +19,7 @@ Part of what that prints:
     ....::+::::::+@@+++++#####:++++@@@@@@@+::#####..
     ....::.::::::++++@@@@@@@@@@@@@@@@@@@@@+::.###...
 
-- **x, y** is the likely location: of the places that surviving routes were at, the nearest to their mean. Each row is estimated by itself, so if routes pass a mesa on both sides, the rows can jump across it. `--map` shows both ways.
+- **x, y** is the likely location: of the places that surviving routes were at, the nearest to their mean. Each row is estimated by itself, so if routes pass a mesa on both sides, the rows can jump across it. `--map` shows both ways, and `--route` gives a line that the animal could have walked.
 - **radius** is the distance from there that holds 90% of the probability.
 - **support** is about how many different guesses the row rests on. Below 10 you get a warning, and should raise `--guesses` and `--pool`. The early steps of a long survey run short first.
 - **heard** has the receivers that reported the tag. A `?` straight after a name, as in `near far?`, marks a detection that's probably false.
@@ -40,10 +40,26 @@ Two kinds of survey are beyond it:
 | `-p`, `--pool` | 4,000,000 | The most positions to hold. It needs at least `steps` + 1. Each takes about 2 bytes, or 8 at speeds above 8, and up to 16 in a short survey. Each particle also takes about 70 |
 | `-j`, `--threads` | every core | The most threads. Each gets an equal part of the guesses and the pool |
 | `--seed` | 1 | With one thread, a seed always gives the same output |
+| `--route` | | Prints one possible route in place of the table |
 | `--map` | | Also draws where the animal spent its time |
 | `--stats` | | Says on standard error how the pool was used |
 
 It exits with 1 if no route survives, which never happens if every detection is at a receiver with noise. It exits with 2 for a bad survey or option, and 3 if output was lost.
+
+## One route
+Joining the table's rows can give a line that goes through rock, or faster than the animal can. `--route` prints a route that doesn't, with a row for each step from 0:
+
+    step   x   y  heard
+       3   9   6
+       4  10   6  spring
+       5  12   7  spring
+       6  14   8
+
+**This is one possible route of many, and its turns between detections are guesses.** The table's radius tells how far off it may be, so run the survey without `--route` too. With `--threads 1` and the same seed, the two come from the same guesses.
+
+Of all the routes that survive to the last step, it's the one with the smallest sum, over every step, of the squared distance from its place to the table's x, y. A route's weight plays no other part. If several tie, it's any one of them.
+
+The heard column is the table's, so a mark speaks for all the surviving routes: with noise, this one may be out of range of a detection that isn't marked. `--map`, the warnings, `--stats` and the exit codes are the same as without it.
 
 ## The survey
 It's read from a file, or from standard input, and may start with one UTF-8 byte-order mark. Distances are in cells, and x and y count from 0 at the top left.
@@ -86,6 +102,8 @@ When room is short, a particle's offspring travel together as one with a whole-n
 
 If detections may be false, up to six are picked at each step as the likeliest to be the next true one (src/leads.stet). Each of those gets a share of the guesses, and so does the chance that none is (src/blend.stet). To measure the shares, a thread moves all of its own particles before it compares any with the average.
 
+For `--route`, the surviving routes are followed back a second time, once the table is known. Where they meet, only the closest so far goes on (src/closest.stet).
+
 The map, the output and the batches of particles are outside the pool, and so are the lists of cells in sight, which take up to about 35 MB a thread. A particle takes about 70 bytes, and there are about `--guesses` of them, but never more than one for each slot in use. So with a huge `--guesses`, a very short survey or a detection near the end can take many times the pool's own memory. If one thread's routes come to outweigh the others', as with few guesses over a very long survey, that thread ends up doing most of the work.
 
 ## Speed
@@ -93,8 +111,10 @@ bench/year.py writes two surveys of 8,760 steps at speed 8, on a map of 1,000 ×
 
 | The animal | Heard at | Four cores | One core | Memory |
 |-|-|-|-|-|
-| wanders | 462 steps | 0.35 s | 1.5 s | 25 MB |
-| treks and rests | 6,639 steps | 0.70 s | 2.3 s | 28 MB |
+| wanders | 462 steps | 0.35 s | 1.5 s | 26 MB |
+| treks and rests | 6,639 steps | 0.70 s | 2.3 s | 30 MB |
+
+`--route` adds up to about 10% to those times.
 
 With `noise 0.0001` and false detections at that rate (`year.py wander SURVEY 2 0.0001`), the wanderer takes about 1.4 s on four cores, and the trekker 3 s. At `noise 0.1` the wanderer has 260,000 detections, takes 8 s, and is warned of low support at most steps. Picking the leads takes time in proportion to the detections times the receivers, or about 20 s for 300,000 at 3,000.
 

@@ -6,12 +6,14 @@ import system
 import ./average { Averages, Board }
 import ./cascade { Share }
 import ./chart { Chart }
+import ./closest
 import ./estimate
 import ./model { Model }
 import ./pool { SlotCount }
 import ./report
 import ./survey { Survey }
 import ./team { ThreadCount }
+import ./terrain { Place }
 
 // The sum of all the multiplicities has to fit in an Int, however they grow.
 type GuessCount = Int where 1 <= it <= 1_000_000_000
@@ -23,6 +25,7 @@ data Options {
   pool: SlotCount = 4_000_000,    // the most positions to hold, for particles and their ancestors
   threads: ThreadCount?,          // the most threads to use, which is otherwise one for each core
   seed: Int = 1,                  // where the random numbers start
+  route: Bool,                    // print one possible route in place of the table
   map: Bool,                      // also draw where the animal spent its time
   stats: Bool,                    // say on standard error how the pool was used
 }
@@ -59,10 +62,22 @@ fn run(options: Options) fails Failure {
 
   var drawing: Chart? = if options.map { Chart(model.survey.terrain) } else { none }
   findings = estimate.each_step(outcomes, model, edit drawing)
+  walked: List<Place>? = if options.route {
+    closest.find(outcomes, model, findings.estimates.map(likely => likely.place))
+  } else {
+    none
+  }
+
+  _ = take outcomes  // This frees the pools, so that the output doesn't add to their memory.
   picture = if drawing is some(whole_time) { "\n{whole_time.draw(model.survey)}" } else { "" }
   for warning in report.warnings(model.survey, findings) { io.print_error("track: {warning}") }
-  output = report.route_table(model.survey, findings) + picture
-  io.write_stdout(output) catch e { fail Failure.lost_output("{e}") }
+  rows = if walked is some(places) {
+    report.one_route(model.survey, findings, places)
+  } else {
+    report.route_table(model.survey, findings)
+  }
+
+  io.write_stdout(rows + picture) catch e { fail Failure.lost_output("{e}") }
 }
 
 fn report_error(exit_code: u8, message: Str) -> u8 {

@@ -4,6 +4,7 @@ import ./cascade { Outcome }
 import ./doubt
 import ./estimate { Estimate, Findings }
 import ./survey { Detection, Survey }
+import ./terrain { Place }
 
 // With less support than this, a radius is likely to be far too small.
 const least_trusted_support = 10.0
@@ -17,11 +18,25 @@ pub fn route_table(survey: Survey, findings: Findings) -> Text {
       "{likely.place.y}",
       likely.printed_radius().to_fixed(1),
       likely.support.to_fixed(0),
-      survey.detections_at(step).map(detection => label(detection, survey, findings)).join(" "),
+      heard_at(step, survey, findings),
     ])
   }
 
   unicode.format_table(rows, [:right, :right, :right, :right, :right])
+}
+
+// Lays out a route like the table, with the table's heard column.
+pub fn one_route(survey: Survey, findings: Findings, places: [Place]) -> Text {
+  var rows: List<List<Text>> = [["step", "x", "y", "heard"]]
+  for step, place in places {
+    rows.push(["{step}", "{place.x}", "{place.y}", heard_at(step, survey, findings)])
+  }
+
+  unicode.format_table(rows, [:right, :right, :right])
+}
+
+fn heard_at(step: Int, survey: Survey, findings: Findings) -> Text {
+  survey.detections_at(step).map(detection => label(detection, survey, findings)).join(" ")
 }
 
 fn label(detection: Detection, survey: Survey, findings: Findings) -> Text {
