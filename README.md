@@ -144,7 +144,7 @@ A program in which every particle died would keep most of those rules, so the te
 - From generated spots, on ground from open to solid rock and at speeds up to 65,535, each clear move comes up as often as the next. The cells in sight have each clear move once, on generated maps and on every map of 4 by 4.
 - Over open ground, routes reach a receiver with a range of 2 to 151 that takes up to half their speed, after a silence of up to 1,500 steps.
 - The warnings of silences are those that a plain version of the rule finds in the printed table, on generated surveys. A chance of exactly one in a million gets none.
-- A full pool takes about the memory given above, with or without `--map`.
+- A full pool takes about the memory given above, with or without `--map` or `--route`.
 - Guesses that all have the average weight stay exactly as many, up to a billion.
 - Tracing all the routes together gives the places and chances that following each alone does.
 - On a survey of 2,000 steps over a large map, the estimates stay near a simulated animal's true route, and a billion guesses fit in the same pool. Over 24 such animals, in a trial by hand, the radius held the true position 90% of the time. With noise and outages added, over 90% of the false detections are marked, and under 10% of the true. On 12 of the benchmark's wanderers, by hand, the radius held the true position 88% of the time, with or without `noise 0.0001`.

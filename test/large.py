@@ -82,11 +82,15 @@ def add_faults(path, rng):
     return true, false
 
 
-def check(options, rocks, route):
-    """Returns the detections that are marked."""
+def printed_rows(options):
     command = [os.environ["PROGRAM"], "survey", *options]
     table = subprocess.run(command, check=True, stdout=subprocess.PIPE, text=True).stdout
-    rows = [line.split() for line in table.splitlines()[1:]]
+    return [line.split() for line in table.splitlines()[1:]]
+
+
+def check(options, rocks, route):
+    """Returns the detections that are marked."""
+    rows = printed_rows(options)
     places = [(int(row[1]), int(row[2])) for row in rows]
     misses = [math.dist(place, truth) for place, truth in zip(places, route)]
     covered = sum(miss <= float(row[3]) + 0.05 for miss, row in zip(misses, rows)) / len(rows)
@@ -100,12 +104,34 @@ def check(options, rocks, route):
     return {(int(row[0]), name[:-1]) for row in rows for name in row[5:] if name.endswith("?")}
 
 
+def is_clear(x, y, dx, dy, rocks):
+    """Whether a move's line stays on the map and touches no rock, even at a corner."""
+    return all(
+        0 <= x + right < SIDE and 0 <= y + down < SIDE and (x + right, y + down) not in rocks
+        for right in range(min(dx, 0), max(dx, 0) + 1)
+        for down in range(min(dy, 0), max(dy, 0) + 1)
+        if 2 * abs(dx * down - dy * right) <= abs(dx) + abs(dy)
+    )
+
+
+def check_route(options, rocks, start):
+    """Returns the rows of --route, once it's checked that the animal could have walked them."""
+    rows = printed_rows(["--route", *options])
+    places = [(int(row[1]), int(row[2])) for row in rows]
+    assert [int(row[0]) for row in rows] == list(range(STEPS + 1)) and places[0] == start
+    for (x, y), (next_x, next_y) in zip(places, places[1:]):
+        dx, dy = next_x - x, next_y - y
+        assert dx * dx + dy * dy <= SPEED * SPEED and is_clear(x, y, dx, dy, rocks)
+    return rows
+
+
 def main():
     rng = random.Random(int(sys.argv[1]) if len(sys.argv) > 1 else 1)
     rocks = make_rocks(rng)
     route = make_route(rng, rocks)
     write_survey("survey", rng, rocks, route)
     check([], rocks, route)
+    check_route([], rocks, route[0])
 
     # However many guesses there are, the pool sets the memory. 4,000,000 slots are about 8 MB.
     check(["--guesses", "1000000000"], rocks, route)
@@ -115,6 +141,11 @@ def main():
         marked = check(options, rocks, route)
         print(f"marked {len(marked & false)} of {len(false)} false, and {len(marked & true)} true")
         assert len(marked & false) > 0.9 * len(false) and len(marked & true) < 0.1 * len(true)
+
+    # With one thread, the route comes from the same guesses as the table.
+    options = ["--threads", "1", "--guesses", "10000"]
+    heard = [row[3:] for row in check_route(options, rocks, route[0])]
+    assert heard == [row[5:] for row in printed_rows(options)]
     assert resource.getrusage(resource.RUSAGE_CHILDREN).ru_maxrss < 150_000
 
 

@@ -26,7 +26,7 @@ for speed, bytes_per_slot in [(4, 2), (9, 8)]:
         file.write(f"steps {STEPS}\nspeed {speed}\nstart 50 50\nmap\n" + ("." * 100 + "\n") * 100)
 
     slots = POOL_BYTES // bytes_per_slot
-    for threads, extras in itertools.product(["1", "4"], [[], ["--map"]]):
+    for threads, extras in itertools.product(["1", "4"], [[], ["--map"], ["--route"]]):
         options = ["-n", str(slots // 1000), "-p", str(slots), "-j", threads, "--stats", *extras]
         held, statistics = run(options)
         print(f"speed {speed}, {' '.join(options)}: {held // 1_000_000} MB")
