@@ -36,6 +36,21 @@ pub spec fn is_walk(model: Model, moves: [Offset], to: Place) -> Bool {
     and is_walk(model, moves[..moves.size - 1], from)
 }
 
+// Returns where a route is at each step from 0, given its moves and the place that they lead to.
+pub spec fn places_along(moves: [Offset], to: Place) -> List<Place> {
+  claim result.size == moves.size + 1 and result[moves.size] == to
+
+  last = moves.last() else return [to]
+  places_along(moves[..moves.size - 1], to.minus(last)) + [to]
+}
+
+// Whether these places, one for each step, begin at the start and are joined by permitted moves.
+pub spec fn is_walkable(model: Model, places: [Place]) -> Bool {
+  places.first() == model.survey.start and every step in 1..places.size {
+    model.gait.permits(model.survey.terrain, places[step - 1], places[step])
+  }
+}
+
 // The particles have made `steps` moves. The last are `recent` ones in their trails, and before
 // those some `earlier` ones, and the rest are in the pool.
 pub spec data Progress { steps: Int, earlier: Int = 0, recent: Int = 0 }

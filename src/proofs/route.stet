@@ -40,6 +40,26 @@ pub proof fn walk_ends_on_ground(model: Model, moves: [Offset], to: Place) {
   }
 }
 
+pub proof fn walk_is_walkable(model: Model, moves: [Offset], to: Place) {
+  require is_walk(model, moves, to)
+  decreases moves.size
+  claim is_walkable(model, places_along(moves, to))
+
+  if moves.last() is some(last) {
+    walk_is_walkable(model, moves[..moves.size - 1], to.minus(last))
+  }
+}
+
+pub proof fn walk_has_one_end(model: Model, moves: [Offset], a: Place, b: Place) {
+  require is_walk(model, moves, a), is_walk(model, moves, b)
+  decreases moves.size
+  claim a == b
+
+  if moves.last() is some(last) {
+    walk_has_one_end(model, moves[..moves.size - 1], a.minus(last), b.minus(last))
+  }
+}
+
 pub proof fn moving_keeps_course(
   model: Model,
   stretches: [Stretch],
