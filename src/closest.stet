@@ -101,12 +101,12 @@ fn closest_in(outcome: Outcome, model: Model, likely: [Place]) -> Contender {
     pool.end_is_held(outcome.pool, each.stretch)
   }
 
-  prove every at in 0..outcome.ends.size { contenders[at].end == at }
   for depth in reverse 1..outcome.pool.lengths.size {
     invariant every each in contenders {
       is_followed(each, outcome, depth - 1, step, model, likely)
     }
 
+    // No route that has been dropped is closer than all of those that are left.
     invariant has_closest(contenders, outcome, model, likely)
 
     length = outcome.pool.lengths[depth]
@@ -123,7 +123,6 @@ fn closest_in(outcome: Outcome, model: Model, likely: [Place]) -> Contender {
     }
 
     spec all = contenders
-    prove has_closest(all, outcome, model, likely)
     contenders.truncate(drop_beaten(edit contenders))
     step -= length
     proof closest_is_kept(all, contenders, outcome, depth - 1, step, model, likely)
@@ -149,7 +148,6 @@ inline fn Contender.go_back(
 
   var trail = last.trail
   for back in 0..Int(length) {
-    invariant @end == old @end
     invariant undo(gait, trail, length - back, @place, step - back, @gap, likely)
       == undo(gait, last.trail, length, old @place, step, old @gap, likely)
 
@@ -169,7 +167,6 @@ fn drop_beaten(edit contenders: [Contender]) -> Size {
   for at in 0..contenders.size {
     invariant count <= at
       and every later in at..contenders.size { contenders[later] == (old contenders)[later] }
-    invariant are_best_of(contenders[..count], (old contenders)[..at])
 
     next = contenders[at]
     if count == 0 or contenders[count - 1].stretch != next.stretch {
@@ -194,23 +191,14 @@ fn read_back(routes: Pool, end: End, model: Model) -> List<Place> {
     route.moves_to(model.gait, routes.stretches, end.stretch),
     end.place,
   )
-  proof pool.end_is_held(routes, end.stretch)
   var places = [end.place].list(), place = end.place, stretch = end.stretch
   for depth in reverse 1..routes.lengths.size {
-    invariant routes.holds_at(stretch, depth - 1)
     invariant is_read(places, route.moves_to(model.gait, routes.stretches, stretch), place, whole)
 
     proof stretch_ends_route(routes, model.gait, stretch, depth)
     spec earlier = route.moves_to(model.gait, routes.stretches, routes.stretches[stretch].parent)
     var trail = routes.stretches[stretch].trail
     for back in 0..Int(routes.lengths[depth]) {
-      invariant is_read(
-        places,
-        earlier + route.moves_in(model.gait, trail, routes.lengths[depth] - back),
-        place,
-        whole,
-      )
-
       proof one_more_is_read(
         model.gait,
         places,

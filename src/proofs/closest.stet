@@ -24,14 +24,7 @@ proof fn gaps_agree(model: Model, moves: [Offset], to: Place, likely: [Place]) {
 
   if moves.last() is some(last) {
     gaps_agree(model, moves[..moves.size - 1], to.minus(last), likely)
-    gap_grows(route.places_along(moves[..moves.size - 1], to.minus(last)), to, likely)
   }
-}
-
-proof fn gap_grows(places: [Place], next: Place, likely: [Place]) {
-  require places.size < likely.size
-  claim whole_gap(places + [next], likely)
-    == whole_gap(places, likely) + gap_at(next, places.size, likely)
 }
 
 // Whether a contender is at this depth and step, and has the gap of its route's later steps.
@@ -130,8 +123,6 @@ proof fn undoing_keeps_gap(
 
   if count > 0 {
     (rest, from) = (trail >> model.gait.bits_per_move(), place.minus(model.gait.last_move(trail)))
-    prove moves[..moves.size - 1] == earlier + route.moves_in(model.gait, rest, count - 1)
-    prove moves.last() == model.gait.last_move(trail)
     undoing_keeps_gap(
       model,
       earlier,
@@ -141,8 +132,6 @@ proof fn undoing_keeps_gap(
       gap + gap_at(place, moves.size, likely),
       likely,
     )
-  } else {
-    prove moves == earlier
   }
 }
 
@@ -154,8 +143,6 @@ proof fn stretch_ends_route(routes: Pool, gait: Gait, index: u32, depth: Int) {
   claim route.moves_to(gait, routes.stretches, index)
     == route.moves_to(gait, routes.stretches, last.parent)
       + route.moves_in(gait, last.trail, routes.lengths[depth])
-
-  pool.route_has_parent(routes, index, depth)
 }
 
 proof fn stays_followed(
@@ -240,7 +227,4 @@ proof fn one_more_is_read(
   require count > 0, is_read(places, moves, to, whole)
 
   claim is_read(places + [from], fewer, from, whole)
-
-  prove moves[..moves.size - 1] == fewer and moves.last() == gait.last_move(trail)
-  prove route.places_along(moves, to) == route.places_along(fewer, from) + [to]
 }

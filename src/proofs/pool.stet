@@ -324,8 +324,6 @@ pub proof fn route_has_parent(routes: Pool, index: u32, depth: Int) {
 pub proof fn end_is_held(routes: Pool, index: u32) {
   require routes.ends.has(index)
   claim routes.lengths.size > 0 and routes.holds_at(index, routes.lengths.size - 1)
-
-  prove times(routes.ends, index) > 0
 }
 
 pub proof fn root_has_no_route(routes: Pool, index: u32) {
