@@ -128,11 +128,12 @@ With only AVX2 they take 30 to 40% longer. Above speed 8, moves are guessed one 
 - **Offspring.** Given a particle's ratio to the average, one that's at or above it has offspring that together keep its weight, to 2 parts in 10 million. One below it dies or is raised to it, and one with no weight has none. That leaves out the one particle in a batch that may be spared, with its own weight, so that a survey is sure of a table. The offspring are within 0.52 of the ratio in F32s, up to 262,144, and within 0.500001 in F64s. Working out the weights and the ratio, choosing F64s for a large one, and storing that number of offspring as the particle's multiplicity, are only tested.
 - **Impassable ground.** At every speed, a guessed move is only accepted if it's within the speed, and its line stays on the map and touches no `#`, even at a corner. The claim states that in plain geometry, and doesn't use the code's tests. Every particle comes to be weighed with such a move made, and with the guesses and the weight that it set out with, however tight its spot. That the clear moves are equally likely, that guessing always finds one, and reading the survey's lines, are only tested.
 - **Routes.** A move is read back from its trail and from the pool as it was made. Every surviving route reads back as one clear move for each step, from the start to where it ended. Tracing takes each route back by its own last move, and only merges those with the same past. Starting the tracing, and gathering its places and weights into rows, are only tested.
+- **One route.** The route that's chosen for `--route` has a place for each step, begins at the start, and makes only moves that are clear and within the speed. It's one whole surviving route, and no survivor on any thread is closer to the places that it's compared with. That those are the table's x, y, that the route is printed as it was chosen, and that a seed breaks ties the same way each time, are only tested.
 - **Silences.** The runs that are judged are exactly each receiver's silences, and the list to warn of has just those whose chance is found to be too small. Working out that chance, and printing each once and in order, are only tested.
 - **Outages.** A set of spans has just the steps that are in one of them, however they overlap. No survey is accepted with a detection at a receiver that's down, or of a mute tag at a receiver with no noise. Gathering the lines into those sets, and leaving such receivers out of the weights, are only tested.
 - **Marks.** Of a step's detections, those picked for marking are just the ones found to be more likely false than true. One at a receiver with no noise never is, and any other while the tag is mute always is. Working out that chance, and printing and counting the marks, are only tested.
 
-A program in which every particle died would keep most of those rules, so the tests below show that routes do survive. The terms that the claims use are in src/route.stet and src/terrain.stet, and the lemmas are in src/proofs/.
+A program in which every particle died would keep most of those rules, so the tests below show that routes do survive. The terms that the claims use are in src/route.stet, src/terrain.stet and src/closest.stet, and the lemmas are in src/proofs/.
 
 **Checked as it runs**
 - Indexes and sums that aren't proved to fit are tested, and end the run with a panic if they don't. So is the limit of 2^30 offspring for a batch.
@@ -147,4 +148,5 @@ A program in which every particle died would keep most of those rules, so the te
 - A full pool takes about the memory given above, with or without `--map` or `--route`.
 - Guesses that all have the average weight stay exactly as many, up to a billion.
 - Tracing all the routes together gives the places and chances that following each alone does.
+- With one thread, `--route` leaves the heard column, the map, the warnings and `--stats` as they were.
 - On a survey of 2,000 steps over a large map, the estimates stay near a simulated animal's true route, and a billion guesses fit in the same pool. Over 24 such animals, in a trial by hand, the radius held the true position 90% of the time. With noise and outages added, over 90% of the false detections are marked, and under 10% of the true. On 12 of the benchmark's wanderers, by hand, the radius held the true position 88% of the time, with or without `noise 0.0001`.

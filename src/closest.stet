@@ -29,7 +29,7 @@ spec fn whole_gap(places: [Place], likely: [Place]) -> Int {
   range_list(0, min(places.size, likely.size)).sum(step => squared_gap(places[step], likely[step]))
 }
 
-// Returns that route's place at each step, given the table's. Some route has to have survived.
+// Returns the closest route's place at each step, given the table's. Some route has to survive.
 pub fn find(outcomes: [Outcome], model: Model, likely: [Place]) -> List<Place> {
   require likely.size == model.survey.steps + 1
   proved require every outcome in outcomes {
