@@ -121,19 +121,21 @@ With `noise 0.0001` and false detections at that rate (`year.py wander SURVEY 2 
 With only AVX2 they take 30 to 40% longer. Above speed 8, moves are guessed one at a time, and each takes tens of times as long. Tight spots are slower too: at speed 8, a pen of one cell takes about 100 times as long as open ground. Judging the silences takes about 3 ns for each receiver at each step.
 
 ## What's proved and what's tested
-**Proved**, for any survey and options, of every run that doesn't panic
-- **The pool.** The threads' limits add up to `--pool`, and none is passed. The count of slots in use is exactly that of the stretches that are held, and extending routes takes exactly their slots. There are always slots for the particles that move, down to the smallest pool. That freed slots are used again, that the pool is never copied, and that `--stats` shows the true peak, are only tested.
-- **Ancestors.** A stretch is held exactly if one of the pool's routes goes through it, and at the end of each stretch those are just the routes of the living particles. So no particle's ancestor is freed or reused, and adding or freeing others never changes its route.
-- **Guesses.** Making room keeps every guess, and there are always enough small particles to fold. Splitting keeps every guess too, and each bundle has its parent's route and weight per guess. Across a whole step, as many guesses come to be weighed as set out. That folding keeps their weight and chooses fairly, and that weights keep their scale from batch to batch, are only tested.
-- **Offspring.** Given a particle's ratio to the average, one that's at or above it has offspring that together keep its weight, to 2 parts in 10 million. One below it dies or is raised to it, and one with no weight has none. That leaves out the one particle in a batch that may be spared, with its own weight, so that a survey is sure of a table. The offspring are within 0.52 of the ratio in F32s, up to 262,144, and within 0.500001 in F64s. Working out the weights and the ratio, choosing F64s for a large one, and storing that number of offspring as the particle's multiplicity, are only tested.
-- **Impassable ground.** At every speed, a guessed move is only accepted if it's within the speed, and its line stays on the map and touches no `#`, even at a corner. The claim states that in plain geometry, and doesn't use the code's tests. Every particle comes to be weighed with such a move made, and with the guesses and the weight that it set out with, however tight its spot. That the clear moves are equally likely, that guessing always finds one, and reading the survey's lines, are only tested.
-- **Routes.** A move is read back from its trail and from the pool as it was made. Every surviving route reads back as one clear move for each step, from the start to where it ended. Tracing takes each route back by its own last move, and only merges those with the same past. Starting the tracing, and gathering its places and weights into rows, are only tested.
-- **One route.** The route that's chosen for `--route` has a place for each step, begins at the start, and makes only moves that are clear and within the speed. It's one whole surviving route, and no survivor on any thread is closer to the places that it's compared with. That those are the table's x, y, that the route is printed as it was chosen, and that a seed breaks ties the same way each time, are only tested.
-- **Silences.** The runs that are judged are exactly each receiver's silences, and the list to warn of has just those whose chance is found to be too small. Working out that chance, and printing each once and in order, are only tested.
-- **Outages.** A set of spans has just the steps that are in one of them, however they overlap. No survey is accepted with a detection at a receiver that's down, or of a mute tag at a receiver with no noise. Gathering the lines into those sets, and leaving such receivers out of the weights, are only tested.
-- **Marks.** Of a step's detections, those picked for marking are just the ones found to be more likely false than true. One at a receiver with no noise never is, and any other while the tag is mute always is. Working out that chance, and printing and counting the marks, are only tested.
+The proofs say that routes are possible, and that the pool and the guesses are accounted for. **They don't say that the table is accurate, or that a possible survey gets one.** A program in which every particle died, or that refused every survey, would keep most of these rules. Accuracy and survival are only tested, and REVIEWS.md has surveys on which they fail.
 
-A program in which every particle died would keep most of those rules, so the tests below show that routes do survive. The terms that the claims use are in src/route.stet, src/terrain.stet and src/closest.stet, and the lemmas are in src/proofs/.
+**Proved**, for any survey and options, of every run that doesn't panic. The rules are about the survey as it was read, and reading its lines is only tested.
+- **The pool.** The threads' limits add up to `--pool`, and none is passed. The count of slots in use is exact, and there are always slots for the particles that move, down to the smallest pool. That freed slots are used again, that the pool is never copied, and that `--stats` shows the true peak, are only tested.
+- **Ancestors.** Routes are stored in stretches of up to eight steps. At the end of each, the pool holds just the positions that the living particles' routes go through. No living particle's ancestor is ever freed or reused, and adding or freeing others never changes its route.
+- **Guesses.** No guess is lost for lack of room, whether particles are folded together or split up: at each step, as many come to be weighed as set out. A split particle's parts have its route and its weight per guess. That folding keeps the weight and chooses fairly, and that weights keep their scale from batch to batch, are only tested.
+- **Offspring.** A particle whose weight is N times the average, for an N of 1 or more, is given N offspring, rounded to a whole number. Together they have its weight, to 2 parts in 10 million. One below the average dies or is raised to it, and one with no weight has no offspring. The exception is one particle in a batch that may be spared with its own weight, so that a survey is sure of a table. The rounding is within 0.52 in F32s, up to 262,144, and within 0.500001 in F64s. Working out N, choosing F64s for a large one, and storing the offspring's number and weight, are only tested.
+- **Impassable ground.** At every speed, a guessed move is only accepted if it's within the speed, and its line stays on the map and touches no `#`, even at a corner. Every particle makes such a move before it's weighed, and loses no guesses or weight in finding one, however tight its spot. That the clear moves are equally likely, and that guessing always finds one, are only tested.
+- **Routes.** Every surviving route reads back as it was made: one clear move for each step, from the start to where it ended. When the routes are followed back to make the table, each goes back by its own moves, and only those with the same past are merged. Setting that going, and turning their places and weights into the table's rows, are only tested.
+- **One route.** The route that's chosen for `--route` has a place for each step, begins at the start, and makes only moves that are clear and within the speed. It's one whole surviving route, and no survivor on any thread is closer to the places that it's compared with. That those are the table's x, y, that the route is printed as it was chosen, and that a seed breaks ties the same way each time, are only tested.
+- **Silences.** Every silence of every receiver is judged, and nothing else is. The judging is only tested: working out the chance, comparing it with one in a million, and printing each warning once and in order.
+- **Outages.** A list of spans covers just the steps that are in one of them, however they overlap. A detection is refused if its receiver is found to be down, or if the tag is found to be mute and the receiver has no noise. Finding that from the `down` and `mute` lines, and leaving such receivers out of the weights, are only tested.
+- **Marks.** A detection at a receiver with no noise is never picked for marking, and any other always is if the tag is found to be mute. For the rest, it's only tested that those picked are the ones more likely false than true. So are printing and counting the marks.
+
+The terms that the claims use are in src/route.stet, src/terrain.stet and src/closest.stet, and the lemmas are in src/proofs/.
 
 **Checked as it runs**
 - Indexes and sums that aren't proved to fit are tested, and end the run with a panic if they don't. So is the limit of 2^30 offspring for a batch.
