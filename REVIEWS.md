@@ -72,3 +72,59 @@ Each trip below takes under a quarter of the animal's speed, and needs no planni
 2. **Is a support of 10 enough to go without a warning?** In four simulated surveys that got none, a row or two with a support of 10 to 14 had a radius that held under 60% of the probability, in place of 90%. Three of them had `-p 200000`. A higher limit would warn more often.
 
 The other gaps that README.md names did no harm that went unreported. With noise, trips at 60% and 75% of the speed were found, and warned of low support. The first review's failed receiver still gives a wrong table, and now gets its warning.
+
+## 2027-01-09: third independent review, of the same code
+The second review's three bugs still stand, and aren't repeated here.
+
+**Tried**
+- 600 surveys of an animal that treks between receivers at 15 to 35% of its speed and rests at them, among ridges, fences, mesas and scrub, against an exact calculation written from README.md. All got a table, but in eight it was wrong with no warning. The bugs below are cut down from those.
+- 700 surveys of an animal that moves as README.md says, over up to 1,000 steps, at speeds up to 12, with noisy and sure receivers mixed. 200 of them ran twelve at a time on four cores, so that threads were held up, some with a tight pool or a billion guesses. The only ones that were off with no warning were four of those 200, as in the second review's question 2.
+- Ten surveys of a year, with maps up to 3,000 × 3,000, ranges up to 600 and speeds up to 50. None took over 23 s or 175 MB.
+- Other line endings, names that look like keywords or have control characters, a survey through a link or a slow pipe, and closed or full standard streams. Nothing panicked or was misread.
+
+**Bugs, worst first**
+
+Each trip takes under a quarter of the animal's speed. The right answers are the exact calculation's. Each survey was wrong in all 20 runs, on seeds 1 to 10 with one thread and with four, and also with `-n 1000000 -p 40000000`. None of those runs warned of low support or of a silence.
+
+1. **If a receiver's range reaches across a ridge, the table keeps the animal on the wrong side, with high support.** There's no noise or outage. The den is three cells east of a ridge, and hears the tag at 36 of the last 40 steps.
+
+       python3 -c '
+       print("steps 300\nspeed 2\nstart 20 20\nreceiver den 43 20 6")
+       for t in range(261, 301):
+           if t % 10: print("heard", t, "den")
+       print("map")
+       for y in range(80): print("".join(".#"[x == 40 and y < 60] for x in range(80)))
+       ' | tmp/main -j 1
+
+   - **Right:** the animal went around the ridge's end, since from the west side the den would have missed it far more often. It's near 40, 56 at step 150, and ends near 44, 20. The program gives just that if the cells with x from 37 to 39 and y from 14 to 26 are rock.
+   - **Seen:** it never crosses. Step 150 is `150  27  19    18.1     1674`, a circle that holds under 0.1% of the probability, and it ends at 38, 20. In 259 of the 301 rows, the radius holds under half.
+
+2. **One false detection makes twenty true ones come out as false, and the table wrong, with high support.** The animal walks around a ridge to its den. Halfway through, a tank beyond the ridge makes one false report. This looks like the second review's bug 1, but needs no wide receiver, canyon or outage.
+
+       python3 -c '
+       print("steps 600\nspeed 1\nstart 50 30\nreceiver den 10 10 3\nreceiver tank 20 30 3")
+       print("noise 0.001\nheard 300 tank")
+       for t in range(581, 601): print("heard", t, "den")
+       print("map")
+       for y in range(100): print("".join(".#"[x == 40 and y < 80] for x in range(80)))
+       ' | tmp/main -j 1
+
+   - **Right:** only the tank's detection is marked, and the animal ends at 10, 10. The last detection's chance of being false is 0.0006. The program finds that walk without `heard 300 tank`.
+   - **Seen:** the last row is `600  55  31    27.7    28685  den?`, which is 50 cells off, and all 21 detections are marked. The program marks the tank's detection as false, and yet that line alone changes its whole answer.
+
+3. **A false detection some time before a real visit passes as true, and drags the table to it.** This is on open ground.
+
+       python3 -c '
+       print("steps 520\nspeed 1\nstart 10 30\nreceiver den 130 30 8\nnoise 0.001\nheard 450 den")
+       for t in range(501, 521): print("heard", t, "den")
+       print("map")
+       for y in range(60): print("." * 150)
+       ' | tmp/main -j 1
+
+   - **Right:** the detection at step 450 is marked, as its chance of being false is 0.97. The animal is then near 112, 30, which is ten cells out of range, and where the program puts it without that line. README.md says that a false detection close to the animal passes as true, but here its own rule for weighing routes tells them apart.
+   - **Seen:** `450  124  30     5.0      466  den`, with no mark. That radius holds 4% of the probability, and in 86 rows the radius holds under half.
+
+**For the owner to decide**
+1. **Should one long-range mast be able to cost a survey its table?** On open ground of 150 × 40, take `steps 300`, `speed 2`, `start 10 20`, and `receiver den 130 20 3`, heard at steps 291 to 300. That gets the right table. Add `receiver mast 70 20 500`, heard at every step but each tenth, which hardly changes the exact answer, and all 20 runs exit with 1. README.md names the gap, as planning for a detection before the previous one, but a ranger won't see that it covers any mast that hears the whole area. With `noise 0.0001` the trip is found.
+2. **Should README.md's limit of half the speed allow for winding ground?** Take a map of 61 × 5 whose odd columns are rock, but for a gap that's at the bottom and the top by turns. With `steps 200`, `speed 8`, `start 0 0` and `receiver den 60 2 2`, heard at step 200, the walk is under a cell a step. Of four runs, two exit with 1, and two are wrong but warn of low support.
+3. **Should a lost warning give exit 3?** With `2>/dev/full`, a survey that's warned of a failed receiver prints its table and exits with 0. README.md says 3 "if output was lost", which holds only for standard output.
