@@ -395,6 +395,113 @@ test "--route prints nothing if no route survives" with scenarios {
   })
 }
 
+// Returns the lines for a receiver's detections at these steps, inclusive.
+fn heard_lines(name: Str, first: Int, last: Int) -> Text {
+  List.filled_by(last - first + 1, at => "heard {first + at} {name}\n").join("")
+}
+
+// Returns the places of a walk that goes straight from each corner to the next, a cell at a time.
+fn walk_by(corners: [(Int, Int)]) -> List<(Int, Int)> {
+  var places: List<(Int, Int)> = [corners[0]]
+  for (to_x, to_y) in corners {
+    while places[places.size - 1] != (to_x, to_y) {
+      (x, y) = places[places.size - 1]
+      places.push((x + (to_x - x).sign(), y + (to_y - y).sign()))
+    }
+  }
+
+  places
+}
+
+// Expects --route to walk by these corners, and then rest. `heard` gives each step's last column.
+// Returns what's on standard error.
+fn check_only_route(input: Str, corners: [(Int, Int)], heard: fn(Int) -> Text) -> Text {
+  (places, steps) = (walk_by(corners), survey.parse(input).steps)
+  rows = List.filled_by(steps + 1, step => {
+    (x, y) = places[min(step, places.size - 1)]
+    "{step} {x} {y} {heard(step)}".words().list().join(" ")
+  })
+
+  result = run_command("--route", input: input)
+  expect result.exit_code == 0
+  expect result.stdout.lines()[1..].map(line => line.words().list().join(" ")) == rows
+  result.stderr
+}
+
+fn den_from(first: Int, step: Int) -> Text {
+  if step >= first { "den" } else { "" }
+}
+
+test "the animal takes the long way if the short one has silent receivers" with scenarios {
+  (steps, noise) = each((23, 0.0), (25, 1e-6))
+  silent = List.filled_by(7, at => "receiver p{at + 2} {at + 2} 0 {5 - (at - 3).abs()}\n").join("")
+  lines = "receiver den 10 0 1\n{silent}{heard_lines("den", 22, steps)}noise {noise}\n"
+  map = "...........\n{".#########.\n".repeat(5)}...........\n"
+  input = "steps {steps}\nspeed 1\nstart 0 0\n{lines}map\n{map}"
+  with_tool(() => {
+    _ = check_only_route(input, [(0, 0), (0, 6), (10, 6), (10, 0)], step => den_from(22, step))
+  })
+}
+
+test "a false detection beyond a ridge doesn't spoil the true ones after it" with scenarios {
+  receivers = "receiver den 3 1 1\nreceiver tank 3 5 1\nnoise 0.00001\n"
+  lines = "{receivers}heard 9 tank\n{heard_lines("den", 15, 17)}"
+  input = "steps 17\nspeed 1\nstart 0 1\n{lines}map\n{".##.\n".repeat(7)}....\n"
+  with_tool(() => {
+    stderr = check_only_route(input, [(0, 1), (0, 7), (3, 7), (3, 1)], step => if step == 9 {
+      "tank?"
+    } else {
+      den_from(15, step)
+    })
+
+    expect stderr.lines().has(marks_warning(1, 4))
+  })
+}
+
+test "a true detection at the release doesn't hide the way to the den" with scenarios {
+  mast = "receiver mast 0 3 12\nheard 1 mast\ndown mast 2 26\n"
+  lines = "receiver den 2 2 1\n{mast}{heard_lines("den", 21, 26)}noise 0.0001\n"
+  input = "steps 26\nspeed 1\nstart 0 3\n{lines}map\n{".#.\n".repeat(12)}...\n"
+  with_tool(() => {
+    _ = check_only_route(input, [(0, 3), (0, 12), (2, 12), (2, 2)], step => if step == 1 {
+      "mast"
+    } else {
+      den_from(21, step)
+    })
+  })
+}
+
+test "the animal goes around a ridge that the den's range only just reaches across" with scenarios {
+  lines = "receiver den 1 0 1.43\n{heard_lines("den", 15, 21)}"
+  input = "steps 21\nspeed 1\nstart 0 2\n{lines}map\n#..\n{".#.\n".repeat(7)}...\n"
+  with_tool(() => {
+    _ = check_only_route(
+      input,
+      [(0, 2), (0, 8), (2, 8), (2, 0), (1, 0)],
+      step => den_from(15, step),
+    )
+  })
+}
+
+fn dash_past_mast(steps: Int) -> Text {
+  mast = "receiver mast 5 0 500\n{heard_lines("mast", 1, 9)}{heard_lines("mast", 11, steps)}"
+  lines = "receiver den 16 0 1\nheard {steps} den\n{mast}"
+  "steps {steps}\nspeed 1\nstart 0 0\n{lines}map\n{".".repeat(17)}\n"
+}
+
+test "a mast that hears everything doesn't hide a trip, or make up one that's too far"
+    with scenarios {
+  with_tool(() => {
+    _ = check_only_route(dash_past_mast(16), [(0, 0), (16, 0)], step => {
+      if step % 10 == 0 { "" } else { "{den_from(16, step)} mast" }
+    })
+
+    result = run_command("", input: dash_past_mast(15))
+    expect result.exit_code == 1 and result.stdout == ""
+    expect result.stderr.starts_with("track: no guessed route survived step 15:")
+  })
+}
+
 test "a receiver whose name would look marked is refused" with scenarios {
   input = "steps 3\nspeed 0\nstart 0 0\nreceiver near 0 0 3\nreceiver far? 2 0 1\nmap\n...\n"
   stderr = "track: line 5: a receiver's name can't end in ?, which marks a false detection\n"

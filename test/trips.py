@@ -1,0 +1,152 @@
+#!/usr/bin/env python3
+"""Runs surveys whose trips few blind guesses would find, with the default guesses and pool.
+
+The right places and marks come from an exact calculation by README.md's rules.
+"""
+import collections
+import math
+import os
+import subprocess
+import sys
+
+# `places` has the animal's mean place at some steps, and `marked` the detections that are false.
+Trip = collections.namedtuple("Trip", "name size is_rock lines places marked", defaults=[[]])
+
+
+def heard(name, first, last, but_every=None):
+    steps = [step for step in range(first, last + 1) if not but_every or step % but_every]
+    return "".join(f"heard {step} {name}\n" for step in steps)
+
+
+def is_never(_x, _y):
+    return False
+
+
+def silent_pass(noise):
+    return Trip(
+        f"a silent receiver in the nearest pass, with noise {noise}",
+        (80, 120),
+        lambda x, y: x == 40 and y < 70 and not 8 <= y <= 12,
+        "steps 310\nspeed 2\nstart 10 10\nreceiver pass 40 10 15\nreceiver den 70 10 3\n"
+        f"noise {noise}\n{heard('den', 301, 310)}",
+        {150: (39.3, 65.4), 310: (70, 10)},
+    )
+
+
+def box_canyon(noise):
+    return Trip(
+        f"one true detection at the release, with noise {noise}",
+        (200, 120),
+        lambda x, y: (y in (56, 64) and 60 <= x <= 120) or (x == 120 and 56 <= y <= 64),
+        "steps 400\nspeed 2\nstart 115 60\nreceiver mast 115 60 50\nreceiver den 140 60 3\n"
+        f"noise {noise}\nheard 1 mast\ndown mast 2 400\n{heard('den', 391, 400)}",
+        {150: (66, 60), 400: (140, 60)},
+    )
+
+
+TRIPS = [
+    silent_pass(0.0001),
+    silent_pass(0),
+    Trip(
+        "one false detection before twenty true ones",
+        (80, 100),
+        lambda x, y: x == 40 and y < 80,
+        "steps 600\nspeed 1\nstart 50 30\nreceiver den 10 10 3\nreceiver tank 20 30 3\n"
+        f"noise 0.001\nheard 300 tank\n{heard('den', 581, 600)}",
+        {250: (38.3, 75.1), 600: (10, 10)},
+        [(300, "tank")],
+    ),
+    Trip(
+        "a range that reaches across a ridge",
+        (80, 80),
+        lambda x, y: x == 40 and y < 60,
+        f"steps 300\nspeed 2\nstart 20 20\nreceiver den 43 20 6\n{heard('den', 261, 300, 10)}",
+        {150: (39.9, 56.1), 300: (43.6, 20)},
+    ),
+    box_canyon(0.0001),
+    box_canyon(0),
+    Trip(
+        "a mast that hears the whole area",
+        (150, 40),
+        is_never,
+        "steps 300\nspeed 2\nstart 10 20\nreceiver den 130 20 3\nreceiver mast 70 20 500\n"
+        f"{heard('den', 291, 300)}{heard('mast', 1, 300, 10)}",
+        {150: (70.6, 20.2), 300: (130, 20)},
+    ),
+    Trip(
+        "rivals with a rock between them",
+        (14, 12),
+        lambda x, y: (x, y) == (7, 4),
+        "steps 3\nspeed 9\nstart 8 7\nreceiver a 7 3 1\nreceiver b 9 10 3\n"
+        "noise 0.000000001\nheard 2 a\nheard 3 b\n",
+        {3: (8.7, 9.2)},
+        [(2, "a")],
+    ),
+    Trip(
+        "two wide receivers that hear at once",
+        (200, 41),
+        is_never,
+        "steps 200\nspeed 2\nstart 20 20\nreceiver a 40 20 60\nreceiver b 150 20 61\n"
+        "mute 1 199\nheard 200 a\nheard 200 b\n",
+        {100: (56.4, 20), 200: (92.9, 20)},
+    ),
+    Trip(
+        "a false detection some time before a real visit",
+        (150, 60),
+        is_never,
+        "steps 520\nspeed 1\nstart 10 30\nreceiver den 130 30 8\n"
+        f"noise 0.001\nheard 450 den\n{heard('den', 501, 520)}",
+        {450: (111.9, 30), 520: (129.2, 30)},
+        [(450, "den")],
+    ),
+    Trip(
+        "a detection that needs planning before the one before",
+        (200, 81),
+        is_never,
+        "steps 101\nspeed 2\nstart 5 40\nreceiver wide 100 40 60\nreceiver den 100 5 2\n"
+        "heard 100 wide\nheard 101 den\n",
+        {50: (41.8, 12.2), 101: (99.2, 4.5)},
+    ),
+    Trip(
+        "winding ground",
+        (61, 5),
+        lambda x, y: x % 2 == 1 and y != (4 if x % 4 == 1 else 0),
+        "steps 200\nspeed 8\nstart 0 0\nreceiver den 60 2 2\nheard 200 den\n",
+        {100: (29.4, 2), 200: (60, 2)},
+    ),
+]
+
+
+def fault(trip, threads):
+    """Says what's wrong with the table, if anything."""
+    command = [os.environ["PROGRAM"], "survey", "--threads", threads]
+    result = subprocess.run(command, capture_output=True, text=True)
+    if result.returncode != 0 or "too few routes" in result.stderr:
+        return result.stderr.strip()
+
+    rows = [line.split() for line in result.stdout.splitlines()[1:]]
+    for step, place in trip.places.items():
+        x, y, radius = map(float, rows[step][1:4])
+
+        # The table has a whole cell that a route was at, which the mean needn't be.
+        if math.dist((x, y), place) > 1.5 + radius / 5:
+            return f"step {step} is at {x:g}, {y:g}, and not near {place}"
+
+    marked = [(int(row[0]), name[:-1]) for row in rows for name in row[5:] if name.endswith("?")]
+    return None if marked == trip.marked else f"{marked} are marked"
+
+
+def main():
+    faults = []
+    for trip in TRIPS:
+        columns, rows = map(range, trip.size)
+        ground = ["".join(".#"[trip.is_rock(x, y)] for x in columns) for y in rows]
+        with open("survey", "w") as file:
+            file.write(trip.lines + "map\n" + "\n".join(ground) + "\n")
+        for threads in "1", "4":
+            if found := fault(trip, threads):
+                faults.append(f"{trip.name}, on {threads} threads: {found}")
+    sys.exit("\n".join(faults) or None)
+
+
+main()
