@@ -118,22 +118,28 @@ pub data Exact { chances: List<List<F64>>, evidence: F64 }
 
 // Works out the exact answer, by adding up every route with the forward-backward algorithm.
 pub fn exact(survey: Survey) -> Exact {
-  places = cells(survey.terrain.width, survey.terrain.height)
-  moves = places.map(from => move_chances(survey, from))
+  ground = survey.terrain
+  places = cells(ground.width, ground.height)
+  moves = places.map(from => clear_moves(ground, survey.speed, from).map(to => ground.index_of(to)))
   indexes = List.filled_by(places.size, at => at)
   fits = List.filled_by(survey.steps + 1, step => places.map(at => likelihood(survey, step, at)))
 
   var past: List<List<F64>> = [places.map(place => if place == survey.start { 1.0 } else { 0.0 })]
   for step in 1..=survey.steps {
-    past.push(indexes.map(to => {
-      indexes.sum(from => past[step - 1][from] * moves[from][to]) * fits[step][to]
-    }))
+    var next = places.map(_ => 0.0)
+    for from, clear in moves {
+      for to in clear {
+        next[to] += past[step - 1][from] / F64(clear.size) * fits[step][to]
+      }
+    }
+
+    past.push(next)
   }
 
   var future = List.filled(survey.steps + 1, places.map(_ => 1.0))
   for step in reverse 1..=survey.steps {
-    future[step - 1] = indexes.map(from => {
-      indexes.sum(to => moves[from][to] * fits[step][to] * future[step][to])
+    future[step - 1] = moves.map(clear => {
+      clear.sum(to => fits[step][to] * future[step][to] / F64(clear.size))
     })
   }
 
