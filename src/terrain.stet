@@ -186,7 +186,7 @@ pub fn Terrain.place_at(self, x: Int, y: Int) -> Place? {
 }
 
 // A rectangle of cells.
-pub type Area { left: Int, top: Int, pub readonly width: Size, pub readonly height: Size }
+pub data Area { left: Int, top: Int, width: Size, height: Size }
 
 // Returns the part of the map that's within `reach` columns and rows of a place.
 pub fn Terrain.area_around(self, center: Place, reach: F64) -> Area {
@@ -225,6 +225,14 @@ pub fn Area.joined(self, other: Area) -> Area {
   right = max(@left + @width, other.left + other.width)
   bottom = max(@top + @height, other.top + other.height)
   Area { left, top, width: right - left, height: bottom - top }
+}
+
+// Returns the cells that are in both, if there are any.
+pub fn Area.overlap(self, other: Area) -> Area? {
+  (left, top) = (max(@left, other.left), max(@top, other.top))
+  width = min(@left + @width, other.left + other.width) - left
+  height = min(@top + @height, other.top + other.height) - top
+  if width > 0 and height > 0 { Area { left, top, width, height } } else { none }
 }
 
 // The border may be off the map.
