@@ -221,13 +221,13 @@ inline fn highest(scores: [F32], weights: [F32]) -> F32 {
 }
 
 // Unlike `max`, this makes no promise about NaN, and so takes one instruction.
-inline fn higher(a: F32, b: F32) -> F32 {
+pub inline fn higher(a: F32, b: F32) -> F32 {
   if a > b { a } else { b }
 }
 
 // Is `exp2` for a number that isn't positive, to within 3 parts in 10 million, in a form that's
 // vectorized. It gives 0 for what's too small for an F32, and is finite for any finite number.
-inline fn power_of_two(exponent: F32) -> F32 {
+pub inline fn power_of_two(exponent: F32) -> F32 {
   bounded = higher(exponent, -127.0)
   whole = bounded.round_half_even()
   x = bounded - whole
