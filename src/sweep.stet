@@ -1,0 +1,193 @@
+// Adds up every route over a lattice, a step at a time.
+//
+// A sweep has a value for each patch in its window, as a base 2 logarithm. A hop has the same
+// weight both ways, so the same two operations serve to go forward in time or back.
+import cpu/simd512
+import ./fate { higher }
+import ./hearing
+import ./hops { Hops, no_chance }
+import ./lattice { Lattice, Strip, lanes }
+import ./survey { Receiver, Survey }
+import ./terrain { Area, Place }
+
+// A sweep lets the animal jump anywhere, with 2 to this power of the best patch's chance. So if a
+// survey is impossible at some step, or only seems so on a coarse lattice, the rest is still swept.
+const log_jump: F32 = -1e5
+
+// It would sooner jump than leave a sure detection unexplained.
+const log_unexplained: F32 = 2.0 * log_jump
+
+// `values` has an item for each of the lattice's numbers, in units of 2^log_unit. Only those in
+// `strips` have any chance. `top` is the highest, when they were last measured.
+pub type Sweep {
+  survey: read Survey,
+  lattice: read Lattice,
+  hops: read Hops,
+  log_silence: List<F32>,
+  spare: List<F32>,
+  top: F32 = 0.0,
+  pub readonly values: List<F32>,
+  pub readonly strips: List<Strip> = [],
+  pub readonly log_unit: F64 = 0.0,
+}
+
+pub fn Sweep.new(survey: Survey, lattice: Lattice, hops: Hops) -> Sweep {
+  from survey, lattice, hops
+
+  var log_silence = List.filled(lattice.size(), F32(0))
+  for index, receiver in survey.receivers {
+    strips = lattice.strips_in(survey.area_near(index, 0.0))
+    add_by_chance(receiver, strips, lattice, edit log_silence, heard => (1.0 - heard).log2())
+  }
+
+  nowhere = List.filled(lattice.size(), no_chance)
+  Sweep { survey, lattice, hops, log_silence, spare: nowhere, values: nowhere }
+}
+
+// Begins to go forward, from the start. Each value is then the chance of the observations so far
+// and of being in that patch, over the weight of its hops.
+pub fn Sweep.begin_at_start(edit self) {
+  start = Int(@lattice.numbers[@survey.terrain.index_of(@survey.start)])
+  @begin([u32(start / lanes)], no_chance)
+  @values[start] = -@hops.log_totals(@strips[0])[start % lanes]
+}
+
+// Begins to go back, from the last step. Each value is then the chance of the observations that are
+// still to come, if the animal is in that patch.
+pub fn Sweep.begin_at_end(edit self, window: Area) { @begin(@lattice.strips_in(window), 0.0) }
+
+fn Sweep.begin(edit self, take strips: List<Strip>, value: F32) {
+  fill(@strips, no_chance, edit @values)
+  fill(strips, value, edit @values)
+  (@strips, @top, @log_unit) = (strips, 0.0, 0.0)
+}
+
+pub simd fn fill(strips: [Strip], value: F32, edit values: [F32]) {
+  simd512.enable()
+  for strip in strips {
+    edit row = values.chunk(strip, lanes)
+    for lane in 0..lanes { row[lane] = value }
+  }
+}
+
+// Lets the animal make one hop, to a patch in the window.
+pub simd fn Sweep.hop(edit self, window: Area) {
+  simd512.enable()
+  strips = @lattice.strips_in(window)
+  for strip in strips {
+    means = @hops.mean_after(strip, @values)
+    edit row = @spare.chunk(strip, lanes)
+    for lane in 0..lanes { row[lane] = higher(means[lane] - @top, log_jump) }
+  }
+
+  fill(@strips, no_chance, edit @values)
+  swap(edit @values, edit @spare)
+  @log_unit += F64(replace(edit @top, 0.0))
+  @strips = strips
+}
+
+// Weighs each patch by the chance of what the receivers reported at a step. As hearing.stet does,
+// it leaves out a factor for their noise. The window has to be within reach of any sure detection.
+pub simd fn Sweep.observe(edit self, step: Int, window: Area) {
+  simd512.enable()
+  if @survey.is_mute(step) { return }
+  for strip in @strips {
+    silence = @log_silence.chunk(strip, lanes)
+    edit row = @values.chunk(strip, lanes)
+    for lane in 0..lanes { row[lane] += silence[lane] }
+  }
+
+  for index in @survey.hearers_at(step) {
+    @correct(index, F32(@survey.receivers[index].noise), window)
+  }
+
+  for index in @survey.down_at(step) { @correct(index, 1.0, window) }
+}
+
+// The values have counted this receiver's silence. But it did something else, which it would have
+// with `chance_anyway` if it didn't really hear the tag.
+fn Sweep.correct(edit self, index: Int, chance_anyway: F32, window: Area) {
+  receiver = @survey.receivers[index]
+  if chance_anyway == 0.0 {
+    return add_by_chance(receiver, @strips, @lattice, edit @values, heard => {
+      higher((heard / (1.0 - heard)).log2(), log_unexplained)
+    })
+  }
+
+  nearby = window.overlap(@survey.area_near(index, 0.0)) else return
+  add_by_chance(receiver, @lattice.strips_in(nearby), @lattice, edit @values, heard => {
+    (1.0 + heard / (1.0 - heard) / chance_anyway).log2()
+  })
+}
+
+// Adds to each patch's value a function of the chance that a receiver hears an animal there.
+simd fn add_by_chance(
+  receiver: Receiver,
+  strips: [Strip],
+  lattice: Lattice,
+  edit values: [F32],
+  term: fn(F32) -> F32,
+) {
+  simd512.enable()
+  for strip in strips {
+    (lows, highs) = (lattice.lows.chunk(strip, lanes), lattice.highs.chunk(strip, lanes))
+    var chances = [F32(0); lanes]
+    for lane in 0..lanes {
+      chances[lane] = chance_heard(receiver, lows[lane], highs[lane])
+    }
+
+    edit row = values.chunk(strip, lanes)
+    for lane in 0..lanes { row[lane] += term(chances[lane]) }
+  }
+}
+
+// Returns the mean chance over a rectangle, taking its squared distances to be evenly spread.
+// That's exact for one cell, and is above 0 if any of the cells is in range.
+inline fn chance_heard(receiver: Receiver, low: Place, high: Place) -> F32 {
+  (near_x, far_x) = gaps(receiver.place.x, low.x, high.x)
+  (near_y, far_y) = gaps(receiver.place.y, low.y, high.y)
+  (near, far) = (near_x * near_x + near_y * near_y, far_x * far_x + far_y * far_y)
+  share = F32(receiver.range * receiver.range - near + 1.0) / F32(far - near + 1.0)
+  ends = F32(hearing.chance_heard(receiver, near) + hearing.chance_heard(receiver, far))
+  0.5 * ends * if share < 1.0 { higher(share, 0.0) } else { 1.0 }
+}
+
+// Returns how far a coordinate is from the nearest and the furthest of those from `low` to `high`.
+inline fn gaps(from: u16, low: u16, high: u16) -> (F64, F64) {
+  (before, after) = (i32(low) - i32(from), i32(from) - i32(high))
+  (F64(max(max(before, after), 0)), F64(min(before, after)).abs())
+}
+
+// Returns each strip's highest value, which going forward is `weighted` back by its hops.
+pub simd fn Sweep.measure(edit self, is_weighted: Bool) -> List<F32> {
+  simd512.enable()
+  var peaks = List.filled(@strips.size, F32(0)), top = log_jump + log_unexplained
+  for at, strip in @strips {
+    values = @values.chunk(strip, lanes)
+    var row = if is_weighted { @hops.log_totals(strip) } else { [F32(0); lanes] }
+    for lane in 0..lanes { row[lane] += values[lane] }
+    peaks[at] = highest(row)
+    top = higher(peaks[at], top)
+  }
+
+  @top = top
+  peaks
+}
+
+pub inline fn highest(row: [F32; lanes]) -> F32 {
+  var half = [F32(0); 8], quarter = [F32(0); 4]
+  for lane in 0..8 { half[lane] = higher(row[lane], row[lane + 8]) }
+  for lane in 0..4 { quarter[lane] = higher(half[lane], half[lane + 4]) }
+  higher(higher(quarter[0], quarter[2]), higher(quarter[1], quarter[3]))
+}
+
+// Having gone forward, returns the chance of all the observations so far.
+pub fn Sweep.log_evidence(self) -> F64 {
+  total = @strips.sum(strip => {
+    values = @values.chunk(strip, lanes)
+    totals = @hops.log_totals(strip)
+    List.filled_by(lanes, lane => F64(values[lane] + totals[lane] - @top).exp2()).sum()
+  })
+
+  @log_unit + F64(@top) + total.log2()
+}
