@@ -198,3 +198,5 @@ pub fn Lattice.area_of(self, strips: [Strip]) -> Area {
 
   @block(left, top).joined(@block(right, bottom))
 }
+
+pub fn Lattice.into_numbers(take self) -> List<u32> { take @numbers }

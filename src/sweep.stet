@@ -25,7 +25,7 @@ pub type Sweep {
   hops: read Hops,
   log_silence: List<F32>,
   spare: List<F32>,
-  top: F32 = 0.0,
+  pub readonly top: F32 = 0.0,
   pub readonly values: List<F32>,
   pub readonly strips: List<Strip> = [],
   pub readonly log_unit: F64 = 0.0,

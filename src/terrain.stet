@@ -196,6 +196,12 @@ pub fn Terrain.area_around(self, center: Place, reach: F64) -> Area {
   Area { left, top, width: right - left, height: bottom - top }
 }
 
+// Returns the part of the map that's within this many columns and rows of an area on it.
+pub fn Terrain.around(self, area: Area, cells: Size) -> Area {
+  area.with_border(cells).overlap(Area { left: 0, top: 0, width: @width, height: @height })
+    else panic("the area is on the map")
+}
+
 // Returns the smallest area that has all of these places.
 pub simd fn Area.covering(places: [Place]) -> Area {
   require not places.is_empty()

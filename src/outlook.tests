@@ -1,0 +1,64 @@
+import ./plain
+import ./promises { Promises }
+
+fn on_cells(known: Survey, max_strips: Int = 1 << 20) -> (Outlook, Corridor)? {
+  Outlook.of(known, Corridor(known), 1, Clearance(known.terrain), -40.0, max_strips)
+}
+
+// The den is beyond a ridge, whose pass has a silent receiver.
+fn beyond_ridge(lines: Str) -> Survey {
+  receivers = "receiver pass 20 3 5\nreceiver den 36 3 2\nheard 79 den\nheard 80 den\n"
+  rows = List.filled_by(
+    16,
+    y => "{".".repeat(20)}{if y == 3 or y > 12 { "." } else { "#" }}{".".repeat(19)}\n",
+  )
+  survey.parse("steps 90\nspeed 2\nstart 2 3\n{receivers}{lines}map\n{rows.join("")}")
+}
+
+// Returns how likely a cell is at each step, from the observations up to that step alone.
+fn chances_so_far(known: Survey) -> List<List<F64>> {
+  places = plain.cells(known.terrain.width, known.terrain.height)
+  moves = places.map(from => plain.clear_moves(known.terrain, known.speed, from))
+  var past: List<List<F64>> = [places.map(place => F64(Int(place == known.start)))]
+  for step in 1..=known.steps {
+    var next = places.map(_ => 0.0)
+    for from, clear in moves {
+      for to in clear {
+        next[known.terrain.index_of(to)] += past[step - 1][from] / F64(clear.size)
+      }
+    }
+
+    past.push(List.filled_by(next.size, at => next[at] * plain.likelihood(known, step, places[at])))
+  }
+
+  past
+}
+
+test "at every step, the promises put the guesses about where the animal really was" {
+  known = beyond_ridge(each("", "noise 0.001\nheard 30 den\n", "down pass 1 60\nmute 70 75\n"))
+  (ahead, narrower) = on_cells(known) else panic("there's room")
+  (exact, past, places) = (plain.exact(known), chances_so_far(known), plain.cells(40, 16))
+  var promises = Promises(ahead), scores = places.map(_ => F32(0))
+  for step in 1..=known.steps {
+    promises.go_to(step, ahead, known)
+    origin = places.max_by(place => exact.chances[step - 1][known.terrain.index_of(place)])
+      else panic("the map has a cell")
+    promises.score(ahead, 40, places.map(_ => origin), places, edit scores)
+    weights = List.filled_by(places.size, at => past[step][at] * F64(scores[at]).exp2())
+    total = weights.sum()
+    for at, chance in exact.chances[step] {
+      if chance > 1e-3 { expect 0.4 < weights[at] / total / chance < 2.5 }
+      if chance > 1e-8 {
+        expect weights[at] > 0.0
+        expect narrower.windows[step].index_of(places[at]) is not none
+      }
+    }
+  }
+}
+
+test "a long silence shares its frames, and there's no outlook without room for them" {
+  text = "steps 900\nspeed 1\nstart 0 0\nreceiver a 30 0 2\nheard 900 a\nmap\n{".".repeat(40)}"
+  (ahead, _) = on_cells(survey.parse(text)) else panic("there's room")
+  expect ahead.frames.size < 200
+  expect on_cells(survey.parse(text), ahead.frames.sum(frame => frame.strips.size) - 1) is none
+}
