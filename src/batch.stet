@@ -12,7 +12,7 @@ pub type Count = Int where 0 <= it <= capacity
 
 // Each particle has one item in each array. It stands for as many identical guesses as its
 // multiplicity, which is 0 once it has died. Its weight is that of each of them, in units of
-// 2^exponent.
+// 2^exponent, and includes its promise.
 //
 // Its trail has its latest moves, `earlier` has the ones before, and its anchor is the
 // stretch of the pool that those follow.
@@ -20,6 +20,7 @@ pub data Batch {
   places: [Place; room] = [Place { x: 0, y: 0 }; room],
   multiplicities: [u32; room] = [0; room],
   weights: [F32; room] = [0.0; room],
+  log_promises: [F32; room] = [0.0; room],
   trails: [u32; room] = [0; room],
   earlier: [u32; room] = [0; room],
   anchors: [u32; room] = [0; room],

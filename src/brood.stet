@@ -261,6 +261,7 @@ pub spec fn Brood.is_hatched(
   parents.is_alive(parent)
     and young.multiplicities[at] == @guesses_in(bundle)
     and identical(young.weights[at], parents.weights[parent])
+    and identical(young.log_promises[at], parents.log_promises[parent])
     and origins[at] == parents.places[parent].packed()
     and young.trails[at] == parents.trails[parent]
     and young.earlier[at] == parents.earlier[parent]
@@ -279,12 +280,13 @@ pub spec fn is_same(
 
   a.multiplicities[at] == b.multiplicities[at]
     and identical(a.weights[at], b.weights[at])
+    and identical(a.log_promises[at], b.log_promises[at])
     and a_origins[at] == b_origins[at]
     and a.walker(at) == b.walker(at)
 }
 
-// Adds `count` bundles to a batch, from the `first` on. Each has its parent's weight and route, and
-// its parent's place is packed in `origins`.
+// Adds `count` bundles to a batch, from the `first` on. Each has its parent's weight, promise and
+// route, and its parent's place is packed in `origins`.
 pub simd fn Brood.hatch(
   self,
   parents: Batch,
@@ -320,6 +322,7 @@ pub simd fn Brood.hatch(
     for lane in 0..32 { places[lane] = parents.places[eldest + lane].packed() }
     shuffle(places, lanes, edit origins[at..at + 16])
     shuffle(parents.weights[eldest..eldest + 32], lanes, edit young.weights[at..at + 16])
+    shuffle(parents.log_promises[eldest..eldest + 32], lanes, edit young.log_promises[at..at + 16])
     shuffle(parents.trails[eldest..eldest + 32], lanes, edit young.trails[at..at + 16])
     shuffle(parents.earlier[eldest..eldest + 32], lanes, edit young.earlier[at..at + 16])
     shuffle(parents.anchors[eldest..eldest + 32], lanes, edit young.anchors[at..at + 16])

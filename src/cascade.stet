@@ -2,17 +2,16 @@
 //
 // The thread has its own particles and its own share of the pool, and advances them a batch at a
 // time. Each decides its fate the moment its batch reaches an observation, from the running average
-// there, wherever the other threads have got to. If detections may be false, it first lets the rest
-// of its own thread's batches arrive.
+// there, wherever the other threads have got to.
 part proofs/cascade
 
 import random { Rng }
 import ./average { Averages, RunningAverage, Totals }
 import ./batch { Batch, Walker }
-import ./blend { Blend }
 import ./fate
 import ./model { Model }
 import ./pool { Pool, SlotCount }
+import ./promises { Promises }
 import ./route { Progress }
 import ./swarm { Multiplicity, Plan, Swarm }
 import ./terrain { Place }
@@ -60,17 +59,15 @@ spec fn is_recorded(routes: Pool, particles: Swarm, step: Int, model: Model) -> 
     })
 }
 
-// Weights that arrive are put in units of 2^exponent. `scores` has a row for each batch that's
-// waiting to branch. `gains` are those of the blend that the particles' weights include, if there
-// is one.
+// Weights that arrive are put in units of 2^exponent.
 type Cascade {
   guesses: Multiplicity,
   pool: Pool,
+  promises: Promises,
   needs_heirs: Bool,  // Whether a batch is kept from dying out by chance
   exponent: Int = 0,
   largest_multiplicity: Multiplicity = 1,
-  scores: List<[F32; batch.capacity]> = [[0.0; batch.capacity]],
-  gains: List<F32> = [],
+  scores: [F32; batch.capacity] = [0.0; batch.capacity],
 }
 
 // It can use no port but the averages, so it has no task, queue or timer to wait for.
@@ -85,6 +82,7 @@ pub fn run(model: Model, share: Share, seeded: Rng) -> Outcome uses Averages {
   var cascade = Cascade {
     guesses: share.guesses,
     pool: Pool(share.slots),
+    promises: Promises(model.outlook),
     needs_heirs: model.fits_any_route,
   }
 
@@ -278,13 +276,10 @@ fn Cascade.advance(
     }
   }
 
-  if take model.blends(step) is some((last, next)) {
-    return @advance_by_leads(edit particles, plan, step, last, next, model, edit rng)
-  }
-
   // The guesses together stand for all of those that the thread launched.
   launched_per_guess = F64(@guesses) / F64(particles.guesses)
-  leg = model.leg(step)
+  observation = model.observation(step)
+  @promises.go_to(step, model.outlook, model.survey)
   var average = RunningAverage.at(step)
   _ = particles.advance(
     plan,
@@ -296,80 +291,22 @@ fn Cascade.advance(
         @largest_multiplicity = max(@largest_multiplicity, moved.largest_multiplicity())
       }
 
-      size = arrival.origins.size
-      edit scores = @scores[0][..size]
+      size = moved.size
+      edit scores = @scores[..size]
       model.judge(
-        leg,
-        arrival.origins,
+        observation,
+        @promises,
         moved.places[..size],
+        edit moved.log_promises[..size],
         edit moved.weights[..size],
         edit scores,
       )
       arrivals = weigh(moved, edit scores, F64(arrival.guesses) * launched_per_guess)
-      @branch(edit moved, 0, arrivals, average.add(arrivals), edit draws)
+      @branch(edit moved, arrivals, average.add(arrivals), edit draws)
     },
   )
 
   average.report()
-}
-
-// Does the same when detections may be false. The blend's gains have to fit the moves that were
-// really made, since one lucky move can be worth a billion others. So all of this thread's
-// particles move before any of them branches.
-fn Cascade.advance_by_leads(
-  edit self,
-  edit particles: Swarm,
-  plan: Plan,
-  step: Int,
-  take last: Blend,
-  take next: Blend,
-  model: Model,
-  edit rng: Rng,
-) {
-  proved require particles.can_follow(plan)
-  claim swarm.particle_count(particles.batches) == plan.moves
-  claim every walker: Walker {
-    if swarm.carries(particles.batches, walker) {
-      swarm.follows(old particles.batches, model.gait, model.survey.terrain, walker)
-    }
-  }
-
-  observation = model.observation(step)
-  last.set_gains(@gains)
-  var tally = next.empty_tally(), row = 0
-  @scores.grow_to(plan.moves / batch.capacity + 1, [0.0; batch.capacity])
-  _ = particles.advance(
-    plan,
-    model.gait,
-    model.survey.terrain,
-    edit rng,
-    (arrival, edit moved, edit _) => {
-      @largest_multiplicity = max(@largest_multiplicity, moved.largest_multiplicity())
-      size = moved.size
-      edit scores = @scores[row][..size]
-      scores.fill(0.0)
-      last.add_to(-1.0, arrival.origins, edit scores)
-      model.observe(observation, moved.places[..size], edit moved.weights[..size], edit scores)
-      next.count(edit tally, moved, scores)
-      row += 1
-    },
-  )
-
-  @gains = next.fitting_gains(tally)
-  next.set_gains(@gains)
-  launched_per_guess = F64(@guesses) / F64(particles.guesses)
-  var arrivals = List<Totals>(), all = Totals {}
-  for index, moved in particles.batches {
-    edit scores = @scores[index][..moved.size]
-    next.add_to(1.0, moved.places[..moved.size], edit scores)
-    arrivals.push(weigh(moved, edit scores, F64(moved.guesses()) * launched_per_guess))
-    all.add(arrivals[index])
-  }
-
-  totals = Averages.report(step, all)
-  particles.settle(
-    (index, edit moved) => @branch(edit moved, index, arrivals[index], totals, edit rng)
-  )
 }
 
 // Replaces a batch's scores with the weights that it arrives with, and returns their total. The
@@ -380,19 +317,12 @@ fn weigh(moved: Batch, edit scores: [F32], guesses: F64) -> Totals {
 }
 
 // Lets a batch that has just moved multiply or die, given the totals that now include it. Its
-// weights are in this row of `scores`.
-fn Cascade.branch(
-  edit self,
-  edit arrived: Batch,
-  row: Size,
-  arrivals: Totals,
-  totals: Totals,
-  edit rng: Rng,
-) {
+// weights are in `scores`.
+fn Cascade.branch(edit self, edit arrived: Batch, arrivals: Totals, totals: Totals, edit rng: Rng) {
   if arrivals.weight == 0.0 { return arrived.multiplicities.fill(0) }
   if (totals.magnitude() - @exponent).abs() > max_drift { @exponent = totals.magnitude() }
   arrived.exponent = @exponent
-  weights = @scores[row][..arrived.size]
+  weights = @scores[..arrived.size]
   (average, unit) = (totals.average(arrivals.exponent), totals.average(@exponent))
   heir = if @needs_heirs {
     fate.heir(weights, arrivals.weight, average, arrived.multiplicities[..arrived.size])

@@ -12,7 +12,7 @@ pub fn Corridor.new(survey: Survey) -> Corridor {
     window = survey.terrain.around(window, survey.speed)
     for index in survey.hearers_at(step) {
       if survey.receivers[index].noise > 0.0 { continue }
-      in_range = survey.area_near(index, 0.0)
+      in_range = survey.area_near(index)
       window = window.overlap(in_range) else in_range
     }
 

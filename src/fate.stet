@@ -172,17 +172,6 @@ pub simd fn weigh(edit scores: [F32], multiplicities: [u32], weights: [F32]) -> 
   Weighed { exponent, weight }
 }
 
-// Returns the base 2 logarithm of the sum of the weights, each times 2 to the power of its score.
-pub simd fn log_total(scores: [F32], weights: [F32]) -> F64 {
-  require weights.size == scores.size
-
-  simd512.enable()
-  top = highest(scores, weights)
-  if not top.is_finite() { return -F64.infinity() }
-  total = math.sum_of_pairs(scores, weights, (score, weight) => power_of_two(score - top) * weight)
-  F64(top) + F64(total).log2()
-}
-
 // An F32 would round off a large multiplicity, and so move the average by more than one guess.
 inline fn precise_total(weights: [F32], multiplicities: [u32]) -> F64 {
   var totals = [0.0; 16], total = 0.0

@@ -4,7 +4,8 @@
 // its share of the weight of all the hops from there. If the patches are single cells, the hops are
 // just the clear moves. Otherwise they spread out as fast as those do, and never cross a ridge.
 //
-// Chances and weights are kept as base 2 logarithms, since a long trip's is too small for a float.
+// Chances are kept as base 2 logarithms, since that of a long trip is too small for a float.
+import masks
 import parallel
 import ./clearance { Clearance }
 import ./fate { higher, power_of_two }
@@ -15,19 +16,28 @@ import ./terrain { Terrain }
 // Stands for the logarithm of 0. It's finite so that it can be subtracted from itself.
 pub const no_chance: F32 = -1e30
 
+// It's much quicker to add up plain numbers, so each value also has a *copy* that's one. The
+// highest value's is 2^log_copy_scale, and those that would be nearly too small for an F32 are 0.
+// Those only matter to a sum of copies that's below `least_sum`.
+const log_copy_scale: F32 = 110.0
+const least_log_copy: F32 = -105.0
+const least_sum: F32 = 1e-25
+
 // `fans` has an item for each strip. `reach` is the most cells that a hop's block can be beyond.
 pub type Hops { fans: List<Fan>, pub readonly reach: Size }
 
-// The hops from a strip's patches. Each item is for all 16, and leads to the 16 from `to` on. In
-// the open they have the same weight. `log_totals` has the weight of all of each patch's hops.
+// The hops from a strip's patches. `log_totals` has the weight of all of each patch's.
 type Fan {
-  even: List<Even> = [],
-  uneven: List<Uneven> = [],
+  hops: List<StripHop> = [],
   log_totals: [F32; lanes] = [0.0; lanes],
+  least_sums: [F32; lanes] = [0.0; lanes],  // These are 0 where there's no patch.
 }
 
-data Even { to: u32, log_weight: F32 }
-data Uneven { to: u32, log_weights: [F32; lanes] }
+// A hop from each of 16 patches, to the 16 from `to` on. Each weighs its number of parts.
+data StripHop { to: u32, part_weight: F32, parts: [u8; lanes] }
+
+// A hop over open ground has this many.
+const whole_parts: F32 = 128.0
 
 // A hop over open ground, by this many columns and rows.
 data Stride { across: Int, down: Int, weight: F64 }
@@ -65,7 +75,7 @@ fn strides_on(lattice: Lattice, speed: Speed) -> List<Stride> {
   for row, line in weights {
     for column, weight in line {
       if weight > 0.0 {
-        strides.push(Stride { across: column - columns, down: row - rows, weight })
+        strides.push(Stride { across: column - columns, down: row - rows, weight: weight / moves })
       }
     }
   }
@@ -107,33 +117,29 @@ fn Fan.new(
     if not (-lanes < to_column < lattice.columns and 0 <= to_row < lattice.rows) { continue }
     for layer in 0..lattice.layers {
       to = lattice.number(to_column, to_row, layer)
-      var weights = [F32(0); lanes]
-      for lane in max(-to_column, 0)..min(lattice.columns - to_column, lanes) {
-        share = open_share(first + lane, to + lane, stride, lattice, ground, open)
-        weights[lane] = F32(stride.weight) * share
-        totals[lane] += weights[lane]
+      var hop = StripHop {
+        to: u32(to),
+        part_weight: F32(stride.weight) / whole_parts,
+        parts: [0; lanes],
       }
 
-      fan.add(u32(to), weights)
+      for lane in max(-to_column, 0)..min(lattice.columns - to_column, lanes) {
+        share = open_share(first + lane, to + lane, stride, lattice, ground, open)
+        hop.parts[lane] = u8((share * whole_parts).ceil().to_int_clamped(0, 255))
+        totals[lane] += hop.part_weight * F32(hop.parts[lane])
+      }
+
+      if hop.parts.any(parts => parts > 0) { fan.hops.push(hop) }
     }
   }
 
   for lane, total in totals {
-    fan.log_totals[lane] = if total > 0.0 { total.log2() } else { 0.0 }
+    if total > 0.0 {
+      (fan.log_totals[lane], fan.least_sums[lane]) = (total.log2(), least_sum)
+    }
   }
 
   fan
-}
-
-simd fn Fan.add(edit self, to: u32, weights: [F32; lanes]) {
-  if weights.all(weight => weight == weights[0]) {
-    if weights[0] > 0.0 { @even.push(Even { to, log_weight: weights[0].log2() }) }
-    return
-  }
-
-  var log_weights = [F32(0); lanes]
-  for lane in 0..lanes { log_weights[lane] = higher(weights[lane].log2(), no_chance) }
-  @uneven.push(Uneven { to, log_weights })
 }
 
 // Returns how much of a stride's weight the ground leaves to the hop between two patches.
@@ -176,37 +182,71 @@ fn crossings(from: Int, to: Int, stride: Stride, lattice: Lattice, ground: Terra
 // Returns the weight of all the hops from each of a strip's patches.
 pub inline fn Hops.log_totals(self, strip: Strip) -> [F32; lanes] { @fans[strip].log_totals }
 
+// Returns the copy of a value that's this far above the highest.
+pub inline fn copy_of(above_top: F32) -> F32 {
+  root = power_of_two(0.5 * above_top) * (0.5 * log_copy_scale).exp2()
+  if above_top + log_copy_scale > least_log_copy { root * root } else { 0.0 }
+}
+
 // For each of a strip's patches, returns the mean of the values where its hops lead, by their
-// chances. `values` has an item for each of the lattice's numbers.
-pub inline fn Hops.mean_after(self, strip: Strip, values: [F32]) -> [F32; lanes] {
+// chances, less `top`. `values` has an item for each of the lattice's numbers, `top` is the highest
+// of them, and `copies` has their copies.
+pub inline fn Hops.mean_after(
+  self,
+  strip: Strip,
+  values: [F32],
+  top: F32,
+  copies: [F32],
+) -> [F32; lanes] {
   fan = @fans[strip]
-  var tops = [no_chance; lanes], sums = [F32(0); lanes]
-  fan.each_term(values, terms => {
-    for lane in 0..lanes { tops[lane] = higher(terms[lane], tops[lane]) }
+  var sums = [F32(0); lanes], units = [-log_copy_scale; lanes]
+  fan.each_hop(copies, (weights, there) => {
+    for lane in 0..lanes { sums[lane] = weights[lane].mul_add(there[lane], sums[lane]) }
   })
 
-  fan.each_term(values, terms => {
-    for lane in 0..lanes { sums[lane] += power_of_two(terms[lane] - tops[lane]) }
-  })
+  if masks.bitmask_x16(lane => sums[lane] < fan.least_sums[lane]) != 0 {
+    var tops = [no_chance; lanes]
+    fan.each_hop(values, (weights, there) => {
+      for lane in 0..lanes {
+        tops[lane] = higher(if weights[lane] > 0.0 { there[lane] } else { no_chance }, tops[lane])
+      }
+    })
+
+    for lane in 0..lanes { (sums[lane], units[lane]) = (0.0, tops[lane] - top) }
+    fan.each_hop(values, (weights, there) => {
+      for lane in 0..lanes {
+        sums[lane] = weights[lane].mul_add(power_of_two(there[lane] - tops[lane]), sums[lane])
+      }
+    })
+  }
 
   for lane in 0..lanes {
-    sums[lane] = sums[lane].log2() + tops[lane] - fan.log_totals[lane]
+    mean = log_of(sums[lane], units[lane]) - fan.log_totals[lane]
+    sums[lane] = if sums[lane] > 0.0 { mean } else { no_chance }
   }
 
   sums
 }
 
-inline fn Fan.each_term(self, values: [F32], visit: fn([F32; lanes])) {
-  var terms = [F32(0); lanes]
-  for hop in @even {
-    there = values[hop.to..Int(hop.to) + lanes]
-    for lane in 0..lanes { terms[lane] = there[lane] + hop.log_weight }
-    visit(terms)
+// Calls `visit` with the weights of each of the fan's items, and the values that it leads to.
+inline fn Fan.each_hop(self, values: [F32], visit: fn([F32; lanes], [F32])) {
+  for hop in @hops {
+    var weights = [F32(0); lanes]
+    for lane in 0..lanes { weights[lane] = hop.part_weight * F32(hop.parts[lane]) }
+    visit(weights, values[hop.to..Int(hop.to) + lanes])
   }
+}
 
-  for hop in @uneven {
-    there = values[hop.to..Int(hop.to) + lanes]
-    for lane in 0..lanes { terms[lane] = there[lane] + hop.log_weights[lane] }
-    visit(terms)
-  }
+// Returns the base 2 logarithm of a number in units of 2^unit, to within 3 millionths. It's much
+// quicker than `log2`.
+inline fn log_of(number: F32, unit: F32) -> F32 {
+  bits = number.bits()
+  x = F32.from_bits((bits & 0x7f_ffff) | 0x3f80_0000) - 1.0
+  x
+    .mul_add(-0.025792337, 0.12147292)
+    .mul_add(x, -0.27734162)
+    .mul_add(x, 0.45715811)
+    .mul_add(x, -0.71803359)
+    .mul_add(x, 1.4425348)
+    .mul_add(x, F32(i32(bits >> 23) - 127) + unit)
 }

@@ -13,8 +13,9 @@ fn on_whole_map(ground: Terrain, speed: Speed, side: Int) -> (Lattice, Hops) {
 fn chances_to(to: Int, lattice: Lattice, hops: Hops) -> List<F64> {
   var values = List.filled(lattice.size(), no_chance), chances = List.filled(lattice.size(), 0.0)
   values[to] = 0.0
+  copies = values.map(value => copy_of(value))
   for strip in lattice.strips {
-    for lane, mean in hops.mean_after(strip, values) {
+    for lane, mean in hops.mean_after(strip, values, 0.0, copies) {
       chances[Int(strip) * lanes + lane] = F64(mean).exp2()
     }
   }

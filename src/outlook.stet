@@ -22,8 +22,8 @@ pub const log_least: F32 = -1e6
 
 // These are base 2 logarithms of the chance that the animal was in a patch, over an even share of
 // its window. Above the first a patch has to have a promise, and above the second it's given one.
-const log_needed: F32 = -20.0
-const log_framed: F32 = -30.0
+const log_needed: F32 = -16.0
+const log_framed: F32 = -24.0
 
 // A frame serves for earlier steps too, until its promises are out by 2 to this power. It may be
 // out by more where the animal is less likely to be.
@@ -72,7 +72,7 @@ pub fn Outlook.of(
       by_strip[strip] = peaks.strips[at]
     }
 
-    ahead = sweep.measure(is_weighted: false)
+    ahead = sweep.peaks(is_weighted: false)
     so_far =
       as_shares(sweep.strips, by_strip, ahead, log_evidence - peaks.log_unit - sweep.log_unit)
     framer.offer(step, window, sweep, so_far)
@@ -105,7 +105,7 @@ fn sweep_forward(edit sweep: Sweep, corridor: Corridor) -> List<Peaks> {
   for step in 1..corridor.windows.size {
     sweep.hop(corridor.windows[step])
     sweep.observe(step, corridor.windows[step])
-    strips = rounded_up(sweep.measure(is_weighted: true))
+    strips = rounded_up(sweep.peaks(is_weighted: true))
     past.push(Peaks { log_unit: sweep.log_unit, strips })
   }
 
@@ -147,12 +147,13 @@ simd fn Framer.offer(edit self, step: Int, window: Area, sweep: Sweep, so_far: [
   simd512.enable()
   if @area is some(area) and window.overlap(area) == area and @suits(sweep, so_far) { return }
 
+  top = sweep.top()
   var frame = Frame { last_step: step, strips: [], promises: [] }
   for at, strip in sweep.strips {
     values = sweep.values.chunk(strip, lanes)
     var row = [F32(0); lanes]
-    for lane in 0..lanes { row[lane] = higher(values[lane] - sweep.top, log_least) }
-    if so_far[at] + sweep.top + highest(row) >= log_framed {
+    for lane in 0..lanes { row[lane] = higher(values[lane] - top, log_least) }
+    if so_far[at] + top + highest(row) >= log_framed {
       frame.strips.push(strip)
       frame.promises.push(row)
     }

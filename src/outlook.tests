@@ -41,16 +41,15 @@ test "at every step, the promises put the guesses about where the animal really 
   var promises = Promises(ahead), scores = places.map(_ => F32(0))
   for step in 1..=known.steps {
     promises.go_to(step, ahead, known)
-    origin = places.max_by(place => exact.chances[step - 1][known.terrain.index_of(place)])
-      else panic("the map has a cell")
-    promises.score(ahead, 40, places.map(_ => origin), places, edit scores)
+    var had = places.map(_ => F32(0))
+    promises.score(ahead, 40, places, edit had, edit scores)
     weights = List.filled_by(places.size, at => past[step][at] * F64(scores[at]).exp2())
     total = weights.sum()
     for at, chance in exact.chances[step] {
       if chance > 1e-3 { expect 0.4 < weights[at] / total / chance < 2.5 }
       if chance > 1e-8 {
         expect weights[at] > 0.0
-        expect narrower.windows[step].index_of(places[at]) is not none
+        expect narrower.windows[step].nearest_to(places[at]) == places[at]
       }
     }
   }

@@ -5,56 +5,59 @@ import ./outlook { Outlook }
 import ./survey { Survey }
 import ./terrain { Place }
 
-// Has the promises that a particle leaves on its way to a step, and those that it arrives in.
-pub type Promises { last: View, next: View }
-
-// Has each patch's promise in a frame. While it's `flat`, they all count as 1.
-type View { by_patch: List<F32>, frame: Int? = none, is_flat: Bool = true }
+// `by_patch` has the base 2 logarithm of each patch's promise in a frame. While it's flat, they all
+// count as 1.
+pub type Promises { by_patch: List<F32>, frame: Int? = none, is_flat: Bool = true }
 
 pub fn Promises.new(ahead: Outlook) -> Promises {
-  view = View { by_patch: List.filled(ahead.size, outlook.log_least) }
-  Promises { last: view, next: view }
+  Promises { by_patch: List.filled(ahead.size, outlook.log_least) }
 }
 
-// It has to be called for each step in turn, from 1 on. Every guess is launched with a promise of 1.
 pub fn Promises.go_to(edit self, step: Int, ahead: Outlook, survey: Survey) {
-  swap(edit @last, edit @next)
-  @next.is_flat = step == survey.steps or ahead.frames.is_empty()
-  if @next.is_flat { return }
+  @is_flat = step == survey.steps or ahead.frames.is_empty()
+  if @is_flat { return }
 
   frame = ahead.frames.partition_point(each => each.last_step < step)
-  if @next.frame == frame { return }
-  shown = if @next.frame is some(at) { ahead.frames[at].strips[..] } else { [] }
-  ahead.frames[frame].show(shown, edit @next.by_patch)
-  @next.frame = frame
+  if @frame == frame { return }
+  shown = if @frame is some(at) { ahead.frames[at].strips[..] } else { [] }
+  ahead.frames[frame].show(shown, edit @by_patch)
+  @frame = frame
 }
 
-// Sets each score to the base 2 logarithm of its place's promise, over that of its origin.
-pub fn Promises.score(
+// Gives each particle the promise of its place, and scores it by that over the one that it had.
+pub simd fn Promises.score(
   self,
   ahead: Outlook,
   map_width: u16,
-  origins: [Place],
   places: [Place],
+  edit log_promises: [F32],
   edit scores: [F32],
 ) {
-  scores.fill(0.0)
-  if not @last.is_flat { add(-1.0, @last.by_patch, ahead.numbers, map_width, origins, edit scores) }
-  if not @next.is_flat { add(1.0, @next.by_patch, ahead.numbers, map_width, places, edit scores) }
-}
+  require log_promises.size == places.size, scores.size == places.size
+  require places.size <= batch.capacity
 
-simd fn add(sign: F32, by_patch: [F32], numbers: [u32], width: u16, places: [Place], edit scores: [F32]) {
-  require scores.size == places.size, places.size <= batch.capacity
+  simd512.enable()
+  if @is_flat {
+    for at, edit promise in log_promises { scores[at] = -replace(edit promise, 0.0) }
+    return
+  }
 
   // Single reads from a list of cells are faster than a gather instruction.
-  simd512.enable()
   var cells = [u32(0); batch.capacity]
-  for at, place in places { cells[at] = place.cell(width) }
+  for at, place in places { cells[at] = place.cell(map_width) }
+  (numbers, by_patch) = (ahead.numbers[..], @by_patch[..])
   for row in 0..places.size / 16 {
     var found = [F32(0); 16]
     for lane in 0..16 { found[lane] = by_patch[numbers[cells[row * 16 + lane]]] }
-    for lane in 0..16 { scores[row * 16 + lane] += sign * found[lane] }
+    for lane in 0..16 {
+      scores[row * 16 + lane] = found[lane] - log_promises[row * 16 + lane]
+    }
+
+    for lane in 0..16 { log_promises[row * 16 + lane] = found[lane] }
   }
 
-  for at in places.size / 16 * 16..places.size { scores[at] += sign * by_patch[numbers[cells[at]]] }
+  for at in places.size / 16 * 16..places.size {
+    found = by_patch[numbers[cells[at]]]
+    scores[at] = found - replace(edit log_promises[at], found)
+  }
 }

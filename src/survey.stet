@@ -78,9 +78,9 @@ Invalid is Shown {
 
 pub fn Receiver.can_hear(self, place: Place) -> Bool { @place.distance(place) < @range }
 
-// Returns the part of the map that a receiver's range covers, with a margin.
-pub fn Survey.area_near(self, receiver: Int, margin: F64) -> Area {
-  @terrain.area_around(@receivers[receiver].place, @receivers[receiver].range + margin)
+// Returns the part of the map that a receiver's range covers.
+pub fn Survey.area_near(self, receiver: Int) -> Area {
+  @terrain.area_around(@receivers[receiver].place, @receivers[receiver].range)
 }
 
 pub fn Survey.is_mute(self, step: Int) -> Bool { @mute.has(step) }
@@ -122,11 +122,6 @@ pub fn Survey.keenest_at(self, step: Int) -> Int {
 // Returns the first step after this one at which the tag was heard.
 pub fn Survey.next_heard_after(self, step: Int) -> Int? {
   @detections.get(@detections_by(step))?.step
-}
-
-// Returns the last step at which the tag was heard, up to and including this one.
-pub fn Survey.last_heard_by(self, step: Int) -> Int? {
-  @detections.get(@detections_by(step) - 1)?.step
 }
 
 spec fn Survey.has_heard(self, receiver: Int, step: Int) -> Bool {

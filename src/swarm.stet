@@ -304,17 +304,6 @@ pub inline fn Swarm.advance(
   sent
 }
 
-// Has `decide` give each particle its weight and its offspring, if `advance` put that off. Like the
-// one there, it has to leave the batch's size and routes alone.
-pub inline fn Swarm.settle(edit self, decide: fn(Size, edit Batch)) {
-  claim has_same_walkers(@batches, old @batches)
-  claim particle_count(@batches) == particle_count(old @batches)
-
-  for index, edit each in @batches { decide(index, edit each.value) }
-  unify_units(edit @batches)
-  @guesses = @batches.sum(each => each.guesses())
-}
-
 fn empty_batch(edit spare: List<Box<Batch>>) -> Box<Batch> {
   claim result.size == 0
 

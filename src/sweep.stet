@@ -5,7 +5,7 @@
 import cpu/simd512
 import ./fate { higher }
 import ./hearing
-import ./hops { Hops, no_chance }
+import ./hops { Hops, copy_of, no_chance }
 import ./lattice { Lattice, Strip, lanes }
 import ./survey { Receiver, Survey }
 import ./terrain { Area, Place }
@@ -18,14 +18,14 @@ const log_jump: F32 = -1e5
 const log_unexplained: F32 = 2.0 * log_jump
 
 // `values` has an item for each of the lattice's numbers, in units of 2^log_unit. Only those in
-// `strips` have any chance. `top` is the highest, when they were last measured.
+// `strips` have any chance. `copies` is scratch space, which is 0 between hops.
 pub type Sweep {
   survey: read Survey,
   lattice: read Lattice,
   hops: read Hops,
   log_silence: List<F32>,
   spare: List<F32>,
-  pub readonly top: F32 = 0.0,
+  copies: List<F32>,
   pub readonly values: List<F32>,
   pub readonly strips: List<Strip> = [],
   pub readonly log_unit: F64 = 0.0,
@@ -36,12 +36,20 @@ pub fn Sweep.new(survey: Survey, lattice: Lattice, hops: Hops) -> Sweep {
 
   var log_silence = List.filled(lattice.size(), F32(0))
   for index, receiver in survey.receivers {
-    strips = lattice.strips_in(survey.area_near(index, 0.0))
+    strips = lattice.strips_in(survey.area_near(index))
     add_by_chance(receiver, strips, lattice, edit log_silence, heard => (1.0 - heard).log2())
   }
 
   nowhere = List.filled(lattice.size(), no_chance)
-  Sweep { survey, lattice, hops, log_silence, spare: nowhere, values: nowhere }
+  Sweep {
+    survey,
+    lattice,
+    hops,
+    log_silence,
+    spare: nowhere,
+    copies: nowhere.map(_ => F32(0)),
+    values: nowhere,
+  }
 }
 
 // Begins to go forward, from the start. Each value is then the chance of the observations so far
@@ -59,7 +67,7 @@ pub fn Sweep.begin_at_end(edit self, window: Area) { @begin(@lattice.strips_in(w
 fn Sweep.begin(edit self, take strips: List<Strip>, value: F32) {
   fill(@strips, no_chance, edit @values)
   fill(strips, value, edit @values)
-  (@strips, @top, @log_unit) = (strips, 0.0, 0.0)
+  (@strips, @log_unit) = (strips, 0.0)
 }
 
 pub simd fn fill(strips: [Strip], value: F32, edit values: [F32]) {
@@ -73,17 +81,37 @@ pub simd fn fill(strips: [Strip], value: F32, edit values: [F32]) {
 // Lets the animal make one hop, to a patch in the window.
 pub simd fn Sweep.hop(edit self, window: Area) {
   simd512.enable()
-  strips = @lattice.strips_in(window)
-  for strip in strips {
-    means = @hops.mean_after(strip, @values)
-    edit row = @spare.chunk(strip, lanes)
-    for lane in 0..lanes { row[lane] = higher(means[lane] - @top, log_jump) }
+  top = @top()
+  for strip in @strips {
+    values = @values.chunk(strip, lanes)
+    edit row = @copies.chunk(strip, lanes)
+    for lane in 0..lanes { row[lane] = copy_of(values[lane] - top) }
   }
 
+  strips = @lattice.strips_in(window)
+  for strip in strips {
+    means = @hops.mean_after(strip, @values, top, @copies)
+    edit row = @spare.chunk(strip, lanes)
+    for lane in 0..lanes { row[lane] = higher(means[lane], log_jump) }
+  }
+
+  fill(@strips, 0.0, edit @copies)
   fill(@strips, no_chance, edit @values)
   swap(edit @values, edit @spare)
-  @log_unit += F64(replace(edit @top, 0.0))
+  @log_unit += F64(top)
   @strips = strips
+}
+
+// Returns the highest value.
+pub simd fn Sweep.top(self) -> F32 {
+  simd512.enable()
+  var tops = [log_jump + log_unexplained; lanes]
+  for strip in @strips {
+    values = @values.chunk(strip, lanes)
+    for lane in 0..lanes { tops[lane] = higher(values[lane], tops[lane]) }
+  }
+
+  highest(tops)
 }
 
 // Weighs each patch by the chance of what the receivers reported at a step. As hearing.stet does,
@@ -114,7 +142,7 @@ fn Sweep.correct(edit self, index: Int, chance_anyway: F32, window: Area) {
     })
   }
 
-  nearby = window.overlap(@survey.area_near(index, 0.0)) else return
+  nearby = window.overlap(@survey.area_near(index)) else return
   add_by_chance(receiver, @lattice.strips_in(nearby), @lattice, edit @values, heard => {
     (1.0 + heard / (1.0 - heard) / chance_anyway).log2()
   })
@@ -159,18 +187,16 @@ inline fn gaps(from: u16, low: u16, high: u16) -> (F64, F64) {
 }
 
 // Returns each strip's highest value, which going forward is `weighted` back by its hops.
-pub simd fn Sweep.measure(edit self, is_weighted: Bool) -> List<F32> {
+pub simd fn Sweep.peaks(self, is_weighted: Bool) -> List<F32> {
   simd512.enable()
-  var peaks = List.filled(@strips.size, F32(0)), top = log_jump + log_unexplained
+  var peaks = List.filled(@strips.size, F32(0))
   for at, strip in @strips {
     values = @values.chunk(strip, lanes)
     var row = if is_weighted { @hops.log_totals(strip) } else { [F32(0); lanes] }
     for lane in 0..lanes { row[lane] += values[lane] }
     peaks[at] = highest(row)
-    top = higher(peaks[at], top)
   }
 
-  @top = top
   peaks
 }
 
@@ -183,11 +209,12 @@ pub inline fn highest(row: [F32; lanes]) -> F32 {
 
 // Having gone forward, returns the chance of all the observations so far.
 pub fn Sweep.log_evidence(self) -> F64 {
+  top = @top()
   total = @strips.sum(strip => {
     values = @values.chunk(strip, lanes)
     totals = @hops.log_totals(strip)
-    List.filled_by(lanes, lane => F64(values[lane] + totals[lane] - @top).exp2()).sum()
+    List.filled_by(lanes, lane => F64(values[lane] + totals[lane] - top).exp2()).sum()
   })
 
-  @log_unit + F64(@top) + total.log2()
+  @log_unit + F64(top) + total.log2()
 }

@@ -32,7 +32,6 @@ test "on single cells, a sweep either way finds the exact chance of the observat
     evidence /= plain.noise_alone(known, step)
     sweep.hop(whole)
     sweep.observe(step, whole)
-    _ = sweep.measure(is_weighted: true)
   }
 
   forward = sweep.log_evidence()
@@ -40,7 +39,6 @@ test "on single cells, a sweep either way finds the exact chance of the observat
   for step in reverse 1..=known.steps {
     sweep.observe(step, whole)
     sweep.hop(whole)
-    _ = sweep.measure(is_weighted: false)
   }
 
   for found in [forward, sweep.log_unit + F64(sweep.values[lattice.numbers[0]])] {

@@ -223,8 +223,6 @@ pub fn Area.nearest_to(self, place: Place) -> Place {
   }
 }
 
-pub fn Area.size(self) -> Int { @width * @height }
-
 // Returns the smallest area that covers both.
 pub fn Area.joined(self, other: Area) -> Area {
   (left, top) = (min(@left, other.left), min(@top, other.top))
@@ -249,12 +247,6 @@ pub fn Area.with_border(self, cells: Size) -> Area {
     width: @width + 2 * cells,
     height: @height + 2 * cells,
   }
-}
-
-// Returns the cell's position in a list that has the area's cells row by row, if it's one of them.
-pub inline fn Area.index_of(self, place: Place) -> Int? {
-  (column, row) = (place.x - @left, place.y - @top)
-  if 0 <= column < @width and 0 <= row < @height { row * @width + column } else { none }
 }
 
 pub inline fn Area.each_place(self, visit: fn(Place)) {

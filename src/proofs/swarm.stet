@@ -15,14 +15,6 @@ spec fn has_same_routes(batches: [Box<Batch>], before: [Box<Batch>]) -> Bool {
   }
 }
 
-// Whether the particles, living or dead, have the routes that they had.
-pub spec fn has_same_walkers(batches: [Box<Batch>], before: [Box<Batch>]) -> Bool {
-  batches.size == before.size and every index, each in batches {
-    each.size == before[index].size
-      and every at in 0..each.size { each.walker(at) == before[index].walker(at) }
-  }
-}
-
 spec fn turn_of(index: Int, start: Int, size: Int) -> Int {
   if index >= start { index - start } else { index + size - start }
 }

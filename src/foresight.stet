@@ -1,0 +1,92 @@
+// Works out as fine an outlook as there's time and memory for.
+//
+// A small survey gets a lattice of single cells, which makes its promises exact. A large one begins
+// with a coarse lattice, and goes on to finer ones within the corridor that each leaves.
+import ./clearance { Clearance }
+import ./corridor { Corridor }
+import ./lattice { lanes }
+import ./outlook { Outlook }
+import ./survey { Survey }
+
+// Work is counted in hops from one strip, which take about a nanosecond each. A lattice can have
+// this much if the next coarser one's blocks would be wider than a move.
+const most_work = 1e9
+
+// A finer lattice helps less. It only gets what the guesses leave of that, or else a tenth of it.
+const guessing_work_per_step = 1.2e5
+const least_work = 1e8
+
+// Besides its hops, a strip takes this much work at each step, and this much to make.
+const work_per_step = 8.0
+const work_per_strip = 500.0
+
+// Testing a hop's lines takes this much for each cell of their length.
+const work_per_cell = 6.0
+
+// These bound the memory. They count a layer's strips and hops, and the strips of all the windows
+// and of all the frames. The last has more for each step, so that any survey has room for an
+// outlook.
+const max_strips = 125_000.0
+const max_hops = 3e6
+const max_swept = 4e7
+const max_framed = 1_500_000
+const framed_per_step = 4
+
+// A patch is left for a finer lattice to judge if its chance seems to be 2 to this power of an even
+// share. Blocks that are wider than a move are far less sure of that.
+const log_kept: F32 = -26.0
+const log_kept_if_wide: F32 = -100.0
+
+pub fn look_ahead(survey: Survey) -> Outlook {
+  if survey.receivers.is_empty() { return Outlook.blind() }
+
+  open = Clearance(survey.terrain)
+  room = max_framed + framed_per_step * survey.steps
+  var corridor = Corridor(survey), side = finest_side(survey, corridor), best: Outlook? = none
+  loop {
+    kept = if side > max(survey.speed, 1) { log_kept_if_wide } else { log_kept }
+    (ahead, narrower) = take Outlook.of(survey, corridor, side, open, kept, room) else {
+      if take best.take() is some(coarser) { return coarser }
+      side *= 2
+      continue
+    }
+
+    finer = finest_side(survey, narrower)
+    if finer >= side { return ahead }
+    (best, corridor, side) = (ahead, narrower, finer)
+  }
+}
+
+// Returns the least power of two that's affordable as a side, or else one that covers the area.
+fn finest_side(survey: Survey, corridor: Corridor) -> Int {
+  area = corridor.area(survey)
+  spare_work = max(most_work - guessing_work_per_step * F64(survey.steps), least_work)
+  var side = 1
+  while side < max(area.width, area.height) {
+    allowed = if 2 * side > survey.speed { most_work } else { spare_work }
+    if work(survey, corridor, side) <= allowed { break }
+    side *= 2
+  }
+
+  side
+}
+
+// Returns about how much work it takes to make a lattice and sweep it both ways, or infinity if it
+// would take too much memory.
+fn work(survey: Survey, corridor: Corridor, side: Int) -> F64 {
+  area = corridor.area(survey)
+  per_row = area.width.ceil_div(side * lanes)
+  strips = F64(per_row * area.height.ceil_div(side))
+  swept = corridor.windows.sum(window => {
+    across = min((window.width - 1).ceil_div(side * lanes) + 1, per_row)
+    F64(across * window.height.ceil_div(side))
+  })
+
+  // The hops from a strip fill most of a rectangle.
+  (width, height) = (min(survey.speed, area.width - 1), min(survey.speed, area.height - 1))
+  hops = 0.8 * F64((2 * width.ceil_div(side) + 1) * (2 * height.ceil_div(side) + 1))
+  if strips > max_strips or strips * hops > max_hops or swept > max_swept { return F64.infinity() }
+
+  making = work_per_strip + work_per_cell * hops * F64(max(width, height) + 4)
+  strips * making + 2.0 * swept * (work_per_step + hops)
+}
