@@ -8,13 +8,14 @@ import ./lattice { lanes }
 import ./outlook { Outlook }
 import ./survey { Survey }
 
-// Work is counted in hops from one strip, which take about a nanosecond each. A lattice can have
-// this much if the next coarser one's blocks would be wider than a move.
-const most_work = 1e9
+// Work is counted in hops from one strip, which take a nanosecond or two each. `allowance` says
+// which of these a lattice is worth.
+const least_work = 1.5e8
+const usual_work = 1e9
+const most_work = 5e9
 
-// A finer lattice helps less. It only gets what the guesses leave of that, or else a tenth of it.
-const guessing_work_per_step = 1.2e5
-const least_work = 1e8
+// From this surprise on, a coarse lattice's small errors add up, until the guesses lag behind.
+const hurried_surprise = 150
 
 // Besides its hops, a strip takes this much work at each step, and this much to make.
 const work_per_step = 8.0
@@ -28,8 +29,8 @@ const work_per_cell = 6.0
 // outlook.
 const max_strips = 125_000.0
 const max_hops = 3e6
-const max_swept = 4e7
-const max_framed = 1_500_000
+const max_swept = 1.5e8
+const max_framed = 2_200_000
 const framed_per_step = 4
 
 // A patch is left for a finer lattice to judge if its chance seems to be 2 to this power of an even
@@ -42,33 +43,42 @@ pub fn look_ahead(survey: Survey) -> Outlook {
 
   open = Clearance(survey.terrain)
   room = max_framed + framed_per_step * survey.steps
-  var corridor = Corridor(survey), side = finest_side(survey, corridor), best: Outlook? = none
+  var corridor = Corridor(survey), best: Outlook? = none
+  var side = finest_side(survey, corridor, is_hurried: false)
+  var least_side = 1  // Any finer lattice has had no room for its frames.
   loop {
     kept = if side > max(survey.speed, 1) { log_kept_if_wide } else { log_kept }
-    (ahead, narrower) = take Outlook.of(survey, corridor, side, open, kept, room) else {
+    found = take outlook.look(survey, corridor, side, open, kept, room) else {
       if take best.take() is some(coarser) { return coarser }
       side *= 2
+      least_side = side
       continue
     }
 
-    finer = finest_side(survey, narrower)
-    if finer >= side { return ahead }
-    (best, corridor, side) = (ahead, narrower, finer)
+    finer = max(finest_side(survey, found.corridor, found.surprise >= hurried_surprise), least_side)
+    if finer >= side { return take found.outlook }
+    (best, corridor, side) = (take found.outlook, take found.corridor, finer)
   }
 }
 
 // Returns the least power of two that's affordable as a side, or else one that covers the area.
-fn finest_side(survey: Survey, corridor: Corridor) -> Int {
+fn finest_side(survey: Survey, corridor: Corridor, is_hurried: Bool) -> Int {
   area = corridor.area(survey)
-  spare_work = max(most_work - guessing_work_per_step * F64(survey.steps), least_work)
   var side = 1
-  while side < max(area.width, area.height) {
-    allowed = if 2 * side > survey.speed { most_work } else { spare_work }
-    if work(survey, corridor, side) <= allowed { break }
+  while side < max(area.width, area.height)
+      and work(survey, corridor, side) > allowance(side, survey.speed, is_hurried) {
     side *= 2
   }
 
   side
+}
+
+// A lattice is worth more work if the next coarser one would lead the guesses badly. That does if
+// its blocks are wider than a move, or on a hurried trip, than half of one.
+fn allowance(side: Int, speed: Int, is_hurried: Bool) -> F64 {
+  coarser = 2 * side
+  if is_hurried and 2 * coarser > speed { return most_work }
+  if coarser > speed { usual_work } else { least_work }
 }
 
 // Returns about how much work it takes to make a lattice and sweep it both ways, or infinity if it

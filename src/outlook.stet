@@ -44,19 +44,24 @@ pub data Frame { last_step: Int, strips: List<Strip>, promises: List<[F32; lanes
 // They're rounded up, to save memory.
 data Peaks { log_unit: F64, strips: List<i16> }
 
+// What a look at one lattice finds. The corridor has the patches that are worth a closer one.
+// `surprise` is the most doublings by which the likeliest strip, in hindsight, was ever behind the
+// best one at the time. It's large if the animal made a long trip in a hurry.
+pub data Look { outlook: Outlook, corridor: Corridor, surprise: Int }
+
 // With this one, no place is favored.
 pub fn Outlook.blind() -> Outlook { Outlook {} }
 
-// Returns the outlook from a lattice with this side, and the part of the corridor where a patch's
-// chance is above `log_kept`. Returns none if the frames would have more than `max_strips` in all.
-pub fn Outlook.of(
+// Looks at a lattice with this side, and keeps the part of the corridor where a patch's chance is
+// above `log_kept`. Returns none if the frames would have more than `max_strips` in all.
+pub fn look(
   survey: Survey,
   corridor: Corridor,
   side: Int,
   open: Clearance,
   log_kept: F32,
   max_strips: Int,
-) -> (Outlook, Corridor)? {
+) -> Look? {
   lattice = Lattice(survey.terrain, corridor.area(survey), side)
   hops = Hops(lattice, survey.speed, survey.terrain, open)
   var sweep = Sweep(survey, lattice, hops)
@@ -64,7 +69,7 @@ pub fn Outlook.of(
   log_evidence = sweep.log_evidence()
 
   var narrower = corridor, window = corridor.windows[survey.steps], framer = Framer(lattice)
-  var by_strip = List.filled(lattice.size() / lanes, i16(0))
+  var by_strip = List.filled(lattice.size() / lanes, i16(0)), surprise = 0
   sweep.begin_at_end(window)
   for step in reverse 1..=survey.steps {
     peaks = past.pop() else panic("each step has its peaks")
@@ -73,8 +78,9 @@ pub fn Outlook.of(
     }
 
     ahead = sweep.peaks(is_weighted: false)
-    so_far =
-      as_shares(sweep.strips, by_strip, ahead, log_evidence - peaks.log_unit - sweep.log_unit)
+    log_whole = log_evidence - peaks.log_unit - sweep.log_unit
+    (so_far, behind) = as_shares(sweep.strips, by_strip, ahead, log_whole)
+    surprise = max(surprise, behind)
     framer.offer(step, window, sweep, so_far)
     if framer.strips > max_strips { return none }
 
@@ -94,8 +100,9 @@ pub fn Outlook.of(
   }
 
   size = lattice.size()
-  frames = framer.frames.reversed()
-  (Outlook { numbers: lattice.into_numbers(), size, frames }, narrower)
+  framer.frames.reverse()
+  outlook = Outlook { numbers: lattice.into_numbers(), size, frames: take framer.frames }
+  Look { outlook, corridor: narrower, surprise }
 }
 
 // Returns the peaks at each step from 1 on.
@@ -117,13 +124,19 @@ simd fn rounded_up(peaks: [F32]) -> List<i16> {
 }
 
 // Returns what to add to a value in each strip, going back, to get at least the logarithm of its
-// patch's chance, over an even share. Where a sweep has jumped the two ways don't agree on the
-// evidence, so the best strip always gets a share.
-fn as_shares(strips: [Strip], by_strip: [i16], ahead: [F32], log_evidence: F64) -> List<F32> {
-  var best = -F32.infinity()
-  for at, strip in strips { best = higher(F32(by_strip[strip]) + ahead[at], best) }
-  share = min(F32(log_evidence - F64(lanes * strips.size).log2()), best)
-  strips.map(strip => F32(by_strip[strip]) - share)
+// patch's chance, over an even share. Also returns how far behind the best strip was, going
+// forward.
+fn as_shares(strips: [Strip], by_strip: [i16], ahead: [F32], log_whole: F64) -> (List<F32>, Int) {
+  var best = -F32.infinity(), behind = 0
+  for at, strip in strips {
+    both = F32(by_strip[strip]) + ahead[at]
+    if both > best { (best, behind) = (both, -Int(by_strip[strip])) }
+  }
+
+  // Where a sweep has jumped the two ways don't agree on the whole, so the best always gets a
+  // share.
+  share = min(F32(log_whole - F64(lanes * strips.size).log2()), best)
+  (strips.map(strip => F32(by_strip[strip]) - share), behind)
 }
 
 // Makes the frames, from the last step back. `held` has the newest one's promise for each patch,
@@ -167,6 +180,8 @@ simd fn Framer.offer(edit self, step: Int, window: Area, sweep: Sweep, so_far: [
   }
 
   @strips += frame.strips.size
+  frame.strips.shrink_to_fit()
+  frame.promises.shrink_to_fit()
   @frames.push(frame)
 }
 

@@ -1,8 +1,8 @@
 import ./plain
 import ./promises { Promises }
 
-fn on_cells(known: Survey, max_strips: Int = 1 << 20) -> (Outlook, Corridor)? {
-  Outlook.of(known, Corridor(known), 1, Clearance(known.terrain), -40.0, max_strips)
+fn on_cells(known: Survey, max_strips: Int = 1 << 20) -> Look? {
+  look(known, Corridor(known), 1, Clearance(known.terrain), -40.0, max_strips)
 }
 
 // The den is beyond a ridge, whose pass has a silent receiver.
@@ -36,7 +36,8 @@ fn chances_so_far(known: Survey) -> List<List<F64>> {
 
 test "at every step, the promises put the guesses about where the animal really was" {
   known = beyond_ridge(each("", "noise 0.001\nheard 30 den\n", "down pass 1 60\nmute 70 75\n"))
-  (ahead, narrower) = on_cells(known) else panic("there's room")
+  found = on_cells(known) else panic("there's room")
+  (ahead, narrower) = (found.outlook, found.corridor)
   (exact, past, places) = (plain.exact(known), chances_so_far(known), plain.cells(40, 16))
   var promises = Promises(ahead), scores = places.map(_ => F32(0))
   for step in 1..=known.steps {
@@ -57,7 +58,16 @@ test "at every step, the promises put the guesses about where the animal really 
 
 test "a long silence shares its frames, and there's no outlook without room for them" {
   text = "steps 900\nspeed 1\nstart 0 0\nreceiver a 30 0 2\nheard 900 a\nmap\n{".".repeat(40)}"
-  (ahead, _) = on_cells(survey.parse(text)) else panic("there's room")
+  ahead = on_cells(survey.parse(text))?.outlook else panic("there's room")
   expect ahead.frames.size < 200
   expect on_cells(survey.parse(text), ahead.frames.sum(frame => frame.strips.size) - 1) is none
+}
+
+// The far trip costs 0.18 doublings a step. By step 750 that's 135, and the best place that's still
+// in the corridor has cost 33.
+test "only a trip in a hurry is a surprise" {
+  (x, is_hurried) = each((10, false), (400, true))
+  lines = "steps 1000\nspeed 1\nstart 0 0\nreceiver a {x} 0 2\nheard 1000 a\n"
+  found = on_cells(survey.parse("{lines}map\n{".".repeat(420)}")) else panic("there's room")
+  expect if is_hurried { found.surprise > 90 } else { found.surprise < 15 }
 }

@@ -115,7 +115,7 @@ pub simd fn Sweep.top(self) -> F32 {
 }
 
 // Weighs each patch by the chance of what the receivers reported at a step. As hearing.stet does,
-// it leaves out a factor for their noise. The window has to be within reach of any sure detection.
+// it leaves out a factor for their noise.
 pub simd fn Sweep.observe(edit self, step: Int, window: Area) {
   simd512.enable()
   if @survey.is_mute(step) { return }
