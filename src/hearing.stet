@@ -5,7 +5,7 @@ import ./survey { Receiver, Survey }
 import ./terrain { Area, Place }
 
 // Even right beside a receiver the tag is sometimes missed, so silence never rules a place out.
-const best_chance = 0.9
+pub const best_chance = 0.9
 
 // An F32 holds every squared distance within this range exactly.
 const max_exact_range = 4096.0

@@ -239,7 +239,7 @@ inline fn Fan.each_hop(self, values: [F32], visit: fn([F32; lanes], [F32])) {
 
 // Returns the base 2 logarithm of a number in units of 2^unit, to within 3 millionths. It's much
 // quicker than `log2`.
-inline fn log_of(number: F32, unit: F32) -> F32 {
+pub inline fn log_of(number: F32, unit: F32 = 0.0) -> F32 {
   bits = number.bits()
   x = F32.from_bits((bits & 0x7f_ffff) | 0x3f80_0000) - 1.0
   x

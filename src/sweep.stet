@@ -5,7 +5,7 @@
 import cpu/simd512
 import ./fate { higher }
 import ./hearing
-import ./hops { Hops, copy_of, no_chance }
+import ./hops { Hops, copy_of, log_of, no_chance }
 import ./lattice { Lattice, Strip, lanes }
 import ./survey { Receiver, Survey }
 import ./terrain { Area, Place }
@@ -23,7 +23,8 @@ pub type Sweep {
   survey: read Survey,
   lattice: read Lattice,
   hops: read Hops,
-  log_silence: List<F32>,
+  log_silence: List<F32>,  // This leaves out the receivers that are in `down`.
+  down: List<Int> = [],
   spare: List<F32>,
   copies: List<F32>,
   pub readonly values: List<F32>,
@@ -34,22 +35,26 @@ pub type Sweep {
 pub fn Sweep.new(survey: Survey, lattice: Lattice, hops: Hops) -> Sweep {
   from survey, lattice, hops
 
-  var log_silence = List.filled(lattice.size(), F32(0))
-  for index, receiver in survey.receivers {
-    strips = lattice.strips_in(survey.area_near(index))
-    add_by_chance(receiver, strips, lattice, edit log_silence, heard => (1.0 - heard).log2())
-  }
-
-  nowhere = List.filled(lattice.size(), no_chance)
-  Sweep {
+  (nowhere, zeros) = (List.filled(lattice.size(), no_chance), List.filled(lattice.size(), F32(0)))
+  var sweep = Sweep {
     survey,
     lattice,
     hops,
-    log_silence,
+    log_silence: zeros,
     spare: nowhere,
-    copies: nowhere.map(_ => F32(0)),
+    copies: zeros,
     values: nowhere,
   }
+
+  for index in 0..survey.receivers.size { sweep.count_silence(index, 1.0) }
+  sweep
+}
+
+fn Sweep.count_silence(edit self, index: Int, sign: F32) {
+  strips = @lattice.strips_in(@survey.area_near(index))
+  add_by_chance(@survey.receivers[index], strips, @lattice, edit @log_silence, heard => {
+    sign * log_of(1.0 - heard)
+  })
 }
 
 // Begins to go forward, from the start. Each value is then the chance of the observations so far
@@ -119,32 +124,37 @@ pub simd fn Sweep.top(self) -> F32 {
 pub simd fn Sweep.observe(edit self, step: Int, window: Area) {
   simd512.enable()
   if @survey.is_mute(step) { return }
+  @set_down(@survey.down_at(step))
   for strip in @strips {
     silence = @log_silence.chunk(strip, lanes)
     edit row = @values.chunk(strip, lanes)
     for lane in 0..lanes { row[lane] += silence[lane] }
   }
 
-  for index in @survey.hearers_at(step) {
-    @correct(index, F32(@survey.receivers[index].noise), window)
-  }
-
-  for index in @survey.down_at(step) { @correct(index, 1.0, window) }
+  for index in @survey.hearers_at(step) { @hear(index, window) }
 }
 
-// The values have counted this receiver's silence. But it did something else, which it would have
-// with `chance_anyway` if it didn't really hear the tag.
-fn Sweep.correct(edit self, index: Int, chance_anyway: F32, window: Area) {
+fn Sweep.set_down(edit self, take down: List<Int>) {
+  if down == @down { return }
+  (before, now) = (Set.of(@down), Set.of(down))
+  for index in before.difference(now) { @count_silence(index, 1.0) }
+  for index in now.difference(before) { @count_silence(index, -1.0) }
+  @down = down
+}
+
+// Corrects the values, which have counted this receiver's silence, for its having reported the tag.
+fn Sweep.hear(edit self, index: Int, window: Area) {
   receiver = @survey.receivers[index]
-  if chance_anyway == 0.0 {
+  if receiver.noise == 0.0 {
     return add_by_chance(receiver, @strips, @lattice, edit @values, heard => {
-      higher((heard / (1.0 - heard)).log2(), log_unexplained)
+      if heard > 0.0 { log_of(heard / (1.0 - heard)) } else { log_unexplained }
     })
   }
 
   nearby = window.overlap(@survey.area_near(index)) else return
+  scale = F32(1.0 / receiver.noise)
   add_by_chance(receiver, @lattice.strips_in(nearby), @lattice, edit @values, heard => {
-    (1.0 + heard / (1.0 - heard) / chance_anyway).log2()
+    log_of((heard / (1.0 - heard)).mul_add(scale, 1.0))
   })
 }
 
@@ -157,33 +167,47 @@ simd fn add_by_chance(
   term: fn(F32) -> F32,
 ) {
   simd512.enable()
+  earshot = Earshot(receiver)
   for strip in strips {
     (lows, highs) = (lattice.lows.chunk(strip, lanes), lattice.highs.chunk(strip, lanes))
     var chances = [F32(0); lanes]
-    for lane in 0..lanes {
-      chances[lane] = chance_heard(receiver, lows[lane], highs[lane])
-    }
+    for lane in 0..lanes { chances[lane] = earshot.chance(lows[lane], highs[lane]) }
 
     edit row = values.chunk(strip, lanes)
     for lane in 0..lanes { row[lane] += term(chances[lane]) }
   }
 }
 
-// Returns the mean chance over a rectangle, taking its squared distances to be evenly spread.
-// That's exact for one cell, and is above 0 if any of the cells is in range.
-inline fn chance_heard(receiver: Receiver, low: Place, high: Place) -> F32 {
-  (near_x, far_x) = gaps(receiver.place.x, low.x, high.x)
-  (near_y, far_y) = gaps(receiver.place.y, low.y, high.y)
+// A receiver's range, whose square is `edge` + `beyond`. It's in two parts so that the faint chance
+// at the edge isn't rounded off.
+data Earshot { center: Place, edge: F32, beyond: F32, slope: F32 }
+
+fn Earshot.new(receiver: Receiver) -> Earshot {
+  // Any shorter range has just the receiver's own cell, and any longer one is as good as endless.
+  square = receiver.range.clamp(0.5, 1e12).powi(2)
+  Earshot {
+    center: receiver.place,
+    edge: F32(square),
+    beyond: F32(square - F64(F32(square))),
+    slope: F32(hearing.best_chance / square),
+  }
+}
+
+// Returns the mean chance of being heard over a rectangle, taking its squared distances to be
+// evenly spread. That's exact for one cell, and is above 0 if any of the cells is in range.
+inline fn Earshot.chance(self, low: Place, high: Place) -> F32 {
+  (near_x, far_x) = gaps(@center.x, low.x, high.x)
+  (near_y, far_y) = gaps(@center.y, low.y, high.y)
   (near, far) = (near_x * near_x + near_y * near_y, far_x * far_x + far_y * far_y)
-  share = F32(receiver.range * receiver.range - near + 1.0) / F32(far - near + 1.0)
-  ends = F32(hearing.chance_heard(receiver, near) + hearing.chance_heard(receiver, far))
-  0.5 * ends * if share < 1.0 { higher(share, 0.0) } else { 1.0 }
+  (most, least) = (higher(@edge - near + @beyond, 0.0), higher(@edge - far + @beyond, 0.0))
+  (mean, share) = (0.5 * @slope * (most + least), (most + 1.0) / (far - near + 1.0))
+  if share < 1.0 { mean * share } else { mean }
 }
 
 // Returns how far a coordinate is from the nearest and the furthest of those from `low` to `high`.
-inline fn gaps(from: u16, low: u16, high: u16) -> (F64, F64) {
-  (before, after) = (i32(low) - i32(from), i32(from) - i32(high))
-  (F64(max(max(before, after), 0)), F64(min(before, after)).abs())
+inline fn gaps(from: u16, low: u16, high: u16) -> (F32, F32) {
+  (before, after) = (F32(u32(low)) - F32(from), F32(from) - F32(u32(high)))
+  (higher(higher(before, after), 0.0), higher(-before, -after))
 }
 
 // Returns each strip's highest value, which going forward is `weighted` back by its hops.

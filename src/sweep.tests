@@ -52,6 +52,6 @@ test "a patch is heard about as often as its cells are, and at all if any of the
   cells = plain.cells(24, 24).filter(cell => cell.x >= 16 and cell.y >= 16)
   exact =
     cells.sum(cell => hearing.chance_heard(receiver, F64(cell.squared_distance(receiver.place))))
-  found = 64.0 * F64(chance_heard(receiver, Place { x: 16, y: 16 }, Place { x: 23, y: 23 }))
+  found = 64.0 * F64(Earshot(receiver).chance(Place { x: 16, y: 16 }, Place { x: 23, y: 23 }))
   expect exact / 3.0 <= found <= exact * 3.0
 }
