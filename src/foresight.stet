@@ -66,7 +66,7 @@ fn finest_side(survey: Survey, corridor: Corridor, is_hurried: Bool) -> Int {
   area = corridor.area(survey)
   var side = 1
   while side < max(area.width, area.height)
-      and work(survey, corridor, side) > allowance(side, survey.speed, is_hurried) {
+      and work(survey, corridor, side) > allowance(survey, side, is_hurried) {
     side *= 2
   }
 
@@ -74,11 +74,13 @@ fn finest_side(survey: Survey, corridor: Corridor, is_hurried: Bool) -> Int {
 }
 
 // A lattice is worth more work if the next coarser one would lead the guesses badly. That does if
-// its blocks are wider than a move, or on a hurried trip, than half of one.
-fn allowance(side: Int, speed: Int, is_hurried: Bool) -> F64 {
+// its blocks are wider than a move, or than the range of a receiver that reported the tag. On a
+// hurried trip, half a move is too wide.
+fn allowance(survey: Survey, side: Int, is_hurried: Bool) -> F64 {
   coarser = 2 * side
-  if is_hurried and 2 * coarser > speed { return most_work }
-  if coarser > speed { usual_work } else { least_work }
+  if is_hurried and 2 * coarser > survey.speed { return most_work }
+  is_blurred = survey.detections.any(each => survey.receivers[each.receiver].range < F64(coarser))
+  if coarser > survey.speed or is_blurred { usual_work } else { least_work }
 }
 
 // Returns about how much work it takes to make a lattice and sweep it both ways, or infinity if it

@@ -82,15 +82,26 @@ def add_faults(path, rng):
     return true, false
 
 
-def printed_rows(options):
-    command = [os.environ["PROGRAM"], "survey", *options]
+def add_mast(path, rng, route):
+    """Writes a copy of the survey, with a mast that hears the whole map."""
+    mast, reach = (SIDE // 2, SIDE // 2), 2 * SIDE
+    lines = [f"receiver mast {mast[0]} {mast[1]} {reach}"]
+    for step in range(1, STEPS + 1):
+        if rng.random() < 0.9 * (1 - (math.dist(mast, route[step]) / reach) ** 2):
+            lines.append(f"heard {step} mast")
+    with open("survey") as survey, open(path, "w") as file:
+        file.write("\n".join(lines) + "\n" + survey.read())
+
+
+def printed_rows(options, path="survey"):
+    command = [os.environ["PROGRAM"], path, *options]
     table = subprocess.run(command, check=True, stdout=subprocess.PIPE, text=True).stdout
     return [line.split() for line in table.splitlines()[1:]]
 
 
-def check(options, rocks, route):
+def check(options, rocks, route, path="survey"):
     """Returns the detections that are marked."""
-    rows = printed_rows(options)
+    rows = printed_rows(options, path)
     places = [(int(row[1]), int(row[2])) for row in rows]
     misses = [math.dist(place, truth) for place, truth in zip(places, route)]
     covered = sum(miss <= float(row[3]) + 0.05 for miss, row in zip(misses, rows)) / len(rows)
@@ -132,6 +143,10 @@ def main():
     write_survey("survey", rng, rocks, route)
     check([], rocks, route)
     check_route([], rocks, route[0])
+
+    add_mast("with-mast", random.Random(1), route)
+    check([], rocks, route, "with-mast")
+    assert all(int(row[4]) >= 10 for row in printed_rows([], "with-mast")[1:])
 
     # However many guesses there are, the pool sets the memory. 4,000,000 slots are about 8 MB.
     check(["--guesses", "1000000000"], rocks, route)

@@ -114,6 +114,31 @@ TRIPS = [
         "steps 200\nspeed 8\nstart 0 0\nreceiver den 60 2 2\nheard 200 den\n",
         {100: (29.4, 2), 200: (60, 2)},
     ),
+    # The rest are on larger maps, where the look ahead has to choose how finely to work.
+    Trip(
+        "a silent receiver in the nearest pass, on a large map",
+        (1000, 1000),
+        lambda x, y: x == 163 and y < 280 and not 32 <= y <= 48,
+        "steps 310\nspeed 8\nstart 40 40\nreceiver pass 160 40 60\nreceiver den 280 40 12\n"
+        f"noise 0.0001\n{heard('den', 301, 310)}",
+        {150: (159.2, 262.2), 310: (280, 40)},
+    ),
+    Trip(
+        "a long trip at half the speed",
+        (760, 760),
+        is_never,
+        "steps 1000\nspeed 2\nstart 20 20\nreceiver far 720 720 3\nheard 1000 far\n",
+        {500: (369.3, 369.3), 1000: (718.8, 718.8)},
+    ),
+    Trip(
+        "rivals with a rock between them, after a long silence",
+        (200, 200),
+        lambda x, y: (x, y) == (100, 101),
+        "steps 200\nspeed 9\nstart 101 104\nreceiver a 100 100 1\nreceiver b 102 107 3\n"
+        "noise 0.000000001\nheard 199 a\nheard 200 b\n",
+        {200: (101.9, 106.5)},
+        [(199, "a")],
+    ),
 ]
 
 
