@@ -18,6 +18,7 @@ None.
 12. A detection is marked exactly when the surviving routes make it more likely false than true.
 13. The route that `--route` prints begins at the start, and each of its moves is clear and within the speed.
 14. It is one whole surviving route, and no other survivor is closer to the table.
+15. The table and the marks are those that README.md's rules give, to within sampling error, with the default guesses and pool and on any number of threads, but for the kinds of survey that README.md says are beyond the program.
 
 ## Other rules
 - A seed's table may change between versions.
@@ -27,7 +28,8 @@ None.
 - Routes grow by stretches of up to eight steps. Positions that a stretch leaves unused are freed together at its end, before the next one counts its room. Routes that part within a stretch each take slots for all of it, which shows in `--stats`.
 - Inside a stretch, the descendants of one guess count once toward its row's support. So do neighboring guesses that happened to make the same moves from the same ancestor.
 - The running average is per guess launched, so that the number of guesses stays near `--guesses`, even if a thread's have all died. It includes the batch that a particle arrives in. A particle above it has the nearest whole number of offspring, though up to 131,072 that ratio is worked out in F32s, so one within a few hundredths of a half may round either way. One below it either dies or is raised to it. But if no detection is at a receiver without noise, which includes a survey with none at all, one particle of each batch may be spared with the weight that it has, so that they never all die by chance.
-- If some detection may be false, all of a thread's particles move before any of them is compared with the average, which then includes them all.
+- A particle is compared with the average by its weight times its promise. A guess that strays where the look ahead gives the animal next to no chance, under 1/65,536 of an even share of the places in view, may have next to no promise, and then all but surely dies.
+- How finely the program looks ahead depends on the survey alone. Raising `--guesses` or `--pool` doesn't make it finer.
 - Fewer threads run than were asked for if there are fewer cores, or if each couldn't have a guess and room for a whole route.
 - If no route survives, nothing is printed on standard output, and the message names the step where the last one died, and suggests `noise`.
 - `--route` chooses among all the routes that `--stats` counts as surviving, on every thread, even one whose weight is too small to show in the table.

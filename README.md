@@ -8,16 +8,16 @@ Estimates where a tagged animal traveled, from its occasional detections at scat
 Part of what that prints:
 
     step   x   y  radius  support  heard
-       3   8   7     4.0     2096
-       4  10   7     2.2     2166  spring
-       5  12   7     2.2     2505  spring
-       6  13   9     4.1     2650
+       3   8   7     3.6     2403
+       4  10   7     2.2     2528  spring
+       5  12   8     2.2     3017  spring
+       6  13   9     4.1     3246
 
-    ...::+@++@@R@@++::###########.::++@@++:::.......
-    ...S:+@@+@@@@@++++:##########::++@@@@++::.......
-    ....:+++++@@@+++++++########:+++@@@@R@+::.###...
-    ....::+::::::+@@+++++#####:++++@@@@@@@+::#####..
-    ....::.::::::++++@@@@@@@@@@@@@@@@@@@@@+::.###...
+    ...:++@++@@R@@:++:###########.::++@@++:::.......
+    ...S:+@@+@@@@@++++:##########::++@@@@@+::.......
+    ...::+++++@@@++@++++########:+++@@@@R@+::.###...
+    ....::+:+:::++++++@+:#####:+++@@@@@@@@+::#####..
+    ....::.:.::::++++@@@@@@@@@@@@@@@@@@@@@+::.###...
 
 - **x, y** is the likely location: of the places that surviving routes were at, the nearest to their mean. Each row is estimated by itself, so if routes pass a mesa on both sides, the rows can jump across it. `--map` shows both ways, and `--route` gives a line that the animal could have walked.
 - **radius** is the distance from there that holds 90% of the probability.
@@ -30,9 +30,14 @@ A *silence* of a receiver is a run of steps, within 1 to `steps`, at which it di
 
 There's a line for each such silence, by first step and then by name, after any warning of low support. The table and the exit code are the same as without it.
 
-Two kinds of survey are beyond it:
-- If a tag or a receiver fails, and no `mute` or `down` line says so, the table can be wrong with high support. The warning above only comes if the table has the animal in range. **A failure that leaves the animal somewhere quiet to be goes unnoticed.**
-- If the animal needs over half its speed for a long time, or a detection can only be reached by planning for it before the previous one, no route may survive even though the survey is possible. With noise you get a table, but **a true detection that no route reached is marked as false.**
+These kinds of survey are beyond it:
+- **A failure that the survey doesn't mention.** If a tag or a receiver fails, and no `mute` or `down` line says so, the table can be wrong with high support. The warning above only comes if the table has the animal in range. **A failure that leaves the animal somewhere quiet to be goes unnoticed.**
+- **A move that hardly any guess makes.** If fewer than about one in `--guesses` of the animal's moves would fit a detection, as with a range of 1 at speed 1,000, no route may survive even though the survey is possible. With noise you get a table, but **a true detection that no route reached is marked as false.**
+- **Rows with little support.** A row whose support is from 10 to about 20 gets no warning, but its radius may hold under 60% of the probability.
+- **A close call in a large survey.** The program looks ahead cell by cell if that's quick, and otherwise by blocks of cells (see How it works). Blocks can pick the wrong one of two stories, and **the table and the marks are then wrong with high support and no warning.** That's been seen in two ways:
+  - The stories are about as likely, and differ over hundreds of detections, as when a long stay could be on either side of a ridge.
+  - A few cells decide whether two detections can both be true, as when one rock stands between receivers of range 1 and 3 that report a step apart. At speed 9, after 200 silent steps, that comes out right on a map of 200 × 200, and wrong on one of 400 × 400.
+- **A very long or very fast trip over a large map.** The guesses fall behind, and you get a warning of low support, or else no table or false marks as above. That's been seen for a whole year at a quarter of the speed with no detection, where 6,000 steps were fine, and for 500 steps at three quarters of the speed across 3,000 cells.
 
 | Option | Default | |
 |-|-|-|
@@ -44,7 +49,7 @@ Two kinds of survey are beyond it:
 | `--map` | | Also draws where the animal spent its time |
 | `--stats` | | Says on standard error how the pool was used |
 
-It exits with 1 if no route survives, which never happens if every detection is at a receiver with noise. It exits with 2 for a bad survey or option, and 3 if output was lost.
+It exits with 1 if no route survives, which never happens if every detection is at a receiver with noise. It exits with 2 for a bad survey or option, and 3 if standard output couldn't be written. Exit 3 concerns only standard output: a warning that's lost on standard error doesn't change the exit code.
 
 ## One route
 Joining the table's rows can give a line that goes through rock, or faster than the animal can. `--route` prints a route that doesn't, with a row for each step from 0:
@@ -98,30 +103,32 @@ Too low a figure drags the route to false detections, and too high a one throws 
 ## How it works
 Each thread moves its particles in batches of 1,024, with vector instructions (src/cascade.stet). A batch's weights join the running average, and each particle is then compared with it (src/fate.stet). Threads share only those averages (src/average.stet), to which they report under a brief lock, a few times in each step.
 
-When room is short, a particle's offspring travel together as one with a whole-number multiplicity (src/brood.stet), and light particles are folded together (src/swarm.stet). A position is kept as the move that led to it, in stretches of up to eight, which are counted by their users and reused (src/pool.stet). A blocked guess is made again (src/gait.stet). Above speed 8, if that goes on for long, the thread lists the cells that are in sight and guesses among those (src/sight.stet). A particle's weight also looks ahead to the next detection, in a way that cancels out by the end (src/lure.stet).
+When room is short, a particle's offspring travel together as one with a whole-number multiplicity (src/brood.stet), and light particles are folded together (src/swarm.stet). A position is kept as the move that led to it, in stretches of up to eight, which are counted by their users and reused (src/pool.stet). A blocked guess is made again (src/gait.stet). Above speed 8, if that goes on for long, the thread lists the cells that are in sight and guesses among those (src/sight.stet).
 
-If detections may be false, up to six are picked at each step as the likeliest to be the next true one (src/leads.stet). Each of those gets a share of the guesses, and so does the chance that none is (src/blend.stet). To measure the shares, a thread moves all of its own particles before it compares any with the average.
+A particle's weight also includes its *promise*, the chance of every later observation from where it is. That keeps the guesses that are on their way to a far detection, and it cancels out by the end, so the answer stays fair (src/outlook.stet). The promises are worked out before the threads start, by adding up every route forward and back under the rules above (src/sweep.stet). A small survey is worked cell by cell, and its promises are all but exact. In a large one, the map is cut into square blocks, each of which is parted wherever rock divides it (src/lattice.stet, src/hops.stet). Finer blocks are then tried, where the coarser ones leave the animal some chance, for as long as they're affordable (src/foresight.stet).
 
 For `--route`, the surviving routes are followed back a second time, once the table is known. Where they meet, only the closest so far goes on (src/closest.stet).
 
-The map, the output and the batches of particles are outside the pool, and so are the lists of cells in sight, which take up to about 35 MB a thread. A particle takes about 70 bytes, and there are about `--guesses` of them, but never more than one for each slot in use. So with a huge `--guesses`, a very short survey or a detection near the end can take many times the pool's own memory. If one thread's routes come to outweigh the others', as with few guesses over a very long survey, that thread ends up doing most of the work.
+The map, the look ahead, the output and the batches of particles are outside the pool, and so are the lists of cells in sight, which take up to about 35 MB a thread. A particle takes about 70 bytes, and there are about `--guesses` of them, but never more than one for each slot in use. So with a huge `--guesses`, a very short survey or a detection near the end can take many times the pool's own memory. If one thread's routes come to outweigh the others', as with few guesses over a very long survey, that thread ends up doing most of the work.
 
 ## Speed
 bench/year.py writes two surveys of 8,760 steps at speed 8, on a map of 1,000 × 1,000 with 300 receivers. With the default options, on a processor that has AVX-512:
 
 | The animal | Heard at | Four cores | One core | Memory |
 |-|-|-|-|-|
-| wanders | 462 steps | 0.35 s | 1.5 s | 26 MB |
-| treks and rests | 6,639 steps | 0.70 s | 2.3 s | 30 MB |
+| wanders | 462 steps | 0.75 s | 2.4 s | 45 MB |
+| treks and rests | 6,639 steps | 1.2 s | 3.5 s | 55 MB |
 
 `--route` adds up to about 10% to those times.
 
-With `noise 0.0001` and false detections at that rate (`year.py wander SURVEY 2 0.0001`), the wanderer takes about 1.4 s on four cores, and the trekker 3 s. At `noise 0.1` the wanderer has 260,000 detections, takes 8 s, and is warned of low support at most steps. Picking the leads takes time in proportion to the detections times the receivers, or about 20 s for 300,000 at 3,000.
+With `noise 0.0001` and false detections at that rate (`year.py wander SURVEY 2 0.0001`), the wanderer takes about 0.9 s on four cores, and the trekker 1.9 s. At `noise 0.1` the wanderer has 260,000 detections, and takes 2 s and 200 MB.
+
+Looking ahead is about 0.3 s of the first two times, and runs mostly on one core, whatever the options. It takes longer for a slow animal on a large map, over scrub, or with many wide receivers: commonly 1 to 5 s and up to 200 MB. A trip of thousands of steps with no detection can take 20 s and 500 MB.
 
 With only AVX2 they take 30 to 40% longer. Above speed 8, moves are guessed one at a time, and each takes tens of times as long. Tight spots are slower too: at speed 8, a pen of one cell takes about 100 times as long as open ground. Judging the silences takes about 3 ns for each receiver at each step.
 
 ## What's proved and what's tested
-The proofs say that routes are possible, and that the pool and the guesses are accounted for. **They don't say that the table is accurate, or that a possible survey gets one.** A program in which every particle died, or that refused every survey, would keep most of these rules. Accuracy and survival are only tested, and REVIEWS.md has surveys on which they fail.
+The proofs say that routes are possible, and that the pool and the guesses are accounted for. **They don't say that the table is accurate, or that a possible survey gets one.** A program in which every particle died, or that refused every survey, would keep most of these rules. Accuracy, survival and all of the look ahead are only tested, and the kinds of survey on which they fail are listed above.
 
 **Proved**, for any survey and options, of every run that doesn't panic. The rules are about the survey as it was read, and reading its lines is only tested.
 - **The pool.** The threads' limits add up to `--pool`, and none is passed. The count of slots in use is exact, and there are always slots for the particles that move, down to the smallest pool. That freed slots are used again, that the pool is never copied, and that `--stats` shows the true peak, are only tested.
@@ -143,6 +150,8 @@ The terms that the claims use are in src/route.stet, src/terrain.stet and src/cl
 **Only tested**
 - No thread waits for another. Each thread of a team gets to the end before the next has started, and no report to the averages is lost. The compiler also checks that a thread uses nothing outside itself but the averages.
 - The probabilities match an exact calculation on the example and on generated surveys, with a roomy pool and a tight one. That includes noise and outages, and far or rival runs of detections that are true, false or in doubt. On one small map, they also match with threads in many orders.
+- The table and the marks match an exact calculation on generated treks, with a ridge, a silent receiver in its pass, a mast, false detections and outages, on one thread and four. test/trips.py has 15 more trips, with the default options, on maps up to 1,000 × 1,000. By hand, they also matched on 190 simulated treks over ridges, mesas and scrub, and on twelve months of the benchmark's trekker with a mast.
+- Cell by cell, the look ahead finds the exact chance of the observations, and its promises put the guesses about where the animal was. Between blocks, it goes through a gap but not through the ridge, and in the open it spreads as fast as the animal does.
 - If every detection is at a receiver with noise, a route survives: with wild generated detections, with two guesses over 10,000 steps, and with threads in many orders.
 - From generated spots, on ground from open to solid rock and at speeds up to 65,535, each clear move comes up as often as the next. The cells in sight have each clear move once, on generated maps and on every map of 4 by 4.
 - Over open ground, routes reach a receiver with a range of 2 to 151 that takes up to half their speed, after a silence of up to 1,500 steps.
@@ -151,4 +160,4 @@ The terms that the claims use are in src/route.stet, src/terrain.stet and src/cl
 - Guesses that all have the average weight stay exactly as many, up to a billion.
 - Tracing all the routes together gives the places and chances that following each alone does.
 - With one thread, `--route` leaves the heard column, the map, the warnings and `--stats` as they were.
-- On a survey of 2,000 steps over a large map, the estimates stay near a simulated animal's true route, and a billion guesses fit in the same pool. Over 24 such animals, in a trial by hand, the radius held the true position 90% of the time. With noise and outages added, over 90% of the false detections are marked, and under 10% of the true. On 12 of the benchmark's wanderers, by hand, the radius held the true position 88% of the time, with or without `noise 0.0001`.
+- On a survey of 2,000 steps over a large map, the estimates stay near a simulated animal's true route, with or without a mast that hears the whole map, and a billion guesses fit in the same pool. Over 24 such animals, in a trial by hand, the radius held the true position 90% of the time. With noise and outages added, over 90% of the false detections are marked, and under 10% of the true. On 12 of the benchmark's wanderers, by hand, the radius held the true position 88% of the time, with or without `noise 0.0001`.

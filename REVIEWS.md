@@ -28,7 +28,7 @@ The other gaps that the author named do no harm that goes unreported. The trekke
 - Odd names and numbers, a survey cut short or given twice, the program's own output as input, a full disk, and maps of 6,000 × 6,000. Nothing panicked, and no such map took over 4 s.
 - The claims, against README.md. Five planted slips passed `stet prove` together: marking the likely true detections in place of the false, warning at one in a thousand, looking up the wrong step for `down` and for `mute`, and giving every offspring the average weight. README.md now says that those are only tested.
 
-**Bugs, worst first**
+**Bugs, worst first** (all since fixed, and test/trips.py has their like)
 
 Each trip below takes under a quarter of the animal's speed, and needs no planning before an earlier detection. So none is of the two kinds of survey that README.md says are beyond the program. The right answers are the exact calculation's. Each survey was run on seeds 1 to 10, with one thread and with four.
 
@@ -74,7 +74,7 @@ Each trip below takes under a quarter of the animal's speed, and needs no planni
 The other gaps that README.md names did no harm that went unreported. With noise, trips at 60% and 75% of the speed were found, and warned of low support. The first review's failed receiver still gives a wrong table, and now gets its warning.
 
 ## 2027-01-09: third independent review, of the same code
-The second review's three bugs still stand, and aren't repeated here.
+The second review's three bugs still stood, and aren't repeated here.
 
 **Tried**
 - 600 surveys of an animal that treks between receivers at 15 to 35% of its speed and rests at them, among ridges, fences, mesas and scrub, against an exact calculation written from README.md. All got a table, but in eight it was wrong with no warning. The bugs below are cut down from those.
@@ -82,7 +82,7 @@ The second review's three bugs still stand, and aren't repeated here.
 - Ten surveys of a year, with maps up to 3,000 × 3,000, ranges up to 600 and speeds up to 50. None took over 23 s or 175 MB.
 - Other line endings, names that look like keywords or have control characters, a survey through a link or a slow pipe, and closed or full standard streams. Nothing panicked or was misread.
 
-**Bugs, worst first**
+**Bugs, worst first** (all since fixed, and test/trips.py has their like)
 
 Each trip takes under a quarter of the animal's speed. The right answers are the exact calculation's. Each survey was wrong in all 20 runs, on seeds 1 to 10 with one thread and with four, and also with `-n 1000000 -p 40000000`. None of those runs warned of low support or of a silence.
 
@@ -124,7 +124,7 @@ Each trip takes under a quarter of the animal's speed. The right answers are the
    - **Right:** the detection at step 450 is marked, as its chance of being false is 0.97. The animal is then near 112, 30, which is ten cells out of range, and where the program puts it without that line. README.md says that a false detection close to the animal passes as true, but here its own rule for weighing routes tells them apart.
    - **Seen:** `450  124  30     5.0      466  den`, with no mark. That radius holds 4% of the probability, and in 86 rows the radius holds under half.
 
-**For the owner to decide**
+**For the owner to decide** (all since settled: the first two surveys get their tables, and exit 3 concerns only standard output)
 1. **Should one long-range mast be able to cost a survey its table?** On open ground of 150 × 40, take `steps 300`, `speed 2`, `start 10 20`, and `receiver den 130 20 3`, heard at steps 291 to 300. That gets the right table. Add `receiver mast 70 20 500`, heard at every step but each tenth, which hardly changes the exact answer, and all 20 runs exit with 1. README.md names the gap, as planning for a detection before the previous one, but a ranger won't see that it covers any mast that hears the whole area. With `noise 0.0001` the trip is found.
 2. **Should README.md's limit of half the speed allow for winding ground?** Take a map of 61 × 5 whose odd columns are rock, but for a gap that's at the bottom and the top by turns. With `steps 200`, `speed 8`, `start 0 0` and `receiver den 60 2 2`, heard at step 200, the walk is under a cell a step. Of four runs, two exit with 1, and two are wrong but warn of low support.
 3. **Should a lost warning give exit 3?** With `2>/dev/full`, a survey that's warned of a failed receiver prints its table and exits with 0. README.md says 3 "if output was lost", which holds only for standard output.

@@ -2,7 +2,7 @@
 //
 // A *hop* from one patch to another has a weight, which is the same both ways, and its chance is
 // its share of the weight of all the hops from there. If the patches are single cells, the hops are
-// just the clear moves. Otherwise they spread out as fast as those do, and never cross a ridge.
+// just the clear moves. Otherwise they spread out as fast as those do, and go around rock.
 //
 // Chances are kept as base 2 logarithms, since that of a long trip is too small for a float.
 import masks
