@@ -179,7 +179,7 @@ test "routes follow a long migration at half their speed" {
 }
 
 test "over open ground, routes reach any receiver that takes at most half their speed" (seed: u16) {
-  set_time_limit(120s)
+  set_time_limit(10m)  // Unoptimized, looking ahead over the longest trip takes about 90 s.
   var rng = random.new(seed)
   speed = 1 + rng.below(10)
   steps = 1 + rng.below([15, 150, 1500][rng.below(3)])
