@@ -502,6 +502,82 @@ test "a mast that hears everything doesn't hide a trip, or make up one that's to
   })
 }
 
+// Returns a map that has rock where x + slope × y is a multiple of `period`.
+fn boulders(width: Size, height: Size, slope: Int, period: Int) -> Text {
+  rows = List.filled_by(height, y => {
+    List.filled_by(width, x => if (x + slope * y) % period == 0 { "#" } else { "." }).join("")
+  })
+
+  "map\n{rows.join("\n")}\n"
+}
+
+// Returns the lines that --route prints.
+fn route_lines(input: Str) -> List<Text> {
+  result = run_command("--route", input: input)
+  expect result.exit_code == 0
+  result.stdout.lines().map(line => copy line)
+}
+
+test "the animal dashes between boulders, with or without noise" with scenarios {
+  receivers = "receiver a 7 15 1.0\nreceiver b 3 5 1.0\nreceiver c 14 4 1.0\n"
+  lines = "{receivers}heard 1 a\nheard 2 b\nheard 3 c\n{each("", "noise 0.000001\n")}"
+  with_tool(() => {
+    expect route_lines("steps 3\nspeed 12\nstart 7 15\n{lines}{boulders(16, 18, 4, 11)}") == [
+      "step   x   y  heard",
+      "   0   7  15",
+      "   1   7  15  a",
+      "   2   3   5  b",
+      "   3  14   4  c",
+    ]
+  })
+}
+
+test "a detection behind a boulder is marked, or leaves no route" with scenarios {
+  lines = "speed 12\nstart 7 15\nreceiver a 7 15 1.0\nreceiver b 0 7 1.0\nheard 1 a\nheard 2 b\n"
+  map = boulders(16, 18, 4, 11)
+  with_tool(() => {
+    expect route_lines("steps 3\n{lines}heard 2 a\nheard 3 a\nnoise 0.000001\n{map}") == [
+      "step  x   y  heard",
+      "   0  7  15",
+      "   1  7  15  a",
+      "   2  7  15  a b?",
+      "   3  7  15  a",
+    ]
+
+    result = run_command("", input: "steps 2\n{lines}{map}")
+    expect result.exit_code == 1 and result.stdout == "" and result.stderr.contains("survived")
+  })
+}
+
+test "the animal lines up with the gap in a thin wall" with scenarios {
+  half = ".......\n".repeat(3)
+  lines = "steps 2\nspeed 8\nstart 0 0\nreceiver den 1 6 1.0\nheard 2 den\n"
+  with_tool(() => {
+    expect route_lines("{lines}map\n{half}###.###\n{half}")
+      == ["step  x  y  heard", "   0  0  0", "   1  5  0", "   2  1  6  den"]
+  })
+}
+
+test "the animal dashes between boulders from one long stay to another" with scenarios {
+  receivers = "receiver a 109 95 1.0\nreceiver b 112 102 1.0\nreceiver c 114 109 1.0\n"
+  heard = "{heard_lines("a", 1, 14)}heard 15 b\n{heard_lines("c", 16, 30)}noise 0.000001\n"
+  input = "steps 30\nspeed 8\nstart 109 95\n{receivers}{heard}{boulders(130, 130, 3, 13)}"
+  rows = List.filled_by(
+    31,
+    step => "{step}".pad_start(4) + match step {
+      0 => "  109   95"
+      1..=14 => "  109   95  a"
+      15 => "  112  102  b"
+      else => "  114  109  c"
+    },
+  )
+
+  with_tool(() => {
+    lines = route_lines(input)
+    expect lines[0] == "step    x    y  heard" and lines[1..] == rows
+  })
+}
+
 test "a receiver whose name would look marked is refused" with scenarios {
   input = "steps 3\nspeed 0\nstart 0 0\nreceiver near 0 0 3\nreceiver far? 2 0 1\nmap\n...\n"
   stderr = "track: line 5: a receiver's name can't end in ?, which marks a false detection\n"

@@ -9,13 +9,20 @@ import os
 import subprocess
 import sys
 
-# `places` has the animal's mean place at some steps, and `marked` the detections that are false.
-Trip = collections.namedtuple("Trip", "name size is_rock lines places marked", defaults=[[]])
+# `places` has the animal's mean place at some steps, `marked` the detections that are false, and
+# `radii` the radius at some steps.
+Trip = collections.namedtuple(
+    "Trip", "name size is_rock lines places marked radii", defaults=[[], {}]
+)
 
 
 def heard(name, first, last, but_every=None):
     steps = [step for step in range(first, last + 1) if not but_every or step % but_every]
     return "".join(f"heard {step} {name}\n" for step in steps)
+
+
+def dash(first):
+    return "".join(f"heard {first + at} {name}\n" for at, name in enumerate("abc"))
 
 
 def is_never(_x, _y):
@@ -139,6 +146,32 @@ TRIPS = [
         {200: (101.9, 106.5)},
         [(199, "a")],
     ),
+    # In these, only a few lines between the boulders lead from one receiver to the next.
+    Trip(
+        "two sure detections among boulders",
+        (300, 300),
+        lambda x, y: (x + 4 * y) % 11 == 0,
+        "steps 400\nspeed 12\nstart 150 150\nreceiver a 151 158 2\nreceiver b 146 148 2\n"
+        "heard 390 a\nheard 391 b\n",
+        {390: (150.1, 157.9), 391: (146.1, 148.2)},
+    ),
+    Trip(
+        "three dashes among boulders",
+        (200, 200),
+        lambda x, y: (x + 3 * y) % 13 == 0,
+        "steps 400\nspeed 12\nstart 100 100\nreceiver a 95 101 2\nreceiver b 100 91 2\n"
+        f"receiver c 90 92 2\nnoise 0.000001\n{dash(100)}{dash(200)}{dash(300)}",
+        {100: (95.9, 101.1), 201: (100, 91.3), 302: (90, 92.4)},
+    ),
+    Trip(
+        "one dash among boulders",
+        (200, 200),
+        lambda x, y: (x + 3 * y) % 13 == 0,
+        "steps 400\nspeed 8\nstart 100 100\nreceiver a 109 95 2\nreceiver b 113 102 2\n"
+        f"receiver c 115 109 2\nnoise 0.000001\n{dash(390)}",
+        {390: (109.4, 95.5), 391: (112.2, 102), 392: (114.1, 108.6)},
+        radii={390: 1.4},
+    ),
 ]
 
 
@@ -156,6 +189,10 @@ def fault(trip, threads):
         # The table has a whole cell that a route was at, which the mean needn't be.
         if math.dist((x, y), place) > 1.5 + radius / 5:
             return f"step {step} is at {x:g}, {y:g}, and not near {place}"
+
+    for step, radius in trip.radii.items():
+        if float(rows[step][3]) != radius:
+            return f"step {step} has a radius of {rows[step][3]}, and not {radius}"
 
     marked = [(int(row[0]), name[:-1]) for row in rows for name in row[5:] if name.endswith("?")]
     return None if marked == trip.marked else f"{marked} are marked"
