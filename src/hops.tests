@@ -36,6 +36,29 @@ test "between single cells, the hops are the clear moves, each as likely as the 
   }
 }
 
+test "between blocks, there's a hop just where the animal has a clear move" (seed: u16) {
+  var rng = random.new(seed)
+  ground = plain.rugged(22, 13, Place { x: 3, y: 3 }, edit rng)
+  speed = rng.below(26)
+  (lattice, hops) = on_whole_map(ground, speed, 2 << rng.below(4))
+  places = plain.cells(22, 13).filter(cell => ground.is_open(cell))
+  var moves = Set<(Int, Int)>()
+  for from in places {
+    for to in places {
+      if from.squared_distance(to) <= speed * speed and ground.is_clear(from, to) {
+        moves.add((lattice.numbers[ground.index_of(from)], lattice.numbers[ground.index_of(to)]))
+      }
+    }
+  }
+
+  for to, size in lattice.sizes {
+    if size == 0 { continue }
+    for from, chance in chances_to(to, lattice, hops) {
+      expect (chance > 0.0) == moves.has((from, to))
+    }
+  }
+}
+
 test "a hop has the same weight both ways" (seed: u16) {
   var rng = random.new(seed)
   ground = plain.rugged(20, 9, Place { x: 3, y: 3 }, edit rng)
