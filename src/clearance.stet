@@ -71,6 +71,10 @@ fn one_past_nearest(cells: [u8], beside: Int, across: Int) -> u8 {
   min(cells[beside], nearest_across).saturating_add(1)
 }
 
+pub inline fn Clearance.at(self, ground: Terrain, place: Place) -> u8 {
+  @cells[ground.index_of(place)]
+}
+
 // Gives the same answer as `ground.is_clear`.
 pub inline fn Clearance.is_clear(self, ground: Terrain, from: Place, to: Place) -> Bool {
   claim if @suits(ground) and ground.contains(from) and ground.contains(to) {

@@ -92,6 +92,12 @@ pub fn Lattice.position(self, strip: Strip) -> (Int, Int) {
   (block % @columns, block / @columns % @rows)
 }
 
+// Returns the smallest area that has all of a patch.
+pub inline fn Lattice.bounds(self, number: Int) -> Area {
+  (low, high) = (@lows[number], @highs[number])
+  Area { left: low.x, top: low.y, width: Int(high.x) - low.x + 1, height: Int(high.y) - low.y + 1 }
+}
+
 // Returns the cells of a block. Some may be outside the area.
 pub fn Lattice.block(self, column: Int, row: Int) -> Area {
   Area {

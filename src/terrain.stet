@@ -171,7 +171,8 @@ pub simd fn Terrain.new(rows: [[u8]]) -> Terrain {
 // Returns the length of a row of `rock`.
 pub fn Terrain.stride(self) -> Int { @width + 2 * border }
 
-inline fn Terrain.rock_index(self, place: Place) -> Int {
+// Returns where a place's byte is in `rock`.
+pub inline fn Terrain.rock_index(self, place: Place) -> Int {
   (Int(place.y) + border) * @stride() + Int(place.x) + border
 }
 
