@@ -2,7 +2,8 @@
 //
 // A *hop* from one patch to another has a weight, which is the same both ways, and its chance is
 // its share of the weight of all the hops from there. If the patches are single cells, the hops are
-// just the clear moves. Otherwise they spread out as fast as those do, and go around rock.
+// just the clear moves. Otherwise a hop's weight goes by the number of clear moves between its
+// patches, so the hops go wherever the animal can, and in the open they spread out as fast.
 //
 // Chances are kept as base 2 logarithms, since that of a long trip is too small for a float.
 import masks
@@ -12,6 +13,7 @@ import ./fate { higher, power_of_two }
 import ./lattice { Lattice, Strip, lanes }
 import ./survey { Speed }
 import ./terrain { Terrain }
+import ./traffic { Traffic }
 
 // Stands for the logarithm of 0. It's finite so that it can be subtracted from itself.
 pub const no_chance: F32 = -1e30
@@ -33,54 +35,67 @@ type Fan {
   least_sums: [F32; lanes] = [0.0; lanes],  // These are 0 where there's no patch.
 }
 
-// A hop from each of 16 patches, to the 16 from `to` on. Each weighs its number of parts.
-data StripHop { to: u32, part_weight: F32, parts: [u8; lanes] }
+// A hop from each of 16 patches, to the 16 from `to` on. Each weighs the square of its root, in
+// units of `unit_weight`, so that a byte will do for a hop that few moves make.
+data StripHop { to: u32, unit_weight: F32, roots: [u8; lanes] }
 
-// A hop over open ground has this many.
-const whole_parts: F32 = 128.0
+// A hop over open ground has this root.
+const whole_root = 128.0
 
-// A hop over open ground, by this many columns and rows.
-data Stride { across: Int, down: Int, weight: F64 }
+// A hop over open ground, by this many columns and rows. Of the moves that it stands for, from all
+// the cells of a block, this many are short enough to be `counted`.
+data Stride {
+  across: Int,
+  down: Int,
+  weight: F64 = 0.0,
+  counted: F64 = 0.0,
+  has_longer: Bool = false,
+}
 
 pub fn Hops.new(lattice: Lattice, speed: Speed, ground: Terrain, open: Clearance) -> Hops {
-  strides = strides_on(lattice, speed)
+  counter = Traffic(lattice, traffic.reach_on(lattice, speed), ground, open)
+  strides = strides_on(lattice, speed, counter.reach)
   var fans = List.filled(lattice.size() / lanes, Fan {})
-  built = parallel.map(lattice.strips, strip => Fan(strip, strides, lattice, ground, open))
+  built = parallel.map(lattice.strips, strip => Fan(strip, strides, counter))
   for at, fan in take built { fans[lattice.strips[at]] = fan }
   Hops { fans, reach: speed.round_up(lattice.side) }
 }
 
 // A move ends in one of up to four blocks, depending on where in its own block it began.
-fn strides_on(lattice: Lattice, speed: Speed) -> List<Stride> {
+fn strides_on(lattice: Lattice, speed: Speed, longest_counted: Int) -> List<Stride> {
   side = lattice.side
   (width, height) = (min(speed, lattice.area.width - 1), min(speed, lattice.area.height - 1))
   (columns, rows) = (width.ceil_div(side), height.ceil_div(side))
-  var weights = List.filled(2 * rows + 2, List.filled(2 * columns + 2, 0.0))
+  var grid = List.filled_by(2 * rows + 2, row => {
+    List.filled_by(2 * columns + 2, column => Stride { across: column - columns, down: row - rows })
+  })
+
   var moves = 0.0, squares = 0.0
   for dy in -height..=height {
     half = min((speed * speed - dy * dy).isqrt(), width)
-    (row, lower) = (rows + dy.floor_div(side), F64(dy.floor_mod(side)) / F64(side))
+    (row, lower) = (rows + dy.floor_div(side), dy.floor_mod(side))
     for dx in -half..=half {
-      (column, later) = (columns + dx.floor_div(side), F64(dx.floor_mod(side)) / F64(side))
-      weights[row][column] += (1.0 - lower) * (1.0 - later)
-      weights[row][column + 1] += (1.0 - lower) * later
-      weights[row + 1][column] += lower * (1.0 - later)
-      weights[row + 1][column + 1] += lower * later
+      (column, later) = (columns + dx.floor_div(side), dx.floor_mod(side))
+      is_counted = dx * dx + dy * dy <= longest_counted * longest_counted
+      grid[row][column].add((side - lower) * (side - later), is_counted)
+      grid[row][column + 1].add((side - lower) * later, is_counted)
+      grid[row + 1][column].add(lower * (side - later), is_counted)
+      grid[row + 1][column + 1].add(lower * later, is_counted)
       moves += 1.0
       squares += F64(dx * dx + dy * dy) / F64(side * side)
     }
   }
 
-  var strides = List<Stride>()
-  for row, line in weights {
-    for column, weight in line {
-      if weight > 0.0 {
-        strides.push(Stride { across: column - columns, down: row - rows, weight: weight / moves })
-      }
-    }
-  }
+  strides = grid.flat_map(line => line.filter(each => each.weight > 0.0)).map(each => {
+    Stride { ..each, weight: each.weight / F64(side * side) / moves }
+  })
 
   if side == 1 { strides } else { shortened(strides, squares / moves) }
+}
+
+fn Stride.add(edit self, moves: Int, is_counted: Bool) {
+  @weight += F64(moves)
+  if is_counted { @counted += F64(moves) } else if moves > 0 { @has_longer = true }
 }
 
 fn Stride.squared_length(self) -> F64 { F64(@across * @across + @down * @down) }
@@ -102,35 +117,39 @@ fn shortened(strides: [Stride], mean_square: F64) -> List<Stride> {
   tried
 }
 
-fn Fan.new(
-  strip: Strip,
-  strides: [Stride],
-  lattice: Lattice,
-  ground: Terrain,
-  open: Clearance,
-) -> Fan {
+fn Fan.new(strip: Strip, strides: [Stride], counter: Traffic) -> Fan {
+  lattice = counter.lattice
   (column, row) = lattice.position(strip)
-  first = Int(strip) * lanes
-  var fan = Fan {}, totals = [F32(0); lanes]
+  var ways = List<(Stride, Int)>()
   for stride in strides {
     (to_column, to_row) = (column + stride.across, row + stride.down)
     if not (-lanes < to_column < lattice.columns and 0 <= to_row < lattice.rows) { continue }
     for layer in 0..lattice.layers {
-      to = lattice.number(to_column, to_row, layer)
-      var hop = StripHop {
-        to: u32(to),
-        part_weight: F32(stride.weight) / whole_parts,
-        parts: [0; lanes],
-      }
-
-      for lane in max(-to_column, 0)..min(lattice.columns - to_column, lanes) {
-        share = open_share(first + lane, to + lane, stride, lattice, ground, open)
-        hop.parts[lane] = u8((share * whole_parts).ceil().to_int_clamped(0, 255))
-        totals[lane] += hop.part_weight * F32(hop.parts[lane])
-      }
-
-      if hop.parts.any(parts => parts > 0) { fan.hops.push(hop) }
+      ways.push((stride, lattice.number(to_column, to_row, layer)))
     }
+  }
+
+  first = Int(strip) * lanes
+  counts = counter.count(strip, ways.map(((_, to)) => to))
+  var fan = Fan {}, totals = [F32(0); lanes]
+  for at, (stride, to) in ways {
+    var hop = StripHop {
+      to: u32(to),
+      unit_weight: F32(stride.weight / whole_root / whole_root),
+      roots: [0; lanes],
+    }
+
+    to_column = column + stride.across
+    for lane in max(-to_column, 0)..min(lattice.columns - to_column, lanes) {
+      count = counts[lane].map(found => found[at])
+      share = open_share(first + lane, to + lane, stride, count, counter)
+
+      // Rounding up keeps a hop that only one move makes.
+      hop.roots[lane] = u8((share.sqrt() * whole_root).ceil().to_int_clamped(0, 255))
+      totals[lane] += hop.weight(lane)
+    }
+
+    if hop.roots.any(root => root > 0) { fan.hops.push(hop) }
   }
 
   for lane, total in totals {
@@ -142,41 +161,25 @@ fn Fan.new(
   fan
 }
 
-// Returns how much of a stride's weight the ground leaves to the hop between two patches.
-inline fn open_share(
-  from: Int,
-  to: Int,
-  stride: Stride,
-  lattice: Lattice,
-  ground: Terrain,
-  open: Clearance,
-) -> F32 {
-  (side, cells) = (F32(lattice.side), F32(min(lattice.sizes[from], lattice.sizes[to])))
-  if cells == 0.0 { return 0.0 }
-
-  // Neighbors are joined by any gap, even if their hubs can't see through it.
-  if cells < side * side and stride.squared_length() == 1.0 {
-    return F32(crossings(from, to, stride, lattice, ground)) / side
-  }
-
-  is_clear = open.is_clear(ground, lattice.hubs[from], lattice.hubs[to])
-  if is_clear { cells / (side * side) } else { 0.0 }
+inline fn StripHop.weight(self, lane: Int) -> F32 {
+  root = F32(@roots[lane])
+  @unit_weight * root * root
 }
 
-// Counts the cells of a patch that are beside one of another, in the next block.
-fn crossings(from: Int, to: Int, stride: Stride, lattice: Lattice, ground: Terrain) -> Int {
-  (low, high) = (lattice.lows[from], lattice.highs[from])
-  edge = if stride.across + stride.down < 0 { low } else { high }
-  var count = 0
-  (first, last) = if stride.down == 0 { (low.y, high.y) } else { (low.x, high.x) }
-  for along in Int(first)..=last {
-    (x, y) = if stride.down == 0 { (Int(edge.x), along) } else { (along, Int(edge.y)) }
-    beyond = ground.place_at(x + stride.across, y + stride.down) else continue
-    is_own = lattice.numbers[y * ground.width + x] == from
-    count += Int(is_own and lattice.numbers[ground.index_of(beyond)] == to)
-  }
+// Returns how much of a stride's weight the ground leaves to the hop between two patches. `count`
+// has the clear moves between them, and is none in the open.
+inline fn open_share(from: Int, to: Int, stride: Stride, count: Int?, counter: Traffic) -> F64 {
+  lattice = counter.lattice
+  cells = min(lattice.sizes[from], lattice.sizes[to])
+  if cells == 0 { return 0.0 }
 
-  count
+  clear = if count is some(moves) { F64(moves) } else { stride.counted }
+  if clear > 0.0 { return clear / stride.counted }
+  if not stride.has_longer { return 0.0 }
+
+  // The line between the hubs has to speak for the longer moves. For single cells that's exact.
+  is_clear = counter.open.is_clear(counter.ground, lattice.hubs[from], lattice.hubs[to])
+  if is_clear { F64(cells) / F64(lattice.side * lattice.side) } else { 0.0 }
 }
 
 // Returns the weight of all the hops from each of a strip's patches.
@@ -232,7 +235,7 @@ pub inline fn Hops.mean_after(
 inline fn Fan.each_hop(self, values: [F32], visit: fn([F32; lanes], [F32])) {
   for hop in @hops {
     var weights = [F32(0); lanes]
-    for lane in 0..lanes { weights[lane] = hop.part_weight * F32(hop.parts[lane]) }
+    for lane in 0..lanes { weights[lane] = hop.weight(lane) }
     visit(weights, values[hop.to..Int(hop.to) + lanes])
   }
 }

@@ -36,19 +36,15 @@ test "between single cells, the hops are the clear moves, each as likely as the 
   }
 }
 
-test "between blocks, there's a hop just where the animal has a clear move" (seed: u16) {
-  var rng = random.new(seed)
-  ground = plain.rugged(22, 13, Place { x: 3, y: 3 }, edit rng)
-  speed = rng.below(26)
-  (lattice, hops) = on_whole_map(ground, speed, 2 << rng.below(4))
-  places = plain.cells(22, 13).filter(cell => ground.is_open(cell))
+fn check_follows_moves(ground: Terrain, speed: Speed, side: Int) {
+  (lattice, hops) = on_whole_map(ground, speed, side)
   var moves = Set<(Int, Int)>()
-  for from in places {
-    for to in places {
+  for at, from in plain.cells(ground.width, ground.height) {
+    ground.area_around(from, F64(speed)).each_place(to => {
       if from.squared_distance(to) <= speed * speed and ground.is_clear(from, to) {
-        moves.add((lattice.numbers[ground.index_of(from)], lattice.numbers[ground.index_of(to)]))
+        moves.add((lattice.numbers[at], lattice.numbers[ground.index_of(to)]))
       }
-    }
+    })
   }
 
   for to, size in lattice.sizes {
@@ -57,6 +53,53 @@ test "between blocks, there's a hop just where the animal has a clear move" (see
       expect (chance > 0.0) == moves.has((from, to))
     }
   }
+}
+
+test "between blocks, there's a hop just where the animal has a clear move" (seed: u16) {
+  var rng = random.new(seed)
+  ground = plain.rugged(22, 13, Place { x: 3, y: 3 }, edit rng)
+  check_follows_moves(ground, rng.below(26), 2 << rng.below(4))
+}
+
+test "so there is from open ground, toward a ridge that's in the next block or further" {
+  ridge = each(u16(16)..u16(27))
+  ground = plain.with_rocks(32, 32, plain.cells(32, 32).filter(cell => cell.x == ridge))
+  check_follows_moves(ground, each(1, 2, 5), each(4, 8))
+}
+
+// Returns the weight of the hop between the patches of two cells.
+fn weight_between(from: Place, to: Place, ground: Terrain, speed: Speed, side: Int) -> F64 {
+  (lattice, hops) = on_whole_map(ground, speed, side)
+  patch = lattice.numbers[ground.index_of(from)]
+  total = F64(hops.log_totals(patch / lanes)[patch % lanes]).exp2()
+  total * chances_to(lattice.numbers[ground.index_of(to)], lattice, hops)[patch]
+}
+
+test "rocks leave a hop the share of its moves that are clear" {
+  (from, to) = (Place { x: 0, y: 0 }, Place { x: each(u16(8), 16), y: 0 })
+  (period, cells) = (each(3, 13, 29), plain.cells(24, 8))
+  rocks = cells.filter(cell => cell.x == 7 and cell.y % period != 1)
+  ground = plain.with_rocks(24, 8, rocks)
+  var moves = 0, clear = 0
+  for start in cells.filter(cell => cell.x < 8) {
+    for end in cells.filter(
+      cell => cell.x / 8 == to.x / 8 and start.squared_distance(cell) <= 144
+    ) {
+      moves += 1
+      clear += Int(ground.is_clear(start, end))
+    }
+  }
+
+  in_open = weight_between(from, to, plain.with_rocks(24, 8, []), 12, 8)
+  share = weight_between(from, to, ground, 12, 8) / in_open
+  expect -1e-5 < share.sqrt() - (F64(clear) / F64(moves)).sqrt() < 1.0 / whole_root
+}
+
+test "a move that's too long to count crosses open ground, and not a ridge" {
+  has_ridge = each(false, true)
+  ground = plain.with_rocks(160, 3, plain.cells(160, 3).filter(cell => has_ridge and cell.x == 80))
+  weight = weight_between(Place { x: 0, y: 0 }, Place { x: 150, y: 0 }, ground, 200, 8)
+  expect (weight == 0.0) == has_ridge
 }
 
 test "a hop has the same weight both ways" (seed: u16) {
