@@ -1,7 +1,7 @@
 // How much open ground each cell has around it, which saves testing most long moves cell by cell.
 part proofs/clearance
 
-import ./terrain { Place, Terrain }
+import ./terrain { Area, Place, Terrain }
 
 // A cell's clearance is how many king's moves it is from impassable ground or from leaving the map.
 // So it's 0 for an impassable cell. It stops counting at 255.
@@ -73,6 +73,16 @@ fn one_past_nearest(cells: [u8], beside: Int, across: Int) -> u8 {
 
 pub inline fn Clearance.at(self, ground: Terrain, place: Place) -> u8 {
   @cells[ground.index_of(place)]
+}
+
+// Whether more than one in 20 of an area's cells is beside a rock. That's so if 1% of them are rock
+// at random, or there's a wall every 30 cells, but mesas leave too few.
+pub fn Clearance.is_rough(self, ground: Terrain, area: Area) -> Bool {
+  (width, height) = (max(ground.width - 2, 0), max(ground.height - 2, 0))
+  inland = area.overlap(Area { left: 1, top: 1, width, height }) else return false
+  var beside = 0
+  inland.each_place(place => { beside += Int(@at(ground, place) == 1) })
+  20 * beside > inland.width * inland.height
 }
 
 // Gives the same answer as `ground.is_clear`.

@@ -53,7 +53,7 @@ data Stride {
 }
 
 pub fn Hops.new(lattice: Lattice, speed: Speed, ground: Terrain, open: Clearance) -> Hops {
-  counter = Traffic(lattice, traffic.reach_on(lattice, speed), ground, open)
+  counter = Traffic(lattice, traffic.reach_on(lattice, speed, ground, open), ground, open)
   strides = strides_on(lattice, speed, counter.reach)
   var fans = List.filled(lattice.size() / lanes, Fan {})
   built = parallel.map(lattice.strips, strip => Fan(strip, strides, counter))

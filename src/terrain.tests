@@ -51,6 +51,19 @@ test "a rock blocks a move from further off than clearance counts" {
   expect not is_clear(ground, open, Place { x: 290, y: 300 }, Place { x: 561, y: 300 })
 }
 
+test "scattered rocks and thin walls are rough ground, and a mesa or the map's edge isn't" {
+  cells = plain.cells(60, 20)
+  (rocks, is_rough) = each(
+    (cells.filter(cell => (cell.x + 7 * cell.y) % 97 == 0), true),
+    (cells.filter(cell => cell.x % 30 == 15), true),
+    (cells.filter(cell => cell.x < 20), false),
+    (List<Place>(), false),
+  )
+
+  ground = with_rocks(60, 20, rocks)
+  expect Clearance(ground).is_rough(ground, ground.area_around(cells[0], 99.0)) == is_rough
+}
+
 test "there's no place off the map" {
   ground = with_rocks(3, 2, [])
   expect ground.place_at(2, 1) == Place { x: 2, y: 1 }

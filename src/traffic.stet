@@ -33,11 +33,15 @@ pub type Traffic {
 }
 
 // Returns the length of the longest move that's worth counting.
-pub fn reach_on(lattice: Lattice, speed: Size) -> Size {
+pub fn reach_on(lattice: Lattice, speed: Size, ground: Terrain, open: Clearance) -> Size {
   if lattice.side == 1 { return 0 }  // Between two cells there's only one line to test.
   (width, height) = (lattice.area.width, lattice.area.height)
   affordable = (max_work / F64(width * height)).cbrt().to_int_clamped(least_reach, most_reach)
-  min(min(speed, affordable), width + height)
+  longest = min(speed, width + height)
+  if longest <= affordable { return longest }
+
+  // It can't count them all. Over smooth ground most are too long anyway, so the work wouldn't pay.
+  if open.is_rough(ground, lattice.area) { affordable } else { least_reach }
 }
 
 pub fn Traffic.new(lattice: Lattice, reach: Size, ground: Terrain, open: Clearance) -> Traffic {

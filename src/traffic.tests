@@ -54,10 +54,17 @@ test "it counts the longest moves across open ground and past a rock" {
   check_counts(lattice, most_reach, ground)
 }
 
-test "every move is counted, unless it's long and the map is large" {
-  (size, speed, reach) = each((100, 0, 0), (100, 16, 16), (100, 65_535, 64), (1500, 65_535, 49))
-  row = ".".repeat(size)
+test "every move is counted, unless it's long and the map is large or smooth" {
+  (size, marks, speed, reach) = each(
+    (100, "....", 0, 0),
+    (100, "....", 64, 64),
+    (100, "....", 65, 16),
+    (100, "...#", 65_535, 64),
+    (1500, "...#", 65_535, 49),
+  )
+
+  row = marks.repeat(size / 4)
   ground = Terrain(List.filled(size, row.bytes))
   lattice = Lattice(ground, ground.area_around(Place { x: 0, y: 0 }, F64(size)), 8)
-  expect reach_on(lattice, speed) == reach
+  expect reach_on(lattice, speed, ground, Clearance(ground)) == reach
 }
