@@ -7,6 +7,7 @@ import ./corridor { Corridor }
 import ./lattice { lanes }
 import ./outlook { Outlook }
 import ./survey { Survey }
+import ./terrain { Area }
 
 // Work is counted in hops from one strip, which take a nanosecond or two each. `allowance` says
 // which of these a lattice is worth.
@@ -44,7 +45,7 @@ pub fn look_ahead(survey: Survey) -> Outlook {
   open = Clearance(survey.terrain)
   room = max_framed + framed_per_step * survey.steps
   var corridor = Corridor(survey), best: Outlook? = none
-  var side = finest_side(survey, corridor, is_hurried: false)
+  var side = finest_side(survey, corridor, open, is_hurried: false)
   var least_side = 1  // Any finer lattice has had no room for its frames.
   loop {
     kept = if side > max(survey.speed, 1) { log_kept_if_wide } else { log_kept }
@@ -55,15 +56,18 @@ pub fn look_ahead(survey: Survey) -> Outlook {
       continue
     }
 
-    finer = max(finest_side(survey, found.corridor, found.surprise >= hurried_surprise), least_side)
+    is_hurried = found.surprise >= hurried_surprise
+    finer = max(finest_side(survey, found.corridor, open, is_hurried), least_side)
     if finer >= side { return take found.outlook }
     (best, corridor, side) = (take found.outlook, take found.corridor, finer)
   }
 }
 
 // Returns the least power of two that's affordable as a side, or else one that covers the area.
-fn finest_side(survey: Survey, corridor: Corridor, is_hurried: Bool) -> Int {
+fn finest_side(survey: Survey, corridor: Corridor, open: Clearance, is_hurried: Bool) -> Int {
   area = corridor.area(survey)
+  if work(survey, corridor, 1) <= usual_work and needs_cells(survey, area, open) { return 1 }
+
   var side = 1
   while side < max(area.width, area.height)
       and work(survey, corridor, side) > allowance(survey, side, is_hurried) {
@@ -71,6 +75,13 @@ fn finest_side(survey: Survey, corridor: Corridor, is_hurried: Bool) -> Int {
   }
 
   side
+}
+
+// Among rocks, even the smallest blocks can show a way between two detections where there's none.
+// If one of those may be false, that would lead every guess to the first.
+fn needs_cells(survey: Survey, area: Area, open: Clearance) -> Bool {
+  survey.detections.any(each => survey.receivers[each.receiver].noise > 0.0)
+    and open.is_rough(survey.terrain, area)
 }
 
 // A lattice is worth more work if the next coarser one would lead the guesses badly. That does if

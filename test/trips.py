@@ -172,6 +172,25 @@ TRIPS = [
         {390: (109.4, 95.5), 391: (112.2, 102), 392: (114.1, 108.6)},
         radii={390: 1.4},
     ),
+    # In these no line does, though blocks of 2 by 2 show a way.
+    Trip(
+        "a dash among boulders whose first detection is false",
+        (200, 200),
+        lambda x, y: (x + 3 * y) % 13 == 0,
+        "steps 400\nspeed 8\nstart 100 100\nreceiver a 97 99 2\nreceiver b 89 99 2\n"
+        f"receiver c 86 94 3\nnoise 0.000001\n{dash(390)}",
+        {390: (89.2, 99.2), 391: (89, 98.8), 392: (86.3, 94.1)},
+        [(390, "a")],
+    ),
+    Trip(
+        "a dash among boulders whose last detection is false",
+        (200, 200),
+        lambda x, y: (x + 3 * y) % 13 == 0,
+        "steps 400\nspeed 8\nstart 100 100\nreceiver a 102 97 2\nreceiver b 105 93 2\n"
+        f"receiver c 110 87 2\nnoise 0.000001\n{dash(390)}",
+        {390: (103, 96.8), 391: (104.8, 92.7), 392: (105.3, 92)},
+        [(392, "c")],
+    ),
 ]
 
 
