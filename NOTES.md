@@ -19,6 +19,7 @@ None.
 13. The route that `--route` prints begins at the start, and each of its moves is clear and within the speed.
 14. It is one whole surviving route, and no other survivor is closer to the table.
 15. The table and the marks are those that README.md's rules give, to within sampling error, with the default guesses and pool and on any number of threads, but for the kinds of survey that README.md says are beyond the program.
+16. The look ahead has a way wherever the animal has a clear move, however large its blocks, but for the very long moves that README.md names.
 
 ## Other rules
 - A seed's table may change between versions.
@@ -30,6 +31,7 @@ None.
 - The running average is per guess launched, so that the number of guesses stays near `--guesses`, even if a thread's have all died. It includes the batch that a particle arrives in. A particle above it has the nearest whole number of offspring, though up to 131,072 that ratio is worked out in F32s, so one within a few hundredths of a half may round either way. One below it either dies or is raised to it. But if no detection is at a receiver without noise, which includes a survey with none at all, one particle of each batch may be spared with the weight that it has, so that they never all die by chance.
 - A particle is compared with the average by its weight times its promise. A guess that strays where the look ahead gives the animal next to no chance, under 1/65,536 of an even share of the places in view, may have next to no promise, and then all but surely dies.
 - How finely the program looks ahead depends on the survey alone. Raising `--guesses` or `--pool` doesn't make it finer.
+- Ground is *rough* if more than one cell in 20 is beside a rock. There, if a detection may be false, the program spends a second or two more to look ahead cell by cell, when that's enough. On other ground, if the animal is too fast for the look ahead to follow all of its moves, it follows just those of up to 16 cells.
 - Fewer threads run than were asked for if there are fewer cores, or if each couldn't have a guess and room for a whole route.
 - If no route survives, nothing is printed on standard output, and the message names the step where the last one died, and suggests `noise`.
 - `--route` chooses among all the routes that `--stats` counts as surviving, on every thread, even one whose weight is too small to show in the table.

@@ -36,8 +36,9 @@ These kinds of survey are beyond it:
 - **Rows with little support.** A row whose support is from 10 to about 20 gets no warning, but its radius may hold under 60% of the probability.
 - **A close call in a large survey.** The program looks ahead cell by cell if that's quick, and otherwise by blocks of cells (see How it works). Blocks can pick the wrong one of two stories, and **the table and the marks are then wrong with high support and no warning.** That's been seen in two ways:
   - The stories are about as likely, and differ over hundreds of detections, as when a long stay could be on either side of a ridge.
-  - A few cells decide whether two detections can both be true, as when one rock stands between receivers of range 1 and 3 that report a step apart. At speed 9, after 200 silent steps, that comes out right on a map of 200 × 200, and wrong on one of 400 × 400.
-- **A very long or very fast trip over a large map.** The guesses fall behind, and you get a warning of low support, or else no table or false marks as above. That's been seen for a whole year at a quarter of the speed with no detection, where 6,000 steps were fine, and for 500 steps at three quarters of the speed across 3,000 cells.
+  - A few cells decide whether two detections can both be true, as when one rock stands between receivers of range 1 and 3 that report a step apart. At speed 9, after 200 silent steps, that comes out right on a map of 300 × 300, and wrong on one of 400 × 400. Among scattered rocks, it takes a false detection that's a step or two from true ones, close to them and just out of their sight.
+- **A very long move among rocks.** Between blocks, the look ahead follows every move if the speed is at most 64 and the map has up to a million cells. That limit falls to 16 on a map of 8,000 × 8,000. Longer moves are only sampled, so if just a few of them lead from one detection to the next, you can get low support, no table or false marks.
+- **A very long or very fast trip over a large map.** The guesses fall behind, and you get a warning of low support, or else no table or false marks as above. That's been seen for a whole year at a quarter of the speed with no detection, where 6,000 steps were fine, and for 500 steps at three quarters of the speed across 3,000 cells. Many walls make a trip harder: crossing 1,100 cells, with a wall every 15, leaves a support of only 10 to 20 at a tenth or a twentieth of the speed.
 
 | Option | Default | |
 |-|-|-|
@@ -105,7 +106,7 @@ Each thread moves its particles in batches of 1,024, with vector instructions (s
 
 When room is short, a particle's offspring travel together as one with a whole-number multiplicity (src/brood.stet), and light particles are folded together (src/swarm.stet). A position is kept as the move that led to it, in stretches of up to eight, which are counted by their users and reused (src/pool.stet). A blocked guess is made again (src/gait.stet). Above speed 8, if that goes on for long, the thread lists the cells that are in sight and guesses among those (src/sight.stet).
 
-A particle's weight also includes its *promise*, the chance of every later observation from where it is. That keeps the guesses that are on their way to a far detection, and it cancels out by the end, so the answer stays fair (src/outlook.stet). The promises are worked out before the threads start, by adding up every route forward and back under the rules above (src/sweep.stet). A small survey is worked cell by cell, and its promises are all but exact. In a large one, the map is cut into square blocks, each of which is parted wherever rock divides it (src/lattice.stet, src/hops.stet). Finer blocks are then tried, where the coarser ones leave the animal some chance, for as long as they're affordable (src/foresight.stet).
+A particle's weight also includes its *promise*, the chance of every later observation from where it is. That keeps the guesses that are on their way to a far detection, and it cancels out by the end, so the answer stays fair (src/outlook.stet). The promises are worked out before the threads start, by adding up every route forward and back under the rules above (src/sweep.stet). A small survey is worked cell by cell, and its promises are all but exact. In a large one, the map is cut into square blocks, each of which is parted wherever rock divides it (src/lattice.stet). The chance of going from one part to another comes from counting the clear moves between their cells (src/traffic.stet, src/hops.stet). Finer blocks are then tried, where the coarser ones leave the animal some chance, for as long as they're affordable (src/foresight.stet).
 
 For `--route`, the surviving routes are followed back a second time, once the table is known. Where they meet, only the closest so far goes on (src/closest.stet).
 
@@ -123,7 +124,7 @@ bench/year.py writes two surveys of 8,760 steps at speed 8, on a map of 1,000 ×
 
 With `noise 0.0001` and false detections at that rate (`year.py wander SURVEY 2 0.0001`), the wanderer takes about 0.9 s on four cores, and the trekker 1.9 s. At `noise 0.1` the wanderer has 260,000 detections, and takes 2 s and 200 MB.
 
-Looking ahead is about 0.3 s of the first two times, and runs mostly on one core, whatever the options. It takes longer for a slow animal on a large map, over scrub, or with many wide receivers: commonly 1 to 5 s and up to 200 MB. A trip of thousands of steps with no detection can take 20 s and 500 MB.
+Looking ahead is about 0.3 s of the first two times, and runs mostly on one core, whatever the options. It takes longer for a slow animal on a large map, over scrub, or with many wide receivers: commonly 1 to 5 s and up to 200 MB, and 10 s for thousands of steps over a million cells of scrub. A trip of thousands of steps with no detection can take 20 s and 500 MB, or about a minute through thick scrub.
 
 With only AVX2 they take 30 to 40% longer. Above speed 8, moves are guessed one at a time, and each takes tens of times as long. Tight spots are slower too: at speed 8, a pen of one cell takes about 100 times as long as open ground. Judging the silences takes about 3 ns for each receiver at each step.
 
@@ -150,8 +151,9 @@ The terms that the claims use are in src/route.stet, src/terrain.stet and src/cl
 **Only tested**
 - No thread waits for another. Each thread of a team gets to the end before the next has started, and no report to the averages is lost. The compiler also checks that a thread uses nothing outside itself but the averages.
 - The probabilities match an exact calculation on the example and on generated surveys, with a roomy pool and a tight one. That includes noise and outages, and far or rival runs of detections that are true, false or in doubt. On one small map, they also match with threads in many orders.
-- The table and the marks match an exact calculation on generated treks, with a ridge, a silent receiver in its pass, a mast, false detections and outages, on one thread and four. test/trips.py has 15 more trips, with the default options, on maps up to 1,000 × 1,000. By hand, they also matched on 190 simulated treks over ridges, mesas and scrub, and on twelve months of the benchmark's trekker with a mast.
-- Cell by cell, the look ahead finds the exact chance of the observations, and its promises put the guesses about where the animal was. Between blocks, it goes through a gap but not through the ridge, and in the open it spreads as fast as the animal does.
+- The table and the marks match an exact calculation on generated treks, with a ridge, a silent receiver in its pass, a mast, false detections and outages, on one thread and four. test/trips.py has 20 more trips, with the default options, on maps up to 1,000 × 1,000. Five of them are among boulders.
+- Among scattered rocks and thin walls, on 24 simulated surveys that are worked by blocks, every row has a support of at least 10, and the radius holds the animal at most steps (test/boulders.py).
+- Cell by cell, the look ahead finds the exact chance of the observations, and its promises put the guesses about where the animal was. Between blocks, it counts each clear move once, goes just where those do, and in the open spreads as fast as the animal does.
 - If every detection is at a receiver with noise, a route survives: with wild generated detections, with two guesses over 10,000 steps, and with threads in many orders.
 - From generated spots, on ground from open to solid rock and at speeds up to 65,535, each clear move comes up as often as the next. The cells in sight have each clear move once, on generated maps and on every map of 4 by 4.
 - Over open ground, routes reach a receiver with a range of 2 to 151 that takes up to half their speed, after a silence of up to 1,500 steps.
