@@ -152,7 +152,7 @@ The terms that the claims use are in src/route.stet, src/terrain.stet and src/cl
 - No thread waits for another. Each thread of a team gets to the end before the next has started, and no report to the averages is lost. The compiler also checks that a thread uses nothing outside itself but the averages.
 - The probabilities match an exact calculation on the example and on generated surveys, with a roomy pool and a tight one. That includes noise and outages, and far or rival runs of detections that are true, false or in doubt. On one small map, they also match with threads in many orders.
 - The table and the marks match an exact calculation on generated treks, with a ridge, a silent receiver in its pass, a mast, false detections and outages, on one thread and four. test/trips.py has 20 more trips, with the default options, on maps up to 1,000 × 1,000. Five of them are among boulders.
-- Among scattered rocks and thin walls, on 24 simulated surveys that are worked by blocks, every row has a support of at least 10, and the radius holds the animal at most steps (test/boulders.py).
+- Among scattered rocks and thin walls, on 24 simulated surveys with maps of 500 × 500, every row has a support of at least 10, and the radius holds the animal at most steps (test/boulders.py).
 - Cell by cell, the look ahead finds the exact chance of the observations, and its promises put the guesses about where the animal was. Between blocks, it counts each clear move once, goes just where those do, and in the open spreads as fast as the animal does.
 - If every detection is at a receiver with noise, a route survives: with wild generated detections, with two guesses over 10,000 steps, and with threads in many orders.
 - From generated spots, on ground from open to solid rock and at speeds up to 65,535, each clear move comes up as often as the next. The cells in sight have each clear move once, on generated maps and on every map of 4 by 4.

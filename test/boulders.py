@@ -1,7 +1,7 @@
 #!/usr/bin/env python3
 """Simulates animals among scattered rocks and thin walls, and checks the built program's tables.
 
-The maps are too large to look ahead over cell by cell. usage: boulders.py [FIRST_SEED [COUNT]]
+The maps are large, so that most are worked by blocks. usage: boulders.py [FIRST_SEED [COUNT]]
 """
 import concurrent.futures
 import functools
