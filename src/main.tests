@@ -173,8 +173,8 @@ test "each silence is judged alone, and its warning follows that of low support"
 }
 
 // Returns that table with these words in its heard column.
-fn heard_table(steps: Int, heard: [(Int, Str)]) -> Text {
-  var rows = resting_table(steps, 0, 0).lines().map(line => "{line}")
+fn heard_table(steps: Int, heard: [(Int, Str)], x: Int = 0) -> Text {
+  var rows = resting_table(steps, x, 0).lines().map(line => "{line}")
   for (step, names) in heard { rows[step + 1].add("  {names}") }
   "{rows.join("\n")}\n"
 }
@@ -357,6 +357,9 @@ test "--route widens its columns, and a name can have a ? inside it" with scenar
   })
 }
 
+const legend =
+  "S start  R receiver  # impassable  @ half of the time  + the next 30%  : the next 15%"
+
 test "--map and the warnings still come with --route" with scenarios {
   lines = "receiver well 0 0 4\nreceiver mast 2 0 4\nheard 2 mast\nheard 8 mast\nheard 8 well\n"
   rows = route_of([
@@ -364,7 +367,6 @@ test "--map and the warnings still come with --route" with scenarios {
     "8  0  0  well mast",
   ])
 
-  legend = "S start  R receiver  # impassable  @ half of the time  + the next 30%  : the next 15%"
   with_tool(() => {
     expect run_command("--map --route", input: "steps 8\nspeed 0\nstart 0 0\n{lines}map\n.#..\n")
       == CommandResult {
@@ -627,6 +629,63 @@ test "a survey can start with a byte-order mark, in a file or on standard input"
     result = run_command("-n 1", input: "\u{feff}steps 1\n\u{feff}speed 0\nstart 0 0\nmap\n.\n")
     expect result.exit_code == 2 and result.stdout == ""
     expect result.stderr.starts_with("track: line 2: ")
+  })
+}
+
+test "a survey's lines can come in any order, and end in CR LF" with scenarios {
+  heard = "heard 2 far\nnoise 1e-4 far\ndown well 3 3\nheard 1 well\n\n"
+  receivers = "// the receivers\nreceiver well 1 0 2\nreceiver far 3 0 2\n"
+  text = "{heard}{receivers}start 1 0\nspeed 0\nsteps 3\nmap\n#..#\n"
+  with_tool(() => {
+    scenarios.write_file("survey.txt", text.replace("\n", "\r\n"))
+    result = run_command("survey.txt -n 1")
+    expect result.exit_code == 0 and result.stderr.lines().has(marks_warning(1, 2))
+    expect result.stdout == heard_table(3, [(1, "well"), (2, "far?")], x: 1)
+  })
+}
+
+test "--map draws all the routes after the one that --route prints" with scenarios {
+  input = "steps 4\nspeed 1\nstart 0 1\nreceiver well 3 0 3\nheard 4 well\nmap\n#.##\n....\n.#..\n"
+  rows = route_of(["0  0  1", "1  0  1", "2  0  1", "3  1  1", "4  1  1  well"])
+  with_tool(() => {
+    result = run_command("--route --map", input: input)
+    expect result.exit_code == 0 and result.stdout == "{rows}\n#:#R\nS@:.\n+#..\n{legend}\n"
+  })
+}
+
+test "the smallest pool carries a billion guesses" with scenarios {
+  input = "steps 3\nspeed 0\nstart 0 0\nreceiver den 0 0 2\nheard 2 den\nmap\n.\n"
+  with_tool(() => {
+    result = run_command("-n 1000000000 -p 4 --stats", input: input)
+    expect result.exit_code == 0 and result.stdout == heard_table(3, [(2, "den")])
+    expect result.stderr.lines().has("largest multiplicity moved: 1000000000")
+  })
+}
+
+test "a pool that has no slot for the start is refused" with scenarios {
+  with_tool(() => {
+    expect run_command("--pool 3", input: "steps 3\nspeed 0\nstart 0 0\nmap\n.\n")
+      == CommandResult { exit_code: 2, stderr: "track: --pool needs 4 slots for one whole route\n" }
+  })
+}
+
+test "a bad start, map or noise is refused by its line" with scenarios {
+  (lines, message) = each(
+    ("start 1 0\nmap\n.#.", "line 3: the start is on impassable ground"),
+    ("start 0 0\nmap\n...\n...\n..\n...", "line 7: this row isn't as long as the first"),
+    (
+      "start 0 0\nnoise 0.001\nreceiver well 0 0 2\nnoise 0.001\nmap\n...",
+      "line 6: this was already given",
+    ),
+    (
+      "start 0 0\nreceiver well 0 0 2\nnoise 1e-400 well\nmap\n...",
+      "line 5: expected `noise CHANCE` or `noise CHANCE NAME`, with 0 or 0.000000001 to 0.1",
+    ),
+  )
+
+  with_tool(() => {
+    expect run_command("", input: "steps 3\nspeed 1\n{lines}\n")
+      == CommandResult { exit_code: 2, stderr: "track: {message}\n" }
   })
 }
 
