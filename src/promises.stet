@@ -1,6 +1,7 @@
 // One thread's view of the outlook, from which it reads its particles' promises.
 import cpu/simd512
 import ./batch
+import ./frames
 import ./outlook { Outlook }
 import ./survey { Survey }
 import ./terrain { Place }
@@ -10,7 +11,7 @@ import ./terrain { Place }
 pub type Promises { by_patch: List<F32>, frame: Int? = none, is_flat: Bool = true }
 
 pub fn Promises.new(ahead: Outlook) -> Promises {
-  Promises { by_patch: List.filled(ahead.size, outlook.log_least) }
+  Promises { by_patch: List.filled(ahead.size, frames.log_least) }
 }
 
 pub fn Promises.go_to(edit self, step: Int, ahead: Outlook, survey: Survey) {
