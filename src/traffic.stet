@@ -88,16 +88,16 @@ fn Traffic.is_in_open(self, patch: Int) -> Bool {
 // that's `lane` after each of `targets`. It's none if there's no patch, or if it's in the open.
 pub fn Traffic.count(self, strip: Strip, targets: [Int]) -> List<List<Int>?> {
   first = Int(strip) * lanes
-  var counts = List<List<Int>?>(), rough = List<Int>()
+  var counts = List<List<Int>?>(), counted = List<Int>()
   for lane in 0..lanes {
-    is_rough = @lattice.sizes[first + lane] > 0 and not @is_in_open(first + lane)
-    counts.push(if is_rough { List.filled(targets.size, 0) } else { none })
-    if is_rough { rough.push(lane) }
+    needs_counting = @lattice.sizes[first + lane] > 0 and not @is_in_open(first + lane)
+    counts.push(if needs_counting { List.filled(targets.size, 0) } else { none })
+    if needs_counting { counted.push(lane) }
   }
 
-  if rough.is_empty() { return counts }
-  var bounds = @lattice.bounds(first + rough[0])
-  for lane in rough { bounds = bounds.joined(@lattice.bounds(first + lane)) }
+  if counted.is_empty() { return counts }
+  var bounds = @lattice.bounds(first + counted[0])
+  for lane in counted { bounds = bounds.joined(@lattice.bounds(first + lane)) }
 
   // A tile is read as eight bytes, so the last one may go past its band.
   var blocked = List.filled(@lines.size * band_width + tile_side, u8(0xff))
