@@ -4,35 +4,22 @@
 // its share of the weight of all the hops from there. If the patches are single cells, the hops are
 // just the clear moves. Otherwise a hop's weight goes by the number of clear moves between its
 // patches, so the hops go wherever the animal can, and in the open they spread out as fast.
-//
-// Chances are kept as base 2 logarithms, since that of a long trip is too small for a float.
-import masks
 import parallel
 import ./clearance { Clearance }
-import ./fate { higher, power_of_two }
 import ./lattice { Lattice, Strip, lanes }
 import ./survey { Speed }
 import ./terrain { Terrain }
 import ./traffic { Traffic }
 
-// Stands for the logarithm of 0. It's finite so that it can be subtracted from itself.
-pub const no_chance: F32 = -1e30
-
-// It's much quicker to add up plain numbers, so each value also has a *copy* that's one. The
-// highest value's is 2^log_copy_scale, and those that would be nearly too small for an F32 are 0.
-// Those only matter to a sum of copies that's below `least_sum`.
-const log_copy_scale: F32 = 110.0
-const least_log_copy: F32 = -105.0
-const least_sum: F32 = 1e-25
-
 // `fans` has an item for each strip. `reach` is the most cells that a hop's block can be beyond.
-pub type Hops { fans: List<Fan>, pub readonly reach: Size }
+pub type Hops { pub readonly fans: List<Fan>, pub readonly reach: Size }
 
-// The hops from a strip's patches. `log_totals` has the weight of all of each patch's.
-type Fan {
+// The hops from a strip's patches. `log_totals` has the weight of all of each patch's, and
+// `has_hops` has a bit for each patch that has any.
+pub type Fan {
   hops: List<StripHop> = [],
-  log_totals: [F32; lanes] = [0.0; lanes],
-  least_sums: [F32; lanes] = [0.0; lanes],  // These are 0 where there's no patch.
+  pub readonly log_totals: [F32; lanes] = [0.0; lanes],
+  pub readonly has_hops: u16 = 0,
 }
 
 // A hop from each of 16 patches, to the 16 from `to` on. Each weighs the square of its root, in
@@ -154,7 +141,8 @@ fn Fan.new(strip: Strip, strides: [Stride], counter: Traffic) -> Fan {
 
   for lane, total in totals {
     if total > 0.0 {
-      (fan.log_totals[lane], fan.least_sums[lane]) = (total.log2(), least_sum)
+      fan.log_totals[lane] = total.log2()
+      fan.has_hops |= u16(1) << lane
     }
   }
 
@@ -185,71 +173,11 @@ inline fn open_share(from: Int, to: Int, stride: Stride, count: Int?, counter: T
 // Returns the weight of all the hops from each of a strip's patches.
 pub inline fn Hops.log_totals(self, strip: Strip) -> [F32; lanes] { @fans[strip].log_totals }
 
-// Returns the copy of a value that's this far above the highest.
-pub inline fn copy_of(above_top: F32) -> F32 {
-  root = power_of_two(0.5 * above_top) * (0.5 * log_copy_scale).exp2()
-  if above_top + log_copy_scale > least_log_copy { root * root } else { 0.0 }
-}
-
-// For each of a strip's patches, returns the mean of the values where its hops lead, by their
-// chances, less `top`. `values` has an item for each of the lattice's numbers, `top` is the highest
-// of them, and `copies` has their copies.
-pub inline fn Hops.mean_after(
-  self,
-  strip: Strip,
-  values: [F32],
-  top: F32,
-  copies: [F32],
-) -> [F32; lanes] {
-  fan = @fans[strip]
-  var sums = [F32(0); lanes], units = [-log_copy_scale; lanes]
-  fan.each_hop(copies, (weights, there) => {
-    for lane in 0..lanes { sums[lane] = weights[lane].mul_add(there[lane], sums[lane]) }
-  })
-
-  if masks.bitmask_x16(lane => sums[lane] < fan.least_sums[lane]) != 0 {
-    var tops = [no_chance; lanes]
-    fan.each_hop(values, (weights, there) => {
-      for lane in 0..lanes {
-        tops[lane] = higher(if weights[lane] > 0.0 { there[lane] } else { no_chance }, tops[lane])
-      }
-    })
-
-    for lane in 0..lanes { (sums[lane], units[lane]) = (0.0, tops[lane] - top) }
-    fan.each_hop(values, (weights, there) => {
-      for lane in 0..lanes {
-        sums[lane] = weights[lane].mul_add(power_of_two(there[lane] - tops[lane]), sums[lane])
-      }
-    })
-  }
-
-  for lane in 0..lanes {
-    mean = log_of(sums[lane], units[lane]) - fan.log_totals[lane]
-    sums[lane] = if sums[lane] > 0.0 { mean } else { no_chance }
-  }
-
-  sums
-}
-
 // Calls `visit` with the weights of each of the fan's items, and the values that it leads to.
-inline fn Fan.each_hop(self, values: [F32], visit: fn([F32; lanes], [F32])) {
+pub inline fn Fan.each_hop(self, values: [F32], visit: fn([F32; lanes], [F32])) {
   for hop in @hops {
     var weights = [F32(0); lanes]
     for lane in 0..lanes { weights[lane] = hop.weight(lane) }
     visit(weights, values[hop.to..Int(hop.to) + lanes])
   }
-}
-
-// Returns the base 2 logarithm of a number in units of 2^unit, to within 3 millionths. It's much
-// quicker than `log2`.
-pub inline fn log_of(number: F32, unit: F32 = 0.0) -> F32 {
-  bits = number.bits()
-  x = F32.from_bits((bits & 0x7f_ffff) | 0x3f80_0000) - 1.0
-  x
-    .mul_add(-0.025792337, 0.12147292)
-    .mul_add(x, -0.27734162)
-    .mul_add(x, 0.45715811)
-    .mul_add(x, -0.71803359)
-    .mul_add(x, 1.4425348)
-    .mul_add(x, F32(i32(bits >> 23) - 127) + unit)
 }

@@ -1,4 +1,5 @@
 import random
+import ./hop_sums { copy_of, mean_after, no_chance }
 import ./plain
 import ./terrain { Area, Place }
 
@@ -15,7 +16,7 @@ fn chances_to(to: Int, lattice: Lattice, hops: Hops) -> List<F64> {
   values[to] = 0.0
   copies = values.map(value => copy_of(value))
   for strip in lattice.strips {
-    for lane, mean in hops.mean_after(strip, values, 0.0, copies) {
+    for lane, mean in mean_after(hops.fans[strip], values, 0.0, copies) {
       chances[Int(strip) * lanes + lane] = F64(mean).exp2()
     }
   }

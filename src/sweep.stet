@@ -5,7 +5,8 @@
 import cpu/simd512
 import ./fate { higher }
 import ./hearing
-import ./hops { Hops, copy_of, log_of, no_chance }
+import ./hop_sums { copy_of, log_of, mean_after, no_chance }
+import ./hops { Hops }
 import ./lattice { Lattice, Strip, lanes }
 import ./survey { Receiver, Survey }
 import ./terrain { Area, Place }
@@ -95,7 +96,7 @@ pub simd fn Sweep.hop(edit self, window: Area) {
 
   strips = @lattice.strips_in(window)
   for strip in strips {
-    means = @hops.mean_after(strip, @values, top, @copies)
+    means = mean_after(@hops.fans[strip], @values, top, @copies)
     edit row = @spare.chunk(strip, lanes)
     for lane in 0..lanes { row[lane] = higher(means[lane], log_jump) }
   }
