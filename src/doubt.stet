@@ -1,6 +1,6 @@
 // Finds the silences that can't be believed, if the animal was where the table says.
 import ./estimate { Estimate }
-import ./hearing
+import ./reception
 import ./survey { Silence, Survey }
 
 // Six steps on a receiver's own cell are exactly one in a million, but in F64s they come to a
@@ -32,7 +32,7 @@ fn chance_unheard(run: Silence, survey: Survey, estimates: [Estimate]) -> F64 {
     if F64(receiver.place.squared_distance(likely.place)) > receiver.range.powi(2) { continue }
     if not survey.is_audible(run.receiver, run.first + at) { continue }
     furthest = receiver.place.distance(likely.place) + likely.printed_radius()
-    chance *= 1.0 - hearing.chance_heard(receiver, furthest * furthest)
+    chance *= 1.0 - reception.chance_heard(receiver, furthest * furthest)
   }
 
   chance

@@ -1,14 +1,10 @@
-// How likely the receivers are to hear the animal.
+// Weighs particles by what all the receivers reported at a step. The rule for one receiver is in
+// reception.stet.
 import cpu/simd512
 import ./batch
+import ./reception { Factor, chance_heard_at, max_exact_range }
 import ./survey { Receiver, Survey }
 import ./terrain { Area, Place }
-
-// Even right beside a receiver the tag is sometimes missed, so silence never rules a place out.
-pub const best_chance = 0.9
-
-// An F32 holds every squared distance within this range exactly.
-const max_exact_range = 4096.0
 
 // A weight can be multiplied by this, and still be far from too small for an F32.
 const least_safe_chance: F32 = 1e-24
@@ -26,16 +22,12 @@ pub type Observation = factors(List<Factor>) | silence_except(List<Exception>)
 // it did. That's its noise, or 1 if it's down, since it then does the same wherever the animal is.
 data Exception { receiver: read Receiver, chance_anyway: F64 }
 
-// The chance of what one receiver reported. Out to `edge`, the last whole squared distance in its
-// range, that's a straight line. It's measured from there so that a faint chance isn't rounded off.
-data Factor { center: Place, edge: F32, at_edge: F32, slope: F32, beyond: F32 }
-
 pub fn Hearing.new(survey: Survey) -> Hearing {
   ground = survey.terrain
   var log_silence = List.filled(ground.width * ground.height, F32(0))
   for receiver in survey.receivers {
     ground.area_around(receiver.place, receiver.range).each_place(place => {
-      heard = chance_heard(receiver, F64(receiver.place.squared_distance(place)))
+      heard = chance_heard_at(receiver, place)
       if heard > 0.0 {
         log_silence[ground.index_of(place)] += F32(1.0 - heard).log2()
       }
@@ -52,12 +44,6 @@ pub fn Hearing.new(survey: Survey) -> Hearing {
   Hearing { log_silence, neighbors }
 }
 
-pub fn chance_heard(receiver: Receiver, squared_distance: F64) -> F64 {
-  // Dividing twice keeps a tiny range from being squared to 0.
-  squared_fraction = squared_distance / receiver.range / receiver.range
-  if squared_fraction < 1.0 { best_chance * (1.0 - squared_fraction) } else { 0.0 }
-}
-
 // A receiver overlaps itself.
 fn overlapping(center: Int, receivers: [Receiver]) -> List<Int> {
   var found = List<Int>()
@@ -68,25 +54,6 @@ fn overlapping(center: Int, receivers: [Receiver]) -> List<Int> {
 
   found
 }
-
-fn Factor.new(receiver: Receiver, has_heard: Bool) -> Factor {
-  require receiver.range <= max_exact_range
-
-  var edge = receiver.range.powi(2).to_int() else panic("the range is finite")
-  if chance_heard(receiver, F64(edge)) == 0.0 { edge -= 1 }
-  at_edge = chance_heard(receiver, F64(edge))
-  slope = if edge == 0 { 0.0 } else { best_chance / receiver.range.powi(2) }
-  Factor {
-    center: receiver.place,
-    edge: F32(edge),
-    at_edge: F32(if has_heard { at_edge } else { 1.0 - at_edge }),
-    slope: F32(if has_heard { slope } else { -slope }),
-    beyond: if has_heard { 0.0 } else { 1.0 },
-  }
-}
-
-// Returns the least chance that the factor gives anywhere in range.
-fn Factor.least(self) -> F32 { min(@at_edge, @at_edge + @slope * @edge) }
 
 pub fn Hearing.observation(self, survey: Survey, step: Int) -> Observation {
   if survey.is_mute(step) { return :factors([]) }  // No place is likelier than another.
@@ -137,7 +104,7 @@ pub fn Hearing.apply(
   edit scores: [F32],
 ) {
   match observation {
-    :factors(factors) => for factor in factors { factor.apply(places, edit weights) }
+    :factors(factors) => for factor in factors { multiply_by(factor, places, edit weights) }
     :silence_except(exceptions) => {
       add_from_map(@log_silence, map_width, places, edit scores)
       if exceptions.is_empty() or places.is_empty() { return }
@@ -147,44 +114,41 @@ pub fn Hearing.apply(
   }
 }
 
-// The scores have counted this receiver's silence, at a chance of 1 - p. Its real chance is
-// p + (1 - p) * chance_anyway. That's taken over `chance_anyway` unless that's 0, so that nothing
-// needs doing if the places, which are all within `bounds`, are out of range.
+// Corrects the scores, which have counted this receiver's silence. The places are all within
+// `bounds`.
 fn Exception.correct(self, bounds: Area, places: [Place], edit scores: [F32]) {
   if @chance_anyway > 0.0 {
-    if not @receiver.can_hear(bounds.nearest_to(@receiver.place)) { return }
+    if not reception.is_in_range(@receiver, bounds.nearest_to(@receiver.place)) { return }
     if @receiver.range <= max_exact_range {
-      return Factor(@receiver, true).add_odds(F32(1.0 / @chance_anyway), places, edit scores)
+      return correct_quickly(
+        Factor(@receiver, true),
+        F32(1.0 / @chance_anyway),
+        places,
+        edit scores,
+      )
     }
   }
 
   for at, place in places {
-    heard = chance_heard(@receiver, F64(@receiver.place.squared_distance(place)))
-    odds = heard / (1.0 - heard)
-    scores[at] += F32(if @chance_anyway > 0.0 { 1.0 + odds / @chance_anyway } else { odds }).log2()
+    scores[at] += F32(reception.correction(chance_heard_at(@receiver, place), @chance_anyway))
+      .log2()
   }
 }
 
-inline fn Factor.at(self, place: Place) -> F32 {
-  inside = @edge - @center.rough_squared_distance(place)
-  if inside >= 0.0 { inside.mul_add(@slope, @at_edge) } else { @beyond }
-}
-
-simd fn Factor.add_odds(self, scale: F32, places: [Place], edit scores: [F32]) {
+simd fn correct_quickly(heard: Factor, scale: F32, places: [Place], edit scores: [F32]) {
   require scores.size == places.size
 
   simd512.enable()
   for at, place in places {
-    heard = @at(place)
-    scores[at] += (heard / (1.0 - heard)).mul_add(scale, 1.0).log2()
+    scores[at] += reception.quick_correction(heard.at(place), scale).log2()
   }
 }
 
-simd fn Factor.apply(self, places: [Place], edit weights: [F32]) {
+simd fn multiply_by(factor: Factor, places: [Place], edit weights: [F32]) {
   require weights.size == places.size
 
   simd512.enable()
-  for at, place in places { weights[at] *= @at(place) }
+  for at, place in places { weights[at] *= factor.at(place) }
 }
 
 simd fn add_from_map(map: [F32], width: u16, places: [Place], edit scores: [F32]) {

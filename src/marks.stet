@@ -1,9 +1,8 @@
 // Finds the detections that the surviving routes make more likely false than true.
 import math
 import ./ancestry { Sighting }
-import ./hearing
-import ./survey { Detection, Receiver, Survey }
-import ./terrain { Place }
+import ./reception { chance_false }
+import ./survey { Detection, Survey }
 
 // Returns the detections to mark at a step, given where the surviving routes were then.
 pub fn at_step(survey: Survey, step: Int, sightings: [Sighting]) -> List<Detection> {
@@ -35,11 +34,4 @@ fn is_probably_false(detection: Detection, survey: Survey, sightings: [Sighting]
   total = math.sum_of(sightings, each => F64(each.chance))  // This is 1, but for rounding.
   math.sum_of(sightings, each => F64(each.chance) * chance_false(receiver, each.place))
     > total / 2.0
-}
-
-// Returns the chance that a detection is false, if the tag was sending from this place.
-fn chance_false(receiver: Receiver, place: Place) -> F64 {
-  heard = hearing.chance_heard(receiver, F64(receiver.place.squared_distance(place)))
-  falsely = (1.0 - heard) * receiver.noise
-  falsely / (heard + falsely)
 }

@@ -1,3 +1,5 @@
+import ./terrain { Place }
+
 // Whether a detection by a receiver at 0, 0 with a range of 3 is marked, if routes with these
 // weights were at these distances from it.
 fn is_marked(noise: F64, routes: [(Int, F32)]) -> Bool {

@@ -76,8 +76,6 @@ Invalid is Shown {
   }
 }
 
-pub fn Receiver.can_hear(self, place: Place) -> Bool { @place.distance(place) < @range }
-
 // Returns the part of the map that a receiver's range covers.
 pub fn Survey.area_near(self, receiver: Int) -> Area {
   @terrain.area_around(@receivers[receiver].place, @receivers[receiver].range)

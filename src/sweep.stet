@@ -4,12 +4,12 @@
 // weight both ways, so the same two operations serve to go forward in time or back.
 import cpu/simd512
 import ./fate { higher }
-import ./hearing
 import ./hop_sums { copy_of, log_of, mean_after, no_chance }
 import ./hops { Hops }
 import ./lattice { Lattice, Strip, lanes }
+import ./reception { Earshot, odds, quick_correction }
 import ./survey { Receiver, Survey }
-import ./terrain { Area, Place }
+import ./terrain { Area }
 
 // A sweep lets the animal jump anywhere, with 2 to this power of the best patch's chance. So if a
 // survey is impossible at some step, or only seems so on a coarse lattice, the rest is still swept.
@@ -148,14 +148,14 @@ fn Sweep.hear(edit self, index: Int, window: Area) {
   receiver = @survey.receivers[index]
   if receiver.noise == 0.0 {
     return add_by_chance(receiver, @strips, @lattice, edit @values, heard => {
-      if heard > 0.0 { log_of(heard / (1.0 - heard)) } else { log_unexplained }
+      if heard > 0.0 { log_of(odds(heard)) } else { log_unexplained }
     })
   }
 
   nearby = window.overlap(@survey.area_near(index)) else return
   scale = F32(1.0 / receiver.noise)
   add_by_chance(receiver, @lattice.strips_in(nearby), @lattice, edit @values, heard => {
-    log_of((heard / (1.0 - heard)).mul_add(scale, 1.0))
+    log_of(quick_correction(heard, scale))
   })
 }
 
@@ -177,38 +177,6 @@ simd fn add_by_chance(
     edit row = values.chunk(strip, lanes)
     for lane in 0..lanes { row[lane] += term(chances[lane]) }
   }
-}
-
-// A receiver's range, whose square is `edge` + `beyond`. It's in two parts so that the faint chance
-// at the edge isn't rounded off.
-data Earshot { center: Place, edge: F32, beyond: F32, slope: F32 }
-
-fn Earshot.new(receiver: Receiver) -> Earshot {
-  // Any shorter range has just the receiver's own cell, and any longer one is as good as endless.
-  square = receiver.range.clamp(0.5, 1e12).powi(2)
-  Earshot {
-    center: receiver.place,
-    edge: F32(square),
-    beyond: F32(square - F64(F32(square))),
-    slope: F32(hearing.best_chance / square),
-  }
-}
-
-// Returns the mean chance of being heard over a rectangle, taking its squared distances to be
-// evenly spread. That's exact for one cell, and is above 0 if any of the cells is in range.
-inline fn Earshot.chance(self, low: Place, high: Place) -> F32 {
-  (near_x, far_x) = gaps(@center.x, low.x, high.x)
-  (near_y, far_y) = gaps(@center.y, low.y, high.y)
-  (near, far) = (near_x * near_x + near_y * near_y, far_x * far_x + far_y * far_y)
-  (most, least) = (higher(@edge - near + @beyond, 0.0), higher(@edge - far + @beyond, 0.0))
-  (mean, share) = (0.5 * @slope * (most + least), (most + 1.0) / (far - near + 1.0))
-  if share < 1.0 { mean * share } else { mean }
-}
-
-// Returns how far a coordinate is from the nearest and the furthest of those from `low` to `high`.
-inline fn gaps(from: u16, low: u16, high: u16) -> (F32, F32) {
-  (before, after) = (F32(u32(low)) - F32(from), F32(from) - F32(u32(high)))
-  (higher(higher(before, after), 0.0), higher(-before, -after))
 }
 
 // Returns each strip's highest value, which going forward is `weighted` back by its hops.

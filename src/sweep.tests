@@ -45,13 +45,3 @@ test "on single cells, a sweep either way finds the exact chance of the observat
     expect if evidence > 0.0 { (found - evidence.log2()).abs() < 1e-3 } else { found < -9e4 }
   }
 }
-
-test "a patch is heard about as often as its cells are, and at all if any of them is" {
-  (range, x, y) = (each(0.5, 3.0, 12.0, 40.0), each(u16(0), 9, 20, 23), each(u16(2), 14, 21))
-  receiver = Receiver { name: "a", place: Place { x, y }, range }
-  cells = plain.cells(24, 24).filter(cell => cell.x >= 16 and cell.y >= 16)
-  exact =
-    cells.sum(cell => hearing.chance_heard(receiver, F64(cell.squared_distance(receiver.place))))
-  found = 64.0 * F64(Earshot(receiver).chance(Place { x: 16, y: 16 }, Place { x: 23, y: 23 }))
-  expect exact / 3.0 <= found <= exact * 3.0
-}
