@@ -1,6 +1,7 @@
 // Weighs a batch of particles that have reached an observation, and lets each multiply or die.
 import math
 import cpu/simd512
+import ./vectors { higher, highest, power_of_two }
 
 // 2^32 divided by the golden ratio. Its multiples are spread evenly over the u32s.
 const golden_step: u32 = 0x9e37_79b9
@@ -160,7 +161,7 @@ pub simd fn weigh(edit scores: [F32], multiplicities: [u32], weights: [F32]) -> 
   simd512.enable()
 
   // If they're all impossible, any unit will do.
-  exponent = highest(scores, weights).ceil().to_int() else 0
+  exponent = best_score(scores, weights).ceil().to_int() else 0
   top = F32(exponent)
   var all_bits: u32 = 0
   for at, edit score in scores {
@@ -192,7 +193,7 @@ inline fn precise_total(weights: [F32], multiplicities: [u32]) -> F64 {
 }
 
 // Leaves out the particles that have no weight.
-inline fn highest(scores: [F32], weights: [F32]) -> F32 {
+inline fn best_score(scores: [F32], weights: [F32]) -> F32 {
   var tops = [-F32.infinity(); 16], top = -F32.infinity()
   for row in 0..scores.size / 16 {
     for lane in 0..16 {
@@ -205,26 +206,5 @@ inline fn highest(scores: [F32], weights: [F32]) -> F32 {
     if weights[at] > 0.0 { top = higher(scores[at], top) }
   }
 
-  for score in tops { top = higher(score, top) }
-  top
-}
-
-// Unlike `max`, this makes no promise about NaN, and so takes one instruction.
-pub inline fn higher(a: F32, b: F32) -> F32 {
-  if a > b { a } else { b }
-}
-
-// Is `exp2` for a number that isn't positive, to within 3 parts in 10 million, in a form that's
-// vectorized. It gives 0 for what's too small for an F32, and is finite for any finite number.
-pub inline fn power_of_two(exponent: F32) -> F32 {
-  bounded = higher(exponent, -127.0)
-  whole = bounded.round_half_even()
-  x = bounded - whole
-  fraction = x
-    .mul_add(1.3266971e-3, 9.6754597e-3)
-    .mul_add(x, 5.5507425e-2)
-    .mul_add(x, 0.24022122)
-    .mul_add(x, 0.69314694)
-    .mul_add(x, 1.0)
-  fraction * F32.from_bits(u32((whole + 127.0).to_int_clamped(0, 127)) << 23)
+  higher(highest(tops), top)
 }

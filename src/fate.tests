@@ -38,15 +38,6 @@ test "a batch has an heir unless it's sure of offspring, or is far outweighed" {
   expect heir(arrived, 4.875, 8.0, [1, 8, 1, 1]) == Heir { at: 1, ratio: 0.125 }
 }
 
-test "the quick power of two is as good as an F32" {
-  for at in 0..12_000 {
-    exponent = F32(at) / -97.0
-    expect (F64(power_of_two(exponent)) / F64(exponent).exp2() - 1.0).abs() < 3e-7
-  }
-
-  expect power_of_two(each(-127.0, -1e9, -F32.infinity())) == 0.0
-}
-
 test "a batch is weighed as it would be one at a time, however low its scores" (
   picks: List<u8>,
   depth: u16,

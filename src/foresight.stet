@@ -4,10 +4,10 @@
 // with a coarse lattice, and goes on to finer ones within the corridor that each leaves.
 import ./clearance { Clearance }
 import ./corridor { Corridor }
-import ./lattice { lanes }
 import ./outlook { Outlook }
 import ./survey { Survey }
 import ./terrain { Area }
+import ./vectors { lanes }
 
 // Work is counted in hops from one strip, which take a nanosecond or two each. `allowance` says
 // which of these a lattice is worth.

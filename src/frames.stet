@@ -1,11 +1,11 @@
 // Keeps the promises in little memory. A *frame* has them only where the animal has some chance of
 // being, and serves for as many steps as it can.
 import cpu/simd512
-import ./fate { higher }
 import ./hindsight { Hindsight }
-import ./lattice { Lattice, Strip, lanes }
-import ./sweep as sweeps { Sweep, fill, highest }
+import ./lattice { Lattice, Strip }
+import ./sweep as sweeps { Sweep }
 import ./terrain { Area }
+import ./vectors { fill_rows, higher, highest, lanes }
 
 // A promise is never less than 2 to this power, so that it's safe to divide by.
 pub const log_least: F32 = -1e6
@@ -26,7 +26,7 @@ pub data Frame { last_step: Int, strips: List<Strip>, promises: List<[F32; lanes
 // Puts the frame in a list of every patch's promise, in place of the one that had these strips.
 pub simd fn Frame.show(self, shown: [Strip], edit promises: [F32]) {
   simd512.enable()
-  fill(shown, log_least, edit promises)
+  fill_rows(shown, log_least, edit promises)
   for at, strip in @strips {
     edit row = promises.chunk(strip, lanes)
     for lane in 0..lanes { row[lane] = @promises[at][lane] }

@@ -4,10 +4,11 @@
 // then finds the chance of the later observations, and together they give each patch's chance.
 import ./corridor { Corridor }
 import ./hops { Hops }
-import ./lattice { Lattice, Strip, lanes }
+import ./lattice { Lattice, Strip }
 import ./survey { Survey }
 import ./sweep as sweeps { Sweep }
 import ./terrain { Area }
+import ./vectors { lanes }
 
 // A view of one step, which the sweep back has reached within `window`.
 //

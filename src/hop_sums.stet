@@ -2,9 +2,8 @@
 //
 // Chances are kept as base 2 logarithms, since that of a long trip is too small for a float.
 import masks
-import ./fate { higher, power_of_two }
 import ./hops { Fan }
-import ./lattice { lanes }
+import ./vectors { higher, lanes, log_of, power_of_two }
 
 // Stands for the logarithm of 0. It's finite so that it can be subtracted from itself.
 pub const no_chance: F32 = -1e30
@@ -54,18 +53,4 @@ pub inline fn mean_after(fan: Fan, values: [F32], top: F32, copies: [F32]) -> [F
   }
 
   sums
-}
-
-// Returns the base 2 logarithm of a number in units of 2^unit, to within 3 millionths. It's much
-// quicker than `log2`.
-pub inline fn log_of(number: F32, unit: F32 = 0.0) -> F32 {
-  bits = number.bits()
-  x = F32.from_bits((bits & 0x7f_ffff) | 0x3f80_0000) - 1.0
-  x
-    .mul_add(-0.025792337, 0.12147292)
-    .mul_add(x, -0.27734162)
-    .mul_add(x, 0.45715811)
-    .mul_add(x, -0.71803359)
-    .mul_add(x, 1.4425348)
-    .mul_add(x, F32(i32(bits >> 23) - 127) + unit)
 }

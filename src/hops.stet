@@ -6,10 +6,11 @@
 // patches, so the hops go wherever the animal can, and in the open they spread out as fast.
 import parallel
 import ./clearance { Clearance }
-import ./lattice { Lattice, Strip, lanes }
+import ./lattice { Lattice, Strip }
 import ./survey { Speed }
 import ./terrain { Terrain }
 import ./traffic { Traffic }
+import ./vectors { lanes }
 
 // `fans` has an item for each strip. `reach` is the most cells that a hop's block can be beyond.
 pub type Hops { pub readonly fans: List<Fan>, pub readonly reach: Size }

@@ -7,8 +7,7 @@
 // A block's largest patch is in layer 0, its next in layer 1, and so on. Patches are numbered by
 // layer, row and column, so that vector code can work on a *strip* of 16 that are side by side.
 import ./terrain { Area, Place, Terrain }
-
-pub const lanes = 16
+import ./vectors { lanes }
 
 // The last layer has all of a block's smaller patches, as if they were joined.
 const max_layers = 4

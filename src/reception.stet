@@ -12,9 +12,9 @@
 //
 // Other modules assume that the chance is below 1, falls with distance, and is 0 beyond the range.
 // The tests' slow models and simulated animals state the rule for themselves, so as to check it.
-import ./fate { higher }
 import ./survey { Receiver }
 import ./terrain { Place }
+import ./vectors { higher }
 
 // Even right beside a receiver the tag is sometimes missed, so silence never rules a place out.
 const best_chance = 0.9

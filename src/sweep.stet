@@ -3,13 +3,13 @@
 // A sweep has a value for each patch in its window, as a base 2 logarithm. A hop has the same
 // weight both ways, so the same two operations serve to go forward in time or back.
 import cpu/simd512
-import ./fate { higher }
-import ./hop_sums { copy_of, log_of, mean_after, no_chance }
+import ./hop_sums { copy_of, mean_after, no_chance }
 import ./hops { Hops }
-import ./lattice { Lattice, Strip, lanes }
+import ./lattice { Lattice, Strip }
 import ./reception { Earshot, odds, quick_correction }
 import ./survey { Receiver, Survey }
 import ./terrain { Area }
+import ./vectors { fill_rows, higher, highest, lanes, log_of }
 
 // A sweep lets the animal jump anywhere, with 2 to this power of the best patch's chance. So if a
 // survey is impossible at some step, or only seems so on a coarse lattice, the rest is still swept.
@@ -71,17 +71,9 @@ pub fn Sweep.begin_at_start(edit self) {
 pub fn Sweep.begin_at_end(edit self, window: Area) { @begin(@lattice.strips_in(window), 0.0) }
 
 fn Sweep.begin(edit self, take strips: List<Strip>, value: F32) {
-  fill(@strips, no_chance, edit @values)
-  fill(strips, value, edit @values)
+  fill_rows(@strips, no_chance, edit @values)
+  fill_rows(strips, value, edit @values)
   (@strips, @log_unit) = (strips, 0.0)
-}
-
-pub simd fn fill(strips: [Strip], value: F32, edit values: [F32]) {
-  simd512.enable()
-  for strip in strips {
-    edit row = values.chunk(strip, lanes)
-    for lane in 0..lanes { row[lane] = value }
-  }
 }
 
 // Lets the animal make one hop, to a patch in the window.
@@ -101,8 +93,8 @@ pub simd fn Sweep.hop(edit self, window: Area) {
     for lane in 0..lanes { row[lane] = higher(means[lane], log_jump) }
   }
 
-  fill(@strips, 0.0, edit @copies)
-  fill(@strips, no_chance, edit @values)
+  fill_rows(@strips, 0.0, edit @copies)
+  fill_rows(@strips, no_chance, edit @values)
   swap(edit @values, edit @spare)
   @log_unit += F64(top)
   @strips = strips
@@ -191,13 +183,6 @@ pub simd fn Sweep.peaks(self, is_weighted: Bool) -> List<F32> {
   }
 
   peaks
-}
-
-pub inline fn highest(row: [F32; lanes]) -> F32 {
-  var half = [F32(0); 8], quarter = [F32(0); 4]
-  for lane in 0..8 { half[lane] = higher(row[lane], row[lane + 8]) }
-  for lane in 0..4 { quarter[lane] = higher(half[lane], half[lane + 4]) }
-  higher(higher(quarter[0], quarter[2]), higher(quarter[1], quarter[3]))
 }
 
 // Having gone forward, returns the chance of all the observations so far.

@@ -5,8 +5,9 @@
 // The terrain's `rock` suits that, as it has a byte for a column of eight.
 import cpu/simd512
 import ./clearance { Clearance }
-import ./lattice { Lattice, Strip, lanes }
+import ./lattice { Lattice, Strip }
 import ./terrain { Area, Place, Terrain }
+import ./vectors { lanes }
 
 // The work is the area times the cube of the reach, and `max_work` takes a few seconds of one core.
 // The reach is the most that it allows, within these bounds.
