@@ -2,6 +2,7 @@
 import cpu/simd512
 import ./picker
 import ./terrain { Place }
+import ./vectors { lanes }
 
 pub const capacity = 1024
 
@@ -85,4 +86,25 @@ pub simd fn Batch.pick_living(self, edit picked: [u32], most: u32 = u32.max_valu
 
   simd512.enable()
   picker.pick(@size, edit picked, at => (0 < @multiplicities[at]) & (@multiplicities[at] <= most))
+}
+
+// Reads a value for each place, given its cell on a map of this width, and passes it to `use` with
+// the place's index. Single reads from a list of cells are faster than a gather instruction.
+pub inline fn look_up(
+  places: [Place],
+  map_width: u16,
+  value_of: fn(u32) -> F32,
+  use: fn(Int, F32),
+) {
+  require places.size <= capacity
+
+  var cells = [u32(0); capacity]
+  for at, place in places { cells[at] = place.cell(map_width) }
+  for row in 0..places.size / lanes {
+    var found = [F32(0); lanes]
+    for lane in 0..lanes { found[lane] = value_of(cells[row * lanes + lane]) }
+    for lane in 0..lanes { use(row * lanes + lane, found[lane]) }
+  }
+
+  for at in places.size / lanes * lanes..places.size { use(at, value_of(cells[at])) }
 }

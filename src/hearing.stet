@@ -154,15 +154,6 @@ simd fn multiply_by(factor: Factor, places: [Place], edit weights: [F32]) {
 simd fn add_from_map(map: [F32], width: u16, places: [Place], edit scores: [F32]) {
   require scores.size == places.size, places.size <= batch.capacity
 
-  // Single reads from a list of cells are faster than a gather instruction.
   simd512.enable()
-  var cells = [u32(0); batch.capacity]
-  for at, place in places { cells[at] = place.cell(width) }
-  for row in 0..places.size / 16 {
-    var found = [F32(0); 16]
-    for lane in 0..16 { found[lane] = map[cells[row * 16 + lane]] }
-    for lane in 0..16 { scores[row * 16 + lane] += found[lane] }
-  }
-
-  for at in places.size / 16 * 16..places.size { scores[at] += map[cells[at]] }
+  batch.look_up(places, width, cell => map[cell], (at, found) => { scores[at] += found })
 }

@@ -43,22 +43,13 @@ pub simd fn Promises.score(
     return
   }
 
-  // Single reads from a list of cells are faster than a gather instruction.
-  var cells = [u32(0); batch.capacity]
-  for at, place in places { cells[at] = place.cell(map_width) }
   (numbers, by_patch) = (ahead.numbers[..], @by_patch[..])
-  for row in 0..places.size / 16 {
-    var found = [F32(0); 16]
-    for lane in 0..16 { found[lane] = by_patch[numbers[cells[row * 16 + lane]]] }
-    for lane in 0..16 {
-      scores[row * 16 + lane] = found[lane] - log_promises[row * 16 + lane]
-    }
-
-    for lane in 0..16 { log_promises[row * 16 + lane] = found[lane] }
-  }
-
-  for at in places.size / 16 * 16..places.size {
-    found = by_patch[numbers[cells[at]]]
-    scores[at] = found - replace(edit log_promises[at], found)
-  }
+  batch.look_up(
+    places,
+    map_width,
+    cell => by_patch[numbers[cell]],
+    (at, promise) => {
+      scores[at] = promise - replace(edit log_promises[at], promise)
+    },
+  )
 }
