@@ -6,8 +6,8 @@ import ./vectors { lanes }
 
 pub const capacity = 1024
 
-// Vector code reads up to two rows of 16 items past the last particle.
-pub const room = capacity + 32
+// Vector code reads up to two rows past the last particle.
+pub const room = capacity + 2 * lanes
 
 pub type Count = Int where 0 <= it <= capacity
 

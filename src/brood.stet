@@ -7,12 +7,16 @@ part proofs/brood
 import masks
 import cpu/simd512
 import ./batch { Batch, Count, capacity, room }
+import ./vectors { lanes }
 
 // An F32 can divide this many guesses exactly.
 const max_exact = 1 << 20
 
-// A row of 16 bundles also reads the source after it, to see whose last bundles they are.
-const lookahead = 17
+// A row of bundles also reads the source after it, to see whose last bundles they are.
+const lookahead = lanes + 1
+
+// One shuffle can fill a row from this many parents.
+const window_size = 2 * lanes
 
 // Parents are taken four at a time, by a key that has three bits for each one's count of bundles.
 // This count stands for any that's as high.
@@ -23,16 +27,16 @@ const many: u32 = 7
 const too_many: u8 = 255
 
 // The build checks the table against this type, which is all that the proofs know of it.
-type Litters = List<[u8; 16]>
+type Litters = List<[u8; lanes]>
   where it.size == 1 << 12 and every key, litter in it { is_litter(litter, key) }
 
 const litters: Litters = List.filled_by(1 << 12, key => {
   counts = [0, 3, 6, 9].map(shift => (key >> shift) & 7)
   sources = [0, 1, 2, 3].flat_map(parent => List.filled(counts[parent], u8(parent)))
-  var litter = [too_many; 16]
-  if sources.size < 16 and not counts.has(Int(many)) {
+  var litter = [too_many; lanes]
+  if sources.size < lanes and not counts.has(Int(many)) {
     litter[..sources.size].copy_from(sources)
-    litter[15] = u8(sources.size)
+    litter[lanes - 1] = u8(sources.size)
   }
 
   litter
@@ -187,17 +191,17 @@ simd fn list_sources(counts: [u32], edit sources: [u16]) -> Size {
   for at, count in counts { bytes[at] = u8(min(count, many)) }
   for four in 0..capacity / 4 { keys[four] = key_at(bytes, four * 4) }
 
-  var size: Size = 0, first = [u16(0); 16]
+  var size: Size = 0, first = [u16(0); lanes]
   for four, key in keys[..counts.size.ceil_div(4)] {
     invariant are_sources(sources, size, counts, min(four * 4, counts.size))
-    invariant every lane in 0..16 { first[lane] == four * 4 }
+    invariant every lane in 0..lanes { first[lane] == four * 4 }
 
-    count = litters[key][15]
+    count = litters[key][lanes - 1]
     if count != too_many {
-      var row = [u16(0); 16]
-      edit next = sources[size..size + 16]
-      for lane in 0..16 { row[lane] = first[lane] | u16(litters[key][lane]) }
-      for lane in 0..16 { next[lane] = row[lane] }
+      var row = [u16(0); lanes]
+      edit next = sources[size..size + lanes]
+      for lane in 0..lanes { row[lane] = first[lane] | u16(litters[key][lane]) }
+      for lane in 0..lanes { next[lane] = row[lane] }
       proof litter_is_right(counts, four * 4, key)
       prove every lane in 0..count {
         litters[key][lane] < 4 and row[lane] == four * 4 + litters[key][lane]
@@ -209,13 +213,13 @@ simd fn list_sources(counts: [u32], edit sources: [u16]) -> Size {
       for parent in four * 4..min(four * 4 + 4, counts.size) {
         invariant are_sources(sources, size, counts, parent)
 
-        sources[size..size + 16].fill(u16(parent))
-        if counts[parent] > 16 { sources[size..size + counts[parent]].fill(u16(parent)) }
+        sources[size..size + lanes].fill(u16(parent))
+        if counts[parent] > lanes { sources[size..size + counts[parent]].fill(u16(parent)) }
         size += counts[parent]
       }
     }
 
-    for lane in 0..16 { first[lane] +%= 4 }
+    for lane in 0..lanes { first[lane] +%= 4 }
   }
 
   size
@@ -232,13 +236,13 @@ inline fn key_at(bytes: [u8], at: Size) -> u32 {
   (pairs | (pairs >> 10)) & 0xfff
 }
 
-fn is_litter(litter: [u8; 16], key: Size) -> Bool {
+fn is_litter(litter: [u8; lanes], key: Size) -> Bool {
   (a, b, c, d) = (key % 8, key / 8 % 8, key / 64 % 8, key / 512 % 8)
-  size = litter[15]
+  size = litter[lanes - 1]
   size == too_many
     or (max(max(a, b), max(c, d)) < many
       and size == a + b + c + d
-      and size < 16
+      and size < lanes
       and every at in 0..size {
         litter[at] == Int(at >= a) + Int(at >= a + b) + Int(at >= a + b + c)
       })
@@ -317,33 +321,34 @@ pub simd fn Brood.hatch(
 
     row = sources[at - start..at - start + lookahead]
     eldest: Count = row[0]
-    var lanes = [u32(0); 16], places = [u32(0); 32], guesses = [u32(1); 16]
-    for lane in 0..16 { lanes[lane] = u32(row[lane]) -% u32(eldest) }
-    for lane in 0..32 { places[lane] = parents.places[eldest + lane].packed() }
-    shuffle(places, lanes, edit origins[at..at + 16])
-    shuffle(parents.weights[eldest..eldest + 32], lanes, edit young.weights[at..at + 16])
-    shuffle(parents.log_promises[eldest..eldest + 32], lanes, edit young.log_promises[at..at + 16])
-    shuffle(parents.trails[eldest..eldest + 32], lanes, edit young.trails[at..at + 16])
-    shuffle(parents.earlier[eldest..eldest + 32], lanes, edit young.earlier[at..at + 16])
-    shuffle(parents.anchors[eldest..eldest + 32], lanes, edit young.anchors[at..at + 16])
+    var picks = [u32(0); lanes], places = [u32(0); window_size], guesses = [u32(1); lanes]
+    for lane in 0..lanes { picks[lane] = u32(row[lane]) -% u32(eldest) }
+    for lane in 0..window_size { places[lane] = parents.places[eldest + lane].packed() }
+    (window_end, row_end) = (eldest + window_size, at + lanes)
+    shuffle(places, picks, edit origins[at..row_end])
+    shuffle(parents.weights[eldest..window_end], picks, edit young.weights[at..row_end])
+    shuffle(parents.log_promises[eldest..window_end], picks, edit young.log_promises[at..row_end])
+    shuffle(parents.trails[eldest..window_end], picks, edit young.trails[at..row_end])
+    shuffle(parents.earlier[eldest..window_end], picks, edit young.earlier[at..row_end])
+    shuffle(parents.anchors[eldest..window_end], picks, edit young.anchors[at..row_end])
     if @bundle > 1 {
-      shuffle(@lasts[eldest..eldest + 32], lanes, edit guesses)
-      for lane in 0..16 {
+      shuffle(@lasts[eldest..window_end], picks, edit guesses)
+      for lane in 0..lanes {
         guesses[lane] = if u32(row[lane + 1]) == u32(row[lane]) { @bundle } else { guesses[lane] }
       }
     }
 
-    for lane in 0..16 { young.multiplicities[at + lane] = guesses[lane] }
+    for lane in 0..lanes { young.multiplicities[at + lane] = guesses[lane] }
 
-    prove every lane in 0..16 {
-      row[lane] >= eldest and lanes[lane] == row[lane] - eldest and row[lane] <= row[15]
+    prove every lane in 0..lanes {
+      row[lane] >= eldest and picks[lane] == row[lane] - eldest and row[lane] <= row[lanes - 1]
     }
 
-    // A bundle whose parent was beyond the window of 32 is done again in the next row.
-    if Int(row[15]) - eldest < 32 {
-      at = at / 16 * 16 + 16
+    // A bundle whose parent was beyond the window is done again in the next row.
+    if Int(row[lanes - 1]) - eldest < window_size {
+      at = at / lanes * lanes + lanes
     } else {
-      at += masks.bitmask_x16(lane => lanes[lane] >= 32).trailing_zeros()
+      at += masks.bitmask_x16(lane => picks[lane] >= window_size).trailing_zeros()
     }
   }
 
@@ -353,14 +358,14 @@ pub simd fn Brood.hatch(
 }
 
 // Fills each lane of a row from the window. A lane that's beyond the window gets some other item.
-inline fn shuffle<T: Plain>(window: [T], lanes: [u32; 16], edit row: [T]) {
-  require window.size == 32, row.size == 16
-  claim every lane in 0..16 {
-    if lanes[lane] < 32 { identical(row[lane], window[lanes[lane]]) }
+inline fn shuffle<T: Plain>(window: [T], picks: [u32; lanes], edit row: [T]) {
+  require window.size == window_size, row.size == lanes
+  claim every lane in 0..lanes {
+    if picks[lane] < window_size { identical(row[lane], window[picks[lane]]) }
   }
 
-  var held = [window[0]; 32], picked = [window[0]; 16]
-  for lane in 0..32 { held[lane] = window[lane] }
-  for lane in 0..16 { picked[lane] = held[lanes[lane] % 32] }
-  for lane in 0..16 { row[lane] = picked[lane] }
+  var held = [window[0]; window_size], picked = [window[0]; lanes]
+  for lane in 0..window_size { held[lane] = window[lane] }
+  for lane in 0..lanes { picked[lane] = held[picks[lane] % window_size] }
+  for lane in 0..lanes { row[lane] = picked[lane] }
 }

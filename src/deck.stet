@@ -13,6 +13,7 @@ import cpu/simd512
 import ./batch
 import ./picker
 import ./terrain { Offset, Place, Terrain, signed }
+import ./vectors { lanes }
 
 pub const max_speed = terrain.border
 
@@ -233,40 +234,41 @@ simd fn find_blocked(edit cells: [u32], crossings: [u64], rock: [u8]) -> Size {
   )
 
   simd512.enable()
-  var is_blocked = [u16(0); max_hand / 16], count: Size = 0
-  for row in 0..cells.size / 16 {
-    invariant every at in 0..row * 16 { cells[at] + 8 <= rock.size }
+  var is_blocked = [u16(0); max_hand / lanes], count: Size = 0
+  for row in 0..cells.size / lanes {
+    invariant every at in 0..row * lanes { cells[at] + 8 <= rock.size }
     invariant every done in 0..row {
-      every lane in 0..16 {
-        has_bit(is_blocked[done], lane) == is_hit(rock, cells, crossings, done * 16 + lane)
+      every lane in 0..lanes {
+        has_bit(is_blocked[done], lane) == is_hit(rock, cells, crossings, done * lanes + lane)
       }
     }
 
-    var squares = [u64(0); 16]
-    for lane in 0..16 { squares[lane] = rock.load_le64(cells[row * 16 + lane]) }
-    is_blocked[row] = masks.bitmask_x16(lane => (squares[lane] & crossings[row * 16 + lane]) != 0)
+    var squares = [u64(0); lanes]
+    for lane in 0..lanes { squares[lane] = rock.load_le64(cells[row * lanes + lane]) }
+    is_blocked[row] =
+      masks.bitmask_x16(lane => (squares[lane] & crossings[row * lanes + lane]) != 0)
   }
 
-  for row, mask in is_blocked[..cells.size / 16] {
+  for row, mask in is_blocked[..cells.size / lanes] {
     invariant picker.is_listing(
       cells[..count],
       0,
-      row * 16,
+      row * lanes,
       at => is_hit(rock, old cells, crossings, at),
     )
 
     spec (before, start) = (cells[..count], count)
-    count += picker.list_bits(mask, u32(row * 16), edit cells[count..count + 16])
+    count += picker.list_bits(mask, u32(row * lanes), edit cells[count..count + lanes])
 
     prove picker.is_listing(
       cells[start..count],
-      row * 16,
-      row * 16 + 16,
+      row * lanes,
+      row * lanes + lanes,
       at => is_hit(rock, old cells, crossings, at),
     )
   }
 
-  for at in cells.size / 16 * 16..cells.size {
+  for at in cells.size / lanes * lanes..cells.size {
     invariant count <= at and every later in at..cells.size { cells[later] == (old cells)[later] }
 
     touches_rock = (rock.load_le64(cells[at]) & crossings[at]) != 0

@@ -1,7 +1,7 @@
 // Weighs a batch of particles that have reached an observation, and lets each multiply or die.
 import math
 import cpu/simd512
-import ./vectors { higher, highest, power_of_two }
+import ./vectors { higher, highest, lanes, power_of_two }
 
 // 2^32 divided by the golden ratio. Its multiples are spread evenly over the u32s.
 const golden_step: u32 = 0x9e37_79b9
@@ -175,17 +175,17 @@ pub simd fn weigh(edit scores: [F32], multiplicities: [u32], weights: [F32]) -> 
 
 // An F32 would round off a large multiplicity, and so move the average by more than one guess.
 inline fn precise_total(weights: [F32], multiplicities: [u32]) -> F64 {
-  var totals = [0.0; 16], total = 0.0
-  for row in 0..weights.size / 16 {
-    var each = [0.0; 16], guesses = [0.0; 16]
-    for lane in 0..16 { each[lane] = F64(weights[row * 16 + lane]) }
-    for lane in 0..16 { guesses[lane] = F64(multiplicities[row * 16 + lane]) }
-    for lane in 0..16 {
+  var totals = [0.0; lanes], total = 0.0
+  for row in 0..weights.size / lanes {
+    var each = [0.0; lanes], guesses = [0.0; lanes]
+    for lane in 0..lanes { each[lane] = F64(weights[row * lanes + lane]) }
+    for lane in 0..lanes { guesses[lane] = F64(multiplicities[row * lanes + lane]) }
+    for lane in 0..lanes {
       totals[lane] = each[lane].mul_add(guesses[lane], totals[lane])
     }
   }
 
-  for at in weights.size / 16 * 16..weights.size {
+  for at in weights.size / lanes * lanes..weights.size {
     total += F64(weights[at]) * F64(multiplicities[at])
   }
 
@@ -194,15 +194,15 @@ inline fn precise_total(weights: [F32], multiplicities: [u32]) -> F64 {
 
 // Leaves out the particles that have no weight.
 inline fn best_score(scores: [F32], weights: [F32]) -> F32 {
-  var tops = [-F32.infinity(); 16], top = -F32.infinity()
-  for row in 0..scores.size / 16 {
-    for lane in 0..16 {
-      score = if weights[row * 16 + lane] > 0.0 { scores[row * 16 + lane] } else { -F32.infinity() }
-      tops[lane] = higher(score, tops[lane])
+  var tops = [-F32.infinity(); lanes], top = -F32.infinity()
+  for row in 0..scores.size / lanes {
+    for lane in 0..lanes {
+      at = row * lanes + lane
+      tops[lane] = higher(if weights[at] > 0.0 { scores[at] } else { -F32.infinity() }, tops[lane])
     }
   }
 
-  for at in scores.size / 16 * 16..scores.size {
+  for at in scores.size / lanes * lanes..scores.size {
     if weights[at] > 0.0 { top = higher(scores[at], top) }
   }
 

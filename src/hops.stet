@@ -23,8 +23,8 @@ pub type Fan {
   pub readonly has_hops: u16 = 0,
 }
 
-// A hop from each of 16 patches, to the 16 from `to` on. Each weighs the square of its root, in
-// units of `unit_weight`, so that a byte will do for a hop that few moves make.
+// A hop from each of a strip's patches, to as many from `to` on. Each weighs the square of its
+// root, in units of `unit_weight`, so that a byte will do for a hop that few moves make.
 data StripHop { to: u32, unit_weight: F32, roots: [u8; lanes] }
 
 // A hop over open ground has this root.

@@ -5,7 +5,7 @@
 // side is 1, the patches are just the open cells.
 //
 // A block's largest patch is in layer 0, its next in layer 1, and so on. Patches are numbered by
-// layer, row and column, so that vector code can work on a *strip* of 16 that are side by side.
+// layer, row and column, so that vector code can work on a *strip* of them that are side by side.
 import ./terrain { Area, Place, Terrain }
 import ./vectors { lanes }
 
@@ -15,8 +15,8 @@ const max_layers = 4
 // Marks the cells that have been visited, until their patch has a number.
 const unnumbered = u32.max_value()
 
-// Strip n has the patches from number 16 × n on. The first and the last strip are always empty, so
-// that 16 numbers can be read from anywhere near a real one.
+// Strip n has the patches from number `lanes` × n on. The first and the last strip are always
+// empty, so that `lanes` numbers can be read from anywhere near a real one.
 pub type Strip = u32
 
 // Each number has an item in `lows`, `highs`, `hubs` and `sizes`, and its size is 0 if there's no

@@ -1,5 +1,6 @@
 // Lists the indexes that pass a test, without a branch for each.
 import masks
+import ./vectors { lanes }
 
 // Has the positions of each byte's set bits, and then zeros.
 const set_bits = List.filled_by(256, byte => {
@@ -38,18 +39,18 @@ pub inline fn pick(size: Size, edit picked: [u32], passes: fn(Int) -> Bool) -> S
   claim result <= size and is_listing(picked[..result], 0, size, passes)
 
   var count: Size = 0
-  for row in 0..size / 16 {
-    invariant count <= row * 16 and is_listing(picked[..count], 0, row * 16, passes)
+  for row in 0..size / lanes {
+    invariant count <= row * lanes and is_listing(picked[..count], 0, row * lanes, passes)
 
-    mask = masks.bitmask_x16(lane => passes(row * 16 + lane))
+    mask = masks.bitmask_x16(lane => passes(row * lanes + lane))
     spec (before, start) = (picked[..count], count)
-    count += list_bits(mask, u32(row * 16), edit picked[count..count + 16])
-    prove is_listing(picked[start..count], row * 16, row * 16 + 16, passes)
+    count += list_bits(mask, u32(row * lanes), edit picked[count..count + lanes])
+    prove is_listing(picked[start..count], row * lanes, row * lanes + lanes, passes)
     prove picked[..count] == before + picked[start..count]
     proof lists_join(before, picked[start..count])
   }
 
-  for at in size / 16 * 16..size {
+  for at in size / lanes * lanes..size {
     invariant count <= at and is_listing(picked[..count], 0, at, passes)
 
     spec (before, start) = (picked[..count], count)
@@ -62,12 +63,13 @@ pub inline fn pick(size: Size, edit picked: [u32], passes: fn(Int) -> Bool) -> S
   count
 }
 
-// Does the same for the 16 indexes from `first`, which is a multiple of 16, given a bit for each.
+// Does the same for the row of indexes from `first`, which is a multiple of `lanes`, given a bit
+// for each.
 pub inline fn list_bits(mask: u16, first: u32, edit indexes: [u32]) -> Size {
-  require indexes.size == 16
-  proved require first % 16 == 0
-  claim result <= 16
-  claim is_listing(indexes[..result], first, first + 16, at => has_bit(mask, at - first))
+  require indexes.size == lanes
+  proved require first % lanes == 0
+  claim result <= lanes
+  claim is_listing(indexes[..result], first, first + lanes, at => has_bit(mask, at - first))
 
   low = list_byte(u8.wrap(mask), first, edit indexes[..8])
   spec lower = indexes[..low]

@@ -71,10 +71,11 @@ proof fn litter_is_right(counts: [u32], first: Int, key: u32) {
   require 0 <= first < counts.size,
     is_key(key, counts, first),
     key < litters.size,
-    litters[key][15] != too_many
-  claim litters[key][15] < 16
-  claim start_of(counts, min(first + 4, counts.size)) == start_of(counts, first) + litters[key][15]
-  claim every lane in 0..litters[key][15] {
+    litters[key][lanes - 1] != too_many
+  claim litters[key][lanes - 1] < lanes
+  claim start_of(counts, min(first + 4, counts.size))
+    == start_of(counts, first) + litters[key][lanes - 1]
+  claim every lane in 0..litters[key][lanes - 1] {
     litters[key][lane] < 4
       and first + litters[key][lane] < counts.size
       and is_source(counts, start_of(counts, first) + lane, first + litters[key][lane])
