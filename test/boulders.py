@@ -4,12 +4,13 @@
 The maps are large, so that most are worked by blocks. usage: boulders.py [FIRST_SEED [COUNT]]
 """
 import concurrent.futures
-import functools
 import math
 import os
 import random
 import subprocess
 import sys
+
+from desert import Ground, Receiver, moves_within, receiver_lines, survey_text
 
 SIDE, STEPS, RECEIVERS, NOISE = 500, 720, 30, 0.0001
 
@@ -23,70 +24,42 @@ def make_rocks(rng, has_walls):
     return {cell for cell in cells if rng.random() < density}
 
 
-@functools.cache
-def lines_within(speed):
-    """Returns the cells that each move's line touches, even at a corner."""
-    span = range(-speed, speed + 1)
-    return {
-        (dx, dy): [
-            (x, y)
-            for x in range(min(dx, 0), max(dx, 0) + 1)
-            for y in range(min(dy, 0), max(dy, 0) + 1)
-            if 2 * abs(dx * y - dy * x) <= abs(dx) + abs(dy)
-        ]
-        for dx in span
-        for dy in span
-        if math.hypot(dx, dy) <= speed
-    }
+def clear_moves(place, speed, ground):
+    moves = [move for move in moves_within(speed) if ground.is_clear(place, move)]
+    return [(place[0] + dx, place[1] + dy) for dx, dy in moves]
 
 
-def clear_moves(place, speed, rocks):
-    x, y = place
-    return [
-        (x + dx, y + dy)
-        for (dx, dy), touched in lines_within(speed).items()
-        if 0 <= x + dx < SIDE and 0 <= y + dy < SIDE
-        if not any((x + right, y + down) in rocks for right, down in touched)
-    ]
-
-
-def make_route(rng, speed, rocks, drifts):
+def make_route(rng, speed, ground, drifts):
     """Moves by README.md's rule, but one that drifts sometimes takes the better of two moves."""
     start = (SIDE // 2, SIDE // 2)
-    while len(clear_moves(start, speed, rocks)) < 10:
+    while len(clear_moves(start, speed, ground)) < 10:
         start = (start[0] + 1, start[1])
     route = [start]
     for step in range(STEPS):
         if step % 200 == 0:
-            goal = (rng.randrange(SIDE), rng.randrange(SIDE))
+            goal = ground.random_place(rng)
         tries = 2 if drifts and rng.random() < 0.5 else 1
-        moves = rng.choices(clear_moves(route[-1], speed, rocks), k=tries)
+        moves = rng.choices(clear_moves(route[-1], speed, ground), k=tries)
         route.append(min(moves, key=lambda place: math.dist(place, goal)))
     return route
 
 
-def make_survey(rng, speed, rocks, route, noise):
-    lines = [f"steps {STEPS}", f"speed {speed}", "start %d %d" % route[0], f"noise {noise}"]
+def make_survey(rng, speed, ground, route, noise):
+    lines = [f"noise {noise}"]
     for number in range(RECEIVERS):
         place = [min(max(part + rng.randint(-8, 8), 0), SIDE - 1) for part in rng.choice(route)]
-        reach = rng.randint(3, 8)
-        lines.append(f"receiver r{number} {place[0]} {place[1]} {reach}")
-        for step in range(1, STEPS + 1):
-            chance = 0.9 * (1 - (math.dist(place, route[step]) / reach) ** 2)
-            if rng.random() < chance or rng.random() < noise:
-                lines.append(f"heard {step} r{number}")
-    lines.append("map")
-    lines += ["".join(".#"[(x, y) in rocks] for x in range(SIDE)) for y in range(SIDE)]
-    return "\n".join(lines) + "\n"
+        receiver = Receiver(f"r{number}", place, rng.randint(3, 8))
+        lines += receiver_lines(rng, [receiver], route, noise)
+    return survey_text(ground, speed, route, lines)
 
 
 def fault(seed):
     """Says what's wrong with a drawn survey's table, if anything."""
     rng = random.Random(seed)
     speed = 12 if seed % 8 == 0 else rng.randint(7, 8)
-    rocks = make_rocks(rng, has_walls=seed % 3 == 0)
-    route = make_route(rng, speed, rocks, drifts=seed % 2 == 1)
-    survey = make_survey(rng, speed, rocks, route, rng.choice([0, NOISE]))
+    ground = Ground(SIDE, make_rocks(rng, has_walls=seed % 3 == 0))
+    route = make_route(rng, speed, ground, drifts=seed % 2 == 1)
+    survey = make_survey(rng, speed, ground, route, rng.choice([0, NOISE]))
     command = [os.environ["PROGRAM"], "--threads", "1"]
     result = subprocess.run(command, input=survey, capture_output=True, text=True)
     if result.returncode != 0 or "too few routes" in result.stderr:

@@ -7,54 +7,42 @@ import resource
 import subprocess
 import sys
 
+from desert import Ground, Receiver, receiver_lines, survey_text
+
 SIDE, STEPS, SPEED, RANGE, NOISE = 1000, 2000, 8, 12, 0.0001
 
 
-def make_rocks(rng):
+def make_ground(rng):
     rocks = set()
     for _ in range(400):
         x, y, radius = rng.randrange(SIDE), rng.randrange(SIDE), rng.randrange(3, 15)
         span = range(-radius, radius + 1)
         rocks.update((x + dx, y + dy) for dx in span for dy in span if math.hypot(dx, dy) <= radius)
-    return rocks
+    return Ground(SIDE, rocks)
 
 
-def can_move(x, y, dx, dy, rocks):
-    """Only allows a move if the whole rectangle around it is open."""
+def is_roomy(ground, x, y, dx, dy):
+    """Whether the whole rectangle around a move is open. This animal takes no narrower way."""
     columns = range(min(x, x + dx), max(x, x + dx) + 1)
     rows = range(min(y, y + dy), max(y, y + dy) + 1)
-    return math.hypot(dx, dy) <= SPEED and all(
-        0 <= column < SIDE and 0 <= row < SIDE and (column, row) not in rocks
-        for column in columns
-        for row in rows
-    )
+    return all(ground.is_open(column, row) for column in columns for row in rows)
 
 
-def make_route(rng, rocks):
-    x = y = SIDE // 2
-    while (x, y) in rocks:
-        x += 1
+def make_route(rng, ground):
+    x, y = ground.open_near_middle()
     route = [(x, y)]
     while len(route) <= STEPS:
         dx, dy = rng.randint(-SPEED, SPEED), rng.randint(-SPEED, SPEED)
-        if can_move(x, y, dx, dy, rocks):
+        if math.hypot(dx, dy) <= SPEED and is_roomy(ground, x, y, dx, dy):
             x, y = x + dx, y + dy
             route.append((x, y))
     return route
 
 
-def write_survey(path, rng, rocks, route):
-    receivers = [(rng.randrange(SIDE), rng.randrange(SIDE)) for _ in range(300)]
-    lines = [f"steps {STEPS}", f"speed {SPEED}", "start %d %d" % route[0]]
-    for number, place in enumerate(receivers):
-        lines.append(f"receiver r{number} {place[0]} {place[1]} {RANGE}")
-        for step in range(1, STEPS + 1):
-            if rng.random() < 0.9 * (1 - (math.dist(place, route[step]) / RANGE) ** 2):
-                lines.append(f"heard {step} r{number}")
-    lines.append("map")
-    lines += ["".join(".#"[(x, y) in rocks] for x in range(SIDE)) for y in range(SIDE)]
+def write_survey(path, rng, ground, route):
+    lines = receiver_lines(rng, ground.random_receivers(rng, 300, RANGE), route)
     with open(path, "w") as file:
-        file.write("\n".join(lines) + "\n")
+        file.write(survey_text(ground, SPEED, route, lines))
 
 
 def add_faults(path, rng):
@@ -84,11 +72,7 @@ def add_faults(path, rng):
 
 def add_mast(path, rng, route):
     """Writes a copy of the survey, with a mast that hears the whole map."""
-    mast, reach = (SIDE // 2, SIDE // 2), 2 * SIDE
-    lines = [f"receiver mast {mast[0]} {mast[1]} {reach}"]
-    for step in range(1, STEPS + 1):
-        if rng.random() < 0.9 * (1 - (math.dist(mast, route[step]) / reach) ** 2):
-            lines.append(f"heard {step} mast")
+    lines = receiver_lines(rng, [Receiver("mast", (SIDE // 2, SIDE // 2), 2 * SIDE)], route)
     with open("survey") as survey, open(path, "w") as file:
         file.write("\n".join(lines) + "\n" + survey.read())
 
@@ -99,7 +83,7 @@ def printed_rows(options, path="survey"):
     return [line.split() for line in table.splitlines()[1:]]
 
 
-def check(options, rocks, route, path="survey"):
+def check(options, ground, route, path="survey"):
     """Returns the detections that are marked."""
     rows = printed_rows(options, path)
     places = [(int(row[1]), int(row[2])) for row in rows]
@@ -107,7 +91,7 @@ def check(options, rocks, route, path="survey"):
     covered = sum(miss <= float(row[3]) + 0.05 for miss, row in zip(misses, rows)) / len(rows)
     mean_miss = sum(misses) / len(misses)
     print(f"{options}: {covered:.0%} within the radius, off by {mean_miss:.1f} cells on average")
-    assert len(rows) == STEPS + 1 and rocks.isdisjoint(places)
+    assert len(rows) == STEPS + 1 and ground.rocks.isdisjoint(places)
 
     # One route's misses come in long runs, so only the mean of many routes would be near 90%.
     assert covered > 0.75
@@ -115,51 +99,41 @@ def check(options, rocks, route, path="survey"):
     return {(int(row[0]), name[:-1]) for row in rows for name in row[5:] if name.endswith("?")}
 
 
-def is_clear(x, y, dx, dy, rocks):
-    """Whether a move's line stays on the map and touches no rock, even at a corner."""
-    return all(
-        0 <= x + right < SIDE and 0 <= y + down < SIDE and (x + right, y + down) not in rocks
-        for right in range(min(dx, 0), max(dx, 0) + 1)
-        for down in range(min(dy, 0), max(dy, 0) + 1)
-        if 2 * abs(dx * down - dy * right) <= abs(dx) + abs(dy)
-    )
-
-
-def check_route(options, rocks, start):
+def check_route(options, ground, start):
     """Returns the rows of --route, once it's checked that the animal could have walked them."""
     rows = printed_rows(["--route", *options])
     places = [(int(row[1]), int(row[2])) for row in rows]
     assert [int(row[0]) for row in rows] == list(range(STEPS + 1)) and places[0] == start
     for (x, y), (next_x, next_y) in zip(places, places[1:]):
         dx, dy = next_x - x, next_y - y
-        assert dx * dx + dy * dy <= SPEED * SPEED and is_clear(x, y, dx, dy, rocks)
+        assert dx * dx + dy * dy <= SPEED * SPEED and ground.is_clear((x, y), (dx, dy))
     return rows
 
 
 def main():
     rng = random.Random(int(sys.argv[1]) if len(sys.argv) > 1 else 1)
-    rocks = make_rocks(rng)
-    route = make_route(rng, rocks)
-    write_survey("survey", rng, rocks, route)
-    check([], rocks, route)
-    check_route([], rocks, route[0])
+    ground = make_ground(rng)
+    route = make_route(rng, ground)
+    write_survey("survey", rng, ground, route)
+    check([], ground, route)
+    check_route([], ground, route[0])
 
     add_mast("with-mast", random.Random(1), route)
-    check([], rocks, route, "with-mast")
+    check([], ground, route, "with-mast")
     assert all(int(row[4]) >= 10 for row in printed_rows([], "with-mast")[1:])
 
     # However many guesses there are, the pool sets the memory. 4,000,000 slots are about 8 MB.
-    check(["--guesses", "1000000000"], rocks, route)
+    check(["--guesses", "1000000000"], ground, route)
 
     true, false = add_faults("survey", rng)
     for options in [], ["--guesses", "1000000000"]:
-        marked = check(options, rocks, route)
+        marked = check(options, ground, route)
         print(f"marked {len(marked & false)} of {len(false)} false, and {len(marked & true)} true")
         assert len(marked & false) > 0.9 * len(false) and len(marked & true) < 0.1 * len(true)
 
     # With one thread, the route comes from the same guesses as the table.
     options = ["--threads", "1", "--guesses", "10000"]
-    heard = [row[3:] for row in check_route(options, rocks, route[0])]
+    heard = [row[3:] for row in check_route(options, ground, route[0])]
     assert heard == [row[5:] for row in printed_rows(options)]
     assert resource.getrusage(resource.RUSAGE_CHILDREN).ru_maxrss < 150_000
 
