@@ -3,6 +3,7 @@ import ./average { Averages, Board }
 import ./cascade { Share }
 import ./model { Model }
 import ./plain
+import ./samples { heard_lines, scrub_map }
 import ./survey
 import ./tracing { trace_back }
 
@@ -79,11 +80,7 @@ fn simulated_survey(steps: Int, speed: Int, seed: Int, faults: Str = "") -> Text
     text.add("receiver {name} {rng.below(6)} {rng.below(5)} {1.5 + 2.0 * rng.float()}\n")
   }
 
-  rows = List.filled_by(
-    4,
-    _ => List.filled_by(6, _ => if rng.chance(0.15) { "#" } else { "." }).join(""),
-  )
-  map = "map\n......\n{rows.join("\n")}"
+  map = scrub_map(6, 5, edit rng, open_cells: 6)
   silent = survey.parse(text + map)
   var place = silent.start
   for step in 1..=steps {
@@ -158,11 +155,6 @@ test "generated surveys with noise and outages get the exact chances" (
   check_against_exact(simulated_survey(steps, speed, seed, faults), share, seed)
 }
 
-// Returns the lines for a run of detections.
-fn burst(name: Str, first: Int, count: Int) -> Text {
-  List.filled_by(count, at => "heard {first + at} {name}\n").join("")
-}
-
 // With few detections the animal stays near the start, and with many it goes where blind guesses
 // never would. In between, both have to be followed.
 test "a far run of detections gets the exact chances, whether it's true, false or in doubt" {
@@ -172,7 +164,7 @@ test "a far run of detections gets the exact chances, whether it's true, false o
 }
 
 fn far_run(x: Int, noise: F64, count: Int) -> Text {
-  lines = "noise {noise}\nreceiver far {x} 0 3\n{burst("far", 50, count)}"
+  lines = "noise {noise}\nreceiver far {x} 0 3\n{heard_lines("far", 50, 49 + count)}"
   "steps 60\nspeed 2\nstart 0 0\n{lines}map\n{".".repeat(90)}"
 }
 
@@ -193,7 +185,7 @@ test "a run of detections that takes 70% of the speed still gets the exact mean"
 test "rival runs of detections get the exact chances, even if one is behind a wall" {
   set_time_limit(120s)
   receivers = "noise 0.0001\nreceiver west 10 0 3\nreceiver east 85 0 3\n"
-  heard = burst("west", 40, 3) + burst("east", 45, each(2, 3, 4, 15))
+  heard = heard_lines("west", 40, 42) + heard_lines("east", 45, each(46, 47, 48, 59))
   row = "{".".repeat(80)}{each(".", "#")}{".".repeat(19)}"
   text = "steps 60\nspeed 2\nstart 50 0\n{receivers}{heard}map\n{row}"
   check_against_exact(text, Share { guesses: 50_000, slots: 4_000_000 }, 1)

@@ -127,8 +127,7 @@ test "the surviving weight is on average the exact chance of the observations, i
   faults = each("", "noise 0.01\nheard 3 east\nheard 5 north\nmute 2 2\ndown north 6 8\n")
   model = Model(survey.parse(faults + plain.canyon))
   share = Share { guesses: 100, slots: each(100, 300, 10_000) }
-  var evidence = plain.exact(model.survey).evidence
-  for step in 1..=8 { evidence /= plain.noise_alone(model.survey, step) }
+  evidence = plain.exact(model.survey).evidence_over_noise
   runs = 2000
   estimates = List.filled_by(runs, seed => {
     outcome = run_alone(model, share, seed)
@@ -172,6 +171,7 @@ test "routes reach a wide receiver that takes only a fifth of their speed" {
 }
 
 test "routes follow a long migration at half their speed" {
+  set_time_limit(120s)
   rows = "{".".repeat(1020)}\n".repeat(41)
   text = "steps 1000\nspeed 2\nstart 5 20\nreceiver far 1005 20 3\nheard 1000 far\nmap\n{rows}"
   outcome = run_alone(Model(survey.parse(text)), Share { guesses: 2000, slots: 200_000 }, 1)

@@ -5,6 +5,7 @@ import ./chart { Chart }
 import ./estimate
 import ./gait
 import ./plain
+import ./samples { scrub_map }
 import ./survey
 import ./team
 import ./tracing
@@ -80,10 +81,9 @@ test "on generated surveys, it's a walk from the start, and no survivor is close
   set_time_limit(120s)
   var rng = random.new(seed)
   cells = plain.cells(7, 5)
-  marks = cells.map(cell => if cell.x + cell.y > 0 and rng.chance(0.15) { "#" } else { "." })
-  map = marks.chunks(7).map(row => row.join("")).join("\n")
+  map = scrub_map(7, 5, edit rng)
   heard = "noise 0.01\nreceiver a 4 3 3\nheard {1 + rng.below(steps)} a\n"
-  model = Model(survey.parse("steps {steps}\nspeed {speed}\nstart 0 0\n{heard}map\n{map}"))
+  model = Model(survey.parse("steps {steps}\nspeed {speed}\nstart 0 0\n{heard}{map}"))
   whole = Share {
     guesses: [1, 7, 100][rng.below(3)],
     slots: (steps + 1) * [1, 9, 200][rng.below(3)],

@@ -1,5 +1,6 @@
 import random
 import ./hop_sums { copy_of, mean_after, no_chance }
+import ./patch_moves { moves_by_patch }
 import ./plain
 import ./terrain { Area, Place }
 
@@ -39,15 +40,7 @@ test "between single cells, the hops are the clear moves, each as likely as the 
 
 fn check_follows_moves(ground: Terrain, speed: Speed, side: Int) {
   (lattice, hops) = on_whole_map(ground, speed, side)
-  var moves = Set<(Int, Int)>()
-  for at, from in plain.cells(ground.width, ground.height) {
-    ground.area_around(from, F64(speed)).each_place(to => {
-      if from.squared_distance(to) <= speed * speed and ground.is_clear(from, to) {
-        moves.add((lattice.numbers[at], lattice.numbers[ground.index_of(to)]))
-      }
-    })
-  }
-
+  moves = moves_by_patch(lattice, speed, ground)
   for to, size in lattice.sizes {
     if size == 0 { continue }
     for from, chance in chances_to(to, lattice, hops) {

@@ -1,5 +1,6 @@
 // These tests run the real main on a simulated machine.
 import server/scenarios { CommandResult, run_command, start_command }
+import ./samples { heard_lines }
 
 // Only one route fits this, since each receiver hears just its own cell.
 const corridor = """
@@ -395,11 +396,6 @@ test "--route prints nothing if no route survives" with scenarios {
     expect result.exit_code == 1 and result.stdout == ""
     expect result.stderr.starts_with("track: no guessed route survived step 2:")
   })
-}
-
-// Returns the lines for a receiver's detections at these steps, inclusive.
-fn heard_lines(name: Str, first: Int, last: Int) -> Text {
-  List.filled_by(last - first + 1, at => "heard {first + at} {name}\n").join("")
 }
 
 // Returns the places of a walk that goes straight from each corner to the next, a cell at a time.

@@ -15,36 +15,17 @@ fn beyond_ridge(lines: Str) -> Survey {
   survey.parse("steps 90\nspeed 2\nstart 2 3\n{receivers}{lines}map\n{rows.join("")}")
 }
 
-// Returns how likely a cell is at each step, from the observations up to that step alone.
-fn chances_so_far(known: Survey) -> List<List<F64>> {
-  places = plain.cells(known.terrain.width, known.terrain.height)
-  moves = places.map(from => plain.clear_moves(known.terrain, known.speed, from))
-  var past: List<List<F64>> = [places.map(place => F64(Int(place == known.start)))]
-  for step in 1..=known.steps {
-    var next = places.map(_ => 0.0)
-    for from, clear in moves {
-      for to in clear {
-        next[known.terrain.index_of(to)] += past[step - 1][from] / F64(clear.size)
-      }
-    }
-
-    past.push(List.filled_by(next.size, at => next[at] * plain.likelihood(known, step, places[at])))
-  }
-
-  past
-}
-
 test "at every step, the promises put the guesses about where the animal really was" {
   known = beyond_ridge(each("", "noise 0.001\nheard 30 den\n", "down pass 1 60\nmute 70 75\n"))
   found = on_cells(known) else panic("there's room")
   (ahead, narrower) = (found.outlook, found.corridor)
-  (exact, past, places) = (plain.exact(known), chances_so_far(known), plain.cells(40, 16))
+  (exact, places) = (plain.exact(known), plain.cells(40, 16))
   var promises = Promises(ahead), scores = places.map(_ => F32(0))
   for step in 1..=known.steps {
     promises.go_to(step, ahead, known)
     var had = places.map(_ => F32(0))
     promises.score(ahead, 40, places, edit had, edit scores)
-    weights = List.filled_by(places.size, at => past[step][at] * F64(scores[at]).exp2())
+    weights = List.filled_by(places.size, at => exact.so_far[step][at] * F64(scores[at]).exp2())
     total = weights.sum()
     for at, chance in exact.chances[step] {
       if chance > 1e-3 { expect 0.4 < weights[at] / total / chance < 2.5 }

@@ -113,8 +113,10 @@ pub const canyon = """
   .......
   """
 
-// `chances` has each cell's chance at each step, and `evidence` is the chance of the observations.
-pub data Exact { chances: List<List<F64>>, evidence: F64 }
+// `chances` has each cell's chance at each step. `so_far` has the chance of being there and of the
+// observations up to that step alone. `evidence_over_noise` is the chance of all the observations,
+// over that from `noise_alone`, which is a factor that the program's weights leave out.
+pub data Exact { chances: List<List<F64>>, so_far: List<List<F64>>, evidence_over_noise: F64 }
 
 // Works out the exact answer, by adding up every route with the forward-backward algorithm.
 pub fn exact(survey: Survey) -> Exact {
@@ -148,5 +150,7 @@ pub fn exact(survey: Survey) -> Exact {
     indexes.map(at => past[step][at] * future[step][at] / evidence)
   })
 
-  Exact { chances, evidence }
+  var evidence_over_noise = evidence
+  for step in 1..=survey.steps { evidence_over_noise /= noise_alone(survey, step) }
+  Exact { chances, so_far: past, evidence_over_noise }
 }

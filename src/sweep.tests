@@ -1,6 +1,7 @@
 import random
 import ./clearance { Clearance }
 import ./plain
+import ./samples { scrub_map }
 
 // Returns a survey of a small map, with noise and outages, that may or may not be possible.
 fn odd_survey(edit rng: random.Rng) -> Survey {
@@ -12,11 +13,7 @@ fn odd_survey(edit rng: random.Rng) -> Survey {
     if rng.chance(0.7) { text.add("heard {[2, 5, 8, 9][rng.below(4)]} r{at}\n") }
   }
 
-  rows = List.filled_by(4, y => {
-    List.filled_by(20, x => if x + y > 0 and rng.chance(0.15) { "#" } else { "." }).join("")
-  })
-
-  survey.parse("{text}map\n{rows.join("\n")}")
+  survey.parse(text + scrub_map(20, 4, edit rng))
 }
 
 test "on single cells, a sweep either way finds the exact chance of the observations" (seed: u16) {
@@ -26,10 +23,9 @@ test "on single cells, a sweep either way finds the exact chance of the observat
   whole = ground.area_around(known.start, 99.0)
   lattice = Lattice(ground, whole, 1)
   hops = Hops(lattice, known.speed, ground, Clearance(ground))
-  var sweep = Sweep(known, lattice, hops), evidence = plain.exact(known).evidence
+  var sweep = Sweep(known, lattice, hops)
   sweep.begin_at_start()
   for step in 1..=known.steps {
-    evidence /= plain.noise_alone(known, step)
     sweep.hop(whole)
     sweep.observe(step, whole)
   }
@@ -41,6 +37,7 @@ test "on single cells, a sweep either way finds the exact chance of the observat
     sweep.hop(whole)
   }
 
+  evidence = plain.exact(known).evidence_over_noise
   for found in [forward, sweep.log_unit + F64(sweep.values[lattice.numbers[0]])] {
     expect if evidence > 0.0 { (found - evidence.log2()).abs() < 1e-3 } else { found < -9e4 }
   }

@@ -1,6 +1,7 @@
 import sim
 import ./average { Averages, Board, Totals }
 import ./plain
+import ./samples { scrub_map }
 import ./tracing
 
 test "a thread is only started if it can have a guess and a whole route" {
@@ -14,7 +15,7 @@ test "however the threads interleave, they keep within the pool and find the exa
   check_interleaved(plain.canyon)
 }
 
-test "they also do that if each has its own gains for detections that may be false" {
+test "they also do that with a detection that may be false" {
   set_time_limit(120s)
   check_interleaved("noise 0.01\nheard 4 north\n{plain.canyon}")
 }
@@ -22,15 +23,13 @@ test "they also do that if each has its own gains for detections that may be fal
 fn check_interleaved(text: Str) {
   model = Model(survey.parse(text))
   exact = plain.exact(model.survey)
-  var evidence = exact.evidence
-  for step in 1..=8 { evidence /= plain.noise_alone(model.survey, step) }
   whole = Share { guesses: 90_000, slots: 450_000 }
   simulate(only: [], () => {
     outcomes = with Averages = Board(8) { run(model, whole, 3, Sim.below(1000)) }
     expect outcomes.size == 3 and outcomes.sum(outcome => outcome.pool.peak) <= whole.slots
 
     weight = outcomes.sum(outcome => outcome.ends.sum(end => end.weight) * outcome.log_unit.exp())
-    expect (weight / F64(whole.guesses) / evidence - 1.0).abs() < 0.2
+    expect (weight / F64(whole.guesses) / exact.evidence_over_noise - 1.0).abs() < 0.2
     tracing.trace_back(outcomes, model.gait, (step, sightings) => {
       north = sightings.sum(each => if each.place.y < 2 { F64(each.chance) } else { 0.0 })
       expect (north - exact.chances[step][..14].sum()).abs() < 0.1
@@ -147,11 +146,7 @@ test "however wild the detections, a route survives if each is at a receiver wit
     }
   }
 
-  rows = List.filled_by(4, y => {
-    List.filled_by(40, x => if x + y > 0 and rng.chance(0.15) { "#" } else { "." }).join("")
-  })
-
-  model = Model(survey.parse("{text}map\n{rows.join("\n")}"))
+  model = Model(survey.parse(text + scrub_map(40, 4, edit rng)))
   whole = Share {
     guesses: [1, 2, 5, 3000, 1_000_000_000][rng.below(5)],
     slots: [81, 400, 50_000][rng.below(3)],

@@ -1,19 +1,6 @@
 import random
+import ./patch_moves { moves_by_patch }
 import ./plain
-
-// Returns how many clear moves there are between each two patches, by testing every line alone.
-fn moves_by_patch(lattice: Lattice, reach: Int, ground: Terrain) -> Map<(Int, Int), Int> {
-  var counts = Map<(Int, Int), Int>()
-  for at, from in plain.cells(ground.width, ground.height) {
-    ground.area_around(from, F64(reach)).each_place(to => {
-      if from.squared_distance(to) <= reach * reach and ground.is_clear(from, to) {
-        counts.increment((lattice.numbers[at], lattice.numbers[ground.index_of(to)]))
-      }
-    })
-  }
-
-  counts
-}
 
 fn check_counts(lattice: Lattice, reach: Size, ground: Terrain) {
   open = Clearance(ground)
