@@ -100,13 +100,20 @@ test "a pen in the middle of a large map doesn't take long" with scenarios {
   })
 }
 
+// Expects every route to die at this step, and nothing to be printed but that.
+fn check_no_route(input: Str, step: Int, options: Str = "") {
+  stderr = "track: no guessed route survived step {step}: check the survey, "
+    + "allow for false detections with `noise`, or raise --guesses and --pool\n"
+  expect run_command(options, input: input) == CommandResult { exit_code: 1, stderr }
+}
+
+// Returns a survey with these lines, in which a receiver behind a wall reports the tag at step 2.
+fn walled(speed: Int, lines: Str = "") -> Text {
+  "steps 3\nspeed {speed}\nstart 0 0\nreceiver far 2 0 1\n{lines}heard 2 far\nmap\n.#.\n"
+}
+
 test "an animal that can't move doesn't reach a receiver behind the wall" with scenarios {
-  walled = "steps 3\nspeed 8\nstart 0 0\nreceiver far 2 0 1\nheard 2 far\nmap\n.#.\n"
-  with_tool(() => {
-    result = run_command("", input: walled)
-    expect result.exit_code == 1 and result.stdout == ""
-    expect result.stderr.starts_with("track: no guessed route survived step 2:")
-  })
+  with_tool(() => check_no_route(walled(8), 2))
 }
 
 test "the smallest pool holds one route" with scenarios {
@@ -274,6 +281,11 @@ test "a receiver that says nothing doesn't drive the animal away" with scenarios
   })
 }
 
+fn check_refusal(input: Str, message: Str, options: Str = "") {
+  expect run_command(options, input: input)
+    == CommandResult { exit_code: 2, stderr: "track: {message}\n" }
+}
+
 test "a detection that can't have been made is refused by its line" with scenarios {
   well = "steps 5\nspeed 0\nstart 0 0\nreceiver well 0 0 3\n"
   (lines, message) = each(
@@ -287,33 +299,37 @@ test "a detection that can't have been made is refused by its line" with scenari
     ),
   )
 
-  with_tool(() => {
-    expect run_command("", input: "{well}{lines}\nmap\n.\n")
-      == CommandResult { exit_code: 2, stderr: "track: {message}\n" }
-  })
+  with_tool(() => check_refusal("{well}{lines}\nmap\n.\n", message))
 }
 
 test "only its own noise excuses a receiver behind a wall, and the message suggests it"
     with scenarios {
-  walled = "steps 3\nspeed 8\nstart 0 0\nreceiver far 2 0 1\nnoise 0.01\nheard 2 far\nmap\n.#.\n"
   with_tool(() => {
-    expect run_command("", input: walled).exit_code == 0
-    result = run_command("", input: walled.replace("heard", "noise 0 far\nheard"))
-    expect result.exit_code == 1 and result.stdout == "" and result.stderr.contains("`noise`")
+    expect run_command("", input: walled(8, "noise 0.01\n")).exit_code == 0
+    check_no_route(walled(8, "noise 0.01\nnoise 0 far\n"), 2)
   })
 }
 
 test "a span that ends too late is refused" with scenarios {
   input = "steps 5\nspeed 0\nstart 0 0\nreceiver well 0 0 3\nmute 5 5\ndown well 4 6\nmap\n.\n"
-  stderr = "track: line 6: the step has to be from 1 to the number of steps\n"
-  with_tool(() => {
-    expect run_command("", input: input) == CommandResult { exit_code: 2, stderr }
-  })
+  message = "line 6: the step has to be from 1 to the number of steps"
+  with_tool(() => check_refusal(input, message))
 }
 
-// Returns what --route prints, if it has these rows.
-fn route_of(rows: [Str]) -> Text {
-  "step  x  y  heard\n{rows.map(row => "   {row}\n").join("")}"
+// Expects --route to print just these rows, each of which has a step, its x and y, and any names,
+// and then `after`. Returns what's on standard error.
+fn check_route(input: Str, rows: [Text], options: Str = "", after: Str = "") -> Text {
+  var cells: List<List<Str>> = [["step", "x", "y", "heard"]]
+  for row in rows { cells.push(row.words().list()) }
+  widths = [0, 1, 2].map(column => cells.map(words => words[column].size).max() else 0)
+  lines = cells.map(words => {
+    numbers = [0, 1, 2].map(column => words[column].pad_start(widths[column])).join("  ")
+    if words.size > 3 { "{numbers}  {words[3..].join(" ")}\n" } else { "{numbers}\n" }
+  })
+
+  result = run_command("--route {options}", input: input)
+  expect result.exit_code == 0 and result.stdout == lines.join("") + after
+  result.stderr
 }
 
 test "--route goes around the rock" with scenarios {
@@ -321,29 +337,26 @@ test "--route goes around the rock" with scenarios {
     (
       "steps 4\nspeed 2\nstart 0 0\nreceiver well 4 3 1\nheard 4 well\n"
         + "map\n.....\n.....\n.##..\n.....\n",
-      ["0  0  0", "1  1  1", "2  3  1", "3  3  2", "4  4  3  well"],
+      ["0 0 0", "1 1 1", "2 3 1", "3 3 2", "4 4 3 well"],
     ),
     (
       "steps 4\nspeed 3\nstart 0 3\nreceiver well 5 2 1\nheard 4 well\n"
         + "map\n......\n......\n..###.\n..###.\n......\n",
-      ["0  0  3", "1  0  2", "2  2  1", "3  5  1", "4  5  2  well"],
+      ["0 0 3", "1 0 2", "2 2 1", "3 5 1", "4 5 2 well"],
     ),
   )
 
-  with_tool(() => {
-    result = run_command("--route", input: input)
-    expect result.exit_code == 0 and result.stdout == route_of(rows)
-  })
+  with_tool(() => { _ = check_route(input, rows.map(row => copy row)) })
 }
 
 test "--route has the table's marks" with scenarios {
   receivers = "receiver well 4 1 1\nreceiver mast 0 0 1\nnoise 0.001 mast\n"
   map = "map\n.....\n.....\n..##.\n.....\n"
   input = "steps 6\nspeed 1\nstart 0 3\n{receivers}heard 2 mast\nheard 6 well\n{map}"
-  rows = ["0  0  3", "1  1  3", "2  2  3  mast?", "3  3  3", "4  4  3", "5  4  2", "6  4  1  well"]
+  rows: List<Text> = ["0 0 3", "1 1 3", "2 2 3 mast?", "3 3 3", "4 4 3", "5 4 2", "6 4 1 well"]
   with_tool(() => {
-    expect run_command("--route -j 1", input: input)
-      == CommandResult { exit_code: 0, stdout: route_of(rows), stderr: "{marks_warning(1, 2)}\n" }
+    stderr = check_route(input, rows, "-j 1")
+    expect stderr == "{marks_warning(1, 2)}\n"
   })
 }
 
@@ -363,18 +376,13 @@ const legend =
 
 test "--map and the warnings still come with --route" with scenarios {
   lines = "receiver well 0 0 4\nreceiver mast 2 0 4\nheard 2 mast\nheard 8 mast\nheard 8 well\n"
-  rows = route_of([
-    "0  0  0", "1  0  0", "2  0  0  mast", "3  0  0", "4  0  0", "5  0  0", "6  0  0", "7  0  0",
-    "8  0  0  well mast",
-  ])
-
+  input = "steps 8\nspeed 0\nstart 0 0\n{lines}map\n.#..\n"
+  rows: List<Text> = [
+    "0 0 0", "1 0 0", "2 0 0 mast", "3 0 0", "4 0 0", "5 0 0", "6 0 0", "7 0 0", "8 0 0 well mast",
+  ]
   with_tool(() => {
-    expect run_command("--map --route", input: "steps 8\nspeed 0\nstart 0 0\n{lines}map\n.#..\n")
-      == CommandResult {
-        exit_code: 0,
-        stdout: "{rows}\nS#R.\n{legend}\n",
-        stderr: "{silence_warning("well", 1, 7)}\n",
-      }
+    stderr = check_route(input, rows, "--map", "\nS#R.\n{legend}\n")
+    expect stderr == "{silence_warning("well", 1, 7)}\n"
   })
 }
 
@@ -390,16 +398,12 @@ test "--route changes only the table, and a seed repeats it" with scenarios {
 }
 
 test "--route prints nothing if no route survives" with scenarios {
-  walled = "steps 3\nspeed 2\nstart 0 0\nreceiver far 2 0 1\nheard 2 far\nmap\n.#.\n"
-  with_tool(() => {
-    result = run_command("--route", input: walled)
-    expect result.exit_code == 1 and result.stdout == ""
-    expect result.stderr.starts_with("track: no guessed route survived step 2:")
-  })
+  with_tool(() => check_no_route(walled(2), 2, options: "--route"))
 }
 
-// Returns the places of a walk that goes straight from each corner to the next, a cell at a time.
-fn walk_by(corners: [(Int, Int)]) -> List<(Int, Int)> {
+// Returns the rows of a route that goes straight from each corner to the next, a cell at a time,
+// and then rests until the last step. `heard` gives each step's names.
+fn walk_by(corners: [(Int, Int)], steps: Int, heard: fn(Int) -> Text) -> List<Text> {
   var places: List<(Int, Int)> = [corners[0]]
   for (to_x, to_y) in corners {
     while places[places.size - 1] != (to_x, to_y) {
@@ -408,22 +412,10 @@ fn walk_by(corners: [(Int, Int)]) -> List<(Int, Int)> {
     }
   }
 
-  places
-}
-
-// Expects --route to walk by these corners, and then rest. `heard` gives each step's last column.
-// Returns what's on standard error.
-fn check_only_route(input: Str, corners: [(Int, Int)], heard: fn(Int) -> Text) -> Text {
-  (places, steps) = (walk_by(corners), survey.parse(input).steps)
-  rows = List.filled_by(steps + 1, step => {
+  List.filled_by(steps + 1, step => {
     (x, y) = places[min(step, places.size - 1)]
-    "{step} {x} {y} {heard(step)}".words().list().join(" ")
+    "{step} {x} {y} {heard(step)}"
   })
-
-  result = run_command("--route", input: input)
-  expect result.exit_code == 0
-  expect result.stdout.lines()[1..].map(line => line.words().list().join(" ")) == rows
-  result.stderr
 }
 
 fn den_from(first: Int, step: Int) -> Text {
@@ -436,22 +428,20 @@ test "the animal takes the long way if the short one has silent receivers" with 
   lines = "receiver den 10 0 1\n{silent}{heard_lines("den", 22, steps)}noise {noise}\n"
   map = "...........\n{".#########.\n".repeat(5)}...........\n"
   input = "steps {steps}\nspeed 1\nstart 0 0\n{lines}map\n{map}"
-  with_tool(() => {
-    _ = check_only_route(input, [(0, 0), (0, 6), (10, 6), (10, 0)], step => den_from(22, step))
-  })
+  rows = walk_by([(0, 0), (0, 6), (10, 6), (10, 0)], steps, step => den_from(22, step))
+  with_tool(() => { _ = check_route(input, rows) })
 }
 
 test "a false detection beyond a ridge doesn't spoil the true ones after it" with scenarios {
   receivers = "receiver den 3 1 1\nreceiver tank 3 5 1\nnoise 0.00001\n"
   lines = "{receivers}heard 9 tank\n{heard_lines("den", 15, 17)}"
   input = "steps 17\nspeed 1\nstart 0 1\n{lines}map\n{".##.\n".repeat(7)}....\n"
-  with_tool(() => {
-    stderr = check_only_route(input, [(0, 1), (0, 7), (3, 7), (3, 1)], step => if step == 9 {
-      "tank?"
-    } else {
-      den_from(15, step)
-    })
+  rows = walk_by([(0, 1), (0, 7), (3, 7), (3, 1)], 17, step => {
+    if step == 9 { "tank?" } else { den_from(15, step) }
+  })
 
+  with_tool(() => {
+    stderr = check_route(input, rows)
     expect stderr.lines().has(marks_warning(1, 4))
   })
 }
@@ -460,25 +450,18 @@ test "a true detection at the release doesn't hide the way to the den" with scen
   mast = "receiver mast 0 3 12\nheard 1 mast\ndown mast 2 26\n"
   lines = "receiver den 2 2 1\n{mast}{heard_lines("den", 21, 26)}noise 0.0001\n"
   input = "steps 26\nspeed 1\nstart 0 3\n{lines}map\n{".#.\n".repeat(12)}...\n"
-  with_tool(() => {
-    _ = check_only_route(input, [(0, 3), (0, 12), (2, 12), (2, 2)], step => if step == 1 {
-      "mast"
-    } else {
-      den_from(21, step)
-    })
+  rows = walk_by([(0, 3), (0, 12), (2, 12), (2, 2)], 26, step => {
+    if step == 1 { "mast" } else { den_from(21, step) }
   })
+
+  with_tool(() => { _ = check_route(input, rows) })
 }
 
 test "the animal goes around a ridge that the den's range only just reaches across" with scenarios {
   lines = "receiver den 1 0 1.43\n{heard_lines("den", 15, 21)}"
   input = "steps 21\nspeed 1\nstart 0 2\n{lines}map\n#..\n{".#.\n".repeat(7)}...\n"
-  with_tool(() => {
-    _ = check_only_route(
-      input,
-      [(0, 2), (0, 8), (2, 8), (2, 0), (1, 0)],
-      step => den_from(15, step),
-    )
-  })
+  rows = walk_by([(0, 2), (0, 8), (2, 8), (2, 0), (1, 0)], 21, step => den_from(15, step))
+  with_tool(() => { _ = check_route(input, rows) })
 }
 
 fn dash_past_mast(steps: Int) -> Text {
@@ -490,13 +473,12 @@ fn dash_past_mast(steps: Int) -> Text {
 test "a mast that hears everything doesn't hide a trip, or make up one that's too far"
     with scenarios {
   with_tool(() => {
-    _ = check_only_route(dash_past_mast(16), [(0, 0), (16, 0)], step => {
+    rows = walk_by([(0, 0), (16, 0)], 16, step => {
       if step % 10 == 0 { "" } else { "{den_from(16, step)} mast" }
     })
 
-    result = run_command("", input: dash_past_mast(15))
-    expect result.exit_code == 1 and result.stdout == ""
-    expect result.stderr.starts_with("track: no guessed route survived step 15:")
+    _ = check_route(dash_past_mast(16), rows)
+    check_no_route(dash_past_mast(15), 15)
   })
 }
 
@@ -509,79 +491,50 @@ fn boulders(width: Size, height: Size, slope: Int, period: Int) -> Text {
   "map\n{rows.join("\n")}\n"
 }
 
-// Returns the lines that --route prints.
-fn route_lines(input: Str) -> List<Text> {
-  result = run_command("--route", input: input)
-  expect result.exit_code == 0
-  result.stdout.lines().map(line => copy line)
-}
-
 test "the animal dashes between boulders, with or without noise" with scenarios {
   receivers = "receiver a 7 15 1.0\nreceiver b 3 5 1.0\nreceiver c 14 4 1.0\n"
   lines = "{receivers}heard 1 a\nheard 2 b\nheard 3 c\n{each("", "noise 0.000001\n")}"
+  input = "steps 3\nspeed 12\nstart 7 15\n{lines}{boulders(16, 18, 4, 11)}"
   with_tool(() => {
-    expect route_lines("steps 3\nspeed 12\nstart 7 15\n{lines}{boulders(16, 18, 4, 11)}") == [
-      "step   x   y  heard",
-      "   0   7  15",
-      "   1   7  15  a",
-      "   2   3   5  b",
-      "   3  14   4  c",
-    ]
+    _ = check_route(input, ["0 7 15", "1 7 15 a", "2 3 5 b", "3 14 4 c"])
   })
 }
 
 test "a detection behind a boulder is marked, or leaves no route" with scenarios {
   lines = "speed 12\nstart 7 15\nreceiver a 7 15 1.0\nreceiver b 0 7 1.0\nheard 1 a\nheard 2 b\n"
   map = boulders(16, 18, 4, 11)
+  noisy = "steps 3\n{lines}heard 2 a\nheard 3 a\nnoise 0.000001\n{map}"
   with_tool(() => {
-    expect route_lines("steps 3\n{lines}heard 2 a\nheard 3 a\nnoise 0.000001\n{map}") == [
-      "step  x   y  heard",
-      "   0  7  15",
-      "   1  7  15  a",
-      "   2  7  15  a b?",
-      "   3  7  15  a",
-    ]
-
-    result = run_command("", input: "steps 2\n{lines}{map}")
-    expect result.exit_code == 1 and result.stdout == "" and result.stderr.contains("survived")
+    _ = check_route(noisy, ["0 7 15", "1 7 15 a", "2 7 15 a b?", "3 7 15 a"])
+    check_no_route("steps 2\n{lines}{map}", 2)
   })
 }
 
 test "the animal lines up with the gap in a thin wall" with scenarios {
   half = ".......\n".repeat(3)
   lines = "steps 2\nspeed 8\nstart 0 0\nreceiver den 1 6 1.0\nheard 2 den\n"
-  with_tool(() => {
-    expect route_lines("{lines}map\n{half}###.###\n{half}")
-      == ["step  x  y  heard", "   0  0  0", "   1  5  0", "   2  1  6  den"]
-  })
+  input = "{lines}map\n{half}###.###\n{half}"
+  with_tool(() => { _ = check_route(input, ["0 0 0", "1 5 0", "2 1 6 den"]) })
 }
 
 test "the animal dashes between boulders from one long stay to another" with scenarios {
   receivers = "receiver a 109 95 1.0\nreceiver b 112 102 1.0\nreceiver c 114 109 1.0\n"
   heard = "{heard_lines("a", 1, 14)}heard 15 b\n{heard_lines("c", 16, 30)}noise 0.000001\n"
   input = "steps 30\nspeed 8\nstart 109 95\n{receivers}{heard}{boulders(130, 130, 3, 13)}"
-  rows = List.filled_by(
-    31,
-    step => "{step}".pad_start(4) + match step {
-      0 => "  109   95"
-      1..=14 => "  109   95  a"
-      15 => "  112  102  b"
-      else => "  114  109  c"
-    },
-  )
-
-  with_tool(() => {
-    lines = route_lines(input)
-    expect lines[0] == "step    x    y  heard" and lines[1..] == rows
+  rows = List.filled_by(31, step => match step {
+    0 => "0 109 95"
+    1..=14 => "{step} 109 95 a"
+    15 => "15 112 102 b"
+    else => "{step} 114 109 c"
   })
+
+  with_tool(() => { _ = check_route(input, rows) })
 }
 
 test "a receiver whose name would look marked is refused" with scenarios {
   input = "steps 3\nspeed 0\nstart 0 0\nreceiver near 0 0 3\nreceiver far? 2 0 1\nmap\n...\n"
-  stderr = "track: line 5: a receiver's name can't end in ?, which marks a false detection\n"
-  with_tool(() => {
-    expect run_command("", input: input) == CommandResult { exit_code: 2, stderr }
-  })
+  message = "line 5: a receiver's name can't end in ?, which marks a false detection"
+  with_tool(() => check_refusal(input, message))
 }
 
 test "a multiplicity that's too large for an F32 is still exact" with scenarios {
@@ -594,21 +547,14 @@ test "a multiplicity that's too large for an F32 is still exact" with scenarios 
 }
 
 test "it says where every route died, and prints no estimate" with scenarios {
-  with_tool(() => {
-    result = run_command("-n 1000 -p 5000", input: corridor.replace("...", ".#."))
-    expect result.exit_code == 1 and result.stdout == ""
-    expect result.stderr.starts_with("track: no guessed route survived step 2:")
-  })
+  with_tool(() => check_no_route(corridor.replace("...", ".#."), 2, options: "-n 1000 -p 5000"))
 }
 
 test "bad input and bad options exit with 2" with scenarios {
   with_tool(() => {
-    expect run_command("x")
-      == CommandResult { exit_code: 2, stderr: "track: \"x\": no such file or folder\n" }
-    expect run_command("", input: corridor.replace("3 well", "3 wall"))
-      == CommandResult { exit_code: 2, stderr: "track: line 7: no receiver has that name\n" }
-    expect run_command("", input: "")
-      == CommandResult { exit_code: 2, stderr: "track: there's no `steps` line\n" }
+    check_refusal("", "\"x\": no such file or folder", options: "x")
+    check_refusal(corridor.replace("3 well", "3 wall"), "line 7: no receiver has that name")
+    check_refusal("", "there's no `steps` line")
     expect run_command("corridor --guesses 0").exit_code == 2
     expect run_command("corridor --pool 4294967296").exit_code == 2
     expect run_command("--help").stdout.contains("usage")
@@ -642,10 +588,9 @@ test "a survey's lines can come in any order, and end in CR LF" with scenarios {
 
 test "--map draws all the routes after the one that --route prints" with scenarios {
   input = "steps 4\nspeed 1\nstart 0 1\nreceiver well 3 0 3\nheard 4 well\nmap\n#.##\n....\n.#..\n"
-  rows = route_of(["0  0  1", "1  0  1", "2  0  1", "3  1  1", "4  1  1  well"])
+  rows: List<Text> = ["0 0 1", "1 0 1", "2 0 1", "3 1 1", "4 1 1 well"]
   with_tool(() => {
-    result = run_command("--route --map", input: input)
-    expect result.exit_code == 0 and result.stdout == "{rows}\n#:#R\nS@:.\n+#..\n{legend}\n"
+    _ = check_route(input, rows, "--map", "\n#:#R\nS@:.\n+#..\n{legend}\n")
   })
 }
 
@@ -659,10 +604,8 @@ test "the smallest pool carries a billion guesses" with scenarios {
 }
 
 test "a pool that has no slot for the start is refused" with scenarios {
-  with_tool(() => {
-    expect run_command("--pool 3", input: "steps 3\nspeed 0\nstart 0 0\nmap\n.\n")
-      == CommandResult { exit_code: 2, stderr: "track: --pool needs 4 slots for one whole route\n" }
-  })
+  input = "steps 3\nspeed 0\nstart 0 0\nmap\n.\n"
+  with_tool(() => check_refusal(input, "--pool needs 4 slots for one whole route", "--pool 3"))
 }
 
 test "a bad start, map or noise is refused by its line" with scenarios {
@@ -679,10 +622,7 @@ test "a bad start, map or noise is refused by its line" with scenarios {
     ),
   )
 
-  with_tool(() => {
-    expect run_command("", input: "steps 3\nspeed 1\n{lines}\n")
-      == CommandResult { exit_code: 2, stderr: "track: {message}\n" }
-  })
+  with_tool(() => check_refusal("steps 3\nspeed 1\n{lines}\n", message))
 }
 
 test "output that nobody reads exits with 3" with scenarios {
