@@ -143,7 +143,7 @@ The proofs say that routes are possible, and that the pool and the guesses are a
 - **Outages.** A list of spans covers just the steps that are in one of them, however they overlap. A detection is refused if its receiver is found to be down, or if the tag is found to be mute and the receiver has no noise. Finding that from the `down` and `mute` lines, and leaving such receivers out of the weights, are only tested.
 - **Marks.** A detection at a receiver with no noise is never picked for marking, and any other always is if the tag is found to be mute. For the rest, it's only tested that those picked are the ones more likely false than true. So are printing and counting the marks.
 
-The terms that the claims use are in src/route.stet, src/terrain.stet and src/closest.stet, and the lemmas are in src/proofs/.
+The terms that the claims use are in src/route_spec.stet, src/terrain.stet and src/closest.stet, and the lemmas are in src/proofs/.
 
 **Checked as it runs**
 - Indexes and sums that aren't proved to fit are tested, and end the run with a panic if they don't. So is the limit of 2^30 offspring for a batch.

@@ -6,7 +6,7 @@ import parallel
 import ./cascade { End, Outcome }
 import ./gait { Gait }
 import ./pool { Pool, Stretch }
-import ./route
+import ./route_spec
 import ./terrain { Offset, Place }
 
 // The routes are followed for as many steps as have about this many sightings, and those are then
@@ -98,7 +98,7 @@ spec fn Tracer.is_level(self) -> Bool {
 
 // Returns the moves of a route that haven't been undone.
 spec fn Tracer.moves_left(self, gait: Gait, end: End) -> List<Offset> {
-  moves = route.moves_to(gait, @pool.stretches, end.stretch)
+  moves = route_spec.moves_to(gait, @pool.stretches, end.stretch)
   moves[..(moves.size - @undone).clamp(0, moves.size)]
 }
 

@@ -12,7 +12,7 @@ import ./fate
 import ./model { Model }
 import ./pool { Pool, SlotCount }
 import ./promises { Promises }
-import ./route { Progress }
+import ./route_spec { Progress }
 import ./swarm { Multiplicity, Plan, Swarm }
 import ./terrain { Place }
 
@@ -43,10 +43,10 @@ pub data End { stretch: u32, place: Place, weight: F64 }
 
 // Whether the pool has this route, and it reads back as a permitted move for every step.
 pub spec fn End.is_reached(self, model: Model, routes: Pool) -> Bool {
-  moves = route.moves_to(model.gait, routes.stretches, @stretch)
+  moves = route_spec.moves_to(model.gait, routes.stretches, @stretch)
   routes.ends.has(@stretch)
     and moves.size == model.survey.steps
-    and route.is_walk(model, moves, @place)
+    and route_spec.is_walk(model, moves, @place)
 }
 
 // What's true between stretches, when the particles' whole routes are in the pool.
@@ -54,7 +54,7 @@ spec fn is_recorded(routes: Pool, particles: Swarm, step: Int, model: Model) -> 
   routes.is_at_rest()
     and routes.limit > model.survey.steps
     and (particles.guesses == 0 or routes.lengths.sum() == step + 1)
-    and route.are_on_course(model, routes.stretches, routes.ends, particles.batches, Progress {
+    and route_spec.are_on_course(model, routes.stretches, routes.ends, particles.batches, Progress {
       steps: step,
     })
 }
@@ -112,9 +112,13 @@ pub fn run(model: Model, share: Share, seeded: Rng) -> Outcome uses Averages {
         end.is_reached(model, cascade.pool)
       }
     } by {
-      unfold route.is_on_course(model, cascade.pool.stretches, cascade.pool.ends, walker, Progress {
-        steps: step,
-      })
+      unfold route_spec.is_on_course(
+        model,
+        cascade.pool.stretches,
+        cascade.pool.ends,
+        walker,
+        Progress { steps: step },
+      )
     }
   }
 
@@ -185,7 +189,7 @@ fn Cascade.run_stretch(
     if start + length - step == model.gait.moves_per_trail() {
       spec before = particles.batches
       particles.shift_trails()
-      proof route.shifting_keeps_course(
+      proof route_spec.shifting_keeps_course(
         model, routes.stretches, routes.ends, before, particles.batches, progress,
       )
       spec progress = Progress { steps: step, earlier: progress.recent }
@@ -196,7 +200,7 @@ fn Cascade.run_stretch(
     @pool.set_aside(plan.moves * (step - start))
     spec parents = particles.batches
     @advance(edit particles, plan, step, model, edit rng)
-    proof route.moving_keeps_course(
+    proof route_spec.moving_keeps_course(
       model, routes.stretches, routes.ends, parents, particles.batches, progress,
     )
     spec progress = Progress { ..progress, steps: step, recent: progress.recent + 1 }
@@ -206,7 +210,9 @@ fn Cascade.run_stretch(
   particles.record(edit @pool, length)
   proof swarm.living_have_guesses(particles)
   proof if particles.guesses > 0 {
-    route.recording_keeps_course(model, was, @pool, arrived, particles.batches, progress, length)
+    route_spec.recording_keeps_course(
+      model, was, @pool, arrived, particles.batches, progress, length,
+    )
   }
 
   step
@@ -252,7 +258,7 @@ fn Cascade.make_room(
   @pool.keep_only(anchor)
   prove every walker: Walker {
     if swarm.carries(particles.batches, walker) {
-      route.is_on_course(model, @pool.stretches, @pool.ends, walker, Progress { steps: step })
+      route_spec.is_on_course(model, @pool.stretches, @pool.ends, walker, Progress { steps: step })
     }
   }
 

@@ -1,4 +1,4 @@
-// Finds the surviving route that stays closest to the table.
+// Works out `--route`, which is the surviving route that stays closest to the table.
 //
 // The table is only known once the routes have been traced, so this goes back over them a second
 // time. Of the routes that share a past, only the closest so far needs to be followed into it.
@@ -8,7 +8,7 @@ import ./cascade { End, Outcome }
 import ./gait { Gait }
 import ./model { Model }
 import ./pool { Pool, Stretch }
-import ./route
+import ./route_spec
 import ./terrain { Offset, Place }
 
 // One of a thread's `ends`, followed back as far as the last `place` of a `stretch`. Its `gap` is
@@ -17,7 +17,7 @@ data Contender { end: Size, stretch: u32, place: Place, gap: i128 = 0 }
 
 // Returns where a surviving route is at each step.
 spec fn places_of(routes: Pool, end: End, model: Model) -> List<Place> {
-  route.places_along(route.moves_to(model.gait, routes.stretches, end.stretch), end.place)
+  route_spec.places_along(route_spec.moves_to(model.gait, routes.stretches, end.stretch), end.place)
 }
 
 spec fn squared_gap(a: Place, b: Place) -> Int {
@@ -36,7 +36,7 @@ pub fn find(outcomes: [Outcome], model: Model, likely: [Place]) -> List<Place> {
     every end in outcome.ends { end.is_reached(model, outcome.pool) }
   }
 
-  claim result.size == model.survey.steps + 1 and route.is_walkable(model, result)
+  claim result.size == model.survey.steps + 1 and route_spec.is_walkable(model, result)
   claim any outcome in outcomes {
     any end in outcome.ends { result == places_of(outcome.pool, end, model) }
   }
@@ -74,7 +74,7 @@ pub fn find(outcomes: [Outcome], model: Model, likely: [Place]) -> List<Place> {
   } by {
     gaps_agree(
       model,
-      route.moves_to(model.gait, outcome.pool.stretches, end.stretch),
+      route_spec.moves_to(model.gait, outcome.pool.stretches, end.stretch),
       end.place,
       likely,
     )
@@ -183,20 +183,26 @@ fn drop_beaten(edit contenders: [Contender]) -> Size {
 // Returns a route's place at each step.
 fn read_back(routes: Pool, end: End, model: Model) -> List<Place> {
   proved require end.is_reached(model, routes)
-  claim result == places_of(routes, end, model) and route.is_walkable(model, result)
+  claim result == places_of(routes, end, model) and route_spec.is_walkable(model, result)
 
   spec whole = places_of(routes, end, model)
-  proof route.walk_is_walkable(
+  proof route_spec.walk_is_walkable(
     model,
-    route.moves_to(model.gait, routes.stretches, end.stretch),
+    route_spec.moves_to(model.gait, routes.stretches, end.stretch),
     end.place,
   )
   var places = [end.place].list(), place = end.place, stretch = end.stretch
   for depth in reverse 1..routes.lengths.size {
-    invariant is_read(places, route.moves_to(model.gait, routes.stretches, stretch), place, whole)
+    invariant is_read(
+      places,
+      route_spec.moves_to(model.gait, routes.stretches, stretch),
+      place,
+      whole,
+    )
 
     proof stretch_ends_route(routes, model.gait, stretch, depth)
-    spec earlier = route.moves_to(model.gait, routes.stretches, routes.stretches[stretch].parent)
+    spec earlier =
+      route_spec.moves_to(model.gait, routes.stretches, routes.stretches[stretch].parent)
     var trail = routes.stretches[stretch].trail
     for back in 0..Int(routes.lengths[depth]) {
       proof one_more_is_read(

@@ -100,5 +100,5 @@ test "the warnings are those that the plain rule finds in the printed table" (se
   estimates = List.filled_by(steps + 1, _ => row(rng.below(5), F64(rng.below(12)).sqrt()))
   findings = estimate.Findings { estimates }
   expect report.warnings(known, findings)
-    == plain_warnings(known, report.route_table(known, findings), excused)
+    == plain_warnings(known, report.location_table(known, findings), excused)
 }

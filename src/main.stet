@@ -74,7 +74,7 @@ fn run(options: Options) fails Failure {
   rows = if walked is some(places) {
     report.one_route(model.survey, findings, places)
   } else {
-    report.route_table(model.survey, findings)
+    report.location_table(model.survey, findings)
   }
 
   io.write_stdout(rows + picture) catch e { fail Failure.lost_output("{e}") }

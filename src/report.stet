@@ -9,7 +9,7 @@ import ./terrain { Place }
 // With less support than this, a radius is likely to be far too small.
 const least_trusted_support = 10.0
 
-pub fn route_table(survey: Survey, findings: Findings) -> Text {
+pub fn location_table(survey: Survey, findings: Findings) -> Text {
   var rows: List<List<Text>> = [["step", "x", "y", "radius", "support", "heard"]]
   for step, likely in findings.estimates {
     rows.push([

@@ -54,15 +54,15 @@ spec fn Tracer.next_move(self, gait: Gait, index: u32) -> Offset {
 // Returns the moves that come before the next one to be undone.
 spec fn Tracer.moves_before(self, gait: Gait, index: u32) -> List<Offset> {
   (parent, trail) = past_of(@pool.stretches, index, @undone + 1, gait)
-  route.moves_to(gait, @pool.stretches, u32(parent.clamp(0, u32.max_value())))
-    + route.moves_in(gait, trail, (@pool.lengths.get(@depth) else 0) - @undone - 1)
+  route_spec.moves_to(gait, @pool.stretches, u32(parent.clamp(0, u32.max_value())))
+    + route_spec.moves_in(gait, trail, (@pool.lengths.get(@depth) else 0) - @undone - 1)
 }
 
 proof fn trail_splits(gait: Gait, trail: u64, length: Int, undone: Int) {
   require 0 <= undone <= length
   decreases undone
-  claim route.moves_in(gait, trail, length)[..length - undone]
-    == route.moves_in(gait, shortened(trail, undone, gait), length - undone)
+  claim route_spec.moves_in(gait, trail, length)[..length - undone]
+    == route_spec.moves_in(gait, shortened(trail, undone, gait), length - undone)
 
   if undone > 0 { trail_splits(gait, trail, length, undone - 1) }
 }
@@ -72,12 +72,15 @@ proof fn moves_are_left(routes: Pool, gait: Gait, index: u32, depth: Int, undone
     routes.holds_at(index, depth),
     0 <= undone <= routes.lengths[depth]
 
-  spec moves = route.moves_to(gait, routes.stretches, index)
+  spec moves = route_spec.moves_to(gait, routes.stretches, index)
   spec last = routes.stretches[index]
   claim moves.size >= undone
   claim moves[..moves.size - undone]
-    == route.moves_to(gait, routes.stretches, last.parent)
-      + route.moves_in(gait, shortened(last.trail, undone, gait), routes.lengths[depth] - undone)
+    == route_spec.moves_to(gait, routes.stretches, last.parent) + route_spec.moves_in(
+      gait,
+      shortened(last.trail, undone, gait),
+      routes.lengths[depth] - undone,
+    )
 
   trail_splits(gait, last.trail, routes.lengths[depth], undone)
 }

@@ -13,13 +13,13 @@ spec fn gap_along(moves: [Offset], to: Place, likely: [Place]) -> Int {
 }
 
 spec fn gap_of(routes: Pool, end: End, model: Model, likely: [Place]) -> Int {
-  gap_along(route.moves_to(model.gait, routes.stretches, end.stretch), end.place, likely)
+  gap_along(route_spec.moves_to(model.gait, routes.stretches, end.stretch), end.place, likely)
 }
 
 proof fn gaps_agree(model: Model, moves: [Offset], to: Place, likely: [Place]) {
-  require route.is_walk(model, moves, to), moves.size < likely.size
+  require route_spec.is_walk(model, moves, to), moves.size < likely.size
   decreases moves.size
-  claim whole_gap(route.places_along(moves, to), likely)
+  claim whole_gap(route_spec.places_along(moves, to), likely)
     == gap_along(moves, to, likely) + squared_gap(model.survey.start, likely[0])
 
   if moves.last() is some(last) {
@@ -37,10 +37,10 @@ spec fn is_followed(
   likely: [Place],
 ) -> Bool {
   opaque
-  moves = route.moves_to(model.gait, outcome.pool.stretches, each.stretch)
+  moves = route_spec.moves_to(model.gait, outcome.pool.stretches, each.stretch)
   outcome.pool.holds_at(each.stretch, depth)
     and moves.size == step
-    and route.is_walk(model, moves, each.place)
+    and route_spec.is_walk(model, moves, each.place)
     and each.end < outcome.ends.size
     and gap_of(outcome.pool, outcome.ends[each.end], model, likely)
       == each.gap + gap_along(moves, each.place, likely)
@@ -111,13 +111,13 @@ proof fn undoing_keeps_gap(
   gap: Int,
   likely: [Place],
 ) {
-  spec moves = earlier + route.moves_in(model.gait, trail, count)
+  spec moves = earlier + route_spec.moves_in(model.gait, trail, count)
   spec undone = undo(model.gait, trail, count, place, earlier.size + count, gap, likely)
 
-  require count >= 0, route.is_walk(model, moves, place)
+  require count >= 0, route_spec.is_walk(model, moves, place)
   decreases count
 
-  claim route.is_walk(model, earlier, undone.place)
+  claim route_spec.is_walk(model, earlier, undone.place)
   claim undone.gap + gap_along(earlier, undone.place, likely)
     == gap + gap_along(moves, place, likely)
 
@@ -140,9 +140,9 @@ proof fn stretch_ends_route(routes: Pool, gait: Gait, index: u32, depth: Int) {
 
   spec last = routes.stretches[index]
   claim routes.holds_at(last.parent, depth - 1)
-  claim route.moves_to(gait, routes.stretches, index)
-    == route.moves_to(gait, routes.stretches, last.parent)
-      + route.moves_in(gait, last.trail, routes.lengths[depth])
+  claim route_spec.moves_to(gait, routes.stretches, index)
+    == route_spec.moves_to(gait, routes.stretches, last.parent)
+      + route_spec.moves_in(gait, last.trail, routes.lengths[depth])
 }
 
 proof fn stays_followed(
@@ -166,7 +166,7 @@ proof fn stays_followed(
 
   stretch_ends_route(outcome.pool, model.gait, was.stretch, depth)
   undone = outcome.pool.stretches[was.stretch]
-  earlier = route.moves_to(model.gait, outcome.pool.stretches, undone.parent)
+  earlier = route_spec.moves_to(model.gait, outcome.pool.stretches, undone.parent)
   undoing_keeps_gap(model, earlier, undone.trail, length, was.place, was.gap, likely)
 }
 
@@ -197,8 +197,8 @@ proof fn closest_is_kept(
       if each.stretch == other.stretch { each.place == other.place }
     }
   } by {
-    moves = route.moves_to(model.gait, outcome.pool.stretches, each.stretch)
-    route.walk_has_one_end(model, moves, each.place, other.place)
+    moves = route_spec.moves_to(model.gait, outcome.pool.stretches, each.stretch)
+    route_spec.walk_has_one_end(model, moves, each.place, other.place)
   }
 }
 
@@ -207,7 +207,7 @@ spec fn is_read(places: [Place], moves: [Offset], to: Place, whole: [Place]) -> 
   opaque
   moves.size + places.size == whole.size
     and places.size > 0
-    and route.places_along(moves, to) == whole[..moves.size + 1]
+    and route_spec.places_along(moves, to) == whole[..moves.size + 1]
     and every back, place in places { place == whole[whole.size - 1 - back] }
 }
 
@@ -220,8 +220,8 @@ proof fn one_more_is_read(
   to: Place,
   whole: [Place],
 ) {
-  spec moves = earlier + route.moves_in(gait, trail, count)
-  spec fewer = earlier + route.moves_in(gait, trail >> gait.bits_per_move(), count - 1)
+  spec moves = earlier + route_spec.moves_in(gait, trail, count)
+  spec fewer = earlier + route_spec.moves_in(gait, trail >> gait.bits_per_move(), count - 1)
   spec from = to.minus(gait.last_move(trail))
 
   require count > 0, is_read(places, moves, to, whole)

@@ -1,5 +1,5 @@
 // The lemmas that keep the particles on course through each of the cascade's changes.
-part of route
+part of route_spec
 
 proof fn only_low_bits_matter(gait: Gait, a: u64, b: u64, count: Int) {
   require 0 <= count <= gait.moves_per_trail()

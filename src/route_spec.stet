@@ -1,6 +1,6 @@
 // What a particle's route is, for claims. A route is stored backward from the particle's place, as
-// moves in its trails and in the pool.
-part proofs/route
+// moves in its trails and in the pool. None of this runs: `--route` is worked out in closest.stet.
+part proofs/route_spec
 
 import ./batch { Batch, Walker }
 import ./gait { Gait }
