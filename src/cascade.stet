@@ -292,7 +292,7 @@ fn Cascade.advance(
     model.gait,
     model.survey.terrain,
     edit rng,
-    (arrival, edit moved, edit draws) => {
+    (guesses, edit moved, edit draws) => {
       if plan.bundle > 1 {
         @largest_multiplicity = max(@largest_multiplicity, moved.largest_multiplicity())
       }
@@ -307,7 +307,7 @@ fn Cascade.advance(
         edit moved.weights[..size],
         edit scores,
       )
-      arrivals = weigh(moved, edit scores, F64(arrival.guesses) * launched_per_guess)
+      arrivals = weigh(moved, edit scores, F64(guesses) * launched_per_guess)
       @branch(edit moved, arrivals, average.add(arrivals), edit draws)
     },
   )

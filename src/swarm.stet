@@ -233,21 +233,18 @@ pub spec fn is_child(gait: Gait, ground: Terrain, parent: Walker, child: Walker)
 
 pub spec fn particle_count(batches: [Box<Batch>]) -> Int { batches.sum(each => each.size) }
 
-// What's known of a batch that has just moved. `guesses` is the sum of its multiplicities.
-pub data Arrival { origins: [Place], guesses: Size }
-
 // Splits the particles into bundles, moves those a batch at a time, and has `decide` give each its
 // weight and its offspring. The batches then all have the same unit of weight. The claims only hold
 // if `decide` leaves the batch's size and routes alone, which is proved of the cascade's.
 //
-// Returns how many guesses came to `decide`.
+// `decide` is told how many guesses its batch has, and this returns how many there were in all.
 pub inline fn Swarm.advance(
   edit self,
   plan: Plan,
   gait: Gait,
   ground: Terrain,
   edit rng: Rng,
-  decide: fn(Arrival, edit Batch, edit Rng),
+  decide: fn(Size, edit Batch, edit Rng),
 ) -> Size {
   proved require @can_follow(plan), gait.suits(ground)
   claim result == old @guesses
@@ -330,7 +327,7 @@ inline fn Stage.send(
   gait: Gait,
   ground: Terrain,
   edit rng: Rng,
-  decide: fn(Arrival, edit Batch, edit Rng),
+  decide: fn(Size, edit Batch, edit Rng),
 ) -> Size {
   proved require gait.suits(ground), are_bundles_of(parents, leaving, @packed)
   proved require bundle > 1 or leaving.guess_count() == leaving.size
@@ -359,7 +356,7 @@ inline fn Stage.send(
     Batch { ..moved, places: old leaving.places, trails: old leaving.trails },
     old leaving,
   )
-  decide(Arrival { origins: @origins[..size], guesses }, edit leaving, edit rng)
+  decide(guesses, edit leaving, edit rng)
   prove every at in 0..size { follows(parents, gait, ground, leaving.walker(at)) } by {
     // `decide` mustn't change a route.
     prove leaving.walker(at) == moved.walker(at)

@@ -23,14 +23,14 @@ fn scattered(multiplicities: [Guesses], per_batch: batch.Count = batch.capacity)
 }
 
 // Advances the particles by a move that leaves them where they are.
-fn Swarm.rest(edit self, plan: Plan, decide: fn(Arrival, edit Batch)) -> Size {
+fn Swarm.rest(edit self, plan: Plan, decide: fn(Size, edit Batch)) -> Size {
   var rng = random.new(1)
   @advance(
     plan,
     resting,
     field,
     edit rng,
-    (arrival, edit moved, edit _rng) => decide(arrival, edit moved),
+    (arrived, edit moved, edit _rng) => decide(arrived, edit moved),
   )
 }
 
@@ -65,11 +65,11 @@ fn check_step(take swarm: Swarm, max_moves: Int, seed: Int) {
   var rng = random.new(seed)
   plan = swarm.make_room(max_moves, edit rng)
   parents = swarm.living()
-  sent = swarm.rest(plan, (arrival, edit moving) => {
-    expect arrival.guesses == moving.guesses()
-    for at, origin in arrival.origins {
+  sent = swarm.rest(plan, (arrived, edit moving) => {
+    expect arrived == moving.guesses()
+    for at, place in moving.places[..moving.size] {
       column = moving.anchors[at]
-      expect origin == Place { x: u16(column), y: 1 } and moving.weights[at] == 1.0
+      expect place == Place { x: u16(column), y: 1 } and moving.weights[at] == 1.0
       expect moving.trails[at] == (column + 1) << 8 and moving.earlier[at] == column + 2
     }
   })
