@@ -120,18 +120,14 @@ fn Exception.correct(self, bounds: Area, places: [Place], edit scores: [F32]) {
   if @chance_anyway > 0.0 {
     if not reception.is_in_range(@receiver, bounds.nearest_to(@receiver.place)) { return }
     if @receiver.range <= max_exact_range {
-      return correct_quickly(
-        Factor(@receiver, true),
-        F32(1.0 / @chance_anyway),
-        places,
-        edit scores,
-      )
+      scale = F32(1.0 / @chance_anyway)
+      return correct_quickly(Factor(@receiver, true), scale, places, edit scores)
     }
   }
 
   for at, place in places {
-    scores[at] += F32(reception.correction(chance_heard_at(@receiver, place), @chance_anyway))
-      .log2()
+    heard = chance_heard_at(@receiver, place)
+    scores[at] += F32(reception.correction(heard, @chance_anyway)).log2()
   }
 }
 
